@@ -43,7 +43,7 @@ internal fn encode(number: i128, width: Size, sign: Sign, padding: Padding) -> L
   }
 }
 
-fn pad_left(bytes: [u8], count: Size, fill: u8) -> List<u8> {
+internal fn pad_left(bytes: [u8], count: Size, fill: u8) -> List<u8> {
   var padded = List.filled(count, fill)
   padded.extend(bytes)
   padded

@@ -1,0 +1,111 @@
+// A picture says what kind of value a field takes, and how it looks in the field's columns.
+import decimal { Places }
+import time
+import ./numbers { Padding, Sign }
+import ./reason { Kind, Reason }
+import ./values { Number, Value }
+
+pub type Picture = text(TextPicture) | digits | number(NumberPicture) | date(DatePicture)
+
+pub type Align = left | right
+
+// What happens to text that's longer than its field.
+pub type Overflow = refuse | cut
+
+pub data TextPicture { align: Align, overflow: Overflow }
+pub data NumberPicture { places: Places, sign: Sign, padding: Padding }
+pub data DatePicture { order: DateOrder, first_year: time.Year }
+
+// A ddd is the day of the year.
+pub table DateOrder | width: Size | has_century: Bool {
+  yyyymmdd          | 8           | true
+  ddmmyyyy          | 8           | true
+  mmddyyyy          | 8           | true
+  yyyyddd           | 7           | true
+  yymmdd            | 6           | false
+  ddmmyy            | 6           | false
+  mmddyy            | 6           | false
+  yyddd             | 5           | false
+}
+
+// What goes in a field's columns. For a number, `units` is what the digits say, which is what a
+// total adds up. For anything else it's 0.
+internal data Cell { bytes: List<u8>, units: Int = 0 }
+
+// Returns `value` in exactly `width` columns.
+internal fn Picture.encode(self, value: Value, width: Size) -> Cell {
+  match self {
+    :text(picture) => {
+      :text(text) = value else fail Reason.wrong_kind(:text)
+      Cell { bytes: encode_text(text, width, picture) }
+    }
+    :digits => {
+      :text(text) = value else fail Reason.wrong_kind(:text)
+      Cell { bytes: encode_digits(text, width) }
+    }
+    :number(picture) => {
+      :number(number) = value else fail Reason.wrong_kind(:number)
+      encode_number(number, width, picture)
+    }
+    :date(picture) => {
+      :date(date) = value else fail Reason.wrong_kind(:date)
+      Cell { bytes: encode_digits(date_digits(date, picture), width) }
+    }
+  }
+}
+
+fn encode_text(text: [u8], width: Size, picture: TextPicture) -> List<u8> {
+  // A line break would end the line early, and any other character outside this range would move
+  // the later columns or be misread by a system that takes one byte for each.
+  if text.find_where(byte => not ' ' <= byte <= '~') is some(at) { fail Reason.unprintable(at) }
+
+  if text.size > width {
+    if picture.overflow is :refuse { fail Reason.too_long(text.size, width) }
+    return copy text[..width]
+  }
+
+  match picture.align {
+    :left => {
+      var padded = copy text
+      padded.grow_to(width, ' ')
+      padded
+    }
+    :right => numbers.pad_left(text, width - text.size, ' ')
+  }
+}
+
+fn encode_digits(text: [u8], width: Size) -> List<u8> {
+  if text.is_empty() or not text.all(byte => byte.is_digit()) { fail Reason.not_digits }
+  if text.size > width { fail Reason.too_long(text.size, width) }
+  numbers.pad_left(text, width - text.size, '0')
+}
+
+fn encode_number(number: Number, width: Size, picture: NumberPicture) -> Cell {
+  units = number.units_at(picture.places) else fail Reason.too_many_places(picture.places)
+  bytes = numbers.encode(units, width, picture.sign, picture.padding)
+
+  // With each amount an Int, no total of them can overflow an i128.
+  Cell { bytes, units: Int.of(units) else fail Reason.beyond_int }
+}
+
+fn date_digits(date: time.Date, picture: DatePicture) -> Text {
+  // Outside its century, a two-digit year would be read as another year.
+  if not picture.order.has_century and not 0 <= date.year - picture.first_year < 100 {
+    fail Reason.outside_century(picture.first_year)
+  }
+
+  year = if picture.order.has_century {
+    date.year.zero_pad(4)
+  } else {
+    (date.year % 100).zero_pad(2)
+  }
+
+  month = date.month.zero_pad(2)
+  day = date.day.zero_pad(2)
+  match picture.order {
+    :yyyymmdd | :yymmdd => "{year}{month}{day}"
+    :ddmmyyyy | :ddmmyy => "{day}{month}{year}"
+    :mmddyyyy | :mmddyy => "{month}{day}{year}"
+    :yyyyddd | :yyddd => "{year}{date.day_of_year().zero_pad(3)}"
+  }
+}
