@@ -1,0 +1,45 @@
+// What a caller declares about a file. It's plain data, which Format.new checks.
+import ./numbers { Padding }
+import ./pictures { Picture }
+import ./values { Value }
+
+pub data FileLayout {
+  details: List<Layout>,  // The kinds of line that records are written as.
+  line_ending: LineEnding = :lf,
+}
+
+// What follows each line, including the last.
+pub table LineEnding | characters: Str {
+  lf                 | "\n"
+  crlf               | "\r\n"
+  nothing            | ""
+}
+
+// One kind of line. Columns that no field covers are blank.
+pub data Layout { name: Text, length: Int, fields: List<Field> }
+
+// Columns are counted from 1, and `last` is included, as file specifications give them.
+pub data Field { name: Text, first: Int, last: Int, picture: Picture, source: Source = :supplied }
+
+// Where a field's value comes from.
+pub type Source = supplied | optional(Padding) | fixed(Value)
+
+// Lets the value be left out, and the columns are then filled with `padding`.
+pub fn Field.optional(take self, padding: Padding = :spaces) -> Field {
+  Field { ..self, source: :optional(padding) }
+}
+
+// Gives the field the same value on every line.
+pub fn Field.fixed(take self, take value: Value) -> Field {
+  Field { ..self, source: :fixed(value) }
+}
+
+internal fn Field.width(self) -> Size { @last - @first + 1 }
+
+internal fn Field.is_supplied(self) -> Bool { @source is :supplied | :optional(_) }
+
+internal fn Field.is_within(self, length: Int) -> Bool { 1 <= @first <= @last <= length }
+
+internal fn Field.overlaps(self, other: Field) -> Bool {
+  @first <= other.last and other.first <= @last
+}

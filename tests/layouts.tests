@@ -1,0 +1,42 @@
+import fixedwidth { Field, FileLayout, date, literal, number, text, whole }
+import ./helpers { layout, mistakes_in }
+
+fn mistakes_in_line(take fields: List<Field>) -> List<Text> {
+  mistakes_in(FileLayout { details: [layout("item", 10, fields)] })
+}
+
+test "fields may come in any order, and leave gaps" {
+  expect mistakes_in_line([number("n", 8, 10), literal(1, 1, "D"), text("t", 2, 5)]).is_empty()
+}
+
+test "a field has to be inside its line" {
+  (first, last) = each((0, 3), (8, 11), (5, 4), (Int.min_value(), Int.max_value()))
+  expect mistakes_in_line([text("t", first, last)])
+    == ["item, t: columns {first} to {last} aren't a range within 1 to 10"]
+}
+
+test "fields can't share a column" {
+  (first, last) = each((1, 3), (6, 9), (4, 5), (1, 10))
+  expect mistakes_in_line([text("a", 3, 6), text("b", first, last)]) == ["item, b: overlaps a"]
+}
+
+test "every field's mistake is reported" {
+  fields: List<Field> = [
+    literal(1, 1, "AB"),
+    number("n", 2, 2, sign: :trailing),
+    date("due", 3, 8, :yyyymmdd),
+    number("version", 9, 10).fixed(whole(100)),
+  ]
+
+  expect mistakes_in_line(fields) == [
+    `item, "AB": its fixed value needs 2 columns, and has 1`,
+    "item, n: the sign leaves no column for a digit",
+    "item, due: yyyymmdd takes 8 columns, and not 6",
+    "item, version: its fixed value needs 3 columns, and has 2",
+  ]
+}
+
+test "a layout needs a length and a name of its own" {
+  expect mistakes_in(FileLayout { details: [layout("item", 0, []), layout("item", 5, [])] })
+    == ["item: more than one layout has this name", "item: a line can't have 0 columns"]
+}
