@@ -9,6 +9,9 @@ import ./src/formats
 import ./src/layouts
 import ./src/numbers
 import ./src/pictures
+import ./src/reason
+import ./src/records
+import ./src/results
 import ./src/values
 
 // Declaring a file.
@@ -32,8 +35,19 @@ pub type Sign = numbers.Sign
 pub type Padding = numbers.Padding
 
 // Supplying records.
+pub type Record = records.Record
+pub type Detail = records.Detail
 pub type Value = values.Value
 pub type Number = values.Number
+
+// What comes of writing.
+pub type File = results.File
+pub type Line = results.Line
+pub type Place = results.Place
+pub type Misfits = results.Misfits
+pub type Misfit = results.Misfit
+pub type Reason = reason.Reason
+pub type Kind = reason.Kind
 
 // A field of printable ASCII, padded with spaces. With `overflow: :cut`, text that's too long loses
 // its end.

@@ -50,9 +50,7 @@ fn field_mistake(field: Field, length: Int, earlier: [Field]) -> Text? {
   }
 
   if field.source is :fixed(value) {
-    _ = field.picture.encode(value, field.width()) catch reason {
-      return "its fixed value {reason}"
-    }
+    _ = field.encode(value) catch reason { return "its fixed value {reason}" }
   }
 
   none

@@ -1,12 +1,23 @@
 // A declaration that has been checked, and is ready to write files.
 import ./checking { BadLayout }
 import ./layouts { FileLayout }
+import ./records { Record }
+import ./results { File, Misfits }
+import ./schema { Schema }
+import ./values { Value }
+import ./writing
 
-pub type Format { file: FileLayout }
+pub type Format { schema: Schema }
 
 // Fails with every mistake in the declaration.
-pub fn Format.new(take file: FileLayout) -> Format fails BadLayout {
+pub fn Format.new(file: FileLayout) -> Format fails BadLayout {
   mistakes = checking.find_mistakes(file)
   if not mistakes.is_empty() { fail BadLayout { mistakes } }
-  Format { file }
+  Format { schema: Schema(file) }
+}
+
+// Returns the file, or fails with every field that wouldn't fit. `values` has the ones that the
+// FileLayout names.
+pub fn Format.write(self, records: [Record], values: [(Text, Value)] = []) -> File fails Misfits {
+  writing.write(@schema, records, values)
 }

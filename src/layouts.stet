@@ -1,10 +1,11 @@
 // What a caller declares about a file. It's plain data, which Format.new checks.
 import ./numbers { Padding }
-import ./pictures { Picture }
+import ./pictures { Cell, Picture }
 import ./values { Value }
 
 pub data FileLayout {
-  details: List<Layout>,  // The kinds of line that records are written as.
+  details: List<Layout>,    // The kinds of line that records are written as.
+  values: List<Text> = [],  // Names whose values are given once for the whole file.
   line_ending: LineEnding = :lf,
 }
 
@@ -43,3 +44,5 @@ internal fn Field.is_within(self, length: Int) -> Bool { 1 <= @first <= @last <=
 internal fn Field.overlaps(self, other: Field) -> Bool {
   @first <= other.last and other.first <= @last
 }
+
+internal fn Field.encode(self, value: Value) -> Cell { @picture.encode(value, @width()) }

@@ -13,7 +13,10 @@ pub type Sign =
 
 // What fills the columns to the left of the digits. A leading sign goes before zeros, and after
 // spaces.
-pub type Padding = zeros | spaces
+pub table Padding | byte: u8 {
+  zeros           | '0'
+  spaces          | ' '
+}
 
 // What an overpunched digit from 0 to 9 becomes.
 const positive_punches = `{ABCDEFGHI`

@@ -8,6 +8,10 @@ pub type Reason =
   | not_digits
   | outside_century(Int)  // The first of the hundred years that two digits stand for.
   | wrong_kind(Kind)      // What the field takes.
+  | missing
+  | unexpected  // No field or key takes a value of this name from there.
+  | repeated
+  | unknown_layout
 
 pub type Kind = text | number | date
 
@@ -26,6 +30,10 @@ pub Reason is Shown {
       :wrong_kind(:text) => "must be text"
       :wrong_kind(:number) => "must be a number"
       :wrong_kind(:date) => "must be a date"
+      :missing => "has no value"
+      :unexpected => "isn't a value that can be given here"
+      :repeated => "was given more than once"
+      :unknown_layout => "isn't the name of a detail layout"
     }
   }
 }
