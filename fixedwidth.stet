@@ -18,6 +18,7 @@ import ./src/values
 pub type Format = formats.Format
 pub type BadLayout = checking.BadLayout
 pub type FileLayout = layouts.FileLayout
+pub type Group = layouts.Group
 pub type LineEnding = layouts.LineEnding
 pub type Layout = layouts.Layout
 pub type Field = layouts.Field

@@ -11,12 +11,35 @@ pub BadLayout is Shown {
 
 internal fn find_mistakes(file: FileLayout) -> List<Text> {
   var mistakes = List<Text>()
-  for name in repeats(file.details.map(layout => layout.name)) {
-    mistakes.push("{name}: more than one layout has this name")
+  layouts = file.all_layouts()
+  for name in repeats(layouts.map(layout => layout.name) + file.groups.map(group => group.name)) {
+    mistakes.push("{name}: more than one layout or group has this name")
   }
 
-  for layout in file.details { check_layout(layout, edit mistakes) }
+  for name in repeats(file.values + file.groups.flat_map(group => group.keys)) {
+    mistakes.push("{name}: more than one key or file value has this name")
+  }
+
+  for layout in layouts { check_layout(layout, edit mistakes) }
+  check_edge_values(file, edit mistakes)
   mistakes
+}
+
+// A header or a trailer speaks for all of its records, so it can show only what they all share.
+fn check_edge_values(file: FileLayout, edit mistakes: List<Text>) {
+  var shared = Set.of(file.values)
+  for group in file.levels() {
+    shared.extend(group.keys)
+    for layout in group.edges() {
+      for field in layout.fields {
+        if field.is_supplied() and not shared.has(field.name) {
+          mistakes.push(
+            "{layout.name}, {field.name}: isn't a file value, or a key of this group or one around it"
+          )
+        }
+      }
+    }
+  }
 }
 
 fn check_layout(layout: Layout, edit mistakes: List<Text>) {

@@ -4,9 +4,21 @@ import ./pictures { Cell, Picture }
 import ./values { Value }
 
 pub data FileLayout {
-  details: List<Layout>,    // The kinds of line that records are written as.
+  details: List<Layout>,     // The kinds of line that records are written as.
+  groups: List<Group> = [],  // From the outside in.
+  header: Layout? = none,
+  trailer: Layout? = none,
   values: List<Text> = [],  // Names whose values are given once for the whole file.
   line_ending: LineEnding = :lf,
+}
+
+// One level of grouping, such as a batch. Records share a group if they have equal values for all
+// of its keys. A field that's named after a key shows it, on any line inside the group.
+pub data Group {
+  name: Text,
+  keys: List<Text> = [],
+  header: Layout? = none,
+  trailer: Layout? = none,
 }
 
 // What follows each line, including the last.
@@ -34,6 +46,21 @@ pub fn Field.optional(take self, padding: Padding = :spaces) -> Field {
 pub fn Field.fixed(take self, take value: Value) -> Field {
   Field { ..self, source: :fixed(value) }
 }
+
+// Returns the groups, with the whole file as one around them and a single record as one inside.
+internal fn FileLayout.levels(self) -> List<Group> {
+  [Group { name: "file", header: @header, trailer: @trailer }]
+    + @groups
+    + [Group { name: "record" }]
+}
+
+// Returns the detail layouts, and then all the others.
+internal fn FileLayout.all_layouts(self) -> List<Layout> {
+  @details + @levels().flat_map(group => group.edges())
+}
+
+// Returns whichever of a header and a trailer the group has.
+internal fn Group.edges(self) -> List<Layout> { [@header, @trailer].filter_map(edge => edge) }
 
 internal fn Field.width(self) -> Size { @last - @first + 1 }
 

@@ -16,3 +16,8 @@ pub fn Record.followed_by(take self, layout: Str, take values: List<(Text, Value
   @details.push(Detail { layout, values })
   self
 }
+
+// A record's grouping keys are among the values of its first line.
+internal fn Record.key(self, name: Str) -> read Value? {
+  (try @details[0].values.first_where(((given, _)) => given == name)).1
+}

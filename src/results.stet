@@ -5,6 +5,7 @@ import ./reason { Reason }
 // What a line belongs to. A record is known by its index in the caller's list.
 pub type Place =
   | file
+  | group(Int)        // The group's first record.
   | record(Int, Int)  // The record, and the index of the line within it.
 
 pub data Line { place: Place, layout: Text, text: Text }
@@ -31,6 +32,7 @@ pub Place is Shown {
   fn text(self) -> Text {
     match self {
       :file => "file"
+      :group(record) => "group from records[{record}]"
       :record(record, 0) => "records[{record}]"
       :record(record, line) => "records[{record}].details[{line}]"
     }

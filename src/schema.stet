@@ -1,27 +1,46 @@
 // A checked declaration, in the form that writing needs.
-import ./layouts { FileLayout, Layout, LineEnding }
+import ./layouts { FileLayout, Group, Layout, LineEnding }
 
 internal data Schema {
   layouts: List<Layout>,
   details: Map<Text, DetailLayout>,
+  levels: List<Level>,
+  keys: Set<Text>,  // Those of every level.
   file_values: Set<Text>,
   line_ending: LineEnding,
 }
 
 internal data DetailLayout {
   layout: Size,           // An index in the schema's layouts.
-  own_values: Set<Text>,  // The names that a line of this kind is given values for.
+  own_values: Set<Text>,  // The fields that aren't keys or file values, and have to be supplied.
 }
+
+// A depth of nesting. The file is level 0, the declared groups follow, and a single record is the
+// last level. `header` and `trailer` are indexes in the schema's layouts.
+internal data Level { keys: List<Text>, header: Size?, trailer: Size? }
 
 // The declaration must have no mistakes.
 internal fn Schema.new(file: FileLayout) -> Schema {
+  layouts = file.all_layouts()
   file_values = Set.of(file.values)
+  keys = Set.of(file.groups.flat_map(group => group.keys))
+
   var details = Map<Text, DetailLayout>()
   for index, layout in file.details {
     supplied = layout.fields.filter(field => field.is_supplied()).map(field => field.name)
-    own_values = Set.of(supplied).difference(file_values)
+    own_values = Set.of(supplied).difference(file_values).difference(keys)
     details[layout.name] = DetailLayout { layout: index, own_values }
   }
 
-  Schema { layouts: file.details, details, file_values, line_ending: file.line_ending }
+  levels = file.levels().map(group => Level {
+    keys: group.keys,
+    header: group.header.map(header => index_of(header, layouts)),
+    trailer: group.trailer.map(trailer => index_of(trailer, layouts)),
+  })
+
+  Schema { layouts, details, levels, keys, file_values, line_ending: file.line_ending }
+}
+
+fn index_of(layout: Layout, layouts: [Layout]) -> Size {
+  layouts.find_where(other => other.name == layout.name) else panic("every layout is listed")
 }

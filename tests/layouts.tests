@@ -38,5 +38,5 @@ test "every field's mistake is reported" {
 
 test "a layout needs a length and a name of its own" {
   expect mistakes_in(FileLayout { details: [layout("item", 0, []), layout("item", 5, [])] })
-    == ["item: more than one layout has this name", "item: a line can't have 0 columns"]
+    == ["item: more than one layout or group has this name", "item: a line can't have 0 columns"]
 }
