@@ -23,6 +23,8 @@ pub type LineEnding = layouts.LineEnding
 pub type Layout = layouts.Layout
 pub type Field = layouts.Field
 pub type Source = layouts.Source
+pub type Measure = layouts.Measure
+pub type Selection = layouts.Selection
 
 // How a field looks.
 pub type Picture = pictures.Picture

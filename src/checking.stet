@@ -1,6 +1,8 @@
 // Finds the mistakes in a declaration, so that they show up before any record does.
-import ./layouts { Field, FileLayout, Layout }
+import decimal { Places }
+import ./layouts { Field, FileLayout, Layout, Measure, Selection }
 import ./numbers
+import ./tallies
 
 // Every mistake in a declaration, each as a sentence for its programmer.
 pub data BadLayout { mistakes: List<Text> }
@@ -12,7 +14,7 @@ pub BadLayout is Shown {
 internal fn find_mistakes(file: FileLayout) -> List<Text> {
   var mistakes = List<Text>()
   layouts = file.all_layouts()
-  for name in repeats(layouts.map(layout => layout.name) + file.groups.map(group => group.name)) {
+  for name in repeats(names_in(file)) {
     mistakes.push("{name}: more than one layout or group has this name")
   }
 
@@ -22,7 +24,86 @@ internal fn find_mistakes(file: FileLayout) -> List<Text> {
 
   for layout in layouts { check_layout(layout, edit mistakes) }
   check_edge_values(file, edit mistakes)
+  for layout in layouts {
+    for field in layout.fields {
+      check_computed(field, file) catch Mistake { problem } {
+        mistakes.push("{layout.name}, {field.name}: {problem}")
+      }
+    }
+  }
+
   mistakes
+}
+
+data Mistake { problem: Text }
+
+fn Mistake.new(problem: Str) -> Mistake { Mistake { problem } }
+
+fn check_computed(field: Field, file: FileLayout) {
+  measure = field.measure() else return
+  :number(picture) = field.picture else fail Mistake("only a number field can be computed")
+  places = places_of(measure, file)
+  if picture.places != places {
+    fail Mistake("has {picture.places} decimal places, and what it measures has {places}")
+  }
+}
+
+// Returns the decimal places of a count or a total. It fails for one that would leave out what it
+// was meant to cover, as a misspelled name would.
+fn places_of(measure: Measure, file: FileLayout) -> Places {
+  check_selection(measure.of, file)
+  name = measure.field else return 0
+
+  var all_places = List<Places>(), covered = List<Text>()
+  for layout in file.details {
+    addend = tallies.term_for(measure, layout, true)?.addend else continue
+    field = layout.fields[addend]
+    if field.measure() is not none { fail Mistake("{name} is computed, so it can't be added up") }
+    :number(picture) = field.picture else fail Mistake("{name} isn't a number in {layout.name}")
+    all_places.push_unique(picture.places)
+    covered.push(layout.name)
+  }
+
+  if measure.of is :named(names) and names.first_where(it => not covered.has(it)) is some(other) {
+    fail Mistake("{other} isn't a detail layout with a field {name}")
+  }
+
+  if all_places.size > 1 {
+    fail Mistake("the fields called {name} differ in their decimal places")
+  }
+
+  all_places.first() else fail Mistake("no selected detail layout has a field {name}")
+}
+
+fn check_selection(selection: Selection, file: FileLayout) {
+  match selection {
+    :details | :lines => {}
+    :named(names) => {
+      known = names_in(file)
+      for name in names {
+        if not known.has(name) { fail Mistake("{name} isn't a layout or a group") }
+      }
+    }
+    :having(name, texts) => {
+      fields = file.details.filter_map(layout => layout.find(name).map(at => layout.fields[at]))
+      if fields.is_empty() { fail Mistake("no detail layout has a field {name}") }
+      for field in fields {
+        if field.measure() is not none {
+          fail Mistake("{name} is computed, so it can't select lines")
+        }
+      }
+
+      for text in texts {
+        if fields.any(field => i128(field.last) - field.first + 1 != text.size) {
+          fail Mistake("\"{text}\" has to fill the columns of {name}, with any padding")
+        }
+      }
+    }
+  }
+}
+
+fn names_in(file: FileLayout) -> List<Text> {
+  file.all_layouts().map(layout => layout.name) + file.groups.map(group => group.name)
 }
 
 // A header or a trailer speaks for all of its records, so it can show only what they all share.

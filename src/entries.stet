@@ -33,3 +33,14 @@ fn close_group(edit open: List<Size?>, edit entries: List<Entry>) {
   first_record = open.remove(open.size - 1)
   entries.push(Entry { mark: :closing(open.size, first_record), row: none })
 }
+
+// Returns where each group at `level` starts and ends, from its opening to just past its closing.
+internal fn spans(entries: [Entry], level: Size) -> List<(Size, Size)> {
+  var found = List<(Size, Size)>(), start: Size = 0
+  for at, entry in entries {
+    if entry.mark is :opening(opened, _) and opened == level { start = at }
+    if entry.mark is :closing(closed, _) and closed == level { found.push((start, at + 1)) }
+  }
+
+  found
+}

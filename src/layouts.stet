@@ -35,7 +35,17 @@ pub data Layout { name: Text, length: Int, fields: List<Field> }
 pub data Field { name: Text, first: Int, last: Int, picture: Picture, source: Source = :supplied }
 
 // Where a field's value comes from.
-pub type Source = supplied | optional(Padding) | fixed(Value)
+pub type Source = supplied | optional(Padding) | fixed(Value) | summary(Measure)
+
+// The total of the selected detail lines' `field`. With no field, it's a count of the selection.
+pub data Measure { of: Selection, field: Text? = none }
+
+// What a count or a total covers.
+pub type Selection =
+  | details                   // Every detail line.
+  | lines                     // Every line, including headers and trailers.
+  | named(List<Text>)         // The lines of these layouts, and the groups of these names.
+  | having(Text, List<Text>)  // The detail lines whose field is written as one of these texts.
 
 // Lets the value be left out, and the columns are then filled with `padding`.
 pub fn Field.optional(take self, padding: Padding = :spaces) -> Field {
@@ -45,6 +55,17 @@ pub fn Field.optional(take self, padding: Padding = :spaces) -> Field {
 // Gives the field the same value on every line.
 pub fn Field.fixed(take self, take value: Value) -> Field {
   Field { ..self, source: :fixed(value) }
+}
+
+// Makes the field a count. In a header or a trailer it covers that group or the file, and in a
+// detail line it covers that record.
+pub fn Field.count(take self, take of: Selection = :details) -> Field {
+  Field { ..self, source: :summary(Measure { of }) }
+}
+
+// Makes the field the total of a detail field. It covers what a count in its place would.
+pub fn Field.total(take self, field: Str, take of: Selection = :details) -> Field {
+  Field { ..self, source: :summary(Measure { of, field }) }
 }
 
 // Returns the groups, with the whole file as one around them and a single record as one inside.
@@ -61,6 +82,25 @@ internal fn FileLayout.all_layouts(self) -> List<Layout> {
 
 // Returns whichever of a header and a trailer the group has.
 internal fn Group.edges(self) -> List<Layout> { [@header, @trailer].filter_map(edge => edge) }
+
+// Returns the innermost level that a layout's lines are in.
+internal fn FileLayout.level_of(self, layout: Layout) -> Size {
+  levels = @levels()
+  levels.find_where(group => group.edges().any(edge => edge.name == layout.name))
+    else (levels.size - 1)
+}
+
+internal fn Layout.find(self, name: Str) -> Size? {
+  @fields.find_where(field => field.name == name)
+}
+
+// Returns what a computed field counts or adds up, and none for any other field.
+internal fn Field.measure(self) -> Measure? {
+  match @source {
+    :summary(measure) => measure
+    :supplied | :optional(_) | :fixed(_) => none
+  }
+}
 
 internal fn Field.width(self) -> Size { @last - @first + 1 }
 

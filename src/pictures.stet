@@ -82,10 +82,14 @@ fn encode_digits(text: [u8], width: Size) -> List<u8> {
 
 fn encode_number(number: Number, width: Size, picture: NumberPicture) -> Cell {
   units = number.units_at(picture.places) else fail Reason.too_many_places(picture.places)
-  bytes = numbers.encode(units, width, picture.sign, picture.padding)
+  bytes = picture.encode(units, width)
 
   // With each amount an Int, no total of them can overflow an i128.
   Cell { bytes, units: Int.of(units) else fail Reason.beyond_int }
+}
+
+internal fn NumberPicture.encode(self, units: i128, width: Size) -> List<u8> {
+  numbers.encode(units, width, @sign, @padding)
 }
 
 fn date_digits(date: time.Date, picture: DatePicture) -> Text {

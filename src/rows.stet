@@ -8,7 +8,12 @@ import ./values { Value }
 // The values that a line can show, by their names.
 internal type Values = Map<Str, read Value>
 
-internal data Row { layout: Size, place: Place, bytes: List<u8> }
+internal data Row {
+  layout: Size,
+  place: Place,
+  bytes: List<u8>,
+  units: List<Int>,  // The number that was supplied and written in each field, or else 0.
+}
 
 // Writes each of a layout's fields. One that doesn't fit is reported, and left blank.
 internal fn draft(
@@ -19,14 +24,21 @@ internal fn draft(
   edit misfits: List<Misfit>,
 ) -> Row {
   declared = layouts[layout]
-  var row = Row { layout, place, bytes: List.filled(declared.length, u8(' ')) }
-  for field in declared.fields {
+  var row = Row {
+    layout,
+    place,
+    bytes: List.filled(declared.length, u8(' ')),
+    units: List.filled(declared.fields.size, 0),
+  }
+
+  for index, field in declared.fields {
     cell = cell_for(field, values) catch reason {
       misfits.push(Misfit { place, layout: declared.name, field: field.name, reason })
       continue
     }
 
     row.put(field, cell.bytes)
+    row.units[index] = cell.units
   }
 
   row
@@ -34,6 +46,7 @@ internal fn draft(
 
 fn cell_for(field: Field, values: Values) -> Cell {
   match field.source {
+    :summary(_) => filled(field, ' ')  // It's written once the groups are known.
     :fixed(value) => field.encode(value)
     :supplied => field.encode(values.get(field.name) else fail Reason.missing)
     :optional(padding) => {
@@ -45,7 +58,9 @@ fn cell_for(field: Field, values: Values) -> Cell {
 
 fn filled(field: Field, byte: u8) -> Cell { Cell { bytes: List.filled(field.width(), byte) } }
 
-fn Row.put(edit self, field: Field, bytes: [u8]) {
+internal fn Row.columns(self, field: Field) -> [u8] { @bytes[field.first - 1..field.last] }
+
+internal fn Row.put(edit self, field: Field, bytes: [u8]) {
   @bytes[field.first - 1..field.last].copy_from(bytes)
 }
 

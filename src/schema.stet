@@ -1,10 +1,13 @@
 // A checked declaration, in the form that writing needs.
-import ./layouts { FileLayout, Group, Layout, LineEnding }
+import ./layouts { Field, FileLayout, Layout, LineEnding }
+import ./pictures { NumberPicture }
+import ./tallies { Tally }
 
 internal data Schema {
   layouts: List<Layout>,
   details: Map<Text, DetailLayout>,
   levels: List<Level>,
+  computed: List<Computed>,
   keys: Set<Text>,  // Those of every level.
   file_values: Set<Text>,
   line_ending: LineEnding,
@@ -18,6 +21,16 @@ internal data DetailLayout {
 // A depth of nesting. The file is level 0, the declared groups follow, and a single record is the
 // last level. `header` and `trailer` are indexes in the schema's layouts.
 internal data Level { keys: List<Text>, header: Size?, trailer: Size? }
+
+// A field that the writer works out, afresh for each group at `level`.
+internal data Computed {
+  layout: Size,
+  layout_name: Text,
+  field: Field,
+  picture: NumberPicture,
+  level: Size,
+  tally: Tally,
+}
 
 // The declaration must have no mistakes.
 internal fn Schema.new(file: FileLayout) -> Schema {
@@ -38,7 +51,28 @@ internal fn Schema.new(file: FileLayout) -> Schema {
     trailer: group.trailer.map(trailer => index_of(trailer, layouts)),
   })
 
-  Schema { layouts, details, levels, keys, file_values, line_ending: file.line_ending }
+  computed = computed_fields(file)
+  Schema { layouts, details, levels, computed, keys, file_values, line_ending: file.line_ending }
+}
+
+fn computed_fields(file: FileLayout) -> List<Computed> {
+  var computed = List<Computed>()
+  for index, layout in file.all_layouts() {
+    for field in layout.fields {
+      measure = field.measure() else continue
+      :number(picture) = field.picture else panic("a computed field is a number")
+      computed.push(Computed {
+        layout: index,
+        layout_name: layout.name,
+        field,
+        picture,
+        level: file.level_of(layout),
+        tally: Tally(measure, file),
+      })
+    }
+  }
+
+  computed
 }
 
 fn index_of(layout: Layout, layouts: [Layout]) -> Size {

@@ -1,4 +1,5 @@
 // Turns records into a file.
+import ./computing
 import ./drafting
 import ./entries
 import ./grouping
@@ -21,6 +22,7 @@ internal fn write(schema: Schema, records: [Record], given: [(Text, Value)]) -> 
   turns = grouping.gather(schema.levels, records)
   var nested = entries.nest(turns, schema.levels.size, details)
   drafting.draft_edges(schema, edit nested, records, file_values, edit misfits)
+  computing.fill_all(schema, edit nested, edit misfits)
   if not misfits.is_empty() { fail Misfits { all: misfits } }
 
   var lines = List<Line>()

@@ -1,0 +1,38 @@
+// Fills in the fields that the writer works out.
+import ./entries { Entry }
+import ./results { Misfit }
+import ./schema { Computed, Schema }
+
+internal fn fill_all(schema: Schema, edit nested: [Entry], edit misfits: List<Misfit>) {
+  for computed in schema.computed {
+    for (start, end) in entries.spans(nested, computed.level) {
+      fill_summary(computed, edit nested[start..end], edit misfits)
+    }
+  }
+}
+
+// Writes one group's count or total, on whichever of its lines shows it.
+fn fill_summary(computed: Computed, edit group: [Entry], edit misfits: List<Misfit>) {
+  sum = computed.tally.of_entries(group)
+  for edit entry in group { show(computed, sum, edit entry, edit misfits) }
+}
+
+// Writes `number` if the entry is a line that has the field.
+fn show(computed: Computed, number: i128, edit entry: Entry, edit misfits: List<Misfit>) {
+  edit row = entry.row else return
+  if row.layout != computed.layout { return }
+
+  field = computed.field
+  bytes = computed.picture.encode(number, field.width()) catch reason {
+    misfits.push(Misfit {
+      place: row.place,
+      layout: computed.layout_name,
+      field: field.name,
+      reason,
+    })
+
+    return
+  }
+
+  row.put(field, bytes)
+}

@@ -1,0 +1,71 @@
+// What each part of the file adds to a count or a total. It's read from the rows themselves, so a
+// total can't include anything that wasn't written.
+import ./entries { Entry }
+import ./layouts { Field, FileLayout, Layout, Measure }
+import ./rows { Row }
+
+internal data Tally {
+  counts_groups: List<Bool>,  // By level.
+  terms: List<Term?>,         // By layout. A layout that the measure leaves out has none.
+}
+
+// What a row adds, if it meets the condition: the number in the field at index `addend`, or else 1.
+internal data Term { condition: Condition?, addend: Size? }
+
+internal data Condition { field: Field, one_of: List<Text> }
+
+internal fn Tally.new(measure: Measure, file: FileLayout) -> Tally {
+  var terms = List<Term?>()
+  for index, layout in file.all_layouts() {
+    terms.push(term_for(measure, layout, index < file.details.size))
+  }
+
+  var counts_groups = List.filled(file.groups.size + 2, false)
+  if measure.field is none and measure.of is :named(names) {
+    for index, group in file.groups { counts_groups[index + 1] = names.has(group.name) }
+  }
+
+  Tally { counts_groups, terms }
+}
+
+internal fn term_for(measure: Measure, layout: Layout, is_detail: Bool) -> Term? {
+  is_selected = match measure.of {
+    :lines => true
+    :named(names) => names.has(layout.name)
+    :details | :having(_, _) => is_detail
+  }
+
+  if not is_selected { return none }
+  var term = Term { condition: none, addend: none }
+  if measure.of is :having(name, one_of) {
+    term.condition = Condition { field: layout.fields[try layout.find(name)], one_of }
+  }
+
+  if measure.field is some(name) {
+    if not is_detail { return none }
+    term.addend = try layout.find(name)
+  }
+
+  term
+}
+
+internal fn Tally.of_row(self, row: Row) -> Int {
+  term = @terms[row.layout] else return 0
+  if term.condition is some(condition) {
+    written = row.columns(condition.field)
+    if not condition.one_of.any(text => text.bytes == written) { return 0 }
+  }
+
+  if term.addend is some(field) { row.units[field] } else { 1 }
+}
+
+internal fn Tally.of_entry(self, entry: Entry) -> Int {
+  line = if entry.row is some(row) { @of_row(row) } else { 0 }
+  if entry.mark is :opening(level, _) and @counts_groups[level] { line + 1 } else { line }
+}
+
+internal fn Tally.of_entries(self, entries: [Entry]) -> i128 {
+  var sum: i128 = 0
+  for entry in entries { sum += @of_entry(entry) }
+  sum
+}
