@@ -25,6 +25,8 @@ pub type Field = layouts.Field
 pub type Source = layouts.Source
 pub type Measure = layouts.Measure
 pub type Selection = layouts.Selection
+pub type Sequence = layouts.Sequence
+pub type Scope = layouts.Scope
 
 // How a field looks.
 pub type Picture = pictures.Picture

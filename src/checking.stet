@@ -26,7 +26,7 @@ internal fn find_mistakes(file: FileLayout) -> List<Text> {
   check_edge_values(file, edit mistakes)
   for layout in layouts {
     for field in layout.fields {
-      check_computed(field, file) catch Mistake { problem } {
+      check_computed(field, layout, file) catch Mistake { problem } {
         mistakes.push("{layout.name}, {field.name}: {problem}")
       }
     }
@@ -39,12 +39,20 @@ data Mistake { problem: Text }
 
 fn Mistake.new(problem: Str) -> Mistake { Mistake { problem } }
 
-fn check_computed(field: Field, file: FileLayout) {
-  measure = field.measure() else return
+fn check_computed(field: Field, layout: Layout, file: FileLayout) {
+  measure = layout.measure_of(field) else return
   :number(picture) = field.picture else fail Mistake("only a number field can be computed")
   places = places_of(measure, file)
   if picture.places != places {
     fail Mistake("has {picture.places} decimal places, and what it measures has {places}")
+  }
+
+  if field.source is :sequence(sequence) {
+    is_inside =
+      file.level_of_scope(sequence.within) is some(level) and level <= file.level_of(layout)
+    if not is_inside {
+      fail Mistake("can restart only in something that its line is inside")
+    }
   }
 }
 
@@ -58,7 +66,7 @@ fn places_of(measure: Measure, file: FileLayout) -> Places {
   for layout in file.details {
     addend = tallies.term_for(measure, layout, true)?.addend else continue
     field = layout.fields[addend]
-    if field.measure() is not none { fail Mistake("{name} is computed, so it can't be added up") }
+    if field.is_computed() { fail Mistake("{name} is computed, so it can't be added up") }
     :number(picture) = field.picture else fail Mistake("{name} isn't a number in {layout.name}")
     all_places.push_unique(picture.places)
     covered.push(layout.name)
@@ -88,9 +96,7 @@ fn check_selection(selection: Selection, file: FileLayout) {
       fields = file.details.filter_map(layout => layout.find(name).map(at => layout.fields[at]))
       if fields.is_empty() { fail Mistake("no detail layout has a field {name}") }
       for field in fields {
-        if field.measure() is not none {
-          fail Mistake("{name} is computed, so it can't select lines")
-        }
+        if field.is_computed() { fail Mistake("{name} is computed, so it can't select lines") }
       }
 
       for text in texts {

@@ -6,7 +6,12 @@ import ./schema { Computed, Schema }
 internal fn fill_all(schema: Schema, edit nested: [Entry], edit misfits: List<Misfit>) {
   for computed in schema.computed {
     for (start, end) in entries.spans(nested, computed.level) {
-      fill_summary(computed, edit nested[start..end], edit misfits)
+      edit group = nested[start..end]
+      if computed.field.source is :sequence(sequence) {
+        fill_sequence(computed, sequence.start, edit group, edit misfits)
+      } else {
+        fill_summary(computed, edit group, edit misfits)
+      }
     }
   }
 }
@@ -15,6 +20,14 @@ internal fn fill_all(schema: Schema, edit nested: [Entry], edit misfits: List<Mi
 fn fill_summary(computed: Computed, edit group: [Entry], edit misfits: List<Misfit>) {
   sum = computed.tally.of_entries(group)
   for edit entry in group { show(computed, sum, edit entry, edit misfits) }
+}
+
+fn fill_sequence(computed: Computed, start: u64, edit group: [Entry], edit misfits: List<Misfit>) {
+  var number = i128(start) - 1
+  for edit entry in group {
+    number += computed.tally.of_entry(entry)
+    show(computed, number, edit entry, edit misfits)
+  }
 }
 
 // Writes `number` if the entry is a line that has the field.

@@ -35,7 +35,12 @@ pub data Layout { name: Text, length: Int, fields: List<Field> }
 pub data Field { name: Text, first: Int, last: Int, picture: Picture, source: Source = :supplied }
 
 // Where a field's value comes from.
-pub type Source = supplied | optional(Padding) | fixed(Value) | summary(Measure)
+pub type Source =
+  | supplied
+  | optional(Padding)
+  | fixed(Value)
+  | summary(Measure)
+  | sequence(Sequence)
 
 // The total of the selected detail lines' `field`. With no field, it's a count of the selection.
 pub data Measure { of: Selection, field: Text? = none }
@@ -46,6 +51,12 @@ pub type Selection =
   | lines                     // Every line, including headers and trailers.
   | named(List<Text>)         // The lines of these layouts, and the groups of these names.
   | having(Text, List<Text>)  // The detail lines whose field is written as one of these texts.
+
+// Numbers the selection from `start`, and again from `start` in each `within`. If `of` is none, it
+// numbers the lines of the field's own layout.
+pub data Sequence { within: Scope, of: Selection?, start: u64 }
+
+pub type Scope = file | group(Text) | record
 
 // Lets the value be left out, and the columns are then filled with `padding`.
 pub fn Field.optional(take self, padding: Padding = :spaces) -> Field {
@@ -66,6 +77,18 @@ pub fn Field.count(take self, take of: Selection = :details) -> Field {
 // Makes the field the total of a detail field. It covers what a count in its place would.
 pub fn Field.total(take self, field: Str, take of: Selection = :details) -> Field {
   Field { ..self, source: :summary(Measure { of, field }) }
+}
+
+// Makes the field a sequence number. It shows the number of the latest thing that `of` selects, up
+// to and including this line. So with `of: :named(["batch"])`, every line of a batch can show the
+// batch's number.
+pub fn Field.sequence(
+  take self,
+  take within: Scope = :file,
+  take of: Selection? = none,
+  start: u64 = 1,
+) -> Field {
+  Field { ..self, source: :sequence(Sequence { within, of, start }) }
 }
 
 // Returns the groups, with the whole file as one around them and a single record as one inside.
@@ -90,14 +113,24 @@ internal fn FileLayout.level_of(self, layout: Layout) -> Size {
     else (levels.size - 1)
 }
 
+// Returns the level that a sequence restarts at, or none if there's no such group.
+internal fn FileLayout.level_of_scope(self, scope: Scope) -> Size? {
+  match scope {
+    :file => 0
+    :group(name) => 1 + try @groups.find_where(group => group.name == name)
+    :record => @groups.size + 1
+  }
+}
+
 internal fn Layout.find(self, name: Str) -> Size? {
   @fields.find_where(field => field.name == name)
 }
 
 // Returns what a computed field counts or adds up, and none for any other field.
-internal fn Field.measure(self) -> Measure? {
-  match @source {
+internal fn Layout.measure_of(self, field: Field) -> Measure? {
+  match field.source {
     :summary(measure) => measure
+    :sequence(sequence) => Measure { of: sequence.of else :named([@name]) }
     :supplied | :optional(_) | :fixed(_) => none
   }
 }
@@ -105,6 +138,8 @@ internal fn Field.measure(self) -> Measure? {
 internal fn Field.width(self) -> Size { @last - @first + 1 }
 
 internal fn Field.is_supplied(self) -> Bool { @source is :supplied | :optional(_) }
+
+internal fn Field.is_computed(self) -> Bool { not @is_supplied() and @source is not :fixed(_) }
 
 internal fn Field.is_within(self, length: Int) -> Bool { 1 <= @first <= @last <= length }
 

@@ -46,7 +46,7 @@ internal fn draft(
 
 fn cell_for(field: Field, values: Values) -> Cell {
   match field.source {
-    :summary(_) => filled(field, ' ')  // It's written once the groups are known.
+    :summary(_) | :sequence(_) => filled(field, ' ')  // It's written once the groups are known.
     :fixed(value) => field.encode(value)
     :supplied => field.encode(values.get(field.name) else fail Reason.missing)
     :optional(padding) => {

@@ -59,14 +59,20 @@ fn computed_fields(file: FileLayout) -> List<Computed> {
   var computed = List<Computed>()
   for index, layout in file.all_layouts() {
     for field in layout.fields {
-      measure = field.measure() else continue
+      measure = layout.measure_of(field) else continue
       :number(picture) = field.picture else panic("a computed field is a number")
+      level = if field.source is :sequence(sequence) {
+        file.level_of_scope(sequence.within) else panic("a sequence's group exists")
+      } else {
+        file.level_of(layout)
+      }
+
       computed.push(Computed {
         layout: index,
         layout_name: layout.name,
         field,
         picture,
-        level: file.level_of(layout),
+        level,
         tally: Tally(measure, file),
       })
     }
