@@ -18,6 +18,9 @@ pub table Padding | byte: u8 {
   spaces          | ' '
 }
 
+// An i128 holds every number of this many digits.
+const i128_digits = 38
+
 // What an overpunched digit from 0 to 9 becomes.
 const positive_punches = `{ABCDEFGHI`
 const negative_punches = `}JKLMNOPQR`
@@ -44,6 +47,15 @@ internal fn encode(number: i128, width: Size, sign: Sign, padding: Padding) -> L
     :zeros => with_sign(pad_left(digits, width - needed, '0'), sign, is_negative)
     :spaces => pad_left(with_sign(copy digits, sign, is_negative), width - needed, ' ')
   }
+}
+
+// Returns the largest magnitude that `width` columns hold, for a number of the given sign. It stops
+// at 38 digits, which no count or total can reach.
+internal fn capacity(width: Size, sign: Sign, is_negative: Bool) -> i128 {
+  digits = min(width - sign_width(sign, is_negative), i128_digits)
+  var nines: i128 = 0
+  for _ in 0..digits { nines = nines * 10 + 9 }
+  nines
 }
 
 internal fn pad_left(bytes: [u8], count: Size, fill: u8) -> List<u8> {

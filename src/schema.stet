@@ -1,4 +1,6 @@
 // A checked declaration, in the form that writing needs.
+import ./batching { Bound }
+import ./numbers
 import ./layouts { Field, FileLayout, Layout, LineEnding }
 import ./pictures { NumberPicture }
 import ./tallies { Tally }
@@ -8,7 +10,8 @@ internal data Schema {
   details: Map<Text, DetailLayout>,
   levels: List<Level>,
   computed: List<Computed>,
-  keys: Set<Text>,  // Those of every level.
+  bounds: List<Bound>,  // What starts a new group, with the innermost first.
+  keys: Set<Text>,      // Those of every level.
   file_values: Set<Text>,
   line_ending: LineEnding,
 }
@@ -52,7 +55,23 @@ internal fn Schema.new(file: FileLayout) -> Schema {
   })
 
   computed = computed_fields(file)
-  Schema { layouts, details, levels, computed, keys, file_values, line_ending: file.line_ending }
+
+  // The file and a record can't be split.
+  var bounds = computed
+    .filter(field => 1 <= field.level <= file.groups.size)
+    .map(field => bound_of(field, levels))
+  bounds.sort_by(bound => -bound.level)
+
+  Schema {
+    layouts,
+    details,
+    levels,
+    computed,
+    bounds,
+    keys,
+    file_values,
+    line_ending: file.line_ending,
+  }
 }
 
 fn computed_fields(file: FileLayout) -> List<Computed> {
@@ -79,6 +98,34 @@ fn computed_fields(file: FileLayout) -> List<Computed> {
   }
 
   computed
+}
+
+// Returns the range that a computed field has room for.
+fn bound_of(computed: Computed, levels: [Level]) -> Bound {
+  width = computed.field.width()
+  sign = computed.picture.sign
+  capacity = numbers.capacity(width, sign, false)
+  high = if computed.field.source is :sequence(sequence) {
+    capacity - sequence.start + 1
+  } else {
+    capacity
+  }
+
+  // Splitting can't mend a negative total that has no sign, and later records still may.
+  low = if sign is :unsigned { i128.min_value() } else { -numbers.capacity(width, sign, true) }
+  Bound {
+    level: computed.level,
+    tally: computed.tally,
+    low,
+    high,
+    overheads: overheads(computed.tally, levels),
+  }
+}
+
+fn overheads(tally: Tally, levels: [Level]) -> List<Int> {
+  each_level =
+    List.filled_by(levels.size, at => tally.of_group(at, levels[at].header, levels[at].trailer))
+  List.filled_by(levels.size, at => each_level[at..].sum())
 }
 
 fn index_of(layout: Layout, layouts: [Layout]) -> Size {

@@ -59,6 +59,19 @@ internal fn Tally.of_row(self, row: Row) -> Int {
   if term.addend is some(field) { row.units[field] } else { 1 }
 }
 
+internal fn Tally.of_rows(self, rows: [Row]) -> i128 {
+  var sum: i128 = 0
+  for row in rows { sum += @of_row(row) }
+  sum
+}
+
+// Returns what a group adds by itself, with its header and trailer. Those never have an addend or a
+// condition.
+internal fn Tally.of_group(self, level: Size, header: Size?, trailer: Size?) -> Int {
+  Int(@counts_groups[level])
+    + [header, trailer].count(edge => edge is some(layout) and @terms[layout] is not none)
+}
+
 internal fn Tally.of_entry(self, entry: Entry) -> Int {
   line = if entry.row is some(row) { @of_row(row) } else { 0 }
   if entry.mark is :opening(level, _) and @counts_groups[level] { line + 1 } else { line }

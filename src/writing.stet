@@ -1,4 +1,5 @@
 // Turns records into a file.
+import ./batching
 import ./computing
 import ./drafting
 import ./entries
@@ -19,7 +20,7 @@ internal fn write(schema: Schema, records: [Record], given: [(Text, Value)]) -> 
     details.push(drafting.draft_record(schema, record, index, file_values, edit misfits))
   }
 
-  turns = grouping.gather(schema.levels, records)
+  turns = batching.split(grouping.gather(schema.levels, records), details, schema.bounds)
   var nested = entries.nest(turns, schema.levels.size, details)
   drafting.draft_edges(schema, edit nested, records, file_values, edit misfits)
   computing.fill_all(schema, edit nested, edit misfits)
