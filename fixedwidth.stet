@@ -19,6 +19,7 @@ pub type Format = formats.Format
 pub type BadLayout = checking.BadLayout
 pub type FileLayout = layouts.FileLayout
 pub type Group = layouts.Group
+pub type Limit = layouts.Limit
 pub type LineEnding = layouts.LineEnding
 pub type Layout = layouts.Layout
 pub type Field = layouts.Field
@@ -97,6 +98,16 @@ pub fn date(
   first_year: time.Year = 2000,
 ) -> Field {
   Field { name, first, last, picture: :date(DatePicture { order, first_year }) }
+}
+
+// A limit on a count.
+pub fn max_count(most: Int, take of: Selection = :details) -> Limit {
+  Limit { measure: Measure { of }, most: whole(most) }
+}
+
+// A limit on the total of a detail field, on either side of zero.
+pub fn max_total(field: Str, take most: Value, take of: Selection = :details) -> Limit {
+  Limit { measure: Measure { of, field }, most }
 }
 
 // A whole number, as a value for a number field.

@@ -1,6 +1,6 @@
 // Finds the mistakes in a declaration, so that they show up before any record does.
 import decimal { Places }
-import ./layouts { Field, FileLayout, Layout, Measure, Selection }
+import ./layouts { Field, FileLayout, Layout, Limit, Measure, Selection }
 import ./numbers
 import ./tallies
 
@@ -32,6 +32,14 @@ internal fn find_mistakes(file: FileLayout) -> List<Text> {
     }
   }
 
+  for group in file.levels() {
+    for limit in group.limits {
+      _ = units_of_limit(limit, file) catch Mistake { problem } {
+        mistakes.push("{group.name}, limit on {limit.name()}: {problem}")
+      }
+    }
+  }
+
   mistakes
 }
 
@@ -54,6 +62,14 @@ fn check_computed(field: Field, layout: Layout, file: FileLayout) {
       fail Mistake("can restart only in something that its line is inside")
     }
   }
+}
+
+// Returns a limit in the units of what it measures.
+internal fn units_of_limit(limit: Limit, file: FileLayout) -> i128 {
+  places = places_of(limit.measure, file)
+  :number(most) = limit.most else fail Mistake("must be a number")
+  if most.units < 0 { fail Mistake("can't be negative") }
+  most.units_at(places) else fail Mistake("has more decimal places than what it measures")
 }
 
 // Returns the decimal places of a count or a total. It fails for one that would leave out what it

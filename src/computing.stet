@@ -1,6 +1,6 @@
-// Fills in the fields that the writer works out.
+// Fills in the fields that the writer works out, and holds the result to the declared limits.
 import ./entries { Entry }
-import ./results { Misfit }
+import ./results { Misfit, Place }
 import ./schema { Computed, Schema }
 
 internal fn fill_all(schema: Schema, edit nested: [Entry], edit misfits: List<Misfit>) {
@@ -48,4 +48,21 @@ fn show(computed: Computed, number: i128, edit entry: Entry, edit misfits: List<
   }
 
   row.put(field, bytes)
+}
+
+// Reports each group that's beyond a limit. That can be the file, or a group whose first record is
+// too much by itself.
+internal fn check_limits(schema: Schema, nested: [Entry], edit misfits: List<Misfit>) {
+  for ceiling in schema.ceilings {
+    for (start, end) in entries.spans(nested, ceiling.bound.level) {
+      if ceiling.bound.allows(ceiling.bound.tally.of_entries(nested[start..end])) { continue }
+      (place, layout) = if nested[start].mark is :opening(_, some(record)) {
+        (Place.group(record), ceiling.group[..])
+      } else {
+        (Place.file, "")
+      }
+
+      misfits.push(Misfit { place, layout, field: ceiling.name, reason: :over_limit(ceiling.most) })
+    }
+  }
 }

@@ -8,7 +8,8 @@ pub data FileLayout {
   groups: List<Group> = [],  // From the outside in.
   header: Layout? = none,
   trailer: Layout? = none,
-  values: List<Text> = [],  // Names whose values are given once for the whole file.
+  values: List<Text> = [],   // Names whose values are given once for the whole file.
+  limits: List<Limit> = [],  // A file that would go beyond one is refused.
   line_ending: LineEnding = :lf,
 }
 
@@ -19,7 +20,12 @@ pub data Group {
   keys: List<Text> = [],
   header: Layout? = none,
   trailer: Layout? = none,
+  // A new group starts at these, as it does where a field would overflow.
+  limits: List<Limit> = [],
 }
+
+// The furthest from zero that a count or a total may go. `most` is a number.
+pub data Limit { measure: Measure, most: Value }
 
 // What follows each line, including the last.
 pub table LineEnding | characters: Str {
@@ -91,9 +97,13 @@ pub fn Field.sequence(
   Field { ..self, source: :sequence(Sequence { within, of, start }) }
 }
 
+internal fn Limit.name(self) -> Text {
+  if @measure.field is some(field) { "total of {field}" } else { "count" }
+}
+
 // Returns the groups, with the whole file as one around them and a single record as one inside.
 internal fn FileLayout.levels(self) -> List<Group> {
-  [Group { name: "file", header: @header, trailer: @trailer }]
+  [Group { name: "file", header: @header, trailer: @trailer, limits: @limits }]
     + @groups
     + [Group { name: "record" }]
 }

@@ -1,3 +1,5 @@
+import ./values { Number }
+
 // Why a value can't be written.
 pub type Reason =
   | too_long(Int, Int)  // The columns that it needs, and the columns that the field has.
@@ -12,6 +14,7 @@ pub type Reason =
   | unexpected  // No field or key takes a value of this name from there.
   | repeated
   | unknown_layout
+  | over_limit(Number)
 
 pub type Kind = text | number | date
 
@@ -34,6 +37,7 @@ pub Reason is Shown {
       :unexpected => "isn't a value that can be given here"
       :repeated => "was given more than once"
       :unknown_layout => "isn't the name of a detail layout"
+      :over_limit(most) => "is beyond its limit of {most}"
     }
   }
 }

@@ -23,7 +23,8 @@ pub fn File.text(self) -> Text {
   contents
 }
 
-// `layout` or `field` is empty if the reason doesn't concern one.
+// `layout` or `field` is empty if the reason doesn't concern one. For a limit, they name the group
+// and what's limited.
 pub data Misfit { place: Place, layout: Text, field: Text, reason: Reason }
 
 pub data Misfits { all: List<Misfit> }

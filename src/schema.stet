@@ -1,15 +1,18 @@
 // A checked declaration, in the form that writing needs.
 import ./batching { Bound }
+import ./checking
 import ./numbers
 import ./layouts { Field, FileLayout, Layout, LineEnding }
 import ./pictures { NumberPicture }
 import ./tallies { Tally }
+import ./values { Number }
 
 internal data Schema {
   layouts: List<Layout>,
   details: Map<Text, DetailLayout>,
   levels: List<Level>,
   computed: List<Computed>,
+  ceilings: List<Ceiling>,
   bounds: List<Bound>,  // What starts a new group, with the innermost first.
   keys: Set<Text>,      // Those of every level.
   file_values: Set<Text>,
@@ -35,6 +38,9 @@ internal data Computed {
   tally: Tally,
 }
 
+// A declared limit, with the names that a group beyond it is reported by.
+internal data Ceiling { bound: Bound, group: Text, name: Text, most: Number }
+
 // The declaration must have no mistakes.
 internal fn Schema.new(file: FileLayout) -> Schema {
   layouts = file.all_layouts()
@@ -56,10 +62,12 @@ internal fn Schema.new(file: FileLayout) -> Schema {
 
   computed = computed_fields(file)
 
-  // The file and a record can't be split.
-  var bounds = computed
-    .filter(field => 1 <= field.level <= file.groups.size)
-    .map(field => bound_of(field, levels))
+  ceilings = ceilings_of(file, levels)
+  var bounds =
+    computed.map(field => bound_of(field, levels)) + ceilings.map(ceiling => ceiling.bound)
+
+  // The file and a record aren't split.
+  bounds.retain(bound => 1 <= bound.level <= file.groups.size)
   bounds.sort_by(bound => -bound.level)
 
   Schema {
@@ -67,6 +75,7 @@ internal fn Schema.new(file: FileLayout) -> Schema {
     details,
     levels,
     computed,
+    ceilings,
     bounds,
     keys,
     file_values,
@@ -98,6 +107,21 @@ fn computed_fields(file: FileLayout) -> List<Computed> {
   }
 
   computed
+}
+
+fn ceilings_of(file: FileLayout, levels: [Level]) -> List<Ceiling> {
+  var ceilings = List<Ceiling>()
+  for level, group in file.levels() {
+    for limit in group.limits {
+      :number(most) = limit.most else panic("a limit is a number")
+      high = checking.units_of_limit(limit, file) catch _ { panic("the limits have been checked") }
+      tally = Tally(limit.measure, file)
+      bound = Bound { level, tally, low: -high, high, overheads: overheads(tally, levels) }
+      ceilings.push(Ceiling { bound, group: group.name, name: limit.name(), most })
+    }
+  }
+
+  ceilings
 }
 
 // Returns the range that a computed field has room for.

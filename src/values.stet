@@ -10,6 +10,10 @@ pub type Number { pub readonly units: Int, pub readonly places: Places }
 
 pub Number is Equal
 
+pub Number is Shown {
+  fn text(self) -> Text { decimal.text(@units, @places) }
+}
+
 pub fn Number.new(units: Int, places: Places) -> Number {
   var number = Number { units, places }
   while number.places > 0 and number.units % 10 == 0 {

@@ -24,6 +24,7 @@ internal fn write(schema: Schema, records: [Record], given: [(Text, Value)]) -> 
   var nested = entries.nest(turns, schema.levels.size, details)
   drafting.draft_edges(schema, edit nested, records, file_values, edit misfits)
   computing.fill_all(schema, edit nested, edit misfits)
+  computing.check_limits(schema, nested, edit misfits)
   if not misfits.is_empty() { fail Misfits { all: misfits } }
 
   var lines = List<Line>()

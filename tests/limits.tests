@@ -1,0 +1,69 @@
+import fixedwidth {
+  FileLayout, Group, Limit, Record, amount, literal, max_count, max_total, number, text, whole,
+}
+import ./helpers { layout, lines_of, misfits_in, mistakes_in }
+
+type Usd = Decimal(2)
+type Mills = Decimal(3)
+
+fn limited(take limits: List<Limit>) -> FileLayout {
+  FileLayout {
+    groups: [Group { name: "batch", header: layout("header", 1, [literal(1, 1, "|")]), limits }],
+    details: [layout("item", 5, [text("code", 1, 1), number("amount", 2, 5, 2, :minus)])],
+  }
+}
+
+fn item(code: Str, dollars: Usd) -> Record {
+  Record("item", [("code", :text(code)), ("amount", amount(dollars))])
+}
+
+// Returns the codes of the records, with a bar before each batch.
+fn batches(take limits: List<Limit>) -> Text {
+  records = [item("a", 1), item("b", 1.5), item("a", 0.01), item("b", -2.5), item("b", -2.5)]
+  lines_of(limited(limits), records).map(line => line[..1]).join("")
+}
+
+test batches {
+  []                                      => "|ababb"
+  [max_count(2)]                          => "|ab|ab|b"
+  [max_count(4, :lines)]                  => "|aba|bb"
+  [max_count(1, :having("code", ["b"]))]  => "|aba|b|b"
+  [max_total("amount", amount(Usd(2.5)))] => "|ab|ab|b"
+  [max_total("amount", whole(3))]         => "|ababb"
+  [max_total("amount", whole(3)), max_count(4)] => "|abab|b"
+}
+
+test "a group can limit the groups inside it" {
+  var file = limited([max_count(1)])
+  header = layout("lot header", 1, [literal(1, 1, "L")])
+  file.groups.insert(0, Group { name: "lot", header, limits: [max_count(2, :named(["batch"]))] })
+  expect lines_of(file, List.filled(3, item("a", 1))).map(line => line[..1]).join("") == "L|a|aL|a"
+}
+
+test "a record that's beyond a limit by itself is refused" {
+  file = limited([max_total("amount", amount(Usd(2.5)))])
+  expect misfits_in(file, [item("a", 1), item("a", each(Usd(2.51), -9)), item("a", 0)])
+    == ["group from records[1], batch, total of amount: is beyond its limit of 2.5"]
+}
+
+test "a file that's beyond a limit is refused" {
+  file = FileLayout { ..limited([max_count(1)]), limits: [max_count(2, :named(["batch"]))] }
+  expect misfits_in(file, List.filled(2, item("a", 1))).is_empty()
+  expect misfits_in(file, List.filled(3, item("a", 1))) == ["file, count: is beyond its limit of 2"]
+}
+
+test "a limit has to make sense" {
+  limits: List<Limit> = [
+    max_count(-1),
+    max_total("amount", :text("5")),
+    max_total("amount", amount(Mills(0.001))),
+    max_total("sum", whole(5)),
+  ]
+
+  expect mistakes_in(limited(limits)) == [
+    "batch, limit on count: can't be negative",
+    "batch, limit on total of amount: must be a number",
+    "batch, limit on total of amount: has more decimal places than what it measures",
+    "batch, limit on total of sum: no selected detail layout has a field sum",
+  ]
+}
