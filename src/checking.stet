@@ -55,6 +55,10 @@ fn check_computed(field: Field, layout: Layout, file: FileLayout) {
     fail Mistake("has {picture.places} decimal places, and what it measures has {places}")
   }
 
+  if field.source is :hash(_) and picture.sign is not :unsigned {
+    fail Mistake("a hash total can't have a sign")
+  }
+
   if field.source is :sequence(sequence) {
     is_inside =
       file.level_of_scope(sequence.within) is some(level) and level <= file.level_of(layout)

@@ -1,5 +1,7 @@
 // Fills in the fields that the writer works out, and holds the result to the declared limits.
 import ./entries { Entry }
+import ./layouts { Field }
+import ./numbers
 import ./results { Misfit, Place }
 import ./schema { Computed, Schema }
 
@@ -18,8 +20,17 @@ internal fn fill_all(schema: Schema, edit nested: [Entry], edit misfits: List<Mi
 
 // Writes one group's count or total, on whichever of its lines shows it.
 fn fill_summary(computed: Computed, edit group: [Entry], edit misfits: List<Misfit>) {
-  sum = computed.tally.of_entries(group)
-  for edit entry in group { show(computed, sum, edit entry, edit misfits) }
+  number = summarize(computed.field, computed.tally.of_entries(group))
+  for edit entry in group { show(computed, number, edit entry, edit misfits) }
+}
+
+// Returns what a field shows for a group's count or total.
+fn summarize(field: Field, sum: i128) -> i128 {
+  if field.source is :hash(_) {
+    return sum % (numbers.capacity(field.width(), :unsigned, false) + 1)
+  }
+
+  sum
 }
 
 fn fill_sequence(computed: Computed, start: u64, edit group: [Entry], edit misfits: List<Misfit>) {

@@ -46,6 +46,7 @@ pub type Source =
   | optional(Padding)
   | fixed(Value)
   | summary(Measure)
+  | hash(Measure)
   | sequence(Sequence)
 
 // The total of the selected detail lines' `field`. With no field, it's a count of the selection.
@@ -83,6 +84,12 @@ pub fn Field.count(take self, take of: Selection = :details) -> Field {
 // Makes the field the total of a detail field. It covers what a count in its place would.
 pub fn Field.total(take self, field: Str, take of: Selection = :details) -> Field {
   Field { ..self, source: :summary(Measure { of, field }) }
+}
+
+// Makes the field a checksum: as many of a total's last digits as it has columns for. It can't
+// overflow, so it never starts a new group.
+pub fn Field.hash_total(take self, field: Str, take of: Selection = :details) -> Field {
+  Field { ..self, source: :hash(Measure { of, field }) }
 }
 
 // Makes the field a sequence number. It shows the number of the latest thing that `of` selects, up
@@ -139,7 +146,7 @@ internal fn Layout.find(self, name: Str) -> Size? {
 // Returns what a computed field counts or adds up, and none for any other field.
 internal fn Layout.measure_of(self, field: Field) -> Measure? {
   match field.source {
-    :summary(measure) => measure
+    :summary(measure) | :hash(measure) => measure
     :sequence(sequence) => Measure { of: sequence.of else :named([@name]) }
     :supplied | :optional(_) | :fixed(_) => none
   }

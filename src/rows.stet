@@ -46,7 +46,8 @@ internal fn draft(
 
 fn cell_for(field: Field, values: Values) -> Cell {
   match field.source {
-    :summary(_) | :sequence(_) => filled(field, ' ')  // It's written once the groups are known.
+    // It's written once the groups are known.
+    :summary(_) | :hash(_) | :sequence(_) => filled(field, ' ')
     :fixed(value) => field.encode(value)
     :supplied => field.encode(values.get(field.name) else fail Reason.missing)
     :optional(padding) => {

@@ -1,8 +1,8 @@
 // A checked declaration, in the form that writing needs.
 import ./batching { Bound }
 import ./checking
-import ./numbers
 import ./layouts { Field, FileLayout, Layout, LineEnding }
+import ./numbers
 import ./pictures { NumberPicture }
 import ./tallies { Tally }
 import ./values { Number }
@@ -61,10 +61,9 @@ internal fn Schema.new(file: FileLayout) -> Schema {
   })
 
   computed = computed_fields(file)
-
   ceilings = ceilings_of(file, levels)
   var bounds =
-    computed.map(field => bound_of(field, levels)) + ceilings.map(ceiling => ceiling.bound)
+    computed.filter_map(field => bound_of(field, levels)) + ceilings.map(ceiling => ceiling.bound)
 
   // The file and a record aren't split.
   bounds.retain(bound => 1 <= bound.level <= file.groups.size)
@@ -124,8 +123,10 @@ fn ceilings_of(file: FileLayout, levels: [Level]) -> List<Ceiling> {
   ceilings
 }
 
-// Returns the range that a computed field has room for.
-fn bound_of(computed: Computed, levels: [Level]) -> Bound {
+// Returns the range that a computed field has room for, or none if it can't overflow.
+fn bound_of(computed: Computed, levels: [Level]) -> Bound? {
+  if computed.field.source is :hash(_) { return none }
+
   width = computed.field.width()
   sign = computed.picture.sign
   capacity = numbers.capacity(width, sign, false)

@@ -63,6 +63,11 @@ test "a new batch starts before its sequence would overflow" {
   expect written(file, List.filled(11, Record("item", []))) == expected
 }
 
+test "a hash total keeps its last digits, and starts no batch" {
+  file = batched(number("hash", 2, 3).hash_total("amount"))
+  expect written(file, [99, 1, 4005].map(item)) == "99 1 4005 =05"
+}
+
 test "a record that's too large for any batch is reported, and spoils no other batch" {
   expect misfits_in(batched(number("total", 2, 3).total("amount")), [1, 100, 2].map(item))
     == ["group from records[1], trailer, total: needs 3 columns, and has 2"]

@@ -107,6 +107,7 @@ test "a total may be larger than an Int" {
 test "a measure that would miss what it's meant for is refused" {
   n = number("n", 1, 4)
   (field, problem) = each(
+    (number("n", 1, 4, 2, :minus).hash_total("amount"), "a hash total can't have a sign"),
     (text("n", 1, 4).count(), "only a number field can be computed"),
     (number("n", 1, 4, 1).count(), "has 1 decimal places, and what it measures has 0"),
     (n.total("amount"), "has 0 decimal places, and what it measures has 2"),
