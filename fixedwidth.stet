@@ -20,6 +20,7 @@ pub type BadLayout = checking.BadLayout
 pub type FileLayout = layouts.FileLayout
 pub type Group = layouts.Group
 pub type Limit = layouts.Limit
+pub type Blocks = layouts.Blocks
 pub type LineEnding = layouts.LineEnding
 pub type Layout = layouts.Layout
 pub type Field = layouts.Field

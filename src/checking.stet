@@ -1,6 +1,6 @@
 // Finds the mistakes in a declaration, so that they show up before any record does.
 import decimal { Places }
-import ./layouts { Field, FileLayout, Layout, Limit, Measure, Selection }
+import ./layouts { Blocks, Field, FileLayout, Layout, Limit, Measure, Selection }
 import ./numbers
 import ./tallies
 
@@ -24,6 +24,7 @@ internal fn find_mistakes(file: FileLayout) -> List<Text> {
 
   for layout in layouts { check_layout(layout, edit mistakes) }
   check_edge_values(file, edit mistakes)
+  if file.blocks is some(blocks) { check_blocks(blocks, edit mistakes) }
   for layout in layouts {
     for field in layout.fields {
       check_computed(field, layout, file) catch Mistake { problem } {
@@ -53,6 +54,10 @@ fn check_computed(field: Field, layout: Layout, file: FileLayout) {
   places = places_of(measure, file)
   if picture.places != places {
     fail Mistake("has {picture.places} decimal places, and what it measures has {places}")
+  }
+
+  if field.source is :block_count and (file.blocks is none or file.level_of(layout) != 0) {
+    fail Mistake("a block count goes in the header or trailer of a file that has blocks")
   }
 
   if field.source is :hash(_) and picture.sign is not :unsigned {
@@ -145,6 +150,18 @@ fn check_edge_values(file: FileLayout, edit mistakes: List<Text>) {
           )
         }
       }
+    }
+  }
+}
+
+fn check_blocks(blocks: Blocks, edit mistakes: List<Text>) {
+  if blocks.lines < 1 {
+    mistakes.push("file: a block can't have {blocks.lines} lines")
+  }
+
+  for field in blocks.filler.fields {
+    if field.source is not :fixed(_) {
+      mistakes.push("{blocks.filler.name}, {field.name}: a filler's fields have to be fixed")
     }
   }
 }

@@ -12,25 +12,30 @@ internal fn fill_all(schema: Schema, edit nested: [Entry], edit misfits: List<Mi
       if computed.field.source is :sequence(sequence) {
         fill_sequence(computed, sequence.start, edit group, edit misfits)
       } else {
-        fill_summary(computed, edit group, edit misfits)
+        fill_summary(computed, schema.block_lines, edit group, edit misfits)
       }
     }
   }
 }
 
 // Writes one group's count or total, on whichever of its lines shows it.
-fn fill_summary(computed: Computed, edit group: [Entry], edit misfits: List<Misfit>) {
-  number = summarize(computed.field, computed.tally.of_entries(group))
+fn fill_summary(
+  computed: Computed,
+  block_lines: Int,
+  edit group: [Entry],
+  edit misfits: List<Misfit>,
+) {
+  number = summarize(computed.field, computed.tally.of_entries(group), block_lines)
   for edit entry in group { show(computed, number, edit entry, edit misfits) }
 }
 
 // Returns what a field shows for a group's count or total.
-fn summarize(field: Field, sum: i128) -> i128 {
-  if field.source is :hash(_) {
-    return sum % (numbers.capacity(field.width(), :unsigned, false) + 1)
+fn summarize(field: Field, sum: i128, block_lines: Int) -> i128 {
+  match field.source {
+    :hash(_) => sum % (numbers.capacity(field.width(), :unsigned, false) + 1)
+    :block_count => (sum + block_lines - 1) / block_lines
+    else => sum
   }
-
-  sum
 }
 
 fn fill_sequence(computed: Computed, start: u64, edit group: [Entry], edit misfits: List<Misfit>) {

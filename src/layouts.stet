@@ -10,6 +10,7 @@ pub data FileLayout {
   trailer: Layout? = none,
   values: List<Text> = [],   // Names whose values are given once for the whole file.
   limits: List<Limit> = [],  // A file that would go beyond one is refused.
+  blocks: Blocks? = none,
   line_ending: LineEnding = :lf,
 }
 
@@ -26,6 +27,10 @@ pub data Group {
 
 // The furthest from zero that a count or a total may go. `most` is a number.
 pub data Limit { measure: Measure, most: Value }
+
+// Fills the end of the file with `filler`, up to a multiple of `lines` lines. No count includes the
+// filler, apart from a block count.
+pub data Blocks { lines: Int, filler: Layout }
 
 // What follows each line, including the last.
 pub table LineEnding | characters: Str {
@@ -48,6 +53,7 @@ pub type Source =
   | summary(Measure)
   | hash(Measure)
   | sequence(Sequence)
+  | block_count
 
 // The total of the selected detail lines' `field`. With no field, it's a count of the selection.
 pub data Measure { of: Selection, field: Text? = none }
@@ -104,6 +110,9 @@ pub fn Field.sequence(
   Field { ..self, source: :sequence(Sequence { within, of, start }) }
 }
 
+// Makes the field the count of the file's blocks. It goes in the file's header or trailer.
+pub fn Field.block_count(take self) -> Field { Field { ..self, source: :block_count } }
+
 internal fn Limit.name(self) -> Text {
   if @measure.field is some(field) { "total of {field}" } else { "count" }
 }
@@ -117,7 +126,9 @@ internal fn FileLayout.levels(self) -> List<Group> {
 
 // Returns the detail layouts, and then all the others.
 internal fn FileLayout.all_layouts(self) -> List<Layout> {
-  @details + @levels().flat_map(group => group.edges())
+  var layouts = @details + @levels().flat_map(group => group.edges())
+  if @blocks is some(blocks) { layouts.push(blocks.filler) }
+  layouts
 }
 
 // Returns whichever of a header and a trailer the group has.
@@ -148,6 +159,7 @@ internal fn Layout.measure_of(self, field: Field) -> Measure? {
   match field.source {
     :summary(measure) | :hash(measure) => measure
     :sequence(sequence) => Measure { of: sequence.of else :named([@name]) }
+    :block_count => Measure { of: :lines }
     :supplied | :optional(_) | :fixed(_) => none
   }
 }

@@ -47,7 +47,7 @@ internal fn draft(
 fn cell_for(field: Field, values: Values) -> Cell {
   match field.source {
     // It's written once the groups are known.
-    :summary(_) | :hash(_) | :sequence(_) => filled(field, ' ')
+    :summary(_) | :hash(_) | :sequence(_) | :block_count => filled(field, ' ')
     :fixed(value) => field.encode(value)
     :supplied => field.encode(values.get(field.name) else fail Reason.missing)
     :optional(padding) => {

@@ -16,6 +16,8 @@ internal data Schema {
   bounds: List<Bound>,  // What starts a new group, with the innermost first.
   keys: Set<Text>,      // Those of every level.
   file_values: Set<Text>,
+  block_lines: Int,  // It's 1 if the file has no blocks.
+  filler: Size?,
   line_ending: LineEnding,
 }
 
@@ -78,6 +80,8 @@ internal fn Schema.new(file: FileLayout) -> Schema {
     bounds,
     keys,
     file_values,
+    block_lines: file.blocks?.lines else 1,
+    filler: file.blocks.map(blocks => index_of(blocks.filler, layouts)),
     line_ending: file.line_ending,
   }
 }

@@ -25,11 +25,18 @@ internal fn write(schema: Schema, records: [Record], given: [(Text, Value)]) -> 
   drafting.draft_edges(schema, edit nested, records, file_values, edit misfits)
   computing.fill_all(schema, edit nested, edit misfits)
   computing.check_limits(schema, nested, edit misfits)
+  filler = schema.filler.map(
+    layout => rows.draft(schema.layouts, layout, :file, file_values, edit misfits)
+  )
   if not misfits.is_empty() { fail Misfits { all: misfits } }
 
   var lines = List<Line>()
   for entry in take nested {
     if take entry.row is some(row) { lines.push(row.into_line(schema.layouts)) }
+  }
+
+  if filler is some(row) {
+    lines.grow_to(lines.size.round_up(schema.block_lines), row.into_line(schema.layouts))
   }
 
   File { lines, line_ending: schema.line_ending }
