@@ -1,0 +1,93 @@
+// The layout of a US ACH file of PPD entries, such as a payroll. A real one also has to follow its
+// bank's rules.
+import fixedwidth {
+  Blocks, Field, FileLayout, Group, Layout, Selection, date, digits, literal, number, text,
+}
+
+pub fn file_layout() -> FileLayout {
+  FileLayout {
+    values: ["bank routing", "bank id", "bank name", "company id", "company", "created"],
+    header: line("file header", [
+      literal(1, 3, "101"),
+      digits("bank routing", 5, 13),
+      text("company id", 14, 23),
+      date("created", 24, 29, :yymmdd),
+      literal(34, 40, "A094101"),
+      text("bank name", 41, 63, :cut),
+      text("company", 64, 86, :cut),
+    ]),
+    groups: [batch()],
+    details: [entry(), addenda()],
+    trailer: line("file control", [
+      literal(1, 1, "9"),
+      number("batches", 2, 7).count(:named(["batch"])),
+      number("blocks", 8, 13).block_count(),
+      number("entries and addenda", 14, 21).count(),
+      number("entry hash", 22, 31).hash_total("routing"),
+      number("debits", 32, 43, 2).total("amount", debits()),
+      number("credits", 44, 55, 2).total("amount", credits()),
+    ]),
+    blocks: Blocks { lines: 10, filler: line("filler", [literal(1, 94, "9".repeat(94))]) },
+  }
+}
+
+// Entries share a batch if they have the same purpose and date.
+fn batch() -> Group {
+  batch_number = number("batch number", 88, 94).sequence()
+  Group {
+    name: "batch",
+    keys: ["purpose", "effective"],
+    header: line("batch header", [
+      literal(1, 4, "5200"),
+      text("company", 5, 20, :cut),
+      text("company id", 41, 50),
+      literal(51, 53, "PPD"),
+      text("purpose", 54, 63),
+      date("effective", 70, 75, :yymmdd),
+      literal(79, 79, "1"),
+      digits("bank id", 80, 87),
+      batch_number,
+    ]),
+    trailer: line("batch control", [
+      literal(1, 4, "8200"),
+      number("entries and addenda", 5, 10).count(),
+      number("entry hash", 11, 20).hash_total("routing"),
+      number("debits", 21, 32, 2).total("amount", debits()),
+      number("credits", 33, 44, 2).total("amount", credits()),
+      text("company id", 45, 54),
+      digits("bank id", 80, 87),
+      batch_number,
+    ]),
+  }
+}
+
+fn entry() -> Layout {
+  line("entry", [
+    literal(1, 1, "6"),
+    number("code", 2, 3),
+    number("routing", 4, 11),
+    number("check digit", 12, 12),
+    text("account", 13, 29),
+    number("amount", 30, 39, 2),
+    text("id", 40, 54).optional(),
+    text("name", 55, 76, :cut),
+    number("addenda", 79, 79).count(:named(["addenda"])),
+    digits("bank id", 80, 87),
+    number("trace", 88, 94).sequence(),
+  ])
+}
+
+fn addenda() -> Layout {
+  line("addenda", [
+    literal(1, 3, "705"),
+    text("note", 4, 83, :cut),
+    number("addenda number", 84, 87).sequence(:record),
+    number("entry's trace", 88, 94).sequence(of: :named(["entry"])),
+  ])
+}
+
+fn credits() -> Selection { :having("code", ["22", "32"]) }
+
+fn debits() -> Selection { :having("code", ["27", "37"]) }
+
+fn line(name: Str, take fields: List<Field>) -> Layout { Layout { name, length: 94, fields } }
