@@ -1,4 +1,5 @@
 // Writes a number into a fixed count of columns.
+import ./reading { are_digits, is_printable, number_in, without_leading_spaces }
 import ./reason { Reason }
 
 // How a field shows its sign. The examples are 12 and -12 in four columns.
@@ -35,17 +36,36 @@ internal table sign_width(sign: Sign, is_negative: Bool) -> Size {
 
 // Returns `number` in exactly `width` columns.
 internal fn encode(number: i128, width: Size, sign: Sign, padding: Padding) -> List<u8> {
+  claim if succeeds { result.size == width and is_printable(result) }
+  claim if succeeds { number_in(result, sign) == some(number) }
+
+  // Nothing that fits is refused.
+  spec room = width - sign_width(sign, number < 0)
+
+  claim succeeds
+    == ((number >= 0 or sign is not :unsigned)
+      and room >= 1
+      and -pow10(room) < number < pow10(room))
+
   is_negative = number < 0
   if is_negative and sign is :unsigned { fail Reason.negative }
 
   printed = number.text()
   digits = printed.bytes[Int(is_negative)..]
   needed = digits.size + sign_width(sign, is_negative)
+  spec magnitude = if is_negative { -number } else { number }
+  prove digits == decimal(magnitude)
+  proof decimal_digits(magnitude, room)
   if needed > width { fail Reason.too_long(needed, width) }
+  proof zeros_add_nothing(width - needed, digits)
 
   match padding {
     :zeros => with_sign(pad_left(digits, width - needed, '0'), sign, is_negative)
-    :spaces => pad_left(with_sign(copy digits, sign, is_negative), width - needed, ' ')
+    :spaces => {
+      signed = with_sign(copy digits, sign, is_negative)
+      proof spaces_are_skipped(width - needed, signed)
+      pad_left(signed, width - needed, ' ')
+    }
   }
 }
 
@@ -59,12 +79,19 @@ internal fn capacity(width: Size, sign: Sign, is_negative: Bool) -> i128 {
 }
 
 internal fn pad_left(bytes: [u8], count: Size, fill: u8) -> List<u8> {
+  claim result == repeated_byte(fill, count) + bytes
+
   var padded = List.filled(count, fill)
   padded.extend(bytes)
   padded
 }
 
 fn with_sign(take digits: List<u8>, sign: Sign, is_negative: Bool) -> List<u8> {
+  proved require are_digits(digits), not (is_negative and sign is :unsigned)
+
+  claim result.size == (old digits).size + sign_width(sign, is_negative) and is_printable(result)
+  claim number_in(result, sign) == reading.with_sign(old digits, is_negative)
+
   last = digits.size - 1
   match sign {
     :unsigned => {}
@@ -80,5 +107,43 @@ fn with_sign(take digits: List<u8>, sign: Sign, is_negative: Bool) -> List<u8> {
 }
 
 fn punch(digit: u8, is_negative: Bool) -> u8 {
+  proved require '0' <= digit <= '9'
+
+  claim reading.punched_digit(result) == some(digit)
+    and reading.is_negative_punch(result) == is_negative
+
   if is_negative { negative_punches[digit - '0'] } else { positive_punches[digit - '0'] }
+}
+
+proof fn decimal_digits(n: Int, room: Int) {
+  require n >= 0
+  decreases n
+
+  claim are_digits(decimal(n)) and value_of_digits(decimal(n), 10) == n
+  claim (decimal(n).size <= room) == (room >= 1 and n < pow10(room))
+
+  decimal_back(n)
+  if n >= 10 { decimal_digits(n / 10, room - 1) }
+}
+
+internal proof fn zeros_add_nothing(count: Int, digits: [u8]) {
+  require count >= 0
+  decreases digits.size + count
+
+  claim value_of_digits(repeated_byte('0', count) + digits, 10) == value_of_digits(digits, 10)
+
+  if digits.size > 0 {
+    zeros_add_nothing(count, digits[..digits.size - 1])
+  } else if count > 0 {
+    zeros_add_nothing(count - 1, digits)
+  }
+}
+
+proof fn spaces_are_skipped(count: Int, bytes: [u8]) {
+  require count >= 0
+  decreases count
+
+  claim without_leading_spaces(repeated_byte(' ', count) + bytes) == without_leading_spaces(bytes)
+
+  if count > 0 { spaces_are_skipped(count - 1, bytes) }
 }

@@ -1,0 +1,55 @@
+// What the receiving system sees in a field's columns. Only claims use this, and it shares no code
+// with the writer.
+import ./numbers { Sign }
+
+// Returns the number in some columns, or none if they don't hold one with this kind of sign.
+pub spec fn number_in(columns: [u8], sign: Sign) -> Int? {
+  body = without_leading_spaces(columns)
+  first = try body.first()
+  last = try body.last()
+  after_first = body[1..]
+  before_last = body[..body.size - 1]
+  match sign {
+    :unsigned => with_sign(body, false)
+    :minus => if first == '-' { with_sign(after_first, true) } else { with_sign(body, false) }
+    :leading => if first is '+' | '-' { with_sign(after_first, first == '-') } else { none }
+    :trailing => if last is '+' | '-' { with_sign(before_last, last == '-') } else { none }
+    :trailing_minus => if last is ' ' | '-' { with_sign(before_last, last == '-') } else { none }
+    :overpunch => with_sign(before_last + [try punched_digit(last)], is_negative_punch(last))
+    :leading_overpunch =>
+      with_sign([try punched_digit(first)] + after_first, is_negative_punch(first))
+  }
+}
+
+pub spec fn without_leading_spaces(columns: [u8]) -> [u8] {
+  if columns.size > 0 and columns[0] == ' ' {
+    without_leading_spaces(columns[1..])
+  } else {
+    columns
+  }
+}
+
+pub spec fn with_sign(digits: [u8], is_negative: Bool) -> Int? {
+  if not are_digits(digits) { return none }
+  if is_negative { -value_of_digits(digits, 10) } else { value_of_digits(digits, 10) }
+}
+
+pub spec fn are_digits(bytes: [u8]) -> Bool {
+  bytes.size > 0 and every byte in bytes { '0' <= byte <= '9' }
+}
+
+pub spec fn punched_digit(punch: u8) -> u8? {
+  match punch {
+    '{' | '}' => '0'
+    'A'..='I' => punch - 'A' + '1'
+    'J'..='R' => punch - 'J' + '1'
+    else => none
+  }
+}
+
+pub spec fn is_negative_punch(punch: u8) -> Bool { punch is '}' | 'J'..='R' }
+
+// Whether the bytes take one column each, and none of them ends a line.
+pub spec fn is_printable(bytes: [u8]) -> Bool {
+  every byte in bytes { ' ' <= byte <= '~' }
+}
