@@ -72,9 +72,16 @@ internal fn encode(number: i128, width: Size, sign: Sign, padding: Padding) -> L
 // Returns the largest magnitude that `width` columns hold, for a number of the given sign. It stops
 // at 38 digits, which no count or total can reach.
 internal fn capacity(width: Size, sign: Sign, is_negative: Bool) -> i128 {
+  claim result == pow10(min(width - sign_width(sign, is_negative), 38)) - 1
+
   digits = min(width - sign_width(sign, is_negative), i128_digits)
   var nines: i128 = 0
-  for _ in 0..digits { nines = nines * 10 + 9 }
+  for done in 0..digits {
+    invariant nines == pow10(done) - 1
+
+    nines = nines * 10 + 9
+  }
+
   nines
 }
 

@@ -2,6 +2,7 @@
 import decimal { Places }
 import time
 import ./numbers { Padding, Sign }
+import ./reading { is_printable, number_in }
 import ./reason { Kind, Reason }
 import ./values { Number, Value }
 
@@ -34,6 +35,9 @@ internal data Cell { bytes: List<u8>, units: Int = 0 }
 
 // Returns `value` in exactly `width` columns.
 internal fn Picture.encode(self, value: Value, width: Size) -> Cell {
+  claim if succeeds { result.bytes.size == width and is_printable(result.bytes) }
+  claim if succeeds { shows(self, result.bytes, result.units, value) }
+
   match self {
     :text(picture) => {
       :text(text) = value else fail Reason.wrong_kind(:text)
@@ -54,7 +58,47 @@ internal fn Picture.encode(self, value: Value, width: Size) -> Cell {
   }
 }
 
+// Whether some columns say just what a value does, and if it's a number, whether they say `units`.
+// It doesn't go into a date's digits.
+internal spec fn shows(picture: Picture, columns: [u8], units: Int, value: Value) -> Bool {
+  match picture {
+    :text(style) => value is :text(text) and shows_text(style, columns, text.bytes)
+    :digits => value is :text(text) and shows_digits(columns, text.bytes)
+    :number(style) => value is :number(number) and shows_number(style, columns, units, number)
+    :date(_) => value is :date(_)
+  }
+}
+
+internal spec fn shows_text(picture: TextPicture, columns: [u8], text: [u8]) -> Bool {
+  if text.size > columns.size {
+    return picture.overflow is :cut and columns == text[..columns.size]
+  }
+
+  spaces = repeated_byte(' ', columns.size - text.size)
+  columns == if picture.align is :left { text + spaces } else { spaces + text }
+}
+
+internal spec fn shows_digits(columns: [u8], digits: [u8]) -> Bool {
+  columns == repeated_byte('0', columns.size - digits.size) + digits
+}
+
+internal spec fn shows_number(
+  picture: NumberPicture,
+  columns: [u8],
+  units: Int,
+  number: Number,
+) -> Bool {
+  number_in(columns, picture.sign) == some(units)
+    and number.places <= picture.places
+    and units == number.units * Int(10).power(picture.places - number.places)
+}
+
 fn encode_text(text: [u8], width: Size, picture: TextPicture) -> List<u8> {
+  claim succeeds == (is_printable(text) and (text.size <= width or picture.overflow is :cut))
+  claim if succeeds {
+    result.size == width and is_printable(result) and shows_text(picture, result, text)
+  }
+
   // A line break would end the line early, and any other character outside this range would move
   // the later columns or be misread by a system that takes one byte for each.
   if text.find_where(byte => not ' ' <= byte <= '~') is some(at) { fail Reason.unprintable(at) }

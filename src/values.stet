@@ -15,8 +15,13 @@ pub Number is Shown {
 }
 
 pub fn Number.new(units: Int, places: Places) -> Number {
+  claim result.places <= places and result.units * Int(10).power(places - result.places) == units
+
   var number = Number { units, places }
   while number.places > 0 and number.units % 10 == 0 {
+    invariant number.places <= places
+      and number.units * Int(10).power(places - number.places) == units
+
     number.units /= 10
     number.places -= 1
   }
@@ -27,6 +32,9 @@ pub fn Number.new(units: Int, places: Places) -> Number {
 // Returns the number as it's written with an implied point before its last `places` digits, or none
 // if that would lose a digit.
 internal fn Number.units_at(self, places: Places) -> i128? {
+  claim (result is none) == (@places > places)
+  claim if result is some(units) { units == @units * Int(10).power(places - @places) }
+
   if @places > places { return none }
   i128(@units) * Int(10).pow(places - @places)
 }
