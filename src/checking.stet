@@ -12,6 +12,10 @@ pub BadLayout is Shown {
 }
 
 internal fn find_mistakes(file: FileLayout) -> List<Text> {
+  claim if result.is_empty() {
+    every layout in file.all_layouts() { layout.is_sound() }
+  }
+
   var mistakes = List<Text>()
   layouts = file.all_layouts()
   for name in repeats(names_in(file)) {
@@ -167,6 +171,9 @@ fn check_blocks(blocks: Blocks, edit mistakes: List<Text>) {
 }
 
 fn check_layout(layout: Layout, edit mistakes: List<Text>) {
+  claim mistakes.size >= old mistakes.size
+  claim if mistakes.size == old mistakes.size { layout.is_sound() }
+
   if not 1 <= layout.length <= Size.max_items() {
     mistakes.push("{layout.name}: a line can't have {layout.length} columns")
     return

@@ -177,3 +177,11 @@ internal fn Field.overlaps(self, other: Field) -> Bool {
 }
 
 internal fn Field.encode(self, value: Value) -> Cell { @picture.encode(value, @width()) }
+
+// Whether each field has columns of its own, inside the line.
+internal spec fn Layout.is_sound(self) -> Bool {
+  every i, field in @fields {
+    1 <= field.first <= field.last <= @length
+      and every other in @fields[..i] { other.last < field.first or field.last < other.first }
+  }
+}

@@ -1,6 +1,7 @@
 // A row is a line that's being written.
 import ./layouts { Field, Layout }
 import ./pictures { Cell }
+import ./reading { is_printable }
 import ./reason { Reason }
 import ./results { Line, Misfit, Place }
 import ./values { Value }
@@ -23,6 +24,16 @@ internal fn draft(
   values: Values,
   edit misfits: List<Misfit>,
 ) -> Row {
+  claim result.layout == layout and result.has_its_shape(layouts)
+  claim (old misfits).is_prefix_of(misfits)
+
+  // Every field either shows its value or is reported.
+  claim if layouts[layout].is_sound() {
+    every index, field in layouts[layout].fields {
+      result.shows(field, index, values) or is_reported(misfits, place, field)
+    }
+  }
+
   declared = layouts[layout]
   var row = Row {
     layout,
@@ -32,6 +43,16 @@ internal fn draft(
   }
 
   for index, field in declared.fields {
+    invariant row.layout == layout
+      and row.has_its_shape(layouts)
+      and (old misfits).is_prefix_of(misfits)
+    invariant row.units.size == declared.fields.size
+    invariant if declared.is_sound() {
+      every i in 0..index {
+        row.shows(declared.fields[i], i, values) or is_reported(misfits, place, declared.fields[i])
+      }
+    }
+
     cell = cell_for(field, values) catch reason {
       misfits.push(Misfit { place, layout: declared.name, field: field.name, reason })
       continue
@@ -45,6 +66,10 @@ internal fn draft(
 }
 
 fn cell_for(field: Field, values: Values) -> Cell {
+  claim if succeeds {
+    is_printable(result.bytes) and holds(field, result.bytes, result.units, values)
+  }
+
   match field.source {
     // It's written once the groups are known.
     :summary(_) | :hash(_) | :sequence(_) | :block_count => filled(field, ' ')
@@ -62,10 +87,54 @@ fn filled(field: Field, byte: u8) -> Cell { Cell { bytes: List.filled(field.widt
 internal fn Row.columns(self, field: Field) -> [u8] { @bytes[field.first - 1..field.last] }
 
 internal fn Row.put(edit self, field: Field, bytes: [u8]) {
+  claim @layout == old @layout and @place == old @place and @units == old @units
+  claim @bytes == (old @bytes)[..field.first - 1] + bytes + (old @bytes)[field.last..]
+  claim @bytes.size == old @bytes.size
+
   @bytes[field.first - 1..field.last].copy_from(bytes)
 }
 
 internal fn Row.into_line(take self, layouts: [Layout]) -> Line {
+  claim if (old self).has_its_shape(layouts) { is_as_declared(result, layouts) }
+
   text = @bytes.into_text() else panic("every field is written in ASCII")
   Line { place: @place, layout: layouts[@layout].name, text }
+}
+
+internal spec fn Row.has_its_shape(self, layouts: [Layout]) -> Bool {
+  @layout < layouts.size and @bytes.size == layouts[@layout].length and is_printable(@bytes)
+}
+
+// Whether a line has its layout's length, in characters that take one column each.
+internal spec fn is_as_declared(line: Line, layouts: [Layout]) -> Bool {
+  is_printable(line.text.bytes) and any layout in layouts {
+    layout.name == line.layout and layout.length == line.text.size
+  }
+}
+
+spec fn Row.shows(self, field: Field, index: Int, values: Values) -> Bool {
+  1 <= field.first <= field.last <= @bytes.size
+    and 0 <= index < @units.size
+    and holds(field, @bytes[field.first - 1..field.last], @units[index], values)
+}
+
+// Whether a field's columns have what was declared or supplied for it.
+spec fn holds(field: Field, columns: [u8], units: Int, values: Values) -> Bool {
+  opaque
+
+  match field.source {
+    :fixed(value) => pictures.shows(field.picture, columns, units, value)
+    :supplied =>
+      values.get(field.name) is some(value) and pictures.shows(field.picture, columns, units, value)
+    :optional(padding) => if values.get(field.name) is some(value) {
+      pictures.shows(field.picture, columns, units, value)
+    } else {
+      units == 0 and every byte in columns { byte == padding.byte }
+    }
+    :summary(_) | :hash(_) | :sequence(_) | :block_count => true
+  }
+}
+
+internal spec fn is_reported(misfits: [Misfit], place: Place, field: Field) -> Bool {
+  any misfit in misfits { misfit.place == place and misfit.field == field.name }
 }
