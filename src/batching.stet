@@ -18,6 +18,12 @@ internal fn Bound.allows(self, sum: i128) -> Bool { @low <= sum <= @high }
 // Returns the turns, with a new group opened for each record that its group has no room for.
 // `bounds` has the innermost first, since a new inner group takes room in those around it.
 internal fn split(turns: [Turn], details: [List<Row>], bounds: [Bound]) -> List<Turn> {
+  // It only opens more groups. It never drops or moves a record, or merges two groups.
+  claim result.size == turns.size
+  claim every at, turn in result {
+    turn.record == turns[at].record and turn.opens <= turns[at].opens
+  }
+
   var split_turns = List<Turn>(), sums = List.filled(bounds.size, i128(0))
   for turn in turns {
     amounts = bounds.map(bound => bound.tally.of_rows(details[turn.record]))

@@ -1,11 +1,16 @@
 // Fills in the fields that the writer works out, and holds the result to the declared limits.
-import ./entries { Entry }
+import ./entries { Entry, have_their_shapes }
 import ./layouts { Field }
 import ./numbers
+import ./reading { is_printable }
 import ./results { Misfit, Place }
 import ./schema { Computed, Schema }
 
 internal fn fill_all(schema: Schema, edit nested: [Entry], edit misfits: List<Misfit>) {
+  claim if have_their_shapes(old nested, schema.layouts) {
+    have_their_shapes(nested, schema.layouts)
+  }
+
   for computed in schema.computed {
     for (start, end) in entries.spans(nested, computed.level) {
       edit group = nested[start..end]
@@ -25,6 +30,9 @@ fn fill_summary(
   edit group: [Entry],
   edit misfits: List<Misfit>,
 ) {
+  claim group.size == old group.size
+    and every at, entry in group { keeps_shape((old group)[at], entry) }
+
   number = summarize(computed.field, computed.tally.of_entries(group), block_lines)
   for edit entry in group { show(computed, number, edit entry, edit misfits) }
 }
@@ -39,6 +47,9 @@ fn summarize(field: Field, sum: i128, block_lines: Int) -> i128 {
 }
 
 fn fill_sequence(computed: Computed, start: u64, edit group: [Entry], edit misfits: List<Misfit>) {
+  claim group.size == old group.size
+    and every at, entry in group { keeps_shape((old group)[at], entry) }
+
   var number = i128(start) - 1
   for edit entry in group {
     number += computed.tally.of_entry(entry)
@@ -48,6 +59,8 @@ fn fill_sequence(computed: Computed, start: u64, edit group: [Entry], edit misfi
 
 // Writes `number` if the entry is a line that has the field.
 fn show(computed: Computed, number: i128, edit entry: Entry, edit misfits: List<Misfit>) {
+  claim keeps_shape(old entry, entry)
+
   edit row = entry.row else return
   if row.layout != computed.layout { return }
 
@@ -81,4 +94,12 @@ internal fn check_limits(schema: Schema, nested: [Entry], edit misfits: List<Mis
       misfits.push(Misfit { place, layout, field: ceiling.name, reason: :over_limit(ceiling.most) })
     }
   }
+}
+
+spec fn keeps_shape(before: Entry, after: Entry) -> Bool {
+  row = after.row else return true
+  before.row is some(earlier)
+    and row.layout == earlier.layout
+    and row.bytes.size == earlier.bytes.size
+    and if is_printable(earlier.bytes) { is_printable(row.bytes) } else { true }
 }

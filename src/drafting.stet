@@ -1,5 +1,5 @@
 // Matches the caller's values to fields, and writes them into rows.
-import ./entries { Entry }
+import ./entries { Entry, have_their_shapes }
 import ./records { Record }
 import ./results { Misfit, Place }
 import ./rows { Row, Values }
@@ -23,6 +23,8 @@ internal fn draft_record(
   file_values: Values,
   edit misfits: List<Misfit>,
 ) -> List<Row> {
+  claim every row in result { row.has_its_shape(schema.layouts) }
+
   var drafted = List<Row>()
   for line, detail in record.details {
     place = Place.record(index, line)
@@ -55,6 +57,10 @@ internal fn draft_edges(
   file_values: Values,
   edit misfits: List<Misfit>,
 ) {
+  claim if have_their_shapes(old entries, schema.layouts) {
+    have_their_shapes(entries, schema.layouts)
+  }
+
   for edit entry in entries {
     (layout, first_record) = match entry.mark {
       :opening(level, first_record) => (schema.levels[level].header else continue, first_record)

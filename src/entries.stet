@@ -1,5 +1,6 @@
 // The file in order, with an entry where each group begins and ends.
 import ./grouping { Turn }
+import ./layouts { Layout }
 import ./rows { Row }
 
 // A group's opening and closing have its header and trailer, if it has them.
@@ -11,16 +12,55 @@ internal type Mark = opening(Size, Size?) | closing(Size, Size?) | detail
 
 // Puts each record's rows between the openings and closings of its groups, which have no rows yet.
 internal fn nest(turns: [Turn], level_count: Size, take details: List<List<Row>>) -> List<Entry> {
-  var entries = List<Entry>(), open = List<Size?>()
-  open_group(none, edit open, edit entries)
-  for turn in turns {
-    while open.size > turn.opens { close_group(edit open, edit entries) }
-    while open.size < level_count { open_group(turn.record, edit open, edit entries) }
-    for row in replace(edit details[turn.record], []) { entries.push(Entry { mark: :detail, row }) }
+  proved require every i, turn in turns {
+    every earlier in turns[..i] { earlier.record != turn.record }
   }
 
-  while open.size > 0 { close_group(edit open, edit entries) }
+  claim rows_in(result) == rows_of(turns, old details)
+
+  var entries = List<Entry>(), open = List<Size?>()
+  open_group(none, edit open, edit entries)
+  for at, turn in turns {
+    invariant rows_in(entries) == rows_of(turns[..at], old details)
+    invariant details.size == old details.size
+    invariant every later in turns[at..] {
+      details.get(later.record) == (old details).get(later.record)
+    }
+
+    spec before = rows_in(entries)
+    while open.size > turn.opens {
+      invariant rows_in(entries) == before
+
+      close_group(edit open, edit entries)
+    }
+
+    while open.size < level_count {
+      invariant rows_in(entries) == before
+
+      open_group(turn.record, edit open, edit entries)
+    }
+
+    add_details(replace(edit details[turn.record], []), edit entries)
+  }
+
+  spec all = rows_in(entries)
+  while open.size > 0 {
+    invariant rows_in(entries) == all
+
+    close_group(edit open, edit entries)
+  }
+
   entries
+}
+
+fn add_details(take rows: List<Row>, edit entries: List<Entry>) {
+  claim rows_in(entries) == rows_in(old entries) + old rows
+
+  for at, row in take rows {
+    invariant rows_in(entries) == rows_in(old entries) + (old rows)[..at]
+
+    entries.push(Entry { mark: :detail, row })
+  }
 }
 
 // `open` has the first record of each group that's open, by level.
@@ -43,4 +83,21 @@ internal fn spans(entries: [Entry], level: Size) -> List<(Size, Size)> {
   }
 
   found
+}
+
+internal spec fn have_their_shapes(entries: [Entry], layouts: [Layout]) -> Bool {
+  every entry in entries { entry.has_its_shape(layouts) }
+}
+
+internal spec fn Entry.has_its_shape(self, layouts: [Layout]) -> Bool {
+  if @row is some(row) { row.has_its_shape(layouts) } else { true }
+}
+
+internal spec fn rows_in(entries: [Entry]) -> [Row] {
+  entries.flat_map(entry => if entry.row is some(row) { [row] } else { [] })
+}
+
+// Each turn's rows, one turn after another.
+internal spec fn rows_of(turns: [Turn], details: [List<Row>]) -> [Row] {
+  turns.flat_map(turn => if turn.record < details.size { details[turn.record] } else { [] })
 }

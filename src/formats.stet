@@ -3,6 +3,7 @@ import ./checking { BadLayout }
 import ./layouts { FileLayout }
 import ./records { Record }
 import ./results { File, Misfits }
+import ./rows
 import ./schema { Schema }
 import ./values { Value }
 import ./writing
@@ -11,6 +12,11 @@ pub type Format { schema: Schema }
 
 // Fails with every mistake in the declaration.
 pub fn Format.new(file: FileLayout) -> Format fails BadLayout {
+  claim if succeeds { result.schema.layouts == file.all_layouts() }
+  claim if succeeds {
+    every layout in result.schema.layouts { layout.is_sound() }
+  }
+
   mistakes = checking.find_mistakes(file)
   if not mistakes.is_empty() { fail BadLayout { mistakes } }
   Format { schema: Schema(file) }
@@ -19,5 +25,9 @@ pub fn Format.new(file: FileLayout) -> Format fails BadLayout {
 // Returns the file, or fails with every field that wouldn't fit. `values` has the ones that the
 // FileLayout names.
 pub fn Format.write(self, records: [Record], values: [(Text, Value)] = []) -> File fails Misfits {
+  claim if succeeds {
+    every line in result.lines { rows.is_as_declared(line, @schema.layouts) }
+  }
+
   writing.write(@schema, records, values)
 }

@@ -10,6 +10,8 @@ internal data Turn { record: Size, opens: Size }
 // Returns a turn for each record. Groups come in the order that their keys first appear, and the
 // records in a group keep their order.
 internal fn gather(levels: [Level], records: [Record]) -> List<Turn> {
+  claim has_each_once(result, records.size)
+
   paths = number_groups(levels[1..levels.size - 1], records)
   var order = List.filled_by(records.size, index => index)
   order.sort_by(index => paths[index][..])
@@ -44,4 +46,11 @@ fn shared_depth(a: [Int], b: [Int]) -> Size {
   }
 
   a.size
+}
+
+// Whether each of `count` records has exactly one turn.
+internal spec fn has_each_once(turns: [Turn], count: Int) -> Bool {
+  turns.size == count and every i, turn in turns {
+    turn.record < count and every earlier in turns[..i] { earlier.record != turn.record }
+  }
 }

@@ -45,6 +45,8 @@ internal data Ceiling { bound: Bound, group: Text, name: Text, most: Number }
 
 // The declaration must have no mistakes.
 internal fn Schema.new(file: FileLayout) -> Schema {
+  claim result.layouts == file.all_layouts()
+
   layouts = file.all_layouts()
   file_values = Set.of(file.values)
   keys = Set.of(file.groups.flat_map(group => group.keys))

@@ -12,6 +12,10 @@ import ./values { Value }
 
 // Each stage reports its misfits and carries on, so that the caller gets them all at once.
 internal fn write(schema: Schema, records: [Record], given: [(Text, Value)]) -> File {
+  claim if succeeds {
+    every line in result.lines { rows.is_as_declared(line, schema.layouts) }
+  }
+
   var misfits = List<Misfit>()
   file_values = drafting.accept_file_values(schema, given, edit misfits)
 
