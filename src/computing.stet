@@ -2,8 +2,9 @@
 import ./entries { Entry, have_their_shapes }
 import ./layouts { Field }
 import ./numbers
-import ./reading { is_printable }
+import ./reading { is_printable, number_in }
 import ./results { Misfit, Place }
+import ./rows
 import ./schema { Computed, Schema }
 
 internal fn fill_all(schema: Schema, edit nested: [Entry], edit misfits: List<Misfit>) {
@@ -33,6 +34,13 @@ fn fill_summary(
   claim group.size == old group.size
     and every at, entry in group { keeps_shape((old group)[at], entry) }
 
+  claim (old misfits).is_prefix_of(misfits)
+  claim if computed.field.source is :summary(_) {
+    every entry in group {
+      shows(entry, computed, (old group).sum(each => computed.tally.weight(each)), misfits)
+    }
+  }
+
   number = summarize(computed.field, computed.tally.of_entries(group), block_lines)
   for edit entry in group { show(computed, number, edit entry, edit misfits) }
 }
@@ -50,8 +58,19 @@ fn fill_sequence(computed: Computed, start: u64, edit group: [Entry], edit misfi
   claim group.size == old group.size
     and every at, entry in group { keeps_shape((old group)[at], entry) }
 
+  claim (old misfits).is_prefix_of(misfits)
+  claim every at, entry in group {
+    shows(entry, computed, sequence_number(computed, start, old group, at), misfits)
+  }
+
   var number = i128(start) - 1
-  for edit entry in group {
+  for at, edit entry in group {
+    invariant number == start - 1 + (old group)[..at].sum(each => computed.tally.weight(each))
+    invariant (old misfits).is_prefix_of(misfits)
+    invariant every done in 0..at {
+      shows(group[done], computed, sequence_number(computed, start, old group, done), misfits)
+    }
+
     number += computed.tally.of_entry(entry)
     show(computed, number, edit entry, edit misfits)
   }
@@ -60,6 +79,7 @@ fn fill_sequence(computed: Computed, start: u64, edit group: [Entry], edit misfi
 // Writes `number` if the entry is a line that has the field.
 fn show(computed: Computed, number: i128, edit entry: Entry, edit misfits: List<Misfit>) {
   claim keeps_shape(old entry, entry)
+  claim (old misfits).is_prefix_of(misfits) and shows(entry, computed, number, misfits)
 
   edit row = entry.row else return
   if row.layout != computed.layout { return }
@@ -102,4 +122,20 @@ spec fn keeps_shape(before: Entry, after: Entry) -> Bool {
     and row.layout == earlier.layout
     and row.bytes.size == earlier.bytes.size
     and if is_printable(earlier.bytes) { is_printable(row.bytes) } else { true }
+}
+
+// Whether an entry that has the computed field reads as `number` there, or has been reported.
+spec fn shows(entry: Entry, computed: Computed, number: Int, misfits: [Misfit]) -> Bool {
+  row = entry.row else return true
+  field = computed.field
+  row.layout != computed.layout
+    or rows.is_reported(misfits, row.place, field)
+    or 1 <= field.first <= field.last <= row.bytes.size
+      and number_in(row.bytes[field.first - 1..field.last], computed.picture.sign) == some(number)
+}
+
+spec fn sequence_number(computed: Computed, start: Int, group: [Entry], at: Int) -> Int {
+  require 0 <= at < group.size
+
+  start - 1 + group[..at + 1].sum(entry => computed.tally.weight(entry))
 }

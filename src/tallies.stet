@@ -50,6 +50,8 @@ internal fn term_for(measure: Measure, layout: Layout, is_detail: Bool) -> Term?
 }
 
 internal fn Tally.of_row(self, row: Row) -> Int {
+  claim result == @row_weight(row)
+
   term = @terms[row.layout] else return 0
   if term.condition is some(condition) {
     written = row.columns(condition.field)
@@ -60,6 +62,8 @@ internal fn Tally.of_row(self, row: Row) -> Int {
 }
 
 internal fn Tally.of_rows(self, rows: [Row]) -> i128 {
+  claim result == rows.sum(row => @row_weight(row))
+
   var sum: i128 = 0
   for row in rows { sum += @of_row(row) }
   sum
@@ -73,12 +77,36 @@ internal fn Tally.of_group(self, level: Size, header: Size?, trailer: Size?) -> 
 }
 
 internal fn Tally.of_entry(self, entry: Entry) -> Int {
+  claim result == @weight(entry)
+
   line = if entry.row is some(row) { @of_row(row) } else { 0 }
   if entry.mark is :opening(level, _) and @counts_groups[level] { line + 1 } else { line }
 }
 
 internal fn Tally.of_entries(self, entries: [Entry]) -> i128 {
+  claim result == entries.sum(entry => @weight(entry))
+
   var sum: i128 = 0
   for entry in entries { sum += @of_entry(entry) }
   sum
+}
+
+// What an entry should add: its line's part, and 1 if it opens a group that's being counted.
+internal spec fn Tally.weight(self, entry: Entry) -> Int {
+  opens_counted = entry.mark is :opening(level, _) and @counts_groups.get(level) == some(true)
+  Int(opens_counted) + if entry.row is some(row) { @row_weight(row) } else { 0 }
+}
+
+internal spec fn Tally.row_weight(self, row: Row) -> Int {
+  opaque
+
+  some(some(term)) = @terms.get(row.layout) else return 0
+  if term.condition is some(condition) and not condition.is_met_by(row.bytes) { return 0 }
+  field = term.addend else return 1
+  row.units.get(field) else 0
+}
+
+spec fn Condition.is_met_by(self, line: [u8]) -> Bool {
+  1 <= @field.first <= @field.last + 1 <= line.size + 1
+    and any text in @one_of { text.bytes == line[@field.first - 1..@field.last] }
 }
