@@ -46,6 +46,7 @@ internal data Ceiling { bound: Bound, group: Text, name: Text, most: Number }
 // The declaration must have no mistakes.
 internal fn Schema.new(file: FileLayout) -> Schema {
   claim result.layouts == file.all_layouts()
+  claim batching.is_innermost_first(result.bounds)
 
   layouts = file.all_layouts()
   file_values = Set.of(file.values)
