@@ -101,3 +101,22 @@ internal spec fn rows_in(entries: [Entry]) -> [Row] {
 internal spec fn rows_of(turns: [Turn], details: [List<Row>]) -> [Row] {
   turns.flat_map(turn => if turn.record < details.size { details[turn.record] } else { [] })
 }
+
+internal proof fn nesting_keeps_shapes(
+  entries: [Entry],
+  turns: [Turn],
+  details: [List<Row>],
+  layouts: [Layout],
+) {
+  require rows_in(entries) == rows_of(turns, details)
+  require every rows in details {
+    every row in rows { row.has_its_shape(layouts) }
+  }
+
+  claim have_their_shapes(entries, layouts)
+
+  prove every row in rows_of(turns, details) { row.has_its_shape(layouts) }
+  prove every entry in entries {
+    if entry.row is some(row) { rows_in(entries).has(row) }
+  }
+}

@@ -2,8 +2,9 @@
 import ./batching
 import ./computing
 import ./drafting
-import ./entries
+import ./entries { Entry }
 import ./grouping
+import ./layouts { Layout }
 import ./records { Record }
 import ./results { File, Line, Misfit, Misfits }
 import ./rows { Row }
@@ -25,7 +26,10 @@ internal fn write(schema: Schema, records: [Record], given: [(Text, Value)]) -> 
   }
 
   turns = batching.split(grouping.gather(schema.levels, records), details, schema.bounds)
+  spec drafted = details
   var nested = entries.nest(turns, schema.levels.size, details)
+  proof entries.nesting_keeps_shapes(nested, turns, drafted, schema.layouts)
+
   drafting.draft_edges(schema, edit nested, records, file_values, edit misfits)
   computing.fill_all(schema, edit nested, edit misfits)
   computing.check_limits(schema, nested, edit misfits)
@@ -34,14 +38,24 @@ internal fn write(schema: Schema, records: [Record], given: [(Text, Value)]) -> 
   )
   if not misfits.is_empty() { fail Misfits { all: misfits } }
 
-  var lines = List<Line>()
-  for entry in take nested {
-    if take entry.row is some(row) { lines.push(row.into_line(schema.layouts)) }
-  }
+  var lines = into_lines(nested, schema.layouts)
 
   if filler is some(row) {
     lines.grow_to(lines.size.round_up(schema.block_lines), row.into_line(schema.layouts))
   }
 
   File { lines, line_ending: schema.line_ending }
+}
+
+fn into_lines(take nested: List<Entry>, layouts: [Layout]) -> List<Line> {
+  proved require entries.have_their_shapes(nested, layouts)
+
+  claim every line in result { rows.is_as_declared(line, layouts) }
+
+  var lines = List<Line>()
+  for entry in take nested {
+    if take entry.row is some(row) { lines.push(row.into_line(layouts)) }
+  }
+
+  lines
 }
