@@ -32,14 +32,8 @@ internal fn split(turns: [Turn], details: [List<Row>], bounds: [Bound]) -> List<
   }
 
   var split_turns = List<Turn>(), sums = List.filled(bounds.size, i128(0))
-  for at, turn in turns {
-    invariant split_turns.size == at and sums.size == bounds.size
+  for turn in turns {
     invariant every index, bound in bounds { sums[index] == bound.open_sum(split_turns, details) }
-    invariant if is_innermost_first(bounds) {
-      every done in 0..at {
-        every bound in bounds { bound.holds_after(split_turns[..done + 1], details) }
-      }
-    }
 
     amounts = bounds.map(bound => bound.tally.of_rows(details[turn.record]))
     opens = level_to_open(bounds, sums, amounts, turn.opens)

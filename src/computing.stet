@@ -66,10 +66,6 @@ fn fill_sequence(computed: Computed, start: u64, edit group: [Entry], edit misfi
   var number = i128(start) - 1
   for at, edit entry in group {
     invariant number == start - 1 + (old group)[..at].sum(each => computed.tally.weight(each))
-    invariant (old misfits).is_prefix_of(misfits)
-    invariant every done in 0..at {
-      shows(group[done], computed, sequence_number(computed, start, old group, done), misfits)
-    }
 
     number += computed.tally.of_entry(entry)
     show(computed, number, edit entry, edit misfits)

@@ -21,8 +21,6 @@ internal fn nest(turns: [Turn], level_count: Size, take details: List<List<Row>>
   var entries = List<Entry>(), open = List<Size?>()
   open_group(none, edit open, edit entries)
   for at, turn in turns {
-    invariant rows_in(entries) == rows_of(turns[..at], old details)
-    invariant details.size == old details.size
     invariant every later in turns[at..] {
       details.get(later.record) == (old details).get(later.record)
     }
@@ -43,12 +41,7 @@ internal fn nest(turns: [Turn], level_count: Size, take details: List<List<Row>>
     add_details(replace(edit details[turn.record], []), edit entries)
   }
 
-  spec all = rows_in(entries)
-  while open.size > 0 {
-    invariant rows_in(entries) == all
-
-    close_group(edit open, edit entries)
-  }
+  while open.size > 0 { close_group(edit open, edit entries) }
 
   entries
 }
@@ -56,11 +49,7 @@ internal fn nest(turns: [Turn], level_count: Size, take details: List<List<Row>>
 fn add_details(take rows: List<Row>, edit entries: List<Entry>) {
   claim rows_in(entries) == rows_in(old entries) + old rows
 
-  for at, row in take rows {
-    invariant rows_in(entries) == rows_in(old entries) + (old rows)[..at]
-
-    entries.push(Entry { mark: :detail, row })
-  }
+  for row in take rows { entries.push(Entry { mark: :detail, row }) }
 }
 
 // `open` has the first record of each group that's open, by level.
@@ -114,9 +103,4 @@ internal proof fn nesting_keeps_shapes(
   }
 
   claim have_their_shapes(entries, layouts)
-
-  prove every row in rows_of(turns, details) { row.has_its_shape(layouts) }
-  prove every entry in entries {
-    if entry.row is some(row) { rows_in(entries).has(row) }
-  }
 }

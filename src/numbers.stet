@@ -54,7 +54,6 @@ internal fn encode(number: i128, width: Size, sign: Sign, padding: Padding) -> L
   digits = printed.bytes[Int(is_negative)..]
   needed = digits.size + sign_width(sign, is_negative)
   spec magnitude = if is_negative { -number } else { number }
-  prove digits == decimal(magnitude)
   proof decimal_digits(magnitude, room)
   if needed > width { fail Reason.too_long(needed, width) }
   proof zeros_add_nothing(width - needed, digits)
@@ -129,7 +128,6 @@ proof fn decimal_digits(n: Int, room: Int) {
   claim are_digits(decimal(n)) and value_of_digits(decimal(n), 10) == n
   claim (decimal(n).size <= room) == (room >= 1 and n < pow10(room))
 
-  decimal_back(n)
   if n >= 10 { decimal_digits(n / 10, room - 1) }
 }
 

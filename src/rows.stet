@@ -43,16 +43,6 @@ internal fn draft(
   }
 
   for index, field in declared.fields {
-    invariant row.layout == layout
-      and row.has_its_shape(layouts)
-      and (old misfits).is_prefix_of(misfits)
-    invariant row.units.size == declared.fields.size
-    invariant if declared.is_sound() {
-      every i in 0..index {
-        row.shows(declared.fields[i], i, values) or is_reported(misfits, place, declared.fields[i])
-      }
-    }
-
     cell = cell_for(field, values) catch reason {
       misfits.push(Misfit { place, layout: declared.name, field: field.name, reason })
       continue

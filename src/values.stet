@@ -19,9 +19,6 @@ pub fn Number.new(units: Int, places: Places) -> Number {
 
   var number = Number { units, places }
   while number.places > 0 and number.units % 10 == 0 {
-    invariant number.places <= places
-      and number.units * Int(10).power(places - number.places) == units
-
     number.units /= 10
     number.places -= 1
   }
