@@ -75,6 +75,7 @@ test "a selection decides what's counted" {
     (number("n", 1, 4).count(:named(["note", "batch trailer"])), "0004"),
     (number("n", 1, 4).count(:having("code", ["C "])), "0002"),
     (number("n", 1, 4, 2).total("amount", :having("code", ["C "])), "0350"),
+    (number("n", 1, 4, 2).total("amount", :lines), "1349"),
   )
 
   expect lines_of(ledger(field), entries()).last() == expected
