@@ -14,3 +14,20 @@ SPEC.md doesn't settle these. Each says what the package does for now.
 5. A new batch starts before a count, a total or a limit would overflow.
 6. Each of my records is written exactly once, under a header with its own keys.
 7. I get either the whole file, or every field that wouldn't fit.
+
+## Other rules
+- A value that no field or key takes is refused, and so is one that's given twice, since either would be lost.
+- A decimal with more places than its field is refused, unless the extra ones are zeros. Nothing is rounded.
+- Trailing spaces count toward a text's length. A character that can't be written is refused even in the part that would be cut.
+- A supplied number has to fit in an Int once it has its field's decimal places. A total can be larger.
+- A total has the same decimal places as the fields that it adds up. An optional amount that's left out adds nothing.
+- An amount that doesn't fit its own field is reported there, and isn't added to any total.
+- Batches are filled in order, by their running totals. A batch isn't kept open in the hope that a later refund will bring its total back in range.
+- A negative total in a field with no sign never starts a new batch. It's reported if it's still negative when the batch ends.
+- A record that's too much for an empty batch is reported against that batch, unless the next record brings the total back in range.
+- A sequence that restarts in a group limits that group to as many of its selection as it could number, including any that come after the last line that shows it.
+- A limit on a total applies on both sides of zero.
+- Records that leave out a key are grouped together. That's only a misfit if a field that isn't optional shows the key.
+- Keys are compared as they're supplied, before any padding or cutting. Numbers are compared by value.
+- A file with no records has its own header and trailer, and no groups.
+- Misfits come in this order: file values, records as they were supplied, headers and trailers, computed fields, and limits. Their messages never quote a supplied value.

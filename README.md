@@ -1,2 +1,120 @@
 # fixedwidth
-Writes fixed-column batch files from typed layouts, filling in sequence numbers, counts and control totals for nested groups.
+Writes fixed-column batch files from typed layouts. You declare the lines and the grouping keys, and supply the records. It pads fields, encodes signs and implied decimal points, starts new batches at their limits, and fills in sequence numbers, counts and control totals. You get the file, or every field that wouldn't fit.
+
+Add it to your program with `stet add DIR local/fixedwidth`, where DIR is this folder.
+
+```stet
+import local/fixedwidth { FileLayout, Format, Group, Layout, Record, amount, literal, number, text }
+
+type Usd = Decimal(2)
+
+fn payment(bank: Str, name: Str, dollars: Usd) -> Record {
+  Record("payment", [("bank", :text(bank)), ("name", :text(name)), ("amount", amount(dollars))])
+}
+
+fn main() {
+  format = Format(FileLayout {
+    details: [Layout { name: "payment", length: 16, fields: [
+      literal(1, 1, "D"),
+      number("line", 2, 4).sequence(:group("batch")),
+      text("name", 5, 10, overflow: :cut),
+      number("amount", 11, 16, places: 2, sign: :trailing),
+    ] }],
+    groups: [Group {
+      name: "batch",
+      keys: ["bank"],
+      header: Layout { name: "header", length: 16, fields: [
+        literal(1, 1, "H"),
+        number("batch", 2, 4).sequence(),
+        text("bank", 5, 10),
+      ] },
+      trailer: Layout { name: "trailer", length: 16, fields: [
+        literal(1, 1, "T"),
+        number("payments", 2, 4).count(),
+        number("total", 11, 16, places: 2, sign: :trailing).total("amount"),
+      ] },
+    }],
+  })
+
+  file = format.write([
+    payment("NORTH", "Annette", 600),
+    payment("SOUTH", "Bo", 12.5),
+    payment("NORTH", "Cy", -0.75),
+    payment("NORTH", "Di", 450),
+  ])
+
+  for line in file.lines { Console.print(line.text) }
+}
+```
+Di's payment would take the first total past 999.99, so it starts a new batch:
+```
+H001NORTH       
+D001Annett60000+
+D002Cy    00075-
+T002      59925+
+H002NORTH       
+D001Di    45000+
+T001      45000+
+H003SOUTH       
+D001Bo    01250+
+T001      01250+
+```
+`file.text()` is the whole file, with its line endings. demo/ is a larger program, which writes a payroll as an ACH file.
+
+## Fields
+A field has a name, and its first and last columns, counted from 1. Columns that no field covers are blank.
+
+| Field | Its value | Options |
+|-|-|-|
+| `text(name, first, last)` | `:text(s)`, in printable ASCII | `overflow: :cut`, `align: :right` |
+| `digits(name, first, last)` | `:text(s)`, all digits. It's padded with zeros | |
+| `number(name, first, last)` | `whole(n)`, or `amount(d)` for any Decimal | `places`, `sign`, `padding: :spaces` |
+| `date(name, first, last, :yyyymmdd)` | `:date(d)` | Seven other orders, and `first_year` for a two-digit year (2000 by default) |
+| `literal(first, last, characters)` | None | |
+
+| `sign` | `:unsigned` | `:minus` | `:leading` | `:trailing` | `:trailing_minus` | `:overpunch` | `:leading_overpunch` |
+|-|-|-|-|-|-|-|-|
+| 12 | `0012` | `0012` | `+012` | `012+` | `012` and a space | `001B` | `{012` |
+| -12 | Refused | `-012` | `-012` | `012-` | `012-` | `001K` | `}012` |
+
+A field takes the value of its name, from the record or the file, unless one of these says otherwise:
+
+| Method | The field shows |
+|-|-|
+| `.optional()`, `.optional(:zeros)` | Spaces or zeros, if the value is left out |
+| `.fixed(value)` | That value |
+| `.count(of)` | A count for the group or the file. On a detail line, it's for the record |
+| `.total(field, of)` | The total of a detail field, in the same way |
+| `.hash_total(field, of)` | The last digits of such a total, as a checksum |
+| `.sequence(within, of, start)` | A number that goes up by one for each line of its own layout, or for each thing that `of` selects. It restarts in each `:file`, `:group(name)` or `:record` |
+| `.block_count()` | The number of blocks, if the FileLayout has `blocks` |
+
+`of` selects `:details`, which is the default for a count or a total, all `:lines`, the layouts and groups that are `:named([…])`, or the detail lines `:having("code", ["22", "32"])` in a field's columns.
+
+## Groups and records
+- `groups` nest from the outside in. Records with equal `keys` go together, in the order that those first appear.
+- A record's keys are among its values. The FileLayout's `values` names those that the whole file shares, which you pass to `write`. A header or a trailer can show either kind.
+- `record.followed_by(layout, values)` adds a line that always stays with the record, such as an addenda line.
+- A new group starts when a count, a total or a sequence of the open one would overflow its field, or pass one of its `limits`, such as `max_count(500)` or `max_total("amount", whole(1_000_000))`.
+
+## What's refused
+`Format(…)` fails with `BadLayout`, which lists the declaration's mistakes, such as fields that overlap or a total of a field that isn't there. `write` fails with `Misfits`, which has each one's place, layout, field and reason, and prints like this:
+```
+records[0], entry, amount: is negative, and the field has no sign
+records[1], entry, amount: needs 11 columns, and has 10
+```
+
+## What's proved
+- Every line of a returned file has exactly its declared length, and only printable ASCII. A declaration that's accepted has no fields that overlap or run off the line.
+- A number that's put in a field's columns reads back as exactly that number, with every kind of sign and padding and any implied decimal places. Its digits are refused only if they don't fit, or need a sign that the field lacks.
+- Text is written whole and padded, or cut to the field's width if the field allows that. Only text that's too long or isn't printable is refused.
+- When a line is first written, each supplied or fixed field holds its value or is reported.
+- When a group's count, total or sequence is filled in, it's what the selected lines of that group add up to, or it's reported.
+- A record joins a batch only if the batch's sums then stay in their ranges. Grouping and batching give each record exactly one place.
+
+These are only tested, by examples, by a plain model of a nested format, and by an audit of an ACH file with a million entries:
+- The steps between those proofs: finding each group's lines, working out a batch's ranges and what a selection covers from the declaration, and filling in one field without disturbing another. So that a finished file's totals equal its details is tested, and not proved.
+- Which group a record goes in and in what order, the refusal of a group that's beyond a limit, and that good input is never refused as a whole.
+- A date's digits, hash totals, blocks, and joining the lines into one text.
+
+The whole file is built in memory. That million entries take about 5 seconds and 1.3 GB, including the records.

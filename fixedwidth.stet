@@ -1,4 +1,8 @@
-// Writes fixed-column batch files from typed layouts.
+// Writes fixed-column batch files from typed layouts, filling in sequence numbers, counts and
+// control totals for nested groups.
+//
+// Declare a FileLayout, check it once with `Format(…)`, and pass your records to `Format.write`.
+// A field's `first` and `last` are its columns, counted from 1. README.md has an example.
 
 pub module
 
