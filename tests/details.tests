@@ -5,6 +5,7 @@ import time
 import ./helpers { layout, lines_of, misfits_in }
 
 type Usd = Decimal(2)
+type Price = Usd where 0 <= it <= 100
 
 fn payments() -> FileLayout {
   FileLayout {
@@ -43,6 +44,11 @@ test "each field is written in its own columns" {
   records = [payment("Annette", "042", -12.5).followed_by("note", [("note", :text("rent"))]), dated]
   expect lines_of(payments(), records, [("sender", :text("HQ"))])
     == [`PAnnet 004200125}000000HQ   `, "Nrent ", `PBo    000700030{270108HQ   `]
+}
+
+test "a Decimal with a range is an amount too" {
+  price: Price = 3
+  expect amount(price) == whole(3)
 }
 
 test "each line ends as the layout says" {
