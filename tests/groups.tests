@@ -127,3 +127,18 @@ test "groups and keys need names of their own" {
     "day: more than one key or file value has this name",
   ]
 }
+
+test "records share a group only if all of its keys are equal" {
+  header = layout("header", 3, [text("a", 1, 1), text("b", 2, 2), text("c", 3, 3)])
+  file = FileLayout {
+    groups: [Group { name: "batch", keys: ["a", "b", "c"], header }],
+    details: [layout("item", 1, [literal(1, 1, ".")])],
+  }
+
+  records = ["xxx", "xxy", "xyx", "yxx", "xxy"].map(keys => Record("item", [
+    ("a", :text(keys[0..1])),
+    ("b", :text(keys[1..2])),
+    ("c", :text(keys[2..3])),
+  ]))
+  expect lines_of(file, records).join(" ") == "xxx . xxy . . xyx . yxx ."
+}

@@ -60,10 +60,27 @@ test "a limit has to make sense" {
     max_total("sum", whole(5)),
   ]
 
-  expect mistakes_in(limited(limits)) == [
-    "batch, limit on count: can't be negative",
-    "batch, limit on total of amount: must be a number",
-    "batch, limit on total of amount: has more decimal places than what it measures",
-    "batch, limit on total of sum: no selected detail layout has a field sum",
+  problems = [
+    "limit on count: can't be negative",
+    "limit on total of amount: must be a number",
+    "limit on total of amount: has more decimal places than what it measures",
+    "limit on total of sum: no selected detail layout has a field sum",
   ]
+
+  expect mistakes_in(limited(limits)) == problems.map(problem => "batch, {problem}")
+  expect mistakes_in(FileLayout { ..limited([]), limits })
+    == problems.map(problem => "file, {problem}")
+}
+
+test "groups are split at every level, however deep" {
+  names = ["A", "B", "C", "D"]
+  var file = limited([])
+  file.groups = List.filled_by(names.size, at => Group {
+    name: names[at],
+    header: layout("{names[at]} header", 1, [literal(1, 1, names[at])]),
+    limits: [max_count(2, :named([names.get(at + 1) else "item"]))],
+  })
+
+  expect lines_of(file, List.filled(17, item("x", 1))).map(line => line[..1]).join("")
+    == "ABCDxxDxxCDxxDxxBCDxxDxxCDxxDxxABCDx"
 }
