@@ -3,6 +3,7 @@
 ## Open questions
 SPEC.md doesn't settle these. Each says what the package does for now.
 - **Does a hash total count as truncating a number?** ACH and similar formats want the last ten digits of a sum. A field keeps only the last digits if it's declared as a hash total. An ordinary total never does.
+- **What's the hash total of a negative sum?** Formats could mean its magnitude's last digits or their complement, and a wrong guess would be silent. So it's reported as negative, even if its last digits are zeros. Negative amounts are fine while the sum isn't negative.
 - **What happens when the file's own count or total would overflow?** No batch can help, and the writer returns one file, so it reports that field.
 - **Must records with the same keys arrive together?** No. They're gathered, in the order that each key first appears.
 

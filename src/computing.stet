@@ -48,7 +48,8 @@ fn fill_summary(
 // Returns what a field shows for a group's count or total.
 fn summarize(field: Field, sum: i128, block_lines: Int) -> i128 {
   match field.source {
-    :hash(_) => sum % (numbers.capacity(field.width(), :unsigned, false) + 1)
+    // A negative sum is left whole, so that it's reported whatever its last digits are.
+    :hash(_) if sum >= 0 => sum % (numbers.capacity(field.width(), :unsigned, false) + 1)
     :block_count => (sum + block_lines - 1) / block_lines
     else => sum
   }

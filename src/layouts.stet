@@ -93,7 +93,7 @@ pub fn Field.total(take self, field: Str, take of: Selection = :details) -> Fiel
 }
 
 // Makes the field a checksum: as many of a total's last digits as it has columns for. It can't
-// overflow, so it never starts a new group.
+// overflow, so it never starts a new group. It has no sign, so a negative total is reported.
 pub fn Field.hash_total(take self, field: Str, take of: Selection = :details) -> Field {
   Field { ..self, source: :hash(Measure { of, field }) }
 }

@@ -68,6 +68,14 @@ test "a hash total keeps its last digits, and starts no batch" {
   expect written(file, [99, 1, 4005].map(item)) == "99 1 4005 =05"
 }
 
+test "a hash total of a negative sum is reported, whatever its last digits are" {
+  file = batched(number("hash", 2, 3).hash_total("amount"))
+  expect misfits_in(file, [item(each(-1, -100, -105))])
+    == ["group from records[0], trailer, hash: is negative, and the field has no sign"]
+  expect written(file, [-105, 210].map(item)) == "-105 210 =05"
+  expect written(file, [-100, 100].map(item)) == "-100 100 =00"
+}
+
 test "a record that's too large for any batch is reported, and spoils no other batch" {
   expect misfits_in(batched(number("total", 2, 3).total("amount")), [1, 100, 2].map(item))
     == ["group from records[1], trailer, total: needs 3 columns, and has 2"]
