@@ -37,9 +37,9 @@ internal fn find_mistakes(file: FileLayout) -> List<Text> {
     }
   }
 
-  for group in file.levels() {
+  for level, group in file.levels() {
     for limit in group.limits {
-      _ = units_of_limit(limit, file) catch Mistake { problem } {
+      check_limit(limit, level, file) catch Mistake { problem } {
         mistakes.push("{group.name}, limit on {limit.name()}: {problem}")
       }
     }
@@ -68,11 +68,31 @@ fn check_computed(field: Field, layout: Layout, file: FileLayout) {
     fail Mistake("a hash total can't have a sign")
   }
 
-  if field.source is :sequence(sequence) {
-    is_inside =
-      file.level_of_scope(sequence.within) is some(level) and level <= file.level_of(layout)
-    if not is_inside {
-      fail Mistake("can restart only in something that its line is inside")
+  if file.level_covered(layout, field) is some(level) and level <= file.level_of(layout) {
+    check_reach(measure.of, level, file)
+  } else {
+    fail Mistake("can restart only in something that its line is inside")
+  }
+}
+
+fn check_limit(limit: Limit, level: Size, file: FileLayout) {
+  _ = units_of_limit(limit, file)
+  check_reach(limit.measure.of, level, file)
+}
+
+// Fails if something that's selected can never be in a group at `level`. It would count as zero in
+// every file, and a limit on it would limit nothing.
+fn check_reach(selection: Selection, level: Size, file: FileLayout) {
+  :named(names) = selection else return
+  outside = file.levels()[..level]
+  for name in names {
+    if file.blocks is some(blocks) and blocks.filler.name == name {
+      fail Mistake("{name} is the filler, which isn't counted")
+    }
+
+    is_outer_group = file.groups[..max(level - 1, 0)].any(group => group.name == name)
+    if is_outer_group or outside.any(group => group.edges().any(edge => edge.name == name)) {
+      fail Mistake("{name} is outside what this covers")
     }
   }
 }
@@ -114,14 +134,17 @@ fn places_of(measure: Measure, file: FileLayout) -> Places {
 
 fn check_selection(selection: Selection, file: FileLayout) {
   match selection {
-    :details | :lines => {}
+    :lines => {}
+    :details => if file.details.is_empty() { fail Mistake("there are no detail layouts") }
     :named(names) => {
+      if names.is_empty() { fail Mistake("names no layout or group") }
       known = names_in(file)
       for name in names {
         if not known.has(name) { fail Mistake("{name} isn't a layout or a group") }
       }
     }
     :having(name, texts) => {
+      if texts.is_empty() { fail Mistake("has no text to look for in {name}") }
       fields = file.details.filter_map(layout => layout.find(name).map(at => layout.fields[at]))
       if fields.is_empty() { fail Mistake("no detail layout has a field {name}") }
       for field in fields {

@@ -150,6 +150,12 @@ internal fn FileLayout.level_of_scope(self, scope: Scope) -> Size? {
   }
 }
 
+// Returns the level of the groups that a computed field is worked out afresh for.
+internal fn FileLayout.level_covered(self, layout: Layout, field: Field) -> Size? {
+  :sequence(sequence) = field.source else return @level_of(layout)
+  @level_of_scope(sequence.within)
+}
+
 internal fn Layout.find(self, name: Str) -> Size? {
   @fields.find_where(field => field.name == name)
 }

@@ -95,12 +95,7 @@ fn computed_fields(file: FileLayout) -> List<Computed> {
     for field in layout.fields {
       measure = layout.measure_of(field) else continue
       :number(picture) = field.picture else panic("a computed field is a number")
-      level = if field.source is :sequence(sequence) {
-        file.level_of_scope(sequence.within) else panic("a sequence's group exists")
-      } else {
-        file.level_of(layout)
-      }
-
+      level = file.level_covered(layout, field) else panic("a sequence's group exists")
       computed.push(Computed {
         layout: index,
         layout_name: layout.name,

@@ -1,0 +1,61 @@
+// A selection that can never cover anything would show zero in every file, so it's refused.
+import fixedwidth { Blocks, FileLayout, Group, Selection, literal, max_count, number, text }
+import ./helpers { layout, mistakes_in }
+
+fn lots_of_batches() -> FileLayout {
+  FileLayout {
+    header: layout("start", 1, []),
+    groups: [
+      Group { name: "lot", header: layout("lot start", 1, []), trailer: layout("lot end", 1, []) },
+      Group { name: "batch", trailer: layout("batch end", 1, []) },
+    ],
+    details: [layout("item", 2, [text("code", 2, 2)])],
+    blocks: Blocks { lines: 2, filler: layout("filler", 1, [literal(1, 1, "9")]) },
+  }
+}
+
+test "a batch's count, sequence or limit can't select what no batch has" {
+  (selection, problem) = each(
+    (Selection.named(["lot"]), "lot is outside what this covers"),
+    (:named(["lot start"]), "lot start is outside what this covers"),
+    (:named(["item", "lot end"]), "lot end is outside what this covers"),
+    (:named(["start"]), "start is outside what this covers"),
+    (:named(["filler"]), "filler is the filler, which isn't counted"),
+    (:named([]), "names no layout or group"),
+    (:having("code", []), "has no text to look for in code"),
+  )
+
+  var file = lots_of_batches()
+  file.groups[1].trailer = layout("batch end", 1, [number("n", 1, 1).count(selection)])
+  file.details[0].fields.push(number("n", 1, 1).sequence(:group("batch"), selection))
+  file.groups[1].limits.push(max_count(5, selection))
+  expect mistakes_in(file)
+    == ["item, n: {problem}", "batch end, n: {problem}", "batch, limit on count: {problem}"]
+}
+
+test "a record's count can't select a group or its trailer" {
+  name = each("batch", "batch end")
+  var file = lots_of_batches()
+  file.details[0].fields.push(number("n", 1, 1).count(:named([name])))
+  expect mistakes_in(file) == ["item, n: {name} is outside what this covers"]
+}
+
+test "not even the file counts the filler" {
+  trailer = layout("end", 1, [number("n", 1, 1).count(:named(["filler"]))])
+  expect mistakes_in(FileLayout { ..lots_of_batches(), trailer })
+    == ["end, n: filler is the filler, which isn't counted"]
+}
+
+test "a file with no detail layouts can't count them" {
+  trailer = layout("end", 1, [number("n", 1, 1).count()])
+  expect mistakes_in(FileLayout { details: [], trailer }) == ["end, n: there are no detail layouts"]
+}
+
+test "a group covers itself and all that's inside it" {
+  selection = Selection.named([each("lot", "lot start", "lot end", "batch", "batch end", "item")])
+  var file = lots_of_batches()
+  file.groups[0].trailer = layout("lot end", 1, [number("n", 1, 1).count(selection)])
+  file.details[0].fields.push(number("n", 1, 1).sequence(:group("lot"), selection))
+  file.groups[0].limits.push(max_count(5, selection))
+  expect mistakes_in(file).is_empty()
+}
