@@ -113,12 +113,12 @@ fn places_of(measure: Measure, file: FileLayout) -> Places {
 
   var all_places = List<Places>(), covered = List<Text>()
   for layout in file.details {
-    addend = tallies.term_for(measure, layout, true)?.addend else continue
-    field = layout.fields[addend]
+    term = tallies.term_for(measure, layout, true) else continue
+    field = layout.fields[term.addend else continue]
     if field.is_computed() { fail Mistake("{name} is computed, so it can't be added up") }
     :number(picture) = field.picture else fail Mistake("{name} isn't a number in {layout.name}")
     all_places.push_unique(picture.places)
-    covered.push(layout.name)
+    if term.can_apply() { covered.push(layout.name) }
   }
 
   if measure.of is :named(names) and names.first_where(it => not covered.has(it)) is some(other) {
@@ -129,7 +129,8 @@ fn places_of(measure: Measure, file: FileLayout) -> Places {
     fail Mistake("the fields called {name} differ in their decimal places")
   }
 
-  all_places.first() else fail Mistake("no selected detail layout has a field {name}")
+  if covered.is_empty() { fail Mistake("no selected detail layout has a field {name}") }
+  all_places[0]
 }
 
 fn check_selection(selection: Selection, file: FileLayout) {
@@ -154,6 +155,10 @@ fn check_selection(selection: Selection, file: FileLayout) {
       for text in texts {
         if fields.any(field => i128(field.last) - field.first + 1 != text.size) {
           fail Mistake("\"{text}\" has to fill the columns of {name}, with any padding")
+        }
+
+        if not fields.any(field => field.can_show(text)) {
+          fail Mistake("{name} is never written as \"{text}\"")
         }
       }
     }

@@ -184,6 +184,15 @@ internal fn Field.overlaps(self, other: Field) -> Bool {
 
 internal fn Field.encode(self, value: Value) -> Cell { @picture.encode(value, @width()) }
 
+// Whether a supplied or fixed field's columns could ever read as `text`, which is as wide as them.
+internal fn Field.can_show(self, text: Str) -> Bool {
+  match @source {
+    :fixed(value) => (@encode(value) catch _ { return false }).bytes == text.bytes
+    :optional(padding) if text.bytes.all(byte => byte == padding.byte) => true
+    else => @picture.can_show(text)
+  }
+}
+
 // Whether each field has columns of its own, inside the line.
 internal spec fn Layout.is_sound(self) -> Bool {
   every i, field in @fields {

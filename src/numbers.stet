@@ -92,6 +92,12 @@ internal fn pad_left(bytes: [u8], count: Size, fill: u8) -> List<u8> {
   padded
 }
 
+// Returns the digit that a column has, whether or not it's overpunched.
+internal fn digit_in(column: u8) -> u8? {
+  if column.is_digit() { return column }
+  '0' + u8(try (positive_punches.find(column) else negative_punches.find(column)))
+}
+
 fn with_sign(take digits: List<u8>, sign: Sign, is_negative: Bool) -> List<u8> {
   proved require are_digits(digits), not (is_negative and sign is :unsigned)
 

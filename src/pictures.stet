@@ -58,6 +58,21 @@ internal fn Picture.encode(self, value: Value, width: Size) -> Cell {
   }
 }
 
+// Whether some value is written as `text`. For a date, any digits pass.
+internal fn Picture.can_show(self, text: Str) -> Bool {
+  match self {
+    :text(_) => text.bytes.all(byte => ' ' <= byte <= '~')
+    :digits | :date(_) => text.bytes.all(byte => byte.is_digit())
+    :number(picture) => {
+      digits = text.bytes.filter_map(numbers.digit_in).utf8_lossy()
+      ["", "-"].any(sign => {
+        units = "{sign}{digits}".to_int() else return false
+        (picture.encode(units, text.size) catch _ { return false }) == text.bytes
+      })
+    }
+  }
+}
+
 // Whether some columns say just what a value does, and if it's a number, whether they say `units`.
 // It doesn't go into a date's digits.
 internal spec fn shows(picture: Picture, columns: [u8], units: Int, value: Value) -> Bool {

@@ -84,3 +84,14 @@ test "a value has to be of its field's kind" {
   date = Picture.date(DatePicture { order: :yymmdd, first_year: 2000 })
   expect shown(date, :text("270203"), 6) fails :wrong_kind(:date)
 }
+
+test "a picture can show whatever it writes" (picture: Picture, value: Value, width: u8) {
+  cell = picture.encode(value, width) catch _ { return }
+  expect picture.can_show(cell.bytes.utf8_lossy())
+}
+
+test "a number's picture can show each number that it writes" (units: Int) {
+  picture = NumberPicture { places: 2, sign: each(Sign.all), padding: each(Padding.all) }
+  written = picture.encode(units, 20) catch :negative { return }
+  expect Picture.number(picture).can_show(written.utf8_lossy())
+}

@@ -1,5 +1,7 @@
 // A selection that can never cover anything would show zero in every file, so it's refused.
-import fixedwidth { Blocks, FileLayout, Group, Selection, literal, max_count, number, text }
+import fixedwidth {
+  Blocks, Field, FileLayout, Group, Selection, digits, literal, max_count, number, text, whole,
+}
 import ./helpers { layout, mistakes_in }
 
 fn lots_of_batches() -> FileLayout {
@@ -58,4 +60,36 @@ test "a group covers itself and all that's inside it" {
   file.details[0].fields.push(number("n", 1, 1).sequence(:group("lot"), selection))
   file.groups[0].limits.push(max_count(5, selection))
   expect mistakes_in(file).is_empty()
+}
+
+fn can_select(take code: Field, written: Str) -> Bool {
+  trailer = layout("end", 1, [number("n", 1, 1).count(:having("code", [written]))])
+  mistakes = mistakes_in(FileLayout { details: [layout("item", 2, [code])], trailer })
+  expect mistakes.is_empty() or mistakes == ["end, n: code is never written as \"{written}\""]
+  mistakes.is_empty()
+}
+
+test can_select {
+  text("code", 1, 2), " a"                   => true
+  text("code", 1, 2), "é"                    => false
+  digits("code", 1, 2), "02"                 => true
+  digits("code", 1, 2), "  "                 => false
+  digits("code", 1, 2).optional(), "  "      => true
+  number("code", 1, 2), "02"                 => true
+  number("code", 1, 2), "2 "                 => false
+  number("code", 1, 2), " 2"                 => false
+  number("code", 1, 2), "-2"                 => false
+  number("code", 1, 2).fixed(whole(2)), "02" => true
+  number("code", 1, 2).fixed(whole(2)), "03" => false
+}
+
+test "a total can't select only lines that lack its field" {
+  details = [
+    layout("item", 2, [text("kind", 1, 1).fixed(:text("I")), number("amount", 2, 2)]),
+    layout("note", 1, [text("kind", 1, 1).fixed(:text("N"))]),
+  ]
+
+  total = number("n", 1, 1).total("amount", :having("kind", ["N"]))
+  expect mistakes_in(FileLayout { details, trailer: layout("end", 1, [total]) })
+    == ["end, n: no selected detail layout has a field amount"]
 }
