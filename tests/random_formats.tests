@@ -1,0 +1,195 @@
+// Makes a random declaration and random records for it. The fields are narrow and the values few,
+// so that keys repeat and groups often fill up.
+import fixedwidth {
+  Blocks, Field, FileLayout, Group, Layout, Limit, Record, Scope, Selection, Sign, Value, literal,
+  max_count, max_total, number, text, whole,
+}
+import random { Rng }
+import ./helpers { layout }
+
+pub data Sample { file: FileLayout, records: List<Record>, values: List<(Text, Value)> }
+
+pub fn sample(seed: u64) -> Sample {
+  var rng = random.new(seed)
+  file = declaration(edit rng)
+  has_misfits = rng.chance(0.15)
+  lowest = pick([0, 0, -9], edit rng)
+  var records = List<Record>()
+  for _ in 0..rng.below(30) { records.push(record(file, lowest, has_misfits, edit rng)) }
+  Sample { file, records, values: [("sender", :text("S"))] }
+}
+
+fn pick<T: Copy>(choices: [T], edit rng: Rng) -> T { choices[rng.below(choices.size)] }
+
+// The lines and groups come first, since the computed fields and the limits refer to them.
+fn declaration(edit rng: Rng) -> FileLayout {
+  var levels: List<Group> = [Group { name: "file" }], shared: List<Text> = ["sender"]
+  for level in 1..1 + rng.below(5) {
+    keys = List.filled_by(rng.below(4), at => "key {level}.{at}")
+    levels.push(Group { name: "group {level}", keys })
+  }
+
+  for edit group in levels {
+    shared.extend(group.keys)
+    if rng.chance(0.7) {
+      group.header = showing("{group.name} header", shared, edit rng)
+    }
+
+    if rng.chance(0.7) {
+      group.trailer = showing("{group.name} trailer", shared, edit rng)
+    }
+  }
+
+  var details = ["item", "fee", "note"].map(name => showing(name, shared, edit rng))
+  add_field(edit details[0], text("code", 1, 1))
+  add_field(edit details[0], number("amount", 1, 2, sign: :minus))
+  add_field(edit details[1], number("amount", 1, 3, sign: :trailing).optional())
+  add_field(edit details[2], text("code", 1, 1).optional())
+
+  for edit detail in details { add_computed(edit detail, levels.size, levels, edit rng) }
+  names = copy levels
+  for level, edit group in levels {
+    if edit group.header is some(header) { add_computed(edit header, level, names, edit rng) }
+    if edit group.trailer is some(trailer) { add_computed(edit trailer, level, names, edit rng) }
+    while rng.chance(0.3) { group.limits.push(limit(level, names, edit rng)) }
+  }
+
+  var file = FileLayout {
+    details,
+    groups: levels[1..],
+    header: levels[0].header,
+    trailer: levels[0].trailer,
+    limits: levels[0].limits,
+    values: ["sender"],
+  }
+
+  if rng.chance(0.3) {
+    filler = layout("filler", 2, [literal(1, 2, "99")])
+    file.blocks = Blocks { lines: 1 + rng.below(5), filler }
+    if edit file.trailer is some(trailer) {
+      add_field(edit trailer, number("blocks", 1, 3).block_count())
+    }
+  }
+
+  file
+}
+
+// Returns a layout that shows its own name, and some of the shared values.
+fn showing(name: Str, shared: [Text], edit rng: Rng) -> Layout {
+  var line = layout(name, name.size, [literal(1, name.size, name)])
+  for key in shared {
+    if rng.chance(0.6) { add_field(edit line, text(key, 1, 1).optional()) }
+  }
+
+  line
+}
+
+// Moves a field that starts in column 1 to the end of the line, after a gap.
+fn add_field(edit line: Layout, field: Field) {
+  start = line.length + 1
+  line.fields.push(Field { ..field, first: start + 1, last: start + field.last })
+  line.length = start + field.last
+}
+
+fn add_computed(edit line: Layout, level: Int, levels: [Group], edit rng: Rng) {
+  for index in 0..rng.below(3) {
+    name = "computed {index}"
+    if rng.chance(0.35) {
+      within = rng.between(0, level)
+      of = if rng.chance(0.5) { some(selection(within, levels, edit rng)) } else { none }
+      field = number(name, 1, width(within, levels, edit rng))
+      start = pick([u64(1), 1, 1, 4, 0], edit rng)
+      add_field(edit line, field.sequence(scope(within, levels), of, start))
+      continue
+    }
+
+    columns = width(level, levels, edit rng)
+    sign = pick([Sign.unsigned, :minus, :trailing], edit rng)
+    field = match rng.below(5) {
+      0 => number(name, 1, columns).hash_total("amount", amounts(edit rng))
+      1 | 2 => number(name, 1, columns + 1, sign: sign).total("amount", amounts(edit rng))
+      else => number(name, 1, columns).count(selection(level, levels, edit rng))
+    }
+
+    add_field(edit line, field)
+  }
+}
+
+// The file and a record can't be split, so their fields are seldom too narrow.
+fn width(level: Int, levels: [Group], edit rng: Rng) -> Int {
+  if 0 < level < levels.size or rng.chance(0.1) { 1 + rng.below(2) } else { 4 }
+}
+
+fn scope(level: Int, levels: [Group]) -> Scope {
+  if level == 0 {
+    :file
+  } else if level == levels.size {
+    :record
+  } else {
+    :group(levels[level].name)
+  }
+}
+
+fn limit(level: Int, levels: [Group], edit rng: Rng) -> Limit {
+  scale = if level == 0 { 10 } else { 1 }
+  if rng.chance(0.3) {
+    max_total("amount", whole(scale * rng.between(20, 90)), amounts(edit rng))
+  } else {
+    max_count(scale * rng.between(2, 12), selection(level, levels, edit rng))
+  }
+}
+
+// Returns a selection of things that a group at `level` can have.
+fn selection(level: Int, levels: [Group], edit rng: Rng) -> Selection {
+  var names: List<Text> = ["item", "fee", "note"]
+  for at, group in levels {
+    if at < level { continue }
+    if at > 0 { names.push(group.name) }
+    for edge in [group.header, group.trailer] {
+      if edge is some(line) { names.push(line.name) }
+    }
+  }
+
+  match rng.below(5) {
+    0 => :details
+    1 => :lines
+    2 => :having("code", if rng.chance(0.5) { ["a"] } else { ["b", " "] })
+    else => :named(rng.sample(names, 1 + rng.below(2)))
+  }
+}
+
+fn amounts(edit rng: Rng) -> Selection {
+  pick([Selection.details, :lines, :named(["fee"]), :having("code", ["a"])], edit rng)
+}
+
+fn record(file: FileLayout, lowest: Int, has_misfits: Bool, edit rng: Rng) -> Record {
+  var keys = List<(Text, Value)>()
+  for group in file.groups {
+    for key in group.keys {
+      if rng.chance(0.97) {
+        keys.push((key, :text(if rng.chance(0.9) { "x" } else { "y" })))
+      }
+    }
+  }
+
+  (first, values) = detail(lowest, has_misfits, edit rng)
+  var made = Record(first, values + keys)
+  while rng.chance(0.25) {
+    (next, more) = detail(lowest, has_misfits, edit rng)
+    made = made.followed_by(next, more)
+  }
+
+  made
+}
+
+fn detail(lowest: Int, has_misfits: Bool, edit rng: Rng) -> (Text, List<(Text, Value)>) {
+  is_bad = has_misfits and rng.chance(0.1)
+  amount = (Text("amount"), whole(if is_bad { 100 } else { rng.between(lowest, 20) }))
+  code = (Text("code"), Value.text(if is_bad { "ab" } else { pick(["a", "b"], edit rng) }))
+  match rng.below(6) {
+    0 => ("fee", [])
+    1 => ("fee", [amount])
+    2 => ("note", if rng.chance(0.5) { [code] } else { [] })
+    else => ("item", [code, amount])
+  }
+}
