@@ -65,7 +65,7 @@ internal fn draft_edges(
     (layout, first_record) = match entry.mark {
       :opening(level, first_record) => (schema.levels[level].header else continue, first_record)
       :closing(level, first_record) => (schema.levels[level].trailer else continue, first_record)
-      :detail => continue
+      :detail(_, _) => continue
     }
 
     entry.row = if first_record is some(index) {

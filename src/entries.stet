@@ -1,22 +1,34 @@
 // The file in order, with an entry where each group begins and ends.
+part proofs/nesting
+
 import ./grouping { Turn }
 import ./layouts { Layout }
+import ./promises { Job, times_written }
 import ./rows { Row }
 
 // A group's opening and closing have its header and trailer, if it has them.
 internal data Entry { mark: Mark, row: Row? }
 
 // An opening or a closing holds the group's level, and the index of its first record. The file has
-// none.
-internal type Mark = opening(Size, Size?) | closing(Size, Size?) | detail
+// none. A detail holds the index of its record, and of the line within that.
+internal type Mark = opening(Size, Size?) | closing(Size, Size?) | detail(Size, Size)
 
 // Puts each record's rows between the openings and closings of its groups, which have no rows yet.
-internal fn nest(turns: [Turn], level_count: Size, take details: List<List<Row>>) -> List<Entry> {
+internal fn nest(
+  turns: [Turn],
+  level_count: Size,
+  take details: List<List<Row>>,
+  job: ProofOnly<Job>,
+) -> List<Entry> {
   proved require every i, turn in turns {
     every earlier in turns[..i] { earlier.record != turn.record }
   }
 
+  spec is_ready = can_nest(job, turns, level_count, old details)
+
   claim rows_in(result) == rows_of(turns, old details)
+  claim every entry in result { entry.has_row_from(old details) }
+  claim if is_ready { job.is_outline(marks_of(result)) }
 
   var entries = List<Entry>(), open = List<Size?>()
   open_group(none, edit open, edit entries)
@@ -25,31 +37,93 @@ internal fn nest(turns: [Turn], level_count: Size, take details: List<List<Row>>
       details.get(later.record) == (old details).get(later.record)
     }
 
-    spec before = rows_in(entries)
-    while open.size > turn.opens {
-      invariant rows_in(entries) == before
+    invariant rows_in(entries) == rows_of(turns[..at], old details)
+    invariant every entry in entries { entry.has_row_from(old details) }
+    invariant if is_ready { is_between_turns(job, marks_of(entries), open, turns[..at]) }
+    invariant if is_ready { has_lines_of(job, marks_of(entries), turns[..at]) }
 
-      close_group(edit open, edit entries)
+    spec before = marks_of(entries)
+    close_groups(turn.opens, edit open, edit entries, job)
+    open_groups(level_count, turn.record, edit open, edit entries, job)
+    spec opened = marks_of(entries)
+    rows = replace(edit details[turn.record], [])
+    add_details(turn.record, rows, edit entries, job, proof_only(open))
+    proof if is_ready {
+      turn_adds_its_lines(job, before, opened, marks_of(entries), turns, at)
     }
-
-    while open.size < level_count {
-      invariant rows_in(entries) == before
-
-      open_group(turn.record, edit open, edit entries)
-    }
-
-    add_details(replace(edit details[turn.record], []), edit entries)
   }
 
-  while open.size > 0 { close_group(edit open, edit entries) }
-
+  close_groups(0, edit open, edit entries, job)
   entries
 }
 
-fn add_details(take rows: List<Row>, edit entries: List<Entry>) {
-  claim rows_in(entries) == rows_in(old entries) + old rows
+// Closes the groups at `level` and inside it.
+fn close_groups(
+  level: Size,
+  edit open: List<Size?>,
+  edit entries: List<Entry>,
+  job: ProofOnly<Job>,
+) {
+  claim open == (old open)[..min(level, old open.size)]
+  claim adds_edges(old entries, entries)
+  claim if can_close(job, marks_of(old entries), old open) {
+    can_close(job, marks_of(entries), open)
+      and if level < old open.size {
+        marks_of(entries).last() is some(:closing(_, _))
+      } else {
+        entries == old entries
+      }
+  }
 
-  for row in take rows { entries.push(Entry { mark: :detail, row }) }
+  while open.size > level { close_group(edit open, edit entries) }
+}
+
+// Opens a group for the record at each level that has none open.
+fn open_groups(
+  level_count: Size,
+  record: Size,
+  edit open: List<Size?>,
+  edit entries: List<Entry>,
+  job: ProofOnly<Job>,
+) {
+  claim open.size == max(level_count, old open.size) and (old open).is_prefix_of(open)
+  claim every first in open[old open.size..] { first == some(record) }
+  claim adds_edges(old entries, entries)
+  claim if level_count == job.record_level() + 1
+      and can_open(job, marks_of(old entries), old open, record) {
+    can_open(job, marks_of(entries), open, record)
+  }
+
+  while open.size < level_count { open_group(record, edit open, edit entries) }
+}
+
+fn add_details(
+  record: Size,
+  take rows: List<Row>,
+  edit entries: List<Entry>,
+  job: ProofOnly<Job>,
+  open: ProofOnly<List<Size?>>,
+) {
+  spec is_ready =
+    can_add(job, marks_of(old entries), open, record) and old rows.size == job.line_count(record)
+
+  claim rows_in(entries) == rows_in(old entries) + old rows
+  claim entries.size == old entries.size + old rows.size and (old entries).is_prefix_of(entries)
+  claim every line, entry in entries[old entries.size..] {
+    entry.mark.is_line(record, line) and entry.row == some((old rows)[line])
+  }
+
+  claim adds_lines(marks_of(old entries), marks_of(entries), record, old rows.size)
+  claim if is_ready { can_close(job, marks_of(entries), open) }
+
+  for line, row in take rows {
+    invariant if is_ready { is_within_record(job, marks_of(entries), open, record, line) }
+
+    spec before = marks_of(entries)
+    entries.push(Entry { mark: :detail(record, line), row })
+    prove marks_of(entries) == before + [Mark.detail(record, line)]
+    proof if is_ready { line_can_follow(job, before, open, record, line) }
+  }
 }
 
 // `open` has the first record of each group that's open, by level.
@@ -103,4 +177,36 @@ internal proof fn nesting_keeps_shapes(
   }
 
   claim have_their_shapes(entries, layouts)
+}
+
+internal spec fn Mark.is_line(self, record: Int, line: Int) -> Bool {
+  self is :detail(its_record, its_line) and its_record == record and its_line == line
+}
+
+internal spec fn marks_of(entries: [Entry]) -> [Mark] { entries.map(entry => entry.mark) }
+
+internal spec fn Entry.has_row_from(self, details: [List<Row>]) -> Bool {
+  :detail(record, line) = @mark else return @row is none
+  record < details.size and line < details[record].size and @row == some(details[record][line])
+}
+
+// Whether the turns and the rows are right for the job.
+internal spec fn can_nest(job: Job, turns: [Turn], level_count: Int, details: [List<Row>]) -> Bool {
+  level_count == job.record_level() + 1
+    and details.size == job.records.size
+    and (every record, rows in details { rows.size == job.line_count(record) })
+    and (every record in 0..details.size { turns_of(turns, record) == 1 })
+    and every at, turn in turns {
+      1 <= turn.opens < level_count
+        and turn.record < details.size
+        and if at == 0 {
+          turn.opens == 1
+        } else {
+          job.share_keys(turns[at - 1].record, turn.record, turn.opens - 1)
+        }
+    }
+}
+
+internal spec fn turns_of(turns: [Turn], record: Int) -> Int {
+  turns.count(turn => turn.record == record)
 }

@@ -8,6 +8,7 @@ import ./tallies { Tally }
 import ./values { Number }
 
 internal data Schema {
+  declared: ProofOnly<FileLayout>,
   layouts: List<Layout>,
   details: Map<Text, DetailLayout>,
   levels: List<Level>,
@@ -75,6 +76,7 @@ internal fn Schema.new(file: FileLayout) -> Schema {
   bounds.sort_by(bound => -bound.level)
 
   Schema {
+    declared: proof_only(file),
     layouts,
     details,
     levels,

@@ -5,6 +5,7 @@ import ./drafting
 import ./entries { Entry }
 import ./grouping
 import ./layouts { Layout }
+import ./promises { Job }
 import ./records { Record }
 import ./results { File, Line, Misfit, Misfits }
 import ./rows { Row }
@@ -17,6 +18,7 @@ internal fn write(schema: Schema, records: [Record], given: [(Text, Value)]) -> 
     every line in result.lines { rows.is_as_declared(line, schema.layouts) }
   }
 
+  spec job = Job { file: schema.declared, records, values: given }
   var misfits = List<Misfit>()
   file_values = drafting.accept_file_values(schema, given, edit misfits)
 
@@ -27,7 +29,7 @@ internal fn write(schema: Schema, records: [Record], given: [(Text, Value)]) -> 
 
   turns = batching.split(grouping.gather(schema.levels, records), details, schema.bounds)
   spec drafted = details
-  var nested = entries.nest(turns, schema.levels.size, details)
+  var nested = entries.nest(turns, schema.levels.size, details, proof_only(job))
   proof entries.nesting_keeps_shapes(nested, turns, drafted, schema.layouts)
 
   drafting.draft_edges(schema, edit nested, records, file_values, edit misfits)

@@ -1,0 +1,121 @@
+// The states that `nest` goes through on its way to an outline.
+part of entries
+
+// How many groups are open after this mark.
+internal spec fn Mark.depth_after(self, job: Job) -> Int {
+  match self {
+    :opening(level, _) => level + 1
+    :closing(level, _) => level
+    :detail(_, _) => job.record_level() + 1
+  }
+}
+
+// Whether the marks begin an outline, and `open` has the first records of the groups that are open.
+spec fn leaves_open(job: Job, marks: [Mark], open: [Size?]) -> Bool {
+  job.begins_outline(marks)
+    and marks.last() is some(last)
+    and last.depth_after(job) == open.size
+    and open.size <= job.record_level() + 1
+    and every level, first in open {
+      first == promises.first_record(marks, level)
+        and if first is some(record) { level > 0 and record < job.records.size } else { level == 0 }
+    }
+}
+
+spec fn can_close(job: Job, marks: [Mark], open: [Size?]) -> Bool {
+  last = marks.last() else return false
+  leaves_open(job, marks, open) and match last {
+    :opening(level, first) => level == 0 and first is none
+    :closing(_, _) => true
+    :detail(record, line) => line + 1 == job.line_count(record)
+  }
+}
+
+spec fn can_open(job: Job, marks: [Mark], open: [Size?], record: Int) -> Bool {
+  last = marks.last() else return false
+  leaves_open(job, marks, open) and record < job.records.size and match last {
+    :opening(level, first) => if first is some(its) { its == record } else { level == 0 }
+    :closing(level, _) => 1 <= level <= job.record_level()
+    :detail(_, _) => false
+  }
+}
+
+spec fn can_add(job: Job, marks: [Mark], open: [Size?], record: Int) -> Bool {
+  can_open(job, marks, open, record)
+    and open.size == job.record_level() + 1
+    and has_keys_of_open(job, open, record)
+}
+
+spec fn is_between_turns(job: Job, marks: [Mark], open: [Size?], done: [Turn]) -> Bool {
+  can_close(job, marks, open)
+    and if done.last() is some(turn) {
+      open.size == job.record_level() + 1 and has_keys_of_open(job, open, turn.record)
+    } else {
+      open.size == 1
+    }
+}
+
+spec fn has_keys_of_open(job: Job, open: [Size?], record: Int) -> Bool {
+  every level in 1..job.record_level() {
+    level < open.size and open[level] is some(first) and job.share_keys(first, record, level)
+  }
+}
+
+spec fn has_lines_of(job: Job, marks: [Mark], done: [Turn]) -> Bool {
+  every record in 0..job.records.size {
+    every line in 0..job.line_count(record) {
+      times_written(marks, record, line) == turns_of(done, record)
+    }
+  }
+}
+
+// Whether `after` only has more openings and closings at its end.
+spec fn adds_edges(before: [Entry], after: [Entry]) -> Bool {
+  before.is_prefix_of(after)
+    and (every entry in after[before.size..] { entry.has_row_from([]) })
+    and rows_in(after) == rows_in(before)
+    and adds_lines(marks_of(before), marks_of(after), 0, 0)
+}
+
+// Whether `after` has just the first `count` lines of one record more than `before` does.
+spec fn adds_lines(before: [Mark], after: [Mark], record: Int, count: Int) -> Bool {
+  every other: Size {
+    every line: Size {
+      times_written(after, other, line)
+        == times_written(before, other, line) + Int(other == record and line < count)
+    }
+  }
+}
+
+proof fn turn_adds_its_lines(
+  job: Job,
+  before: [Mark],
+  opened: [Mark],
+  after: [Mark],
+  turns: [Turn],
+  at: Int,
+) {
+  require 0 <= at < turns.size, job.records.size <= 1 << 48
+  require has_lines_of(job, before, turns[..at]), adds_lines(before, opened, 0, 0)
+  require adds_lines(opened, after, turns[at].record, job.line_count(turns[at].record))
+
+  claim has_lines_of(job, after, turns[..at + 1])
+}
+
+// Whether the marks end with the first `done` lines of the record.
+spec fn is_within_record(job: Job, marks: [Mark], open: [Size?], record: Int, done: Int) -> Bool {
+  last = marks.last() else return false
+  leaves_open(job, marks, open)
+    and has_keys_of_open(job, open, record)
+    and if done == 0 {
+      last is :opening(level, some(first)) and level == job.record_level() and first == record
+    } else {
+      last.is_line(record, done - 1)
+    }
+}
+
+proof fn line_can_follow(job: Job, marks: [Mark], open: [Size?], record: Size, line: Size) {
+  require is_within_record(job, marks, open, record, line), line < job.line_count(record)
+
+  claim is_within_record(job, marks + [Mark.detail(record, line)], open, record, line + 1)
+}
