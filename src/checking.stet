@@ -16,6 +16,8 @@ internal fn find_mistakes(file: FileLayout) -> List<Text> {
     every layout in file.all_layouts() { layout.is_sound() }
   }
 
+  claim if result.is_empty() { file.is_sound() }
+
   var mistakes = List<Text>()
   layouts = file.all_layouts()
   for name in repeats(names_in(file)) {
@@ -240,6 +242,8 @@ fn field_mistake(field: Field, length: Int, earlier: [Field]) -> Text? {
 
 // Returns each name that's in the list more than once.
 fn repeats(names: [Text]) -> List<Text> {
+  claim if result.is_empty() { names.all_distinct(name => name) }
+
   var seen = Set<Text>(), repeated = List<Text>()
   for name in names {
     if seen.has(name) { repeated.push_unique(name) }

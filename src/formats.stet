@@ -9,9 +9,11 @@ import ./values { Value }
 import ./writing
 
 pub type Format { schema: Schema }
+  claim @schema.is_faithful()
 
 // Fails with every mistake in the declaration.
 pub fn Format.new(file: FileLayout) -> Format fails BadLayout {
+  claim if succeeds { result.schema.declared == file }
   claim if succeeds { result.schema.layouts == file.all_layouts() }
   claim if succeeds {
     every layout in result.schema.layouts { layout.is_sound() }

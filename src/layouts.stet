@@ -1,6 +1,9 @@
 // What a caller declares about a file. It's plain data, which Format.new checks.
+part proofs/listing
+
 import ./numbers { Padding }
 import ./pictures { Cell, Picture }
+import ./promises { header_at, trailer_at }
 import ./values { Value }
 
 pub data FileLayout {
@@ -119,6 +122,11 @@ internal fn Limit.name(self) -> Text {
 
 // Returns the groups, with the whole file as one around them and a single record as one inside.
 internal fn FileLayout.levels(self) -> List<Group> {
+  claim result.size == @groups.size + 2
+  claim every level, group in result {
+    group.header == header_at(self, level) and group.trailer == trailer_at(self, level)
+  }
+
   [Group { name: "file", header: @header, trailer: @trailer, limits: @limits }]
     + @groups
     + [Group { name: "record" }]
@@ -126,16 +134,33 @@ internal fn FileLayout.levels(self) -> List<Group> {
 
 // Returns the detail layouts, and then all the others.
 internal fn FileLayout.all_layouts(self) -> List<Layout> {
-  var layouts = @details + @levels().flat_map(group => group.edges())
+  claim result == @listed()
+
+  var layouts = copy @details
+  for level, group in @levels() {
+    invariant layouts == @listed_before(level)
+
+    layouts.append(group.edges())
+  }
+
   if @blocks is some(blocks) { layouts.push(blocks.filler) }
   layouts
 }
 
 // Returns whichever of a header and a trailer the group has.
-internal fn Group.edges(self) -> List<Layout> { [@header, @trailer].filter_map(edge => edge) }
+internal fn Group.edges(self) -> List<Layout> {
+  claim result == if_any(@header) + if_any(@trailer)
+
+  [@header, @trailer].filter_map(edge => edge)
+}
 
 // Returns the innermost level that a layout's lines are in.
 internal fn FileLayout.level_of(self, layout: Layout) -> Size {
+  claim if have_distinct_names(@listed()) {
+    every level in 0..@groups.size + 2 { not @has_at(level, layout) or result == level }
+  }
+
+  proof if have_distinct_names(@listed()) { names_tell_levels(self) }
   levels = @levels()
   levels.find_where(group => group.edges().any(edge => edge.name == layout.name))
     else (levels.size - 1)

@@ -1,7 +1,7 @@
 // What `Format.write` promises, in terms of what the caller gave it and the text that comes back.
 // Only claims use this, and it calls none of the writer's code.
 import ./entries { Mark }
-import ./layouts { FileLayout }
+import ./layouts { Field, FileLayout, Layout }
 import ./records { Record }
 import ./values { Value }
 
@@ -13,6 +13,31 @@ internal spec fn Job.record_level(self) -> Int { @file.groups.size + 1 }
 
 internal spec fn Job.line_count(self, record: Int) -> Int {
   if 0 <= record < @records.size { @records[record].details.size } else { 0 }
+}
+
+// What the declaration says.
+
+internal spec fn header_at(file: FileLayout, level: Int) -> Layout? {
+  if level == 0 { file.header } else { (try file.groups.get(level - 1)).header }
+}
+
+internal spec fn trailer_at(file: FileLayout, level: Int) -> Layout? {
+  if level == 0 { file.trailer } else { (try file.groups.get(level - 1)).trailer }
+}
+
+internal spec fn find_detail(file: FileLayout, name: Str) -> Int? {
+  file.details.find_where(layout => layout.name == name)
+}
+
+internal spec fn is_key(file: FileLayout, name: Str) -> Bool {
+  any group in file.groups { group.keys.has(name) }
+}
+
+// Whether a detail line takes a value of this name for itself.
+internal spec fn is_own_value(file: FileLayout, layout: Layout, name: Str) -> Bool {
+  not file.values.has(name) and not is_key(file, name) and any field in layout.fields {
+    field.name == name and field.source is :supplied | :optional(_)
+  }
 }
 
 // The outline: which group each line is in.

@@ -1,9 +1,12 @@
 // A checked declaration, in the form that writing needs.
+part proofs/compiling
+
 import ./batching { Bound }
 import ./checking
-import ./layouts { Field, FileLayout, Layout, LineEnding }
+import ./layouts { Field, FileLayout, Layout, LineEnding, edges_are_listed, have_distinct_names }
 import ./numbers
 import ./pictures { NumberPicture }
+import ./promises { find_detail, header_at, is_key, is_own_value, trailer_at }
 import ./tallies { Tally }
 import ./values { Number }
 
@@ -46,26 +49,18 @@ internal data Ceiling { bound: Bound, group: Text, name: Text, most: Number }
 
 // The declaration must have no mistakes.
 internal fn Schema.new(file: FileLayout) -> Schema {
+  proved require file.is_sound()
+
   claim result.layouts == file.all_layouts()
+  claim result.declared == file and result.is_faithful()
   claim batching.is_innermost_first(result.bounds)
 
   layouts = file.all_layouts()
   file_values = Set.of(file.values)
   keys = Set.of(file.groups.flat_map(group => group.keys))
 
-  var details = Map<Text, DetailLayout>()
-  for index, layout in file.details {
-    supplied = layout.fields.filter(field => field.is_supplied()).map(field => field.name)
-    own_values = Set.of(supplied).difference(file_values).difference(keys)
-    details[layout.name] = DetailLayout { layout: index, own_values }
-  }
-
-  levels = file.levels().map(group => Level {
-    keys: group.keys,
-    header: group.header.map(header => index_of(header, layouts)),
-    trailer: group.trailer.map(trailer => index_of(trailer, layouts)),
-  })
-
+  details = detail_layouts(file, file_values, keys)
+  levels = levels_of(file, layouts)
   computed = computed_fields(file)
   ceilings = ceilings_of(file, levels)
   var bounds =
@@ -89,6 +84,45 @@ internal fn Schema.new(file: FileLayout) -> Schema {
     filler: file.blocks.map(blocks => index_of(blocks.filler, layouts)),
     line_ending: file.line_ending,
   }
+}
+
+fn detail_layouts(
+  file: FileLayout,
+  file_values: Set<Text>,
+  keys: Set<Text>,
+) -> Map<Text, DetailLayout> {
+  proved require have_distinct_names(file.details), are_shared_names(file, file_values, keys)
+
+  claim finds_details(result, file, file.details)
+
+  var details = Map<Text, DetailLayout>()
+  for index, layout in file.details {
+    invariant finds_details(details, file, file.details[..index])
+
+    supplied = layout.fields.filter(field => field.is_supplied()).map(field => field.name)
+    own_values = Set.of(supplied).difference(file_values).difference(keys)
+    details[layout.name] = DetailLayout { layout: index, own_values }
+  }
+
+  details
+}
+
+fn levels_of(file: FileLayout, layouts: [Layout]) -> List<Level> {
+  proved require layouts == file.listed(), have_distinct_names(layouts)
+
+  claim are_levels_of(result, file, layouts)
+
+  prove every level in 0..file.groups.size + 2 {
+    file.lists(level, header_at(file, level)) and file.lists(level, trailer_at(file, level))
+  } by {
+    edges_are_listed(file, level)
+  }
+
+  file.levels().map(group => Level {
+    keys: group.keys,
+    header: group.header.map(header => index_of(header, layouts)),
+    trailer: group.trailer.map(trailer => index_of(trailer, layouts)),
+  })
 }
 
 fn computed_fields(file: FileLayout) -> List<Computed> {

@@ -1,0 +1,61 @@
+// What it means for a Schema to say the same as its declaration.
+part of schema
+
+internal spec fn Schema.is_faithful(self) -> Bool {
+  file = @declared
+  file.is_sound()
+    and @layouts == file.listed()
+    and are_shared_names(file, @file_values, @keys)
+    and finds_details(@details, file, file.details)
+    and are_levels_of(@levels, file, @layouts)
+    and (every bound in @bounds { bound.level >= 1 })
+    and @line_ending == file.line_ending
+    and if file.blocks is some(blocks) {
+      @block_lines == blocks.lines
+        and @filler is some(at)
+        and @layouts.get(at) == some(blocks.filler)
+    } else {
+      @block_lines == 1 and @filler is none
+    }
+}
+
+internal spec fn are_shared_names(
+  file: FileLayout,
+  file_values: Set<Text>,
+  keys: Set<Text>,
+) -> Bool {
+  every name: Text {
+    file_values.has(name) == file.values.has(name) and keys.has(name) == is_key(file, name)
+  }
+}
+
+internal spec fn finds_details(
+  details: Map<Text, DetailLayout>,
+  file: FileLayout,
+  layouts: [Layout],
+) -> Bool {
+  every name: Text {
+    found = layouts.find_where(layout => layout.name == name)
+    if details.get(name) is some(kind) {
+      found == some(kind.layout) and kind.layout < layouts.size and every value: Text {
+        kind.own_values.has(value) == is_own_value(file, layouts[kind.layout], value)
+      }
+    } else {
+      found is none
+    }
+  }
+}
+
+internal spec fn are_levels_of(levels: [Level], file: FileLayout, layouts: [Layout]) -> Bool {
+  levels.size == file.groups.size + 2
+    and (every depth, group in file.groups { levels[depth + 1].keys == group.keys })
+    and every at, level in levels {
+      is_edge(level.header, header_at(file, at), file, layouts)
+        and is_edge(level.trailer, trailer_at(file, at), file, layouts)
+    }
+}
+
+spec fn is_edge(index: Size?, edge: Layout?, file: FileLayout, layouts: [Layout]) -> Bool {
+  at = index else return edge is none
+  file.details.size <= at < layouts.size and edge == some(layouts[at])
+}
