@@ -1,6 +1,9 @@
 // Matches the caller's values to fields, and writes them into rows.
-import ./entries { Entry, have_their_shapes }
-import ./records { Record }
+part proofs/drafts
+
+import ./entries { Entry, Mark, have_their_shapes, marks_of }
+import ./promises { Job, is_place_of }
+import ./records { Record, value_in }
 import ./results { Misfit, Place }
 import ./rows { Row, Values }
 import ./schema { Schema }
@@ -11,6 +14,8 @@ internal fn accept_file_values(
   given: [(Text, Value)],
   edit misfits: List<Misfit>,
 ) -> Values {
+  claim if misfits.is_empty() { (old misfits).is_empty() and has_just(result, given) }
+
   var values = Values()
   accept(given, name => schema.file_values.has(name), :file, "", edit values, edit misfits)
   values
@@ -19,14 +24,23 @@ internal fn accept_file_values(
 internal fn draft_record(
   schema: Schema,
   record: Record,
-  index: Int,
+  index: Size,
   file_values: Values,
   edit misfits: List<Misfit>,
+  job: ProofOnly<Job>,
 ) -> List<Row> {
+  spec is_ready = is_for(job, schema, file_values) and job.records.get(index) == some(record)
+
   claim every row in result { row.has_its_shape(schema.layouts) }
+  claim (old misfits).is_prefix_of(misfits)
+  claim if is_ready and misfits.is_empty() { are_rows_of(job, result, index) }
 
   var drafted = List<Row>()
   for line, detail in record.details {
+    invariant if is_ready and misfits.is_empty() {
+      drafted.size == line and begin_rows_of(job, drafted, index)
+    }
+
     place = Place.record(index, line)
     kind = schema.details.get(detail.layout) else {
       misfits.push(Misfit { place, layout: detail.layout, field: "", reason: :unknown_layout })
@@ -43,7 +57,13 @@ internal fn draft_record(
       edit values,
       edit misfits,
     )
-    drafted.push(rows.draft(schema.layouts, kind.layout, place, values, edit misfits))
+    prove if is_ready and misfits.is_empty() {
+      are_values_at(job, values, Mark.detail(index, line))
+    }
+
+    row = rows.draft(schema.layouts, kind.layout, place, values, edit misfits)
+    prove if is_ready and misfits.is_empty() { is_row_for(job, row, Mark.detail(index, line)) }
+    drafted.push(row)
   }
 
   drafted
@@ -56,28 +76,68 @@ internal fn draft_edges(
   records: [Record],
   file_values: Values,
   edit misfits: List<Misfit>,
+  job: ProofOnly<Job>,
 ) {
+  spec is_ready = is_for(job, schema, file_values) and job.records == records
+
   claim if have_their_shapes(old entries, schema.layouts) {
     have_their_shapes(entries, schema.layouts)
   }
 
-  for edit entry in entries {
-    (layout, first_record) = match entry.mark {
-      :opening(level, first_record) => (schema.levels[level].header else continue, first_record)
-      :closing(level, first_record) => (schema.levels[level].trailer else continue, first_record)
-      :detail(_, _) => continue
-    }
+  claim (old misfits).is_prefix_of(misfits) and marks_of(entries) == marks_of(old entries)
+  claim if is_ready
+      and misfits.is_empty()
+      and (every entry in old entries { awaits_edge(job, entry) }) {
+    every entry in entries { is_drafted(job, entry) }
+  }
 
-    entry.row = if first_record is some(index) {
-      values = with_keys(schema, records[index], file_values)
-      rows.draft(schema.layouts, layout, :group(index), values, edit misfits)
-    } else {
-      rows.draft(schema.layouts, layout, :file, file_values, edit misfits)
-    }
+  for edit entry in entries {
+    draft_edge(schema, edit entry, records, file_values, edit misfits, job)
+  }
+}
+
+fn draft_edge(
+  schema: Schema,
+  edit entry: Entry,
+  records: [Record],
+  file_values: Values,
+  edit misfits: List<Misfit>,
+  job: ProofOnly<Job>,
+) {
+  spec is_ready = is_for(job, schema, file_values) and job.records == records
+
+  claim if (old entry).has_its_shape(schema.layouts) { entry.has_its_shape(schema.layouts) }
+  claim (old misfits).is_prefix_of(misfits) and entry.mark == old entry.mark
+  claim if is_ready and misfits.is_empty() and awaits_edge(job, old entry) {
+    is_drafted(job, entry)
+  }
+
+  (layout, first_record) = match entry.mark {
+    :opening(level, first_record) => (schema.levels[level].header else return, first_record)
+    :closing(level, first_record) => (schema.levels[level].trailer else return, first_record)
+    :detail(_, _) => return
+  }
+
+  entry.row = if first_record is some(index) {
+    values = with_keys(schema, records[index], file_values)
+    prove if is_ready { are_values_at(job, values, entry.mark) }
+    rows.draft(schema.layouts, layout, :group(index), values, edit misfits)
+  } else {
+    prove if is_ready { are_values_at(job, file_values, entry.mark) }
+    rows.draft(schema.layouts, layout, :file, file_values, edit misfits)
   }
 }
 
 fn with_keys(schema: Schema, record: Record, file_values: Values) -> Values {
+  claim every name: Text {
+    result.get(name)
+      == if schema.keys.has(name) and value_in(record.details[0].values, name) is some(key) {
+        some(key)
+      } else {
+        file_values.get(name)
+      }
+  }
+
   var values = copy file_values
   for name in schema.keys {
     if record.key(name) is some(value) { values[name] = value }
@@ -97,6 +157,13 @@ fn accept(
   edit misfits: List<Misfit>,
 ) {
   from given
+
+  claim (old misfits).is_prefix_of(misfits)
+  claim if misfits.is_empty() {
+    every name: Text {
+      values.get(name) == (value_in(given, name) else (old values).get(name))
+    }
+  }
 
   for (name, value) in given {
     if not is_expected(name) {

@@ -150,7 +150,7 @@ internal proof fn zeros_add_nothing(count: Int, digits: [u8]) {
   }
 }
 
-proof fn spaces_are_skipped(count: Int, bytes: [u8]) {
+internal proof fn spaces_are_skipped(count: Int, bytes: [u8]) {
   require count >= 0
   decreases count
 

@@ -2,7 +2,10 @@
 // Only claims use this, and it calls none of the writer's code.
 import ./entries { Mark }
 import ./layouts { Field, FileLayout, Layout }
-import ./records { Record }
+import ./pictures
+import ./reading { number_in }
+import ./records { Record, value_in }
+import ./results { Place }
 import ./values { Value }
 
 // All that the caller gave.
@@ -127,4 +130,87 @@ internal spec fn Job.share_keys(self, a: Int, b: Int, level: Int) -> Bool {
   0 <= a < @records.size and 0 <= b < @records.size and every depth, group in @file.groups {
     depth >= level or @records[a].has_keys_of(@records[b], group.keys)
   }
+}
+
+// The lines: which layout each mark has, and what its supplied and fixed fields show.
+
+// It's none for a group that has no header, or no trailer.
+internal spec fn Job.layout_at(self, mark: Mark) -> Layout? {
+  match mark {
+    :opening(level, _) => header_at(@file, level)
+    :closing(level, _) => trailer_at(@file, level)
+    :detail(record, line) => {
+      detail = try (try @records.get(record)).details.get(line)
+      @file.details[try find_detail(@file, detail.layout)]
+    }
+  }
+}
+
+internal spec fn is_place_of(place: Place, mark: Mark) -> Bool {
+  match mark {
+    :opening(_, first) | :closing(_, first) => if first is some(record) {
+      place is :group(its) and its == record
+    } else {
+      place is :file
+    }
+    :detail(record, line) =>
+      place is :record(its_record, its_line) and its_record == record and its_line == line
+  }
+}
+
+// A line shows its own values, its record's keys and the file's values.
+internal spec fn Job.value_at(self, mark: Mark, name: Str) -> Value? {
+  match mark {
+    :opening(_, none) | :closing(_, none) => value_in(@values, name)
+    :opening(_, some(record)) | :closing(_, some(record)) => @shared_value(record, name)
+    :detail(record, line) => {
+      detail = try (try @records.get(record)).details.get(line)
+      value_in(detail.values, name) else @shared_value(record, name)
+    }
+  }
+}
+
+internal spec fn Job.shared_value(self, record: Int, name: Str) -> Value? {
+  first_line = (try @records.get(record)).details[0]
+  if is_key(@file, name) and value_in(first_line.values, name) is some(key) { return key }
+  value_in(@values, name)
+}
+
+internal spec fn Job.shows_values(self, mark: Mark, layout: Layout, text: [u8]) -> Bool {
+  text.size == layout.length and every field in layout.fields {
+    shows_value(field, columns(text, field), @value_at(mark, field.name))
+  }
+}
+
+// `given` is the value that has the field's name, if there is one.
+internal spec fn shows_value(field: Field, columns: [u8], given: Value?) -> Bool {
+  opaque
+
+  units = units_in(field, columns)
+  match field.source {
+    :fixed(value) => pictures.shows(field.picture, columns, units, value)
+    :supplied => given is some(value) and pictures.shows(field.picture, columns, units, value)
+    :optional(padding) => if given is some(value) {
+      pictures.shows(field.picture, columns, units, value)
+    } else {
+      every byte in columns { byte == padding.byte }
+    }
+    :summary(_) | :hash(_) | :sequence(_) | :block_count => true
+  }
+}
+
+internal spec fn is_given(field: Field) -> Bool {
+  field.source is :supplied | :optional(_) | :fixed(_)
+}
+
+internal spec fn columns(text: [u8], field: Field) -> [u8] {
+  if 1 <= field.first <= field.last <= text.size { text[field.first - 1..field.last] } else { [] }
+}
+
+// The number that a field's columns have, without its decimal point. A blank field counts as 0.
+internal spec fn units_in(field: Field, columns: [u8]) -> Int {
+  opaque
+
+  :number(picture) = field.picture else return 0
+  number_in(columns, picture.sign) else 0
 }

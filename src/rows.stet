@@ -1,7 +1,11 @@
 // A row is a line that's being written.
+part proofs/fields
+
 import ./layouts { Field, Layout }
+import ./numbers { Padding, Sign }
 import ./pictures { Cell }
-import ./reading { is_printable }
+import ./promises { columns, is_given, shows_value, units_in }
+import ./reading { is_printable, number_in }
 import ./reason { Reason }
 import ./results { Line, Misfit, Place }
 import ./values { Value }
@@ -32,6 +36,12 @@ internal fn draft(
     every index, field in layouts[layout].fields {
       result.shows(field, index, values) or is_reported(misfits, place, field)
     }
+  }
+
+  claim if layouts[layout].is_sound() and misfits.is_empty() {
+    result.reads_as(layouts[layout], values)
+  } by {
+    fields_read_back(result, layouts[layout], values)
   }
 
   declared = layouts[layout]

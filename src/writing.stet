@@ -24,7 +24,9 @@ internal fn write(schema: Schema, records: [Record], given: [(Text, Value)]) -> 
 
   var details = List<List<Row>>()
   for index, record in records {
-    details.push(drafting.draft_record(schema, record, index, file_values, edit misfits))
+    details.push(
+      drafting.draft_record(schema, record, index, file_values, edit misfits, proof_only(job))
+    )
   }
 
   turns = batching.split(grouping.gather(schema.levels, records), details, schema.bounds)
@@ -32,7 +34,7 @@ internal fn write(schema: Schema, records: [Record], given: [(Text, Value)]) -> 
   var nested = entries.nest(turns, schema.levels.size, details, proof_only(job))
   proof entries.nesting_keeps_shapes(nested, turns, drafted, schema.layouts)
 
-  drafting.draft_edges(schema, edit nested, records, file_values, edit misfits)
+  drafting.draft_edges(schema, edit nested, records, file_values, edit misfits, proof_only(job))
   computing.fill_all(schema, edit nested, edit misfits)
   computing.check_limits(schema, nested, edit misfits)
   filler = schema.filler.map(

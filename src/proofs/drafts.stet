@@ -1,0 +1,46 @@
+// What it means for a row to be the right one for its place in the file.
+part of drafting
+
+// Whether the schema and the file's values are the job's.
+internal spec fn is_for(job: Job, schema: Schema, file_values: Values) -> Bool {
+  schema.is_faithful() and schema.declared == job.file and has_just(file_values, job.values)
+}
+
+internal spec fn has_just(values: Values, given: [(Text, Value)]) -> Bool {
+  every name: Text { values.get(name) == value_in(given, name) }
+}
+
+spec fn are_values_at(job: Job, values: Values, mark: Mark) -> Bool {
+  every name: Text { values.get(name) == job.value_at(mark, name) }
+}
+
+internal spec fn is_row_for(job: Job, row: Row, mark: Mark) -> Bool {
+  layout = job.layout_at(mark) else return false
+  job.file.listed().get(row.layout) == some(layout)
+    and (row.layout < job.file.details.size) == (mark is :detail(_, _))
+    and is_place_of(row.place, mark)
+    and job.shows_values(mark, layout, row.bytes)
+    and row.has_units_of(layout)
+}
+
+internal spec fn is_drafted(job: Job, entry: Entry) -> Bool {
+  if entry.row is some(row) {
+    is_row_for(job, row, entry.mark)
+  } else {
+    job.layout_at(entry.mark) is none and entry.mark is not :detail(_, _)
+  }
+}
+
+// Whether an entry is a drafted detail, or else has no row yet.
+internal spec fn awaits_edge(job: Job, entry: Entry) -> Bool {
+  if entry.mark is :detail(_, _) { is_drafted(job, entry) } else { entry.row is none }
+}
+
+spec fn begin_rows_of(job: Job, rows: [Row], record: Size) -> Bool {
+  rows.size <= job.line_count(record)
+    and every line, row in rows { is_row_for(job, row, Mark.detail(record, line)) }
+}
+
+internal spec fn are_rows_of(job: Job, rows: [Row], record: Size) -> Bool {
+  rows.size == job.line_count(record) and begin_rows_of(job, rows, record)
+}
