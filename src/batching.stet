@@ -24,6 +24,10 @@ internal fn split(turns: [Turn], details: [List<Row>], bounds: [Bound]) -> List<
     turn.record == turns[at].record and turn.opens <= turns[at].opens
   }
 
+  claim if (every bound in bounds { bound.level >= 1 }) {
+    every at, turn in result { turn.opens >= min(turns[at].opens, 1) }
+  }
+
   // A record joins a group only if all of the group's sums then stay in range.
   claim if is_innermost_first(bounds) {
     every at in 0..result.size {

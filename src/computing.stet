@@ -1,25 +1,54 @@
 // Fills in the fields that the writer works out, and holds the result to the declared limits.
-import ./entries { Entry, have_their_shapes }
-import ./layouts { Field }
+part proofs/filling
+
+import ./drafting { are_drafted, is_drafted }
+import ./entries { Entry, have_their_shapes, marks_of }
+import ./layouts { Field, Layout }
 import ./numbers
+import ./promises { Job, columns, is_given }
 import ./reading { is_printable, number_in }
 import ./results { Misfit, Place }
 import ./rows
 import ./schema { Computed, Schema }
 
-internal fn fill_all(schema: Schema, edit nested: [Entry], edit misfits: List<Misfit>) {
+internal fn fill_all(
+  schema: Schema,
+  edit nested: [Entry],
+  edit misfits: List<Misfit>,
+  job: ProofOnly<Job>,
+) {
+  spec is_ready =
+    schema.is_faithful() and schema.declared == job.file and are_drafted(job, old nested)
+
   claim if have_their_shapes(old nested, schema.layouts) {
     have_their_shapes(nested, schema.layouts)
   }
 
+  claim (old misfits).is_prefix_of(misfits) and marks_of(nested) == marks_of(old nested)
+  claim if is_ready { are_drafted(job, nested) }
+
   for computed in schema.computed {
-    for (start, end) in entries.spans(nested, computed.level) {
-      edit group = nested[start..end]
-      if computed.field.source is :sequence(sequence) {
-        fill_sequence(computed, sequence.start, edit group, edit misfits)
-      } else {
-        fill_summary(computed, schema.block_lines, edit group, edit misfits)
-      }
+    spec before = nested
+    fill_field(computed, schema.block_lines, edit nested, edit misfits)
+    proof if is_ready { filling_keeps_drafts(job, computed, before, nested) }
+  }
+}
+
+// Fills in one field, on every line that has it.
+fn fill_field(
+  computed: Computed,
+  block_lines: Int,
+  edit nested: [Entry],
+  edit misfits: List<Misfit>,
+) {
+  claim differ_only_in(computed, old nested, nested) and (old misfits).is_prefix_of(misfits)
+
+  for (start, end) in entries.spans(nested, computed.level) {
+    edit group = nested[start..end]
+    if computed.field.source is :sequence(sequence) {
+      fill_sequence(computed, sequence.start, edit group, edit misfits)
+    } else {
+      fill_summary(computed, block_lines, edit group, edit misfits)
     }
   }
 }
@@ -31,9 +60,7 @@ fn fill_summary(
   edit group: [Entry],
   edit misfits: List<Misfit>,
 ) {
-  claim group.size == old group.size
-    and every at, entry in group { keeps_shape((old group)[at], entry) }
-
+  claim differ_only_in(computed, old group, group)
   claim (old misfits).is_prefix_of(misfits)
   claim if computed.field.source is :summary(_) {
     every entry in group {
@@ -56,9 +83,7 @@ fn summarize(field: Field, sum: i128, block_lines: Int) -> i128 {
 }
 
 fn fill_sequence(computed: Computed, start: u64, edit group: [Entry], edit misfits: List<Misfit>) {
-  claim group.size == old group.size
-    and every at, entry in group { keeps_shape((old group)[at], entry) }
-
+  claim differ_only_in(computed, old group, group)
   claim (old misfits).is_prefix_of(misfits)
   claim every at, entry in group {
     shows(entry, computed, sequence_number(computed, start, old group, at), misfits)
@@ -75,7 +100,7 @@ fn fill_sequence(computed: Computed, start: u64, edit group: [Entry], edit misfi
 
 // Writes `number` if the entry is a line that has the field.
 fn show(computed: Computed, number: i128, edit entry: Entry, edit misfits: List<Misfit>) {
-  claim keeps_shape(old entry, entry)
+  claim differs_only_in(computed, old entry, entry)
   claim (old misfits).is_prefix_of(misfits) and shows(entry, computed, number, misfits)
 
   edit row = entry.row else return
@@ -99,6 +124,8 @@ fn show(computed: Computed, number: i128, edit entry: Entry, edit misfits: List<
 // Reports each group that's beyond a limit. That can be the file, or a group whose first record is
 // too much by itself.
 internal fn check_limits(schema: Schema, nested: [Entry], edit misfits: List<Misfit>) {
+  claim (old misfits).is_prefix_of(misfits)
+
   for ceiling in schema.ceilings {
     for (start, end) in entries.spans(nested, ceiling.bound.level) {
       if ceiling.bound.allows(ceiling.bound.tally.of_entries(nested[start..end])) { continue }
@@ -119,6 +146,25 @@ spec fn keeps_shape(before: Entry, after: Entry) -> Bool {
     and row.layout == earlier.layout
     and row.bytes.size == earlier.bytes.size
     and if is_printable(earlier.bytes) { is_printable(row.bytes) } else { true }
+}
+
+// Whether nothing has changed but one computed field's columns.
+spec fn differs_only_in(computed: Computed, before: Entry, after: Entry) -> Bool {
+  earlier = before.row else return after == before
+  if earlier.layout != computed.layout { return after == before }
+  keeps_shape(before, after)
+    and after.mark == before.mark
+    and after.row is some(row)
+    and row.place == earlier.place
+    and row.units == earlier.units
+    and every at, byte in row.bytes {
+      computed.field.first - 1 <= at < computed.field.last or byte == earlier.bytes[at]
+    }
+}
+
+spec fn differ_only_in(computed: Computed, before: [Entry], after: [Entry]) -> Bool {
+  after.size == before.size
+    and every at, entry in after { differs_only_in(computed, before[at], entry) }
 }
 
 // Whether an entry that has the computed field reads as `number` there, or has been reported.

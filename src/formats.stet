@@ -1,6 +1,7 @@
 // A declaration that has been checked, and is ready to write files.
 import ./checking { BadLayout }
 import ./layouts { FileLayout }
+import ./promises { Job }
 import ./records { Record }
 import ./results { File, Misfits }
 import ./rows
@@ -29,6 +30,11 @@ pub fn Format.new(file: FileLayout) -> Format fails BadLayout {
 pub fn Format.write(self, records: [Record], values: [(Text, Value)] = []) -> File fails Misfits {
   claim if succeeds {
     every line in result.lines { rows.is_as_declared(line, @schema.layouts) }
+  }
+
+  // Each line of each record is written once, with its values, in groups that show its keys.
+  claim if succeeds {
+    Job { file: @schema.declared, records, values }.is_done_by(result)
   }
 
   writing.write(@schema, records, values)

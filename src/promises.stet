@@ -1,15 +1,27 @@
 // What `Format.write` promises, in terms of what the caller gave it and the text that comes back.
 // Only claims use this, and it calls none of the writer's code.
-import ./entries { Mark }
+import ./entries { Entry, Mark, marks_of }
 import ./layouts { Field, FileLayout, Layout }
 import ./pictures
 import ./reading { number_in }
 import ./records { Record, value_in }
-import ./results { Place }
+import ./results { File, Line, Place }
 import ./values { Value }
 
 // All that the caller gave.
 internal spec data Job { file: FileLayout, records: [Record], values: [(Text, Value)] }
+
+// Whether the file is right for the job. A group needn't have a header or a trailer, so the text
+// alone may not say where it begins and ends. The entries are the file's lines with those places
+// marked.
+internal spec fn Job.is_done_by(self, file: File) -> Bool {
+  file.line_ending == @file.line_ending
+    and any entries: List<Entry> { @is_laid_out_as(entries) and @has_lines(file.lines, entries) }
+}
+
+internal spec fn Job.is_laid_out_as(self, entries: [Entry]) -> Bool {
+  @is_outline(marks_of(entries)) and every entry in entries { @has_right_text(entry) }
+}
 
 // The file is level 0, the declared groups follow, and a single record is the last level.
 internal spec fn Job.record_level(self) -> Int { @file.groups.size + 1 }
@@ -133,6 +145,43 @@ internal spec fn Job.share_keys(self, a: Int, b: Int, level: Int) -> Bool {
 }
 
 // The lines: which layout each mark has, and what its supplied and fixed fields show.
+
+// Whether the lines are those of the entries, and then just enough filler to end a block.
+internal spec fn Job.has_lines(self, lines: [Line], entries: [Entry]) -> Bool {
+  written = with_text(entries)
+  written.size <= lines.size
+    and (every at, entry in written { @is_line_of(lines[at], entry) })
+    and if @file.blocks is some(blocks) {
+      lines.size - written.size < blocks.lines
+        and lines.size % blocks.lines == 0
+        and every line in lines[written.size..] { @is_filler(line, blocks.filler) }
+    } else {
+      lines.size == written.size
+    }
+}
+
+internal spec fn with_text(entries: [Entry]) -> [Entry] {
+  entries.filter(entry => entry.row is not none)
+}
+
+internal spec fn Job.is_line_of(self, line: Line, entry: Entry) -> Bool {
+  entry.row is some(row)
+    and line.text.bytes == row.bytes
+    and @layout_at(entry.mark) is some(layout)
+    and line.layout == layout.name
+    and is_place_of(line.place, entry.mark)
+}
+
+internal spec fn Job.is_filler(self, line: Line, filler: Layout) -> Bool {
+  line.layout == filler.name
+    and line.place is :file
+    and @shows_values(:closing(0, none), filler, line.text.bytes)
+}
+
+internal spec fn Job.has_right_text(self, entry: Entry) -> Bool {
+  layout = @layout_at(entry.mark) else return entry.row is none and entry.mark is not :detail(_, _)
+  entry.row is some(row) and @shows_values(entry.mark, layout, row.bytes)
+}
 
 // It's none for a group that has no header, or no trailer.
 internal spec fn Job.layout_at(self, mark: Mark) -> Layout? {

@@ -96,6 +96,7 @@ internal fn Row.put(edit self, field: Field, bytes: [u8]) {
 
 internal fn Row.into_line(take self, layouts: [Layout]) -> Line {
   claim if (old self).has_its_shape(layouts) { is_as_declared(result, layouts) }
+  claim (old self).is_written_as(result, layouts)
 
   text = @bytes.into_text() else panic("every field is written in ASCII")
   Line { place: @place, layout: layouts[@layout].name, text }
@@ -103,6 +104,13 @@ internal fn Row.into_line(take self, layouts: [Layout]) -> Line {
 
 internal spec fn Row.has_its_shape(self, layouts: [Layout]) -> Bool {
   @layout < layouts.size and @bytes.size == layouts[@layout].length and is_printable(@bytes)
+}
+
+internal spec fn Row.is_written_as(self, line: Line, layouts: [Layout]) -> Bool {
+  @layout < layouts.size
+    and line.layout == layouts[@layout].name
+    and line.place == @place
+    and line.text.bytes == @bytes
 }
 
 // Whether a line has its layout's length, in characters that take one column each.

@@ -6,7 +6,7 @@ import ./checking
 import ./layouts { Field, FileLayout, Layout, LineEnding, edges_are_listed, have_distinct_names }
 import ./numbers
 import ./pictures { NumberPicture }
-import ./promises { find_detail, header_at, is_key, is_own_value, trailer_at }
+import ./promises { find_detail, header_at, is_given, is_key, is_own_value, trailer_at }
 import ./tallies { Tally }
 import ./values { Number }
 
@@ -126,6 +126,8 @@ fn levels_of(file: FileLayout, layouts: [Layout]) -> List<Level> {
 }
 
 fn computed_fields(file: FileLayout) -> List<Computed> {
+  claim every computed in result { computed.is_declared_in(file) }
+
   var computed = List<Computed>()
   for index, layout in file.all_layouts() {
     for field in layout.fields {

@@ -1,63 +1,103 @@
 // Turns records into a file.
+part proofs/stages
+
 import ./batching
 import ./computing
-import ./drafting
-import ./entries { Entry }
-import ./grouping
+import ./drafting { are_drafted, is_for }
+import ./entries { Entry, marks_of }
+import ./grouping { Turn }
 import ./layouts { Layout }
-import ./promises { Job }
+import ./promises { Job, with_text }
 import ./records { Record }
 import ./results { File, Line, Misfit, Misfits }
-import ./rows { Row }
+import ./rows { Row, Values }
 import ./schema { Schema }
 import ./values { Value }
 
 // Each stage reports its misfits and carries on, so that the caller gets them all at once.
 internal fn write(schema: Schema, records: [Record], given: [(Text, Value)]) -> File {
+  proved require schema.is_faithful()
+
+  spec job = Job { file: schema.declared, records, values: given }
+
   claim if succeeds {
     every line in result.lines { rows.is_as_declared(line, schema.layouts) }
   }
 
-  spec job = Job { file: schema.declared, records, values: given }
+  claim if succeeds { job.is_done_by(result) }
+
   var misfits = List<Misfit>()
   file_values = drafting.accept_file_values(schema, given, edit misfits)
-
-  var details = List<List<Row>>()
-  for index, record in records {
-    details.push(
-      drafting.draft_record(schema, record, index, file_values, edit misfits, proof_only(job))
-    )
-  }
-
-  turns = batching.split(grouping.gather(schema.levels, records), details, schema.bounds)
-  spec drafted = details
-  var nested = entries.nest(turns, schema.levels.size, details, proof_only(job))
-  proof entries.nesting_keeps_shapes(nested, turns, drafted, schema.layouts)
-
-  drafting.draft_edges(schema, edit nested, records, file_values, edit misfits, proof_only(job))
-  computing.fill_all(schema, edit nested, edit misfits)
+  var nested = lay_out(schema, records, file_values, edit misfits, proof_only(job))
+  computing.fill_all(schema, edit nested, edit misfits, proof_only(job))
   computing.check_limits(schema, nested, edit misfits)
   filler = schema.filler.map(
     layout => rows.draft(schema.layouts, layout, :file, file_values, edit misfits)
   )
   if not misfits.is_empty() { fail Misfits { all: misfits } }
 
+  spec filled = nested
   var lines = into_lines(nested, schema.layouts)
+  proof lines_are_the_entries(job, lines, filled)
 
   if filler is some(row) {
     lines.grow_to(lines.size.round_up(schema.block_lines), row.into_line(schema.layouts))
   }
 
+  prove job.is_laid_out_as(filled)
+  prove job.has_lines(lines, filled)
   File { lines, line_ending: schema.line_ending }
+}
+
+// Returns every line in its place, with its computed fields blank.
+fn lay_out(
+  schema: Schema,
+  records: [Record],
+  file_values: Values,
+  edit misfits: List<Misfit>,
+  job: ProofOnly<Job>,
+) -> List<Entry> {
+  spec is_ready = is_for(job, schema, file_values) and job.records == records
+
+  claim entries.have_their_shapes(result, schema.layouts) and (old misfits).is_prefix_of(misfits)
+  claim if is_ready and misfits.is_empty() {
+    job.is_outline(marks_of(result)) and are_drafted(job, result)
+  }
+
+  var details = List<List<Row>>()
+  for index, record in records {
+    invariant if is_ready and misfits.is_empty() {
+      every at, rows in details { drafting.are_rows_of(job, rows, at) }
+    }
+
+    details.push(drafting.draft_record(schema, record, index, file_values, edit misfits, job))
+  }
+
+  gathered = grouping.gather(schema.levels, records)
+  turns = batching.split(gathered, details, schema.bounds)
+  spec drafted = details
+  spec is_good = is_ready and misfits.is_empty()
+  proof if is_good { turns_can_nest(job, schema, gathered, turns, drafted) }
+  var nested = entries.nest(turns, schema.levels.size, details, job)
+  proof entries.nesting_keeps_shapes(nested, turns, drafted, schema.layouts)
+  prove if is_good {
+    every entry in nested { drafting.awaits_edge(job, entry) }
+  }
+
+  drafting.draft_edges(schema, edit nested, records, file_values, edit misfits, job)
+  nested
 }
 
 fn into_lines(take nested: List<Entry>, layouts: [Layout]) -> List<Line> {
   proved require entries.have_their_shapes(nested, layouts)
 
   claim every line in result { rows.is_as_declared(line, layouts) }
+  claim are_lines_of(result, with_text(old nested), layouts)
 
   var lines = List<Line>()
-  for entry in take nested {
+  for at, entry in take nested {
+    invariant are_lines_of(lines, with_text((old nested)[..at]), layouts)
+
     if take entry.row is some(row) { lines.push(row.into_line(layouts)) }
   }
 

@@ -8,6 +8,7 @@ internal spec fn Schema.is_faithful(self) -> Bool {
     and are_shared_names(file, @file_values, @keys)
     and finds_details(@details, file, file.details)
     and are_levels_of(@levels, file, @layouts)
+    and (every computed in @computed { computed.is_declared_in(file) })
     and (every bound in @bounds { bound.level >= 1 })
     and @line_ending == file.line_ending
     and if file.blocks is some(blocks) {
@@ -58,4 +59,9 @@ internal spec fn are_levels_of(levels: [Level], file: FileLayout, layouts: [Layo
 spec fn is_edge(index: Size?, edge: Layout?, file: FileLayout, layouts: [Layout]) -> Bool {
   at = index else return edge is none
   file.details.size <= at < layouts.size and edge == some(layouts[at])
+}
+
+internal spec fn Computed.is_declared_in(self, file: FileLayout) -> Bool {
+  layout = file.listed().get(@layout) else return false
+  layout.fields.has(@field) and not is_given(@field)
 }

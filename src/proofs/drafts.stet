@@ -31,6 +31,10 @@ internal spec fn is_drafted(job: Job, entry: Entry) -> Bool {
   }
 }
 
+internal spec fn are_drafted(job: Job, entries: [Entry]) -> Bool {
+  every entry in entries { is_drafted(job, entry) }
+}
+
 // Whether an entry is a drafted detail, or else has no row yet.
 internal spec fn awaits_edge(job: Job, entry: Entry) -> Bool {
   if entry.mark is :detail(_, _) { is_drafted(job, entry) } else { entry.row is none }
