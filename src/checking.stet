@@ -2,7 +2,8 @@
 import decimal { Places }
 import ./layouts { Blocks, Field, FileLayout, Layout, Limit, Measure, Selection }
 import ./numbers
-import ./tallies
+import ./promises { covers, places_in }
+import ./tallies { can_measure, has_given_condition }
 
 // Every mistake in a declaration, each as a sentence for its programmer.
 pub data BadLayout { mistakes: List<Text> }
@@ -110,11 +111,18 @@ internal fn units_of_limit(limit: Limit, file: FileLayout) -> i128 {
 // Returns the decimal places of a count or a total. It fails for one that would leave out what it
 // was meant to cover, as a misspelled name would.
 fn places_of(measure: Measure, file: FileLayout) -> Places {
+  claim if succeeds { can_measure(file, measure, result) }
+
   check_selection(measure.of, file)
   name = measure.field else return 0
 
   var all_places = List<Places>(), covered = List<Text>()
-  for layout in file.details {
+  for at, layout in file.details {
+    invariant every done in file.details[..at] {
+      not covers(measure, done, true)
+        or any places in all_places { places_in(done, name) == some(places) }
+    }
+
     term = tallies.term_for(measure, layout, true) else continue
     field = layout.fields[term.addend else continue]
     if field.is_computed() { fail Mistake("{name} is computed, so it can't be added up") }
@@ -136,6 +144,8 @@ fn places_of(measure: Measure, file: FileLayout) -> Places {
 }
 
 fn check_selection(selection: Selection, file: FileLayout) {
+  claim if succeeds { has_given_condition(file, selection) }
+
   match selection {
     :lines => {}
     :details => if file.details.is_empty() { fail Mistake("there are no detail layouts") }

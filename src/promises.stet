@@ -1,7 +1,7 @@
 // What `Format.write` promises, in terms of what the caller gave it and the text that comes back.
 // Only claims use this, and it calls none of the writer's code.
 import ./entries { Entry, Mark, marks_of }
-import ./layouts { Field, FileLayout, Layout }
+import ./layouts { Field, FileLayout, Layout, Measure }
 import ./pictures
 import ./reading { number_in }
 import ./records { Record, value_in }
@@ -262,4 +262,67 @@ internal spec fn units_in(field: Field, columns: [u8]) -> Int {
 
   :number(picture) = field.picture else return 0
   number_in(columns, picture.sign) else 0
+}
+
+// The counts and totals: what each entry adds, going by its text.
+
+internal spec fn Job.shares(self, measure: Measure, entries: [Entry]) -> [Int] {
+  entries.map(entry => @share(measure, entry))
+}
+
+internal spec fn Job.share(self, measure: Measure, entry: Entry) -> Int {
+  opaque
+
+  as_group = Int(entry.mark is :opening(level, _) and counts_groups(@file, measure, level))
+  layout = @layout_at(entry.mark) else return as_group
+  row = entry.row else return as_group
+  as_group + line_share(measure, layout, entry.mark is :detail(_, _), row.bytes)
+}
+
+internal spec fn counts_groups(file: FileLayout, measure: Measure, level: Int) -> Bool {
+  measure.field is none
+    and measure.of is :named(names)
+    and file.groups.get(level - 1) is some(group)
+    and names.has(group.name)
+}
+
+internal spec fn line_share(measure: Measure, layout: Layout, is_detail: Bool, text: [u8]) -> Int {
+  if not covers(measure, layout, is_detail) { return 0 }
+  if measure.of is :having(name, texts) and field_named(layout, name) is some(field) {
+    if not any wanted in texts { wanted.bytes == columns(text, field) } { return 0 }
+  }
+
+  name = measure.field else return 1
+  addend = field_named(layout, name) else return 0
+  units_in(addend, columns(text, addend))
+}
+
+// Whether a measure takes in a layout's lines, or those of them that meet its condition.
+internal spec fn covers(measure: Measure, layout: Layout, is_detail: Bool) -> Bool {
+  is_selected = match measure.of {
+    :details => is_detail
+    :lines => true
+    :named(names) => names.has(layout.name)
+    :having(name, _) => is_detail and field_named(layout, name) is not none
+  }
+
+  name = measure.field else return is_selected
+  is_selected and is_detail and field_named(layout, name) is not none
+}
+
+internal spec fn field_named(layout: Layout, name: Str) -> Field? {
+  layout.fields[try layout.fields.find_where(field => field.name == name)]
+}
+
+// Whether all that a measure adds up are supplied or fixed numbers, with this many decimal places.
+internal spec fn has_places(file: FileLayout, measure: Measure, places: Int) -> Bool {
+  name = measure.field else return places == 0
+  every layout in file.details {
+    not covers(measure, layout, true) or places_in(layout, name) == some(places)
+  }
+}
+
+internal spec fn places_in(layout: Layout, name: Str) -> Int? {
+  field = try field_named(layout, name)
+  if is_given(field) and field.picture is :number(picture) { picture.places } else { none }
 }

@@ -1,7 +1,11 @@
 // What each part of the file adds to a count or a total. It's read from the rows themselves, so a
 // total can't include anything that wasn't written.
+part proofs/weights
+
+import ./drafting { are_drafted, is_drafted }
 import ./entries { Entry }
-import ./layouts { Field, FileLayout, Layout, Measure }
+import ./layouts { Field, FileLayout, Layout, Measure, Selection }
+import ./promises { Job, counts_groups, covers, field_named, has_places, is_given, line_share }
 import ./rows { Row }
 
 internal data Tally {
@@ -15,6 +19,8 @@ internal data Term { condition: Condition?, addend: Size? }
 internal data Condition { field: Field, one_of: List<Text> }
 
 internal fn Tally.new(measure: Measure, file: FileLayout) -> Tally {
+  claim result.is_for(measure, file)
+
   var terms = List<Term?>()
   for index, layout in file.all_layouts() {
     terms.push(term_for(measure, layout, index < file.details.size))
@@ -29,6 +35,8 @@ internal fn Tally.new(measure: Measure, file: FileLayout) -> Tally {
 }
 
 internal fn term_for(measure: Measure, layout: Layout, is_detail: Bool) -> Term? {
+  claim is_term_for(result, measure, layout, is_detail)
+
   is_selected = match measure.of {
     :lines => true
     :named(names) => names.has(layout.name)

@@ -1,0 +1,93 @@
+// What a Tally adds up is what a reader of the text would.
+part of tallies
+
+internal spec fn Tally.is_for(self, measure: Measure, file: FileLayout) -> Bool {
+  layouts = file.listed()
+  @counts_groups.size == file.groups.size + 2
+    and (every level, counts in @counts_groups { counts == counts_groups(file, measure, level) })
+    and @terms.size == layouts.size
+    and every index, term in @terms {
+      is_term_for(term, measure, layouts[index], index < file.details.size)
+    }
+}
+
+internal spec fn is_term_for(
+  found: Term?,
+  measure: Measure,
+  layout: Layout,
+  is_detail: Bool,
+) -> Bool {
+  term = found else return not covers(measure, layout, is_detail)
+  has_condition = if measure.of is :having(name, texts) {
+    term.condition is some(condition)
+      and condition.one_of == texts
+      and field_named(layout, name) == some(condition.field)
+  } else {
+    term.condition is none
+  }
+
+  has_addend = if measure.field is some(name) {
+    term.addend is some(index)
+      and index < layout.fields.size
+      and field_named(layout, name) == some(layout.fields[index])
+  } else {
+    term.addend is none
+  }
+
+  covers(measure, layout, is_detail) and has_condition and has_addend
+}
+
+// Whether a measure reads only fields that are written before any total is worked out.
+internal spec fn can_measure(file: FileLayout, measure: Measure, places: Int) -> Bool {
+  has_places(file, measure, places) and has_given_condition(file, measure.of)
+}
+
+internal spec fn has_given_condition(file: FileLayout, selection: Selection) -> Bool {
+  :having(name, _) = selection else return true
+  every layout in file.details {
+    if field_named(layout, name) is some(field) { is_given(field) } else { true }
+  }
+}
+
+internal spec fn Tally.weights(self, entries: [Entry]) -> [Int] {
+  entries.map(entry => @weight(entry))
+}
+
+proof fn weight_is_share(job: Job, tally: Tally, measure: Measure, places: Int, entry: Entry) {
+  require job.file.is_sound(),
+    tally.is_for(measure, job.file),
+    can_measure(job.file, measure, places)
+  require is_drafted(job, entry)
+
+  claim tally.weight(entry) == job.share(measure, entry)
+
+  unfold job.share(measure, entry)
+  if entry.row is some(row) {
+    unfold tally.row_weight(row)
+    prove tally.row_weight(row) == line_share(
+      measure,
+      job.file.listed()[row.layout],
+      row.layout < job.file.details.size,
+      row.bytes,
+    )
+  }
+}
+
+internal proof fn weights_are_shares(
+  job: Job,
+  tally: Tally,
+  measure: Measure,
+  places: Int,
+  entries: [Entry],
+) {
+  require job.file.is_sound(),
+    tally.is_for(measure, job.file),
+    can_measure(job.file, measure, places)
+  require are_drafted(job, entries)
+
+  claim tally.weights(entries) == job.shares(measure, entries)
+
+  prove every entry in entries { tally.weight(entry) == job.share(measure, entry) } by {
+    weight_is_share(job, tally, measure, places, entry)
+  }
+}
