@@ -2,10 +2,10 @@
 part proofs/filling
 
 import ./drafting { are_drafted, is_drafted }
-import ./entries { Entry, have_their_shapes, marks_of }
+import ./entries { Entry, end_of, have_their_shapes, is_nested, marks_of }
 import ./layouts { Field, Layout }
 import ./numbers
-import ./promises { Job, columns, is_given }
+import ./promises { Job, columns, is_given, number_due, summary_of }
 import ./reading { is_printable, number_in }
 import ./results { Misfit, Place }
 import ./rows
@@ -41,15 +41,51 @@ fn fill_field(
   edit nested: [Entry],
   edit misfits: List<Misfit>,
 ) {
-  claim differ_only_in(computed, old nested, nested) and (old misfits).is_prefix_of(misfits)
+  spec is_ready = block_lines >= 1 and is_nested(marks_of(old nested), computed.level)
 
-  for (start, end) in entries.spans(nested, computed.level) {
-    edit group = nested[start..end]
-    if computed.field.source is :sequence(sequence) {
-      fill_sequence(computed, sequence.start, edit group, edit misfits)
-    } else {
-      fill_summary(computed, block_lines, edit group, edit misfits)
+  claim differ_only_in(computed, old nested, nested) and (old misfits).is_prefix_of(misfits)
+  claim if is_ready and misfits.is_empty() {
+    is_filled_before(nested.size, computed, block_lines, old nested, nested)
+  }
+
+  spans = entries.spans(nested, computed.level)
+  for index, (start, end) in spans {
+    spec done = end_of(spans[..index])
+
+    invariant differ_only_in(computed, old nested, nested)
+    invariant if is_ready {
+      done <= nested.size and nested[done..] == (old nested)[done..]
     }
+
+    invariant if is_ready and misfits.is_empty() {
+      is_filled_before(done, computed, block_lines, old nested, nested)
+    }
+
+    spec before = nested
+    fill_group(computed, block_lines, edit nested[start..end], edit misfits)
+    proof if is_ready and misfits.is_empty() {
+      group_is_filled(computed, block_lines, old nested, before, nested, done, start, end)
+    }
+  }
+}
+
+fn fill_group(
+  computed: Computed,
+  block_lines: Int,
+  edit group: [Entry],
+  edit misfits: List<Misfit>,
+) {
+  claim differ_only_in(computed, old group, group) and (old misfits).is_prefix_of(misfits)
+  claim if block_lines >= 1 and misfits.is_empty() {
+    every at, entry in group {
+      shows(entry, computed, number_in_group(computed, block_lines, old group, at), [])
+    }
+  }
+
+  if computed.field.source is :sequence(sequence) {
+    fill_sequence(computed, sequence.start, edit group, edit misfits)
+  } else {
+    fill_summary(computed, block_lines, edit group, edit misfits)
   }
 }
 
@@ -62,9 +98,9 @@ fn fill_summary(
 ) {
   claim differ_only_in(computed, old group, group)
   claim (old misfits).is_prefix_of(misfits)
-  claim if computed.field.source is :summary(_) {
+  claim if block_lines >= 1 or computed.field.source is :summary(_) {
     every entry in group {
-      shows(entry, computed, (old group).sum(each => computed.tally.weight(each)), misfits)
+      shows(entry, computed, summary_number(computed, block_lines, old group), misfits)
     }
   }
 
@@ -74,6 +110,10 @@ fn fill_summary(
 
 // Returns what a field shows for a group's count or total.
 fn summarize(field: Field, sum: i128, block_lines: Int) -> i128 {
+  claim if block_lines >= 1 or field.source is :summary(_) {
+    result == summary_of(field, sum, block_lines)
+  }
+
   match field.source {
     // A negative sum is left whole, so that it's reported whatever its last digits are.
     :hash(_) if sum >= 0 => sum % (numbers.capacity(field.width(), :unsigned, false) + 1)
@@ -181,4 +221,18 @@ spec fn sequence_number(computed: Computed, start: Int, group: [Entry], at: Int)
   require 0 <= at < group.size
 
   start - 1 + group[..at + 1].sum(entry => computed.tally.weight(entry))
+}
+
+spec fn summary_number(computed: Computed, block_lines: Int, group: [Entry]) -> Int {
+  summary_of(computed.field, group.sum(entry => computed.tally.weight(entry)), block_lines)
+}
+
+spec fn number_in_group(computed: Computed, block_lines: Int, group: [Entry], at: Int) -> Int {
+  require 0 <= at < group.size
+
+  if computed.field.source is :sequence(sequence) {
+    sequence_number(computed, sequence.start, group, at)
+  } else {
+    summary_number(computed, block_lines, group)
+  }
 }

@@ -1,9 +1,9 @@
 // The file in order, with an entry where each group begins and ends.
-part proofs/nesting
+part proofs/nesting, proofs/spanning
 
 import ./grouping { Turn }
 import ./layouts { Layout }
-import ./promises { Job, times_written }
+import ./promises { Job, group_end, group_start, times_written }
 import ./rows { Row }
 
 // A group's opening and closing have its header and trailer, if it has them.
@@ -139,8 +139,20 @@ fn close_group(edit open: List<Size?>, edit entries: List<Entry>) {
 
 // Returns where each group at `level` starts and ends, from its opening to just past its closing.
 internal fn spans(entries: [Entry], level: Size) -> List<(Size, Size)> {
+  spec marks = marks_of(entries)
+
+  claim if is_nested(marks, level) { are_groups_before(result, marks, level, marks.size) }
+
   var found = List<(Size, Size)>(), start: Size = 0
   for at, entry in entries {
+    invariant if is_nested(marks, level) {
+      if at > 0 and marks[at - 1].leaves_open(level) {
+        is_open_from(marks, level, start, at) and are_groups_before(found, marks, level, start)
+      } else {
+        are_groups_before(found, marks, level, at)
+      }
+    }
+
     if entry.mark is :opening(opened, _) and opened == level { start = at }
     if entry.mark is :closing(closed, _) and closed == level { found.push((start, at + 1)) }
   }
@@ -182,6 +194,10 @@ internal proof fn nesting_keeps_shapes(
 internal spec fn Mark.is_line(self, record: Int, line: Int) -> Bool {
   self is :detail(its_record, its_line) and its_record == record and its_line == line
 }
+
+internal spec fn Mark.opens(self, level: Int) -> Bool { self is :opening(its, _) and its == level }
+
+internal spec fn Mark.closes(self, level: Int) -> Bool { self is :closing(its, _) and its == level }
 
 internal spec fn marks_of(entries: [Entry]) -> [Mark] { entries.map(entry => entry.mark) }
 

@@ -130,6 +130,29 @@ internal spec fn Job.has_right_keys(self, mark: Mark, before: [Mark]) -> Bool {
   }
 }
 
+// Where the group at `level` that's around a mark starts, at its opening.
+internal spec fn group_start(marks: [Mark], level: Int, at: Int) -> Int {
+  require 0 <= at < marks.size
+
+  claim 0 <= result <= at
+
+  if at == 0 or marks[at].opens(level) { at } else { group_start(marks, level, at - 1) }
+}
+
+// Where that group ends, just past its closing.
+internal spec fn group_end(marks: [Mark], level: Int, at: Int) -> Int {
+  require 0 <= at < marks.size
+  decreases marks.size - at
+
+  claim at < result <= marks.size
+
+  if at + 1 == marks.size or marks[at].closes(level) {
+    at + 1
+  } else {
+    group_end(marks, level, at + 1)
+  }
+}
+
 // The first record of the latest group to open at `level`.
 internal spec fn first_record(marks: [Mark], level: Int) -> Size? {
   last = try marks.last()
@@ -325,4 +348,30 @@ internal spec fn has_places(file: FileLayout, measure: Measure, places: Int) -> 
 internal spec fn places_in(layout: Layout, name: Str) -> Int? {
   field = try field_named(layout, name)
   if is_given(field) and field.picture is :number(picture) { picture.places } else { none }
+}
+
+// What a computed field has to show at `at`, if it covers the groups at `level`.
+internal spec fn number_due(
+  field: Field,
+  shares: [Int],
+  marks: [Mark],
+  level: Int,
+  at: Int,
+  block_lines: Int,
+) -> Int {
+  opaque
+
+  if not 0 <= at < marks.size or shares.size != marks.size { return 0 }
+  start = group_start(marks, level, at)
+  if field.source is :sequence(sequence) { return sequence.start - 1 + shares[start..at + 1].sum() }
+  summary_of(field, shares[start..group_end(marks, level, at)].sum(), block_lines)
+}
+
+// No sum comes near 38 digits. A negative one is left as it is, so no hash total can show it.
+internal spec fn summary_of(field: Field, sum: Int, block_lines: Int) -> Int {
+  match field.source {
+    :hash(_) if sum >= 0 => sum % pow10(min(field.last - field.first + 1, 38))
+    :block_count if block_lines >= 1 => (sum + block_lines - 1) / block_lines
+    else => sum
+  }
 }

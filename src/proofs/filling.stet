@@ -32,3 +32,77 @@ proof fn filling_keeps_drafts(job: Job, computed: Computed, before: [Entry], aft
     filling_keeps_draft(job, computed, before[at], entry)
   }
 }
+
+spec fn due_at(at: Int, computed: Computed, block_lines: Int, drafted: [Entry]) -> Int {
+  number_due(
+    computed.field,
+    computed.tally.weights(drafted),
+    marks_of(drafted),
+    computed.level,
+    at,
+    block_lines,
+  )
+}
+
+// Whether the field is right on each line before `limit` that's in one of its groups.
+spec fn is_filled_before(
+  limit: Int,
+  computed: Computed,
+  block_lines: Int,
+  drafted: [Entry],
+  nested: [Entry],
+) -> Bool {
+  0 <= limit <= nested.size and nested.size == drafted.size and every at in 0..limit {
+    not drafted[at].mark.is_inside(computed.level)
+      or shows(nested[at], computed, due_at(at, computed, block_lines, drafted), [])
+  }
+}
+
+proof fn group_has_what_is_due(
+  computed: Computed,
+  block_lines: Int,
+  drafted: [Entry],
+  start: Int,
+  end: Int,
+  at: Int,
+) {
+  require entries.is_group(marks_of(drafted), computed.level, start, end), start <= at < end
+
+  claim number_in_group(computed, block_lines, drafted[start..end], at - start)
+    == due_at(at, computed, block_lines, drafted)
+
+  weights = computed.tally.weights(drafted)
+  entries.group_is_around_its_marks(marks_of(drafted), computed.level, start, end)
+  unfold number_due(computed.field, weights, marks_of(drafted), computed.level, at, block_lines)
+  prove weights[start..end].sum() == drafted[start..end].sum(entry => computed.tally.weight(entry))
+  prove weights[start..at + 1].sum()
+    == drafted[start..at + 1].sum(entry => computed.tally.weight(entry))
+}
+
+proof fn group_is_filled(
+  computed: Computed,
+  block_lines: Int,
+  drafted: [Entry],
+  before: [Entry],
+  after: [Entry],
+  done: Int,
+  start: Int,
+  end: Int,
+) {
+  require entries.is_group(marks_of(drafted), computed.level, start, end)
+  require entries.has_no_group(marks_of(drafted), computed.level, done, start)
+  require is_filled_before(done, computed, block_lines, drafted, before)
+  require after.size == before.size, after[..start] == before[..start]
+  require every at, entry in after[start..end] {
+    shows(entry, computed, number_in_group(computed, block_lines, drafted[start..end], at), [])
+  }
+
+  claim is_filled_before(end, computed, block_lines, drafted, after)
+
+  prove every at in start..end {
+    shows(after[at], computed, due_at(at, computed, block_lines, drafted), [])
+  } by {
+    group_has_what_is_due(computed, block_lines, drafted, start, end, at)
+    prove after[start..end][at - start] == after[at]
+  }
+}
