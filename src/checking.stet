@@ -1,8 +1,10 @@
 // Finds the mistakes in a declaration, so that they show up before any record does.
 import decimal { Places }
-import ./layouts { Blocks, Field, FileLayout, Layout, Limit, Measure, Selection }
+import ./layouts {
+  Blocks, Field, FileLayout, Layout, Limit, Measure, Selection, have_distinct_names,
+}
 import ./numbers
-import ./promises { covers, places_in }
+import ./promises { covers, is_given, places_in }
 import ./tallies { can_measure, has_given_condition }
 
 // Every mistake in a declaration, each as a sentence for its programmer.
@@ -32,22 +34,18 @@ internal fn find_mistakes(file: FileLayout) -> List<Text> {
   for layout in layouts { check_layout(layout, edit mistakes) }
   check_edge_values(file, edit mistakes)
   if file.blocks is some(blocks) { check_blocks(blocks, edit mistakes) }
-  for layout in layouts {
-    for field in layout.fields {
-      check_computed(field, layout, file) catch Mistake { problem } {
-        mistakes.push("{layout.name}, {field.name}: {problem}")
-      }
+  prove if mistakes.is_empty() { have_distinct_names(layouts) }
+  spec before = mistakes.size
+  for at, layout in layouts {
+    invariant mistakes.size >= before
+    invariant if mistakes.is_empty() {
+      every done in layouts[..at] { file.can_compute_all(done) }
     }
+
+    check_computed_fields(layout, file, edit mistakes)
   }
 
-  for level, group in file.levels() {
-    for limit in group.limits {
-      check_limit(limit, level, file) catch Mistake { problem } {
-        mistakes.push("{group.name}, limit on {limit.name()}: {problem}")
-      }
-    }
-  }
-
+  check_limits(file, edit mistakes)
   mistakes
 }
 
@@ -55,7 +53,24 @@ data Mistake { problem: Text }
 
 fn Mistake.new(problem: Str) -> Mistake { Mistake { problem } }
 
+fn check_computed_fields(layout: Layout, file: FileLayout, edit mistakes: List<Text>) {
+  claim mistakes.size >= old mistakes.size
+  claim if mistakes.size == old mistakes.size and have_distinct_names(file.listed()) {
+    file.can_compute_all(layout)
+  }
+
+  for field in layout.fields {
+    check_computed(field, layout, file) catch Mistake { problem } {
+      mistakes.push("{layout.name}, {field.name}: {problem}")
+    }
+  }
+}
+
 fn check_computed(field: Field, layout: Layout, file: FileLayout) {
+  claim if succeeds and have_distinct_names(file.listed()) {
+    is_given(field) or file.can_compute(layout, field)
+  }
+
   measure = layout.measure_of(field) else return
   :number(picture) = field.picture else fail Mistake("only a number field can be computed")
   places = places_of(measure, file)
@@ -75,6 +90,18 @@ fn check_computed(field: Field, layout: Layout, file: FileLayout) {
     check_reach(measure.of, level, file)
   } else {
     fail Mistake("can restart only in something that its line is inside")
+  }
+}
+
+fn check_limits(file: FileLayout, edit mistakes: List<Text>) {
+  claim mistakes.size >= old mistakes.size
+
+  for level, group in file.levels() {
+    for limit in group.limits {
+      check_limit(limit, level, file) catch Mistake { problem } {
+        mistakes.push("{group.name}, limit on {limit.name()}: {problem}")
+      }
+    }
   }
 }
 
@@ -183,6 +210,8 @@ fn names_in(file: FileLayout) -> List<Text> {
 
 // A header or a trailer speaks for all of its records, so it can show only what they all share.
 fn check_edge_values(file: FileLayout, edit mistakes: List<Text>) {
+  claim mistakes.size >= old mistakes.size
+
   var shared = Set.of(file.values)
   for group in file.levels() {
     shared.extend(group.keys)
@@ -199,6 +228,9 @@ fn check_edge_values(file: FileLayout, edit mistakes: List<Text>) {
 }
 
 fn check_blocks(blocks: Blocks, edit mistakes: List<Text>) {
+  claim mistakes.size >= old mistakes.size
+  claim if mistakes.size == old mistakes.size { blocks.lines >= 1 }
+
   if blocks.lines < 1 {
     mistakes.push("file: a block can't have {blocks.lines} lines")
   }

@@ -3,13 +3,14 @@ part proofs/filling
 
 import ./drafting { are_drafted, is_drafted }
 import ./entries { Entry, end_of, have_their_shapes, is_nested, marks_of }
-import ./layouts { Field, Layout }
+import ./layouts { Field, Layout, Measure }
 import ./numbers
-import ./promises { Job, columns, is_given, number_due, summary_of }
+import ./promises { Job, columns, is_given, measure_in, number_due, summary_of }
 import ./reading { is_printable, number_in }
 import ./results { Misfit, Place }
 import ./rows
-import ./schema { Computed, Schema }
+import ./schema { Computed, Schema, are_computed_fields }
+import ./tallies
 
 internal fn fill_all(
   schema: Schema,
@@ -17,8 +18,10 @@ internal fn fill_all(
   edit misfits: List<Misfit>,
   job: ProofOnly<Job>,
 ) {
-  spec is_ready =
-    schema.is_faithful() and schema.declared == job.file and are_drafted(job, old nested)
+  spec is_ready = schema.is_faithful()
+    and schema.declared == job.file
+    and are_drafted(job, old nested)
+    and job.is_outline(marks_of(old nested))
 
   claim if have_their_shapes(old nested, schema.layouts) {
     have_their_shapes(nested, schema.layouts)
@@ -26,12 +29,27 @@ internal fn fill_all(
 
   claim (old misfits).is_prefix_of(misfits) and marks_of(nested) == marks_of(old nested)
   claim if is_ready { are_drafted(job, nested) }
+  claim if is_ready and misfits.is_empty() { job.has_right_numbers(nested) }
 
-  for computed in schema.computed {
+  for index, computed in schema.computed {
+    invariant if is_ready { are_drafted(job, nested) }
+    invariant if is_ready and misfits.is_empty() {
+      are_filled(job, schema.computed[..index], nested)
+    }
+
     spec before = nested
+    proof if is_ready and computed.level <= job.record_level() {
+      entries.outline_is_nested(job, marks_of(nested), computed.level)
+    }
+
     fill_field(computed, schema.block_lines, edit nested, edit misfits)
     proof if is_ready { filling_keeps_drafts(job, computed, before, nested) }
+    proof if is_ready and misfits.is_empty() {
+      one_more_is_filled(job, schema.computed, index, schema.block_lines, before, nested)
+    }
   }
+
+  proof if is_ready and misfits.is_empty() { all_are_filled(job, schema.computed, nested) }
 }
 
 // Fills in one field, on every line that has it.

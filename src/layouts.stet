@@ -3,7 +3,8 @@ part proofs/listing
 
 import ./numbers { Padding }
 import ./pictures { Cell, Picture }
-import ./promises { header_at, trailer_at }
+import ./promises { header_at, is_given, level_covered, measure_in, trailer_at }
+import ./tallies { can_measure }
 import ./values { Value }
 
 pub data FileLayout {
@@ -177,6 +178,14 @@ internal fn FileLayout.level_of_scope(self, scope: Scope) -> Size? {
 
 // Returns the level of the groups that a computed field is worked out afresh for.
 internal fn FileLayout.level_covered(self, layout: Layout, field: Field) -> Size? {
+  claim if have_distinct_names(@listed()) and result is some(covered) {
+    every level in 0..@groups.size + 2 {
+      not @has_at(level, layout)
+        or covered
+          == if field.source is :block_count { level } else { level_covered(self, field, level) }
+    }
+  }
+
   :sequence(sequence) = field.source else return @level_of(layout)
   @level_of_scope(sequence.within)
 }
@@ -187,6 +196,8 @@ internal fn Layout.find(self, name: Str) -> Size? {
 
 // Returns what a computed field counts or adds up, and none for any other field.
 internal fn Layout.measure_of(self, field: Field) -> Measure? {
+  claim result == if is_given(field) { none } else { some(measure_in(self, field)) }
+
   match field.source {
     :summary(measure) | :hash(measure) => measure
     :sequence(sequence) => Measure { of: sequence.of else :named([@name]) }

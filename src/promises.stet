@@ -15,8 +15,9 @@ internal spec data Job { file: FileLayout, records: [Record], values: [(Text, Va
 // alone may not say where it begins and ends. The entries are the file's lines with those places
 // marked.
 internal spec fn Job.is_done_by(self, file: File) -> Bool {
-  file.line_ending == @file.line_ending
-    and any entries: List<Entry> { @is_laid_out_as(entries) and @has_lines(file.lines, entries) }
+  file.line_ending == @file.line_ending and any entries: List<Entry> {
+    @is_laid_out_as(entries) and @has_lines(file.lines, entries) and @has_right_numbers(entries)
+  }
 }
 
 internal spec fn Job.is_laid_out_as(self, entries: [Entry]) -> Bool {
@@ -287,7 +288,74 @@ internal spec fn units_in(field: Field, columns: [u8]) -> Int {
   number_in(columns, picture.sign) else 0
 }
 
-// The counts and totals: what each entry adds, going by its text.
+// The computed fields: what they show, and what each entry adds to them, going by its text.
+
+internal spec fn Job.has_right_numbers(self, entries: [Entry]) -> Bool {
+  every at, entry in entries {
+    if @layout_at(entry.mark) is some(layout) {
+      every field in layout.fields { is_given(field) or @shows_number(layout, field, entries, at) }
+    } else {
+      true
+    }
+  }
+}
+
+// Whether a computed field reads as what's due, with the decimal places of what it adds up.
+internal spec fn Job.shows_number(
+  self,
+  layout: Layout,
+  field: Field,
+  entries: [Entry],
+  at: Int,
+) -> Bool {
+  require 0 <= at < entries.size
+
+  row = entries[at].row else return false
+  :number(picture) = field.picture else return false
+  has_places(@file, measure_in(layout, field), picture.places)
+    and number_in(columns(row.bytes, field), picture.sign)
+      == some(@number_at(layout, field, entries, at))
+}
+
+internal spec fn Job.number_at(
+  self,
+  layout: Layout,
+  field: Field,
+  entries: [Entry],
+  at: Int,
+) -> Int {
+  require 0 <= at < entries.size
+
+  level = level_covered(@file, field, @level_at(entries[at].mark))
+  shares = @shares(measure_in(layout, field), entries)
+  number_due(field, shares, marks_of(entries), level, at, @file.blocks?.lines else 1)
+}
+
+internal spec fn Job.level_at(self, mark: Mark) -> Int {
+  match mark {
+    :opening(level, _) | :closing(level, _) => level
+    :detail(_, _) => @record_level()
+  }
+}
+
+// The level of the groups that a computed field covers, if its line is directly in one at `level`.
+internal spec fn level_covered(file: FileLayout, field: Field, level: Int) -> Int {
+  if field.source is :block_count { return 0 }
+  :sequence(sequence) = field.source else return level
+  match sequence.within {
+    :file => 0
+    :group(name) => 1 + (file.groups.find_where(group => group.name == name) else -1)
+    :record => file.groups.size + 1
+  }
+}
+
+internal spec fn measure_in(layout: Layout, field: Field) -> Measure {
+  match field.source {
+    :summary(measure) | :hash(measure) => measure
+    :sequence(sequence) => Measure { of: sequence.of else :named([layout.name]) }
+    else => Measure { of: :lines }
+  }
+}
 
 internal spec fn Job.shares(self, measure: Measure, entries: [Entry]) -> [Int] {
   entries.map(entry => @share(measure, entry))

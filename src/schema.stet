@@ -5,9 +5,11 @@ import ./batching { Bound }
 import ./checking
 import ./layouts { Field, FileLayout, Layout, LineEnding, edges_are_listed, have_distinct_names }
 import ./numbers
-import ./pictures { NumberPicture }
-import ./promises { find_detail, header_at, is_given, is_key, is_own_value, trailer_at }
-import ./tallies { Tally }
+import ./pictures { NumberPicture, Picture }
+import ./promises {
+  find_detail, header_at, is_given, is_key, is_own_value, level_covered, measure_in, trailer_at,
+}
+import ./tallies { Tally, can_measure }
 import ./values { Number }
 
 internal data Schema {
@@ -126,26 +128,41 @@ fn levels_of(file: FileLayout, layouts: [Layout]) -> List<Level> {
 }
 
 fn computed_fields(file: FileLayout) -> List<Computed> {
-  claim every computed in result { computed.is_declared_in(file) }
+  proved require file.is_sound()
+
+  claim are_computed_fields(result, file, file.listed())
 
   var computed = List<Computed>()
   for index, layout in file.all_layouts() {
-    for field in layout.fields {
-      measure = layout.measure_of(field) else continue
-      :number(picture) = field.picture else panic("a computed field is a number")
-      level = file.level_covered(layout, field) else panic("a sequence's group exists")
-      computed.push(Computed {
-        layout: index,
-        layout_name: layout.name,
-        field,
-        picture,
-        level,
-        tally: Tally(measure, file),
-      })
+    invariant are_computed_fields(computed, file, file.listed()[..index])
+
+    for at, field in layout.fields {
+      invariant are_computed_fields(computed, file, file.listed()[..index])
+      invariant includes(computed, index, layout.fields[..at])
+
+      if field.is_computed() { computed.push(Computed(field, layout, index, file)) }
     }
   }
 
   computed
+}
+
+fn Computed.new(field: Field, layout: Layout, index: Size, file: FileLayout) -> Computed {
+  proved require have_distinct_names(file.listed()), file.can_compute(layout, field)
+
+  claim result.layout == index and result.field == field and result.is_worked_out_from(layout, file)
+
+  measure = layout.measure_of(field) else panic("a computed field measures something")
+  :number(picture) = field.picture else panic("a computed field is a number")
+  level = file.level_covered(layout, field) else panic("a sequence's group exists")
+  Computed {
+    layout: index,
+    layout_name: layout.name,
+    field,
+    picture,
+    level,
+    tally: Tally(measure, file),
+  }
 }
 
 fn ceilings_of(file: FileLayout, levels: [Level]) -> List<Ceiling> {

@@ -8,7 +8,7 @@ internal spec fn Schema.is_faithful(self) -> Bool {
     and are_shared_names(file, @file_values, @keys)
     and finds_details(@details, file, file.details)
     and are_levels_of(@levels, file, @layouts)
-    and (every computed in @computed { computed.is_declared_in(file) })
+    and are_computed_fields(@computed, file, @layouts)
     and (every bound in @bounds { bound.level >= 1 })
     and @line_ending == file.line_ending
     and if file.blocks is some(blocks) {
@@ -61,7 +61,31 @@ spec fn is_edge(index: Size?, edge: Layout?, file: FileLayout, layouts: [Layout]
   file.details.size <= at < layouts.size and edge == some(layouts[at])
 }
 
+// Whether the list has just the computed fields of these layouts, which are the file's first ones.
+internal spec fn are_computed_fields(all: [Computed], file: FileLayout, layouts: [Layout]) -> Bool {
+  (every computed in all { computed.is_declared_in(file) })
+    and every index, layout in layouts { includes(all, index, layout.fields) }
+}
+
+internal spec fn includes(all: [Computed], layout: Int, fields: [Field]) -> Bool {
+  every field in fields {
+    is_given(field) or any computed in all { computed.layout == layout and computed.field == field }
+  }
+}
+
 internal spec fn Computed.is_declared_in(self, file: FileLayout) -> Bool {
   layout = file.listed().get(@layout) else return false
-  layout.fields.has(@field) and not is_given(@field)
+  layout.fields.has(@field) and not is_given(@field) and @is_worked_out_from(layout, file)
+}
+
+internal spec fn Computed.is_worked_out_from(self, layout: Layout, file: FileLayout) -> Bool {
+  opaque
+
+  @field.picture == Picture.number(@picture)
+    and can_measure(file, measure_in(layout, @field), @picture.places)
+    and @tally.is_for(measure_in(layout, @field), file)
+    and every level in 0..file.groups.size + 2 {
+      not file.has_at(level, layout)
+        or @level == level_covered(file, @field, level) and @level <= level
+    }
 }

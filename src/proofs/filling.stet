@@ -106,3 +106,182 @@ proof fn group_is_filled(
     prove after[start..end][at - start] == after[at]
   }
 }
+
+// Whether the field is right on each line that has it.
+spec fn is_filled(job: Job, computed: Computed, nested: [Entry]) -> Bool {
+  layout = job.file.listed().get(computed.layout) else return false
+  every at, entry in nested {
+    not has_field(entry, computed) or job.shows_number(layout, computed.field, nested, at)
+  }
+}
+
+spec fn has_field(entry: Entry, computed: Computed) -> Bool {
+  entry.row is some(row) and row.layout == computed.layout
+}
+
+spec fn are_filled(job: Job, all: [Computed], nested: [Entry]) -> Bool {
+  every computed in all { is_filled(job, computed, nested) }
+}
+
+// Whether `after` is a drafted outline, with one more field filled in.
+spec fn is_step(job: Job, computed: Computed, before: [Entry], after: [Entry]) -> Bool {
+  job.file.is_sound()
+    and computed.is_declared_in(job.file)
+    and job.is_outline(marks_of(before))
+    and are_drafted(job, before)
+    and are_drafted(job, after)
+    and differ_only_in(computed, before, after)
+}
+
+proof fn filling_keeps_share(
+  job: Job,
+  computed: Computed,
+  measure: Measure,
+  places: Int,
+  before: Entry,
+  after: Entry,
+) {
+  require job.file.is_sound(),
+    computed.is_declared_in(job.file),
+    tallies.can_measure(job.file, measure, places)
+  require is_drafted(job, before), differs_only_in(computed, before, after)
+
+  claim job.share(measure, after) == job.share(measure, before)
+
+  other_fields_are_kept(computed, job.file.listed()[computed.layout], before, after)
+  unfold job.share(measure, after)
+  unfold job.share(measure, before)
+}
+
+proof fn filling_keeps_shares(
+  job: Job,
+  computed: Computed,
+  measure: Measure,
+  places: Int,
+  before: [Entry],
+  after: [Entry],
+) {
+  require is_step(job, computed, before, after), tallies.can_measure(job.file, measure, places)
+
+  claim job.shares(measure, after) == job.shares(measure, before)
+    and marks_of(after) == marks_of(before)
+
+  prove every at, entry in after {
+    job.share(measure, entry) == job.share(measure, before[at])
+  } by {
+    filling_keeps_share(job, computed, measure, places, before[at], entry)
+  }
+}
+
+// On a line that has the field, the writer and the declaration agree on what's due.
+proof fn due_is_as_declared(job: Job, computed: Computed, nested: [Entry], at: Int) {
+  require computed.is_declared_in(job.file), job.file.is_sound()
+  require job.is_outline(marks_of(nested)), are_drafted(job, nested)
+  require 0 <= at < nested.size, has_field(nested[at], computed)
+
+  spec layout = job.file.listed()[computed.layout]
+
+  claim computed.level <= job.record_level() and nested[at].mark.is_inside(computed.level)
+  claim due_at(at, computed, job.file.blocks?.lines else 1, nested)
+    == job.number_at(layout, computed.field, nested, at)
+
+  unfold computed.is_worked_out_from(layout, job.file)
+  entries.outline_is_nested(job, marks_of(nested), 0)
+  prove job.exists(marks_of(nested)[at])
+  prove job.file.has_at(job.level_at(nested[at].mark), layout)
+  tallies.weights_are_shares(
+    job,
+    computed.tally,
+    measure_in(layout, computed.field),
+    computed.picture.places,
+    nested,
+  )
+}
+
+proof fn field_is_filled(
+  job: Job,
+  computed: Computed,
+  block_lines: Int,
+  before: [Entry],
+  after: [Entry],
+) {
+  require is_step(job, computed, before, after), block_lines == (job.file.blocks?.lines else 1)
+  require computed.level > job.record_level()
+    or is_filled_before(after.size, computed, block_lines, before, after)
+
+  claim is_filled(job, computed, after)
+
+  layout = job.file.listed()[computed.layout]
+  unfold computed.is_worked_out_from(layout, job.file)
+  filling_keeps_shares(
+    job,
+    computed,
+    measure_in(layout, computed.field),
+    computed.picture.places,
+    before,
+    after,
+  )
+  prove every at, entry in after {
+    if has_field(entry, computed) { job.shows_number(layout, computed.field, after, at) }
+  } by {
+    due_is_as_declared(job, computed, before, at)
+  }
+}
+
+proof fn field_stays_filled(
+  job: Job,
+  computed: Computed,
+  earlier: Computed,
+  before: [Entry],
+  after: [Entry],
+) {
+  require is_step(job, computed, before, after), earlier.is_declared_in(job.file)
+  require is_filled(job, earlier, before), is_filled(job, computed, after)
+
+  claim is_filled(job, earlier, after)
+
+  layout = job.file.listed()[earlier.layout]
+  unfold earlier.is_worked_out_from(layout, job.file)
+  filling_keeps_shares(
+    job,
+    computed,
+    measure_in(layout, earlier.field),
+    earlier.picture.places,
+    before,
+    after,
+  )
+  prove every at, entry in after {
+    if has_field(entry, earlier) { job.shows_number(layout, earlier.field, after, at) }
+  } by {
+    other_fields_are_kept(computed, job.file.listed()[computed.layout], before[at], entry)
+  }
+}
+
+proof fn one_more_is_filled(
+  job: Job,
+  all: [Computed],
+  index: Int,
+  block_lines: Int,
+  before: [Entry],
+  after: [Entry],
+) {
+  require 0 <= index < all.size, every computed in all { computed.is_declared_in(job.file) }
+  require is_step(job, all[index], before, after), block_lines == (job.file.blocks?.lines else 1)
+  require all[index].level > job.record_level()
+    or is_filled_before(after.size, all[index], block_lines, before, after)
+  require are_filled(job, all[..index], before)
+
+  claim are_filled(job, all[..index + 1], after)
+
+  field_is_filled(job, all[index], block_lines, before, after)
+  prove every earlier in all[..index] { is_filled(job, earlier, after) } by {
+    field_stays_filled(job, all[index], earlier, before, after)
+  }
+}
+
+proof fn all_are_filled(job: Job, all: [Computed], nested: [Entry]) {
+  require are_computed_fields(all, job.file, job.file.listed())
+  require are_drafted(job, nested), are_filled(job, all, nested)
+
+  claim job.has_right_numbers(nested)
+}

@@ -92,6 +92,23 @@ proof fn names_tell_levels(file: FileLayout) {
 // What the writer relies on in a declaration that has no mistakes.
 internal spec fn FileLayout.is_sound(self) -> Bool {
   have_distinct_names(@listed())
-    and (every layout in @listed() { layout.is_sound() })
+    and (every layout in @listed() { layout.is_sound() and @can_compute_all(layout) })
     and if @blocks is some(blocks) { blocks.lines >= 1 } else { true }
+}
+
+internal spec fn FileLayout.can_compute_all(self, layout: Layout) -> Bool {
+  every field in layout.fields { is_given(field) or @can_compute(layout, field) }
+}
+
+// Whether a computed field has something to measure, and its line is inside what it covers.
+internal spec fn FileLayout.can_compute(self, layout: Layout, field: Field) -> Bool {
+  opaque
+
+  :number(picture) = field.picture else return false
+  can_measure(self, measure_in(layout, field), picture.places)
+    and every level in 0..@groups.size + 2 {
+      not @has_at(level, layout)
+        or level_covered(self, field, level) <= level
+          and (field.source is not :block_count or level == 0)
+    }
 }
