@@ -4,7 +4,7 @@ import ./layouts {
   Blocks, Field, FileLayout, Layout, Limit, Measure, Selection, have_distinct_names,
 }
 import ./numbers
-import ./promises { covers, is_given, places_in }
+import ./promises { covers, is_given, most_units, places_in, places_measured }
 import ./tallies { can_measure, has_given_condition }
 
 // Every mistake in a declaration, each as a sentence for its programmer.
@@ -129,6 +129,12 @@ fn check_reach(selection: Selection, level: Size, file: FileLayout) {
 
 // Returns a limit in the units of what it measures.
 internal fn units_of_limit(limit: Limit, file: FileLayout) -> i128 {
+  claim if succeeds {
+    most_units(file, limit) == some(result)
+      and places_measured(file, limit.measure) is some(places)
+      and can_measure(file, limit.measure, places)
+  }
+
   places = places_of(limit.measure, file)
   :number(most) = limit.most else fail Mistake("must be a number")
   if most.units < 0 { fail Mistake("can't be negative") }
@@ -138,13 +144,16 @@ internal fn units_of_limit(limit: Limit, file: FileLayout) -> i128 {
 // Returns the decimal places of a count or a total. It fails for one that would leave out what it
 // was meant to cover, as a misspelled name would.
 fn places_of(measure: Measure, file: FileLayout) -> Places {
-  claim if succeeds { can_measure(file, measure, result) }
+  claim if succeeds {
+    can_measure(file, measure, result) and places_measured(file, measure) == some(result)
+  }
 
   check_selection(measure.of, file)
   name = measure.field else return 0
 
   var all_places = List<Places>(), covered = List<Text>()
   for at, layout in file.details {
+    invariant covered.is_empty() or any done in file.details[..at] { covers(measure, done, true) }
     invariant every done in file.details[..at] {
       not covers(measure, done, true)
         or any places in all_places { places_in(done, name) == some(places) }

@@ -1,15 +1,17 @@
 // Fills in the fields that the writer works out, and holds the result to the declared limits.
-part proofs/filling
+part proofs/filling, proofs/limiting
 
 import ./drafting { are_drafted, is_drafted }
 import ./entries { Entry, end_of, have_their_shapes, is_nested, marks_of }
-import ./layouts { Field, Layout, Measure }
+import ./layouts { Field, Layout, Limit, Measure }
 import ./numbers
-import ./promises { Job, columns, is_given, measure_in, number_due, summary_of }
+import ./promises {
+  Job, are_sums_within, columns, group_end, is_given, limits_at, measure_in, number_due, summary_of,
+}
 import ./reading { is_printable, number_in }
 import ./results { Misfit, Place }
 import ./rows
-import ./schema { Computed, Schema, are_computed_fields }
+import ./schema { Ceiling, Computed, Schema, are_ceilings, are_computed_fields }
 import ./tallies
 
 internal fn fill_all(
@@ -18,10 +20,7 @@ internal fn fill_all(
   edit misfits: List<Misfit>,
   job: ProofOnly<Job>,
 ) {
-  spec is_ready = schema.is_faithful()
-    and schema.declared == job.file
-    and are_drafted(job, old nested)
-    and job.is_outline(marks_of(old nested))
+  spec is_ready = is_drafted_outline(job, schema, old nested)
 
   claim if have_their_shapes(old nested, schema.layouts) {
     have_their_shapes(nested, schema.layouts)
@@ -181,20 +180,61 @@ fn show(computed: Computed, number: i128, edit entry: Entry, edit misfits: List<
 
 // Reports each group that's beyond a limit. That can be the file, or a group whose first record is
 // too much by itself.
-internal fn check_limits(schema: Schema, nested: [Entry], edit misfits: List<Misfit>) {
+internal fn check_limits(
+  schema: Schema,
+  nested: [Entry],
+  edit misfits: List<Misfit>,
+  job: ProofOnly<Job>,
+) {
+  spec is_ready = is_drafted_outline(job, schema, nested)
+
   claim (old misfits).is_prefix_of(misfits)
+  claim if is_ready {
+    (misfits.size == old misfits.size) == job.is_within_limits(nested)
+  }
 
-  for ceiling in schema.ceilings {
-    for (start, end) in entries.spans(nested, ceiling.bound.level) {
-      if ceiling.bound.allows(ceiling.bound.tally.of_entries(nested[start..end])) { continue }
-      (place, layout) = if nested[start].mark is :opening(_, some(record)) {
-        (Place.group(record), ceiling.group[..])
-      } else {
-        (Place.file, "")
-      }
-
-      misfits.push(Misfit { place, layout, field: ceiling.name, reason: :over_limit(ceiling.most) })
+  for index, ceiling in schema.ceilings {
+    invariant if is_ready {
+      (misfits.size == old misfits.size)
+        == every done in schema.ceilings[..index] { is_kept(done, nested) }
     }
+
+    proof if is_ready {
+      entries.outline_is_nested(job, marks_of(nested), ceiling.bound.level)
+    }
+
+    check_limit(ceiling, nested, edit misfits)
+  }
+
+  proof if is_ready { ceilings_are_the_limits(job, schema.ceilings, nested) }
+}
+
+fn check_limit(ceiling: Ceiling, nested: [Entry], edit misfits: List<Misfit>) {
+  spec is_ready = is_nested(marks_of(nested), ceiling.bound.level)
+
+  claim (old misfits).is_prefix_of(misfits)
+  claim if is_ready {
+    (misfits.size == old misfits.size) == is_kept(ceiling, nested)
+  }
+
+  spans = entries.spans(nested, ceiling.bound.level)
+  for index, (start, end) in spans {
+    invariant if is_ready {
+      (misfits.size == old misfits.size) == is_kept_before(end_of(spans[..index]), ceiling, nested)
+    }
+
+    proof if is_ready {
+      one_more_is_checked(ceiling, nested, end_of(spans[..index]), start, end)
+    }
+
+    if ceiling.bound.allows(ceiling.bound.tally.of_entries(nested[start..end])) { continue }
+    (place, layout) = if nested[start].mark is :opening(_, some(record)) {
+      (Place.group(record), ceiling.group[..])
+    } else {
+      (Place.file, "")
+    }
+
+    misfits.push(Misfit { place, layout, field: ceiling.name, reason: :over_limit(ceiling.most) })
   }
 }
 

@@ -33,7 +33,8 @@ pub fn Format.write(self, records: [Record], values: [(Text, Value)] = []) -> Fi
   }
 
   // Each line of each record is written once, with its values, in groups that show its keys.
-  // Each count, total and sequence is what the text of its own group adds up to.
+  // Each count, total and sequence is what the text of its own group adds up to, and no
+  // group is beyond a limit.
   claim if succeeds {
     Job { file: @schema.declared, records, values }.is_done_by(result)
   }

@@ -3,7 +3,7 @@ part proofs/listing
 
 import ./numbers { Padding }
 import ./pictures { Cell, Picture }
-import ./promises { header_at, is_given, level_covered, measure_in, trailer_at }
+import ./promises { header_at, is_given, level_covered, limits_at, measure_in, trailer_at }
 import ./tallies { can_measure }
 import ./values { Value }
 
@@ -125,7 +125,9 @@ internal fn Limit.name(self) -> Text {
 internal fn FileLayout.levels(self) -> List<Group> {
   claim result.size == @groups.size + 2
   claim every level, group in result {
-    group.header == header_at(self, level) and group.trailer == trailer_at(self, level)
+    group.header == header_at(self, level)
+      and group.trailer == trailer_at(self, level)
+      and group.limits == limits_at(self, level)
   }
 
   [Group { name: "file", header: @header, trailer: @trailer, limits: @limits }]

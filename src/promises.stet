@@ -1,7 +1,7 @@
 // What `Format.write` promises, in terms of what the caller gave it and the text that comes back.
 // Only claims use this, and it calls none of the writer's code.
 import ./entries { Entry, Mark, marks_of }
-import ./layouts { Field, FileLayout, Layout, Measure }
+import ./layouts { Field, FileLayout, Layout, Limit, Measure }
 import ./pictures
 import ./reading { number_in }
 import ./records { Record, value_in }
@@ -16,7 +16,10 @@ internal spec data Job { file: FileLayout, records: [Record], values: [(Text, Va
 // marked.
 internal spec fn Job.is_done_by(self, file: File) -> Bool {
   file.line_ending == @file.line_ending and any entries: List<Entry> {
-    @is_laid_out_as(entries) and @has_lines(file.lines, entries) and @has_right_numbers(entries)
+    @is_laid_out_as(entries)
+      and @has_lines(file.lines, entries)
+      and @has_right_numbers(entries)
+      and @is_within_limits(entries)
   }
 }
 
@@ -39,6 +42,11 @@ internal spec fn header_at(file: FileLayout, level: Int) -> Layout? {
 
 internal spec fn trailer_at(file: FileLayout, level: Int) -> Layout? {
   if level == 0 { file.trailer } else { (try file.groups.get(level - 1)).trailer }
+}
+
+internal spec fn limits_at(file: FileLayout, level: Int) -> [Limit] {
+  if level == 0 { return file.limits }
+  if file.groups.get(level - 1) is some(group) { group.limits } else { [] }
 }
 
 internal spec fn find_detail(file: FileLayout, name: Str) -> Int? {
@@ -442,4 +450,43 @@ internal spec fn summary_of(field: Field, sum: Int, block_lines: Int) -> Int {
     :block_count if block_lines >= 1 => (sum + block_lines - 1) / block_lines
     else => sum
   }
+}
+
+// The limits.
+
+internal spec fn Job.is_within_limits(self, entries: [Entry]) -> Bool {
+  every level in 0..@record_level() + 1 {
+    every limit in limits_at(@file, level) { @keeps_limit(limit, level, entries) }
+  }
+}
+
+internal spec fn Job.keeps_limit(self, limit: Limit, level: Int, entries: [Entry]) -> Bool {
+  most = most_units(@file, limit) else return false
+  are_sums_within(-most, most, @shares(limit.measure, entries), marks_of(entries), level)
+}
+
+// Whether each group at `level` has a sum in this range.
+internal spec fn are_sums_within(
+  low: Int,
+  high: Int,
+  shares: [Int],
+  marks: [Mark],
+  level: Int,
+) -> Bool {
+  shares.size == marks.size and every at, mark in marks {
+    not mark.opens(level) or low <= shares[at..group_end(marks, level, at)].sum() <= high
+  }
+}
+
+// A limit without its decimal point, once it has the decimal places of what it measures.
+internal spec fn most_units(file: FileLayout, limit: Limit) -> Int? {
+  :number(most) = limit.most else return none
+  places = try places_measured(file, limit.measure)
+  if places < most.places { none } else { most.units * Int(10).power(places - most.places) }
+}
+
+internal spec fn places_measured(file: FileLayout, measure: Measure) -> Int? {
+  name = measure.field else return 0
+  first = try file.details.find_where(layout => covers(measure, layout, true))
+  places_in(file.details[first], name)
 }

@@ -3,11 +3,14 @@ part proofs/compiling
 
 import ./batching { Bound }
 import ./checking
-import ./layouts { Field, FileLayout, Layout, LineEnding, edges_are_listed, have_distinct_names }
+import ./layouts {
+  Field, FileLayout, Layout, Limit, LineEnding, edges_are_listed, have_distinct_names,
+}
 import ./numbers
 import ./pictures { NumberPicture, Picture }
 import ./promises {
-  find_detail, header_at, is_given, is_key, is_own_value, level_covered, measure_in, trailer_at,
+  find_detail, header_at, is_given, is_key, is_own_value, level_covered, limits_at, measure_in,
+  most_units, places_measured, trailer_at,
 }
 import ./tallies { Tally, can_measure }
 import ./values { Number }
@@ -166,18 +169,37 @@ fn Computed.new(field: Field, layout: Layout, index: Size, file: FileLayout) -> 
 }
 
 fn ceilings_of(file: FileLayout, levels: [Level]) -> List<Ceiling> {
+  claim are_ceilings(result, file, file.groups.size + 2)
+
   var ceilings = List<Ceiling>()
   for level, group in file.levels() {
-    for limit in group.limits {
-      :number(most) = limit.most else panic("a limit is a number")
-      high = checking.units_of_limit(limit, file) catch _ { panic("the limits have been checked") }
-      tally = Tally(limit.measure, file)
-      bound = Bound { level, tally, low: -high, high, overheads: overheads(tally, levels) }
-      ceilings.push(Ceiling { bound, group: group.name, name: limit.name(), most })
+    invariant are_ceilings(ceilings, file, level)
+
+    for at, limit in group.limits {
+      invariant are_ceilings(ceilings, file, level)
+        and enforces(ceilings, group.limits[..at], level, file)
+
+      ceilings.push(Ceiling(limit, level, group.name, file, levels))
     }
   }
 
   ceilings
+}
+
+fn Ceiling.new(
+  limit: Limit,
+  level: Size,
+  group: Str,
+  file: FileLayout,
+  levels: [Level],
+) -> Ceiling {
+  claim result.bound.level == level and result.is_for(limit, file)
+
+  :number(most) = limit.most else panic("a limit is a number")
+  high = checking.units_of_limit(limit, file) catch _ { panic("the limits have been checked") }
+  tally = Tally(limit.measure, file)
+  bound = Bound { level, tally, low: -high, high, overheads: overheads(tally, levels) }
+  Ceiling { bound, group, name: limit.name(), most }
 }
 
 // Returns the range that a computed field has room for, or none if it can't overflow.

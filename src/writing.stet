@@ -30,7 +30,7 @@ internal fn write(schema: Schema, records: [Record], given: [(Text, Value)]) -> 
   file_values = drafting.accept_file_values(schema, given, edit misfits)
   var nested = lay_out(schema, records, file_values, edit misfits, proof_only(job))
   computing.fill_all(schema, edit nested, edit misfits, proof_only(job))
-  computing.check_limits(schema, nested, edit misfits)
+  computing.check_limits(schema, nested, edit misfits, proof_only(job))
   filler = schema.filler.map(
     layout => rows.draft(schema.layouts, layout, :file, file_values, edit misfits)
   )

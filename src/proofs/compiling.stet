@@ -9,6 +9,7 @@ internal spec fn Schema.is_faithful(self) -> Bool {
     and finds_details(@details, file, file.details)
     and are_levels_of(@levels, file, @layouts)
     and are_computed_fields(@computed, file, @layouts)
+    and are_ceilings(@ceilings, file, file.groups.size + 2)
     and (every bound in @bounds { bound.level >= 1 })
     and @line_ending == file.line_ending
     and if file.blocks is some(blocks) {
@@ -88,4 +89,31 @@ internal spec fn Computed.is_worked_out_from(self, layout: Layout, file: FileLay
       not file.has_at(level, layout)
         or @level == level_covered(file, @field, level) and @level <= level
     }
+}
+
+// Whether each ceiling is a declared limit, and each limit outside this level has one.
+internal spec fn are_ceilings(all: [Ceiling], file: FileLayout, level: Int) -> Bool {
+  (every ceiling in all { ceiling.is_declared_in(file) })
+    and every outer in 0..level { enforces(all, limits_at(file, outer), outer, file) }
+}
+
+internal spec fn enforces(all: [Ceiling], limits: [Limit], level: Int, file: FileLayout) -> Bool {
+  every limit in limits {
+    any ceiling in all { ceiling.bound.level == level and ceiling.is_for(limit, file) }
+  }
+}
+
+internal spec fn Ceiling.is_declared_in(self, file: FileLayout) -> Bool {
+  @bound.level < file.groups.size + 2
+    and any limit in limits_at(file, @bound.level) { @is_for(limit, file) }
+}
+
+internal spec fn Ceiling.is_for(self, limit: Limit, file: FileLayout) -> Bool {
+  opaque
+
+  most_units(file, limit) == some(@bound.high)
+    and @bound.low == -@bound.high
+    and @bound.tally.is_for(limit.measure, file)
+    and places_measured(file, limit.measure) is some(places)
+    and can_measure(file, limit.measure, places)
 }

@@ -1,6 +1,14 @@
 // Filling in one field disturbs no other.
 part of computing
 
+// Whether the schema is the job's, and the entries have all but their computed fields.
+internal spec fn is_drafted_outline(job: Job, schema: Schema, nested: [Entry]) -> Bool {
+  schema.is_faithful()
+    and schema.declared == job.file
+    and job.is_outline(marks_of(nested))
+    and are_drafted(job, nested)
+}
+
 proof fn other_fields_are_kept(computed: Computed, layout: Layout, before: Entry, after: Entry) {
   require layout.is_sound(),
     layout.fields.has(computed.field),
