@@ -1,5 +1,5 @@
 // Writes a number into a fixed count of columns.
-import ./reading { are_digits, is_printable, number_in, without_leading_spaces }
+import ./reading { are_digits, is_printable, number_in, spells, without_leading_spaces }
 import ./reason { Reason }
 
 // How a field shows its sign. The examples are 12 and -12 in four columns.
@@ -40,12 +40,7 @@ internal fn encode(number: i128, width: Size, sign: Sign, padding: Padding) -> L
   claim if succeeds { number_in(result, sign) == some(number) }
 
   // Nothing that fits is refused.
-  spec room = width - sign_width(sign, number < 0)
-
-  claim succeeds
-    == ((number >= 0 or sign is not :unsigned)
-      and room >= 1
-      and -pow10(room) < number < pow10(room))
+  claim succeeds == fits(number, width, sign)
 
   is_negative = number < 0
   if is_negative and sign is :unsigned { fail Reason.negative }
@@ -54,7 +49,7 @@ internal fn encode(number: i128, width: Size, sign: Sign, padding: Padding) -> L
   digits = printed.bytes[Int(is_negative)..]
   needed = digits.size + sign_width(sign, is_negative)
   spec magnitude = if is_negative { -number } else { number }
-  proof decimal_digits(magnitude, room)
+  proof decimal_digits(magnitude, width - sign_width(sign, is_negative))
   if needed > width { fail Reason.too_long(needed, width) }
   proof zeros_add_nothing(width - needed, digits)
 
@@ -66,6 +61,11 @@ internal fn encode(number: i128, width: Size, sign: Sign, padding: Padding) -> L
       pad_left(signed, width - needed, ' ')
     }
   }
+}
+
+internal spec fn fits(number: Int, width: Int, sign: Sign) -> Bool {
+  room = width - sign_width(sign, number < 0)
+  (number >= 0 or sign is not :unsigned) and room >= 1 and -pow10(room) < number < pow10(room)
 }
 
 // Returns the largest magnitude that `width` columns hold, for a number of the given sign. It stops
@@ -82,6 +82,17 @@ internal fn capacity(width: Size, sign: Sign, is_negative: Bool) -> i128 {
   }
 
   nines
+}
+
+// Returns a part of a date in exactly `width` digits.
+internal fn in_digits(n: Int, width: Size) -> Text {
+  proved require 0 <= n < pow10(width), width >= 1
+
+  claim result.size == width and spells(result.bytes, n)
+
+  proof decimal_digits(n, width)
+  proof zeros_add_nothing(width - decimal(n).size, decimal(n))
+  n.zero_pad(width)
 }
 
 internal fn pad_left(bytes: [u8], count: Size, fill: u8) -> List<u8> {

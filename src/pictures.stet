@@ -1,8 +1,8 @@
 // A picture says what kind of value a field takes, and how it looks in the field's columns.
 import decimal { Places }
 import time
-import ./numbers { Padding, Sign }
-import ./reading { is_printable, number_in }
+import ./numbers { Padding, Sign, in_digits }
+import ./reading { are_digits, is_printable, number_in, spells }
 import ./reason { Kind, Reason }
 import ./values { Number, Value }
 
@@ -37,6 +37,7 @@ internal data Cell { bytes: List<u8>, units: Int = 0 }
 internal fn Picture.encode(self, value: Value, width: Size) -> Cell {
   claim if succeeds { result.bytes.size == width and is_printable(result.bytes) }
   claim if succeeds { shows(self, result.bytes, result.units, value) }
+  claim succeeds == fits(self, width, value)
 
   match self {
     :text(picture) => {
@@ -74,13 +75,12 @@ internal fn Picture.can_show(self, text: Str) -> Bool {
 }
 
 // Whether some columns say just what a value does, and if it's a number, whether they say `units`.
-// It doesn't go into a date's digits.
 internal spec fn shows(picture: Picture, columns: [u8], units: Int, value: Value) -> Bool {
   match picture {
     :text(style) => value is :text(text) and shows_text(style, columns, text.bytes)
     :digits => value is :text(text) and shows_digits(columns, text.bytes)
     :number(style) => value is :number(number) and shows_number(style, columns, units, number)
-    :date(_) => value is :date(_)
+    :date(style) => value is :date(date) and shows_date(style, columns, date)
   }
 }
 
@@ -106,6 +106,57 @@ internal spec fn shows_number(
   number_in(columns, picture.sign) == some(units)
     and number.places <= picture.places
     and units == number.units * Int(10).power(picture.places - number.places)
+}
+
+internal spec fn shows_date(picture: DatePicture, columns: [u8], date: time.Date) -> Bool {
+  width = picture.order.width
+  width <= columns.size and reads_as_date(picture, columns[columns.size - width..], date)
+}
+
+spec fn reads_as_date(picture: DatePicture, columns: [u8], date: time.Date) -> Bool {
+  size = if picture.order.has_century { 4 } else { 2 }
+  year = if picture.order.has_century { date.year } else { date.year % 100 }
+  is_in_century(picture, date) and match picture.order {
+    :yyyymmdd | :yymmdd => has(columns, 0, size, year)
+      and has(columns, size, 2, date.month)
+      and has(columns, size + 2, 2, date.day)
+    :ddmmyyyy | :ddmmyy => has(columns, 0, 2, date.day)
+      and has(columns, 2, 2, date.month)
+      and has(columns, 4, size, year)
+    :mmddyyyy | :mmddyy => has(columns, 0, 2, date.month)
+      and has(columns, 2, 2, date.day)
+      and has(columns, 4, size, year)
+    :yyyyddd | :yyddd => has(columns, 0, size, year) and has(columns, size, 3, date.day_of_year())
+  }
+}
+
+// Whether the `size` columns from `at` are the digits of `n`.
+spec fn has(columns: [u8], at: Int, size: Int, n: Int) -> Bool {
+  0 <= at <= at + size <= columns.size and spells(columns[at..at + size], n)
+}
+
+spec fn is_in_century(picture: DatePicture, date: time.Date) -> Bool {
+  picture.order.has_century or picture.first_year <= date.year < picture.first_year + 100
+}
+
+// Whether a value can be written in `width` columns, with nothing lost but what may be cut.
+internal spec fn fits(picture: Picture, width: Int, value: Value) -> Bool {
+  opaque
+
+  match picture {
+    :text(style) => value is :text(text)
+      and is_printable(text.bytes)
+      and (text.size <= width or style.overflow is :cut)
+    :digits => value is :text(text) and are_digits(text.bytes) and text.size <= width
+    :number(style) => {
+      :number(number) = value else return false
+      if number.places > style.places { return false }
+      units = number.units * Int(10).power(style.places - number.places)
+      numbers.fits(units, width, style.sign) and Int.min_value() <= units <= Int.max_value()
+    }
+    :date(style) =>
+      value is :date(date) and is_in_century(style, date) and style.order.width <= width
+  }
 }
 
 fn encode_text(text: [u8], width: Size, picture: TextPicture) -> List<u8> {
@@ -152,23 +203,30 @@ internal fn NumberPicture.encode(self, units: i128, width: Size) -> List<u8> {
 }
 
 fn date_digits(date: time.Date, picture: DatePicture) -> Text {
+  claim succeeds == is_in_century(picture, date)
+  claim if succeeds {
+    result.size == picture.order.width
+      and are_digits(result.bytes)
+      and reads_as_date(picture, result.bytes, date)
+  }
+
   // Outside its century, a two-digit year would be read as another year.
   if not picture.order.has_century and not 0 <= date.year - picture.first_year < 100 {
     fail Reason.outside_century(picture.first_year)
   }
 
   year = if picture.order.has_century {
-    date.year.zero_pad(4)
+    in_digits(date.year, 4)
   } else {
-    (date.year % 100).zero_pad(2)
+    in_digits(date.year % 100, 2)
   }
 
-  month = date.month.zero_pad(2)
-  day = date.day.zero_pad(2)
+  month = in_digits(date.month, 2)
+  day = in_digits(date.day, 2)
   match picture.order {
     :yyyymmdd | :yymmdd => "{year}{month}{day}"
     :ddmmyyyy | :ddmmyy => "{day}{month}{year}"
     :mmddyyyy | :mmddyy => "{month}{day}{year}"
-    :yyyyddd | :yyddd => "{year}{date.day_of_year().zero_pad(3)}"
+    :yyyyddd | :yyddd => "{year}{in_digits(date.day_of_year(), 3)}"
   }
 }

@@ -38,6 +38,10 @@ pub spec fn are_digits(bytes: [u8]) -> Bool {
   bytes.size > 0 and every byte in bytes { '0' <= byte <= '9' }
 }
 
+pub spec fn spells(digits: [u8], n: Int) -> Bool {
+  are_digits(digits) and value_of_digits(digits, 10) == n
+}
+
 pub spec fn punched_digit(punch: u8) -> u8? {
   match punch {
     '{' | '}' => '0'
