@@ -4,7 +4,7 @@ import ./layouts {
   Blocks, Field, FileLayout, Layout, Limit, Measure, Selection, have_distinct_names,
 }
 import ./numbers
-import ./promises { covers, is_given, most_units, places_in, places_measured }
+import ./promises { covers, is_given, is_key, most_units, places_in, places_measured }
 import ./tallies { can_measure, has_given_condition }
 
 // Every mistake in a declaration, each as a sentence for its programmer.
@@ -29,6 +29,10 @@ internal fn find_mistakes(file: FileLayout) -> List<Text> {
 
   for name in repeats(file.values + file.groups.flat_map(group => group.keys)) {
     mistakes.push("{name}: more than one key or file value has this name")
+  }
+
+  prove if mistakes.is_empty() {
+    every name in file.values { not is_key(file, name) }
   }
 
   for layout in layouts { check_layout(layout, edit mistakes) }

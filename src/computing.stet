@@ -1,5 +1,5 @@
 // Fills in the fields that the writer works out, and holds the result to the declared limits.
-part proofs/filling, proofs/limiting
+part proofs/filling, proofs/fitting, proofs/limiting
 
 import ./drafting { are_drafted, is_drafted }
 import ./entries { Entry, end_of, have_their_shapes, is_nested, marks_of }
@@ -29,20 +29,34 @@ internal fn fill_all(
   claim (old misfits).is_prefix_of(misfits) and marks_of(nested) == marks_of(old nested)
   claim if is_ready { are_drafted(job, nested) }
   claim if is_ready and misfits.is_empty() { job.has_right_numbers(nested) }
+  claim if is_ready and job.do_numbers_fit(old nested) { misfits.size == old misfits.size }
+  claim if is_ready { have_same_shares(job, old nested, nested) }
 
   for index, computed in schema.computed {
-    invariant if is_ready { are_drafted(job, nested) }
+    invariant if is_ready {
+      are_drafted(job, nested) and have_same_shares(job, old nested, nested)
+    }
+
+    invariant if is_ready and job.do_numbers_fit(old nested) { misfits.size == old misfits.size }
     invariant if is_ready and misfits.is_empty() {
       are_filled(job, schema.computed[..index], nested)
     }
 
     spec before = nested
-    proof if is_ready and computed.level <= job.record_level() {
+    proof if is_ready {
       entries.outline_is_nested(job, marks_of(nested), computed.level)
     }
 
+    proof if is_ready and job.do_numbers_fit(old nested) {
+      field_has_room(job, computed, old nested, nested)
+    }
+
     fill_field(computed, schema.block_lines, edit nested, edit misfits)
-    proof if is_ready { filling_keeps_drafts(job, computed, before, nested) }
+    proof if is_ready {
+      filling_keeps_drafts(job, computed, before, nested)
+      filling_keeps_all_shares(job, computed, before, nested)
+    }
+
     proof if is_ready and misfits.is_empty() {
       one_more_is_filled(job, schema.computed, index, schema.block_lines, before, nested)
     }
@@ -65,6 +79,10 @@ fn fill_field(
     is_filled_before(nested.size, computed, block_lines, old nested, nested)
   }
 
+  claim if is_ready and has_room(computed, block_lines, old nested) {
+    misfits.size == old misfits.size
+  }
+
   spans = entries.spans(nested, computed.level)
   for index, (start, end) in spans {
     spec done = end_of(spans[..index])
@@ -79,6 +97,10 @@ fn fill_field(
     }
 
     spec before = nested
+    proof if is_ready and has_room(computed, block_lines, old nested) {
+      group_has_room(computed, block_lines, old nested, start, end)
+    }
+
     fill_group(computed, block_lines, edit nested[start..end], edit misfits)
     proof if is_ready and misfits.is_empty() {
       group_is_filled(computed, block_lines, old nested, before, nested, done, start, end)
@@ -97,6 +119,10 @@ fn fill_group(
     every at, entry in group {
       shows(entry, computed, number_in_group(computed, block_lines, old group, at), [])
     }
+  }
+
+  claim if block_lines >= 1 and has_room_in_group(computed, block_lines, old group) {
+    misfits.size == old misfits.size
   }
 
   if computed.field.source is :sequence(sequence) {
@@ -119,6 +145,13 @@ fn fill_summary(
     every entry in group {
       shows(entry, computed, summary_number(computed, block_lines, old group), misfits)
     }
+  }
+
+  claim if block_lines >= 1
+      and (every entry in old group {
+        takes(entry, computed, summary_number(computed, block_lines, old group))
+      }) {
+    misfits.size == old misfits.size
   }
 
   number = summarize(computed.field, computed.tally.of_entries(group), block_lines)
@@ -146,6 +179,12 @@ fn fill_sequence(computed: Computed, start: u64, edit group: [Entry], edit misfi
     shows(entry, computed, sequence_number(computed, start, old group, at), misfits)
   }
 
+  claim if (every at, entry in old group {
+    takes(entry, computed, sequence_number(computed, start, old group, at))
+  }) {
+    misfits.size == old misfits.size
+  }
+
   var number = i128(start) - 1
   for at, edit entry in group {
     invariant number == start - 1 + (old group)[..at].sum(each => computed.tally.weight(each))
@@ -159,6 +198,7 @@ fn fill_sequence(computed: Computed, start: u64, edit group: [Entry], edit misfi
 fn show(computed: Computed, number: i128, edit entry: Entry, edit misfits: List<Misfit>) {
   claim differs_only_in(computed, old entry, entry)
   claim (old misfits).is_prefix_of(misfits) and shows(entry, computed, number, misfits)
+  claim (misfits.size == old misfits.size) == takes(old entry, computed, number)
 
   edit row = entry.row else return
   if row.layout != computed.layout { return }
@@ -273,6 +313,13 @@ spec fn shows(entry: Entry, computed: Computed, number: Int, misfits: [Misfit]) 
     or rows.is_reported(misfits, row.place, field)
     or 1 <= field.first <= field.last <= row.bytes.size
       and number_in(row.bytes[field.first - 1..field.last], computed.picture.sign) == some(number)
+}
+
+// Whether the number fits the computed field, if the entry has that.
+spec fn takes(entry: Entry, computed: Computed, number: Int) -> Bool {
+  field = computed.field
+  not has_field(entry, computed)
+    or numbers.fits(number, field.last - field.first + 1, computed.picture.sign)
 }
 
 spec fn sequence_number(computed: Computed, start: Int, group: [Entry], at: Int) -> Int {

@@ -2,7 +2,7 @@
 part proofs/drafts
 
 import ./entries { Entry, Mark, have_their_shapes, marks_of }
-import ./promises { Job, is_place_of }
+import ./promises { Job, are_file_values, has_good_lines, is_good_line, is_place_of }
 import ./records { Record, value_in }
 import ./results { Misfit, Place }
 import ./rows { Row, Values }
@@ -14,7 +14,11 @@ internal fn accept_file_values(
   given: [(Text, Value)],
   edit misfits: List<Misfit>,
 ) -> Values {
-  claim if misfits.is_empty() { (old misfits).is_empty() and has_just(result, given) }
+  claim (old misfits).is_prefix_of(misfits)
+  claim if misfits.size == old misfits.size { has_just(result, given) }
+  claim if schema.is_faithful() {
+    (misfits.size == old misfits.size) == are_file_values(schema.declared, given)
+  }
 
   var values = Values()
   accept(given, name => schema.file_values.has(name), :file, "", edit values, edit misfits)
@@ -33,40 +37,80 @@ internal fn draft_record(
 
   claim every row in result { row.has_its_shape(schema.layouts) }
   claim (old misfits).is_prefix_of(misfits)
-  claim if is_ready and misfits.is_empty() { are_rows_of(job, result, index) }
+  claim if is_ready and misfits.is_empty() {
+    are_rows_of(job, result, index) and has_good_lines(job.file, record.details)
+  }
+
+  claim if is_ready and job.has_good_values() { misfits.size == old misfits.size }
 
   var drafted = List<Row>()
-  for line, detail in record.details {
+  for line in 0..record.details.size {
     invariant if is_ready and misfits.is_empty() {
-      drafted.size == line and begin_rows_of(job, drafted, index)
+      drafted.size == line
+        and begin_rows_of(job, drafted, index)
+        and has_good_lines(job.file, record.details[..line])
     }
 
-    place = Place.record(index, line)
-    kind = schema.details.get(detail.layout) else {
-      misfits.push(Misfit { place, layout: detail.layout, field: "", reason: :unknown_layout })
-      continue
+    if draft_detail(schema, record, index, line, file_values, edit misfits, job) is some(row) {
+      drafted.push(row)
     }
-
-    // A record's first line brings its keys, and the others inherit them.
-    var values = if line == 0 { copy file_values } else { with_keys(schema, record, file_values) }
-    accept(
-      detail.values,
-      name => kind.own_values.has(name) or line == 0 and schema.keys.has(name),
-      place,
-      detail.layout,
-      edit values,
-      edit misfits,
-    )
-    prove if is_ready and misfits.is_empty() {
-      are_values_at(job, values, Mark.detail(index, line))
-    }
-
-    row = rows.draft(schema.layouts, kind.layout, place, values, edit misfits)
-    prove if is_ready and misfits.is_empty() { is_row_for(job, row, Mark.detail(index, line)) }
-    drafted.push(row)
   }
 
   drafted
+}
+
+// Returns none if the line has no layout.
+fn draft_detail(
+  schema: Schema,
+  record: Record,
+  index: Size,
+  line: Size,
+  file_values: Values,
+  edit misfits: List<Misfit>,
+  job: ProofOnly<Job>,
+) -> Row? {
+  proved require line < record.details.size
+
+  spec mark = Mark.detail(index, line)
+  spec is_ready = is_for(job, schema, file_values) and job.records.get(index) == some(record)
+  spec is_good = is_good_line(job.file, record.details[line], line)
+
+  claim if result is some(row) { row.has_its_shape(schema.layouts) }
+  claim (old misfits).is_prefix_of(misfits)
+  claim if is_ready and misfits.is_empty() {
+    is_good and result is some(row) and is_row_for(job, row, mark)
+  }
+
+  claim if is_ready and is_good and job.fits_at(mark) and are_file_values(job.file, job.values) {
+    misfits.size == old misfits.size
+  }
+
+  detail = record.details[line]
+  place = Place.record(index, line)
+  kind = schema.details.get(detail.layout) else {
+    misfits.push(Misfit { place, layout: detail.layout, field: "", reason: :unknown_layout })
+    return none
+  }
+
+  // A record's first line brings its keys, and the others inherit them.
+  var values = if line == 0 { copy file_values } else { with_keys(schema, record, file_values) }
+  accept(
+    detail.values,
+    name => kind.own_values.has(name) or line == 0 and schema.keys.has(name),
+    place,
+    detail.layout,
+    edit values,
+    edit misfits,
+  )
+  prove if is_ready and misfits.size == old misfits.size {
+    is_good and are_values_at(job, values, mark)
+  }
+
+  prove if is_ready and is_good and are_file_values(job.file, job.values) {
+    misfits.size == old misfits.size
+  }
+
+  rows.draft(schema.layouts, kind.layout, place, values, edit misfits)
 }
 
 // Gives each opening its header, and each closing its trailer.
@@ -91,6 +135,12 @@ internal fn draft_edges(
     every entry in entries { is_drafted(job, entry) }
   }
 
+  claim if is_ready
+      and job.has_good_values()
+      and (every entry in old entries { job.exists(entry.mark) }) {
+    misfits.size == old misfits.size
+  }
+
   for edit entry in entries {
     draft_edge(schema, edit entry, records, file_values, edit misfits, job)
   }
@@ -111,6 +161,8 @@ fn draft_edge(
   claim if is_ready and misfits.is_empty() and awaits_edge(job, old entry) {
     is_drafted(job, entry)
   }
+
+  claim if is_ready and job.fits_at(old entry.mark) { misfits.size == old misfits.size }
 
   (layout, first_record) = match entry.mark {
     :opening(level, first_record) => (schema.levels[level].header else return, first_record)
@@ -159,7 +211,10 @@ fn accept(
   from given
 
   claim (old misfits).is_prefix_of(misfits)
-  claim if misfits.is_empty() {
+  claim (misfits.size == old misfits.size)
+    == (given.all_distinct(pair => pair.0)
+      and every pair in given { is_expected(pair.0) and not (old values).has(pair.0) })
+  claim if misfits.size == old misfits.size {
     every name: Text {
       values.get(name) == (value_in(given, name) else (old values).get(name))
     }

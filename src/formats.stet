@@ -28,6 +28,8 @@ pub fn Format.new(file: FileLayout) -> Format fails BadLayout {
 // Returns the file, or fails with every field that wouldn't fit. `values` has the ones that the
 // FileLayout names.
 pub fn Format.write(self, records: [Record], values: [(Text, Value)] = []) -> File fails Misfits {
+  spec job = Job { file: @schema.declared, records, values }
+
   claim if succeeds {
     every line in result.lines { rows.is_as_declared(line, @schema.layouts) }
   }
@@ -35,9 +37,10 @@ pub fn Format.write(self, records: [Record], values: [(Text, Value)] = []) -> Fi
   // Each line of each record is written once, with its values, in groups that show its keys.
   // Each count, total and sequence is what the text of its own group adds up to, and no
   // group is beyond a limit.
-  claim if succeeds {
-    Job { file: @schema.declared, records, values }.is_done_by(result)
-  }
+  claim if succeeds { job.is_done_by(result) }
+
+  // Good input isn't refused.
+  claim if fails { job.may_be_refused() }
 
   writing.write(@schema, records, values)
 }

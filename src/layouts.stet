@@ -3,7 +3,7 @@ part proofs/listing
 
 import ./numbers { Padding }
 import ./pictures { Cell, Picture }
-import ./promises { header_at, is_given, level_covered, limits_at, measure_in, trailer_at }
+import ./promises { header_at, is_given, is_key, level_covered, limits_at, measure_in, trailer_at }
 import ./tallies { can_measure }
 import ./values { Value }
 
@@ -159,6 +159,7 @@ internal fn Group.edges(self) -> List<Layout> {
 
 // Returns the innermost level that a layout's lines are in.
 internal fn FileLayout.level_of(self, layout: Layout) -> Size {
+  claim result < @groups.size + 2
   claim if have_distinct_names(@listed()) {
     every level in 0..@groups.size + 2 { not @has_at(level, layout) or result == level }
   }
@@ -180,6 +181,7 @@ internal fn FileLayout.level_of_scope(self, scope: Scope) -> Size? {
 
 // Returns the level of the groups that a computed field is worked out afresh for.
 internal fn FileLayout.level_covered(self, layout: Layout, field: Field) -> Size? {
+  claim if result is some(covered) { covered < @groups.size + 2 }
   claim if have_distinct_names(@listed()) and result is some(covered) {
     every level in 0..@groups.size + 2 {
       not @has_at(level, layout)

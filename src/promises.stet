@@ -2,9 +2,10 @@
 // Only claims use this, and it calls none of the writer's code.
 import ./entries { Entry, Mark, marks_of }
 import ./layouts { Field, FileLayout, Layout, Limit, Measure }
+import ./numbers
 import ./pictures
 import ./reading { number_in }
-import ./records { Record, value_in }
+import ./records { Detail, Record, value_in }
 import ./results { File, Line, Place }
 import ./values { Value }
 
@@ -15,12 +16,22 @@ internal spec data Job { file: FileLayout, records: [Record], values: [(Text, Va
 // alone may not say where it begins and ends. The entries are the file's lines with those places
 // marked.
 internal spec fn Job.is_done_by(self, file: File) -> Bool {
-  file.line_ending == @file.line_ending and any entries: List<Entry> {
+  @has_good_names() and file.line_ending == @file.line_ending and any entries: List<Entry> {
     @is_laid_out_as(entries)
       and @has_lines(file.lines, entries)
       and @has_right_numbers(entries)
       and @is_within_limits(entries)
   }
+}
+
+// Whether there's a cause to refuse the job: a bad value, or else a way to lay it out in which a
+// computed field doesn't fit or a group is beyond a limit.
+internal spec fn Job.may_be_refused(self) -> Bool {
+  not @has_good_values() or any entries: List<Entry> { @overflows_as(entries) }
+}
+
+internal spec fn Job.overflows_as(self, entries: [Entry]) -> Bool {
+  @is_laid_out_as(entries) and not (@do_numbers_fit(entries) and @is_within_limits(entries))
 }
 
 internal spec fn Job.is_laid_out_as(self, entries: [Entry]) -> Bool {
@@ -308,6 +319,23 @@ internal spec fn Job.has_right_numbers(self, entries: [Entry]) -> Bool {
   }
 }
 
+internal spec fn Job.do_numbers_fit(self, entries: [Entry]) -> Bool {
+  every at, entry in entries {
+    if @layout_at(entry.mark) is some(layout) {
+      every field in layout.fields {
+        is_given(field) or fits_number(field, @number_at(layout, field, entries, at))
+      }
+    } else {
+      true
+    }
+  }
+}
+
+internal spec fn fits_number(field: Field, number: Int) -> Bool {
+  field.picture is :number(picture)
+    and numbers.fits(number, field.last - field.first + 1, picture.sign)
+}
+
 // Whether a computed field reads as what's due, with the decimal places of what it adds up.
 internal spec fn Job.shows_number(
   self,
@@ -489,4 +517,57 @@ internal spec fn places_measured(file: FileLayout, measure: Measure) -> Int? {
   name = measure.field else return 0
   first = try file.details.find_where(layout => covers(measure, layout, true))
   places_in(file.details[first], name)
+}
+
+// Good input: every value has somewhere to go, and fits there.
+
+internal spec fn Job.has_good_values(self) -> Bool {
+  @has_good_names()
+    and (every mark: Mark { not @exists(mark) or @fits_at(mark) })
+    and if @file.blocks is some(blocks) { @fits_in(blocks.filler, :closing(0, none)) } else { true }
+}
+
+// Whether each line has a layout, and each value is given once, where a field or a key takes it.
+internal spec fn Job.has_good_names(self) -> Bool {
+  are_file_values(@file, @values)
+    and every record in @records { has_good_lines(@file, record.details) }
+}
+
+internal spec fn are_file_values(file: FileLayout, values: [(Text, Value)]) -> Bool {
+  values.all_distinct(pair => pair.0) and every pair in values { file.values.has(pair.0) }
+}
+
+internal spec fn has_good_lines(file: FileLayout, details: [Detail]) -> Bool {
+  every line, detail in details { is_good_line(file, detail, line) }
+}
+
+internal spec fn is_good_line(file: FileLayout, detail: Detail, line: Int) -> Bool {
+  index = find_detail(file, detail.layout) else return false
+  layout = file.details[index]
+  detail.values.all_distinct(pair => pair.0) and every pair in detail.values {
+    is_own_value(file, layout, pair.0) or line == 0 and is_key(file, pair.0)
+  }
+}
+
+internal spec fn Job.fits_at(self, mark: Mark) -> Bool {
+  layout = @layout_at(mark) else return true
+  @fits_in(layout, mark)
+}
+
+internal spec fn Job.fits_in(self, layout: Layout, mark: Mark) -> Bool {
+  every field in layout.fields { fits_field(field, @value_at(mark, field.name)) }
+}
+
+internal spec fn fits_field(field: Field, given: Value?) -> Bool {
+  width = field.last - field.first + 1
+  match field.source {
+    :fixed(value) => pictures.fits(field.picture, width, value)
+    :supplied => given is some(value) and pictures.fits(field.picture, width, value)
+    :optional(_) => if given is some(value) {
+      pictures.fits(field.picture, width, value)
+    } else {
+      true
+    }
+    :summary(_) | :hash(_) | :sequence(_) | :block_count => true
+  }
 }

@@ -4,7 +4,7 @@ part proofs/fields
 import ./layouts { Field, Layout }
 import ./numbers { Padding, Sign }
 import ./pictures { Cell }
-import ./promises { columns, is_given, shows_value, units_in }
+import ./promises { columns, fits_field, is_given, shows_value, units_in }
 import ./reading { is_printable, number_in }
 import ./reason { Reason }
 import ./results { Line, Misfit, Place }
@@ -44,6 +44,11 @@ internal fn draft(
     fields_read_back(result, layouts[layout], values)
   }
 
+  // Nothing that fits is reported.
+  claim if every field in layouts[layout].fields { fits_field(field, values.get(field.name)) } {
+    misfits == old misfits
+  }
+
   declared = layouts[layout]
   var row = Row {
     layout,
@@ -66,6 +71,7 @@ internal fn draft(
 }
 
 fn cell_for(field: Field, values: Values) -> Cell {
+  claim succeeds == fits_field(field, values.get(field.name))
   claim if succeeds {
     is_printable(result.bytes) and holds(field, result.bytes, result.units, values)
   }

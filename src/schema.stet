@@ -153,7 +153,10 @@ fn computed_fields(file: FileLayout) -> List<Computed> {
 fn Computed.new(field: Field, layout: Layout, index: Size, file: FileLayout) -> Computed {
   proved require have_distinct_names(file.listed()), file.can_compute(layout, field)
 
-  claim result.layout == index and result.field == field and result.is_worked_out_from(layout, file)
+  claim result.layout == index
+    and result.field == field
+    and result.level < file.groups.size + 2
+    and result.is_worked_out_from(layout, file)
 
   measure = layout.measure_of(field) else panic("a computed field measures something")
   :number(picture) = field.picture else panic("a computed field is a number")

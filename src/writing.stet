@@ -4,10 +4,10 @@ part proofs/stages
 import ./batching
 import ./computing
 import ./drafting { are_drafted, is_for }
-import ./entries { Entry, marks_of }
+import ./entries { Entry, have_their_shapes, marks_of }
 import ./grouping { Turn }
 import ./layouts { Layout }
-import ./promises { Job, with_text }
+import ./promises { Job, has_good_lines, with_text }
 import ./records { Record }
 import ./results { File, Line, Misfit, Misfits }
 import ./rows { Row, Values }
@@ -25,15 +25,13 @@ internal fn write(schema: Schema, records: [Record], given: [(Text, Value)]) -> 
   }
 
   claim if succeeds { job.is_done_by(result) }
+  claim if fails { job.may_be_refused() }
 
   var misfits = List<Misfit>()
   file_values = drafting.accept_file_values(schema, given, edit misfits)
   var nested = lay_out(schema, records, file_values, edit misfits, proof_only(job))
-  computing.fill_all(schema, edit nested, edit misfits, proof_only(job))
-  computing.check_limits(schema, nested, edit misfits, proof_only(job))
-  filler = schema.filler.map(
-    layout => rows.draft(schema.layouts, layout, :file, file_values, edit misfits)
-  )
+  complete(schema, edit nested, edit misfits, proof_only(job))
+  filler = draft_filler(schema, file_values, edit misfits, proof_only(job))
   if not misfits.is_empty() { fail Misfits { all: misfits } }
 
   spec filled = nested
@@ -59,15 +57,21 @@ fn lay_out(
 ) -> List<Entry> {
   spec is_ready = is_for(job, schema, file_values) and job.records == records
 
-  claim entries.have_their_shapes(result, schema.layouts) and (old misfits).is_prefix_of(misfits)
+  claim have_their_shapes(result, schema.layouts) and (old misfits).is_prefix_of(misfits)
   claim if is_ready and misfits.is_empty() {
-    job.is_outline(marks_of(result)) and are_drafted(job, result)
+    job.is_outline(marks_of(result))
+      and are_drafted(job, result)
+      and every record in records { has_good_lines(job.file, record.details) }
   }
+
+  claim if is_ready and (old misfits).is_empty() and job.has_good_values() { misfits.is_empty() }
 
   var details = List<List<Row>>()
   for index, record in records {
     invariant if is_ready and misfits.is_empty() {
-      every at, rows in details { drafting.are_rows_of(job, rows, at) }
+      every at, rows in details {
+        drafting.are_rows_of(job, rows, at) and has_good_lines(job.file, records[at].details)
+      }
     }
 
     details.push(drafting.draft_record(schema, record, index, file_values, edit misfits, job))
@@ -84,12 +88,61 @@ fn lay_out(
     every entry in nested { drafting.awaits_edge(job, entry) }
   }
 
+  proof if is_good { entries.outline_is_nested(job, marks_of(nested), 0) }
+
   drafting.draft_edges(schema, edit nested, records, file_values, edit misfits, job)
   nested
 }
 
+// Fills in the computed fields, and reports the groups that are beyond a limit.
+fn complete(schema: Schema, edit nested: [Entry], edit misfits: List<Misfit>, job: ProofOnly<Job>) {
+  spec is_ready = computing.is_drafted_outline(job, schema, old nested)
+
+  claim if have_their_shapes(old nested, schema.layouts) {
+    have_their_shapes(nested, schema.layouts)
+  }
+
+  claim (old misfits).is_prefix_of(misfits)
+  claim if is_ready and misfits.is_empty() {
+    computing.is_drafted_outline(job, schema, nested)
+      and job.has_right_numbers(nested)
+      and job.is_within_limits(nested)
+  }
+
+  claim if is_ready and misfits.size > old misfits.size { job.overflows_as(old nested) }
+
+  computing.fill_all(schema, edit nested, edit misfits, job)
+  proof if is_ready and job.is_within_limits(old nested) {
+    computing.same_shares_keep_limits(job, schema, old nested, nested)
+  }
+
+  computing.check_limits(schema, nested, edit misfits, job)
+}
+
+fn draft_filler(
+  schema: Schema,
+  file_values: Values,
+  edit misfits: List<Misfit>,
+  job: ProofOnly<Job>,
+) -> Row? {
+  spec is_ready = is_for(job, schema, file_values)
+
+  claim (old misfits).is_prefix_of(misfits) and (result is none) == (schema.filler is none)
+  claim if result is some(row) {
+    row.has_its_shape(schema.layouts) and schema.filler == some(row.layout) and row.place is :file
+  }
+
+  claim if is_ready and misfits.is_empty() and result is some(row) {
+    job.shows_values(:closing(0, none), schema.layouts[row.layout], row.bytes)
+  }
+
+  claim if is_ready and job.has_good_values() { misfits.size == old misfits.size }
+
+  rows.draft(schema.layouts, try schema.filler, :file, file_values, edit misfits)
+}
+
 fn into_lines(take nested: List<Entry>, layouts: [Layout]) -> List<Line> {
-  proved require entries.have_their_shapes(nested, layouts)
+  proved require have_their_shapes(nested, layouts)
 
   claim every line in result { rows.is_as_declared(line, layouts) }
   claim are_lines_of(result, with_text(old nested), layouts)

@@ -76,7 +76,10 @@ internal spec fn includes(all: [Computed], layout: Int, fields: [Field]) -> Bool
 
 internal spec fn Computed.is_declared_in(self, file: FileLayout) -> Bool {
   layout = file.listed().get(@layout) else return false
-  layout.fields.has(@field) and not is_given(@field) and @is_worked_out_from(layout, file)
+  @level < file.groups.size + 2
+    and layout.fields.has(@field)
+    and not is_given(@field)
+    and @is_worked_out_from(layout, file)
 }
 
 internal spec fn Computed.is_worked_out_from(self, layout: Layout, file: FileLayout) -> Bool {

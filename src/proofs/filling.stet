@@ -189,7 +189,7 @@ proof fn due_is_as_declared(job: Job, computed: Computed, nested: [Entry], at: I
 
   spec layout = job.file.listed()[computed.layout]
 
-  claim computed.level <= job.record_level() and nested[at].mark.is_inside(computed.level)
+  claim nested[at].mark.is_inside(computed.level)
   claim due_at(at, computed, job.file.blocks?.lines else 1, nested)
     == job.number_at(layout, computed.field, nested, at)
 
@@ -214,8 +214,7 @@ proof fn field_is_filled(
   after: [Entry],
 ) {
   require is_step(job, computed, before, after), block_lines == (job.file.blocks?.lines else 1)
-  require computed.level > job.record_level()
-    or is_filled_before(after.size, computed, block_lines, before, after)
+  require is_filled_before(after.size, computed, block_lines, before, after)
 
   claim is_filled(job, computed, after)
 
@@ -275,8 +274,7 @@ proof fn one_more_is_filled(
 ) {
   require 0 <= index < all.size, every computed in all { computed.is_declared_in(job.file) }
   require is_step(job, all[index], before, after), block_lines == (job.file.blocks?.lines else 1)
-  require all[index].level > job.record_level()
-    or is_filled_before(after.size, all[index], block_lines, before, after)
+  require is_filled_before(after.size, all[index], block_lines, before, after)
   require are_filled(job, all[..index], before)
 
   claim are_filled(job, all[..index + 1], after)

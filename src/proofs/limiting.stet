@@ -62,3 +62,25 @@ proof fn ceilings_are_the_limits(job: Job, all: [Ceiling], nested: [Entry]) {
     ceiling_is_its_limit(job, ceiling, limit, nested)
   }
 }
+
+internal proof fn same_shares_keep_limits(
+  job: Job,
+  schema: Schema,
+  before: [Entry],
+  after: [Entry],
+) {
+  require schema.is_faithful(), schema.declared == job.file, have_same_shares(job, before, after)
+  require job.is_within_limits(before)
+
+  claim job.is_within_limits(after)
+
+  prove every ceiling in schema.ceilings {
+    every limit in limits_at(job.file, ceiling.bound.level) {
+      if ceiling.is_for(limit, job.file) {
+        job.shares(limit.measure, after) == job.shares(limit.measure, before)
+      }
+    }
+  } by {
+    unfold ceiling.is_for(limit, job.file)
+  }
+}

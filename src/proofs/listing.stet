@@ -93,6 +93,7 @@ proof fn names_tell_levels(file: FileLayout) {
 internal spec fn FileLayout.is_sound(self) -> Bool {
   have_distinct_names(@listed())
     and (every layout in @listed() { layout.is_sound() and @can_compute_all(layout) })
+    and (every name in @values { not is_key(self, name) })
     and if @blocks is some(blocks) { blocks.lines >= 1 } else { true }
 }
 

@@ -1,0 +1,81 @@
+// If every computed number fits, filling them in reports nothing.
+part of computing
+
+spec fn has_room(computed: Computed, block_lines: Int, nested: [Entry]) -> Bool {
+  every at, entry in nested {
+    takes(entry, computed, due_at(at, computed, block_lines, nested))
+  }
+}
+
+spec fn has_room_in_group(computed: Computed, block_lines: Int, group: [Entry]) -> Bool {
+  every at, entry in group {
+    takes(entry, computed, number_in_group(computed, block_lines, group, at))
+  }
+}
+
+proof fn group_has_room(
+  computed: Computed,
+  block_lines: Int,
+  nested: [Entry],
+  start: Int,
+  end: Int,
+) {
+  require entries.is_group(marks_of(nested), computed.level, start, end),
+    has_room(computed, block_lines, nested)
+
+  claim has_room_in_group(computed, block_lines, nested[start..end])
+
+  prove every at, entry in nested[start..end] {
+    takes(entry, computed, number_in_group(computed, block_lines, nested[start..end], at))
+  } by {
+    group_has_what_is_due(computed, block_lines, nested, start, end, start + at)
+  }
+}
+
+// Whether every count and total comes out the same for both.
+internal spec fn have_same_shares(job: Job, before: [Entry], after: [Entry]) -> Bool {
+  marks_of(after) == marks_of(before) and every measure: Measure {
+    every places: Int {
+      not tallies.can_measure(job.file, measure, places)
+        or job.shares(measure, after) == job.shares(measure, before)
+    }
+  }
+}
+
+proof fn filling_keeps_all_shares(job: Job, computed: Computed, before: [Entry], after: [Entry]) {
+  require is_step(job, computed, before, after)
+
+  claim have_same_shares(job, before, after)
+
+  prove every measure: Measure {
+    every places: Int {
+      if tallies.can_measure(job.file, measure, places) {
+        job.shares(measure, after) == job.shares(measure, before)
+      }
+    }
+  } by {
+    filling_keeps_shares(job, computed, measure, places, before, after)
+  }
+}
+
+proof fn field_has_room(job: Job, computed: Computed, drafted: [Entry], nested: [Entry]) {
+  require computed.is_declared_in(job.file), job.file.is_sound()
+  require job.is_outline(marks_of(nested)), are_drafted(job, nested)
+  require job.do_numbers_fit(drafted), have_same_shares(job, drafted, nested)
+
+  claim has_room(computed, job.file.blocks?.lines else 1, nested)
+
+  layout = job.file.listed()[computed.layout]
+  unfold computed.is_worked_out_from(layout, job.file)
+  measure = measure_in(layout, computed.field)
+  prove job.shares(measure, nested) == job.shares(measure, drafted)
+  prove every at, entry in nested {
+    if has_field(entry, computed) {
+      takes(entry, computed, due_at(at, computed, job.file.blocks?.lines else 1, nested))
+    }
+  } by {
+    due_is_as_declared(job, computed, nested, at)
+    prove marks_of(drafted)[at] == marks_of(nested)[at]
+    prove promises.fits_number(computed.field, job.number_at(layout, computed.field, drafted, at))
+  }
+}
