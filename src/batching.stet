@@ -1,5 +1,9 @@
 // Starts a new group wherever one of its counts or totals would overflow.
+part proofs/splitting
+
+import ./entries { Mark, turns_in }
 import ./grouping { Turn }
+import ./promises { Job, group_end, group_start }
 import ./rows { Row }
 import ./tallies { Tally }
 
@@ -90,7 +94,7 @@ internal spec fn is_innermost_first(bounds: [Bound]) -> Bool {
 }
 
 // Whether the last turn either starts a group at this bound's level, or leaves that group in range.
-spec fn Bound.holds_after(self, turns: [Turn], details: [List<Row>]) -> Bool {
+internal spec fn Bound.holds_after(self, turns: [Turn], details: [List<Row>]) -> Bool {
   last = turns.last() else return true
   last.opens <= @level or @low <= @open_sum(turns, details) <= @high
 }
@@ -108,7 +112,7 @@ spec fn Bound.open_sum(self, turns: [Turn], details: [List<Row>]) -> Int {
   @open_sum(turns[..turns.size - 1], details) + @overhead(last.opens) + amount
 }
 
-spec fn Bound.overhead(self, level: Int) -> Int { @overheads.get(level) else 0 }
+internal spec fn Bound.overhead(self, level: Int) -> Int { @overheads.get(level) else 0 }
 
 spec fn Bound.has_room(self, sums: [i128], amounts: [i128], index: Int, opens: Int) -> Bool {
   @low <= (sums.get(index) else 0) + @overhead(opens) + (amounts.get(index) else 0) <= @high

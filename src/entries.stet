@@ -28,7 +28,9 @@ internal fn nest(
 
   claim rows_in(result) == rows_of(turns, old details)
   claim every entry in result { entry.has_row_from(old details) }
-  claim if is_ready { job.is_outline(marks_of(result)) }
+  claim if is_ready {
+    job.is_outline(marks_of(result)) and turns_in(marks_of(result)) == turns
+  }
 
   var entries = List<Entry>(), open = List<Size?>()
   open_group(none, edit open, edit entries)
@@ -41,6 +43,7 @@ internal fn nest(
     invariant every entry in entries { entry.has_row_from(old details) }
     invariant if is_ready { is_between_turns(job, marks_of(entries), open, turns[..at]) }
     invariant if is_ready { has_lines_of(job, marks_of(entries), turns[..at]) }
+    invariant if is_ready { turns_in(marks_of(entries)) == turns[..at] }
 
     spec before = marks_of(entries)
     close_groups(turn.opens, edit open, edit entries, job)
@@ -66,6 +69,7 @@ fn close_groups(
 ) {
   claim open == (old open)[..min(level, old open.size)]
   claim adds_edges(old entries, entries)
+  claim turns_in(marks_of(entries)) == turns_in(marks_of(old entries))
   claim if can_close(job, marks_of(old entries), old open) {
     can_close(job, marks_of(entries), open)
       and if level < old open.size {
@@ -94,7 +98,24 @@ fn open_groups(
     can_open(job, marks_of(entries), open, record)
   }
 
-  while open.size < level_count { open_group(record, edit open, edit entries) }
+  claim if old open.size < level_count and not is_opening_turn(marks_of(old entries)) {
+    turns_in(marks_of(entries))
+      == turns_in(marks_of(old entries)) + [Turn { record, opens: old open.size }]
+  }
+
+  while open.size < level_count {
+    invariant open.size >= old open.size
+    invariant if open.size == old open.size {
+      entries == old entries
+    } else {
+      is_opening_turn(marks_of(entries))
+        and (is_opening_turn(marks_of(old entries))
+          or turns_in(marks_of(entries))
+            == turns_in(marks_of(old entries)) + [Turn { record, opens: old open.size }])
+    }
+
+    open_group(record, edit open, edit entries)
+  }
 }
 
 fn add_details(
@@ -114,6 +135,7 @@ fn add_details(
   }
 
   claim adds_lines(marks_of(old entries), marks_of(entries), record, old rows.size)
+  claim turns_in(marks_of(entries)) == turns_in(marks_of(old entries))
   claim if is_ready { can_close(job, marks_of(entries), open) }
 
   for line, row in take rows {
@@ -221,6 +243,21 @@ internal spec fn can_nest(job: Job, turns: [Turn], level_count: Int, details: [L
           job.share_keys(turns[at - 1].record, turn.record, turn.opens - 1)
         }
     }
+}
+
+// The turns that the marks were made from. Each begins with a run of openings.
+internal spec fn turns_in(marks: [Mark]) -> [Turn] {
+  last = marks.last() else return []
+  before = marks[..marks.size - 1]
+  if last is :opening(level, some(record)) and not is_opening_turn(before) {
+    turns_in(before) + [Turn { record, opens: level }]
+  } else {
+    turns_in(before)
+  }
+}
+
+internal spec fn is_opening_turn(marks: [Mark]) -> Bool {
+  marks.last() is some(:opening(_, some(_)))
 }
 
 internal spec fn turns_of(turns: [Turn], record: Int) -> Int {

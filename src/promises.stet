@@ -307,6 +307,18 @@ internal spec fn units_in(field: Field, columns: [u8]) -> Int {
   number_in(columns, picture.sign) else 0
 }
 
+// Whether a group at `level` could have been split, because it has more than one record.
+internal spec fn Job.can_split(self, marks: [Mark], level: Int, at: Int) -> Bool {
+  require 0 <= at < marks.size
+
+  1 <= level < @record_level()
+    and @records_in(marks[group_start(marks, level, at)..group_end(marks, level, at)]) > 1
+}
+
+internal spec fn Job.records_in(self, marks: [Mark]) -> Int {
+  marks.count(mark => mark.opens(@record_level()))
+}
+
 // The computed fields: what they show, and what each entry adds to them, going by its text.
 
 internal spec fn Job.has_right_numbers(self, entries: [Entry]) -> Bool {

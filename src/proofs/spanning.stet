@@ -82,3 +82,26 @@ proof fn ends_at(marks: [Mark], level: Int, start: Int, end: Int, at: Int) {
 
   if at + 1 < end { ends_at(marks, level, start, end, at + 1) }
 }
+
+internal proof fn group_is_closed(marks: [Mark], level: Int, at: Int) {
+  require is_nested(marks, level), 0 <= at < marks.size, marks[at].is_inside(level)
+  decreases marks.size - at
+
+  spec last = group_end(marks, level, at) - 1
+
+  claim marks[last].closes(level)
+    and group_start(marks, level, last) == group_start(marks, level, at)
+
+  if at + 1 < marks.size and not marks[at].closes(level) { group_is_closed(marks, level, at + 1) }
+}
+
+internal proof fn marks_follow(job: Job, marks: [Mark], at: Int) {
+  require job.begins_outline(marks), 0 <= at < marks.size
+  decreases marks.size
+
+  claim job.exists(marks[at])
+    and if at == 0 { marks[at].opens(0) } else { job.may_follow(marks[at - 1], marks[at]) }
+  claim turns_in(marks[..at + 1]).is_prefix_of(turns_in(marks))
+
+  if at + 1 < marks.size { marks_follow(job, marks[..marks.size - 1], at) }
+}

@@ -1,0 +1,189 @@
+// The running sums that `split` keeps are the sums of the finished groups.
+part of batching
+
+// What each part of an outline adds to one bound's sum. The edges go by level.
+internal spec data Costs { bound: Bound, openings: [Int], closings: [Int], details: [List<Row>] }
+
+internal spec fn Costs.of(self, mark: Mark) -> Int {
+  match mark {
+    :opening(level, _) => @openings.get(level) else 0
+    :closing(level, _) => @closings.get(level) else 0
+    :detail(record, line) => @of_lines(record, line) - @of_lines(record, line + 1)
+  }
+}
+
+// What a record's lines add, from this one on.
+internal spec fn Costs.of_lines(self, record: Int, line: Int) -> Int {
+  rows = @details.get(record) else return 0
+  if 0 <= line <= rows.size { rows[line..].sum(row => @bound.tally.row_weight(row)) } else { 0 }
+}
+
+// What it adds to close the open groups, from the bound's level in.
+spec fn Costs.to_close(self, depth: Int) -> Int {
+  decreases depth
+
+  if depth <= @bound.level { 0 } else { @to_close(depth - 1) + (@closings.get(depth - 1) else 0) }
+}
+
+// What the bound's group would still get after this mark, if it took no more records.
+spec fn Costs.to_come(self, job: Job, mark: Mark) -> Int {
+  @to_close(mark.depth_after(job)) + match mark {
+    :opening(level, some(record)) => @bound.overhead(level + 1) + @of_lines(record, 0)
+    :detail(record, line) => @of_lines(record, line + 1)
+    :opening(_, none) | :closing(_, _) => 0
+  }
+}
+
+internal spec fn Costs.are_for(self, job: Job, marks: [Mark], weights: [Int]) -> Bool {
+  1 <= @bound.level < job.record_level()
+    and @bound.overhead(job.record_level() + 1) == 0
+    and (every level in 0..job.record_level() + 1 {
+      @bound.overhead(level)
+        == @bound.overhead(level + 1)
+          + (@openings.get(level) else 0)
+          + (@closings.get(level) else 0)
+    })
+    and @details.size == job.records.size
+    and (every record, rows in @details { rows.size == job.line_count(record) })
+    and weights.size == marks.size
+    and every at, mark in marks { weights[at] == @of(mark) }
+}
+
+// Whether `sum` and `records` are what the bound's group has up to `mark`, after these turns.
+spec fn Costs.are_in_step(
+  self,
+  job: Job,
+  mark: Mark,
+  turns: [Turn],
+  sum: Int,
+  records: Int,
+) -> Bool {
+  turn = turns.last() else return not mark.is_inside(1)
+  is_opening_record = mark is :opening(level, _) and level < job.record_level()
+  (if mark is :opening(level, some(record)) {
+    turn.record == record and turn.opens <= level
+  } else {
+    true
+  })
+    and (not mark.is_inside(@bound.level)
+      or sum + @to_come(job, mark) == @bound.open_sum(turns, @details)
+        and (turn.opens > @bound.level or records == Int(not is_opening_record)))
+}
+
+proof fn sums_are_in_step(job: Job, costs: Costs, marks: [Mark], weights: [Int], at: Int) {
+  require job.begins_outline(marks), costs.are_for(job, marks, weights), 0 <= at < marks.size
+  decreases at
+
+  spec start = group_start(marks, costs.bound.level, at)
+
+  claim costs.are_in_step(
+    job,
+    marks[at],
+    turns_in(marks[..at + 1]),
+    weights[start..at + 1].sum(),
+    job.records_in(marks[start..at + 1]),
+  )
+
+  entries.marks_follow(job, marks, at)
+  if at > 0 {
+    entries.marks_follow(job, marks, at - 1)
+    sums_are_in_step(job, costs, marks, weights, at - 1)
+    earlier = group_start(marks, costs.bound.level, at - 1)
+    prove marks[..at + 1][..at] == marks[..at]
+    prove weights[start..at + 1].sum()
+      == weights[at]
+        + if marks[at].opens(costs.bound.level) { 0 } else { weights[earlier..at].sum() }
+    prove job.records_in(marks[start..at + 1])
+      == Int(marks[at].opens(job.record_level()))
+        + if marks[at].opens(costs.bound.level) { 0 } else { job.records_in(marks[earlier..at]) }
+    prove turns_in(marks[..at + 1]) == turns_after(turns_in(marks[..at]), marks[at - 1], marks[at])
+    next_is_in_step(
+      job,
+      costs,
+      marks,
+      weights,
+      marks[at - 1],
+      marks[at],
+      turns_in(marks[..at]),
+      weights[earlier..at].sum(),
+      job.records_in(marks[earlier..at]),
+    )
+  }
+}
+
+spec fn turns_after(turns: [Turn], mark: Mark, next: Mark) -> [Turn] {
+  if next is :opening(level, some(record)) and mark is not :opening(_, some(_)) {
+    turns + [Turn { record, opens: level }]
+  } else {
+    turns
+  }
+}
+
+proof fn next_is_in_step(
+  job: Job,
+  costs: Costs,
+  marks: [Mark],
+  weights: [Int],
+  mark: Mark,
+  next: Mark,
+  turns: [Turn],
+  sum: Int,
+  records: Int,
+) {
+  require costs.are_for(job, marks, weights),
+    job.exists(mark),
+    job.exists(next),
+    job.may_follow(mark, next)
+  require costs.are_in_step(job, mark, turns, sum, records)
+
+  spec is_new = next.opens(costs.bound.level)
+
+  claim costs.are_in_step(
+    job,
+    next,
+    turns_after(turns, mark, next),
+    costs.of(next) + if is_new { 0 } else { sum },
+    Int(next.opens(job.record_level())) + if is_new { 0 } else { records },
+  ) by {
+    cases mark, next
+  }
+}
+
+// Whether each group that has more than one record is in the bound's range.
+internal spec fn Bound.holds_in(self, job: Job, marks: [Mark], weights: [Int]) -> Bool {
+  weights.size == marks.size and every at, mark in marks {
+    not mark.is_inside(@level)
+      or not job.can_split(marks, @level, at)
+      or @low
+        <= weights[group_start(marks, @level, at)..group_end(marks, @level, at)].sum()
+        <= @high
+  }
+}
+
+internal proof fn groups_are_in_range(job: Job, costs: Costs, marks: [Mark], weights: [Int]) {
+  require job.is_outline(marks), costs.are_for(job, marks, weights)
+  require every at in 0..turns_in(marks).size {
+    costs.bound.holds_after(turns_in(marks)[..at + 1], costs.details)
+  }
+
+  claim costs.bound.holds_in(job, marks, weights)
+
+  prove every at, mark in marks {
+    if mark.is_inside(costs.bound.level) and job.can_split(marks, costs.bound.level, at) {
+      costs.bound.low
+        <= weights[
+          group_start(marks, costs.bound.level, at)..group_end(marks, costs.bound.level, at)
+        ].sum()
+        <= costs.bound.high
+    }
+  } by {
+    entries.outline_is_nested(job, marks, costs.bound.level)
+    entries.group_is_closed(marks, costs.bound.level, at)
+    end = group_end(marks, costs.bound.level, at)
+    sums_are_in_step(job, costs, marks, weights, end - 1)
+    entries.marks_follow(job, marks, end - 1)
+    turns = turns_in(marks[..end])
+    prove turns.size > 0 and turns == turns_in(marks)[..turns.size - 1 + 1]
+    prove costs.bound.holds_after(turns, costs.details)
+  }
+}
