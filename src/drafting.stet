@@ -129,6 +129,10 @@ internal fn draft_edges(
   }
 
   claim (old misfits).is_prefix_of(misfits) and marks_of(entries) == marks_of(old entries)
+  claim every at, entry in entries {
+    entry.mark is not :detail(_, _) or entry == (old entries)[at]
+  }
+
   claim if is_ready
       and misfits.is_empty()
       and (every entry in old entries { awaits_edge(job, entry) }) {
@@ -158,6 +162,7 @@ fn draft_edge(
 
   claim if (old entry).has_its_shape(schema.layouts) { entry.has_its_shape(schema.layouts) }
   claim (old misfits).is_prefix_of(misfits) and entry.mark == old entry.mark
+  claim if entry.mark is :detail(_, _) { entry == old entry }
   claim if is_ready and misfits.is_empty() and awaits_edge(job, old entry) {
     is_drafted(job, entry)
   }

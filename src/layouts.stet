@@ -237,6 +237,12 @@ internal fn Field.can_show(self, text: Str) -> Bool {
 internal spec fn Layout.is_sound(self) -> Bool {
   every i, field in @fields {
     1 <= field.first <= field.last <= @length
+      and field.has_room_for_a_digit()
       and every other in @fields[..i] { other.last < field.first or field.last < other.first }
   }
+}
+
+internal spec fn Field.has_room_for_a_digit(self) -> Bool {
+  :number(picture) = @picture else return true
+  numbers.sign_width(picture.sign, false) < @last - @first + 1
 }

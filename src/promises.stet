@@ -31,7 +31,9 @@ internal spec fn Job.may_be_refused(self) -> Bool {
 }
 
 internal spec fn Job.overflows_as(self, entries: [Entry]) -> Bool {
-  @is_laid_out_as(entries) and not (@do_numbers_fit(entries) and @is_within_limits(entries))
+  @is_laid_out_as(entries)
+    and @is_split_in_time(entries)
+    and not (@do_numbers_fit(entries) and @is_within_limits(entries))
 }
 
 internal spec fn Job.is_laid_out_as(self, entries: [Entry]) -> Bool {
@@ -305,6 +307,44 @@ internal spec fn units_in(field: Field, columns: [u8]) -> Int {
 
   :number(picture) = field.picture else return 0
   number_in(columns, picture.sign) else 0
+}
+
+// Whether no count, total or sequence is too much for a group that could have been split.
+internal spec fn Job.is_split_in_time(self, entries: [Entry]) -> Bool {
+  every at in 0..entries.size {
+    @has_room_on_line(entries, at) and @has_room_in_limits(entries, at)
+  }
+}
+
+internal spec fn Job.has_room_on_line(self, entries: [Entry], at: Int) -> Bool {
+  require 0 <= at < entries.size
+
+  mark = entries[at].mark
+  layout = @layout_at(mark) else return true
+  every field in layout.fields {
+    is_given(field)
+      or not @can_split(marks_of(entries), level_covered(@file, field, @level_at(mark)), at)
+      or not calls_for_split(field, @number_at(layout, field, entries, at))
+  }
+}
+
+// A hash total never does, and nor does a negative sequence, or a negative total that has no sign.
+internal spec fn calls_for_split(field: Field, number: Int) -> Bool {
+  :number(picture) = field.picture else return false
+  if field.source is :hash(_) { return false }
+  if number < 0 and (picture.sign is :unsigned or field.source is :sequence(_)) { return false }
+  not fits_number(field, number)
+}
+
+internal spec fn Job.has_room_in_limits(self, entries: [Entry], at: Int) -> Bool {
+  require 0 <= at < entries.size
+
+  marks = marks_of(entries)
+  :opening(level, _) = marks[at] else return true
+  not @can_split(marks, level, at) or every limit in limits_at(@file, level) {
+    most_units(@file, limit) is some(most)
+      and -most <= @shares(limit.measure, entries)[at..group_end(marks, level, at)].sum() <= most
+  }
 }
 
 // Whether a group at `level` could have been split, because it has more than one record.

@@ -68,12 +68,7 @@ internal fn Schema.new(file: FileLayout) -> Schema {
   levels = levels_of(file, layouts)
   computed = computed_fields(file)
   ceilings = ceilings_of(file, levels)
-  var bounds =
-    computed.filter_map(field => bound_of(field, levels)) + ceilings.map(ceiling => ceiling.bound)
-
-  // The file and a record aren't split.
-  bounds.retain(bound => 1 <= bound.level <= file.groups.size)
-  bounds.sort_by(bound => -bound.level)
+  bounds = bounds_of(computed, ceilings, levels)
 
   Schema {
     declared: proof_only(file),
@@ -173,6 +168,9 @@ fn Computed.new(field: Field, layout: Layout, index: Size, file: FileLayout) -> 
 
 fn ceilings_of(file: FileLayout, levels: [Level]) -> List<Ceiling> {
   claim are_ceilings(result, file, file.groups.size + 2)
+  claim every ceiling in result {
+    are_overheads(ceiling.bound.overheads, ceiling.bound.tally, levels)
+  }
 
   var ceilings = List<Ceiling>()
   for level, group in file.levels() {
@@ -197,6 +195,7 @@ fn Ceiling.new(
   levels: [Level],
 ) -> Ceiling {
   claim result.bound.level == level and result.is_for(limit, file)
+  claim are_overheads(result.bound.overheads, result.bound.tally, levels)
 
   :number(most) = limit.most else panic("a limit is a number")
   high = checking.units_of_limit(limit, file) catch _ { panic("the limits have been checked") }
@@ -205,8 +204,27 @@ fn Ceiling.new(
   Ceiling { bound, group, name: limit.name(), most }
 }
 
+fn bounds_of(computed: [Computed], ceilings: [Ceiling], levels: [Level]) -> List<Bound> {
+  claim batching.is_innermost_first(result)
+  claim are_bounds_for(result, computed, ceilings, levels)
+
+  var bounds =
+    computed.filter_map(field => bound_of(field, levels)) + ceilings.map(ceiling => ceiling.bound)
+
+  // The file and a record aren't split.
+  bounds.retain(bound => 1 <= bound.level < levels.size - 1)
+  bounds.sort_by(bound => -bound.level)
+  bounds
+}
+
 // Returns the range that a computed field has room for, or none if it can't overflow.
 fn bound_of(computed: Computed, levels: [Level]) -> Bound? {
+  claim if result is some(bound) {
+    computed.has_bound(bound, levels)
+  } else {
+    computed.field.source is :hash(_)
+  }
+
   if computed.field.source is :hash(_) { return none }
 
   width = computed.field.width()
@@ -230,6 +248,8 @@ fn bound_of(computed: Computed, levels: [Level]) -> Bound? {
 }
 
 fn overheads(tally: Tally, levels: [Level]) -> List<Int> {
+  claim are_overheads(result, tally, levels)
+
   each_level =
     List.filled_by(levels.size, at => tally.of_group(at, levels[at].header, levels[at].trailer))
   List.filled_by(levels.size, at => each_level[at..].sum())

@@ -86,6 +86,8 @@ internal fn Tally.of_rows(self, rows: [Row]) -> i128 {
 // Returns what a group adds by itself, with its header and trailer. Those never have an addend or a
 // condition.
 internal fn Tally.of_group(self, level: Size, header: Size?, trailer: Size?) -> Int {
+  claim result == @opening_weight(level, header) + @edge_weight(trailer)
+
   Int(@counts_groups[level])
     + [header, trailer].count(edge => edge is some(layout) and @terms[layout] is not none)
 }

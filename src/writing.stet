@@ -1,17 +1,19 @@
 // Turns records into a file.
-part proofs/stages
+part proofs/room, proofs/stages
 
-import ./batching
+import ./batching { Bound, Costs }
 import ./computing
 import ./drafting { are_drafted, is_for }
-import ./entries { Entry, have_their_shapes, marks_of }
+import ./entries { Entry, have_their_shapes, marks_of, turns_in }
 import ./grouping { Turn }
-import ./layouts { Layout }
-import ./promises { Job, has_good_lines, with_text }
+import ./layouts { Field, Layout, Limit, Measure }
+import ./pictures { Picture }
+import ./promises { Job, group_end, group_start, has_good_lines, measure_in, with_text }
 import ./records { Record }
 import ./results { File, Line, Misfit, Misfits }
 import ./rows { Row, Values }
-import ./schema { Schema }
+import ./schema { Ceiling, Computed, Schema, are_overheads }
+import ./tallies
 import ./values { Value }
 
 // Each stage reports its misfits and carries on, so that the caller gets them all at once.
@@ -64,6 +66,7 @@ fn lay_out(
       and every record in records { has_good_lines(job.file, record.details) }
   }
 
+  claim if is_ready and misfits.is_empty() { job.is_split_in_time(result) }
   claim if is_ready and (old misfits).is_empty() and job.has_good_values() { misfits.is_empty() }
 
   var details = List<List<Row>>()
@@ -91,6 +94,7 @@ fn lay_out(
   proof if is_good { entries.outline_is_nested(job, marks_of(nested), 0) }
 
   drafting.draft_edges(schema, edit nested, records, file_values, edit misfits, job)
+  proof if is_ready and misfits.is_empty() { splits_are_in_time(job, schema, drafted, nested) }
   nested
 }
 
@@ -109,7 +113,9 @@ fn complete(schema: Schema, edit nested: [Entry], edit misfits: List<Misfit>, jo
       and job.is_within_limits(nested)
   }
 
-  claim if is_ready and misfits.size > old misfits.size { job.overflows_as(old nested) }
+  claim if is_ready and job.is_split_in_time(old nested) and misfits.size > old misfits.size {
+    job.overflows_as(old nested)
+  }
 
   computing.fill_all(schema, edit nested, edit misfits, job)
   proof if is_ready and job.is_within_limits(old nested) {

@@ -10,7 +10,11 @@ internal spec fn Schema.is_faithful(self) -> Bool {
     and are_levels_of(@levels, file, @layouts)
     and are_computed_fields(@computed, file, @layouts)
     and are_ceilings(@ceilings, file, file.groups.size + 2)
-    and (every bound in @bounds { bound.level >= 1 })
+    and are_bounds_for(@bounds, @computed, @ceilings, @levels)
+    and batching.is_innermost_first(@bounds)
+    and (every ceiling in @ceilings {
+      are_overheads(ceiling.bound.overheads, ceiling.bound.tally, @levels)
+    })
     and @line_ending == file.line_ending
     and if file.blocks is some(blocks) {
       @block_lines == blocks.lines
@@ -119,4 +123,46 @@ internal spec fn Ceiling.is_for(self, limit: Limit, file: FileLayout) -> Bool {
     and @bound.tally.is_for(limit.measure, file)
     and places_measured(file, limit.measure) is some(places)
     and can_measure(file, limit.measure, places)
+}
+
+// Whether every field and limit that can start a new group has a bound.
+internal spec fn are_bounds_for(
+  bounds: [Bound],
+  computed: [Computed],
+  ceilings: [Ceiling],
+  levels: [Level],
+) -> Bool {
+  (every bound in bounds { bound.level >= 1 })
+    and (every ceiling in ceilings {
+      not 1 <= ceiling.bound.level < levels.size - 1 or bounds.has(ceiling.bound)
+    })
+    and every field in computed {
+      not 1 <= field.level < levels.size - 1
+        or field.field.source is :hash(_)
+        or any bound in bounds { field.has_bound(bound, levels) }
+    }
+}
+
+// Whether the bound is the range that the field has room for.
+internal spec fn Computed.has_bound(self, bound: Bound, levels: [Level]) -> Bool {
+  skipped = if @field.source is :sequence(sequence) { sequence.start - 1 } else { 0 }
+  bound.level == @level
+    and bound.tally == @tally
+    and are_overheads(bound.overheads, @tally, levels)
+    and bound.high == @capacity(false) - skipped
+    and (@picture.sign is :unsigned or bound.low == -@capacity(true))
+}
+
+internal spec fn Computed.capacity(self, is_negative: Bool) -> Int {
+  pow10(min(@field.last - @field.first + 1 - numbers.sign_width(@picture.sign, is_negative), 38))
+    - 1
+}
+
+internal spec fn are_overheads(overheads: [Int], tally: Tally, levels: [Level]) -> Bool {
+  overheads.size == levels.size and every at, level in levels {
+    overheads[at]
+      == (overheads.get(at + 1) else 0)
+        + tally.opening_weight(at, level.header)
+        + tally.edge_weight(level.trailer)
+  }
 }

@@ -41,7 +41,7 @@ proof fn filling_keeps_drafts(job: Job, computed: Computed, before: [Entry], aft
   }
 }
 
-spec fn due_at(at: Int, computed: Computed, block_lines: Int, drafted: [Entry]) -> Int {
+internal spec fn due_at(at: Int, computed: Computed, block_lines: Int, drafted: [Entry]) -> Int {
   number_due(
     computed.field,
     computed.tally.weights(drafted),
@@ -123,7 +123,7 @@ spec fn is_filled(job: Job, computed: Computed, nested: [Entry]) -> Bool {
   }
 }
 
-spec fn has_field(entry: Entry, computed: Computed) -> Bool {
+internal spec fn has_field(entry: Entry, computed: Computed) -> Bool {
   entry.row is some(row) and row.layout == computed.layout
 }
 
@@ -182,7 +182,7 @@ proof fn filling_keeps_shares(
 }
 
 // On a line that has the field, the writer and the declaration agree on what's due.
-proof fn due_is_as_declared(job: Job, computed: Computed, nested: [Entry], at: Int) {
+internal proof fn due_is_as_declared(job: Job, computed: Computed, nested: [Entry], at: Int) {
   require computed.is_declared_in(job.file), job.file.is_sound()
   require job.is_outline(marks_of(nested)), are_drafted(job, nested)
   require 0 <= at < nested.size, has_field(nested[at], computed)

@@ -91,3 +91,35 @@ internal proof fn weights_are_shares(
     weight_is_share(job, tally, measure, places, entry)
   }
 }
+
+internal spec fn Tally.opening_weight(self, level: Int, header: Size?) -> Int {
+  Int(@counts_groups.get(level) == some(true)) + @edge_weight(header)
+}
+
+internal spec fn Tally.edge_weight(self, edge: Size?) -> Int {
+  Int(edge is some(layout) and @terms.get(layout) is some(some(_)))
+}
+
+// A header or a trailer adds the same, whatever its text.
+internal proof fn edges_are_plain(tally: Tally, measure: Measure, file: FileLayout, row: Row) {
+  require tally.is_for(measure, file), row.layout >= file.details.size
+
+  claim tally.row_weight(row) == tally.edge_weight(row.layout)
+
+  unfold tally.row_weight(row)
+}
+
+internal proof fn counts_never_fall(
+  tally: Tally,
+  measure: Measure,
+  file: FileLayout,
+  entries: [Entry],
+) {
+  require tally.is_for(measure, file), measure.field is none
+
+  claim every weight in tally.weights(entries) { weight >= 0 }
+
+  prove every entry in entries { tally.weight(entry) >= 0 } by {
+    if entry.row is some(row) { unfold tally.row_weight(row) }
+  }
+}

@@ -1,0 +1,232 @@
+// A group that's within its bounds has room in each of its fields and limits.
+part of writing
+
+// Whether `nested` is an outline of these rows, which were split by the schema's bounds.
+spec fn is_split(job: Job, schema: Schema, details: [List<Row>], nested: [Entry]) -> Bool {
+  turns = turns_in(marks_of(nested))
+  computing.is_drafted_outline(job, schema, nested)
+    and details.size == job.records.size
+    and (every record, rows in details { rows.size == job.line_count(record) })
+    and (every entry in nested {
+      entry.mark is not :detail(_, _) or entry.has_row_from(details)
+    })
+    and every at in 0..turns.size {
+      every bound in schema.bounds { bound.holds_after(turns[..at + 1], details) }
+    }
+}
+
+spec fn costs_of(bound: Bound, schema: Schema, details: [List<Row>]) -> Costs {
+  Costs {
+    bound,
+    openings: range_list(0, schema.levels.size)
+      .map(at => bound.tally.opening_weight(at, schema.levels.get(at)?.header)),
+    closings: schema.levels.map(level => bound.tally.edge_weight(level.trailer)),
+    details,
+  }
+}
+
+proof fn weight_is_cost(
+  job: Job,
+  schema: Schema,
+  bound: Bound,
+  measure: Measure,
+  details: [List<Row>],
+  entry: Entry,
+) {
+  require schema.is_faithful(), schema.declared == job.file, bound.tally.is_for(measure, job.file)
+  require job.exists(entry.mark), drafting.is_drafted(job, entry)
+  require entry.mark is not :detail(_, _) or entry.has_row_from(details)
+
+  claim bound.tally.weight(entry) == costs_of(bound, schema, details).of(entry.mark) by {
+    cases entry.mark
+  }
+
+  if entry.mark is not :detail(_, _) and entry.row is some(row) {
+    tallies.edges_are_plain(bound.tally, measure, job.file, row)
+  }
+}
+
+proof fn bound_holds(
+  job: Job,
+  schema: Schema,
+  bound: Bound,
+  measure: Measure,
+  details: [List<Row>],
+  nested: [Entry],
+) {
+  require is_split(job, schema, details, nested),
+    schema.bounds.has(bound),
+    1 <= bound.level < job.record_level()
+  require bound.tally.is_for(measure, job.file),
+    are_overheads(bound.overheads, bound.tally, schema.levels)
+
+  claim bound.holds_in(job, marks_of(nested), bound.tally.weights(nested))
+
+  costs = costs_of(bound, schema, details)
+  entries.outline_is_nested(job, marks_of(nested), 0)
+  prove every entry in nested { bound.tally.weight(entry) == costs.of(entry.mark) } by {
+    weight_is_cost(job, schema, bound, measure, details, entry)
+  }
+
+  prove costs.are_for(job, marks_of(nested), bound.tally.weights(nested))
+  batching.groups_are_in_range(job, costs, marks_of(nested), bound.tally.weights(nested))
+}
+
+proof fn limit_has_room(
+  job: Job,
+  schema: Schema,
+  ceiling: Ceiling,
+  limit: Limit,
+  details: [List<Row>],
+  nested: [Entry],
+  at: Int,
+) {
+  require is_split(job, schema, details, nested),
+    schema.ceilings.has(ceiling),
+    ceiling.is_for(limit, job.file)
+  require 0 <= at < nested.size, nested[at].mark.opens(ceiling.bound.level)
+  require job.can_split(marks_of(nested), ceiling.bound.level, at)
+
+  claim promises.most_units(job.file, limit) is some(most)
+    and -most
+      <= job.shares(limit.measure, nested)[at..group_end(marks_of(nested), ceiling.bound.level, at)]
+        .sum()
+      <= most
+
+  unfold ceiling.is_for(limit, job.file)
+  bound_holds(job, schema, ceiling.bound, limit.measure, details, nested)
+  prove marks_of(nested)[at].opens(ceiling.bound.level)
+    and group_start(marks_of(nested), ceiling.bound.level, at) == at
+  if promises.places_measured(job.file, limit.measure) is some(places) {
+    tallies.weights_are_shares(job, ceiling.bound.tally, limit.measure, places, nested)
+  }
+}
+
+proof fn number_has_room(computed: Computed, number: Int) {
+  require computed.field.picture == Picture.number(computed.picture)
+  require computed.field.has_room_for_a_digit(), computed.field.first <= computed.field.last
+  require number <= computed.capacity(false)
+  require computed.picture.sign is :unsigned
+    or computed.field.source is :sequence(_)
+    or number >= -computed.capacity(true)
+
+  claim not promises.calls_for_split(computed.field, number)
+}
+
+proof fn field_has_room(
+  job: Job,
+  schema: Schema,
+  computed: Computed,
+  bound: Bound,
+  details: [List<Row>],
+  nested: [Entry],
+  at: Int,
+) {
+  require is_split(job, schema, details, nested), computed.is_declared_in(job.file)
+  require schema.bounds.has(bound), computed.has_bound(bound, schema.levels)
+  require computed.field.source is :summary(_) | :sequence(_)
+  require 0 <= at < nested.size, computing.has_field(nested[at], computed)
+  require job.can_split(marks_of(nested), computed.level, at)
+
+  spec layout = job.file.listed()[computed.layout]
+
+  claim not promises.calls_for_split(
+    computed.field,
+    job.number_at(layout, computed.field, nested, at),
+  )
+
+  marks = marks_of(nested)
+  weights = computed.tally.weights(nested)
+  block_lines = job.file.blocks?.lines else 1
+  start = group_start(marks, computed.level, at)
+  end = group_end(marks, computed.level, at)
+  unfold computed.is_worked_out_from(layout, job.file)
+  computing.due_is_as_declared(job, computed, nested, at)
+  bound_holds(job, schema, bound, measure_in(layout, computed.field), details, nested)
+  prove marks[at].is_inside(bound.level)
+  prove bound.low <= weights[start..end].sum() <= bound.high
+  unfold promises.number_due(computed.field, weights, marks, computed.level, at, block_lines)
+  if computed.field.source is :sequence(_) {
+    tallies.counts_never_fall(computed.tally, measure_in(layout, computed.field), job.file, nested)
+    prove weights[start..at + 1].sum() <= weights[start..end].sum()
+  }
+
+  number_has_room(computed, computing.due_at(at, computed, block_lines, nested))
+}
+
+proof fn line_has_room(
+  job: Job,
+  schema: Schema,
+  details: [List<Row>],
+  nested: [Entry],
+  at: Int,
+  layout: Layout,
+  field: Field,
+) {
+  require is_split(job, schema, details, nested), 0 <= at < nested.size
+  require job.layout_at(nested[at].mark) == some(layout),
+    layout.fields.has(field),
+    not promises.is_given(field)
+  require job.can_split(
+    marks_of(nested),
+    promises.level_covered(job.file, field, job.level_at(nested[at].mark)),
+    at,
+  )
+
+  claim not promises.calls_for_split(field, job.number_at(layout, field, nested, at))
+
+  entries.marks_follow(job, marks_of(nested), at)
+  prove job.file.has_at(job.level_at(nested[at].mark), layout)
+  prove any computed in schema.computed {
+    computing.has_field(nested[at], computed) and computed.field == field
+  }
+
+  if schema.computed.first_where(it => computing.has_field(nested[at], it) and it.field == field)
+      is some(computed) {
+    unfold computed.is_worked_out_from(layout, job.file)
+    prove computed.level == promises.level_covered(job.file, field, job.level_at(nested[at].mark))
+    if field.source is not :hash(_)
+        and schema.bounds.first_where(it => computed.has_bound(it, schema.levels)) is some(bound) {
+      field_has_room(job, schema, computed, bound, details, nested, at)
+    }
+  }
+}
+
+proof fn splits_are_in_time(job: Job, schema: Schema, details: [List<Row>], nested: [Entry]) {
+  require is_split(job, schema, details, nested)
+
+  claim job.is_split_in_time(nested)
+
+  prove every at in 0..nested.size { job.has_room_on_line(nested, at) } by {
+    if job.layout_at(nested[at].mark) is some(layout) {
+      prove every field in layout.fields {
+        if not promises.is_given(field)
+            and job.can_split(
+              marks_of(nested),
+              promises.level_covered(job.file, field, job.level_at(nested[at].mark)),
+              at,
+            ) {
+          not promises.calls_for_split(field, job.number_at(layout, field, nested, at))
+        }
+      } by {
+        line_has_room(job, schema, details, nested, at, layout, field)
+      }
+    }
+  }
+
+  prove every at in 0..nested.size { job.has_room_in_limits(nested, at) } by {
+    if nested[at].mark is :opening(level, _) and job.can_split(marks_of(nested), level, at) {
+      prove every limit in promises.limits_at(job.file, level) {
+        promises.most_units(job.file, limit) is some(most)
+          and -most
+            <= job.shares(limit.measure, nested)[at..group_end(marks_of(nested), level, at)].sum()
+            <= most
+      } by {
+        if schema.ceilings.first_where(it => it.bound.level == level and it.is_for(limit, job.file))
+            is some(ceiling) {
+          limit_has_room(job, schema, ceiling, limit, details, nested, at)
+        }
+      }
+    }
+  }
+}
