@@ -39,7 +39,8 @@ pub fn Format.write(self, records: [Record], values: [(Text, Value)] = []) -> Fi
   // group is beyond a limit.
   claim if succeeds { job.is_done_by(result) }
 
-  // Good input isn't refused.
+  // It takes a bad value to be refused, or an overflow that a new batch wouldn't avoid. Which
+  // misfits are then listed is only tested.
   claim if fails { job.may_be_refused() }
 
   writing.write(@schema, records, values)

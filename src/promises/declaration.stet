@@ -1,0 +1,38 @@
+// What the declaration says.
+part of promises
+
+internal spec fn header_at(file: FileLayout, level: Int) -> Layout? {
+  if level == 0 { file.header } else { (try file.groups.get(level - 1)).header }
+}
+
+internal spec fn trailer_at(file: FileLayout, level: Int) -> Layout? {
+  if level == 0 { file.trailer } else { (try file.groups.get(level - 1)).trailer }
+}
+
+internal spec fn limits_at(file: FileLayout, level: Int) -> [Limit] {
+  if level == 0 { return file.limits }
+  if file.groups.get(level - 1) is some(group) { group.limits } else { [] }
+}
+
+internal spec fn find_detail(file: FileLayout, name: Str) -> Int? {
+  file.details.find_where(layout => layout.name == name)
+}
+
+internal spec fn field_named(layout: Layout, name: Str) -> Field? {
+  layout.fields[try layout.fields.find_where(field => field.name == name)]
+}
+
+internal spec fn is_key(file: FileLayout, name: Str) -> Bool {
+  any group in file.groups { group.keys.has(name) }
+}
+
+// Whether a detail line takes a value of this name for itself.
+internal spec fn is_own_value(file: FileLayout, layout: Layout, name: Str) -> Bool {
+  not file.values.has(name) and not is_key(file, name) and any field in layout.fields {
+    field.name == name and field.source is :supplied | :optional(_)
+  }
+}
+
+internal spec fn is_given(field: Field) -> Bool {
+  field.source is :supplied | :optional(_) | :fixed(_)
+}

@@ -1,0 +1,116 @@
+// Which layout each line has, and what its supplied and fixed fields show.
+part of promises
+
+// Whether the lines are those of the entries, and then just enough filler to end a block.
+internal spec fn Job.has_lines(self, lines: [Line], entries: [Entry]) -> Bool {
+  written = with_text(entries)
+  written.size <= lines.size
+    and (every at, entry in written { @is_line_of(lines[at], entry) })
+    and if @file.blocks is some(blocks) {
+      lines.size - written.size < blocks.lines
+        and lines.size % blocks.lines == 0
+        and every line in lines[written.size..] { @is_filler(line, blocks.filler) }
+    } else {
+      lines.size == written.size
+    }
+}
+
+internal spec fn with_text(entries: [Entry]) -> [Entry] {
+  entries.filter(entry => entry.row is not none)
+}
+
+internal spec fn Job.is_line_of(self, line: Line, entry: Entry) -> Bool {
+  entry.row is some(row)
+    and line.text.bytes == row.bytes
+    and @layout_at(entry.mark) is some(layout)
+    and line.layout == layout.name
+    and is_place_of(line.place, entry.mark)
+}
+
+internal spec fn Job.is_filler(self, line: Line, filler: Layout) -> Bool {
+  line.layout == filler.name
+    and line.place is :file
+    and @shows_values(:closing(0, none), filler, line.text.bytes)
+}
+
+internal spec fn Job.has_right_text(self, entry: Entry) -> Bool {
+  layout = @layout_at(entry.mark) else return entry.row is none and entry.mark is not :detail(_, _)
+  entry.row is some(row) and @shows_values(entry.mark, layout, row.bytes)
+}
+
+// It's none for a group that has no header, or no trailer.
+internal spec fn Job.layout_at(self, mark: Mark) -> Layout? {
+  match mark {
+    :opening(level, _) => header_at(@file, level)
+    :closing(level, _) => trailer_at(@file, level)
+    :detail(record, line) => {
+      detail = try (try @records.get(record)).details.get(line)
+      @file.details[try find_detail(@file, detail.layout)]
+    }
+  }
+}
+
+internal spec fn is_place_of(place: Place, mark: Mark) -> Bool {
+  match mark {
+    :opening(_, first) | :closing(_, first) => if first is some(record) {
+      place is :group(its) and its == record
+    } else {
+      place is :file
+    }
+    :detail(record, line) =>
+      place is :record(its_record, its_line) and its_record == record and its_line == line
+  }
+}
+
+// A line shows its own values, its record's keys and the file's values.
+internal spec fn Job.value_at(self, mark: Mark, name: Str) -> Value? {
+  match mark {
+    :opening(_, none) | :closing(_, none) => value_in(@values, name)
+    :opening(_, some(record)) | :closing(_, some(record)) => @shared_value(record, name)
+    :detail(record, line) => {
+      detail = try (try @records.get(record)).details.get(line)
+      value_in(detail.values, name) else @shared_value(record, name)
+    }
+  }
+}
+
+internal spec fn Job.shared_value(self, record: Int, name: Str) -> Value? {
+  first_line = (try @records.get(record)).details[0]
+  if is_key(@file, name) and value_in(first_line.values, name) is some(key) { return key }
+  value_in(@values, name)
+}
+
+internal spec fn Job.shows_values(self, mark: Mark, layout: Layout, text: [u8]) -> Bool {
+  text.size == layout.length and every field in layout.fields {
+    shows_value(field, columns(text, field), @value_at(mark, field.name))
+  }
+}
+
+// `given` is the value that has the field's name, if there is one.
+internal spec fn shows_value(field: Field, columns: [u8], given: Value?) -> Bool {
+  opaque
+
+  units = units_in(field, columns)
+  match field.source {
+    :fixed(value) => pictures.shows(field.picture, columns, units, value)
+    :supplied => given is some(value) and pictures.shows(field.picture, columns, units, value)
+    :optional(padding) => if given is some(value) {
+      pictures.shows(field.picture, columns, units, value)
+    } else {
+      every byte in columns { byte == padding.byte }
+    }
+    :summary(_) | :hash(_) | :sequence(_) | :block_count => true
+  }
+}
+
+internal spec fn columns(text: [u8], field: Field) -> [u8] {
+  if 1 <= field.first <= field.last <= text.size { text[field.first - 1..field.last] } else { [] }
+}
+
+// The number that a field's columns have, without its decimal point. A blank field counts as 0.
+internal spec fn units_in(field: Field, columns: [u8]) -> Int {
+  opaque
+
+  :number(picture) = field.picture else return 0
+  number_in(columns, picture.sign) else 0
+}

@@ -1,0 +1,126 @@
+// Which groups each line is in.
+part of promises
+
+// The file is level 0, the declared groups follow, and a single record is the last level.
+internal spec fn Job.record_level(self) -> Int { @file.groups.size + 1 }
+
+internal spec fn Job.line_count(self, record: Int) -> Int {
+  if 0 <= record < @records.size { @records[record].details.size } else { 0 }
+}
+
+internal spec fn Job.level_at(self, mark: Mark) -> Int {
+  match mark {
+    :opening(level, _) | :closing(level, _) => level
+    :detail(_, _) => @record_level()
+  }
+}
+
+// Whether the marks open and close the groups in a proper nest, with each line of each record in it
+// exactly once, and only in groups that have its keys.
+internal spec fn Job.is_outline(self, marks: [Mark]) -> Bool {
+  @begins_outline(marks)
+    and marks.last() is some(:closing(0, _))
+    and every record in 0..@records.size {
+      every line in 0..@line_count(record) { times_written(marks, record, line) == 1 }
+    }
+}
+
+internal spec fn times_written(marks: [Mark], record: Int, line: Int) -> Int {
+  marks.count(mark => mark.is_line(record, line))
+}
+
+internal spec fn Job.begins_outline(self, marks: [Mark]) -> Bool {
+  mark = marks.last() else return true
+  before = marks[..marks.size - 1]
+  @begins_outline(before)
+    and @exists(mark)
+    and @has_right_keys(mark, before)
+    and if before.last() is some(previous) {
+      @may_follow(previous, mark)
+    } else {
+      mark is :opening(0, _)
+    }
+}
+
+// Only the file has no first record.
+internal spec fn Job.exists(self, mark: Mark) -> Bool {
+  match mark {
+    :opening(level, first) | :closing(level, first) => if first is some(record) {
+      1 <= level <= @record_level() and record < @records.size
+    } else {
+      level == 0
+    }
+    :detail(record, line) => line < @line_count(record)
+  }
+}
+
+// A group starts with its first record, and a record's lines are together and in order.
+internal spec fn Job.may_follow(self, mark: Mark, next: Mark) -> Bool {
+  match mark {
+    :opening(_, none) => next is :opening(1, _) | :closing(0, _)
+    :opening(level, some(record)) => if level < @record_level() {
+      next is :opening(inner, first) and inner == level + 1 and first == some(record)
+    } else {
+      next.is_line(record, 0)
+    }
+    :detail(record, line) => if line + 1 < @line_count(record) {
+      next.is_line(record, line + 1)
+    } else {
+      next is :closing(level, _) and level == @record_level()
+    }
+    :closing(level, _) => level > 0 and match next {
+      :opening(other, _) => other == level
+      :closing(outer, _) => outer == level - 1
+      :detail(_, _) => false
+    }
+  }
+}
+
+// A header and a trailer show the keys of their group's first record. So a closing has to name the
+// same record as its opening, and each record in between has to have that one's keys.
+internal spec fn Job.has_right_keys(self, mark: Mark, before: [Mark]) -> Bool {
+  match mark {
+    :opening(_, _) => true
+    :closing(level, first) => first == first_record(before, level)
+    :detail(record, _) => every level in 1..@record_level() {
+      first_record(before, level) is some(first) and @share_keys(first, record, level)
+    }
+  }
+}
+
+// The first record of the latest group to open at `level`.
+internal spec fn first_record(marks: [Mark], level: Int) -> Size? {
+  last = try marks.last()
+  if last is :opening(opened, first) and opened == level { return first }
+  first_record(marks[..marks.size - 1], level)
+}
+
+// Whether two records have the same keys for the group at `level`, and for all those around it.
+internal spec fn Job.share_keys(self, a: Int, b: Int, level: Int) -> Bool {
+  0 <= a < @records.size and 0 <= b < @records.size and every depth, group in @file.groups {
+    depth >= level or @records[a].has_keys_of(@records[b], group.keys)
+  }
+}
+
+// Where the group at `level` that's around a mark starts, at its opening.
+internal spec fn group_start(marks: [Mark], level: Int, at: Int) -> Int {
+  require 0 <= at < marks.size
+
+  claim 0 <= result <= at
+
+  if at == 0 or marks[at].opens(level) { at } else { group_start(marks, level, at - 1) }
+}
+
+// Where that group ends, just past its closing.
+internal spec fn group_end(marks: [Mark], level: Int, at: Int) -> Int {
+  require 0 <= at < marks.size
+  decreases marks.size - at
+
+  claim at < result <= marks.size
+
+  if at + 1 == marks.size or marks[at].closes(level) {
+    at + 1
+  } else {
+    group_end(marks, level, at + 1)
+  }
+}
