@@ -14,6 +14,8 @@ pub data File { lines: List<Line>, line_ending: LineEnding }
 
 // Returns the file's contents.
 pub fn File.text(self) -> Text {
+  claim result.bytes == @lines.flat_map(line => line.text.bytes + @line_ending.characters.bytes)
+
   var contents = ""
   for line in @lines {
     contents.add(line.text)
