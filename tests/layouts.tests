@@ -40,3 +40,8 @@ test "a layout needs a length and a name of its own" {
   expect mistakes_in(FileLayout { details: [layout("item", 0, []), layout("item", 5, [])] })
     == ["item: more than one layout or group has this name", "item: a line can't have 0 columns"]
 }
+
+test "a date's field can't be wider than its order" {
+  expect mistakes_in_line([date("due", 1, 8, :yymmdd)])
+    == ["item, due: yymmdd takes 6 columns, and not 8"]
+}

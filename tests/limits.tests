@@ -52,6 +52,13 @@ test "a file that's beyond a limit is refused" {
   expect misfits_in(file, List.filled(3, item("a", 1))) == ["file, count: is beyond its limit of 2"]
 }
 
+test "a limit of zero rules out what it selects" {
+  file = limited([max_count(0, :having("code", ["b"]))])
+  expect misfits_in(file, [item("a", 1)]).is_empty()
+  expect misfits_in(file, [item("b", 1)])
+    == ["group from records[0], batch, count: is beyond its limit of 0"]
+}
+
 test "a limit has to make sense" {
   limits: List<Limit> = [
     max_count(-1),

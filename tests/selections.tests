@@ -93,3 +93,10 @@ test "a total can't select only lines that lack its field" {
   expect mistakes_in(FileLayout { details, trailer: layout("end", 1, [total]) })
     == ["end, n: no selected detail layout has a field amount"]
 }
+
+test "a text has to fill the field in every layout that has it" {
+  details = [layout("item", 2, [text("code", 1, 2)]), layout("note", 1, [text("code", 1, 1)])]
+  trailer = layout("end", 1, [number("n", 1, 1).count(:having("code", ["a"]))])
+  expect mistakes_in(FileLayout { details, trailer })
+    == [`end, n: "a" has to fill the columns of code, with any padding`]
+}
