@@ -31,17 +31,10 @@ internal fn find_mistakes(file: FileLayout) -> List<Text> {
     mistakes.push("{name}: more than one key or file value has this name")
   }
 
-  prove if mistakes.is_empty() {
-    every name in file.values { not is_key(file, name) }
-  }
-
   for layout in layouts { check_layout(layout, edit mistakes) }
   check_edge_values(file, edit mistakes)
   if file.blocks is some(blocks) { check_blocks(blocks, edit mistakes) }
-  prove if mistakes.is_empty() { have_distinct_names(layouts) }
-  spec before = mistakes.size
   for at, layout in layouts {
-    invariant mistakes.size >= before
     invariant if mistakes.is_empty() {
       every done in layouts[..at] { file.can_compute_all(done) }
     }
@@ -157,7 +150,6 @@ fn places_of(measure: Measure, file: FileLayout) -> Places {
 
   var all_places = List<Places>(), covered = List<Text>()
   for at, layout in file.details {
-    invariant covered.is_empty() or any done in file.details[..at] { covers(measure, done, true) }
     invariant every done in file.details[..at] {
       not covers(measure, done, true)
         or any places in all_places { places_in(done, name) == some(places) }

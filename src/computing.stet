@@ -87,7 +87,6 @@ fn fill_field(
   for index, (start, end) in spans {
     spec done = end_of(spans[..index])
 
-    invariant differ_only_in(computed, old nested, nested)
     invariant if is_ready {
       done <= nested.size and nested[done..] == (old nested)[done..]
     }

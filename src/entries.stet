@@ -40,7 +40,6 @@ internal fn nest(
     }
 
     invariant rows_in(entries) == rows_of(turns[..at], old details)
-    invariant every entry in entries { entry.has_row_from(old details) }
     invariant if is_ready { is_between_turns(job, marks_of(entries), open, turns[..at]) }
     invariant if is_ready { has_lines_of(job, marks_of(entries), turns[..at]) }
     invariant if is_ready { turns_in(marks_of(entries)) == turns[..at] }

@@ -37,12 +37,12 @@ fn number_groups(levels: [Level], records: [Record]) -> List<List<Int>> {
 
   var numbers = Map<(Int?, List<Value?>), Int>(), paths = List<List<Int>>()
   for record in records {
+    // A number is its keys' position in the map, so equal numbers mean equal keys.
     invariant is_numbered_in_order(numbers)
     invariant every index, path in paths { is_path_of(path, levels, records[index], numbers) }
 
     var path = List<Int>()
     for level in levels {
-      invariant is_numbered_in_order(numbers)
       invariant every index, done in paths { is_path_of(done, levels, records[index], numbers) }
       invariant is_path_of(path, levels[..path.size], record, numbers)
 

@@ -90,8 +90,6 @@ internal fn in_digits(n: Int, width: Size) -> Text {
 
   claim result.size == width and spells(result.bytes, n)
 
-  proof decimal_digits(n, width)
-  proof zeros_add_nothing(width - decimal(n).size, decimal(n))
   n.zero_pad(width)
 }
 

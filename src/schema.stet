@@ -132,8 +132,6 @@ fn computed_fields(file: FileLayout) -> List<Computed> {
 
   var computed = List<Computed>()
   for index, layout in file.all_layouts() {
-    invariant are_computed_fields(computed, file, file.listed()[..index])
-
     for at, field in layout.fields {
       invariant are_computed_fields(computed, file, file.listed()[..index])
       invariant includes(computed, index, layout.fields[..at])
@@ -174,8 +172,6 @@ fn ceilings_of(file: FileLayout, levels: [Level]) -> List<Ceiling> {
 
   var ceilings = List<Ceiling>()
   for level, group in file.levels() {
-    invariant are_ceilings(ceilings, file, level)
-
     for at, limit in group.limits {
       invariant are_ceilings(ceilings, file, level)
         and enforces(ceilings, group.limits[..at], level, file)

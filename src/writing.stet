@@ -44,8 +44,8 @@ internal fn write(schema: Schema, records: [Record], given: [(Text, Value)]) -> 
     lines.grow_to(lines.size.round_up(schema.block_lines), row.into_line(schema.layouts))
   }
 
-  prove job.is_laid_out_as(filled)
-  prove job.has_lines(lines, filled)
+  // These are the entries that `is_done_by` says exist.
+  prove job.is_laid_out_as(filled) and job.has_lines(lines, filled)
   File { lines, line_ending: schema.line_ending }
 }
 
@@ -154,9 +154,7 @@ fn into_lines(take nested: List<Entry>, layouts: [Layout]) -> List<Line> {
   claim are_lines_of(result, with_text(old nested), layouts)
 
   var lines = List<Line>()
-  for at, entry in take nested {
-    invariant are_lines_of(lines, with_text((old nested)[..at]), layouts)
-
+  for entry in take nested {
     if take entry.row is some(row) { lines.push(row.into_line(layouts)) }
   }
 

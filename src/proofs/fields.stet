@@ -35,8 +35,6 @@ proof fn field_reads_back(field: Field, written: [u8], units: Int, values: Value
   claim shows_value(field, written, values.get(field.name))
   claim if is_given(field) and field.picture is :number(_) { units == units_in(field, written) }
 
-  unfold holds(field, written, units, values)
-  unfold units_in(field, written)
   if field.source is :optional(padding)
       and values.get(field.name) is none
       and field.picture is :number(picture) {
@@ -49,8 +47,5 @@ proof fn padding_reads_as_zero(written: [u8], padding: Padding, sign: Sign) {
 
   claim (number_in(written, sign) else 0) == 0
 
-  prove written == repeated_byte(padding.byte, written.size) + []
-
   numbers.zeros_add_nothing(written.size, [])
-  numbers.spaces_are_skipped(written.size, [])
 }

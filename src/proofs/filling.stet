@@ -79,12 +79,7 @@ proof fn group_has_what_is_due(
   claim number_in_group(computed, block_lines, drafted[start..end], at - start)
     == due_at(at, computed, block_lines, drafted)
 
-  weights = computed.tally.weights(drafted)
   entries.group_is_around_its_marks(marks_of(drafted), computed.level, start, end)
-  unfold number_due(computed.field, weights, marks_of(drafted), computed.level, at, block_lines)
-  prove weights[start..end].sum() == drafted[start..end].sum(entry => computed.tally.weight(entry))
-  prove weights[start..at + 1].sum()
-    == drafted[start..at + 1].sum(entry => computed.tally.weight(entry))
 }
 
 proof fn group_is_filled(
@@ -111,7 +106,6 @@ proof fn group_is_filled(
     shows(after[at], computed, due_at(at, computed, block_lines, drafted), [])
   } by {
     group_has_what_is_due(computed, block_lines, drafted, start, end, at)
-    prove after[start..end][at - start] == after[at]
   }
 }
 
@@ -193,10 +187,6 @@ internal proof fn due_is_as_declared(job: Job, computed: Computed, nested: [Entr
   claim due_at(at, computed, job.file.blocks?.lines else 1, nested)
     == job.number_at(layout, computed.field, nested, at)
 
-  unfold computed.is_worked_out_from(layout, job.file)
-  entries.outline_is_nested(job, marks_of(nested), 0)
-  prove job.exists(marks_of(nested)[at])
-  prove job.file.has_at(job.level_at(nested[at].mark), layout)
   tallies.weights_are_shares(
     job,
     computed.tally,
@@ -219,7 +209,6 @@ proof fn field_is_filled(
   claim is_filled(job, computed, after)
 
   layout = job.file.listed()[computed.layout]
-  unfold computed.is_worked_out_from(layout, job.file)
   filling_keeps_shares(
     job,
     computed,
@@ -248,7 +237,6 @@ proof fn field_stays_filled(
   claim is_filled(job, earlier, after)
 
   layout = job.file.listed()[earlier.layout]
-  unfold earlier.is_worked_out_from(layout, job.file)
   filling_keeps_shares(
     job,
     computed,
@@ -259,8 +247,6 @@ proof fn field_stays_filled(
   )
   prove every at, entry in after {
     if has_field(entry, earlier) { job.shows_number(layout, earlier.field, after, at) }
-  } by {
-    other_fields_are_kept(computed, job.file.listed()[computed.layout], before[at], entry)
   }
 }
 

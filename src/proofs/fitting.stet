@@ -65,17 +65,11 @@ proof fn field_has_room(job: Job, computed: Computed, drafted: [Entry], nested: 
 
   claim has_room(computed, job.file.blocks?.lines else 1, nested)
 
-  layout = job.file.listed()[computed.layout]
-  unfold computed.is_worked_out_from(layout, job.file)
-  measure = measure_in(layout, computed.field)
-  prove job.shares(measure, nested) == job.shares(measure, drafted)
   prove every at, entry in nested {
     if has_field(entry, computed) {
       takes(entry, computed, due_at(at, computed, job.file.blocks?.lines else 1, nested))
     }
   } by {
     due_is_as_declared(job, computed, nested, at)
-    prove marks_of(drafted)[at] == marks_of(nested)[at]
-    prove promises.fits_number(computed.field, job.number_at(layout, computed.field, drafted, at))
   }
 }

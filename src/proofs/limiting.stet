@@ -29,9 +29,6 @@ proof fn one_more_is_checked(ceiling: Ceiling, nested: [Entry], done: Int, start
     == (is_kept_before(done, ceiling, nested) and ceiling.bound.low <= sum <= ceiling.bound.high)
 
   entries.group_is_around_its_marks(marks_of(nested), ceiling.bound.level, start, end)
-  prove ceiling.bound.tally.weights(nested)[start..end].sum() == sum
-  prove marks_of(nested)[start].opens(ceiling.bound.level)
-    and group_end(marks_of(nested), ceiling.bound.level, start) == end
 }
 
 proof fn ceiling_is_its_limit(job: Job, ceiling: Ceiling, limit: Limit, nested: [Entry]) {
@@ -39,7 +36,6 @@ proof fn ceiling_is_its_limit(job: Job, ceiling: Ceiling, limit: Limit, nested: 
 
   claim is_kept(ceiling, nested) == job.keeps_limit(limit, ceiling.bound.level, nested)
 
-  unfold ceiling.is_for(limit, job.file)
   if promises.places_measured(job.file, limit.measure) is some(places) {
     tallies.weights_are_shares(job, ceiling.bound.tally, limit.measure, places, nested)
   }
@@ -80,7 +76,5 @@ internal proof fn same_shares_keep_limits(
         job.shares(limit.measure, after) == job.shares(limit.measure, before)
       }
     }
-  } by {
-    unfold ceiling.is_for(limit, job.file)
   }
 }

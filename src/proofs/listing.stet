@@ -58,10 +58,6 @@ internal proof fn edges_are_listed(file: FileLayout, level: Int) {
   prove if header_at(file, level) is some(header) {
     file.listed().get(file.listed_before(level).size) == some(header)
   }
-
-  prove if trailer_at(file, level) is some(trailer) {
-    file.listed().get(file.listed_before(level + 1).size - 1) == some(trailer)
-  }
 }
 
 spec fn FileLayout.has_edge_named(self, level: Int, name: Str) -> Bool {
@@ -83,8 +79,6 @@ proof fn names_tell_levels(file: FileLayout) {
       every edge in file.edges_at(level) { not file.has_edge_named(outer, edge.name) }
     }
   } by {
-    edges_are_listed(file, level)
-    edges_are_listed(file, outer)
     listing_grows(file, outer + 1, level)
   }
 }

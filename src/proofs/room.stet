@@ -93,7 +93,6 @@ proof fn limit_has_room(
         .sum()
       <= most
 
-  unfold ceiling.is_for(limit, job.file)
   bound_holds(job, schema, ceiling.bound, limit.measure, details, nested)
   prove marks_of(nested)[at].opens(ceiling.bound.level)
     and group_start(marks_of(nested), ceiling.bound.level, at) == at
@@ -143,12 +142,9 @@ proof fn field_has_room(
   unfold computed.is_worked_out_from(layout, job.file)
   computing.due_is_as_declared(job, computed, nested, at)
   bound_holds(job, schema, bound, measure_in(layout, computed.field), details, nested)
-  prove marks[at].is_inside(bound.level)
   prove bound.low <= weights[start..end].sum() <= bound.high
-  unfold promises.number_due(computed.field, weights, marks, computed.level, at, block_lines)
   if computed.field.source is :sequence(_) {
     tallies.counts_never_fall(computed.tally, measure_in(layout, computed.field), job.file, nested)
-    prove weights[start..at + 1].sum() <= weights[start..end].sum()
   }
 
   number_has_room(computed, computing.due_at(at, computed, block_lines, nested))

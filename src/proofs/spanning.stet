@@ -69,18 +69,7 @@ internal proof fn group_is_around_its_marks(marks: [Mark], level: Int, start: In
   require is_group(marks, level, start, end)
 
   claim every at in start..end { group_start(marks, level, at) == start }
-  claim every at in start..end { group_end(marks, level, at) == end } by {
-    ends_at(marks, level, start, end, at)
-  }
-}
-
-proof fn ends_at(marks: [Mark], level: Int, start: Int, end: Int, at: Int) {
-  require is_group(marks, level, start, end), start <= at < end
-  decreases end - at
-
-  claim group_end(marks, level, at) == end
-
-  if at + 1 < end { ends_at(marks, level, start, end, at + 1) }
+  claim every at in start..end { group_end(marks, level, at) == end }
 }
 
 internal proof fn group_is_closed(marks: [Mark], level: Int, at: Int) {

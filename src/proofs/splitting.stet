@@ -89,14 +89,6 @@ proof fn sums_are_in_step(job: Job, costs: Costs, marks: [Mark], weights: [Int],
     entries.marks_follow(job, marks, at - 1)
     sums_are_in_step(job, costs, marks, weights, at - 1)
     earlier = group_start(marks, costs.bound.level, at - 1)
-    prove marks[..at + 1][..at] == marks[..at]
-    prove weights[start..at + 1].sum()
-      == weights[at]
-        + if marks[at].opens(costs.bound.level) { 0 } else { weights[earlier..at].sum() }
-    prove job.records_in(marks[start..at + 1])
-      == Int(marks[at].opens(job.record_level()))
-        + if marks[at].opens(costs.bound.level) { 0 } else { job.records_in(marks[earlier..at]) }
-    prove turns_in(marks[..at + 1]) == turns_after(turns_in(marks[..at]), marks[at - 1], marks[at])
     next_is_in_step(
       job,
       costs,
@@ -144,9 +136,7 @@ proof fn next_is_in_step(
     turns_after(turns, mark, next),
     costs.of(next) + if is_new { 0 } else { sum },
     Int(next.opens(job.record_level())) + if is_new { 0 } else { records },
-  ) by {
-    cases mark, next
-  }
+  )
 }
 
 // Whether each group that has more than one record is in the bound's range.
@@ -182,8 +172,5 @@ internal proof fn groups_are_in_range(job: Job, costs: Costs, marks: [Mark], wei
     end = group_end(marks, costs.bound.level, at)
     sums_are_in_step(job, costs, marks, weights, end - 1)
     entries.marks_follow(job, marks, end - 1)
-    turns = turns_in(marks[..end])
-    prove turns.size > 0 and turns == turns_in(marks)[..turns.size - 1 + 1]
-    prove costs.bound.holds_after(turns, costs.details)
   }
 }

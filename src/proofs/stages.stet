@@ -20,7 +20,6 @@ proof fn turns_can_nest(
   claim entries.can_nest(job, turns, schema.levels.size, details)
 
   pigeonhole_in_range(turns, turn => turn.record, 0, turns.size)
-  prove every record in 0..details.size { entries.turns_of(turns, record) == 1 }
 }
 
 spec fn are_lines_of(lines: [Line], written: [Entry], layouts: [Layout]) -> Bool {

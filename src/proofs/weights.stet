@@ -53,26 +53,6 @@ internal spec fn Tally.weights(self, entries: [Entry]) -> [Int] {
   entries.map(entry => @weight(entry))
 }
 
-proof fn weight_is_share(job: Job, tally: Tally, measure: Measure, places: Int, entry: Entry) {
-  require job.file.is_sound(),
-    tally.is_for(measure, job.file),
-    can_measure(job.file, measure, places)
-  require is_drafted(job, entry)
-
-  claim tally.weight(entry) == job.share(measure, entry)
-
-  unfold job.share(measure, entry)
-  if entry.row is some(row) {
-    unfold tally.row_weight(row)
-    prove tally.row_weight(row) == line_share(
-      measure,
-      job.file.listed()[row.layout],
-      row.layout < job.file.details.size,
-      row.bytes,
-    )
-  }
-}
-
 internal proof fn weights_are_shares(
   job: Job,
   tally: Tally,
@@ -87,9 +67,7 @@ internal proof fn weights_are_shares(
 
   claim tally.weights(entries) == job.shares(measure, entries)
 
-  prove every entry in entries { tally.weight(entry) == job.share(measure, entry) } by {
-    weight_is_share(job, tally, measure, places, entry)
-  }
+  prove every entry in entries { tally.weight(entry) == job.share(measure, entry) }
 }
 
 internal spec fn Tally.opening_weight(self, level: Int, header: Size?) -> Int {
@@ -105,8 +83,6 @@ internal proof fn edges_are_plain(tally: Tally, measure: Measure, file: FileLayo
   require tally.is_for(measure, file), row.layout >= file.details.size
 
   claim tally.row_weight(row) == tally.edge_weight(row.layout)
-
-  unfold tally.row_weight(row)
 }
 
 internal proof fn counts_never_fall(
@@ -118,8 +94,4 @@ internal proof fn counts_never_fall(
   require tally.is_for(measure, file), measure.field is none
 
   claim every weight in tally.weights(entries) { weight >= 0 }
-
-  prove every entry in entries { tally.weight(entry) >= 0 } by {
-    if entry.row is some(row) { unfold tally.row_weight(row) }
-  }
 }
