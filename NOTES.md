@@ -23,12 +23,13 @@ SPEC.md doesn't settle these. Each says what the package does for now.
 - A supplied number has to fit in an Int once it has its field's decimal places. A total can be larger.
 - A total has the same decimal places as the fields that it adds up. An optional amount that's left out adds nothing.
 - A count, a total, a sequence or a limit is a mistake in the declaration if it selects nothing, or names something that it could never cover: the filler, or a group, a header or a trailer from further out. A group does cover itself, as a count of one.
-- So is a `:having` text that its field is never written as, such as `"2 "` for a number that's padded with zeros. For a date, any digits pass.
+- A `:having` text is a mistake if its field is never written that way, such as `"2 "` for a number that's padded with zeros. For a date, any digits pass.
 - An amount that doesn't fit its own field is reported there, and isn't added to any total.
 - Batches are filled in order, by their running totals. A batch isn't kept open in the hope that a later refund will bring its total back in range.
 - A negative total in a field with no sign never starts a new batch. It's reported if it's still negative when the batch ends.
 - A record that's too much for an empty batch is reported against that batch, unless the next record brings the total back in range.
 - A sequence that restarts in a group limits that group to as many of its selection as it could number, including any that come after the last line that shows it.
+- Before the first thing that it numbers, a sequence shows one less than its start.
 - A limit on a total applies on both sides of zero.
 - Records that leave out a key are grouped together. That's only a misfit if a field that isn't optional shows the key.
 - Keys are compared as they're supplied, before any padding or cutting. Numbers are compared by value.

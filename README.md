@@ -85,7 +85,7 @@ A field takes the value of its name, from the record or the file, unless one of 
 | `.fixed(value)` | That value |
 | `.count(of)` | A count for the group or the file. On a detail line, it's for the record |
 | `.total(field, of)` | The total of a detail field, in the same way |
-| `.hash_total(field, of)` | The last digits of such a total, as a checksum |
+| `.hash_total(field, of)` | The last digits of such a total, as a checksum. A negative total is refused |
 | `.sequence(within, of, start)` | A number that goes up by one for each line of its own layout, or for each thing that `of` selects. It restarts in each `:file`, `:group(name)` or `:record` |
 | `.block_count()` | The number of blocks, if the FileLayout has `blocks` |
 
@@ -98,23 +98,35 @@ A field takes the value of its name, from the record or the file, unless one of 
 - A new group starts when a count, a total or a sequence of the open one would overflow its field, or pass one of its `limits`, such as `max_count(500)` or `max_total("amount", whole(1_000_000))`.
 
 ## What's refused
-`Format(…)` fails with `BadLayout`, which lists the declaration's mistakes, such as fields that overlap or a total of a field that isn't there. `write` fails with `Misfits`, which has each one's place, layout, field and reason, and prints like this:
+`Format(…)` fails with `BadLayout`, which lists the declaration's mistakes, such as fields that overlap, a total of a field that isn't there, or a count that could never cover anything. `write` fails with `Misfits`, which has each one's place, layout, field and reason, and prints like this:
 ```
 records[0], entry, amount: is negative, and the field has no sign
 records[1], entry, amount: needs 11 columns, and has 10
 ```
 
 ## What's proved
-- Every line of a returned file has exactly its declared length, and only printable ASCII. A declaration that's accepted has no fields that overlap or run off the line.
-- A number that's put in a field's columns reads back as exactly that number, with every kind of sign and padding and any implied decimal places. Its digits are refused only if they don't fit, or need a sign that the field lacks.
-- Text is written whole and padded, or cut to the field's width if the field allows that. Only text that's too long or isn't printable is refused.
-- When a line is first written, each supplied or fixed field holds its value or is reported.
-- When a group's count, total or sequence is filled in, it's what the selected lines of that group add up to, or it's reported.
-- A record joins a batch only if the batch's sums then stay in their ranges. Grouping and batching give each record exactly one place.
+These are proved of `write` as a whole, for every declaration that `Format(…)` accepts and any records. src/promises.stet has the exact words.
 
-These are only tested, by examples, by a plain model of a nested format, and by an audit of an ACH file with a million entries:
-- The steps between those proofs: finding each group's lines, working out a batch's ranges and what a selection covers from the declaration, and filling in one field without disturbing another. So that a finished file's totals equal its details is tested, and not proved.
-- Which group a record goes in and in what order, the refusal of a group that's beyond a limit, and that good input is never refused as a whole.
-- A date's digits, hash totals, blocks, and joining the lines into one text.
+If it returns a file:
+- Every line has exactly its declared length, and only printable ASCII. No fields overlap or run off the line.
+- Each line of each record is there exactly once, and a record's lines are together and in order. The only other lines are each group's header and trailer, and just enough filler to end a block.
+- A record is only in groups that have its keys, and those are the keys that their headers and trailers show.
+- Each supplied or fixed field shows its value. A number reads back exactly, with every kind of sign and any implied decimal places, and a date has its year, month and day in the declared order. Text is whole, or cut to its width if the field allows that.
+- Each value was given once, under a name that a field, a key or the file's `values` has.
+- Each count, total, hash total, sequence and block count is what you'd get from the text of the lines that it covers. A total has the decimal places of what it adds up.
+- No group is beyond a limit, and nor is the file.
+- `file.text()` is the lines in order, each with its ending.
 
-The whole file is built in memory. That million entries take about 5 seconds and 1.3 GB, including the records.
+If it fails, there's a cause. Either a layout's name or a value is bad, or there's a way to batch the records that overflows where no further split would help: in the file's own fields and limits, in a single record, or by a negative number that never starts a batch. So good values are never refused because a batch was left to overflow.
+
+## What's only tested
+- That records with equal keys are gathered, in the order that they came, and that a batch isn't closed while it has room. The proofs of `write` would allow more batches than are needed, and a refusal that only those cause.
+- Which misfits a failure lists, and their order and wording.
+- That `Format(…)` accepts a good declaration, and lists each mistake in a bad one, such as a count that could never cover anything.
+- That `text`, `number`, `amount`, `.total` and the like build the declaration or the value that you asked for. The proofs start from what they return.
+- That columns with no field are blank, and whether a number is padded with zeros or spaces.
+- That nothing panics. The proofs are about calls that return or fail, and indexes and sums are checked at run time.
+
+Beside the examples, the tests compare the writer with two plain models, one of them on random declarations with up to four levels of groups. A script audits an ACH file with a million entries.
+
+The whole file is built in memory. That million entries take about 4 seconds and 1.3 GB, including the records.
