@@ -117,11 +117,11 @@ If it returns a file:
 - No group is beyond a limit, and nor is the file.
 - `file.text()` is the lines in order, each with its ending.
 
-If it fails, there's a cause. Either a layout's name or a value is bad, or there's a way to batch the records that overflows where no further split would help: in the file's own fields and limits, in a single record, or by a negative number that never starts a batch. So good values are never refused because a batch was left to overflow.
+If it fails, there's a cause. Either a layout's name or a value is bad, or there's a way to batch the records that overflows where no further split would help: in the file's own fields and limits, in a single record, or by a negative number that never starts a batch. In the writer's own batches, that's the only kind of overflow there can be, since it starts a new batch before any other.
 
 ## What's only tested
 - That records with equal keys are gathered, in the order that they came, and that a batch isn't closed while it has room. The proofs of `write` would allow more batches than are needed, and a refusal that only those cause.
-- Which misfits a failure lists, and their order and wording.
+- That a failure lists every misfit, and their order and wording. It's proved only a step at a time that each field is written or reported.
 - That `Format(…)` accepts a good declaration, and lists each mistake in a bad one, such as a count that could never cover anything.
 - That `text`, `number`, `amount`, `.total` and the like build the declaration or the value that you asked for. The proofs start from what they return.
 - That columns with no field are blank, and whether a number is padded with zeros or spaces.
