@@ -159,6 +159,10 @@ fn places_of(measure: Measure, file: FileLayout) -> Places {
     field = layout.fields[term.addend else continue]
     if field.is_computed() { fail Mistake("{name} is computed, so it can't be added up") }
     :number(picture) = field.picture else fail Mistake("{name} isn't a number in {layout.name}")
+    if not agrees_on(layout, name, has_same_value) {
+      fail Mistake("the fields called {name} in {layout.name} can have different values")
+    }
+
     all_places.push_unique(picture.places)
     if term.can_apply() { covered.push(layout.name) }
   }
@@ -196,6 +200,10 @@ fn check_selection(selection: Selection, file: FileLayout) {
         if field.is_computed() { fail Mistake("{name} is computed, so it can't select lines") }
       }
 
+      if file.details.first_where(it => not agrees_on(it, name, has_same_text)) is some(layout) {
+        fail Mistake("the fields called {name} in {layout.name} can be written differently")
+      }
+
       for text in texts {
         if fields.any(field => i128(field.last) - field.first + 1 != text.size) {
           fail Mistake("\"{text}\" has to fill the columns of {name}, with any padding")
@@ -207,6 +215,23 @@ fn check_selection(selection: Selection, file: FileLayout) {
       }
     }
   }
+}
+
+// Whether all the fields of this name are alike. A total or a condition reads only the first.
+fn agrees_on(layout: Layout, name: Str, are_alike: fn(Field, Field) -> Bool) -> Bool {
+  first = layout.fields[layout.find(name) else return true]
+  layout.fields.all(field => field.name != name or are_alike(first, field))
+}
+
+fn has_same_value(a: Field, b: Field) -> Bool {
+  a.is_supplied() and b.is_supplied() or a.source == b.source
+}
+
+// The columns may be any Ints here, since a layout's other mistakes don't stop these checks.
+fn has_same_text(a: Field, b: Field) -> Bool {
+  a.source == b.source
+    and a.picture == b.picture
+    and i128(a.last) - a.first == i128(b.last) - b.first
 }
 
 fn names_in(file: FileLayout) -> List<Text> {
