@@ -94,6 +94,17 @@ test "a total can't select only lines that lack its field" {
     == ["end, n: no selected detail layout has a field amount"]
 }
 
+test "a total can't ask for a text that only lines without its field have" {
+  details = [
+    layout("item", 2, [text("kind", 1, 1).fixed(:text("I")), number("amount", 2, 2)]),
+    layout("fee", 2, [text("kind", 1, 1).fixed(:text("F")), number("amuont", 2, 2)]),
+  ]
+
+  total = number("n", 1, 1).total("amount", :having("kind", ["I", "F"]))
+  expect mistakes_in(FileLayout { details, trailer: layout("end", 1, [total]) })
+    == [`end, n: no detail layout with a field amount has "F" in kind`]
+}
+
 test "a text has to fill the field in every layout that has it" {
   details = [layout("item", 2, [text("code", 1, 2)]), layout("note", 1, [text("code", 1, 1)])]
   trailer = layout("end", 1, [number("n", 1, 1).count(:having("code", ["a"]))])
