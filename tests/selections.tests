@@ -1,6 +1,7 @@
 // A selection that can never cover anything would show zero in every file, so it's refused.
 import fixedwidth {
-  Blocks, Field, FileLayout, Group, Selection, digits, literal, max_count, number, text, whole,
+  Blocks, Field, FileLayout, Group, Selection, digits, literal, max_count, max_total, number, text,
+  whole,
 }
 import ./helpers { layout, mistakes_in }
 
@@ -103,6 +104,32 @@ test "a total can't ask for a text that only lines without its field have" {
   total = number("n", 1, 1).total("amount", :having("kind", ["I", "F"]))
   expect mistakes_in(FileLayout { details, trailer: layout("end", 1, [total]) })
     == [`end, n: no detail layout with a field amount has "F" in kind`]
+}
+
+// Returns a file with these kinds of line, of which only some have an amount.
+fn file_of_kinds(kinds: [Text], with_amount: [Text]) -> FileLayout {
+  FileLayout {
+    details: kinds.map(kind => layout(kind, 2, [
+      text("kind", 1, 1).fixed(:text(kind)),
+      number(if with_amount.has(kind) { "amount" } else { "other" }, 2, 2),
+    ])),
+  }
+}
+
+test "a total is accepted just if each kind of line that it asks for can add to it" {
+  kinds: List<Text> = ["A", "B", "C"]
+  with_amount = kinds.filter(_ => each(false, true))
+  asked = kinds.filter(_ => each(false, true))
+  selection = each(Selection.named(asked), :having("kind", asked))
+  var file = file_of_kinds(kinds, with_amount)
+  match each(0..3) {
+    0 => file.trailer = layout("end", 1, [number("n", 1, 1).total("amount", selection)])
+    1 => file.trailer = layout("end", 1, [number("n", 1, 1).hash_total("amount", selection)])
+    else => file.limits.push(max_total("amount", whole(9), selection))
+  }
+
+  expect mistakes_in(file).is_empty()
+    == (not asked.is_empty() and asked.all(kind => with_amount.has(kind)))
 }
 
 test "a text has to fill the field in every layout that has it" {
