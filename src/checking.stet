@@ -164,7 +164,7 @@ fn places_of(measure: Measure, file: FileLayout) -> Places {
     }
 
     all_places.push_unique(picture.places)
-    if term.can_apply() { covered.push(layout.name) }
+    covered.push(layout.name)
   }
 
   if measure.of is :named(names) and names.first_where(it => not covered.has(it)) is some(other) {
@@ -176,7 +176,20 @@ fn places_of(measure: Measure, file: FileLayout) -> Places {
   }
 
   if covered.is_empty() { fail Mistake("no selected detail layout has a field {name}") }
+  check_texts_can_add(measure.of, name, file)
   all_places[0]
+}
+
+// Fails if a total asks for a text that's only on lines which have nothing for it to add.
+fn check_texts_can_add(selection: Selection, addend: Str, file: FileLayout) {
+  :having(name, texts) = selection else return
+  adding = file.details.filter(layout => layout.find(addend) is not none)
+  fields = fields_called(name, adding)
+  for text in texts {
+    if not fields.any(field => field.can_show(text)) {
+      fail Mistake("no detail layout with a field {addend} has \"{text}\" in {name}")
+    }
+  }
 }
 
 fn check_selection(selection: Selection, file: FileLayout) {
@@ -194,7 +207,7 @@ fn check_selection(selection: Selection, file: FileLayout) {
     }
     :having(name, texts) => {
       if texts.is_empty() { fail Mistake("has no text to look for in {name}") }
-      fields = file.details.filter_map(layout => layout.find(name).map(at => layout.fields[at]))
+      fields = fields_called(name, file.details)
       if fields.is_empty() { fail Mistake("no detail layout has a field {name}") }
       for field in fields {
         if field.is_computed() { fail Mistake("{name} is computed, so it can't select lines") }
@@ -215,6 +228,11 @@ fn check_selection(selection: Selection, file: FileLayout) {
       }
     }
   }
+}
+
+// Returns the first field of this name in each layout that has one.
+fn fields_called(name: Str, layouts: [Layout]) -> List<Field> {
+  layouts.filter_map(layout => layout.find(name).map(at => layout.fields[at]))
 }
 
 // Whether all the fields of this name are alike. A total or a condition reads only the first.

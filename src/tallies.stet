@@ -57,12 +57,6 @@ internal fn term_for(measure: Measure, layout: Layout, is_detail: Bool) -> Term?
   term
 }
 
-// Whether any line could meet the condition.
-internal fn Term.can_apply(self) -> Bool {
-  condition = @condition else return true
-  condition.one_of.any(text => condition.field.can_show(text))
-}
-
 internal fn Tally.of_row(self, row: Row) -> Int {
   claim result == @row_weight(row)
 

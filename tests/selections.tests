@@ -92,7 +92,7 @@ test "a total can't select only lines that lack its field" {
 
   total = number("n", 1, 1).total("amount", :having("kind", ["N"]))
   expect mistakes_in(FileLayout { details, trailer: layout("end", 1, [total]) })
-    == ["end, n: no selected detail layout has a field amount"]
+    == [`end, n: no detail layout with a field amount has "N" in kind`]
 }
 
 test "a total can't ask for a text that only lines without its field have" {
