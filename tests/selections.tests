@@ -1,7 +1,7 @@
 // A selection that can never cover anything would show zero in every file, so it's refused.
 import fixedwidth {
-  Blocks, Field, FileLayout, Group, Selection, digits, literal, max_count, max_total, number, text,
-  whole,
+  Blocks, Field, FileLayout, Group, Selection, date, digits, literal, max_count, max_total, number,
+  text, whole,
 }
 import ./helpers { layout, mistakes_in }
 
@@ -82,6 +82,16 @@ test can_select {
   number("code", 1, 2), "-2"                 => false
   number("code", 1, 2).fixed(whole(2)), "02" => true
   number("code", 1, 2).fixed(whole(2)), "03" => false
+}
+
+test "a condition can't ask for a date that doesn't exist" {
+  count = number("n", 1, 1).count(:having("due", ["011527", "270115"]))
+  file = FileLayout {
+    details: [layout("item", 6, [date("due", 1, 6, :mmddyy)])],
+    trailer: layout("end", 1, [count]),
+  }
+
+  expect mistakes_in(file) == [`end, n: due is never written as "270115"`]
 }
 
 test "a total can't select only lines that lack its field" {
