@@ -95,3 +95,38 @@ test "a number's picture can show each number that it writes" (units: Int) {
   written = picture.encode(units, 20) catch :negative { return }
   expect Picture.number(picture).can_show(written.utf8_lossy())
 }
+
+test "a number's picture can show nothing but what it writes" {
+  picture = NumberPicture { places: 0, sign: each(Sign.all), padding: each(Padding.all) }
+  var written = Set<List<u8>>()
+  for units in -99..100 {
+    written.add(picture.encode(units, 2) catch _ { continue })
+  }
+
+  characters = ` +-01{A}J.`.char_list()
+  for text in characters.flat_map(first => characters.map(last => "{first}{last}")) {
+    expect Picture.number(picture).can_show(text) == written.has(text.bytes)
+  }
+}
+
+test "a date's picture can show just the days of its calendar" {
+  order = each(DateOrder.all)
+  (first_year, year) = each((1900, 1900), (1950, 2000), (1950, 1999), (2001, 2100), (2000, 2028))
+  picture = Picture.date(DatePicture { order, first_year })
+  with_year = order.name.replace("yyyy", "{year}").replace("yy", (year % 100).zero_pad(2))
+  if with_year.contains("ddd") {
+    last = if time.Date.of(year, 2, 29) is none { 365 } else { 366 }
+    for day in 0..400 {
+      expect picture.can_show(with_year.replace("ddd", day.zero_pad(3))) == (1 <= day <= last)
+    }
+
+    return
+  }
+
+  for month in 0..14 {
+    for day in 0..33 {
+      text = with_year.replace("mm", month.zero_pad(2)).replace("dd", day.zero_pad(2))
+      expect picture.can_show(text) == (time.Date.of(year, month, day) is not none)
+    }
+  }
+}
