@@ -24,7 +24,7 @@ SPEC.md doesn't settle these. Each says what the package does for now.
 - A total has the same decimal places as the fields that it adds up. An optional amount that's left out adds nothing.
 - A count, a total, a sequence or a limit is a mistake in the declaration if it selects nothing, or names something that it could never cover: the filler, or a group, a header or a trailer from further out. A group does cover itself, as a count of one.
 - A layout may repeat a field's name. That's a mistake only if a total uses the name and the fields can have different values, or a `:having` uses it and they differ in more than their position.
-- A `:having` text is a mistake if its field is never written that way, such as `"2 "` for a number that's padded with zeros. In a total, each text has to be possible on a line that has the field to add. For a date, any digits pass.
+- A `:having` text is a mistake if its field is never written that way, such as `"2 "` for a number that's padded with zeros, or a date that doesn't exist. In a total, each text has to be possible on a line that has the field to add.
 - An amount that doesn't fit its own field is reported there, and isn't added to any total.
 - Batches are filled in order, by their running totals. A batch isn't kept open in the hope that a later refund will bring its total back in range.
 - A negative total in a field with no sign never starts a new batch. It's reported if it's still negative when the batch ends.

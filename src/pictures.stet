@@ -59,11 +59,15 @@ internal fn Picture.encode(self, value: Value, width: Size) -> Cell {
   }
 }
 
-// Whether some value is written as `text`. For a date, any digits pass.
+// Whether some value is written as `text`.
 internal fn Picture.can_show(self, text: Str) -> Bool {
   match self {
     :text(_) => text.bytes.all(byte => ' ' <= byte <= '~')
-    :digits | :date(_) => text.bytes.all(byte => byte.is_digit())
+    :digits => text.bytes.all(byte => byte.is_digit())
+    :date(picture) => {
+      days = picture.days_in_year_of(text) else return false
+      days.any(day => (@encode(:date(day), text.size) catch _ { return false }).bytes == text.bytes)
+    }
     :number(picture) => {
       digits = text.bytes.filter_map(numbers.digit_in).utf8_lossy()
       ["", "-"].any(sign => {
@@ -72,6 +76,16 @@ internal fn Picture.can_show(self, text: Str) -> Bool {
       })
     }
   }
+}
+
+// Returns the days of the year that's in a date's columns, or none if there's no year there.
+fn DatePicture.days_in_year_of(self, text: Str) -> List<time.Date>? {
+  date = text.last_bytes(@order.width)
+  size = if @order.has_century { 4 } else { 2 }
+  digits = if @order.name.starts_with("y") { date.first_bytes(size) } else { date.last_bytes(size) }
+  shown = try digits.to_int()
+  year = if @order.has_century { shown } else { @first_year + (shown - @first_year).floor_mod(100) }
+  (try time.Date.of(year, 1, 1)).through(try time.Date.of(year, 12, 31))
 }
 
 // Whether some columns say just what a value does, and if it's a number, whether they say `units`.
