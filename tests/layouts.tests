@@ -45,3 +45,14 @@ test "a date's field can't be wider than its order" {
   expect mistakes_in_line([date("due", 1, 8, :yymmdd)])
     == ["item, due: yymmdd takes 6 columns, and not 8"]
 }
+
+test "a file value needs a field that takes it" {
+  field = each(
+    text("sendr", 1, 2).optional(),
+    text("sender", 1, 2).fixed(:text("HQ")),
+    number("sender", 1, 2).sequence(),
+  )
+
+  expect mistakes_in(FileLayout { values: ["sender"], details: [layout("item", 2, [field])] })
+    == ["sender: no field takes this file value"]
+}
