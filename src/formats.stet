@@ -20,6 +20,8 @@ pub fn Format.new(file: FileLayout) -> Format fails BadLayout {
     every layout in result.schema.layouts { layout.is_sound() }
   }
 
+  claim if succeeds { promises.takes_file_values(file) }
+
   mistakes = checking.find_mistakes(file)
   if not mistakes.is_empty() { fail BadLayout { mistakes } }
   Format { schema: Schema(file) }

@@ -28,8 +28,20 @@ internal spec fn is_key(file: FileLayout, name: Str) -> Bool {
 
 // Whether a detail line takes a value of this name for itself.
 internal spec fn is_own_value(file: FileLayout, layout: Layout, name: Str) -> Bool {
-  not file.values.has(name) and not is_key(file, name) and any field in layout.fields {
+  not file.values.has(name) and not is_key(file, name) and takes_value(layout, name)
+}
+
+// Whether a layout has a field that shows the caller's value of this name.
+internal spec fn takes_value(layout: Layout, name: Str) -> Bool {
+  any field in layout.fields {
     field.name == name and field.source is :supplied | :optional(_)
+  }
+}
+
+// Whether each of the file's values has somewhere to go, so that none is accepted and then lost.
+internal spec fn takes_file_values(file: FileLayout) -> Bool {
+  every name in file.values {
+    any layout in file.listed() { takes_value(layout, name) }
   }
 }
 
