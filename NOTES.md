@@ -17,7 +17,7 @@ SPEC.md doesn't settle these. Each says what the package does for now.
 7. I get either the whole file, or every field that wouldn't fit.
 
 ## Other rules
-- A value that no field or key takes is refused, and so is one that's given twice, since either would be lost.
+- A value that no field or key takes is refused, and so is one that's given twice, since either would be lost. For the same reason, a name in a FileLayout's `values` that no field takes is a mistake in the declaration.
 - A decimal with more places than its field is refused, unless the extra ones are zeros. Nothing is rounded.
 - Trailing spaces count toward a text's length. A character that can't be written is refused even in the part that would be cut.
 - A supplied number has to fit in an Int once it has its field's decimal places. A total can be larger.

@@ -4,7 +4,9 @@ import ./layouts {
   Blocks, Field, FileLayout, Layout, Limit, Measure, Selection, have_distinct_names,
 }
 import ./numbers
-import ./promises { covers, is_given, is_key, most_units, places_in, places_measured }
+import ./promises {
+  covers, is_given, is_key, most_units, places_in, places_measured, takes_file_values,
+}
 import ./tallies { can_measure, has_given_condition }
 
 // Every mistake in a declaration, each as a sentence for its programmer.
@@ -19,7 +21,7 @@ internal fn find_mistakes(file: FileLayout) -> List<Text> {
     every layout in file.all_layouts() { layout.is_sound() }
   }
 
-  claim if result.is_empty() { file.is_sound() }
+  claim if result.is_empty() { file.is_sound() and takes_file_values(file) }
 
   var mistakes = List<Text>()
   layouts = file.all_layouts()
@@ -32,6 +34,7 @@ internal fn find_mistakes(file: FileLayout) -> List<Text> {
   }
 
   for layout in layouts { check_layout(layout, edit mistakes) }
+  check_file_values(file.values, layouts, edit mistakes)
   check_edge_values(file, edit mistakes)
   if file.blocks is some(blocks) { check_blocks(blocks, edit mistakes) }
   for at, layout in layouts {
@@ -254,6 +257,22 @@ fn has_same_text(a: Field, b: Field) -> Bool {
 
 fn names_in(file: FileLayout) -> List<Text> {
   file.all_layouts().map(layout => layout.name) + file.groups.map(group => group.name)
+}
+
+// A value that no field takes would be lost, and a field that misspells its name left blank.
+fn check_file_values(names: [Text], layouts: [Layout], edit mistakes: List<Text>) {
+  claim mistakes.size >= old mistakes.size
+  claim if mistakes.size == old mistakes.size {
+    every name in names {
+      any layout in layouts { promises.takes_value(layout, name) }
+    }
+  }
+
+  for name in names {
+    if not layouts.any(it => it.fields.any(field => field.name == name and field.is_supplied())) {
+      mistakes.push("{name}: no field takes this file value")
+    }
+  }
 }
 
 // A header or a trailer speaks for all of its records, so it can show only what they all share.

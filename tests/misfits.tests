@@ -9,7 +9,7 @@ test "one call reports every kind of misfit, in order" {
       Group { name: "batch", keys: ["bank"], header: layout("header", 1, [text("bank", 1, 1)]) },
     ],
     details: [layout("item", 2, [number("amount", 1, 2)])],
-    trailer: layout("trailer", 1, [number("total", 1, 1).total("amount")]),
+    trailer: layout("trailer", 2, [number("total", 1, 1).total("amount"), text("day", 2, 2)]),
   }
 
   records = [(100, "B"), (10, "A"), (-1, "AA")].map(((n, bank)) => Record("item", [

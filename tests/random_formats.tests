@@ -16,7 +16,7 @@ pub fn sample(seed: u64) -> Sample {
   lowest = pick([0, 0, -9], edit rng)
   var records = List<Record>()
   for _ in 0..rng.below(30) { records.push(record(file, lowest, has_misfits, edit rng)) }
-  Sample { file, records, values: [("sender", :text("S"))] }
+  Sample { file, records, values: file.values.map(name => (name, Value.text("S"))) }
 }
 
 fn pick<T: Copy>(choices: [T], edit rng: Rng) -> T { choices[rng.below(choices.size)] }
@@ -54,13 +54,15 @@ fn declaration(edit rng: Rng) -> FileLayout {
     while rng.chance(0.3) { group.limits.push(limit(level, names, edit rng)) }
   }
 
+  edges = levels.flat_map(group => [group.header, group.trailer].filter_map(edge => edge))
+  has_sender = (details + edges).any(line => line.fields.any(field => field.name == "sender"))
   var file = FileLayout {
     details,
     groups: levels[1..],
     header: levels[0].header,
     trailer: levels[0].trailer,
     limits: levels[0].limits,
-    values: ["sender"],
+    values: if has_sender { ["sender"] } else { [] },
   }
 
   if rng.chance(0.3) {
