@@ -1,4 +1,6 @@
-import fixedwidth { Field, FileLayout, date, literal, number, text, whole }
+import fixedwidth {
+  Blocks, Field, FileLayout, Group, date, literal, max_count, number, text, whole,
+}
 import ./helpers { layout, mistakes_in }
 
 fn mistakes_in_line(take fields: List<Field>) -> List<Text> {
@@ -55,4 +57,25 @@ test "a file value needs a field that takes it" {
 
   expect mistakes_in(FileLayout { values: ["sender"], details: [layout("item", 2, [field])] })
     == ["sender: no field takes this file value"]
+}
+
+test "one call reports every kind of mistake" {
+  file = FileLayout {
+    values: ["bank", "day"],
+    groups: [Group { name: "item", keys: ["bank"], limits: [max_count(-1)] }],
+    details: [layout("item", 1, [text("bank", 1, 2)])],
+    trailer: layout("end", 2, [text("id", 1, 1), number("total", 2, 2).total("amount")]),
+    blocks: Blocks { lines: 0, filler: layout("filler", 1, []) },
+  }
+
+  expect mistakes_in(file) == [
+    "item: more than one layout or group has this name",
+    "bank: more than one key or file value has this name",
+    "item, bank: columns 1 to 2 aren't a range within 1 to 1",
+    "day: no field takes this file value",
+    "end, id: isn't a file value, or a key of this group or one around it",
+    "file: a block can't have 0 lines",
+    "end, total: no selected detail layout has a field amount",
+    "item, limit on count: can't be negative",
+  ]
 }
