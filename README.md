@@ -77,7 +77,7 @@ A field has a name, and its first and last columns, counted from 1. Columns that
 | 12 | `0012` | `0012` | `+012` | `012+` | `012` and a space | `001B` | `{012` |
 | -12 | Refused | `-012` | `-012` | `012-` | `012-` | `001K` | `}012` |
 
-A field takes the value of its name, from the record or the file, unless one of these says otherwise:
+A field takes the value of its name, from the record or the file, unless one of these says otherwise. If you call more than one, only the last counts.
 
 | Method | The field shows |
 |-|-|
@@ -98,7 +98,7 @@ A field takes the value of its name, from the record or the file, unless one of 
 - A new group starts when a count, a total or a sequence of the open one would overflow its field, or pass one of its `limits`, such as `max_count(500)` or `max_total("amount", whole(1_000_000))`.
 
 ## What's refused
-`Format(…)` fails with `BadLayout`, which lists the declaration's mistakes, such as fields that overlap, a total of a field that isn't there, or a count that could never cover anything. `write` fails with `Misfits`, which has each one's place, layout, field and reason, and prints like this:
+`Format(…)` fails with `BadLayout`, which lists the declaration's mistakes, such as fields that overlap, a total of a field that isn't there, a file value that no field takes, or a count that could never cover anything. `write` fails with `Misfits`, which has each one's place, layout, field and reason, and prints like this:
 ```
 records[0], entry, amount: is negative, and the field has no sign
 records[1], entry, amount: needs 11 columns, and has 10
@@ -112,21 +112,22 @@ If it returns a file:
 - Each line of each record is there exactly once, and a record's lines are together and in order. The only other lines are each group's header and trailer, and just enough filler to end a block.
 - A record is only in groups that have its keys, and those are the keys that their headers and trailers show.
 - Each supplied or fixed field shows its value. A number reads back exactly, with every kind of sign and any implied decimal places, and a date has its year, month and day in the declared order. Text is whole, or cut to its width if the field allows that.
-- Each value was given once, under a name that a field, a key or the file's `values` has.
+- Each value was given once, under the name of a key or of a field that takes it.
 - Each count, total, hash total, sequence and block count is what you'd get from the text of the lines that it covers. A total has the decimal places of what it adds up.
 - No group is beyond a limit, and nor is the file.
 - `file.text()` is the lines in order, each with its ending.
 
-If it fails, there's a cause. Either a layout's name or a value is bad, or there's a way to batch the records that overflows where no further split would help: in the file's own fields and limits, in a single record, or by a negative number that never starts a batch. In the writer's own batches, that's the only kind of overflow there can be, since it starts a new batch before any other.
+If it fails, there's a cause. Either a layout's name or a value is bad, which includes a number that's beyond an Int once it has its field's decimal places. Or there's a way to batch the records that overflows where no further split would help: in the file's own fields and limits, in a single record, or by a negative number that never starts a batch. In the writer's own batches, that's the only kind of overflow there can be, since it starts a new batch before any other.
 
 ## What's only tested
-- That records with equal keys are gathered, in the order that they came, and that a batch isn't closed while it has room. The proofs of `write` would allow more batches than are needed, and a refusal that only those cause.
+- That records with equal keys are gathered, in the order that they came, and that a batch isn't closed while it has room. The proofs of `write` would allow more batches than are needed, and a refusal that only those cause. NOTES.md has two cases where the writer refuses records that other batches would have held.
 - That a failure lists every misfit, and their order and wording. It's proved only a step at a time that each field is written or reported.
 - That `Format(…)` accepts a good declaration, and lists each mistake in a bad one, such as a count that could never cover anything.
+- That fields which share a name agree, if a total or a `:having` uses it. The proofs read the first of them.
 - That `text`, `number`, `amount`, `.total` and the like build the declaration or the value that you asked for. The proofs start from what they return.
 - That columns with no field are blank, and whether a number is padded with zeros or spaces.
 - That nothing panics. The proofs are about calls that return or fail, and indexes and sums are checked at run time.
 
 Beside the examples, the tests compare the writer with two plain models, one of them on random declarations with up to four levels of groups. A script audits an ACH file with a million entries.
 
-The whole file is built in memory. That million entries take about 4 seconds and 1.3 GB, including the records.
+The whole file is built in memory. That million entries take about 4 seconds and 1.3 GB, including the records. The time grows with the number of lines times the number of computed fields that are declared.

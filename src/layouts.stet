@@ -19,7 +19,7 @@ pub data FileLayout {
 }
 
 // One level of grouping, such as a batch. Records share a group if they have equal values for all
-// of its keys. A field that's named after a key shows it, on any line inside the group.
+// of its keys. A supplied field that's named after a key shows it, on any line inside the group.
 pub data Group {
   name: Text,
   keys: List<Text> = [],
