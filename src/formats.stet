@@ -41,8 +41,13 @@ pub fn Format.write(self, records: [Record], values: [(Text, Value)] = []) -> Fi
   // group is beyond a limit.
   claim if succeeds { job.is_done_by(result) }
 
-  // It takes a bad value to be refused, or an overflow that a new batch wouldn't avoid. Which
-  // misfits are then listed is only tested.
+  // No file is written from a record that lacks a key, unless that key is optional.
+  claim if succeeds {
+    every record in records { promises.gives_keys(job.file, record.details[0]) }
+  }
+
+  // It takes a bad or missing value to be refused, or an overflow that a new batch wouldn't avoid.
+  // Which misfits are then listed is only tested.
   claim if fails { job.may_be_refused() }
 
   writing.write(@schema, records, values)

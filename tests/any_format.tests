@@ -227,10 +227,28 @@ fn plan(given: Sample) -> List<Seat> {
   seats
 }
 
+// Returns a misfit for each key that a record lacks, unless an optional field shows that key.
+fn missing_keys(given: Sample) -> List<Text> {
+  edges = levels(given.file).flat_map(group => [group.header, group.trailer].filter_map(it => it))
+  fields = (given.file.details + edges).flat_map(layout => layout.fields)
+  var misfits = List<Text>()
+  for key in given.file.groups.flat_map(group => group.keys) {
+    if fields.any(field => field.name == key and field.source is :optional(_)) { continue }
+    for index, record in given.records {
+      first = record.details[0]
+      if value_in(first.values, key) is none {
+        misfits.push("records[{index}], {first.layout}, {key}")
+      }
+    }
+  }
+
+  misfits
+}
+
 fn modeled(given: Sample) -> Outcome {
   file = given.file
   items = lay_out(given, [-1], plan(given))
-  var lines = List<(Place, Text)>(), misfits = List<Text>()
+  var lines = List<(Place, Text)>(), misfits = missing_keys(given)
   for at, item in items {
     layout = item.layout else {
       for limit in levels(file)[item.path.size - 1].limits {

@@ -113,3 +113,42 @@ test "a line that shows a missing key twice reports its two fields, and nothing 
   expect misfits_in(departments("dept", twice), [pay(none, 5)])
     == ["records[0], pay, dept: has no value", "records[0], pay, dept: has no value"]
 }
+
+// What a line has under the name of the key "dept".
+type Showing = nothing | required | optional | fixed | computed
+
+fn showing(name: Str, how: Showing) -> Layout {
+  dept = number("dept", 1, 1)
+  layout(name, 1, match how {
+    :nothing => []
+    :required => [dept]
+    :optional => [dept.optional()]
+    :fixed => [dept.fixed(whole(1))]
+    :computed => [dept.count()]
+  })
+}
+
+test "whatever its lines show, a record needs a key unless an optional field shows it" {
+  (first, following, unused) = (each(Showing.all), each(Showing.all), each(Showing.all))
+  (header, inner_trailer) = (each(Showing.all), each(Showing.all))
+  file = FileLayout {
+    details: [showing("unused", unused), showing("first", first), showing("following", following)],
+    groups: [
+      Group { name: "department", keys: ["dept"], header: showing("header", header) },
+      Group { name: "page", trailer: showing("trailer", inner_trailer) },
+    ],
+  }
+
+  with_key = Record("first", [("dept", whole(0))]).followed_by("following", [])
+  without_key = Record("first", []).followed_by("following", [])
+  is_optional = [first, following, unused, header, inner_trailer].has(:optional)
+  needs: List<(Bool, Text)> = [
+    (first is :required or not is_optional, "records[1], first"),
+    (following is :required, "records[1].details[1], following"),
+    (header is :required, "group from records[1], header"),
+    (inner_trailer is :required, "group from records[1], trailer"),
+  ]
+
+  expect misfits_in(file, [with_key, without_key, with_key])
+    == needs.filter(need => need.0).map(need => "{need.1}, dept: has no value")
+}

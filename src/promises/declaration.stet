@@ -26,6 +26,13 @@ internal spec fn is_key(file: FileLayout, name: Str) -> Bool {
   any group in file.groups { group.keys.has(name) }
 }
 
+// Whether every record has to give this key. It does unless an optional field shows it.
+internal spec fn is_required_key(file: FileLayout, name: Str) -> Bool {
+  is_key(file, name) and every layout in file.listed() {
+    every field in layout.fields { field.name != name or field.source is not :optional(_) }
+  }
+}
+
 // Whether a detail line takes a value of this name for itself.
 internal spec fn is_own_value(file: FileLayout, layout: Layout, name: Str) -> Bool {
   not file.values.has(name) and not is_key(file, name) and takes_value(layout, name)

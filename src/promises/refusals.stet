@@ -1,4 +1,4 @@
-// What can be wrong with a job: a value that has no place or doesn't fit, or an overflow.
+// What can be wrong with a job: a value that's missing, has no place or doesn't fit, or an overflow.
 part of promises
 
 internal spec fn Job.has_good_values(self) -> Bool {
@@ -7,7 +7,8 @@ internal spec fn Job.has_good_values(self) -> Bool {
     and if @file.blocks is some(blocks) { @fits_in(blocks.filler, :closing(0, none)) } else { true }
 }
 
-// Whether each line has a layout, and each value is given once, where a field or a key takes it.
+// Whether each line has a layout, each record has its keys, and each value is given once, where a
+// field or a key takes it.
 internal spec fn Job.has_good_names(self) -> Bool {
   are_file_values(@file, @values)
     and every record in @records { has_good_lines(@file, record.details) }
@@ -24,9 +25,14 @@ internal spec fn has_good_lines(file: FileLayout, details: [Detail]) -> Bool {
 internal spec fn is_good_line(file: FileLayout, detail: Detail, line: Int) -> Bool {
   index = find_detail(file, detail.layout) else return false
   layout = file.details[index]
+  if line == 0 and not gives_keys(file, detail) { return false }
   detail.values.all_distinct(pair => pair.0) and every pair in detail.values {
     is_own_value(file, layout, pair.0) or line == 0 and is_key(file, pair.0)
   }
+}
+
+internal spec fn gives_keys(file: FileLayout, detail: Detail) -> Bool {
+  every name: Text { not is_required_key(file, name) or value_in(detail.values, name) is not none }
 }
 
 internal spec fn Job.fits_at(self, mark: Mark) -> Bool {
