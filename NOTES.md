@@ -9,7 +9,6 @@ SPEC.md doesn't settle these. Each says what the package does for now.
 - **Should a batch end somewhere else, to avoid a negative total that has no sign?** Batches are filled in order, so with at most two records in each, 5, 5 and -3 are refused: the refund is left alone. So are 60, 60 and -70 under a two-digit total. Looking ahead would write both, but where a batch ends would then depend on later records.
 - **Should a sequence start a new batch when no line would show its overflow?** It does. A sequence that restarts in a group limits that group to as many of its selection as it could number, including any that come after the last line that shows it. Counting only up to that line would make fewer batches, and some files that are now refused for too many batches would be written.
 - **Does any format need a supplied number of 19 digits or more?** One has to fit in an Int once it has its field's decimal places, so 10 is refused in a field with 18 places, however wide. A total can be larger. Lifting this needs wider sums, or a new kind of refusal for them.
-- **Should a record have to give every key?** Records that leave out a key are grouped together, and that's only a misfit if a field that isn't optional shows the key. So a misspelled key that no line shows separates nothing, and nor does one that's named after a fixed field. Keys could be required unless they're declared optional.
 - **Are two keys the same if they're written the same?** No. They're compared as they're supplied, before any padding or cutting, so "7" and "007" in a `digits` field get two batches with the same header. Numbers are compared by value.
 - **Should padding spaces stop at the implied decimal point?** They don't, so -0.05 in six columns is `    -5`. A reader that takes the last two columns as the cents would need `   -05`.
 
@@ -21,9 +20,12 @@ SPEC.md doesn't settle these. Each says what the package does for now.
 5. A new batch starts before a count, a total or a limit would overflow.
 6. Each of my records is written exactly once, under a header with its own keys.
 7. I get either the whole file, or every field that wouldn't fit.
+8. A record that lacks a key is never written, unless my layout makes that key optional.
 
 ## Other rules
 - A value that no field or key takes is refused, and so is one that's given twice, since either would be lost. For the same reason, a name in a FileLayout's `values` that no field takes is a mistake in the declaration.
+- A missing key is listed once for its record, under the layout of its first line. If fields of that line need the key, each of them is reported in its place. A header, a trailer or a following line that needs it is reported too. A record whose first layout is unknown isn't listed for its keys.
+- A fixed or computed field that's named after a key doesn't give that key, or make it optional.
 - A decimal with more places than its field is refused, unless the extra ones are zeros. Nothing is rounded.
 - Trailing spaces count toward a text's length. A character that can't be written is refused even in the part that would be cut.
 - A total has the same decimal places as the fields that it adds up. An optional amount that's left out adds nothing.
@@ -38,4 +40,4 @@ SPEC.md doesn't settle these. Each says what the package does for now.
 - Before the first thing that it numbers, a sequence shows one less than its start.
 - A limit on a total applies on both sides of zero.
 - A file with no records has its own header and trailer, and no groups.
-- Misfits come in this order: file values, records as they were supplied, headers and trailers, computed fields, and limits. Their messages never quote a supplied value.
+- Misfits come in this order: file values, records as they were supplied, headers and trailers, computed fields, and limits. A record's missing keys come before its fields, from the outside in, apart from those that a field reports. Their messages never quote a supplied value.

@@ -94,6 +94,8 @@ A field takes the value of its name, from the record or the file, unless one of 
 ## Groups and records
 - `groups` nest from the outside in. Records with equal `keys` go together, in the order that those first appear.
 - A record's keys are among its values. The FileLayout's `values` names those that the whole file shares, which you pass to `write`. A header or a trailer can show either kind.
+- Each record has to give every key of every group, on its first line, even if no line shows that key. An empty text counts. A key that it lacks is a misfit, such as `records[1], payment, bank: has no value`.
+- To make a key optional, show it in an optional field on any line, as in `text("bank", 5, 10).optional()`. Records that leave it out are then grouped together. A field that shows it and isn't optional still needs it.
 - `record.followed_by(layout, values)` adds a line that always stays with the record, such as an addenda line.
 - A new group starts when a count, a total or a sequence of the open one would overflow its field, or pass one of its `limits`, such as `max_count(500)` or `max_total("amount", whole(1_000_000))`.
 
@@ -110,6 +112,7 @@ These are proved of `write` as a whole, for every declaration that `Format(…)`
 If it returns a file:
 - Every line has exactly its declared length, and only printable ASCII. No fields overlap or run off the line.
 - Each line of each record is there exactly once, and a record's lines are together and in order. The only other lines are each group's header and trailer, and just enough filler to end a block.
+- Each record gave every key, apart from those that an optional field shows.
 - A record is only in groups that have its keys, and those are the keys that their headers and trailers show.
 - Each supplied or fixed field shows its value. A number reads back exactly, with every kind of sign and any implied decimal places, and a date has its year, month and day in the declared order. Text is whole, or cut to its width if the field allows that.
 - Each value was given once, under the name of a key or of a field that takes it.
@@ -117,7 +120,7 @@ If it returns a file:
 - No group is beyond a limit, and nor is the file.
 - `file.text()` is the lines in order, each with its ending.
 
-If it fails, there's a cause. Either a layout's name or a value is bad, which includes a number that's beyond an Int once it has its field's decimal places. Or there's a way to batch the records that overflows where no further split would help: in the file's own fields and limits, in a single record, or by a negative number that never starts a batch. In the writer's own batches, that's the only kind of overflow there can be, since it starts a new batch before any other.
+If it fails, there's a cause. Either a layout's name or a value is bad, which includes a missing key that isn't optional, and a number that's beyond an Int once it has its field's decimal places. Or there's a way to batch the records that overflows where no further split would help: in the file's own fields and limits, in a single record, or by a negative number that never starts a batch. In the writer's own batches, that's the only kind of overflow there can be, since it starts a new batch before any other.
 
 ## What's only tested
 - That records with equal keys are gathered, in the order that they came, and that a batch isn't closed while it has room. The proofs of `write` would allow more batches than are needed, and a refusal that only those cause. NOTES.md has two cases where the writer refuses records that other batches would have held.

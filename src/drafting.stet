@@ -2,7 +2,8 @@
 part proofs/drafts
 
 import ./entries { Entry, Mark, have_their_shapes, marks_of }
-import ./promises { Job, are_file_values, has_good_lines, is_good_line, is_place_of }
+import ./layouts { Layout }
+import ./promises { Job, are_file_values, gives_keys, has_good_lines, is_good_line, is_place_of }
 import ./records { Record, value_in }
 import ./results { Misfit, Place }
 import ./rows { Row, Values }
@@ -81,9 +82,7 @@ fn draft_detail(
     is_good and result is some(row) and is_row_for(job, row, mark)
   }
 
-  claim if is_ready and is_good and job.fits_at(mark) and are_file_values(job.file, job.values) {
-    misfits.size == old misfits.size
-  }
+  claim if is_ready and is_good and job.fits_at(mark) { misfits.size == old misfits.size }
 
   detail = record.details[line]
   place = Place.record(index, line)
@@ -102,15 +101,39 @@ fn draft_detail(
     edit values,
     edit misfits,
   )
-  prove if is_ready and misfits.size == old misfits.size {
-    is_good and are_values_at(job, values, mark)
+  if line == 0 {
+    check_keys(schema.required_keys, record, place, schema.layouts[kind.layout], edit misfits)
   }
 
-  prove if is_ready and is_good and are_file_values(job.file, job.values) {
-    misfits.size == old misfits.size
+  prove if is_ready and misfits.size == old misfits.size { are_values_at(job, values, mark) }
+
+  prove if is_ready and is_good { misfits.size == old misfits.size }
+
+  row = rows.draft(schema.layouts, kind.layout, place, values, edit misfits)
+  prove if is_ready and misfits.is_empty() and line == 0 { gives_keys(job.file, detail) }
+  prove if is_ready and misfits.is_empty() { is_good }
+  row
+}
+
+// Reports each key that a record lacks, or it would silently share a group with all the others that
+// lack it. A key that its first line's layout requires is left for that field to report.
+fn check_keys(
+  keys: [Text],
+  record: Record,
+  place: Place,
+  layout: Layout,
+  edit misfits: List<Misfit>,
+) {
+  claim (old misfits).is_prefix_of(misfits)
+  claim (misfits.size == old misfits.size) == every key in keys {
+    value_in(record.details[0].values, key) is not none or layout.has_required(key)
   }
 
-  rows.draft(schema.layouts, kind.layout, place, values, edit misfits)
+  for key in keys {
+    if record.key(key) is none and not layout.has_required(key) {
+      misfits.push(Misfit { place, layout: layout.name, field: key, reason: :missing })
+    }
+  }
 }
 
 // Gives each opening its header, and each closing its trailer.

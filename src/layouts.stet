@@ -20,6 +20,7 @@ pub data FileLayout {
 
 // One level of grouping, such as a batch. Records share a group if they have equal values for all
 // of its keys. A supplied field that's named after a key shows it, on any line inside the group.
+// Each record has to give every key, except one that an optional field shows.
 pub data Group {
   name: Text,
   keys: List<Text> = [],
@@ -196,6 +197,14 @@ internal fn FileLayout.level_covered(self, layout: Layout, field: Field) -> Size
 
 internal fn Layout.find(self, name: Str) -> Size? {
   @fields.find_where(field => field.name == name)
+}
+
+internal fn Layout.has_required(self, name: Str) -> Bool {
+  @fields.any(field => field.name == name and field.source is :supplied)
+}
+
+internal fn Layout.has_optional(self, name: Str) -> Bool {
+  @fields.any(field => field.name == name and field.source is :optional(_))
 }
 
 // Returns what a computed field counts or adds up, and none for any other field.

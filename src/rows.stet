@@ -28,7 +28,7 @@ internal fn draft(
   values: Values,
   edit misfits: List<Misfit>,
 ) -> Row {
-  claim result.layout == layout and result.has_its_shape(layouts)
+  claim result.layout == layout and result.place == place and result.has_its_shape(layouts)
   claim (old misfits).is_prefix_of(misfits)
 
   // Every field either shows its value or is reported.
@@ -42,6 +42,13 @@ internal fn draft(
     result.reads_as(layouts[layout], values)
   } by {
     fields_read_back(result, layouts[layout], values)
+  }
+
+  // A value that a field needs is never missing without a misfit.
+  claim if misfits.is_empty() {
+    every field in layouts[layout].fields {
+      field.source is not :supplied or values.has(field.name)
+    }
   }
 
   // Nothing that fits is reported.

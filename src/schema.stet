@@ -9,8 +9,8 @@ import ./layouts {
 import ./numbers
 import ./pictures { NumberPicture, Picture }
 import ./promises {
-  find_detail, header_at, is_given, is_key, is_own_value, level_covered, limits_at, measure_in,
-  most_units, places_measured, trailer_at,
+  find_detail, header_at, is_given, is_key, is_own_value, is_required_key, level_covered, limits_at,
+  measure_in, most_units, places_measured, trailer_at,
 }
 import ./tallies { Tally, can_measure }
 import ./values { Number }
@@ -22,8 +22,9 @@ internal data Schema {
   levels: List<Level>,
   computed: List<Computed>,
   ceilings: List<Ceiling>,
-  bounds: List<Bound>,  // What starts a new group, with the innermost first.
-  keys: Set<Text>,      // Those of every level.
+  bounds: List<Bound>,        // What starts a new group, with the innermost first.
+  keys: Set<Text>,            // Those of every level.
+  required_keys: List<Text>,  // Those that no optional field shows, from the outside in.
   file_values: Set<Text>,
   block_lines: Int,  // It's 1 if the file has no blocks.
   filler: Size?,
@@ -79,11 +80,20 @@ internal fn Schema.new(file: FileLayout) -> Schema {
     ceilings,
     bounds,
     keys,
+    required_keys: required_keys(file),
     file_values,
     block_lines: file.blocks?.lines else 1,
     filler: file.blocks.map(blocks => index_of(blocks.filler, layouts)),
     line_ending: file.line_ending,
   }
+}
+
+fn required_keys(file: FileLayout) -> List<Text> {
+  claim are_required_keys(result, file)
+
+  layouts = file.all_layouts()
+  keys = file.groups.flat_map(group => group.keys)
+  keys.filter(key => not layouts.any(layout => layout.has_optional(key)))
 }
 
 fn detail_layouts(

@@ -1,4 +1,5 @@
-// What can be wrong with a job: a value that's missing, has no place or doesn't fit, or an overflow.
+// What can be wrong with a job: a value that's missing, has no place or doesn't fit, or an
+// overflow.
 part of promises
 
 internal spec fn Job.has_good_values(self) -> Bool {
@@ -32,7 +33,9 @@ internal spec fn is_good_line(file: FileLayout, detail: Detail, line: Int) -> Bo
 }
 
 internal spec fn gives_keys(file: FileLayout, detail: Detail) -> Bool {
-  every name: Text { not is_required_key(file, name) or value_in(detail.values, name) is not none }
+  every name: Text {
+    not is_required_key(file, name) or value_in(detail.values, name) is not none
+  }
 }
 
 internal spec fn Job.fits_at(self, mark: Mark) -> Bool {

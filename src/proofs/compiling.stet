@@ -6,6 +6,7 @@ internal spec fn Schema.is_faithful(self) -> Bool {
   file.is_sound()
     and @layouts == file.listed()
     and are_shared_names(file, @file_values, @keys)
+    and are_required_keys(@required_keys, file)
     and finds_details(@details, file, file.details)
     and are_levels_of(@levels, file, @layouts)
     and are_computed_fields(@computed, file, @layouts)
@@ -33,6 +34,10 @@ internal spec fn are_shared_names(
   every name: Text {
     file_values.has(name) == file.values.has(name) and keys.has(name) == is_key(file, name)
   }
+}
+
+internal spec fn are_required_keys(names: [Text], file: FileLayout) -> Bool {
+  every name: Text { names.has(name) == is_required_key(file, name) }
 }
 
 internal spec fn finds_details(

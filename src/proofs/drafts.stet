@@ -3,7 +3,10 @@ part of drafting
 
 // Whether the schema and the file's values are the job's.
 internal spec fn is_for(job: Job, schema: Schema, file_values: Values) -> Bool {
-  schema.is_faithful() and schema.declared == job.file and has_just(file_values, job.values)
+  schema.is_faithful()
+    and schema.declared == job.file
+    and has_just(file_values, job.values)
+    and are_file_values(job.file, job.values)
 }
 
 internal spec fn has_just(values: Values, given: [(Text, Value)]) -> Bool {
