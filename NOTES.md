@@ -1,16 +1,7 @@
 # Notes
 
 ## Open questions
-SPEC.md doesn't settle these. Each says what the package does for now.
-- **Does a hash total count as truncating a number?** ACH and similar formats want the last ten digits of a sum. A field keeps only the last digits if it's declared as a hash total. An ordinary total never does.
-- **What's the hash total of a negative sum?** Formats could mean its magnitude's last digits or their complement, and a wrong guess would be silent. So it's reported as negative, even if its last digits are zeros. Negative amounts are fine while the sum isn't negative.
-- **What happens when the file's own count or total would overflow?** No batch can help, and the writer returns one file, so it reports that field.
-- **Must records with the same keys arrive together?** No. They're gathered, in the order that each key first appears.
-- **Should a batch end somewhere else, to avoid a negative total that has no sign?** Batches are filled in order, so with at most two records in each, 5, 5 and -3 are refused: the refund is left alone. So are 60, 60 and -70 under a two-digit total. Looking ahead would write both, but where a batch ends would then depend on later records.
-- **Should a sequence start a new batch when no line would show its overflow?** It does. A sequence that restarts in a group limits that group to as many of its selection as it could number, including any that come after the last line that shows it. Counting only up to that line would make fewer batches, and some files that are now refused for too many batches would be written.
-- **Does any format need a supplied number of 19 digits or more?** One has to fit in an Int once it has its field's decimal places, so 10 is refused in a field with 18 places, however wide. A total can be larger. Lifting this needs wider sums, or a new kind of refusal for them.
-- **Are two keys the same if they're written the same?** No. They're compared as they're supplied, before any padding or cutting, so "7" and "007" in a `digits` field get two batches with the same header. Numbers are compared by value.
-- **Should padding spaces stop at the implied decimal point?** They don't, so -0.05 in six columns is `    -5`. A reader that takes the last two columns as the cents would need `   -05`.
+None.
 
 ## Rules that must always hold
 1. Every line has exactly its declared length, and every field is in its own columns.
@@ -26,17 +17,25 @@ SPEC.md doesn't settle these. Each says what the package does for now.
 - A value that no field or key takes is refused, and so is one that's given twice, since either would be lost. For the same reason, a name in a FileLayout's `values` that no field takes is a mistake in the declaration.
 - A missing key is listed once for its record, under the layout of its first line. If fields of that line need the key, each of them is reported in its place. A header, a trailer or a following line that needs it is reported too. A record whose first layout is unknown isn't listed for its keys.
 - A fixed or computed field that's named after a key doesn't give that key, or make it optional.
+- Records with equal keys needn't arrive together. They're gathered, in the order that each key first appears.
+- Keys are compared as they're supplied, before any padding or cutting, so "7" and "007" in a `digits` field get two batches with the same header. Numbers are compared by value.
 - A decimal with more places than its field is refused, unless the extra ones are zeros. Nothing is rounded.
+- A supplied number has to fit in an Int once it has its field's decimal places, so 10 is refused in a field with 18 places, however wide. A total can be larger.
+- Padding spaces run past the implied decimal point, so -0.05 in six columns is `    -5`.
 - Trailing spaces count toward a text's length. A character that can't be written is refused even in the part that would be cut.
 - A total has the same decimal places as the fields that it adds up. An optional amount that's left out adds nothing.
+- A hash total keeps only the last digits of its sum. An ordinary total never does.
+- The hash total of a negative sum is refused as negative, even if its last digits are zeros. Negative amounts are fine while the sum isn't negative.
+- An overflow in one of the file's own fields is reported, since no new batch could help.
 - A count, a total, a sequence or a limit is a mistake in the declaration if it selects nothing, or names something that it could never cover: the filler, or a group, a header or a trailer from further out. A group does cover itself, as a count of one.
 - A layout may repeat a field's name. That's a mistake only if a total uses the name and the fields can have different values, or a `:having` uses it and they differ in more than their position.
 - A `:having` text is a mistake if its field is never written that way, such as `"2 "` for a number that's padded with zeros, or a date that doesn't exist. In a total, each text has to be possible on a line that has the field to add.
 - An amount that doesn't fit its own field is reported there, and isn't added to any total. Any field that doesn't fit counts as blank for a `:having`. Either can cause another misfit, such as a negative total, which goes once the first is mended.
 - An optional number that's left out is all spaces or all zeros, with no sign.
-- Batches are filled in order, by their running totals. A batch isn't kept open in the hope that a later refund will bring its total back in range.
+- Batches are filled in order, by their running totals, with no looking ahead. A batch isn't kept open in the hope that a later refund will bring its total back in range. So 60, 60 and -70 are refused under a two-digit total with no sign. So are 5, 5 and -3 with at most two records in a batch, since the refund is left alone.
 - A negative total in a field with no sign never starts a new batch. It's reported if it's still negative when the batch ends.
 - A record that's too much for an empty batch is reported against that batch, unless the next record brings the total back in range.
+- A sequence that restarts in a group limits that group to as many of its selection as it could number, including any that come after the last line that shows it. So it can start a batch that no written field needed, and that batch counts toward any limit on batches.
 - Before the first thing that it numbers, a sequence shows one less than its start.
 - A limit on a total applies on both sides of zero.
 - A file with no records has its own header and trailer, and no groups.
