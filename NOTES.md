@@ -15,7 +15,7 @@ None.
 
 ## Other rules
 - A value that no field or key takes is refused, and so is one that's given twice, since either would be lost. For the same reason, a name in a FileLayout's `values` that no field takes is a mistake in the declaration.
-- A missing key is listed once for its record, under the layout of its first line. If fields of that line need the key, each of them is reported in its place. A header, a trailer or a following line that needs it is reported too. A record whose first layout is unknown isn't listed for its keys.
+- A missing key is listed once for its record, under the layout of its first line. Such keys come before that line's fields, from the outside in. If any of those fields need the key, each of them is reported instead. A header, a trailer or a following line that needs it is reported too. A record whose first layout is unknown isn't listed for its keys.
 - A fixed or computed field that's named after a key doesn't give that key, or make it optional.
 - Records with equal keys needn't arrive together. They're gathered, in the order that each key first appears.
 - Keys are compared as they're supplied, before any padding or cutting, so "7" and "007" in a `digits` field get two batches with the same header. Numbers are compared by value.
@@ -35,8 +35,8 @@ None.
 - Batches are filled in order, by their running totals, with no looking ahead. A batch isn't kept open in the hope that a later refund will bring its total back in range. So 60, 60 and -70 are refused under a two-digit total with no sign. So are 5, 5 and -3 with at most two records in a batch, since the refund is left alone.
 - A negative total in a field with no sign never starts a new batch. It's reported if it's still negative when the batch ends.
 - A record that's too much for an empty batch is reported against that batch, unless the next record brings the total back in range.
-- A sequence that restarts in a group limits that group to as many of its selection as it could number, including any that come after the last line that shows it. So it can start a batch that no written field needed, and that batch counts toward any limit on batches.
+- A sequence that restarts in a group limits that group to as many of its selection as it could number, including any that come after the last line that shows it. So it can start a batch that no written field needed, and the file is refused if that's one batch too many.
 - Before the first thing that it numbers, a sequence shows one less than its start.
 - A limit on a total applies on both sides of zero.
 - A file with no records has its own header and trailer, and no groups.
-- Misfits come in this order: file values, records as they were supplied, headers and trailers, computed fields, and limits. A record's missing keys come before its fields, from the outside in, apart from those that a field reports. Their messages never quote a supplied value.
+- Misfits come in this order: file values, records as they were supplied, headers and trailers, computed fields, and limits. Their messages never quote a supplied value.
