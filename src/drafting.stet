@@ -203,6 +203,7 @@ fn draft_edge(
     prove if is_ready { are_values_at(job, values, entry.mark) }
     rows.draft(schema.layouts, layout, :group(index), values, edit misfits)
   } else {
+    // The file's own header and trailer have no record, and so no keys.
     prove if is_ready { are_values_at(job, file_values, entry.mark) }
     rows.draft(schema.layouts, layout, :file, file_values, edit misfits)
   }

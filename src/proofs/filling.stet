@@ -245,9 +245,6 @@ proof fn field_stays_filled(
     before,
     after,
   )
-  prove every at, entry in after {
-    if has_field(entry, earlier) { job.shows_number(layout, earlier.field, after, at) }
-  }
 }
 
 proof fn one_more_is_filled(

@@ -28,6 +28,7 @@ spec fn are_lines_of(lines: [Line], written: [Entry], layouts: [Layout]) -> Bool
   }
 }
 
+// Each line has the text, the layout and the place that the job asks of its entry.
 proof fn lines_are_the_entries(job: Job, lines: [Line], nested: [Entry]) {
   require are_drafted(job, nested), are_lines_of(lines, with_text(nested), job.file.listed())
 
