@@ -33,6 +33,7 @@ pub type Measure = layouts.Measure
 pub type Selection = layouts.Selection
 pub type Sequence = layouts.Sequence
 pub type Scope = layouts.Scope
+pub type Balance = layouts.Balance
 
 // How a field looks.
 pub type Picture = pictures.Picture

@@ -1,7 +1,7 @@
 // Finds the mistakes in a declaration, so that they show up before any record does.
 import decimal { Places }
 import ./layouts {
-  Blocks, Field, FileLayout, Layout, Limit, Measure, Selection, have_distinct_names,
+  Blocks, Field, FileLayout, Layout, Limit, Measure, Reach, Selection, have_distinct_names,
 }
 import ./numbers
 import ./promises {
@@ -36,6 +36,7 @@ internal fn find_mistakes(file: FileLayout) -> List<Text> {
   for layout in layouts { check_layout(layout, edit mistakes) }
   check_file_values(file.values, layouts, edit mistakes)
   check_edge_values(file, edit mistakes)
+  check_amount_counts(file, edit mistakes)
   if file.blocks is some(blocks) { check_blocks(blocks, edit mistakes) }
   for at, layout in layouts {
     invariant if mistakes.is_empty() {
@@ -73,12 +74,18 @@ fn check_computed(field: Field, layout: Layout, file: FileLayout) {
 
   measure = layout.measure_of(field) else return
   :number(picture) = field.picture else fail Mistake("only a number field can be computed")
-  places = places_of(measure, file)
+  if field.is_amount() { check_amount(measure.of, layout, file) }
+
+  own_level = file.level_of(layout)
+  covered = file.level_covered(layout, field)
+  reach = file.reach_of(layout, field, min(covered else own_level, own_level))
+  places = places_of(measure, reach, file)
   if picture.places != places {
     fail Mistake("has {picture.places} decimal places, and what it measures has {places}")
   }
 
-  if field.source is :block_count and (file.blocks is none or file.level_of(layout) != 0) {
+  is_files_edge = own_level == 0 and not file.is_balancing(layout)
+  if field.source is :block_count and (file.blocks is none or not is_files_edge) {
     fail Mistake("a block count goes in the header or trailer of a file that has blocks")
   }
 
@@ -86,10 +93,30 @@ fn check_computed(field: Field, layout: Layout, file: FileLayout) {
     fail Mistake("a hash total can't have a sign")
   }
 
-  if file.level_covered(layout, field) is some(level) and level <= file.level_of(layout) {
-    check_reach(measure.of, level, file)
+  if covered is some(level) and level <= own_level {
+    // A balancing line is a record by itself.
+    check_reach(measure.of, if reach is :line(_) { file.groups.size + 1 } else { level }, file)
   } else {
     fail Mistake("can restart only in something that its line is inside")
+  }
+}
+
+fn check_amount(selection: Selection, layout: Layout, file: FileLayout) {
+  if not file.is_balancing(layout) { fail Mistake("an amount goes in a balancing line") }
+  :named(names) = selection else return
+  if file.all_balancing().first_where(other => names.has(other.name)) is some(other) {
+    fail Mistake("{other.name} is a balancing line, which no amount includes")
+  }
+}
+
+fn check_amount_counts(file: FileLayout, edit mistakes: List<Text>) {
+  claim mistakes.size >= old mistakes.size
+
+  for layout in file.all_balancing() {
+    count = layout.fields.count(field => field.is_amount())
+    if count != 1 {
+      mistakes.push("{layout.name}: a balancing line needs one amount, and has {count}")
+    }
   }
 }
 
@@ -106,7 +133,7 @@ fn check_limits(file: FileLayout, edit mistakes: List<Text>) {
 }
 
 fn check_limit(limit: Limit, level: Size, file: FileLayout) {
-  _ = units_of_limit(limit, file)
+  _ = units_of_limit(limit, level, file)
   check_reach(limit.measure.of, level, file)
 }
 
@@ -128,14 +155,14 @@ fn check_reach(selection: Selection, level: Size, file: FileLayout) {
 }
 
 // Returns a limit in the units of what it measures.
-internal fn units_of_limit(limit: Limit, file: FileLayout) -> i128 {
+internal fn units_of_limit(limit: Limit, level: Size, file: FileLayout) -> i128 {
   claim if succeeds {
     most_units(file, limit) == some(result)
       and places_measured(file, limit.measure) is some(places)
       and can_measure(file, limit.measure, places)
   }
 
-  places = places_of(limit.measure, file)
+  places = places_of(limit.measure, :level(level), file)
   :number(most) = limit.most else fail Mistake("must be a number")
   if most.units < 0 { fail Mistake("can't be negative") }
   most.units_at(places) else fail Mistake("has more decimal places than what it measures")
@@ -143,24 +170,28 @@ internal fn units_of_limit(limit: Limit, file: FileLayout) -> i128 {
 
 // Returns the decimal places of a count or a total. It fails for one that would leave out what it
 // was meant to cover, as a misspelled name would.
-fn places_of(measure: Measure, file: FileLayout) -> Places {
+fn places_of(measure: Measure, reach: Reach, file: FileLayout) -> Places {
   claim if succeeds {
     can_measure(file, measure, result) and places_measured(file, measure) == some(result)
   }
 
-  check_selection(measure.of, file)
+  details = file.details_in(reach)
+  check_selection(measure.of, details, file)
   name = measure.field else return 0
 
   var all_places = List<Places>(), covered = List<Text>()
-  for at, layout in file.details {
-    invariant every done in file.details[..at] {
+  for at, layout in details {
+    invariant every done in details[..at] {
       not covers(measure, done, true)
         or any places in all_places { places_in(done, name) == some(places) }
     }
 
     term = tallies.term_for(measure, layout, true) else continue
     field = layout.fields[term.addend else continue]
-    if field.is_computed() { fail Mistake("{name} is computed, so it can't be added up") }
+    if field.is_computed() and not field.is_amount() {
+      fail Mistake("{name} is computed, so it can't be added up")
+    }
+
     :number(picture) = field.picture else fail Mistake("{name} isn't a number in {layout.name}")
     if not agrees_on(layout, name, has_same_value) {
       fail Mistake("the fields called {name} in {layout.name} can have different values")
@@ -179,14 +210,14 @@ fn places_of(measure: Measure, file: FileLayout) -> Places {
   }
 
   if covered.is_empty() { fail Mistake("no selected detail layout has a field {name}") }
-  check_texts_can_add(measure.of, name, file)
+  check_texts_can_add(measure.of, name, details)
   all_places[0]
 }
 
 // Fails if a total asks for a text that's only on lines which have nothing for it to add.
-fn check_texts_can_add(selection: Selection, addend: Str, file: FileLayout) {
+fn check_texts_can_add(selection: Selection, addend: Str, details: [Layout]) {
   :having(name, texts) = selection else return
-  adding = file.details.filter(layout => layout.find(addend) is not none)
+  adding = details.filter(layout => layout.find(addend) is not none)
   fields = fields_called(name, adding)
   for text in texts {
     if not fields.any(field => field.can_show(text)) {
@@ -195,28 +226,35 @@ fn check_texts_can_add(selection: Selection, addend: Str, file: FileLayout) {
   }
 }
 
-fn check_selection(selection: Selection, file: FileLayout) {
+// `details` has the layouts that count as details for it.
+fn check_selection(selection: Selection, details: [Layout], file: FileLayout) {
   claim if succeeds { has_given_condition(file, selection) }
 
   match selection {
     :lines => {}
-    :details => if file.details.is_empty() { fail Mistake("there are no detail layouts") }
+    :details => if details.is_empty() { fail Mistake("there are no detail layouts") }
     :named(names) => {
       if names.is_empty() { fail Mistake("names no layout or group") }
       known = names_in(file)
       for name in names {
         if not known.has(name) { fail Mistake("{name} isn't a layout or a group") }
       }
+
+      for layout in file.all_balancing() {
+        if names.has(layout.name) and not details.has(layout) {
+          fail Mistake("{layout.name} is outside what this covers")
+        }
+      }
     }
     :having(name, texts) => {
       if texts.is_empty() { fail Mistake("has no text to look for in {name}") }
-      fields = fields_called(name, file.details)
+      fields = fields_called(name, details)
       if fields.is_empty() { fail Mistake("no detail layout has a field {name}") }
       for field in fields {
         if field.is_computed() { fail Mistake("{name} is computed, so it can't select lines") }
       }
 
-      if file.details.first_where(it => not agrees_on(it, name, has_same_text)) is some(layout) {
+      if details.first_where(it => not agrees_on(it, name, has_same_text)) is some(layout) {
         fail Mistake("the fields called {name} in {layout.name} can be written differently")
       }
 
@@ -275,14 +313,15 @@ fn check_file_values(names: [Text], layouts: [Layout], edit mistakes: List<Text>
   }
 }
 
-// A header or a trailer speaks for all of its records, so it can show only what they all share.
+// A header, a trailer or a balancing line speaks for all of its records, so it can show only what
+// they all share.
 fn check_edge_values(file: FileLayout, edit mistakes: List<Text>) {
   claim mistakes.size >= old mistakes.size
 
   var shared = Set.of(file.values)
   for group in file.levels() {
     shared.extend(group.keys)
-    for layout in group.edges() {
+    for layout in group.own_layouts() {
       for field in layout.fields {
         if field.is_supplied() and not shared.has(field.name) {
           mistakes.push(

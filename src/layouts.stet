@@ -11,6 +11,7 @@ pub data FileLayout {
   details: List<Layout>,     // The kinds of line that records are written as.
   groups: List<Group> = [],  // From the outside in.
   header: Layout? = none,
+  balancing: List<Layout> = [],  // Lines that balance the whole file, as a Group's do.
   trailer: Layout? = none,
   values: List<Text> = [],   // Names whose values are given once for the whole file.
   limits: List<Limit> = [],  // A file that would go beyond one is refused.
@@ -25,6 +26,8 @@ pub data Group {
   name: Text,
   keys: List<Text> = [],
   header: Layout? = none,
+  // Lines that follow the group's records, such as an offset. Each has one `balance` field.
+  balancing: List<Layout> = [],
   trailer: Layout? = none,
   // A new group starts at these, as it does where a field would overflow.
   limits: List<Limit> = [],
@@ -59,6 +62,7 @@ pub type Source =
   | hash(Measure)
   | sequence(Sequence)
   | block_count
+  | balance(Balance)
 
 // The total of the selected detail lines' `field`. With no field, it's a count of the selection.
 pub data Measure { of: Selection, field: Text? = none }
@@ -76,6 +80,13 @@ pub data Sequence { within: Scope, of: Selection?, start: u64 }
 
 pub type Scope = file | group(Text) | record
 
+// A balancing line's amount: the total of `field` on the selected lines of the caller's records.
+pub data Balance { of: Selection, field: Text, is_reversed: Bool }
+
+// Which lines a count or a total can take in. For the groups at a level, that's all but the
+// balancing lines of groups further out. Or it's just the line that has this layout.
+internal type Reach = level(Size) | line(Text)
+
 // Lets the value be left out, and the columns are then filled with `padding`.
 pub fn Field.optional(take self, padding: Padding = :spaces) -> Field {
   Field { ..self, source: :optional(padding) }
@@ -87,7 +98,7 @@ pub fn Field.fixed(take self, take value: Value) -> Field {
 }
 
 // Makes the field a count. In a header or a trailer it covers that group or the file, and in a
-// detail line it covers that record.
+// detail line it covers that record. In a balancing line it covers just that line.
 pub fn Field.count(take self, take of: Selection = :details) -> Field {
   Field { ..self, source: :summary(Measure { of }) }
 }
@@ -118,6 +129,17 @@ pub fn Field.sequence(
 // Makes the field the count of the file's blocks. It goes in the file's header or trailer.
 pub fn Field.block_count(take self) -> Field { Field { ..self, source: :block_count } }
 
+// Makes the field the amount of a balancing line. It's the total of a detail field over the group's
+// records, and never includes a balancing line. If it's zero, the line is left out.
+pub fn Field.balance(
+  take self,
+  field: Str,
+  take of: Selection = :details,
+  is_reversed: Bool = false,
+) -> Field {
+  Field { ..self, source: :balance(Balance { of, field, is_reversed }) }
+}
+
 internal fn Limit.name(self) -> Text {
   if @measure.field is some(field) { "total of {field}" } else { "count" }
 }
@@ -131,16 +153,22 @@ internal fn FileLayout.levels(self) -> List<Group> {
       and group.limits == limits_at(self, level)
   }
 
-  [Group { name: "file", header: @header, trailer: @trailer, limits: @limits }]
-    + @groups
-    + [Group { name: "record" }]
+  file = Group {
+    name: "file",
+    header: @header,
+    balancing: @balancing,
+    trailer: @trailer,
+    limits: @limits,
+  }
+
+  [file] + @groups + [Group { name: "record" }]
 }
 
-// Returns the detail layouts, and then all the others.
+// Returns the detail layouts, then the balancing layouts, and then all the others.
 internal fn FileLayout.all_layouts(self) -> List<Layout> {
   claim result == @listed()
 
-  var layouts = copy @details
+  var layouts = @details + @all_balancing()
   for level, group in @levels() {
     invariant layouts == @listed_before(level)
 
@@ -151,12 +179,43 @@ internal fn FileLayout.all_layouts(self) -> List<Layout> {
   layouts
 }
 
+internal fn FileLayout.all_balancing(self) -> List<Layout> {
+  var layouts = List<Layout>()
+  for group in @levels() { layouts.extend(group.balancing) }
+  layouts
+}
+
+// Returns the detail layouts, and the balancing layouts that count as details within this reach.
+internal fn FileLayout.details_in(self, reach: Reach) -> List<Layout> {
+  @details + @all_balancing().filter(layout => @reaches(reach, layout))
+}
+
+internal fn FileLayout.reaches(self, reach: Reach, layout: Layout) -> Bool {
+  match reach {
+    :level(level) => not @is_balancing_outside(level, layout)
+    :line(name) => layout.name == name
+  }
+}
+
+// Whether the layout is a balancing line of the file or a group, further out than `level`.
+fn FileLayout.is_balancing_outside(self, level: Size, layout: Layout) -> Bool {
+  if level == 0 { return false }
+  @balancing.has(layout) or @groups.first_items(level - 1).any(group => group.balancing.has(layout))
+}
+
+internal fn FileLayout.is_balancing(self, layout: Layout) -> Bool {
+  @is_balancing_outside(@groups.size + 1, layout)
+}
+
 // Returns whichever of a header and a trailer the group has.
 internal fn Group.edges(self) -> List<Layout> {
   claim result == if_any(@header) + if_any(@trailer)
 
   [@header, @trailer].filter_map(edge => edge)
 }
+
+// Returns the layouts of the lines that the writer adds to the group.
+internal fn Group.own_layouts(self) -> List<Layout> { @edges() + @balancing }
 
 // Returns the innermost level that a layout's lines are in.
 internal fn FileLayout.level_of(self, layout: Layout) -> Size {
@@ -167,7 +226,7 @@ internal fn FileLayout.level_of(self, layout: Layout) -> Size {
 
   proof if have_distinct_names(@listed()) { names_tell_levels(self) }
   levels = @levels()
-  levels.find_where(group => group.edges().any(edge => edge.name == layout.name))
+  levels.find_where(group => group.own_layouts().any(own => own.name == layout.name))
     else (levels.size - 1)
 }
 
@@ -192,7 +251,24 @@ internal fn FileLayout.level_covered(self, layout: Layout, field: Field) -> Size
   }
 
   :sequence(sequence) = field.source else return @level_of(layout)
-  @level_of_scope(sequence.within)
+  if @is_for_own_line(layout, field) { @level_of(layout) } else { @level_of_scope(sequence.within) }
+}
+
+// Returns the lines that a computed field can take in, if it covers the groups at `level`.
+internal fn FileLayout.reach_of(self, layout: Layout, field: Field, level: Size) -> Reach {
+  // A record has no balancing lines, so its level reaches only the caller's own.
+  if field.is_amount() { return :level(@groups.size + 1) }
+  if @is_for_own_line(layout, field) { :line(layout.name) } else { :level(level) }
+}
+
+// Whether the field covers just the balancing line that it's on. A group has at most one such line,
+// so the field is worked out for the group, and reaches nothing else in it.
+fn FileLayout.is_for_own_line(self, layout: Layout, field: Field) -> Bool {
+  @is_balancing(layout) and match field.source {
+    :summary(_) | :hash(_) => true
+    :sequence(sequence) => sequence.within is :record
+    :supplied | :optional(_) | :fixed(_) | :block_count | :balance(_) => false
+  }
 }
 
 internal fn Layout.find(self, name: Str) -> Size? {
@@ -215,6 +291,7 @@ internal fn Layout.measure_of(self, field: Field) -> Measure? {
     :summary(measure) | :hash(measure) => measure
     :sequence(sequence) => Measure { of: sequence.of else :named([@name]) }
     :block_count => Measure { of: :lines }
+    :balance(balance) => Measure { of: balance.of, field: balance.field }
     :supplied | :optional(_) | :fixed(_) => none
   }
 }
@@ -224,6 +301,8 @@ internal fn Field.width(self) -> Size { @last - @first + 1 }
 internal fn Field.is_supplied(self) -> Bool { @source is :supplied | :optional(_) }
 
 internal fn Field.is_computed(self) -> Bool { not @is_supplied() and @source is not :fixed(_) }
+
+internal fn Field.is_amount(self) -> Bool { @source is :balance(_) }
 
 internal fn Field.is_within(self, length: Int) -> Bool { 1 <= @first <= @last <= length }
 

@@ -85,7 +85,7 @@ fn cell_for(field: Field, values: Values) -> Cell {
 
   match field.source {
     // It's written once the groups are known.
-    :summary(_) | :hash(_) | :sequence(_) | :block_count => filled(field, ' ')
+    :summary(_) | :hash(_) | :sequence(_) | :block_count | :balance(_) => filled(field, ' ')
     :fixed(value) => field.encode(value)
     :supplied => field.encode(values.get(field.name) else fail Reason.missing)
     :optional(padding) => {
@@ -152,7 +152,7 @@ spec fn holds(field: Field, columns: [u8], units: Int, values: Values) -> Bool {
     } else {
       units == 0 and every byte in columns { byte == padding.byte }
     }
-    :summary(_) | :hash(_) | :sequence(_) | :block_count => true
+    :summary(_) | :hash(_) | :sequence(_) | :block_count | :balance(_) => true
   }
 }
 

@@ -204,7 +204,10 @@ fn Ceiling.new(
   claim are_overheads(result.bound.overheads, result.bound.tally, levels)
 
   :number(most) = limit.most else panic("a limit is a number")
-  high = checking.units_of_limit(limit, file) catch _ { panic("the limits have been checked") }
+  high = checking.units_of_limit(limit, level, file) catch _ {
+    panic("the limits have been checked")
+  }
+
   tally = Tally(limit.measure, file)
   bound = Bound { level, tally, low: -high, high, overheads: overheads(tally, levels) }
   Ceiling { bound, group, name: limit.name(), most }

@@ -149,7 +149,7 @@ fn coverage(file: FileLayout, layout: Layout, field: Field, level: Int) -> (Meas
       within = try levels(file).find_where(group => group.name == name)
       (Measure { of: sequence.of else :named([layout.name]) }, within)
     }
-    :supplied | :optional(_) | :fixed(_) => none
+    :supplied | :optional(_) | :fixed(_) | :balance(_) => none
   }
 }
 

@@ -99,7 +99,7 @@ internal spec fn shows_value(field: Field, columns: [u8], given: Value?) -> Bool
     } else {
       every byte in columns { byte == padding.byte }
     }
-    :summary(_) | :hash(_) | :sequence(_) | :block_count => true
+    :summary(_) | :hash(_) | :sequence(_) | :block_count | :balance(_) => true
   }
 }
 

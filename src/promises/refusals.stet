@@ -57,7 +57,7 @@ internal spec fn fits_field(field: Field, given: Value?) -> Bool {
     } else {
       true
     }
-    :summary(_) | :hash(_) | :sequence(_) | :block_count => true
+    :summary(_) | :hash(_) | :sequence(_) | :block_count | :balance(_) => true
   }
 }
 
