@@ -195,16 +195,26 @@ fn draft_edge(
   (layout, first_record) = match entry.mark {
     :opening(level, first_record) => (schema.levels[level].header else return, first_record)
     :closing(level, first_record) => (schema.levels[level].trailer else return, first_record)
-    :detail(_, _) => return
+    :balancing(_, _, _) | :detail(_, _) => return
   }
 
-  entry.row = if first_record is some(index) {
+  entry.row = draft_for_group(schema, layout, first_record, records, file_values, edit misfits)
+}
+
+// Returns a line that shows the keys of the group that starts with this record.
+internal fn draft_for_group(
+  schema: Schema,
+  layout: Size,
+  first_record: Size?,
+  records: [Record],
+  file_values: Values,
+  edit misfits: List<Misfit>,
+) -> Row {
+  if first_record is some(index) {
     values = with_keys(schema, records[index], file_values)
-    prove if is_ready { are_values_at(job, values, entry.mark) }
     rows.draft(schema.layouts, layout, :group(index), values, edit misfits)
   } else {
-    // The file's own header and trailer have no record, and so no keys.
-    prove if is_ready { are_values_at(job, file_values, entry.mark) }
+    // The file's own lines have no record, and so no keys.
     rows.draft(schema.layouts, layout, :file, file_values, edit misfits)
   }
 }

@@ -6,17 +6,24 @@ import ./layouts { Layout }
 import ./promises { Job, group_end, group_start, times_written }
 import ./rows { Row }
 
-// A group's opening and closing have its header and trailer, if it has them.
+// A group's opening and closing have its header and trailer, if it has them. Each of its balancing
+// lines has an entry, even if it's left out.
 internal data Entry { mark: Mark, row: Row? }
 
 // An opening or a closing holds the group's level, and the index of its first record. The file has
-// none. A detail holds the index of its record, and of the line within that.
-internal type Mark = opening(Size, Size?) | closing(Size, Size?) | detail(Size, Size)
+// none. A balancing line holds those, and its index among the group's. A detail holds the index of
+// its record, and of the line within that.
+internal type Mark =
+  | opening(Size, Size?)
+  | closing(Size, Size?)
+  | balancing(Size, Size?, Size)
+  | detail(Size, Size)
 
 // Puts each record's rows between the openings and closings of its groups, which have no rows yet.
+// `balancing` has the number of balancing lines at each level.
 internal fn nest(
   turns: [Turn],
-  level_count: Size,
+  balancing: [Size],
   take details: List<List<Row>>,
   job: ProofOnly<Job>,
 ) -> List<Entry> {
@@ -24,7 +31,7 @@ internal fn nest(
     every earlier in turns[..i] { earlier.record != turn.record }
   }
 
-  spec is_ready = can_nest(job, turns, level_count, old details)
+  spec is_ready = can_nest(job, turns, balancing.size, old details)
 
   claim rows_in(result) == rows_of(turns, old details)
   claim every entry in result { entry.has_row_from(old details) }
@@ -45,8 +52,8 @@ internal fn nest(
     invariant if is_ready { turns_in(marks_of(entries)) == turns[..at] }
 
     spec before = marks_of(entries)
-    close_groups(turn.opens, edit open, edit entries, job)
-    open_groups(level_count, turn.record, edit open, edit entries, job)
+    close_groups(turn.opens, balancing, edit open, edit entries, job)
+    open_groups(balancing.size, turn.record, edit open, edit entries, job)
     spec opened = marks_of(entries)
     rows = replace(edit details[turn.record], [])
     add_details(turn.record, rows, edit entries, job, proof_only(open))
@@ -55,13 +62,14 @@ internal fn nest(
     }
   }
 
-  close_groups(0, edit open, edit entries, job)
+  close_groups(0, balancing, edit open, edit entries, job)
   entries
 }
 
 // Closes the groups at `level` and inside it.
 fn close_groups(
   level: Size,
+  balancing: [Size],
   edit open: List<Size?>,
   edit entries: List<Entry>,
   job: ProofOnly<Job>,
@@ -78,7 +86,7 @@ fn close_groups(
       }
   }
 
-  while open.size > level { close_group(edit open, edit entries) }
+  while open.size > level { close_group(balancing, edit open, edit entries) }
 }
 
 // Opens a group for the record at each level that has none open.
@@ -153,8 +161,12 @@ fn open_group(first_record: Size?, edit open: List<Size?>, edit entries: List<En
   open.push(first_record)
 }
 
-fn close_group(edit open: List<Size?>, edit entries: List<Entry>) {
+fn close_group(balancing: [Size], edit open: List<Size?>, edit entries: List<Entry>) {
   first_record = open.remove(open.size - 1)
+  for index in 0..balancing[open.size] {
+    entries.push(Entry { mark: :balancing(open.size, first_record, index), row: none })
+  }
+
   entries.push(Entry { mark: :closing(open.size, first_record), row: none })
 }
 
@@ -179,6 +191,14 @@ internal fn spans(entries: [Entry], level: Size) -> List<(Size, Size)> {
   }
 
   found
+}
+
+// Returns the same for the one group at `level` that's around an entry.
+internal fn group_around(entries: [Entry], level: Size, at: Size) -> (Size, Size) {
+  var start = at, last = at
+  while not (entries[start].mark is :opening(opened, _) and opened == level) { start -= 1 }
+  while not (entries[last].mark is :closing(closed, _) and closed == level) { last += 1 }
+  (start, last + 1)
 }
 
 internal spec fn have_their_shapes(entries: [Entry], layouts: [Layout]) -> Bool {

@@ -17,7 +17,7 @@ internal data Row {
   layout: Size,
   place: Place,
   bytes: List<u8>,
-  units: List<Int>,  // The number that was supplied and written in each field, or else 0.
+  units: List<i128>,  // The supplied number or the amount that's written in each field, or else 0.
 }
 
 // Writes each of a layout's fields. One that doesn't fit is reported, and left blank.
@@ -61,7 +61,7 @@ internal fn draft(
     layout,
     place,
     bytes: List.filled(declared.length, u8(' ')),
-    units: List.filled(declared.fields.size, 0),
+    units: List.filled(declared.fields.size, i128(0)),
   }
 
   for index, field in declared.fields {

@@ -20,6 +20,7 @@ internal data Schema {
   layouts: List<Layout>,
   details: Map<Text, DetailLayout>,
   levels: List<Level>,
+  balancing: List<List<Balancer>>,  // By level.
   computed: List<Computed>,
   ceilings: List<Ceiling>,
   bounds: List<Bound>,        // What starts a new group, with the innermost first.
@@ -50,6 +51,9 @@ internal data Computed {
   tally: Tally,
 }
 
+// A balancing line. Its amount is the field at `amount_index` in its layout.
+internal data Balancer { amount: Computed, amount_index: Size, is_reversed: Bool }
+
 // A declared limit, with the names that a group beyond it is reported by.
 internal data Ceiling { bound: Bound, group: Text, name: Text, most: Number }
 
@@ -67,6 +71,7 @@ internal fn Schema.new(file: FileLayout) -> Schema {
 
   details = detail_layouts(file, file_values, keys)
   levels = levels_of(file, layouts)
+  balancing = balancers_of(file, layouts)
   computed = computed_fields(file)
   ceilings = ceilings_of(file, levels)
   bounds = bounds_of(computed, ceilings, levels)
@@ -76,6 +81,7 @@ internal fn Schema.new(file: FileLayout) -> Schema {
     layouts,
     details,
     levels,
+    balancing,
     computed,
     ceilings,
     bounds,
@@ -135,6 +141,21 @@ fn levels_of(file: FileLayout, layouts: [Layout]) -> List<Level> {
   })
 }
 
+fn balancers_of(file: FileLayout, layouts: [Layout]) -> List<List<Balancer>> {
+  file.levels().map(group => group.balancing.map(layout => Balancer(layout, layouts, file)))
+}
+
+fn Balancer.new(layout: Layout, layouts: [Layout], file: FileLayout) -> Balancer {
+  at = layout.fields.find_where(field => field.is_amount()) else panic("the line has an amount")
+  field = layout.fields[at]
+  Balancer {
+    amount: Computed(field, layout, index_of(layout, layouts), file),
+    amount_index: at,
+    is_reversed: field.source is :balance(balance) and balance.is_reversed,
+  }
+}
+
+// The amounts aren't among these. They're written first, since totals can add them up.
 fn computed_fields(file: FileLayout) -> List<Computed> {
   proved require file.is_sound()
 
@@ -146,7 +167,9 @@ fn computed_fields(file: FileLayout) -> List<Computed> {
       invariant are_computed_fields(computed, file, file.listed()[..index])
       invariant includes(computed, index, layout.fields[..at])
 
-      if field.is_computed() { computed.push(Computed(field, layout, index, file)) }
+      if field.is_computed() and not field.is_amount() {
+        computed.push(Computed(field, layout, index, file))
+      }
     }
   }
 
@@ -170,7 +193,7 @@ fn Computed.new(field: Field, layout: Layout, index: Size, file: FileLayout) -> 
     field,
     picture,
     level,
-    tally: Tally(measure, file),
+    tally: Tally(measure, file.reach_of(layout, field, level), file),
   }
 }
 
@@ -208,7 +231,7 @@ fn Ceiling.new(
     panic("the limits have been checked")
   }
 
-  tally = Tally(limit.measure, file)
+  tally = Tally(limit.measure, :level(level), file)
   bound = Bound { level, tally, low: -high, high, overheads: overheads(tally, levels) }
   Ceiling { bound, group, name: limit.name(), most }
 }

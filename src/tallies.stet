@@ -4,7 +4,7 @@ part proofs/weights
 
 import ./drafting { are_drafted, is_drafted }
 import ./entries { Entry }
-import ./layouts { Field, FileLayout, Layout, Measure, Selection }
+import ./layouts { Field, FileLayout, Layout, Measure, Reach, Selection }
 import ./promises { Job, counts_groups, covers, field_named, has_places, is_given, line_share }
 import ./rows { Row }
 
@@ -18,12 +18,14 @@ internal data Term { condition: Condition?, addend: Size? }
 
 internal data Condition { field: Field, one_of: List<Text> }
 
-internal fn Tally.new(measure: Measure, file: FileLayout) -> Tally {
+internal fn Tally.new(measure: Measure, reach: Reach, file: FileLayout) -> Tally {
   claim result.is_for(measure, file)
 
+  detail_count = file.details.size + file.all_balancing().size
   var terms = List<Term?>()
   for index, layout in file.all_layouts() {
-    terms.push(term_for(measure, layout, index < file.details.size))
+    term = term_for(measure, layout, index < detail_count)
+    terms.push(if file.reaches(reach, layout) { term } else { none })
   }
 
   var counts_groups = List.filled(file.groups.size + 2, false)
@@ -57,7 +59,7 @@ internal fn term_for(measure: Measure, layout: Layout, is_detail: Bool) -> Term?
   term
 }
 
-internal fn Tally.of_row(self, row: Row) -> Int {
+internal fn Tally.of_row(self, row: Row) -> i128 {
   claim result == @row_weight(row)
 
   term = @terms[row.layout] else return 0
@@ -86,7 +88,7 @@ internal fn Tally.of_group(self, level: Size, header: Size?, trailer: Size?) -> 
     + [header, trailer].count(edge => edge is some(layout) and @terms[layout] is not none)
 }
 
-internal fn Tally.of_entry(self, entry: Entry) -> Int {
+internal fn Tally.of_entry(self, entry: Entry) -> i128 {
   claim result == @weight(entry)
 
   line = if entry.row is some(row) { @of_row(row) } else { 0 }

@@ -1,6 +1,7 @@
 // Turns records into a file.
 part proofs/room, proofs/stages
 
+import ./balancing { Drafter }
 import ./batching { Bound, Costs }
 import ./computing
 import ./drafting { are_drafted, is_for }
@@ -85,7 +86,7 @@ fn lay_out(
   spec drafted = details
   spec is_good = is_ready and misfits.is_empty()
   proof if is_good { turns_can_nest(job, schema, gathered, turns, drafted) }
-  var nested = entries.nest(turns, schema.levels.size, details, job)
+  var nested = entries.nest(turns, schema.balancing.map(lines => lines.size), details, job)
   proof entries.nesting_keeps_shapes(nested, turns, drafted, schema.layouts)
   prove if is_good {
     every entry in nested { drafting.awaits_edge(job, entry) }
@@ -94,6 +95,7 @@ fn lay_out(
   proof if is_good { entries.outline_is_nested(job, marks_of(nested), 0) }
 
   drafting.draft_edges(schema, edit nested, records, file_values, edit misfits, job)
+  Drafter { schema, records, file_values }.draft_all(edit nested, edit misfits)
   proof if is_ready and misfits.is_empty() { splits_are_in_time(job, schema, drafted, nested) }
   nested
 }

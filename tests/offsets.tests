@@ -1,6 +1,6 @@
-// The ticket's file of payments, whose batches end with an offset.
+// Two formats with balancing lines: payments whose batches end with an offset, and a journal.
 import fixedwidth {
-  Field, FileLayout, Group, Layout, Record, Selection, literal, number, text, whole,
+  Field, FileLayout, Group, Layout, Record, Selection, Sign, literal, number, text, whole,
 }
 import ./helpers { layout }
 
@@ -50,3 +50,29 @@ pub fn pay(letter: Str, amount: Int) -> Record {
 }
 
 pub fn credits(amounts: [Int]) -> List<Record> { amounts.map(amount => pay("C", amount)) }
+
+// A contra brings each department to zero.
+pub fn journal(contra_sign: Sign) -> FileLayout {
+  contra = layout("contra", 7, [
+    literal(1, 1, "X"),
+    number("amount", 2, 4, sign: contra_sign).balance("amount", is_reversed: true),
+    text("dept", 5, 7),
+  ])
+
+  total = number("total", 2, 4, sign: :leading).total("amount")
+  FileLayout {
+    details: [layout("post", 4, [literal(1, 1, "P"), number("amount", 2, 4, sign: :leading)])],
+    groups: [
+      Group {
+        name: "journal",
+        keys: ["dept"],
+        balancing: [contra],
+        trailer: layout("trailer", 4, [literal(1, 1, "T"), total]),
+      },
+    ],
+  }
+}
+
+pub fn post(dept: Str, amount: Int) -> Record {
+  Record("post", [("dept", :text(dept)), ("amount", whole(amount))])
+}

@@ -9,6 +9,11 @@ internal spec fn trailer_at(file: FileLayout, level: Int) -> Layout? {
   if level == 0 { file.trailer } else { (try file.groups.get(level - 1)).trailer }
 }
 
+internal spec fn balancing_at(file: FileLayout, level: Int) -> [Layout] {
+  if level == 0 { return file.balancing }
+  if file.groups.get(level - 1) is some(group) { group.balancing } else { [] }
+}
+
 internal spec fn limits_at(file: FileLayout, level: Int) -> [Limit] {
   if level == 0 { return file.limits }
   if file.groups.get(level - 1) is some(group) { group.limits } else { [] }

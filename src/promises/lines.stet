@@ -43,6 +43,7 @@ internal spec fn Job.layout_at(self, mark: Mark) -> Layout? {
   match mark {
     :opening(level, _) => header_at(@file, level)
     :closing(level, _) => trailer_at(@file, level)
+    :balancing(level, _, index) => balancing_at(@file, level).get(index)
     :detail(record, line) => {
       detail = try (try @records.get(record)).details.get(line)
       @file.details[try find_detail(@file, detail.layout)]
@@ -52,7 +53,7 @@ internal spec fn Job.layout_at(self, mark: Mark) -> Layout? {
 
 internal spec fn is_place_of(place: Place, mark: Mark) -> Bool {
   match mark {
-    :opening(_, first) | :closing(_, first) => if first is some(record) {
+    :opening(_, first) | :closing(_, first) | :balancing(_, first, _) => if first is some(record) {
       place is :group(its) and its == record
     } else {
       place is :file
@@ -65,8 +66,9 @@ internal spec fn is_place_of(place: Place, mark: Mark) -> Bool {
 // A line shows its own values, its record's keys and the file's values.
 internal spec fn Job.value_at(self, mark: Mark, name: Str) -> Value? {
   match mark {
-    :opening(_, none) | :closing(_, none) => value_in(@values, name)
-    :opening(_, some(record)) | :closing(_, some(record)) => @shared_value(record, name)
+    :opening(_, none) | :closing(_, none) | :balancing(_, none, _) => value_in(@values, name)
+    :opening(_, some(record)) | :closing(_, some(record)) | :balancing(_, some(record), _) =>
+      @shared_value(record, name)
     :detail(record, line) => {
       detail = try (try @records.get(record)).details.get(line)
       value_in(detail.values, name) else @shared_value(record, name)

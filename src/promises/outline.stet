@@ -10,7 +10,7 @@ internal spec fn Job.line_count(self, record: Int) -> Int {
 
 internal spec fn Job.level_at(self, mark: Mark) -> Int {
   match mark {
-    :opening(level, _) | :closing(level, _) => level
+    :opening(level, _) | :closing(level, _) | :balancing(level, _, _) => level
     :detail(_, _) => @record_level()
   }
 }
@@ -42,22 +42,25 @@ internal spec fn Job.begins_outline(self, marks: [Mark]) -> Bool {
     }
 }
 
-// Only the file has no first record.
 internal spec fn Job.exists(self, mark: Mark) -> Bool {
   match mark {
-    :opening(level, first) | :closing(level, first) => if first is some(record) {
-      1 <= level <= @record_level() and record < @records.size
-    } else {
-      level == 0
-    }
+    :opening(level, first) | :closing(level, first) => @can_start(level, first)
+    :balancing(level, first, index) =>
+      @can_start(level, first) and index < balancing_at(@file, level).size
     :detail(record, line) => line < @line_count(record)
   }
+}
+
+// Only the file has no first record.
+internal spec fn Job.can_start(self, level: Int, first: Size?) -> Bool {
+  record = first else return level == 0
+  1 <= level <= @record_level() and record < @records.size
 }
 
 // A group starts with its first record, and a record's lines are together and in order.
 internal spec fn Job.may_follow(self, mark: Mark, next: Mark) -> Bool {
   match mark {
-    :opening(_, none) => next is :opening(1, _) | :closing(0, _)
+    :opening(_, none) => next is :opening(1, _) or @winds_up(0, 0, next)
     :opening(level, some(record)) => if level < @record_level() {
       next is :opening(inner, first) and inner == level + 1 and first == some(record)
     } else {
@@ -68,20 +71,24 @@ internal spec fn Job.may_follow(self, mark: Mark, next: Mark) -> Bool {
     } else {
       next is :closing(level, _) and level == @record_level()
     }
-    :closing(level, _) => level > 0 and match next {
-      :opening(other, _) => other == level
-      :closing(outer, _) => outer == level - 1
-      :detail(_, _) => false
-    }
+    :balancing(level, _, index) => @winds_up(level, index + 1, next)
+    :closing(level, _) => level > 0 and (next.opens(level) or @winds_up(level - 1, 0, next))
   }
 }
 
-// A header and a trailer show the keys of their group's first record. So a closing has to name the
-// same record as its opening, and each record in between has to have that one's keys.
+// A group ends with a mark for each of its balancing lines in order, and then its closing. This is
+// whether `next` is right once `done` of those lines have come.
+internal spec fn Job.winds_up(self, level: Int, done: Int, next: Mark) -> Bool {
+  if done >= balancing_at(@file, level).size { return next.closes(level) }
+  next is :balancing(its, _, index) and its == level and index == done
+}
+
+// A group's own lines show the keys of its first record. So they have to name the same record as
+// its opening, and each record in the group has to have that one's keys.
 internal spec fn Job.has_right_keys(self, mark: Mark, before: [Mark]) -> Bool {
   match mark {
     :opening(_, _) => true
-    :closing(level, first) => first == first_record(before, level)
+    :closing(level, first) | :balancing(level, first, _) => first == first_record(before, level)
     :detail(record, _) => every level in 1..@record_level() {
       first_record(before, level) is some(first) and @share_keys(first, record, level)
     }

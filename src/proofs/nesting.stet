@@ -4,7 +4,7 @@ part of entries
 // How many groups are open after this mark.
 internal spec fn Mark.depth_after(self, job: Job) -> Int {
   match self {
-    :opening(level, _) => level + 1
+    :opening(level, _) | :balancing(level, _, _) => level + 1
     :closing(level, _) => level
     :detail(_, _) => job.record_level() + 1
   }
@@ -27,6 +27,7 @@ spec fn can_close(job: Job, marks: [Mark], open: [Size?]) -> Bool {
   leaves_open(job, marks, open) and match last {
     :opening(level, first) => level == 0 and first is none
     :closing(_, _) => true
+    :balancing(_, _, _) => false
     :detail(record, line) => line + 1 == job.line_count(record)
   }
 }
@@ -36,7 +37,7 @@ spec fn can_open(job: Job, marks: [Mark], open: [Size?], record: Int) -> Bool {
   leaves_open(job, marks, open) and record < job.records.size and match last {
     :opening(level, first) => if first is some(its) { its == record } else { level == 0 }
     :closing(level, _) => 1 <= level <= job.record_level()
-    :detail(_, _) => false
+    :balancing(_, _, _) | :detail(_, _) => false
   }
 }
 

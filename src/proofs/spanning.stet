@@ -4,7 +4,7 @@ part of entries
 // Whether the mark is in a group at `level`, which includes its opening and its closing.
 internal spec fn Mark.is_inside(self, level: Int) -> Bool {
   match self {
-    :opening(its, _) | :closing(its, _) => its >= level
+    :opening(its, _) | :closing(its, _) | :balancing(its, _, _) => its >= level
     :detail(_, _) => true
   }
 }

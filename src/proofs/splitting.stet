@@ -8,6 +8,7 @@ internal spec fn Costs.of(self, mark: Mark) -> Int {
   match mark {
     :opening(level, _) => @openings.get(level) else 0
     :closing(level, _) => @closings.get(level) else 0
+    :balancing(_, _, _) => 0
     :detail(record, line) => @of_lines(record, line) - @of_lines(record, line + 1)
   }
 }
@@ -30,7 +31,7 @@ spec fn Costs.to_come(self, job: Job, mark: Mark) -> Int {
   @to_close(mark.depth_after(job)) + match mark {
     :opening(level, some(record)) => @bound.overhead(level + 1) + @of_lines(record, 0)
     :detail(record, line) => @of_lines(record, line + 1)
-    :opening(_, none) | :closing(_, _) => 0
+    :opening(_, none) | :closing(_, _) | :balancing(_, _, _) => 0
   }
 }
 
