@@ -46,8 +46,8 @@ internal fn Draft.with_sum(self, line: Balancer, sum: i128) -> Draft? {
   if sum == 0 { return none }
 
   var draft = copy self
-  amount = if line.is_reversed { -sum } else { sum }
   Computed { field, picture, layout_name, .. } = line.amount
+  amount = if field.is_reversed() { -sum } else { sum }
   bytes = picture.encode(amount, field.width()) catch reason {
     draft.misfits.push(Misfit { place: @row.place, layout: layout_name, field: field.name, reason })
     return draft

@@ -1,10 +1,12 @@
 // Starts a new group wherever one of its counts or totals would overflow.
 part proofs/splitting
 
+import ./balancing { Draft, Drafter }
 import ./entries { Mark, turns_in }
 import ./grouping { Turn }
 import ./promises { Job, group_end, group_start }
 import ./rows { Row }
+import ./schema { Balancer }
 import ./tallies { Tally }
 
 // The range that a count or a total has to stay in, for each group at `level`.
@@ -19,9 +21,19 @@ internal data Bound {
 
 internal fn Bound.allows(self, sum: i128) -> Bool { @low <= sum <= @high }
 
+// What the open groups have so far.
+data Standing {
+  sums: List<i128>,              // By bound. They leave out the lines that are pending.
+  pending: List<List<Pending>>,  // By level. The file has none, since it's never split.
+}
+
+// An open group's balancing line. `row` is what it would be if the group ended now.
+data Pending { blank: Draft, sum: i128, row: Row? }
+
 // Returns the turns, with a new group opened for each record that its group has no room for.
-// `bounds` has the innermost first, since a new inner group takes room in those around it.
-internal fn split(turns: [Turn], details: [List<Row>], bounds: [Bound]) -> List<Turn> {
+internal fn split(turns: [Turn], details: [List<Row>], drafter: Drafter) -> List<Turn> {
+  spec bounds = drafter.schema.bounds
+
   // It only opens more groups. It never drops or moves a record, or merges two groups.
   claim result.size == turns.size
   claim every at, turn in result {
@@ -33,64 +45,93 @@ internal fn split(turns: [Turn], details: [List<Row>], bounds: [Bound]) -> List<
   }
 
   // A record joins a group only if all of the group's sums then stay in range.
-  claim if is_innermost_first(bounds) {
-    every at in 0..result.size {
-      every bound in bounds { bound.holds_after(result[..at + 1], details) }
-    }
+  claim every at in 0..result.size {
+    every bound in bounds { bound.holds_after(result[..at + 1], details) }
   }
 
-  var split_turns = List<Turn>(), sums = List.filled(bounds.size, i128(0))
-  for turn in turns {
-    invariant every index, bound in bounds { sums[index] == bound.open_sum(split_turns, details) }
+  var split_turns = List<Turn>()
+  var standing = Standing {
+    sums: List.filled(drafter.schema.bounds.size, i128(0)),
+    pending: List.filled(drafter.schema.balancing.size, []),
+  }
 
-    amounts = bounds.map(bound => bound.tally.of_rows(details[turn.record]))
-    opens = level_to_open(bounds, sums, amounts, turn.opens)
-    split_turns.push(Turn { record: turn.record, opens })
-    sums = List.filled_by(
-      bounds.size,
-      index => bounds[index].sum_after(sums[index], amounts[index], opens),
-    )
+  for turn in turns {
+    split_turns.push(standing.admit(turn, details[turn.record], drafter))
   }
 
   split_turns
 }
 
-// `by_keys` is the level that the record would open if every group had room.
-fn level_to_open(bounds: [Bound], sums: [i128], amounts: [i128], by_keys: Size) -> Size {
-  claim result <= by_keys
-  claim if is_innermost_first(bounds) {
-    every index, bound in bounds {
-      result <= bound.level or bound.has_room(sums, amounts, index, result)
+// Adds a record to as many of the open groups as have room for it. `by_keys` is the turn that it
+// would have if they all did.
+fn Standing.admit(edit self, by_keys: Turn, rows: [Row], drafter: Drafter) -> Turn {
+  var turn = by_keys
+  loop {
+    next = @after(turn, rows, drafter)
+    if next.has_room(drafter.schema.bounds, turn.opens) {
+      self = next
+      return turn
     }
-  }
 
-  // No group is closed while it has room.
-  claim result == by_keys or any index, bound in bounds {
-    bound.level == result
-      and any inner in result + 1..=by_keys { not bound.has_room(sums, amounts, index, inner) }
+    turn.opens -= 1
   }
+}
 
-  var opens = by_keys
+// Whether each group that's further out than `opens` would be in range if it ended now.
+fn Standing.has_room(self, bounds: [Bound], opens: Size) -> Bool {
   for index, bound in bounds {
-    if bound.level < opens
-        and not bound.allows(bound.sum_after(sums[index], amounts[index], opens)) {
-      opens = bound.level
+    if bound.level >= opens { continue }
+    if not bound.allows(@sums[index] + @to_balance(bound.tally, bound.level)) { return false }
+  }
+
+  true
+}
+
+// Returns what the pending lines add, from this level in.
+fn Standing.to_balance(self, tally: Tally, level: Size) -> i128 {
+  var sum: i128 = 0
+  for lines in @pending[level..] {
+    for line in lines {
+      if line.row is some(row) { sum += tally.of_row(row) }
     }
   }
 
-  opens
+  sum
+}
+
+fn Standing.after(self, turn: Turn, rows: [Row], drafter: Drafter) -> Standing {
+  bounds = drafter.schema.bounds
+  sums = List.filled_by(bounds.size, index => {
+    // The groups that this turn closes leave their balancing lines in those around them.
+    bound = bounds[index]
+    closed = @sums[index] + @to_balance(bound.tally, turn.opens)
+    bound.sum_after(closed, bound.tally.of_rows(rows), turn.opens)
+  })
+
+  pending = List.filled_by(@pending.size, level => {
+    lines = drafter.schema.balancing[level]
+    if level >= turn.opens {
+      lines.map(line => Pending(line, drafter.blank(line, turn.record), 0, rows))
+    } else {
+      open = @pending[level]
+      List.filled_by(open.size, at => Pending(lines[at], open[at].blank, open[at].sum, rows))
+    }
+  })
+
+  Standing { sums, pending }
+}
+
+// Returns the line once these rows have joined a group whose records added up to `before`.
+fn Pending.new(line: Balancer, take blank: Draft, before: i128, rows: [Row]) -> Pending {
+  sum = before + line.amount.tally.of_rows(rows)
+  row = blank.with_sum(line, sum).map(draft => draft.row)
+  Pending { blank, sum, row }
 }
 
 // Returns the sum for the group that a record goes in. Trailers are counted as soon as their groups
 // open, so there's always room to close them.
 fn Bound.sum_after(self, sum: i128, amount: i128, opens: Size) -> i128 {
   if opens <= @level { @overheads[@level] + amount } else { sum + @overheads[opens] + amount }
-}
-
-internal spec fn is_innermost_first(bounds: [Bound]) -> Bool {
-  every index, bound in bounds {
-    every earlier in bounds[..index] { earlier.level >= bound.level }
-  }
 }
 
 // Whether the last turn either starts a group at this bound's level, or leaves that group in range.
@@ -113,7 +154,3 @@ spec fn Bound.open_sum(self, turns: [Turn], details: [List<Row>]) -> Int {
 }
 
 internal spec fn Bound.overhead(self, level: Int) -> Int { @overheads.get(level) else 0 }
-
-spec fn Bound.has_room(self, sums: [i128], amounts: [i128], index: Int, opens: Int) -> Bool {
-  @low <= (sums.get(index) else 0) + @overhead(opens) + (amounts.get(index) else 0) <= @high
-}

@@ -304,6 +304,8 @@ internal fn Field.is_computed(self) -> Bool { not @is_supplied() and @source is 
 
 internal fn Field.is_amount(self) -> Bool { @source is :balance(_) }
 
+internal fn Field.is_reversed(self) -> Bool { @source is :balance(it) and it.is_reversed }
+
 internal fn Field.is_within(self, length: Int) -> Bool { 1 <= @first <= @last <= length }
 
 internal fn Field.overlaps(self, other: Field) -> Bool {

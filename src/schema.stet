@@ -23,7 +23,7 @@ internal data Schema {
   balancing: List<List<Balancer>>,  // By level.
   computed: List<Computed>,
   ceilings: List<Ceiling>,
-  bounds: List<Bound>,        // What starts a new group, with the innermost first.
+  bounds: List<Bound>,        // What starts a new group.
   keys: Set<Text>,            // Those of every level.
   required_keys: List<Text>,  // Those that no optional field shows, from the outside in.
   file_values: Set<Text>,
@@ -52,7 +52,7 @@ internal data Computed {
 }
 
 // A balancing line. Its amount is the field at `amount_index` in its layout.
-internal data Balancer { amount: Computed, amount_index: Size, is_reversed: Bool }
+internal data Balancer { amount: Computed, amount_index: Size }
 
 // A declared limit, with the names that a group beyond it is reported by.
 internal data Ceiling { bound: Bound, group: Text, name: Text, most: Number }
@@ -63,7 +63,6 @@ internal fn Schema.new(file: FileLayout) -> Schema {
 
   claim result.layouts == file.all_layouts()
   claim result.declared == file and result.is_faithful()
-  claim batching.is_innermost_first(result.bounds)
 
   layouts = file.all_layouts()
   file_values = Set.of(file.values)
@@ -74,7 +73,8 @@ internal fn Schema.new(file: FileLayout) -> Schema {
   balancing = balancers_of(file, layouts)
   computed = computed_fields(file)
   ceilings = ceilings_of(file, levels)
-  bounds = bounds_of(computed, ceilings, levels)
+  amounts = balancing.flat_map(lines => lines.map(line => line.amount))
+  bounds = bounds_of(computed + amounts, ceilings, levels)
 
   Schema {
     declared: proof_only(file),
@@ -147,12 +147,8 @@ fn balancers_of(file: FileLayout, layouts: [Layout]) -> List<List<Balancer>> {
 
 fn Balancer.new(layout: Layout, layouts: [Layout], file: FileLayout) -> Balancer {
   at = layout.fields.find_where(field => field.is_amount()) else panic("the line has an amount")
-  field = layout.fields[at]
-  Balancer {
-    amount: Computed(field, layout, index_of(layout, layouts), file),
-    amount_index: at,
-    is_reversed: field.source is :balance(balance) and balance.is_reversed,
-  }
+  amount = Computed(layout.fields[at], layout, index_of(layout, layouts), file)
+  Balancer { amount, amount_index: at }
 }
 
 // The amounts aren't among these. They're written first, since totals can add them up.
@@ -237,7 +233,6 @@ fn Ceiling.new(
 }
 
 fn bounds_of(computed: [Computed], ceilings: [Ceiling], levels: [Level]) -> List<Bound> {
-  claim batching.is_innermost_first(result)
   claim are_bounds_for(result, computed, ceilings, levels)
 
   var bounds =
@@ -245,7 +240,6 @@ fn bounds_of(computed: [Computed], ceilings: [Ceiling], levels: [Level]) -> List
 
   // The file and a record aren't split.
   bounds.retain(bound => 1 <= bound.level < levels.size - 1)
-  bounds.sort_by(bound => -bound.level)
   bounds
 }
 
@@ -269,12 +263,13 @@ fn bound_of(computed: Computed, levels: [Level]) -> Bound? {
   }
 
   // Splitting can't mend a negative total that has no sign, and later records still may.
-  low = if sign is :unsigned { i128.min_value() } else { -numbers.capacity(width, sign, true) }
+  low = if sign is :unsigned { -i128.max_value() } else { -numbers.capacity(width, sign, true) }
+  is_reversed = computed.field.is_reversed()
   Bound {
     level: computed.level,
     tally: computed.tally,
-    low,
-    high,
+    low: if is_reversed { -high } else { low },
+    high: if is_reversed { -low } else { high },
     overheads: overheads(computed.tally, levels),
   }
 }

@@ -82,7 +82,8 @@ fn lay_out(
   }
 
   gathered = grouping.gather(schema.levels, records)
-  turns = batching.split(gathered, details, schema.bounds)
+  drafter = Drafter { schema, records, file_values }
+  turns = batching.split(gathered, details, drafter)
   spec drafted = details
   spec is_good = is_ready and misfits.is_empty()
   proof if is_good { turns_can_nest(job, schema, gathered, turns, drafted) }
@@ -95,7 +96,7 @@ fn lay_out(
   proof if is_good { entries.outline_is_nested(job, marks_of(nested), 0) }
 
   drafting.draft_edges(schema, edit nested, records, file_values, edit misfits, job)
-  Drafter { schema, records, file_values }.draft_all(edit nested, edit misfits)
+  drafter.draft_all(edit nested, edit misfits)
   proof if is_ready and misfits.is_empty() { splits_are_in_time(job, schema, drafted, nested) }
   nested
 }

@@ -12,7 +12,6 @@ internal spec fn Schema.is_faithful(self) -> Bool {
     and are_computed_fields(@computed, file, @layouts)
     and are_ceilings(@ceilings, file, file.groups.size + 2)
     and are_bounds_for(@bounds, @computed, @ceilings, @levels)
-    and batching.is_innermost_first(@bounds)
     and (every ceiling in @ceilings {
       are_overheads(ceiling.bound.overheads, ceiling.bound.tally, @levels)
     })

@@ -1,0 +1,105 @@
+// A record joins a group only if there's still room for the balancing lines.
+import fixedwidth {
+  Field, FileLayout, Format, Group, Sign, literal, max_count, max_total, number, text, whole,
+}
+import ./helpers { layout, lines_of, misfits_in }
+import ./offsets { balancing, batch, code, credits, journal, pay, payments, post }
+
+const two_batches: List<Text> = [
+  "C010101", "C020102", "D030903", "T030300301", "C030104", "D030905", "T020300300",
+]
+
+fn with_most_details(most: Int) -> FileLayout {
+  FileLayout { ..payments(), groups: [Group { ..batch(), limits: [max_count(most)] }] }
+}
+
+test "a limit on a count leaves room for the offset" {
+  expect lines_of(with_most_details(3), credits([10, 20, 30])) == two_batches
+}
+
+test "a record that leaves no room in an empty batch is reported" {
+  expect misfits_in(with_most_details(1), credits([10]))
+    == ["group from records[0], batch, count: is beyond its limit of 1"]
+}
+
+test "a limit on a total includes the offset" {
+  var file = payments()
+  file.groups[0].limits = [max_total("amount", whole(1000))]
+  expect lines_of(file, credits([300, 200, 1]))
+    == ["C300101", "C200102", "D500903", "T035005001", "C001104", "D001905", "T020010010"]
+}
+
+test "a section leaves room for the offsets of its batches" {
+  var file = with_most_details(3)
+  trailer = layout("section end", 3, [literal(1, 1, "S"), number("details", 2, 3).count()])
+  file.groups.insert(0, Group { name: "section", trailer, limits: [max_count(5)] })
+  expect lines_of(file, credits([10, 20, 30, 40]))
+    == two_batches + ["S05", "C040106", "D040907", "T020400400", "S02"]
+}
+
+test "a batch ends before its amount would overflow" {
+  records = [post("OPS", 60), post("LAB", 7), post("OPS", -2), post("LAB", -7), post("OPS", 50)]
+  expect lines_of(journal(:leading), records)
+    == ["P+60", "P-02", "X-58OPS", "T+00", "P+50", "X-50OPS", "T+00", "P+07", "P-07", "T+00"]
+}
+
+// Returns the lines of a journal that has no trailer, so that only its contra can start a batch.
+fn contras(sign: Sign, amounts: [Int]) -> Text {
+  var file = journal(sign)
+  file.groups[0].trailer = none
+  lines_of(file, amounts.map(amount => post("A", amount))).map(line => line[..4]).join(" ")
+}
+
+test contras {
+  :minus, [98, 1, 1]                => "P+98 P+01 X-99 P+01 X-01"
+  :minus, [-98, -1, -1]             => "P-98 P-01 P-01 X100"
+  :unsigned, [99, 99, -99, -99, -1] => "P+99 P+99 P-99 P-99 P-01 X001"
+}
+
+test "a negative amount with no sign is reported once, when its batch ends" {
+  expect misfits_in(journal(:unsigned), [post("OPS", 60), post("OPS", -2), post("OPS", 5)])
+    == ["group from records[0], contra, amount: is negative, and the field has no sign"]
+}
+
+test "a line that's left out needs no room" {
+  var file = journal(:leading)
+  file.groups[0].limits = [max_count(2)]
+  expect lines_of(file, [post("OPS", 5), post("OPS", -5), post("OPS", 1)])
+    == ["P+05", "P-05", "T+00", "P+01", "X-01OPS", "T+00"]
+}
+
+test "an amount that's too much for one record is reported, unless the next brings it back" {
+  var file = journal(:leading)
+  file.groups[0].balancing[0].fields[1].last = 3
+  expect misfits_in(file, [post("OPS", 60)])
+    == ["group from records[0], contra, amount: needs 3 columns, and has 2"]
+  expect lines_of(file, [post("OPS", 60), post("OPS", -55)]) == ["P+60", "P-55", "X-5 OPS", "T+00"]
+}
+
+test "a limit can select a balancing line by the key that it shows" {
+  var file = journal(:leading)
+  file.groups[0].limits = [max_total("amount", whole(10), :having("dept", ["LAB"]))]
+  expect lines_of(file, [post("OPS", 6), post("OPS", 6), post("LAB", 6), post("LAB", 6)])
+    == ["P+06", "P+06", "X-12OPS", "T+00", "P+06", "X-06LAB", "T+00", "P+06", "X-06LAB", "T+00"]
+}
+
+test "a batch ends before a total on its balancing line would overflow" {
+  var file = payments()
+  file.groups[0].balancing[0].fields[3] = number("again", 6, 7).total("amount")
+  expect lines_of(file, credits([60, 39, 1])).filter(line => line.starts_with("D"))
+    == ["D099999", "D001901"]
+}
+
+test "a section stays open if a new batch would bring it back in range" {
+  var file = payments()
+  file.groups[0].balancing[0].fields[2] = number("bank", 5, 5, sign: :overpunch).fixed(whole(-2))
+  file.groups[0].trailer = none
+  section = Group {
+    name: "section",
+    trailer: layout("section end", 1, [literal(1, 1, "S")]),
+    limits: [max_total("bank", whole(1))],
+  }
+
+  file.groups.insert(0, section)
+  expect lines_of(file, credits([1, 1, 1, 1])).map(line => line[..1]).join("") == "CCCDCDS"
+}
