@@ -180,8 +180,8 @@ internal fn FileLayout.all_layouts(self) -> List<Layout> {
 }
 
 internal fn FileLayout.all_balancing(self) -> List<Layout> {
-  var layouts = List<Layout>()
-  for group in @levels() { layouts.extend(group.balancing) }
+  var layouts = copy @balancing
+  for group in @groups { layouts.extend(group.balancing) }
   layouts
 }
 

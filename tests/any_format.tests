@@ -9,7 +9,8 @@ import ./random_formats { Sample, sample }
 // file, which is -1, to the record itself.
 data Seat { record: Int, path: List<Int> }
 
-// A line, or the start of a group, with the path of what it's directly inside.
+// A line, or the start of a group, with the path of what it's directly inside. A balancing line is
+// inside a record of its own, whose number is below -1.
 data Item {
   path: List<Int>,
   name: Text,
@@ -22,7 +23,8 @@ data Item {
 type Outcome = written(List<(Place, Text)>) | refused(List<Text>)
 
 fn levels(file: FileLayout) -> List<Group> {
-  [Group { name: "file", header: file.header, trailer: file.trailer, limits: file.limits }]
+  FileLayout { header, balancing, trailer, limits, .. } = file
+  [Group { name: "file", header, balancing, trailer, limits }]
     + file.groups
     + [Group { name: "record" }]
 }
@@ -69,11 +71,33 @@ fn lay_out(given: Sample, path: List<Int>, seats: [Seat]) -> List<Item> {
     }
   }
 
+  for index, layout in group.balancing {
+    amount = amount_for(layout, items) else continue
+    values = [amount] + shared
+    items.push(Item { path: path + [-2 - index], name: layout.name, layout, place, values })
+  }
+
   if group.trailer is some(layout) {
     items.push(Item { path, name: layout.name, layout, place, values: shared })
   }
 
   items
+}
+
+fn is_balancing(item: Item) -> Bool { item.path[item.path.size - 1] < -1 }
+
+// Returns the name and the value of a balancing line's amount, or none if that's zero.
+fn amount_for(layout: Layout, group: [Item]) -> (Text, Value)? {
+  for field in layout.fields {
+    :balance(balance) = field.source else continue
+    measure = Measure { of: balance.of, field: balance.field }
+    sum = group.sum(item => if item.place is :record(_, _) { share_of(item, measure) } else { 0 })
+    if sum != 0 {
+      return (field.name, whole(if balance.is_reversed { -sum } else { sum }))
+    }
+  }
+
+  none
 }
 
 // Returns what a field's columns have, or none if it doesn't fit.
@@ -110,7 +134,7 @@ fn field_of(item: Item, name: Str) -> Field? {
 }
 
 fn share_of(item: Item, measure: Measure) -> Int {
-  is_detail = item.place is :record(_, _)
+  is_detail = item.place is :record(_, _) or is_balancing(item)
   is_selected = match measure.of {
     :details => is_detail
     :lines => item.layout is not none
@@ -122,6 +146,7 @@ fn share_of(item: Item, measure: Measure) -> Int {
   if not is_selected { return 0 }
   name = measure.field else return 1
   field = field_of(item, name) else return 0
+  if field.source is :fixed(:number(fixed)) { return fixed.units }
   some(:number(number)) = value_in(item.values, name) else return 0
   if supplied(item, field) is none { 0 } else { number.units }
 }
@@ -140,13 +165,12 @@ fn coverage(file: FileLayout, layout: Layout, field: Field, level: Int) -> (Meas
     :summary(measure) | :hash(measure) => (measure, level)
     :block_count => (Measure { of: :lines }, 0)
     :sequence(sequence) => {
-      name = match sequence.within {
-        :file => "file"
-        :group(group) => group[..]
-        :record => "record"
+      within = match sequence.within {
+        :file => 0
+        :group(name) => try levels(file).find_where(group => group.name == name)
+        :record => level
       }
 
-      within = try levels(file).find_where(group => group.name == name)
       (Measure { of: sequence.of else :named([layout.name]) }, within)
     }
     :supplied | :optional(_) | :fixed(_) | :balance(_) => none
@@ -179,6 +203,7 @@ fn has_room(file: FileLayout, items: [Item], path: [Int]) -> Bool {
   var lines = file.details.map(layout => (layout, all_levels.size - 1))
   for level, group in all_levels {
     lines.extend([group.header, group.trailer].filter_map(edge => edge.map(it => (it, level))))
+    lines.extend(group.balancing.map(layout => (layout, all_levels.size - 1)))
   }
 
   for (layout, line_level) in lines {
@@ -187,14 +212,30 @@ fn has_room(file: FileLayout, items: [Item], path: [Int]) -> Bool {
       if level != path.size - 1 or field.source is :hash(_) { continue }
       var number = sum_in(items, path, measure)
       if field.source is :sequence(sequence) { number += Int(sequence.start) - 1 }
-
-      // A negative total with no sign starts no group.
-      if number < 0 and field.picture is :number(picture) and picture.sign is :unsigned { continue }
-      if columns(field, whole(number)) is none { return false }
+      if is_too_large(field, number) { return false }
     }
   }
 
-  not all_levels[path.size - 1].limits.any(limit => is_beyond(limit, items, path))
+  own = items.filter(item => is_balancing(item) and item.path[..item.path.size - 1] == path)
+  not own.any(has_too_large_sum)
+    and not all_levels[path.size - 1].limits.any(limit => is_beyond(limit, items, path))
+}
+
+// A negative number with no sign starts no group.
+fn is_too_large(field: Field, number: Int) -> Bool {
+  if number < 0 and field.picture is :number(picture) and picture.sign is :unsigned { return false }
+  columns(field, whole(number)) is none
+}
+
+// Whether a balancing line's amount, or a total of just that line, is too large for its field.
+fn has_too_large_sum(line: Item) -> Bool {
+  layout = line.layout else return false
+  layout.fields.any(field => match field.source {
+    :balance(_) =>
+      value_in(line.values, field.name) is some(:number(it)) and is_too_large(field, it.units)
+    :summary(measure) => is_too_large(field, share_of(line, measure))
+    else => false
+  })
 }
 
 // Each record joins as many of the last one's groups as have its keys, and room for it.
@@ -230,7 +271,8 @@ fn plan(given: Sample) -> List<Seat> {
 // Returns a misfit for each key that a record lacks, unless an optional field shows that key.
 fn missing_keys(given: Sample) -> List<Text> {
   edges = levels(given.file).flat_map(group => [group.header, group.trailer].filter_map(it => it))
-  fields = (given.file.details + edges).flat_map(layout => layout.fields)
+  balancing = levels(given.file).flat_map(group => group.balancing)
+  fields = (given.file.details + edges + balancing).flat_map(layout => layout.fields)
   var misfits = List<Text>()
   for key in given.file.groups.flat_map(group => group.keys) {
     if fields.any(field => field.name == key and field.source is :optional(_)) { continue }
@@ -284,7 +326,7 @@ fn actual(given: Sample) -> Outcome {
 }
 
 test "any format's lines or misfits are the model's" (seed: u64) {
-  given = sample(seed)
+  given = sample(seed, each(false, true))
   expect actual(given) == modeled(given)
 }
 
@@ -301,7 +343,7 @@ fn is_split_at(given: Sample, seats: [Seat], level: Int) -> Bool {
 test "the samples include refusals, and files that are split at each level" {
   var refused = 0, splits = [0; 4]
   for seed in 0..400 {
-    given = sample(u64(seed))
+    given = sample(u64(seed), false)
     outcome = actual(given)
     expect outcome == modeled(given)
     if outcome is :refused(_) {
@@ -314,4 +356,24 @@ test "the samples include refusals, and files that are split at each level" {
   }
 
   expect 40 <= refused <= 200 and splits.all(count => count > 0)
+}
+
+test "the samples with balancing lines include refusals, and splits that only those lines cause" {
+  var refused = 0, balanced = 0, moved = 0
+  for seed in 0..300 {
+    given = sample(u64(seed), true)
+    outcome = actual(given)
+    expect outcome == modeled(given)
+    :written(lines) = outcome else {
+      refused += 1
+      continue
+    }
+
+    balanced += Int(lines.any(line => line.1.contains("balance")))
+    var plain = copy given
+    for edit group in plain.file.groups { group.balancing.clear() }
+    moved += Int(plan(plain) != plan(given))
+  }
+
+  expect refused >= 30 and balanced >= 60 and moved >= 20
 }

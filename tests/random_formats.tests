@@ -9,9 +9,9 @@ import ./helpers { layout }
 
 pub data Sample { file: FileLayout, records: List<Record>, values: List<(Text, Value)> }
 
-pub fn sample(seed: u64) -> Sample {
+pub fn sample(seed: u64, has_balancing: Bool) -> Sample {
   var rng = random.new(seed)
-  file = declaration(edit rng)
+  file = declaration(has_balancing, edit rng)
   has_misfits = rng.chance(0.15)
   lowest = pick([0, 0, -9], edit rng)
   var records = List<Record>()
@@ -22,7 +22,7 @@ pub fn sample(seed: u64) -> Sample {
 fn pick<T: Copy>(choices: [T], edit rng: Rng) -> T { choices[rng.below(choices.size)] }
 
 // The lines and groups come first, since the computed fields and the limits refer to them.
-fn declaration(edit rng: Rng) -> FileLayout {
+fn declaration(has_balancing: Bool, edit rng: Rng) -> FileLayout {
   var levels: List<Group> = [Group { name: "file" }], shared: List<Text> = ["sender"]
   for level in 1..1 + rng.below(5) {
     keys = List.filled_by(rng.below(4), at => "key {level}.{at}")
@@ -38,6 +38,11 @@ fn declaration(edit rng: Rng) -> FileLayout {
     if rng.chance(0.7) {
       group.trailer = showing("{group.name} trailer", shared, edit rng)
     }
+
+    while has_balancing and group.balancing.size < 3 and rng.chance(0.4) {
+      name = "{group.name} balance {group.balancing.size}"
+      group.balancing.push(balancing(showing(name, shared, edit rng), edit rng))
+    }
   }
 
   var details = ["item", "fee", "note"].map(name => showing(name, shared, edit rng))
@@ -51,15 +56,21 @@ fn declaration(edit rng: Rng) -> FileLayout {
   for level, edit group in levels {
     if edit group.header is some(header) { add_computed(edit header, level, names, edit rng) }
     if edit group.trailer is some(trailer) { add_computed(edit trailer, level, names, edit rng) }
+    for edit line in group.balancing {
+      add_computed_to_balancing(edit line, level, names, edit rng)
+    }
+
     while rng.chance(0.3) { group.limits.push(limit(level, names, edit rng)) }
   }
 
   edges = levels.flat_map(group => [group.header, group.trailer].filter_map(edge => edge))
-  has_sender = (details + edges).any(line => line.fields.any(field => field.name == "sender"))
+  lines = details + edges + levels.flat_map(group => group.balancing)
+  has_sender = lines.any(line => line.fields.any(field => field.name == "sender"))
   var file = FileLayout {
     details,
     groups: levels[1..],
     header: levels[0].header,
+    balancing: levels[0].balancing,
     trailer: levels[0].trailer,
     limits: levels[0].limits,
     values: if has_sender { ["sender"] } else { [] },
@@ -84,6 +95,38 @@ fn showing(name: Str, shared: [Text], edit rng: Rng) -> Layout {
   }
 
   line
+}
+
+// Gives a line an amount. Totals add up either that, or else a fixed number.
+fn balancing(take line: Layout, edit rng: Rng) -> Layout {
+  if rng.chance(0.7) {
+    add_field(edit line, text("code", 1, 1).fixed(:text(pick(["a", "b"], edit rng))))
+  }
+
+  name = pick(["amount", "amount", "sum"], edit rng)
+  if name == "sum" {
+    add_field(edit line, number("amount", 1, 2, sign: :minus).fixed(whole(rng.between(-9, 9))))
+  }
+
+  sign = pick([Sign.unsigned, :minus, :trailing], edit rng)
+  is_reversed = rng.chance(if sign is :unsigned { 0.1 } else { 0.5 })
+  field = number(name, 1, rng.between(2, 3) + Int(sign is :trailing), sign: sign)
+  add_field(edit line, field.balance("amount", amounts(edit rng), is_reversed))
+  line
+}
+
+// A balancing line is in the groups down to its own, and is also a record by itself.
+fn add_computed_to_balancing(edit line: Layout, level: Int, levels: [Group], edit rng: Rng) {
+  field = number("computed", 1, 2, sign: :minus)
+  of_itself = pick([Selection.details, :lines, :named([line.name, "fee"])], edit rng)
+  within = rng.between(0, level)
+  add_field(edit line, match rng.below(6) {
+    0 => field.count(of_itself)
+    1 => field.sequence(:record, of_itself)
+    2 => field.total("amount", amounts(edit rng))
+    3 => field.sequence(scope(within, levels))
+    else => field.sequence(scope(within, levels), selection(within, levels, edit rng))
+  })
 }
 
 // Moves a field that starts in column 1 to the end of the line, after a gap.
@@ -150,6 +193,8 @@ fn selection(level: Int, levels: [Group], edit rng: Rng) -> Selection {
     for edge in [group.header, group.trailer] {
       if edge is some(line) { names.push(line.name) }
     }
+
+    for line in group.balancing { names.push(line.name) }
   }
 
   match rng.below(5) {
