@@ -1,10 +1,18 @@
 // The layout of a US ACH file of PPD entries, such as a payroll. A real one also has to follow its
 // bank's rules.
 import fixedwidth {
-  Blocks, Field, FileLayout, Group, Layout, Selection, date, digits, literal, number, text,
+  Blocks, Field, FileLayout, Group, Layout, Selection, date, digits, literal, number, text, whole,
 }
 
-pub fn file_layout() -> FileLayout {
+// The company's own account, which pays for the entries.
+pub data Funding { routing: Int, account: Text }
+
+// With `funding`, the file is balanced: each batch ends with a debit of that account.
+pub fn file_layout(funding: Funding? = none) -> FileLayout {
+  // The entries and the offsets share one run of trace numbers.
+  traced = Selection.named(if funding is none { ["entry"] } else { ["entry", "offset"] })
+  offsets: List<Layout> = if funding is some(it) { [offset(it, traced)] } else { [] }
+
   FileLayout {
     values: ["bank routing", "bank id", "bank name", "company id", "company", "created"],
     header: line("file header", [
@@ -16,8 +24,8 @@ pub fn file_layout() -> FileLayout {
       text("bank name", 41, 63, :cut),
       text("company", 64, 86, :cut),
     ]),
-    groups: [batch()],
-    details: [entry(), addenda()],
+    groups: [Group { ..batch(), balancing: offsets }],
+    details: [entry(traced), addenda(traced)],
     trailer: line("file control", [
       literal(1, 1, "9"),
       number("batches", 2, 7).count(:named(["batch"])),
@@ -61,7 +69,7 @@ fn batch() -> Group {
   }
 }
 
-fn entry() -> Layout {
+fn entry(traced: Selection) -> Layout {
   line("entry", [
     literal(1, 1, "6"),
     number("code", 2, 3),
@@ -73,16 +81,31 @@ fn entry() -> Layout {
     text("name", 55, 76, :cut),
     number("addenda", 79, 79).count(:named(["addenda"])),
     digits("bank id", 80, 87),
-    number("trace", 88, 94).sequence(),
+    number("trace", 88, 94).sequence(of: traced),
   ])
 }
 
-fn addenda() -> Layout {
+fn addenda(traced: Selection) -> Layout {
   line("addenda", [
     literal(1, 3, "705"),
     text("note", 4, 83, :cut),
     number("addenda number", 84, 87).sequence(:record),
-    number("entry's trace", 88, 94).sequence(of: :named(["entry"])),
+    number("entry's trace", 88, 94).sequence(of: traced),
+  ])
+}
+
+fn offset(funding: Funding, traced: Selection) -> Layout {
+  line("offset", [
+    literal(1, 1, "6"),
+    number("code", 2, 3).fixed(whole(27)),  // A debit of a checking account.
+    number("routing", 4, 11).fixed(whole(funding.routing / 10)),
+    number("check digit", 12, 12).fixed(whole(funding.routing % 10)),
+    text("account", 13, 29).fixed(:text(funding.account)),
+    number("amount", 30, 39, 2).balance("amount", credits()),
+    text("company", 55, 76, :cut),
+    number("addenda", 79, 79).count(:named(["addenda"])),
+    digits("bank id", 80, 87),
+    number("trace", 88, 94).sequence(of: traced),
   ])
 }
 

@@ -48,9 +48,8 @@ fn payroll(format: Format, payments: [Payment]) -> Text {
   format.write(payments.map(payment => as_record(payment, payday)), values).text()
 }
 
-fn main() {
-  format = Format(ach.file_layout())
-  file = payroll(format, [
+fn sample_payments() -> List<Payment> {
+  [
     Payment { name: "ANN LEE", routing: 987654320, account: "1001", pay: 2150.75 },
     Payment {
       name: "BO DIAZ",
@@ -66,9 +65,12 @@ fn main() {
       account: "31415",
       pay: 1980,
     },
-  ])
+  ]
+}
 
-  for line in file.lines() { Console.print(line) }
+fn main() {
+  format = Format(ach.file_layout())
+  for line in payroll(format, sample_payments()).lines() { Console.print(line) }
 
   _ = payroll(format, [
     Payment { name: "ZOË PARK", routing: 987654320, account: "1002", pay: -5 },

@@ -1,12 +1,12 @@
 // Writes an ACH file with one entry more than a batch can count, and audits its text as a bank
-// would.
-import fixedwidth { Format, Record, Value, whole }
+// would. Then it does the same with an offset in each batch.
+import fixedwidth { FileLayout, Format, Record, Value, whole }
 import time
 import ../demo/ach
 
 const entry_count = 1_000_000
 
-data Sums { entries: Int = 0, routing: Int = 0, credits: Int = 0 }
+data Sums { entries: Int = 0, routing: Int = 0, debits: Int = 0, credits: Int = 0 }
 
 fn entry(index: Int, today: time.Date) -> Record {
   Record("entry", [
@@ -28,12 +28,13 @@ fn number_in(line: Str, first: Int, last: Int) -> Int {
 fn Sums.add(edit self, line: Str) {
   @entries += 1
   @routing = (@routing + number_in(line, 4, 11)) % 10_000_000_000
-  @credits += number_in(line, 30, 39)
+  amount = number_in(line, 30, 39)
+  if line.starts_with("627") { @debits += amount } else { @credits += amount }
 }
 
-// Returns the number of entries in each batch.
-fn audit(contents: Str) -> List<Int> {
-  var batch = Sums {}, file = Sums {}, batch_sizes = List<Int>()
+// Returns the sums of each batch.
+fn audit(contents: Str) -> List<Sums> {
+  var batch = Sums {}, file = Sums {}, batches = List<Sums>()
   lines = contents.lines()
   for line in lines {
     if line.size != 94 { panic("wrong length: {line}") }
@@ -45,16 +46,18 @@ fn audit(contents: Str) -> List<Int> {
       shown = Sums {
         entries: number_in(line, 5, 10),
         routing: number_in(line, 11, 20),
+        debits: number_in(line, 21, 32),
         credits: number_in(line, 33, 44),
       }
 
       if shown != batch { panic("wrong batch control: {line}") }
-      batch_sizes.push(batch.entries)
+      batches.push(batch)
       batch = Sums {}
     } else if line.starts_with("90") {
       shown = Sums {
         entries: number_in(line, 14, 21),
         routing: number_in(line, 22, 31),
+        debits: number_in(line, 32, 43),
         credits: number_in(line, 44, 55),
       }
 
@@ -64,11 +67,10 @@ fn audit(contents: Str) -> List<Int> {
     }
   }
 
-  batch_sizes
+  batches
 }
 
-fn main() {
-  today = time.Date.of(2027, 1, 7) else panic("that's a date")
+fn written(take file: FileLayout, records: [Record], today: time.Date) -> Text {
   values: List<(Text, Value)> = [
     ("bank routing", :text("123456780")),
     ("bank id", :text("12345678")),
@@ -78,11 +80,26 @@ fn main() {
     ("created", :date(today)),
   ]
 
-  records = List.filled_by(entry_count, index => entry(index, today))
   start = Clock.monotonic()
-  contents = Format(ach.file_layout()).write(records, values).text()
+  contents = Format(file).write(records, values).text()
   Console.print("wrote {contents.size} bytes in {Clock.monotonic() - start}")
+  contents
+}
 
-  batch_sizes = audit(contents)
+fn main() {
+  today = time.Date.of(2027, 1, 7) else panic("that's a date")
+  records = List.filled_by(entry_count, index => entry(index, today))
+  plain = audit(written(ach.file_layout(), records, today))
+  batch_sizes = plain.map(batch => batch.entries)
   if batch_sizes != [999_999, 1] { panic("wrong batches: {batch_sizes}") }
+
+  // An offset holds less than 100 million dollars, and the entries come to almost 2,500 million.
+  funding = ach.Funding { routing: 123456780, account: "5500" }
+  balanced = audit(written(ach.file_layout(funding), records, today))
+  if balanced.size != 25
+      or balanced.any(batch => batch.debits != batch.credits)
+      or balanced.sum(batch => batch.entries - 1) != entry_count
+      or balanced.sum(batch => batch.credits) != plain.sum(batch => batch.credits) {
+    panic("wrong balanced batches: {balanced}")
+  }
 }
