@@ -1,32 +1,122 @@
 // Writes each group's balancing lines, from the rows of its records.
-import ./drafting
-import ./entries { Entry }
+part proofs/amounts
+
+import ./computing { have_same_shares }
+import ./drafting { are_drafted, is_drafted, is_row_of_group }
+import ./entries { Entry, Mark, have_their_shapes, marks_of }
+import ./layouts { Field, FileLayout, Layout, Reach }
+import ./promises {
+  Job, balancing_at, columns, details_in, fits_number, group_end, group_start, has_amount,
+  is_amount, measure_in, units_in,
+}
+import ./numbers
+import ./reading { is_printable, number_in }
 import ./records { Record }
 import ./results { Misfit }
 import ./rows { Row, Values }
 import ./schema { Balancer, Computed, Schema }
+import ./tallies
 
 // All that a balancing line's fields can show, apart from its sums.
-internal data Drafter { schema: read Schema, records: [Record], file_values: read Values }
+internal data Drafter {
+  schema: read Schema,
+  records: [Record],
+  file_values: read Values,
+  job: ProofOnly<Job>,
+}
 
 // A balancing line, and the misfits that it has if it's written.
 internal data Draft { row: Row, misfits: List<Misfit> }
 
 // Gives each balancing line its row, unless its amount is zero.
 internal fn Drafter.draft_all(self, edit nested: [Entry], edit misfits: List<Misfit>) {
+  spec is_ready = @can_balance(old nested)
+
+  claim if have_their_shapes(old nested, @schema.layouts) {
+    have_their_shapes(nested, @schema.layouts)
+  }
+
+  claim (old misfits).is_prefix_of(misfits) and differ_in_balancing(old nested, nested)
+  claim if is_ready and (misfits.is_empty() or @job.has_good_values()) {
+    @has_balanced(nested)
+      and (misfits.size == old misfits.size) == @do_amounts_fit(nested, nested.size)
+  }
+
   for at in 0..nested.size {
+    invariant (old misfits).is_prefix_of(misfits) and differ_in_balancing(old nested, nested)
+    invariant nested[at..] == (old nested)[at..]
+    invariant if have_their_shapes(old nested, @schema.layouts) {
+      have_their_shapes(nested, @schema.layouts)
+    }
+
+    invariant if is_ready and (misfits.is_empty() or @job.has_good_values()) {
+      are_drafted(@job, nested)
+        and (every done in 0..at { @is_done(nested[done], old nested, done) })
+        and (misfits.size == old misfits.size) == @do_amounts_fit(old nested, at)
+    }
+
     :balancing(level, first_record, index) = nested[at].mark else continue
     line = @schema.balancing[level][index]
     (start, end) = entries.group_around(nested, level, at)
     sum = line.amount.tally.of_entries(nested[start..end])
-    draft = @blank(line, first_record).with_sum(line, sum) else continue
-    misfits.extend(draft.misfits)
-    nested[at].row = draft.row
+    proof if is_ready and are_drafted(@job, nested) { sum_is_kept(self, old nested, nested, at) }
+    prove if is_ready and are_drafted(@job, nested) { sum == @sum_at(old nested, at) }
+    @draft_line(line, first_record, sum, edit nested[at], edit misfits)
   }
+
+  proof if is_ready and (misfits.is_empty() or @job.has_good_values()) {
+    all_are_done(self, old nested, nested)
+  }
+}
+
+fn Drafter.draft_line(
+  self,
+  line: Balancer,
+  first_record: Size?,
+  sum: i128,
+  edit entry: Entry,
+  edit misfits: List<Misfit>,
+) {
+  spec is_ready = @is_ready()
+    and @job.exists(old entry.mark)
+    and @line_at(old entry.mark) == some(line)
+    and (old entry).row is none
+    and (old entry).mark is :balancing(_, first, _)
+    and first == first_record
+
+  claim (old misfits).is_prefix_of(misfits) and entry.mark == old entry.mark
+  claim if (old entry).has_its_shape(@schema.layouts) { entry.has_its_shape(@schema.layouts) }
+  claim if is_ready { entry.row == @row_at(entry.mark, sum) }
+  claim if is_ready and (misfits.is_empty() or @job.fits_at(entry.mark)) {
+    is_drafted(@job, entry)
+      and has_amount(entry, line.amount.field, amount_for(line, sum))
+      and (misfits.size == old misfits.size) == takes(line, sum)
+  }
+
+  blank = @blank(line, first_record)
+  proof if is_ready { line_is_as_declared(self, entry.mark, line) }
+  draft = blank.with_sum(line, sum) else return
+  proof if is_ready and blank.misfits.is_empty() {
+    amount_reads_back(self, entry.mark, line, blank, draft, amount_for(line, sum))
+  }
+
+  misfits.extend(draft.misfits)
+  entry.row = draft.row
 }
 
 // Returns the line of the group that starts with this record, with no amount yet.
 internal fn Drafter.blank(self, line: Balancer, first_record: Size?) -> Draft {
+  spec layout = @schema.layouts[line.amount.layout]
+
+  claim result.row.layout == line.amount.layout and result.row.has_its_shape(@schema.layouts)
+  claim if @is_ready() and result.misfits.is_empty() {
+    is_row_of_group(@job, result.row, layout, first_record)
+  }
+
+  claim if @is_ready() and @job.fits_in(layout, :closing(0, first_record)) {
+    result.misfits.is_empty()
+  }
+
   var misfits = List<Misfit>()
   row = drafting.draft_for_group(
     @schema,
@@ -35,6 +125,7 @@ internal fn Drafter.blank(self, line: Balancer, first_record: Size?) -> Draft {
     @records,
     @file_values,
     edit misfits,
+    @job,
   )
 
   Draft { row, misfits }
@@ -43,6 +134,9 @@ internal fn Drafter.blank(self, line: Balancer, first_record: Size?) -> Draft {
 // Returns the line for records that add up to `sum`, or none if it's left out. An amount that
 // doesn't fit stays blank, and so is added to no total.
 internal fn Draft.with_sum(self, line: Balancer, sum: i128) -> Draft? {
+  claim (result is none) == (sum == 0)
+  claim if result is some(draft) { is_with_amount(draft, self, line, amount_for(line, sum)) }
+
   if sum == 0 { return none }
 
   var draft = copy self

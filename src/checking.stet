@@ -5,7 +5,7 @@ import ./layouts {
 }
 import ./numbers
 import ./promises {
-  covers, is_given, is_key, most_units, places_in, places_measured, takes_file_values,
+  covers, details_in, is_given, is_key, most_units, places_in, places_measured, takes_file_values,
 }
 import ./tallies { can_measure, has_given_condition }
 
@@ -111,6 +111,9 @@ fn check_amount(selection: Selection, layout: Layout, file: FileLayout) {
 
 fn check_amount_counts(file: FileLayout, edit mistakes: List<Text>) {
   claim mistakes.size >= old mistakes.size
+  claim if mistakes.size == old mistakes.size {
+    every layout in file.listed_balancing() { layout.has_one_amount() }
+  }
 
   for layout in file.all_balancing() {
     count = layout.fields.count(field => field.is_amount())
@@ -156,10 +159,12 @@ fn check_reach(selection: Selection, level: Size, file: FileLayout) {
 
 // Returns a limit in the units of what it measures.
 internal fn units_of_limit(limit: Limit, level: Size, file: FileLayout) -> i128 {
+  spec details = details_in(file, :level(level))
+
   claim if succeeds {
-    most_units(file, limit) == some(result)
-      and places_measured(file, limit.measure) is some(places)
-      and can_measure(file, limit.measure, places)
+    most_units(file, limit, level) == some(result)
+      and places_measured(details, limit.measure) is some(places)
+      and can_measure(details, limit.measure, places)
   }
 
   places = places_of(limit.measure, :level(level), file)
@@ -172,7 +177,8 @@ internal fn units_of_limit(limit: Limit, level: Size, file: FileLayout) -> i128 
 // was meant to cover, as a misspelled name would.
 fn places_of(measure: Measure, reach: Reach, file: FileLayout) -> Places {
   claim if succeeds {
-    can_measure(file, measure, result) and places_measured(file, measure) == some(result)
+    can_measure(details_in(file, reach), measure, result)
+      and places_measured(details_in(file, reach), measure) == some(result)
   }
 
   details = file.details_in(reach)
@@ -228,7 +234,7 @@ fn check_texts_can_add(selection: Selection, addend: Str, details: [Layout]) {
 
 // `details` has the layouts that count as details for it.
 fn check_selection(selection: Selection, details: [Layout], file: FileLayout) {
-  claim if succeeds { has_given_condition(file, selection) }
+  claim if succeeds { has_given_condition(details, selection) }
 
   match selection {
     :lines => {}

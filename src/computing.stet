@@ -3,10 +3,11 @@ part proofs/filling, proofs/fitting, proofs/limiting
 
 import ./drafting { are_drafted, is_drafted }
 import ./entries { Entry, end_of, have_their_shapes, is_nested, marks_of }
-import ./layouts { Field, Layout, Limit, Measure }
+import ./layouts { Field, Layout, Limit, Measure, Reach }
 import ./numbers
 import ./promises {
-  Job, are_sums_within, columns, group_end, is_given, limits_at, measure_in, number_due, summary_of,
+  Job, are_sums_within, columns, details_in, group_end, is_amount, is_given, reach_of, limits_at,
+  measure_in, number_due, summary_of,
 }
 import ./reading { is_printable, number_in }
 import ./results { Misfit, Place }
@@ -28,7 +29,7 @@ internal fn fill_all(
 
   claim (old misfits).is_prefix_of(misfits) and marks_of(nested) == marks_of(old nested)
   claim if is_ready { are_drafted(job, nested) }
-  claim if is_ready and misfits.is_empty() { job.has_right_numbers(nested) }
+  claim if is_ready and misfits.is_empty() { has_right_tallies(job, nested) }
   claim if is_ready and job.do_numbers_fit(old nested) { misfits.size == old misfits.size }
   claim if is_ready { have_same_shares(job, old nested, nested) }
 
@@ -72,7 +73,9 @@ fn fill_field(
   edit nested: [Entry],
   edit misfits: List<Misfit>,
 ) {
-  spec is_ready = block_lines >= 1 and is_nested(marks_of(old nested), computed.level)
+  spec is_ready = block_lines >= 1
+    and not is_amount(computed.field)
+    and is_nested(marks_of(old nested), computed.level)
 
   claim differ_only_in(computed, old nested, nested) and (old misfits).is_prefix_of(misfits)
   claim if is_ready and misfits.is_empty() {

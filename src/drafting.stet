@@ -152,9 +152,7 @@ internal fn draft_edges(
   }
 
   claim (old misfits).is_prefix_of(misfits) and marks_of(entries) == marks_of(old entries)
-  claim every at, entry in entries {
-    entry.mark is not :detail(_, _) or entry == (old entries)[at]
-  }
+  claim every at, entry in entries { not entry.mark.is_detail() or entry == (old entries)[at] }
 
   claim if is_ready
       and misfits.is_empty()
@@ -185,7 +183,7 @@ fn draft_edge(
 
   claim if (old entry).has_its_shape(schema.layouts) { entry.has_its_shape(schema.layouts) }
   claim (old misfits).is_prefix_of(misfits) and entry.mark == old entry.mark
-  claim if entry.mark is :detail(_, _) { entry == old entry }
+  claim if entry.mark.is_detail() { entry == old entry }
   claim if is_ready and misfits.is_empty() and awaits_edge(job, old entry) {
     is_drafted(job, entry)
   }
@@ -198,7 +196,7 @@ fn draft_edge(
     :balancing(_, _, _) | :detail(_, _) => return
   }
 
-  entry.row = draft_for_group(schema, layout, first_record, records, file_values, edit misfits)
+  entry.row = draft_for_group(schema, layout, first_record, records, file_values, edit misfits, job)
 }
 
 // Returns a line that shows the keys of the group that starts with this record.
@@ -209,12 +207,28 @@ internal fn draft_for_group(
   records: [Record],
   file_values: Values,
   edit misfits: List<Misfit>,
+  job: ProofOnly<Job>,
 ) -> Row {
+  spec is_ready = is_for(job, schema, file_values) and job.records == records
+  spec mark = Mark.closing(0, first_record)
+
+  claim result.layout == layout and result.has_its_shape(schema.layouts)
+  claim (old misfits).is_prefix_of(misfits)
+  claim if is_ready and misfits.is_empty() {
+    is_row_of_group(job, result, schema.layouts[layout], first_record)
+  }
+
+  claim if is_ready and job.fits_in(schema.layouts[layout], mark) {
+    misfits.size == old misfits.size
+  }
+
   if first_record is some(index) {
     values = with_keys(schema, records[index], file_values)
+    prove if is_ready { are_values_at(job, values, mark) }
     rows.draft(schema.layouts, layout, :group(index), values, edit misfits)
   } else {
     // The file's own lines have no record, and so no keys.
+    prove if is_ready { are_values_at(job, file_values, mark) }
     rows.draft(schema.layouts, layout, :file, file_values, edit misfits)
   }
 }

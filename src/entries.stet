@@ -31,7 +31,7 @@ internal fn nest(
     every earlier in turns[..i] { earlier.record != turn.record }
   }
 
-  spec is_ready = can_nest(job, turns, balancing.size, old details)
+  spec is_ready = can_nest(job, turns, balancing, old details)
 
   claim rows_in(result) == rows_of(turns, old details)
   claim every entry in result { entry.has_row_from(old details) }
@@ -77,7 +77,7 @@ fn close_groups(
   claim open == (old open)[..min(level, old open.size)]
   claim adds_edges(old entries, entries)
   claim turns_in(marks_of(entries)) == turns_in(marks_of(old entries))
-  claim if can_close(job, marks_of(old entries), old open) {
+  claim if counts_balancing(job, balancing) and can_close(job, marks_of(old entries), old open) {
     can_close(job, marks_of(entries), open)
       and if level < old open.size {
         marks_of(entries).last() is some(:closing(_, _))
@@ -86,7 +86,7 @@ fn close_groups(
       }
   }
 
-  while open.size > level { close_group(balancing, edit open, edit entries) }
+  while open.size > level { close_group(balancing, edit open, edit entries, job) }
 }
 
 // Opens a group for the record at each level that has none open.
@@ -161,10 +161,30 @@ fn open_group(first_record: Size?, edit open: List<Size?>, edit entries: List<En
   open.push(first_record)
 }
 
-fn close_group(balancing: [Size], edit open: List<Size?>, edit entries: List<Entry>) {
+fn close_group(
+  balancing: [Size],
+  edit open: List<Size?>,
+  edit entries: List<Entry>,
+  job: ProofOnly<Job>,
+) {
+  spec is_ready =
+    counts_balancing(job, balancing) and can_close(job, marks_of(old entries), old open)
+
+  claim old open.size > 0 and open == (old open)[..old open.size - 1]
+  claim adds_edges(old entries, entries)
+  claim turns_in(marks_of(entries)) == turns_in(marks_of(old entries))
+  claim marks_of(entries).last() is some(:closing(_, _))
+  claim if is_ready { can_close(job, marks_of(entries), open) }
+
   first_record = open.remove(open.size - 1)
   for index in 0..balancing[open.size] {
+    invariant adds_edges(old entries, entries)
+    invariant turns_in(marks_of(entries)) == turns_in(marks_of(old entries))
+    invariant if is_ready { is_winding_up(job, marks_of(entries), old open, index) }
+
+    spec before = marks_of(entries)
     entries.push(Entry { mark: :balancing(open.size, first_record, index), row: none })
+    prove marks_of(entries) == before + [Mark.balancing(open.size, first_record, index)]
   }
 
   entries.push(Entry { mark: :closing(open.size, first_record), row: none })
@@ -195,9 +215,25 @@ internal fn spans(entries: [Entry], level: Size) -> List<(Size, Size)> {
 
 // Returns the same for the one group at `level` that's around an entry.
 internal fn group_around(entries: [Entry], level: Size, at: Size) -> (Size, Size) {
+  proved require at < entries.size
+
+  spec marks = marks_of(entries)
+
+  claim result.0 == group_start(marks, level, at) and result.1 == group_end(marks, level, at)
+
   var start = at, last = at
-  while not (entries[start].mark is :opening(opened, _) and opened == level) { start -= 1 }
-  while not (entries[last].mark is :closing(closed, _) and closed == level) { last += 1 }
+  while not (entries[start].mark is :opening(opened, _) and opened == level) {
+    invariant start <= at and group_start(marks, level, start) == group_start(marks, level, at)
+
+    start -= 1
+  }
+
+  while not (entries[last].mark is :closing(closed, _) and closed == level) {
+    invariant last >= entries.size or group_end(marks, level, last) == group_end(marks, level, at)
+
+    last += 1
+  }
+
   (start, last + 1)
 }
 
@@ -236,6 +272,9 @@ internal spec fn Mark.is_line(self, record: Int, line: Int) -> Bool {
   self is :detail(its_record, its_line) and its_record == record and its_line == line
 }
 
+// A balancing line counts as a detail.
+internal spec fn Mark.is_detail(self) -> Bool { self is :detail(_, _) | :balancing(_, _, _) }
+
 internal spec fn Mark.opens(self, level: Int) -> Bool { self is :opening(its, _) and its == level }
 
 internal spec fn Mark.closes(self, level: Int) -> Bool { self is :closing(its, _) and its == level }
@@ -248,13 +287,18 @@ internal spec fn Entry.has_row_from(self, details: [List<Row>]) -> Bool {
 }
 
 // Whether the turns and the rows are right for the job.
-internal spec fn can_nest(job: Job, turns: [Turn], level_count: Int, details: [List<Row>]) -> Bool {
-  level_count == job.record_level() + 1
+internal spec fn can_nest(
+  job: Job,
+  turns: [Turn],
+  balancing: [Size],
+  details: [List<Row>],
+) -> Bool {
+  counts_balancing(job, balancing)
     and details.size == job.records.size
     and (every record, rows in details { rows.size == job.line_count(record) })
     and (every record in 0..details.size { turns_of(turns, record) == 1 })
     and every at, turn in turns {
-      1 <= turn.opens < level_count
+      1 <= turn.opens < balancing.size
         and turn.record < details.size
         and if at == 0 {
           turn.opens == 1
@@ -262,6 +306,11 @@ internal spec fn can_nest(job: Job, turns: [Turn], level_count: Int, details: [L
           job.share_keys(turns[at - 1].record, turn.record, turn.opens - 1)
         }
     }
+}
+
+internal spec fn counts_balancing(job: Job, balancing: [Size]) -> Bool {
+  balancing.size == job.record_level() + 1
+    and every level, count in balancing { count == promises.balancing_at(job.file, level).size }
 }
 
 // The turns that the marks were made from. Each begins with a run of openings.

@@ -3,7 +3,10 @@ part proofs/listing
 
 import ./numbers { Padding }
 import ./pictures { Cell, Picture }
-import ./promises { header_at, is_given, is_key, level_covered, limits_at, measure_in, trailer_at }
+import ./promises {
+  balancing_at, is_amount, header_at, is_given, is_key, level_covered, limits_at, measure_in,
+  trailer_at,
+}
 import ./tallies { can_measure }
 import ./values { Value }
 
@@ -149,6 +152,7 @@ internal fn FileLayout.levels(self) -> List<Group> {
   claim result.size == @groups.size + 2
   claim every level, group in result {
     group.header == header_at(self, level)
+      and group.balancing == balancing_at(self, level)
       and group.trailer == trailer_at(self, level)
       and group.limits == limits_at(self, level)
   }
@@ -180,17 +184,28 @@ internal fn FileLayout.all_layouts(self) -> List<Layout> {
 }
 
 internal fn FileLayout.all_balancing(self) -> List<Layout> {
+  claim result == @listed_balancing()
+
   var layouts = copy @balancing
-  for group in @groups { layouts.extend(group.balancing) }
+  for depth, group in @groups {
+    invariant layouts == @balancing_before(depth + 1)
+
+    layouts.extend(group.balancing)
+  }
+
   layouts
 }
 
 // Returns the detail layouts, and the balancing layouts that count as details within this reach.
 internal fn FileLayout.details_in(self, reach: Reach) -> List<Layout> {
+  claim result == promises.details_in(self, reach)
+
   @details + @all_balancing().filter(layout => @reaches(reach, layout))
 }
 
 internal fn FileLayout.reaches(self, reach: Reach, layout: Layout) -> Bool {
+  claim result == promises.reaches(self, reach, layout)
+
   match reach {
     :level(level) => not @is_balancing_outside(level, layout)
     :line(name) => layout.name == name
@@ -199,11 +214,15 @@ internal fn FileLayout.reaches(self, reach: Reach, layout: Layout) -> Bool {
 
 // Whether the layout is a balancing line of the file or a group, further out than `level`.
 fn FileLayout.is_balancing_outside(self, level: Size, layout: Layout) -> Bool {
+  claim result == any outer in 0..level { balancing_at(self, outer).has(layout) }
+
   if level == 0 { return false }
   @balancing.has(layout) or @groups.first_items(level - 1).any(group => group.balancing.has(layout))
 }
 
 internal fn FileLayout.is_balancing(self, layout: Layout) -> Bool {
+  claim result == promises.is_balancing(self, layout)
+
   @is_balancing_outside(@groups.size + 1, layout)
 }
 
@@ -246,7 +265,11 @@ internal fn FileLayout.level_covered(self, layout: Layout, field: Field) -> Size
     every level in 0..@groups.size + 2 {
       not @has_at(level, layout)
         or covered
-          == if field.source is :block_count { level } else { level_covered(self, field, level) }
+          == if field.source is :block_count {
+            level
+          } else {
+            level_covered(self, layout, field, level)
+          }
     }
   }
 
@@ -256,6 +279,8 @@ internal fn FileLayout.level_covered(self, layout: Layout, field: Field) -> Size
 
 // Returns the lines that a computed field can take in, if it covers the groups at `level`.
 internal fn FileLayout.reach_of(self, layout: Layout, field: Field, level: Size) -> Reach {
+  claim result == promises.reach_of(self, layout, field, level)
+
   // A record has no balancing lines, so its level reaches only the caller's own.
   if field.is_amount() { return :level(@groups.size + 1) }
   if @is_for_own_line(layout, field) { :line(layout.name) } else { :level(level) }

@@ -1,9 +1,10 @@
 // What `Format.write` promises, in terms of what the caller gave it and the text that comes back.
 // Only claims use this. Keep it apart from the writer's code, or one slip would change both.
-part promises/declaration, promises/lines, promises/outline, promises/refusals, promises/sums
+part promises/balances, promises/declaration, promises/lines, promises/outline
+part promises/refusals, promises/sums
 
 import ./entries { Entry, Mark, marks_of }
-import ./layouts { Field, FileLayout, Layout, Limit, Measure }
+import ./layouts { Field, FileLayout, Layout, Limit, Measure, Reach }
 import ./numbers
 import ./pictures
 import ./reading { number_in }
@@ -39,5 +40,7 @@ internal spec fn Job.overflows_as(self, entries: [Entry]) -> Bool {
 }
 
 internal spec fn Job.is_laid_out_as(self, entries: [Entry]) -> Bool {
-  @is_outline(marks_of(entries)) and every entry in entries { @has_right_text(entry) }
+  @is_outline(marks_of(entries))
+    and (every entry in entries { @has_right_text(entry) })
+    and @is_balanced(entries)
 }

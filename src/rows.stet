@@ -4,7 +4,7 @@ part proofs/fields
 import ./layouts { Field, Layout }
 import ./numbers { Padding, Sign }
 import ./pictures { Cell }
-import ./promises { columns, fits_field, is_given, shows_value, units_in }
+import ./promises { can_be_added, columns, fits_field, shows_value, units_in }
 import ./reading { is_printable, number_in }
 import ./reason { Reason }
 import ./results { Line, Misfit, Place }
@@ -152,7 +152,8 @@ spec fn holds(field: Field, columns: [u8], units: Int, values: Values) -> Bool {
     } else {
       units == 0 and every byte in columns { byte == padding.byte }
     }
-    :summary(_) | :hash(_) | :sequence(_) | :block_count | :balance(_) => true
+    :balance(_) => units == 0 and every byte in columns { byte == ' ' }
+    :summary(_) | :hash(_) | :sequence(_) | :block_count => true
   }
 }
 

@@ -4,13 +4,15 @@ part proofs/compiling
 import ./batching { Bound }
 import ./checking
 import ./layouts {
-  Field, FileLayout, Layout, Limit, LineEnding, edges_are_listed, have_distinct_names,
+  Field, FileLayout, Layout, Limit, LineEnding, balancing_is_listed, edges_are_listed,
+  have_distinct_names,
 }
 import ./numbers
 import ./pictures { NumberPicture, Picture }
 import ./promises {
-  find_detail, header_at, is_given, is_key, is_own_value, is_required_key, level_covered, limits_at,
-  measure_in, most_units, places_measured, trailer_at,
+  balancing_at, details_in, is_amount, reach_of, find_detail, header_at, is_given, is_key,
+  is_own_value, is_required_key, level_covered, limits_at, measure_in, most_units, places_measured,
+  trailer_at,
 }
 import ./tallies { Tally, can_measure }
 import ./values { Number }
@@ -142,10 +144,24 @@ fn levels_of(file: FileLayout, layouts: [Layout]) -> List<Level> {
 }
 
 fn balancers_of(file: FileLayout, layouts: [Layout]) -> List<List<Balancer>> {
+  proved require file.is_sound(), layouts == file.listed()
+
+  claim are_balancers_of(result, file)
+
+  prove every level in 0..file.groups.size + 2 {
+    every layout in balancing_at(file, level) { file.listed_balancing().has(layout) }
+  } by {
+    balancing_is_listed(file, level)
+  }
+
   file.levels().map(group => group.balancing.map(layout => Balancer(layout, layouts, file)))
 }
 
 fn Balancer.new(layout: Layout, layouts: [Layout], file: FileLayout) -> Balancer {
+  proved require file.is_sound(), layouts == file.listed(), file.listed_balancing().has(layout)
+
+  claim result.is_for(layout, file)
+
   at = layout.fields.find_where(field => field.is_amount()) else panic("the line has an amount")
   amount = Computed(layout.fields[at], layout, index_of(layout, layouts), file)
   Balancer { amount, amount_index: at }

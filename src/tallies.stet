@@ -5,7 +5,9 @@ part proofs/weights
 import ./drafting { are_drafted, is_drafted }
 import ./entries { Entry }
 import ./layouts { Field, FileLayout, Layout, Measure, Reach, Selection }
-import ./promises { Job, counts_groups, covers, field_named, has_places, is_given, line_share }
+import ./promises {
+  Job, counts_groups, covers, details_in, reaches, field_named, has_places, is_given, line_share,
+}
 import ./rows { Row }
 
 internal data Tally {
@@ -19,7 +21,7 @@ internal data Term { condition: Condition?, addend: Size? }
 internal data Condition { field: Field, one_of: List<Text> }
 
 internal fn Tally.new(measure: Measure, reach: Reach, file: FileLayout) -> Tally {
-  claim result.is_for(measure, file)
+  claim result.is_for(measure, reach, file)
 
   detail_count = file.details.size + file.all_balancing().size
   var terms = List<Term?>()

@@ -1,13 +1,13 @@
 // Turns records into a file.
 part proofs/room, proofs/stages
 
-import ./balancing { Drafter }
+import ./balancing { Drafter, amounts_fit }
 import ./batching { Bound, Costs }
 import ./computing
 import ./drafting { are_drafted, is_for }
 import ./entries { Entry, have_their_shapes, marks_of, turns_in }
 import ./grouping { Turn }
-import ./layouts { Field, Layout, Limit, Measure }
+import ./layouts { Field, Layout, Limit, Measure, Reach }
 import ./pictures { Picture }
 import ./promises { Job, group_end, group_start, has_good_lines, measure_in, with_text }
 import ./records { Record }
@@ -60,15 +60,21 @@ fn lay_out(
 ) -> List<Entry> {
   spec is_ready = is_for(job, schema, file_values) and job.records == records
 
+  // With good values, the only misfits so far are amounts.
+  spec is_good_job = (old misfits).is_empty() and job.has_good_values()
+
   claim have_their_shapes(result, schema.layouts) and (old misfits).is_prefix_of(misfits)
-  claim if is_ready and misfits.is_empty() {
+  claim if is_ready and (misfits.is_empty() or is_good_job) {
     job.is_outline(marks_of(result))
       and are_drafted(job, result)
+      and job.is_balanced(result)
       and every record in records { has_good_lines(job.file, record.details) }
   }
 
-  claim if is_ready and misfits.is_empty() { job.is_split_in_time(result) }
-  claim if is_ready and (old misfits).is_empty() and job.has_good_values() { misfits.is_empty() }
+  claim if is_ready and (misfits.is_empty() or is_good_job) { job.is_split_in_time(result) }
+  claim if is_ready and (misfits.is_empty() or is_good_job) {
+    misfits.is_empty() == amounts_fit(job, result)
+  }
 
   var details = List<List<Row>>()
   for index, record in records {
@@ -82,7 +88,7 @@ fn lay_out(
   }
 
   gathered = grouping.gather(schema.levels, records)
-  drafter = Drafter { schema, records, file_values }
+  drafter = Drafter { schema, records, file_values, job }
   turns = batching.split(gathered, details, drafter)
   spec drafted = details
   spec is_good = is_ready and misfits.is_empty()
@@ -96,31 +102,42 @@ fn lay_out(
   proof if is_good { entries.outline_is_nested(job, marks_of(nested), 0) }
 
   drafting.draft_edges(schema, edit nested, records, file_values, edit misfits, job)
+  spec has_edges = is_ready and misfits.is_empty()
+  prove if has_edges { drafter.can_balance(nested) }
   drafter.draft_all(edit nested, edit misfits)
-  proof if is_ready and misfits.is_empty() { splits_are_in_time(job, schema, drafted, nested) }
+  proof if has_edges and (misfits.is_empty() or job.has_good_values()) {
+    balancing.amounts_are_as_promised(drafter, nested)
+    splits_are_in_time(job, schema, drafted, nested)
+  }
+
   nested
 }
 
 // Fills in the computed fields, and reports the groups that are beyond a limit.
 fn complete(schema: Schema, edit nested: [Entry], edit misfits: List<Misfit>, job: ProofOnly<Job>) {
-  spec is_ready = computing.is_drafted_outline(job, schema, old nested)
+  spec is_ready =
+    computing.is_drafted_outline(job, schema, old nested) and job.is_balanced(old nested)
 
   claim if have_their_shapes(old nested, schema.layouts) {
     have_their_shapes(nested, schema.layouts)
   }
 
   claim (old misfits).is_prefix_of(misfits)
-  claim if is_ready and misfits.is_empty() {
+  claim if is_ready and amounts_fit(job, old nested) and misfits.is_empty() {
     computing.is_drafted_outline(job, schema, nested)
+      and job.is_balanced(nested)
       and job.has_right_numbers(nested)
       and job.is_within_limits(nested)
   }
 
-  claim if is_ready and job.is_split_in_time(old nested) and misfits.size > old misfits.size {
+  claim if is_ready
+      and job.is_split_in_time(old nested)
+      and (misfits.size > old misfits.size or not amounts_fit(job, old nested)) {
     job.overflows_as(old nested)
   }
 
   computing.fill_all(schema, edit nested, edit misfits, job)
+  proof if is_ready { balancing.amounts_are_kept(job, old nested, nested) }
   proof if is_ready and job.is_within_limits(old nested) {
     computing.same_shares_keep_limits(job, schema, old nested, nested)
   }

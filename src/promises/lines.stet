@@ -35,7 +35,17 @@ internal spec fn Job.is_filler(self, line: Line, filler: Layout) -> Bool {
 
 internal spec fn Job.has_right_text(self, entry: Entry) -> Bool {
   layout = @layout_at(entry.mark) else return entry.row is none and entry.mark is not :detail(_, _)
-  entry.row is some(row) and @shows_values(entry.mark, layout, row.bytes)
+  row = entry.row else return is_left_out(entry)
+  @shows_values(entry.mark, layout, row.bytes)
+}
+
+internal spec fn is_left_out(entry: Entry) -> Bool {
+  entry.mark is :balancing(_, _, _) and entry.row is none
+}
+
+// The layout of an entry's line, if it has one.
+internal spec fn Job.layout_of(self, entry: Entry) -> Layout? {
+  if is_left_out(entry) { none } else { @layout_at(entry.mark) }
 }
 
 // It's none for a group that has no header, or no trailer.

@@ -8,7 +8,7 @@ internal spec fn Job.line_count(self, record: Int) -> Int {
   if 0 <= record < @records.size { @records[record].details.size } else { 0 }
 }
 
-internal spec fn Job.level_at(self, mark: Mark) -> Int {
+internal spec fn Job.level_at(self, mark: Mark) -> Size {
   match mark {
     :opening(level, _) | :closing(level, _) | :balancing(level, _, _) => level
     :detail(_, _) => @record_level()

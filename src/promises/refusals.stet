@@ -63,7 +63,7 @@ internal spec fn fits_field(field: Field, given: Value?) -> Bool {
 
 internal spec fn Job.do_numbers_fit(self, entries: [Entry]) -> Bool {
   every at, entry in entries {
-    if @layout_at(entry.mark) is some(layout) {
+    if @layout_of(entry) is some(layout) {
       every field in layout.fields {
         is_given(field) or fits_number(field, @number_at(layout, field, entries, at))
       }
@@ -78,7 +78,7 @@ internal spec fn fits_number(field: Field, number: Int) -> Bool {
     and numbers.fits(number, field.last - field.first + 1, picture.sign)
 }
 
-// Whether no count, total or sequence is too much for a group that could have been split.
+// Whether no count, total, amount or sequence is too much for a group that could have been split.
 internal spec fn Job.is_split_in_time(self, entries: [Entry]) -> Bool {
   every at in 0..entries.size {
     @has_room_on_line(entries, at) and @has_room_in_limits(entries, at)
@@ -89,10 +89,10 @@ internal spec fn Job.has_room_on_line(self, entries: [Entry], at: Int) -> Bool {
   require 0 <= at < entries.size
 
   mark = entries[at].mark
-  layout = @layout_at(mark) else return true
+  layout = @layout_of(entries[at]) else return true
   every field in layout.fields {
     is_given(field)
-      or not @can_split(marks_of(entries), level_covered(@file, field, @level_at(mark)), at)
+      or not @can_split(marks_of(entries), level_covered(@file, layout, field, @level_at(mark)), at)
       or not calls_for_split(field, @number_at(layout, field, entries, at))
   }
 }
@@ -111,8 +111,10 @@ internal spec fn Job.has_room_in_limits(self, entries: [Entry], at: Int) -> Bool
   marks = marks_of(entries)
   :opening(level, _) = marks[at] else return true
   not @can_split(marks, level, at) or every limit in limits_at(@file, level) {
-    most_units(@file, limit) is some(most)
-      and -most <= @shares(limit.measure, entries)[at..group_end(marks, level, at)].sum() <= most
+    most_units(@file, limit, level) is some(most)
+      and -most
+        <= @shares(limit.measure, :level(level), entries)[at..group_end(marks, level, at)].sum()
+        <= most
   }
 }
 

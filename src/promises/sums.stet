@@ -3,7 +3,7 @@ part of promises
 
 internal spec fn Job.has_right_numbers(self, entries: [Entry]) -> Bool {
   every at, entry in entries {
-    if @layout_at(entry.mark) is some(layout) {
+    if @layout_of(entry) is some(layout) {
       every field in layout.fields { is_given(field) or @shows_number(layout, field, entries, at) }
     } else {
       true
@@ -23,7 +23,8 @@ internal spec fn Job.shows_number(
 
   row = entries[at].row else return false
   :number(picture) = field.picture else return false
-  has_places(@file, measure_in(layout, field), picture.places)
+  reach = @reach_at(layout, field, entries[at].mark)
+  has_places(details_in(@file, reach), measure_in(layout, field), picture.places)
     and number_in(columns(row.bytes, field), picture.sign)
       == some(@number_at(layout, field, entries, at))
 }
@@ -37,9 +38,14 @@ internal spec fn Job.number_at(
 ) -> Int {
   require 0 <= at < entries.size
 
-  level = level_covered(@file, field, @level_at(entries[at].mark))
-  shares = @shares(measure_in(layout, field), entries)
+  mark = entries[at].mark
+  level = level_covered(@file, layout, field, @level_at(mark))
+  shares = @shares(measure_in(layout, field), @reach_at(layout, field, mark), entries)
   number_due(field, shares, marks_of(entries), level, at, @file.blocks?.lines else 1)
+}
+
+internal spec fn Job.reach_at(self, layout: Layout, field: Field, mark: Mark) -> Reach {
+  reach_of(@file, layout, field, level_covered(@file, layout, field, @level_at(mark)))
 }
 
 // What a computed field has to show at `at`, if it covers the groups at `level`.
@@ -56,7 +62,12 @@ internal spec fn number_due(
   if not 0 <= at < marks.size or shares.size != marks.size { return 0 }
   start = group_start(marks, level, at)
   if field.source is :sequence(sequence) { return sequence.start - 1 + shares[start..at + 1].sum() }
-  summary_of(field, shares[start..group_end(marks, level, at)].sum(), block_lines)
+  sum = shares[start..group_end(marks, level, at)].sum()
+  if field.source is :balance(balance) {
+    return if balance.is_reversed { -sum } else { sum }
+  }
+
+  summary_of(field, sum, block_lines)
 }
 
 // No sum comes near 38 digits. A negative one is left as it is, so no hash total can show it.
@@ -69,8 +80,14 @@ internal spec fn summary_of(field: Field, sum: Int, block_lines: Int) -> Int {
 }
 
 // The level of the groups that a computed field covers, if its line is directly in one at `level`.
-internal spec fn level_covered(file: FileLayout, field: Field, level: Int) -> Int {
+internal spec fn level_covered(
+  file: FileLayout,
+  layout: Layout,
+  field: Field,
+  level: Size,
+) -> Size {
   if field.source is :block_count { return 0 }
+  if is_for_own_line(file, layout, field) { return level }
   :sequence(sequence) = field.source else return level
   match sequence.within {
     :file => 0
@@ -83,21 +100,23 @@ internal spec fn measure_in(layout: Layout, field: Field) -> Measure {
   match field.source {
     :summary(measure) | :hash(measure) => measure
     :sequence(sequence) => Measure { of: sequence.of else :named([layout.name]) }
+    :balance(balance) => Measure { of: balance.of, field: balance.field }
     else => Measure { of: :lines }
   }
 }
 
-internal spec fn Job.shares(self, measure: Measure, entries: [Entry]) -> [Int] {
-  entries.map(entry => @share(measure, entry))
+internal spec fn Job.shares(self, measure: Measure, reach: Reach, entries: [Entry]) -> [Int] {
+  entries.map(entry => @share(measure, reach, entry))
 }
 
-internal spec fn Job.share(self, measure: Measure, entry: Entry) -> Int {
+internal spec fn Job.share(self, measure: Measure, reach: Reach, entry: Entry) -> Int {
   opaque
 
   as_group = Int(entry.mark is :opening(level, _) and counts_groups(@file, measure, level))
   layout = @layout_at(entry.mark) else return as_group
   row = entry.row else return as_group
-  as_group + line_share(measure, layout, entry.mark is :detail(_, _), row.bytes)
+  if not reaches(@file, reach, layout) { return as_group }
+  as_group + line_share(measure, layout, entry.mark.is_detail(), row.bytes)
 }
 
 internal spec fn counts_groups(file: FileLayout, measure: Measure, level: Int) -> Bool {
@@ -131,18 +150,21 @@ internal spec fn covers(measure: Measure, layout: Layout, is_detail: Bool) -> Bo
   is_selected and is_detail and field_named(layout, name) is not none
 }
 
-// Whether all that a measure adds up are supplied or fixed numbers, with this many decimal places.
-internal spec fn has_places(file: FileLayout, measure: Measure, places: Int) -> Bool {
+// Whether all that a measure adds up are supplied numbers, fixed ones or amounts, with this many
+// decimal places.
+internal spec fn has_places(details: [Layout], measure: Measure, places: Int) -> Bool {
   name = measure.field else return places == 0
-  every layout in file.details {
+  every layout in details {
     not covers(measure, layout, true) or places_in(layout, name) == some(places)
   }
 }
 
 internal spec fn places_in(layout: Layout, name: Str) -> Int? {
   field = try field_named(layout, name)
-  if is_given(field) and field.picture is :number(picture) { picture.places } else { none }
+  if can_be_added(field) and field.picture is :number(picture) { picture.places } else { none }
 }
+
+internal spec fn can_be_added(field: Field) -> Bool { is_given(field) or is_amount(field) }
 
 internal spec fn Job.is_within_limits(self, entries: [Entry]) -> Bool {
   every level in 0..@record_level() + 1 {
@@ -150,9 +172,15 @@ internal spec fn Job.is_within_limits(self, entries: [Entry]) -> Bool {
   }
 }
 
-internal spec fn Job.keeps_limit(self, limit: Limit, level: Int, entries: [Entry]) -> Bool {
-  most = most_units(@file, limit) else return false
-  are_sums_within(-most, most, @shares(limit.measure, entries), marks_of(entries), level)
+internal spec fn Job.keeps_limit(self, limit: Limit, level: Size, entries: [Entry]) -> Bool {
+  most = most_units(@file, limit, level) else return false
+  are_sums_within(
+    -most,
+    most,
+    @shares(limit.measure, :level(level), entries),
+    marks_of(entries),
+    level,
+  )
 }
 
 // Whether each group at `level` has a sum in this range.
@@ -169,14 +197,14 @@ internal spec fn are_sums_within(
 }
 
 // A limit without its decimal point, once it has the decimal places of what it measures.
-internal spec fn most_units(file: FileLayout, limit: Limit) -> Int? {
+internal spec fn most_units(file: FileLayout, limit: Limit, level: Size) -> Int? {
   :number(most) = limit.most else return none
-  places = try places_measured(file, limit.measure)
+  places = try places_measured(details_in(file, :level(level)), limit.measure)
   if places < most.places { none } else { most.units * Int(10).power(places - most.places) }
 }
 
-internal spec fn places_measured(file: FileLayout, measure: Measure) -> Int? {
+internal spec fn places_measured(details: [Layout], measure: Measure) -> Int? {
   name = measure.field else return 0
-  first = try file.details.find_where(layout => covers(measure, layout, true))
-  places_in(file.details[first], name)
+  first = try details.find_where(layout => covers(measure, layout, true))
+  places_in(details[first], name)
 }

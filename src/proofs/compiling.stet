@@ -9,9 +9,13 @@ internal spec fn Schema.is_faithful(self) -> Bool {
     and are_required_keys(@required_keys, file)
     and finds_details(@details, file, file.details)
     and are_levels_of(@levels, file, @layouts)
+    and are_balancers_of(@balancing, file)
     and are_computed_fields(@computed, file, @layouts)
     and are_ceilings(@ceilings, file, file.groups.size + 2)
     and are_bounds_for(@bounds, @computed, @ceilings, @levels)
+    and (every lines in @balancing {
+      every line in lines { line.amount.is_bounded(@bounds, @levels) }
+    })
     and (every ceiling in @ceilings {
       are_overheads(ceiling.bound.overheads, ceiling.bound.tally, @levels)
     })
@@ -67,18 +71,37 @@ internal spec fn are_levels_of(levels: [Level], file: FileLayout, layouts: [Layo
 
 spec fn is_edge(index: Size?, edge: Layout?, file: FileLayout, layouts: [Layout]) -> Bool {
   at = index else return edge is none
-  file.details.size <= at < layouts.size and edge == some(layouts[at])
+  file.listed_details().size <= at < layouts.size and edge == some(layouts[at])
 }
 
-// Whether the list has just the computed fields of these layouts, which are the file's first ones.
+internal spec fn are_balancers_of(balancing: [List<Balancer>], file: FileLayout) -> Bool {
+  balancing.size == file.groups.size + 2 and every level, lines in balancing {
+    lines.size == balancing_at(file, level).size
+      and every index, line in lines { line.is_for(balancing_at(file, level)[index], file) }
+  }
+}
+
+internal spec fn Balancer.is_for(self, layout: Layout, file: FileLayout) -> Bool {
+  @amount.is_declared_in(file)
+    and @amount.layout < file.listed_details().size
+    and file.listed().get(@amount.layout) == some(layout)
+    and layout.fields.get(@amount_index) == some(@amount.field)
+    and is_amount(@amount.field)
+    and layout.has_one_amount()
+}
+
+// Whether the list has just the computed fields of these layouts, which are the file's first ones,
+// apart from their amounts.
 internal spec fn are_computed_fields(all: [Computed], file: FileLayout, layouts: [Layout]) -> Bool {
-  (every computed in all { computed.is_declared_in(file) })
-    and every index, layout in layouts { includes(all, index, layout.fields) }
+  (every computed in all {
+    computed.is_declared_in(file) and not is_amount(computed.field)
+  }) and every index, layout in layouts { includes(all, index, layout.fields) }
 }
 
 internal spec fn includes(all: [Computed], layout: Int, fields: [Field]) -> Bool {
   every field in fields {
-    is_given(field) or any computed in all { computed.layout == layout and computed.field == field }
+    promises.can_be_added(field)
+      or any computed in all { computed.layout == layout and computed.field == field }
   }
 }
 
@@ -93,12 +116,13 @@ internal spec fn Computed.is_declared_in(self, file: FileLayout) -> Bool {
 internal spec fn Computed.is_worked_out_from(self, layout: Layout, file: FileLayout) -> Bool {
   opaque
 
+  reach = reach_of(file, layout, @field, @level)
   @field.picture == Picture.number(@picture)
-    and can_measure(file, measure_in(layout, @field), @picture.places)
-    and @tally.is_for(measure_in(layout, @field), file)
+    and can_measure(details_in(file, reach), measure_in(layout, @field), @picture.places)
+    and @tally.is_for(measure_in(layout, @field), reach, file)
     and every level in 0..file.groups.size + 2 {
       not file.has_at(level, layout)
-        or @level == level_covered(file, @field, level) and @level <= level
+        or @level == level_covered(file, layout, @field, level) and @level <= level
     }
 }
 
@@ -122,11 +146,12 @@ internal spec fn Ceiling.is_declared_in(self, file: FileLayout) -> Bool {
 internal spec fn Ceiling.is_for(self, limit: Limit, file: FileLayout) -> Bool {
   opaque
 
-  most_units(file, limit) == some(@bound.high)
+  details = details_in(file, :level(@bound.level))
+  most_units(file, limit, @bound.level) == some(@bound.high)
     and @bound.low == -@bound.high
-    and @bound.tally.is_for(limit.measure, file)
-    and places_measured(file, limit.measure) is some(places)
-    and can_measure(file, limit.measure, places)
+    and @bound.tally.is_for(limit.measure, :level(@bound.level), file)
+    and places_measured(details, limit.measure) is some(places)
+    and can_measure(details, limit.measure, places)
 }
 
 // Whether every field and limit that can start a new group has a bound.
@@ -140,21 +165,25 @@ internal spec fn are_bounds_for(
     and (every ceiling in ceilings {
       not 1 <= ceiling.bound.level < levels.size - 1 or bounds.has(ceiling.bound)
     })
-    and every field in computed {
-      not 1 <= field.level < levels.size - 1
-        or field.field.source is :hash(_)
-        or any bound in bounds { field.has_bound(bound, levels) }
-    }
+    and every field in computed { field.is_bounded(bounds, levels) }
+}
+
+internal spec fn Computed.is_bounded(self, bounds: [Bound], levels: [Level]) -> Bool {
+  not 1 <= @level < levels.size - 1
+    or @field.source is :hash(_)
+    or any bound in bounds { @has_bound(bound, levels) }
 }
 
 // Whether the bound is the range that the field has room for.
 internal spec fn Computed.has_bound(self, bound: Bound, levels: [Level]) -> Bool {
   skipped = if @field.source is :sequence(sequence) { sequence.start - 1 } else { 0 }
+  is_reversed = @field.source is :balance(balance) and balance.is_reversed
+  (low, high) = if is_reversed { (-bound.high, -bound.low) } else { (bound.low, bound.high) }
   bound.level == @level
     and bound.tally == @tally
     and are_overheads(bound.overheads, @tally, levels)
-    and bound.high == @capacity(false) - skipped
-    and (@picture.sign is :unsigned or bound.low == -@capacity(true))
+    and high == @capacity(false) - skipped
+    and (@picture.sign is :unsigned or low == -@capacity(true))
 }
 
 internal spec fn Computed.capacity(self, is_negative: Bool) -> Int {

@@ -20,7 +20,7 @@ spec fn are_values_at(job: Job, values: Values, mark: Mark) -> Bool {
 internal spec fn is_row_for(job: Job, row: Row, mark: Mark) -> Bool {
   layout = job.layout_at(mark) else return false
   job.file.listed().get(row.layout) == some(layout)
-    and (row.layout < job.file.details.size) == (mark is :detail(_, _))
+    and (row.layout < job.file.listed_details().size) == mark.is_detail()
     and is_place_of(row.place, mark)
     and job.shows_values(mark, layout, row.bytes)
     and row.has_units_of(layout)
@@ -30,7 +30,7 @@ internal spec fn is_drafted(job: Job, entry: Entry) -> Bool {
   if entry.row is some(row) {
     is_row_for(job, row, entry.mark)
   } else {
-    job.layout_at(entry.mark) is none and entry.mark is not :detail(_, _)
+    job.layout_of(entry) is none and entry.mark is not :detail(_, _)
   }
 }
 
@@ -41,6 +41,15 @@ internal spec fn are_drafted(job: Job, entries: [Entry]) -> Bool {
 // Whether an entry is a drafted detail, or else has no row yet.
 internal spec fn awaits_edge(job: Job, entry: Entry) -> Bool {
   if entry.mark is :detail(_, _) { is_drafted(job, entry) } else { entry.row is none }
+}
+
+// Whether the row shows the values of the group that starts with this record.
+internal spec fn is_row_of_group(job: Job, row: Row, layout: Layout, first: Size?) -> Bool {
+  mark = Mark.closing(0, first)
+  is_place_of(row.place, mark)
+    and job.shows_values(mark, layout, row.bytes)
+    and row.has_units_of(layout)
+    and row.has_no_amount(layout)
 }
 
 spec fn begin_rows_of(job: Job, rows: [Row], record: Size) -> Bool {

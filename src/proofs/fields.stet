@@ -2,7 +2,7 @@
 part of rows
 
 internal spec fn Row.reads_as(self, layout: Layout, values: Values) -> Bool {
-  @has_units_of(layout) and every field in layout.fields {
+  @has_units_of(layout) and @has_no_amount(layout) and every field in layout.fields {
     shows_value(field, columns(@bytes, field), values.get(field.name))
   }
 }
@@ -10,8 +10,14 @@ internal spec fn Row.reads_as(self, layout: Layout, values: Values) -> Bool {
 // Whether the numbers that totals add up are the ones in the row's text.
 internal spec fn Row.has_units_of(self, layout: Layout) -> Bool {
   every index, field in layout.fields {
-    not (is_given(field) and field.picture is :number(_))
+    not (can_be_added(field) and field.picture is :number(_))
       or @units.get(index) == some(units_in(field, columns(@bytes, field)))
+  }
+}
+
+internal spec fn Row.has_no_amount(self, layout: Layout) -> Bool {
+  every index, field in layout.fields {
+    field.source is not :balance(_) or @units.get(index) == some(0)
   }
 }
 
@@ -22,7 +28,7 @@ proof fn fields_read_back(row: Row, layout: Layout, values: Values) {
 
   prove every index, field in layout.fields {
     shows_value(field, columns(row.bytes, field), values.get(field.name))
-      and (not (is_given(field) and field.picture is :number(_))
+      and (not (can_be_added(field) and field.picture is :number(_))
         or row.units.get(index) == some(units_in(field, columns(row.bytes, field))))
   } by {
     field_reads_back(field, columns(row.bytes, field), row.units[index], values)
@@ -33,12 +39,16 @@ proof fn field_reads_back(field: Field, written: [u8], units: Int, values: Value
   require holds(field, written, units, values)
 
   claim shows_value(field, written, values.get(field.name))
-  claim if is_given(field) and field.picture is :number(_) { units == units_in(field, written) }
+  claim if can_be_added(field) and field.picture is :number(_) { units == units_in(field, written) }
 
   if field.source is :optional(padding)
       and values.get(field.name) is none
       and field.picture is :number(picture) {
     padding_reads_as_zero(written, padding, picture.sign)
+  }
+
+  if field.source is :balance(_) and field.picture is :number(picture) {
+    padding_reads_as_zero(written, :spaces, picture.sign)
   }
 }
 

@@ -22,7 +22,7 @@ proof fn other_fields_are_kept(computed: Computed, layout: Layout, before: Entry
 }
 
 proof fn filling_keeps_draft(job: Job, computed: Computed, before: Entry, after: Entry) {
-  require job.file.is_sound(), computed.is_declared_in(job.file)
+  require job.file.is_sound(), computed.is_declared_in(job.file), not is_amount(computed.field)
   require is_drafted(job, before), differs_only_in(computed, before, after)
 
   claim is_drafted(job, after)
@@ -31,7 +31,7 @@ proof fn filling_keeps_draft(job: Job, computed: Computed, before: Entry, after:
 }
 
 proof fn filling_keeps_drafts(job: Job, computed: Computed, before: [Entry], after: [Entry]) {
-  require job.file.is_sound(), computed.is_declared_in(job.file)
+  require job.file.is_sound(), computed.is_declared_in(job.file), not is_amount(computed.field)
   require are_drafted(job, before), differ_only_in(computed, before, after)
 
   claim are_drafted(job, after)
@@ -75,6 +75,7 @@ proof fn group_has_what_is_due(
   at: Int,
 ) {
   require entries.is_group(marks_of(drafted), computed.level, start, end), start <= at < end
+  require not is_amount(computed.field)
 
   claim number_in_group(computed, block_lines, drafted[start..end], at - start)
     == due_at(at, computed, block_lines, drafted)
@@ -92,7 +93,8 @@ proof fn group_is_filled(
   start: Int,
   end: Int,
 ) {
-  require entries.is_group(marks_of(drafted), computed.level, start, end)
+  require entries.is_group(marks_of(drafted), computed.level, start, end),
+    not is_amount(computed.field)
   require entries.has_no_group(marks_of(drafted), computed.level, done, start)
   require is_filled_before(done, computed, block_lines, drafted, before)
   require after.size == before.size, after[..start] == before[..start]
@@ -129,6 +131,7 @@ spec fn are_filled(job: Job, all: [Computed], nested: [Entry]) -> Bool {
 spec fn is_step(job: Job, computed: Computed, before: [Entry], after: [Entry]) -> Bool {
   job.file.is_sound()
     and computed.is_declared_in(job.file)
+    and not is_amount(computed.field)
     and job.is_outline(marks_of(before))
     and are_drafted(job, before)
     and are_drafted(job, after)
@@ -139,39 +142,43 @@ proof fn filling_keeps_share(
   job: Job,
   computed: Computed,
   measure: Measure,
+  reach: Reach,
   places: Int,
   before: Entry,
   after: Entry,
 ) {
   require job.file.is_sound(),
     computed.is_declared_in(job.file),
-    tallies.can_measure(job.file, measure, places)
+    not is_amount(computed.field),
+    tallies.can_measure(details_in(job.file, reach), measure, places)
   require is_drafted(job, before), differs_only_in(computed, before, after)
 
-  claim job.share(measure, after) == job.share(measure, before)
+  claim job.share(measure, reach, after) == job.share(measure, reach, before)
 
   other_fields_are_kept(computed, job.file.listed()[computed.layout], before, after)
-  unfold job.share(measure, after)
-  unfold job.share(measure, before)
+  unfold job.share(measure, reach, after)
+  unfold job.share(measure, reach, before)
 }
 
 proof fn filling_keeps_shares(
   job: Job,
   computed: Computed,
   measure: Measure,
+  reach: Reach,
   places: Int,
   before: [Entry],
   after: [Entry],
 ) {
-  require is_step(job, computed, before, after), tallies.can_measure(job.file, measure, places)
+  require is_step(job, computed, before, after),
+    tallies.can_measure(details_in(job.file, reach), measure, places)
 
-  claim job.shares(measure, after) == job.shares(measure, before)
+  claim job.shares(measure, reach, after) == job.shares(measure, reach, before)
     and marks_of(after) == marks_of(before)
 
   prove every at, entry in after {
-    job.share(measure, entry) == job.share(measure, before[at])
+    job.share(measure, reach, entry) == job.share(measure, reach, before[at])
   } by {
-    filling_keeps_share(job, computed, measure, places, before[at], entry)
+    filling_keeps_share(job, computed, measure, reach, places, before[at], entry)
   }
 }
 
@@ -184,6 +191,8 @@ internal proof fn due_is_as_declared(job: Job, computed: Computed, nested: [Entr
   spec layout = job.file.listed()[computed.layout]
 
   claim nested[at].mark.is_inside(computed.level)
+  claim job.reach_at(layout, computed.field, nested[at].mark)
+    == reach_of(job.file, layout, computed.field, computed.level)
   claim due_at(at, computed, job.file.blocks?.lines else 1, nested)
     == job.number_at(layout, computed.field, nested, at)
 
@@ -191,6 +200,7 @@ internal proof fn due_is_as_declared(job: Job, computed: Computed, nested: [Entr
     job,
     computed.tally,
     measure_in(layout, computed.field),
+    reach_of(job.file, layout, computed.field, computed.level),
     computed.picture.places,
     nested,
   )
@@ -213,6 +223,7 @@ proof fn field_is_filled(
     job,
     computed,
     measure_in(layout, computed.field),
+    reach_of(job.file, layout, computed.field, computed.level),
     computed.picture.places,
     before,
     after,
@@ -241,6 +252,7 @@ proof fn field_stays_filled(
     job,
     computed,
     measure_in(layout, earlier.field),
+    reach_of(job.file, layout, earlier.field, earlier.level),
     earlier.picture.places,
     before,
     after,
@@ -268,9 +280,22 @@ proof fn one_more_is_filled(
   }
 }
 
+// Whether each computed field is right, apart from the amounts.
+internal spec fn has_right_tallies(job: Job, nested: [Entry]) -> Bool {
+  every at, entry in nested {
+    if job.layout_of(entry) is some(layout) {
+      every field in layout.fields {
+        promises.can_be_added(field) or job.shows_number(layout, field, nested, at)
+      }
+    } else {
+      true
+    }
+  }
+}
+
 proof fn all_are_filled(job: Job, all: [Computed], nested: [Entry]) {
   require are_computed_fields(all, job.file, job.file.listed())
   require are_drafted(job, nested), are_filled(job, all, nested)
 
-  claim job.has_right_numbers(nested)
+  claim has_right_tallies(job, nested)
 }

@@ -22,6 +22,7 @@ proof fn group_has_room(
 ) {
   require entries.is_group(marks_of(nested), computed.level, start, end),
     has_room(computed, block_lines, nested)
+  require not is_amount(computed.field)
 
   claim has_room_in_group(computed, block_lines, nested[start..end])
 
@@ -34,12 +35,16 @@ proof fn group_has_room(
 
 // Whether every count and total comes out the same for both.
 internal spec fn have_same_shares(job: Job, before: [Entry], after: [Entry]) -> Bool {
-  marks_of(after) == marks_of(before) and every measure: Measure {
-    every places: Int {
-      not tallies.can_measure(job.file, measure, places)
-        or job.shares(measure, after) == job.shares(measure, before)
+  marks_of(after) == marks_of(before)
+    and (every at, entry in after { entry.row?.units == before[at].row?.units })
+    and every measure: Measure {
+      every reach: Reach {
+        every places: Int {
+          not tallies.can_measure(details_in(job.file, reach), measure, places)
+            or job.shares(measure, reach, after) == job.shares(measure, reach, before)
+        }
+      }
     }
-  }
 }
 
 proof fn filling_keeps_all_shares(job: Job, computed: Computed, before: [Entry], after: [Entry]) {
@@ -48,13 +53,15 @@ proof fn filling_keeps_all_shares(job: Job, computed: Computed, before: [Entry],
   claim have_same_shares(job, before, after)
 
   prove every measure: Measure {
-    every places: Int {
-      if tallies.can_measure(job.file, measure, places) {
-        job.shares(measure, after) == job.shares(measure, before)
+    every reach: Reach {
+      every places: Int {
+        if tallies.can_measure(details_in(job.file, reach), measure, places) {
+          job.shares(measure, reach, after) == job.shares(measure, reach, before)
+        }
       }
     }
   } by {
-    filling_keeps_shares(job, computed, measure, places, before, after)
+    filling_keeps_shares(job, computed, measure, reach, places, before, after)
   }
 }
 

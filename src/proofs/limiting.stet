@@ -36,8 +36,9 @@ proof fn ceiling_is_its_limit(job: Job, ceiling: Ceiling, limit: Limit, nested: 
 
   claim is_kept(ceiling, nested) == job.keeps_limit(limit, ceiling.bound.level, nested)
 
-  if promises.places_measured(job.file, limit.measure) is some(places) {
-    tallies.weights_are_shares(job, ceiling.bound.tally, limit.measure, places, nested)
+  reach = Reach.level(ceiling.bound.level)
+  if promises.places_measured(details_in(job.file, reach), limit.measure) is some(places) {
+    tallies.weights_are_shares(job, ceiling.bound.tally, limit.measure, reach, places, nested)
   }
 }
 
@@ -73,7 +74,8 @@ internal proof fn same_shares_keep_limits(
   prove every ceiling in schema.ceilings {
     every limit in limits_at(job.file, ceiling.bound.level) {
       if ceiling.is_for(limit, job.file) {
-        job.shares(limit.measure, after) == job.shares(limit.measure, before)
+        job.shares(limit.measure, :level(ceiling.bound.level), after)
+          == job.shares(limit.measure, :level(ceiling.bound.level), before)
       }
     }
   }

@@ -32,6 +32,14 @@ spec fn can_close(job: Job, marks: [Mark], open: [Size?]) -> Bool {
   }
 }
 
+// Whether the innermost open group has had its last record, and `done` of its balancing lines.
+spec fn is_winding_up(job: Job, marks: [Mark], open: [Size?], done: Int) -> Bool {
+  if done == 0 { return can_close(job, marks, open) }
+  leaves_open(job, marks, open)
+    and marks.last() is some(:balancing(_, _, index))
+    and index + 1 == done
+}
+
 spec fn can_open(job: Job, marks: [Mark], open: [Size?], record: Int) -> Bool {
   last = marks.last() else return false
   leaves_open(job, marks, open) and record < job.records.size and match last {

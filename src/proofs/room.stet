@@ -30,10 +30,13 @@ proof fn weight_is_cost(
   schema: Schema,
   bound: Bound,
   measure: Measure,
+  reach: Reach,
   details: [List<Row>],
   entry: Entry,
 ) {
-  require schema.is_faithful(), schema.declared == job.file, bound.tally.is_for(measure, job.file)
+  require schema.is_faithful(),
+    schema.declared == job.file,
+    bound.tally.is_for(measure, reach, job.file)
   require job.exists(entry.mark), drafting.is_drafted(job, entry)
   require entry.mark is not :detail(_, _) or entry.has_row_from(details)
 
@@ -42,7 +45,7 @@ proof fn weight_is_cost(
   }
 
   if entry.mark is not :detail(_, _) and entry.row is some(row) {
-    tallies.edges_are_plain(bound.tally, measure, job.file, row)
+    tallies.edges_are_plain(bound.tally, measure, reach, job.file, row)
   }
 }
 
@@ -51,13 +54,14 @@ proof fn bound_holds(
   schema: Schema,
   bound: Bound,
   measure: Measure,
+  reach: Reach,
   details: [List<Row>],
   nested: [Entry],
 ) {
   require is_split(job, schema, details, nested),
     schema.bounds.has(bound),
     1 <= bound.level < job.record_level()
-  require bound.tally.is_for(measure, job.file),
+  require bound.tally.is_for(measure, reach, job.file),
     are_overheads(bound.overheads, bound.tally, schema.levels)
 
   claim bound.holds_in(job, marks_of(nested), bound.tally.weights(nested))
@@ -65,7 +69,7 @@ proof fn bound_holds(
   costs = costs_of(bound, schema, details)
   entries.outline_is_nested(job, marks_of(nested), 0)
   prove every entry in nested { bound.tally.weight(entry) == costs.of(entry.mark) } by {
-    weight_is_cost(job, schema, bound, measure, details, entry)
+    weight_is_cost(job, schema, bound, measure, reach, details, entry)
   }
 
   prove costs.are_for(job, marks_of(nested), bound.tally.weights(nested))
@@ -87,17 +91,20 @@ proof fn limit_has_room(
   require 0 <= at < nested.size, nested[at].mark.opens(ceiling.bound.level)
   require job.can_split(marks_of(nested), ceiling.bound.level, at)
 
-  claim promises.most_units(job.file, limit) is some(most)
+  spec reach = Reach.level(ceiling.bound.level)
+
+  claim promises.most_units(job.file, limit, ceiling.bound.level) is some(most)
     and -most
-      <= job.shares(limit.measure, nested)[at..group_end(marks_of(nested), ceiling.bound.level, at)]
-        .sum()
+      <= job.shares(limit.measure, reach, nested)[
+        at..group_end(marks_of(nested), ceiling.bound.level, at)
+      ].sum()
       <= most
 
-  bound_holds(job, schema, ceiling.bound, limit.measure, details, nested)
+  bound_holds(job, schema, ceiling.bound, limit.measure, reach, details, nested)
   prove marks_of(nested)[at].opens(ceiling.bound.level)
     and group_start(marks_of(nested), ceiling.bound.level, at) == at
-  if promises.places_measured(job.file, limit.measure) is some(places) {
-    tallies.weights_are_shares(job, ceiling.bound.tally, limit.measure, places, nested)
+  if promises.places_measured(promises.details_in(job.file, reach), limit.measure) is some(places) {
+    tallies.weights_are_shares(job, ceiling.bound.tally, limit.measure, reach, places, nested)
   }
 }
 
@@ -123,7 +130,7 @@ proof fn field_has_room(
 ) {
   require is_split(job, schema, details, nested), computed.is_declared_in(job.file)
   require schema.bounds.has(bound), computed.has_bound(bound, schema.levels)
-  require computed.field.source is :summary(_) | :sequence(_)
+  require computed.field.source is :summary(_) | :sequence(_) | :balance(_)
   require 0 <= at < nested.size, computing.has_field(nested[at], computed)
   require job.can_split(marks_of(nested), computed.level, at)
 
@@ -136,15 +143,22 @@ proof fn field_has_room(
 
   marks = marks_of(nested)
   weights = computed.tally.weights(nested)
+  reach = promises.reach_of(job.file, layout, computed.field, computed.level)
   block_lines = job.file.blocks?.lines else 1
   start = group_start(marks, computed.level, at)
   end = group_end(marks, computed.level, at)
   unfold computed.is_worked_out_from(layout, job.file)
   computing.due_is_as_declared(job, computed, nested, at)
-  bound_holds(job, schema, bound, measure_in(layout, computed.field), details, nested)
+  bound_holds(job, schema, bound, measure_in(layout, computed.field), reach, details, nested)
   prove bound.low <= weights[start..end].sum() <= bound.high
   if computed.field.source is :sequence(_) {
-    tallies.counts_never_fall(computed.tally, measure_in(layout, computed.field), job.file, nested)
+    tallies.counts_never_fall(
+      computed.tally,
+      measure_in(layout, computed.field),
+      reach,
+      job.file,
+      nested,
+    )
   }
 
   number_has_room(computed, computing.due_at(at, computed, block_lines, nested))
@@ -160,12 +174,12 @@ proof fn line_has_room(
   field: Field,
 ) {
   require is_split(job, schema, details, nested), 0 <= at < nested.size
-  require job.layout_at(nested[at].mark) == some(layout),
+  require job.layout_of(nested[at]) == some(layout),
     layout.fields.has(field),
     not promises.is_given(field)
   require job.can_split(
     marks_of(nested),
-    promises.level_covered(job.file, field, job.level_at(nested[at].mark)),
+    promises.level_covered(job.file, layout, field, job.level_at(nested[at].mark)),
     at,
   )
 
@@ -180,7 +194,8 @@ proof fn line_has_room(
   if schema.computed.first_where(it => computing.has_field(nested[at], it) and it.field == field)
       is some(computed) {
     unfold computed.is_worked_out_from(layout, job.file)
-    prove computed.level == promises.level_covered(job.file, field, job.level_at(nested[at].mark))
+    prove computed.level
+      == promises.level_covered(job.file, layout, field, job.level_at(nested[at].mark))
     if field.source is not :hash(_)
         and schema.bounds.first_where(it => computed.has_bound(it, schema.levels)) is some(bound) {
       field_has_room(job, schema, computed, bound, details, nested, at)
@@ -194,12 +209,12 @@ proof fn splits_are_in_time(job: Job, schema: Schema, details: [List<Row>], nest
   claim job.is_split_in_time(nested)
 
   prove every at in 0..nested.size { job.has_room_on_line(nested, at) } by {
-    if job.layout_at(nested[at].mark) is some(layout) {
+    if job.layout_of(nested[at]) is some(layout) {
       prove every field in layout.fields {
         if not promises.is_given(field)
             and job.can_split(
               marks_of(nested),
-              promises.level_covered(job.file, field, job.level_at(nested[at].mark)),
+              promises.level_covered(job.file, layout, field, job.level_at(nested[at].mark)),
               at,
             ) {
           not promises.calls_for_split(field, job.number_at(layout, field, nested, at))
@@ -213,9 +228,11 @@ proof fn splits_are_in_time(job: Job, schema: Schema, details: [List<Row>], nest
   prove every at in 0..nested.size { job.has_room_in_limits(nested, at) } by {
     if nested[at].mark is :opening(level, _) and job.can_split(marks_of(nested), level, at) {
       prove every limit in promises.limits_at(job.file, level) {
-        promises.most_units(job.file, limit) is some(most)
+        promises.most_units(job.file, limit, level) is some(most)
           and -most
-            <= job.shares(limit.measure, nested)[at..group_end(marks_of(nested), level, at)].sum()
+            <= job.shares(limit.measure, :level(level), nested)[
+              at..group_end(marks_of(nested), level, at)
+            ].sum()
             <= most
       } by {
         if schema.ceilings.first_where(it => it.bound.level == level and it.is_for(limit, job.file))

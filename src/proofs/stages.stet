@@ -17,7 +17,7 @@ proof fn turns_can_nest(
     turn.record == gathered[at].record and 1 <= turn.opens <= gathered[at].opens
   }
 
-  claim entries.can_nest(job, turns, schema.levels.size, details)
+  claim entries.can_nest(job, turns, schema.balancing.map(lines => lines.size), details)
 
   pigeonhole_in_range(turns, turn => turn.record, 0, turns.size)
 }

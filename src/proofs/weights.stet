@@ -1,13 +1,17 @@
 // What a Tally adds up is what a reader of the text would.
 part of tallies
 
-internal spec fn Tally.is_for(self, measure: Measure, file: FileLayout) -> Bool {
+internal spec fn Tally.is_for(self, measure: Measure, reach: Reach, file: FileLayout) -> Bool {
   layouts = file.listed()
   @counts_groups.size == file.groups.size + 2
     and (every level, counts in @counts_groups { counts == counts_groups(file, measure, level) })
     and @terms.size == layouts.size
     and every index, term in @terms {
-      is_term_for(term, measure, layouts[index], index < file.details.size)
+      if reaches(file, reach, layouts[index]) {
+        is_term_for(term, measure, layouts[index], index < file.listed_details().size)
+      } else {
+        term is none
+      }
     }
 }
 
@@ -38,13 +42,13 @@ internal spec fn is_term_for(
 }
 
 // Whether a measure reads only fields that are written before any total is worked out.
-internal spec fn can_measure(file: FileLayout, measure: Measure, places: Int) -> Bool {
-  has_places(file, measure, places) and has_given_condition(file, measure.of)
+internal spec fn can_measure(details: [Layout], measure: Measure, places: Int) -> Bool {
+  has_places(details, measure, places) and has_given_condition(details, measure.of)
 }
 
-internal spec fn has_given_condition(file: FileLayout, selection: Selection) -> Bool {
+internal spec fn has_given_condition(details: [Layout], selection: Selection) -> Bool {
   :having(name, _) = selection else return true
-  every layout in file.details {
+  every layout in details {
     if field_named(layout, name) is some(field) { is_given(field) } else { true }
   }
 }
@@ -57,17 +61,18 @@ internal proof fn weights_are_shares(
   job: Job,
   tally: Tally,
   measure: Measure,
+  reach: Reach,
   places: Int,
   entries: [Entry],
 ) {
   require job.file.is_sound(),
-    tally.is_for(measure, job.file),
-    can_measure(job.file, measure, places)
+    tally.is_for(measure, reach, job.file),
+    can_measure(details_in(job.file, reach), measure, places)
   require are_drafted(job, entries)
 
-  claim tally.weights(entries) == job.shares(measure, entries)
+  claim tally.weights(entries) == job.shares(measure, reach, entries)
 
-  prove every entry in entries { tally.weight(entry) == job.share(measure, entry) }
+  prove every entry in entries { tally.weight(entry) == job.share(measure, reach, entry) }
 }
 
 internal spec fn Tally.opening_weight(self, level: Int, header: Size?) -> Int {
@@ -79,8 +84,14 @@ internal spec fn Tally.edge_weight(self, edge: Size?) -> Int {
 }
 
 // A header or a trailer adds the same, whatever its text.
-internal proof fn edges_are_plain(tally: Tally, measure: Measure, file: FileLayout, row: Row) {
-  require tally.is_for(measure, file), row.layout >= file.details.size
+internal proof fn edges_are_plain(
+  tally: Tally,
+  measure: Measure,
+  reach: Reach,
+  file: FileLayout,
+  row: Row,
+) {
+  require tally.is_for(measure, reach, file), row.layout >= file.listed_details().size
 
   claim tally.row_weight(row) == tally.edge_weight(row.layout)
 }
@@ -88,10 +99,11 @@ internal proof fn edges_are_plain(tally: Tally, measure: Measure, file: FileLayo
 internal proof fn counts_never_fall(
   tally: Tally,
   measure: Measure,
+  reach: Reach,
   file: FileLayout,
   entries: [Entry],
 ) {
-  require tally.is_for(measure, file), measure.field is none
+  require tally.is_for(measure, reach, file), measure.field is none
 
   claim every weight in tally.weights(entries) { weight >= 0 }
 }

@@ -1,0 +1,365 @@
+// The balancing lines that are drafted have the amounts that are promised.
+part of balancing
+
+internal spec fn Drafter.is_ready(self) -> Bool {
+  drafting.is_for(@job, @schema, @file_values) and @job.records == @records
+}
+
+// Whether the entries have all but their balancing lines and their computed fields.
+internal spec fn Drafter.can_balance(self, nested: [Entry]) -> Bool {
+  @is_ready()
+    and @job.is_outline(marks_of(nested))
+    and are_drafted(@job, nested)
+    and every entry in nested {
+      @job.exists(entry.mark) and (entry.mark is not :balancing(_, _, _) or entry.row is none)
+    }
+}
+
+internal spec fn differ_in_balancing(before: [Entry], after: [Entry]) -> Bool {
+  marks_of(after) == marks_of(before)
+    and after.size == before.size
+    and every at, entry in after { entry.mark is :balancing(_, _, _) or entry == before[at] }
+}
+
+internal spec fn Drafter.line_at(self, mark: Mark) -> Balancer? {
+  :balancing(level, _, index) = mark else return none
+  (try @schema.balancing.get(level)).get(index)
+}
+
+// To a proof, this is none if the call doesn't return.
+internal fn Drafter.known_blank(self, line: Balancer, first_record: Size?) -> Draft? {
+  @blank(line, first_record)
+}
+
+// The row that a line has, in a group with this first record and this sum.
+internal spec fn Drafter.row_for(self, line: Balancer, first_record: Size?, sum: Int) -> Row? {
+  opaque
+
+  if not i128.min_value() <= sum <= i128.max_value() { return none }
+  (try @known_blank(line, first_record)).with_sum(line, sum)?.row
+}
+
+internal spec fn Drafter.row_at(self, mark: Mark, sum: Int) -> Row? {
+  :balancing(_, first_record, _) = mark else return none
+  @row_for(try @line_at(mark), first_record, sum)
+}
+
+// What the records add up to, for the balancing line at `at`.
+internal spec fn Drafter.sum_at(self, nested: [Entry], at: Int) -> Int {
+  opaque
+
+  if not 0 <= at < nested.size { return 0 }
+  marks = marks_of(nested)
+  line = @line_at(marks[at]) else return 0
+  level = @job.level_at(marks[at])
+  line.amount.tally.weights(nested)[group_start(marks, level, at)..group_end(marks, level, at)]
+    .sum()
+}
+
+spec fn amount_for(line: Balancer, sum: Int) -> Int {
+  if line.amount.field.source is :balance(balance) and balance.is_reversed { -sum } else { sum }
+}
+
+spec fn takes(line: Balancer, sum: Int) -> Bool {
+  sum == 0 or fits_number(line.amount.field, amount_for(line, sum))
+}
+
+// Whether a draft is the blank one, with the amount either written or reported.
+spec fn is_with_amount(draft: Draft, blank: Draft, line: Balancer, amount: Int) -> Bool {
+  field = line.amount.field
+  sign = line.amount.picture.sign
+  if not numbers.fits(amount, field.last - field.first + 1, sign) {
+    return draft.row == blank.row and draft.misfits.size > blank.misfits.size
+  }
+
+  (row, before) = (draft.row, blank.row)
+  draft.misfits == blank.misfits
+    and row.layout == before.layout
+    and row.place == before.place
+    and row.bytes.size == before.bytes.size
+    and (not is_printable(before.bytes) or is_printable(row.bytes))
+    and number_in(columns(row.bytes, field), sign) == some(amount)
+    and (every at, byte in row.bytes {
+      field.first - 1 <= at < field.last or byte == before.bytes[at]
+    })
+    and row.units.size == before.units.size
+    and every index, units in row.units {
+      units == if index == line.amount_index { amount } else { before.units[index] }
+    }
+}
+
+proof fn amount_reads_back(
+  drafter: Drafter,
+  mark: Mark,
+  line: Balancer,
+  blank: Draft,
+  draft: Draft,
+  amount: Int,
+) {
+  require drafter.is_ready(), drafter.job.exists(mark), drafter.line_at(mark) == some(line)
+  require blank.row.layout == line.amount.layout,
+    is_with_amount(draft, blank, line, amount),
+    amount != 0
+
+  spec layout = drafter.job.file.listed()[line.amount.layout]
+  spec field = line.amount.field
+
+  require mark is :balancing(_, first, _) and is_row_of_group(drafter.job, blank.row, layout, first)
+
+  claim drafting.is_row_for(drafter.job, draft.row, mark)
+  claim units_in(field, columns(draft.row.bytes, field))
+    == if fits_number(field, amount) { amount } else { 0 }
+
+  line_is_as_declared(drafter, mark, line)
+  prove layout.is_sound()
+  prove every index, other in layout.fields {
+    index == line.amount_index or columns(draft.row.bytes, other) == columns(blank.row.bytes, other)
+  }
+
+  prove units_in(field, columns(draft.row.bytes, field))
+    == if fits_number(field, amount) { amount } else { 0 }
+  prove draft.row.has_units_of(layout)
+  prove drafter.job.shows_values(mark, layout, draft.row.bytes)
+}
+
+// Whether an entry is right for the place `at` in these entries, if it's a balancing line.
+spec fn Drafter.is_done(self, entry: Entry, nested: [Entry], at: Int) -> Bool {
+  line = @line_at(entry.mark) else return true
+  sum = @sum_at(nested, at)
+  entry.row == @row_at(entry.mark, sum)
+    and has_amount(entry, line.amount.field, amount_for(line, sum))
+}
+
+// Whether each amount before `limit` fits.
+internal spec fn Drafter.do_amounts_fit(self, nested: [Entry], limit: Int) -> Bool {
+  every at, entry in nested {
+    at >= limit
+      or if @line_at(entry.mark) is some(line) { takes(line, @sum_at(nested, at)) } else { true }
+  }
+}
+
+// Whether the entries have all but their other computed fields.
+internal spec fn Drafter.has_balanced(self, nested: [Entry]) -> Bool {
+  @is_ready()
+    and @job.is_outline(marks_of(nested))
+    and are_drafted(@job, nested)
+    and every at, entry in nested { @job.exists(entry.mark) and @is_done(entry, nested, at) }
+}
+
+// An amount covers its own group, and adds up a field of the caller's lines alone.
+internal proof fn line_is_as_declared(drafter: Drafter, mark: Mark, line: Balancer) {
+  require drafter.is_ready(), drafter.job.exists(mark), drafter.line_at(mark) == some(line)
+
+  spec file = drafter.job.file
+  spec layout = file.listed()[line.amount.layout]
+  spec measure = measure_in(layout, line.amount.field)
+  spec reach = Reach.level(file.groups.size + 1)
+
+  claim line.is_for(layout, file) and drafter.job.layout_at(mark) == some(layout)
+  claim line.amount.level == drafter.job.level_at(mark)
+  claim line.amount.tally.is_for(measure, reach, file)
+  claim tallies.can_measure(details_in(file, reach), measure, line.amount.picture.places)
+  claim line.amount.field.picture is :number(picture) and picture == line.amount.picture
+
+  prove file.has_at(drafter.job.level_at(mark), layout)
+  unfold line.amount.is_worked_out_from(layout, file)
+}
+
+// No amount takes in a balancing line.
+internal proof fn balancing_adds_nothing(
+  drafter: Drafter,
+  mark: Mark,
+  line: Balancer,
+  entry: Entry,
+) {
+  require drafter.is_ready(), drafter.job.exists(mark), drafter.line_at(mark) == some(line)
+  require is_drafted(drafter.job, entry), entry.mark is not :detail(_, _)
+
+  claim line.amount.tally.weight(entry) == 0
+
+  line_is_as_declared(drafter, mark, line)
+}
+
+proof fn sum_is_kept(drafter: Drafter, before: [Entry], after: [Entry], at: Int) {
+  require drafter.can_balance(before),
+    differ_in_balancing(before, after),
+    are_drafted(drafter.job, after)
+  require 0 <= at < after.size
+
+  claim drafter.sum_at(after, at) == drafter.sum_at(before, at)
+
+  mark = marks_of(before)[at]
+  if drafter.line_at(mark) is some(line) {
+    tally = line.amount.tally
+    prove every index, entry in after { tally.weight(entry) == tally.weight(before[index]) } by {
+      if entry.mark is :balancing(_, _, _) {
+        balancing_adds_nothing(drafter, mark, line, entry)
+        balancing_adds_nothing(drafter, mark, line, before[index])
+      }
+    }
+
+    prove tally.weights(after) == tally.weights(before)
+  }
+}
+
+proof fn all_are_done(drafter: Drafter, before: [Entry], after: [Entry]) {
+  require drafter.can_balance(before),
+    differ_in_balancing(before, after),
+    are_drafted(drafter.job, after)
+  require every at in 0..after.size { drafter.is_done(after[at], before, at) }
+
+  claim drafter.has_balanced(after)
+  claim drafter.do_amounts_fit(after, after.size) == drafter.do_amounts_fit(before, before.size)
+
+  prove every at in 0..after.size {
+    drafter.sum_at(after, at) == drafter.sum_at(before, at) and after[at].mark == before[at].mark
+  } by {
+    sum_is_kept(drafter, before, after, at)
+  }
+}
+
+proof fn amount_is_as_declared(drafter: Drafter, nested: [Entry], at: Int, line: Balancer) {
+  require drafter.has_balanced(nested), 0 <= at < nested.size
+  require drafter.line_at(nested[at].mark) == some(line)
+
+  spec layout = drafter.job.file.listed()[line.amount.layout]
+
+  claim line.is_for(layout, drafter.job.file)
+    and drafter.job.layout_at(nested[at].mark) == some(layout)
+  claim drafter.job.number_at(layout, line.amount.field, nested, at)
+    == amount_for(line, drafter.sum_at(nested, at))
+
+  line_is_as_declared(drafter, nested[at].mark, line)
+  tallies.weights_are_shares(
+    drafter.job,
+    line.amount.tally,
+    measure_in(layout, line.amount.field),
+    :level(drafter.job.file.groups.size + 1),
+    line.amount.picture.places,
+    nested,
+  )
+}
+
+// Whether each amount that's written fits its field, as the declaration has it.
+internal spec fn amounts_fit(job: Job, nested: [Entry]) -> Bool {
+  every at, entry in nested {
+    if entry.mark is :balancing(_, _, _) and job.layout_of(entry) is some(layout) {
+      every field in layout.fields {
+        not is_amount(field) or fits_number(field, job.number_at(layout, field, nested, at))
+      }
+    } else {
+      true
+    }
+  }
+}
+
+internal proof fn amounts_are_as_promised(drafter: Drafter, nested: [Entry]) {
+  require drafter.has_balanced(nested)
+
+  spec job = drafter.job
+
+  claim job.is_balanced(nested)
+  claim drafter.do_amounts_fit(nested, nested.size) == amounts_fit(job, nested)
+
+  prove every at, entry in nested {
+    if entry.mark is :balancing(_, _, _) {
+      drafter.line_at(entry.mark) is some(line)
+        and job.layout_at(entry.mark) is some(layout)
+        and layout.fields.has(line.amount.field)
+        and is_amount(line.amount.field)
+        and (every field in layout.fields { not is_amount(field) or field == line.amount.field })
+        and job.number_at(layout, line.amount.field, nested, at)
+          == amount_for(line, drafter.sum_at(nested, at))
+    }
+  } by {
+    if drafter.line_at(entry.mark) is some(line) {
+      amount_is_as_declared(drafter, nested, at, line)
+    }
+  }
+}
+
+// Only a balancing line has an amount, and it reads no field that's filled in later.
+proof fn amount_is_kept(
+  job: Job,
+  before: [Entry],
+  after: [Entry],
+  at: Int,
+  layout: Layout,
+  field: Field,
+) {
+  require job.file.is_sound(),
+    have_same_shares(job, before, after),
+    are_drafted(job, before),
+    are_drafted(job, after)
+  require 0 <= at < after.size,
+    job.exists(after[at].mark),
+    job.layout_at(after[at].mark) == some(layout)
+  require layout.fields.has(field), is_amount(field)
+
+  spec mark = after[at].mark
+  spec due = job.number_at(layout, field, before, at)
+
+  claim mark is :balancing(_, _, _) and before[at].mark == mark
+  claim job.number_at(layout, field, after, at) == due
+  claim field.picture is :number(picture)
+    and promises.has_places(
+      details_in(job.file, job.reach_at(layout, field, mark)),
+      measure_in(layout, field),
+      picture.places,
+    )
+  claim has_amount(after[at], field, due) == has_amount(before[at], field, due)
+
+  level = job.level_at(mark)
+  prove job.file.has_at(level, layout)
+  layouts.edges_are_listed(job.file, level)
+  layouts.balancing_is_listed(job.file, level)
+  prove job.file.listed().has(layout)
+  unfold job.file.can_compute(layout, field)
+  prove every other in 0..job.record_level() {
+    if balancing_at(job.file, other).has(layout) { mark is :balancing(_, _, _) }
+  } by {
+    layouts.balancing_is_apart(job.file, other, level)
+  }
+}
+
+// Filling in the other fields leaves the amounts as they were.
+internal proof fn amounts_are_kept(job: Job, before: [Entry], after: [Entry]) {
+  require job.file.is_sound(), job.is_outline(marks_of(before)), job.is_balanced(before)
+  require have_same_shares(job, before, after), are_drafted(job, before), are_drafted(job, after)
+
+  claim job.is_balanced(after)
+  claim if amounts_fit(job, before) and computing.has_right_tallies(job, after) {
+    job.has_right_numbers(after)
+  }
+
+  entries.outline_is_nested(job, marks_of(before), 0)
+  prove every at, entry in after {
+    entry.mark == before[at].mark
+      and if job.layout_at(entry.mark) is some(layout) {
+        every field in layout.fields {
+          not is_amount(field)
+            or entry.mark is :balancing(_, _, _)
+              and has_amount(entry, field, job.number_at(layout, field, after, at))
+              and (entry.row is none
+                or not amounts_fit(job, before)
+                or job.shows_number(layout, field, after, at))
+        }
+      } else {
+        true
+      }
+  } by {
+    if job.layout_at(entry.mark) is some(layout) {
+      prove every field in layout.fields {
+        if is_amount(field) {
+          entry.mark is :balancing(_, _, _)
+            and has_amount(entry, field, job.number_at(layout, field, after, at))
+            and (entry.row is none
+              or not amounts_fit(job, before)
+              or job.shows_number(layout, field, after, at))
+        }
+      } by {
+        amount_is_kept(job, before, after, at, layout, field)
+      }
+    }
+  }
+}
