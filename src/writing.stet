@@ -2,7 +2,7 @@
 part proofs/room, proofs/stages
 
 import ./balancing { Drafter, amounts_fit }
-import ./batching { Bound, Costs }
+import ./batching { Bound, Contents, Costs }
 import ./computing
 import ./drafting { are_drafted, is_for }
 import ./entries { Entry, have_their_shapes, marks_of, turns_in }
@@ -78,6 +78,7 @@ fn lay_out(
 
   var details = List<List<Row>>()
   for index, record in records {
+    invariant if is_ready and is_good_job { misfits.is_empty() }
     invariant if is_ready and misfits.is_empty() {
       every at, rows in details {
         drafting.are_rows_of(job, rows, at) and has_good_lines(job.file, records[at].details)
@@ -89,7 +90,7 @@ fn lay_out(
 
   gathered = grouping.gather(schema.levels, records)
   drafter = Drafter { schema, records, file_values, job }
-  turns = batching.split(gathered, details, drafter)
+  turns = batching.split(gathered, Contents { details, drafter })
   spec drafted = details
   spec is_good = is_ready and misfits.is_empty()
   proof if is_good { turns_can_nest(job, schema, gathered, turns, drafted) }
@@ -107,7 +108,7 @@ fn lay_out(
   drafter.draft_all(edit nested, edit misfits)
   proof if has_edges and (misfits.is_empty() or job.has_good_values()) {
     balancing.amounts_are_as_promised(drafter, nested)
-    splits_are_in_time(job, schema, drafted, nested)
+    splits_are_in_time(job, schema, Contents { details: drafted, drafter }, nested)
   }
 
   nested

@@ -279,6 +279,29 @@ internal proof fn amounts_are_as_promised(drafter: Drafter, nested: [Entry]) {
 }
 
 // Only a balancing line has an amount, and it reads no field that's filled in later.
+internal proof fn amount_is_on_its_line(job: Job, mark: Mark, layout: Layout, field: Field) {
+  require job.file.is_sound(), job.exists(mark), job.layout_at(mark) == some(layout)
+  require layout.fields.has(field), is_amount(field)
+
+  spec details = details_in(job.file, job.reach_at(layout, field, mark))
+
+  claim mark is :balancing(_, _, _)
+  claim field.picture is :number(picture)
+    and tallies.can_measure(details, measure_in(layout, field), picture.places)
+
+  level = job.level_at(mark)
+  prove job.file.has_at(level, layout)
+  layouts.edges_are_listed(job.file, level)
+  layouts.balancing_is_listed(job.file, level)
+  prove job.file.listed().has(layout)
+  unfold job.file.can_compute(layout, field)
+  prove every other in 0..job.record_level() {
+    if balancing_at(job.file, other).has(layout) { mark is :balancing(_, _, _) }
+  } by {
+    layouts.balancing_is_apart(job.file, other, level)
+  }
+}
+
 proof fn amount_is_kept(
   job: Job,
   before: [Entry],
@@ -309,17 +332,7 @@ proof fn amount_is_kept(
     )
   claim has_amount(after[at], field, due) == has_amount(before[at], field, due)
 
-  level = job.level_at(mark)
-  prove job.file.has_at(level, layout)
-  layouts.edges_are_listed(job.file, level)
-  layouts.balancing_is_listed(job.file, level)
-  prove job.file.listed().has(layout)
-  unfold job.file.can_compute(layout, field)
-  prove every other in 0..job.record_level() {
-    if balancing_at(job.file, other).has(layout) { mark is :balancing(_, _, _) }
-  } by {
-    layouts.balancing_is_apart(job.file, other, level)
-  }
+  amount_is_on_its_line(job, mark, layout, field)
 }
 
 // Filling in the other fields leaves the amounts as they were.

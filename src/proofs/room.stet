@@ -1,18 +1,14 @@
 // A group that's within its bounds has room in each of its fields and limits.
 part of writing
 
-// Whether `nested` is an outline of these rows, which were split by the schema's bounds.
-spec fn is_split(job: Job, schema: Schema, details: [List<Row>], nested: [Entry]) -> Bool {
+// Whether `nested` is an outline of these contents, which were split by the schema's bounds.
+spec fn is_split(job: Job, schema: Schema, contents: Contents, nested: [Entry]) -> Bool {
   turns = turns_in(marks_of(nested))
   computing.is_drafted_outline(job, schema, nested)
-    and details.size == job.records.size
-    and (every record, rows in details { rows.size == job.line_count(record) })
-    and (every entry in nested {
-      entry.mark is not :detail(_, _) or entry.has_row_from(details)
-    })
-    and every at in 0..turns.size {
-      every bound in schema.bounds { bound.holds_after(turns[..at + 1], details) }
-    }
+    and contents.drafter.job == job
+    and identical(contents.drafter.schema, schema)
+    and contents.fill(nested)
+    and every at in 0..turns.size { contents.have_room(turns[..at + 1]) }
 }
 
 spec fn costs_of(bound: Bound, schema: Schema, details: [List<Row>]) -> Costs {
@@ -39,6 +35,7 @@ proof fn weight_is_cost(
     bound.tally.is_for(measure, reach, job.file)
   require job.exists(entry.mark), drafting.is_drafted(job, entry)
   require entry.mark is not :detail(_, _) or entry.has_row_from(details)
+  require entry.mark is not :balancing(_, _, _)
 
   claim bound.tally.weight(entry) == costs_of(bound, schema, details).of(entry.mark) by {
     cases entry.mark
@@ -55,10 +52,10 @@ proof fn bound_holds(
   bound: Bound,
   measure: Measure,
   reach: Reach,
-  details: [List<Row>],
+  contents: Contents,
   nested: [Entry],
 ) {
-  require is_split(job, schema, details, nested),
+  require is_split(job, schema, contents, nested),
     schema.bounds.has(bound),
     1 <= bound.level < job.record_level()
   require bound.tally.is_for(measure, reach, job.file),
@@ -66,14 +63,25 @@ proof fn bound_holds(
 
   claim bound.holds_in(job, marks_of(nested), bound.tally.weights(nested))
 
-  costs = costs_of(bound, schema, details)
-  entries.outline_is_nested(job, marks_of(nested), 0)
-  prove every entry in nested { bound.tally.weight(entry) == costs.of(entry.mark) } by {
-    weight_is_cost(job, schema, bound, measure, reach, details, entry)
+  costs = costs_of(bound, schema, contents.details)
+  marks = marks_of(nested)
+  plain = marks.map(mark => costs.of(mark))
+  weights = bound.tally.weights(nested)
+  prove every at, entry in nested {
+    if entry.mark.is_inside(bound.level) {
+      weights[at] == plain[at] + contents.owed_by(bound.tally, marks[at], turns_in(marks[..at + 1]))
+    }
+  } by {
+    if entry.mark is :balancing(_, _, _) {
+      batching.line_is_owed(contents, bound.tally, nested, at)
+    } else {
+      weight_is_cost(job, schema, bound, measure, reach, contents.details, entry)
+    }
   }
 
-  prove costs.are_for(job, marks_of(nested), bound.tally.weights(nested))
-  batching.groups_are_in_range(job, costs, marks_of(nested), bound.tally.weights(nested))
+  prove costs.are_for(job, marks, plain)
+  prove contents.add_to(bound, marks, plain, weights)
+  batching.groups_are_in_range(job, contents, costs, marks, plain, weights)
 }
 
 proof fn limit_has_room(
@@ -81,11 +89,11 @@ proof fn limit_has_room(
   schema: Schema,
   ceiling: Ceiling,
   limit: Limit,
-  details: [List<Row>],
+  contents: Contents,
   nested: [Entry],
   at: Int,
 ) {
-  require is_split(job, schema, details, nested),
+  require is_split(job, schema, contents, nested),
     schema.ceilings.has(ceiling),
     ceiling.is_for(limit, job.file)
   require 0 <= at < nested.size, nested[at].mark.opens(ceiling.bound.level)
@@ -100,7 +108,7 @@ proof fn limit_has_room(
       ].sum()
       <= most
 
-  bound_holds(job, schema, ceiling.bound, limit.measure, reach, details, nested)
+  bound_holds(job, schema, ceiling.bound, limit.measure, reach, contents, nested)
   prove marks_of(nested)[at].opens(ceiling.bound.level)
     and group_start(marks_of(nested), ceiling.bound.level, at) == at
   if promises.places_measured(promises.details_in(job.file, reach), limit.measure) is some(places) {
@@ -124,11 +132,11 @@ proof fn field_has_room(
   schema: Schema,
   computed: Computed,
   bound: Bound,
-  details: [List<Row>],
+  contents: Contents,
   nested: [Entry],
   at: Int,
 ) {
-  require is_split(job, schema, details, nested), computed.is_declared_in(job.file)
+  require is_split(job, schema, contents, nested), computed.is_declared_in(job.file)
   require schema.bounds.has(bound), computed.has_bound(bound, schema.levels)
   require computed.field.source is :summary(_) | :sequence(_) | :balance(_)
   require 0 <= at < nested.size, computing.has_field(nested[at], computed)
@@ -149,7 +157,7 @@ proof fn field_has_room(
   end = group_end(marks, computed.level, at)
   unfold computed.is_worked_out_from(layout, job.file)
   computing.due_is_as_declared(job, computed, nested, at)
-  bound_holds(job, schema, bound, measure_in(layout, computed.field), reach, details, nested)
+  bound_holds(job, schema, bound, measure_in(layout, computed.field), reach, contents, nested)
   prove bound.low <= weights[start..end].sum() <= bound.high
   if computed.field.source is :sequence(_) {
     tallies.counts_never_fall(
@@ -164,16 +172,48 @@ proof fn field_has_room(
   number_has_room(computed, computing.due_at(at, computed, block_lines, nested))
 }
 
+proof fn computed_has_room(
+  job: Job,
+  schema: Schema,
+  computed: Computed,
+  contents: Contents,
+  nested: [Entry],
+  at: Int,
+  layout: Layout,
+) {
+  require is_split(job, schema, contents, nested), 0 <= at < nested.size
+  require computed.is_declared_in(job.file), computed.is_bounded(schema.bounds, schema.levels)
+  require job.layout_at(nested[at].mark) == some(layout), computing.has_field(nested[at], computed)
+
+  spec level =
+    promises.level_covered(job.file, layout, computed.field, job.level_at(nested[at].mark))
+
+  require job.can_split(marks_of(nested), level, at)
+
+  claim not promises.calls_for_split(
+    computed.field,
+    job.number_at(layout, computed.field, nested, at),
+  )
+
+  prove job.file.has_at(job.level_at(nested[at].mark), layout)
+  unfold computed.is_worked_out_from(layout, job.file)
+  prove computed.level == level
+  if computed.field.source is not :hash(_)
+      and schema.bounds.first_where(it => computed.has_bound(it, schema.levels)) is some(bound) {
+    field_has_room(job, schema, computed, bound, contents, nested, at)
+  }
+}
+
 proof fn line_has_room(
   job: Job,
   schema: Schema,
-  details: [List<Row>],
+  contents: Contents,
   nested: [Entry],
   at: Int,
   layout: Layout,
   field: Field,
 ) {
-  require is_split(job, schema, details, nested), 0 <= at < nested.size
+  require is_split(job, schema, contents, nested), 0 <= at < nested.size
   require job.layout_of(nested[at]) == some(layout),
     layout.fields.has(field),
     not promises.is_given(field)
@@ -186,25 +226,28 @@ proof fn line_has_room(
   claim not promises.calls_for_split(field, job.number_at(layout, field, nested, at))
 
   entries.marks_follow(job, marks_of(nested), at)
-  prove job.file.has_at(job.level_at(nested[at].mark), layout)
-  prove any computed in schema.computed {
-    computing.has_field(nested[at], computed) and computed.field == field
-  }
+  if promises.is_amount(field) {
+    balancing.amount_is_on_its_line(job, nested[at].mark, layout, field)
+    prove contents.drafter.line_at(nested[at].mark) is not none
+    if contents.drafter.line_at(nested[at].mark) is some(line) {
+      balancing.line_is_as_declared(contents.drafter, nested[at].mark, line)
+      prove line.amount.field == field
+      computed_has_room(job, schema, line.amount, contents, nested, at, layout)
+    }
+  } else {
+    prove any computed in schema.computed {
+      computing.has_field(nested[at], computed) and computed.field == field
+    }
 
-  if schema.computed.first_where(it => computing.has_field(nested[at], it) and it.field == field)
-      is some(computed) {
-    unfold computed.is_worked_out_from(layout, job.file)
-    prove computed.level
-      == promises.level_covered(job.file, layout, field, job.level_at(nested[at].mark))
-    if field.source is not :hash(_)
-        and schema.bounds.first_where(it => computed.has_bound(it, schema.levels)) is some(bound) {
-      field_has_room(job, schema, computed, bound, details, nested, at)
+    if schema.computed.first_where(it => computing.has_field(nested[at], it) and it.field == field)
+        is some(computed) {
+      computed_has_room(job, schema, computed, contents, nested, at, layout)
     }
   }
 }
 
-proof fn splits_are_in_time(job: Job, schema: Schema, details: [List<Row>], nested: [Entry]) {
-  require is_split(job, schema, details, nested)
+proof fn splits_are_in_time(job: Job, schema: Schema, contents: Contents, nested: [Entry]) {
+  require is_split(job, schema, contents, nested)
 
   claim job.is_split_in_time(nested)
 
@@ -220,7 +263,7 @@ proof fn splits_are_in_time(job: Job, schema: Schema, details: [List<Row>], nest
           not promises.calls_for_split(field, job.number_at(layout, field, nested, at))
         }
       } by {
-        line_has_room(job, schema, details, nested, at, layout, field)
+        line_has_room(job, schema, contents, nested, at, layout, field)
       }
     }
   }
@@ -237,7 +280,7 @@ proof fn splits_are_in_time(job: Job, schema: Schema, details: [List<Row>], nest
       } by {
         if schema.ceilings.first_where(it => it.bound.level == level and it.is_for(limit, job.file))
             is some(ceiling) {
-          limit_has_room(job, schema, ceiling, limit, details, nested, at)
+          limit_has_room(job, schema, ceiling, limit, contents, nested, at)
         }
       }
     }

@@ -1,7 +1,8 @@
 // The running sums that `split` keeps are the sums of the finished groups.
 part of batching
 
-// What each part of an outline adds to one bound's sum. The edges go by level.
+// What each part of an outline adds to one bound's sum, apart from its balancing lines. The edges
+// go by level.
 internal spec data Costs { bound: Bound, openings: [Int], closings: [Int], details: [List<Row>] }
 
 internal spec fn Costs.of(self, mark: Mark) -> Int {
@@ -151,10 +152,18 @@ internal spec fn Bound.holds_in(self, job: Job, marks: [Mark], weights: [Int]) -
   }
 }
 
-internal proof fn groups_are_in_range(job: Job, costs: Costs, marks: [Mark], weights: [Int]) {
-  require job.is_outline(marks), costs.are_for(job, marks, weights)
+internal proof fn groups_are_in_range(
+  job: Job,
+  contents: Contents,
+  costs: Costs,
+  marks: [Mark],
+  plain: [Int],
+  weights: [Int],
+) {
+  require job.is_outline(marks), costs.are_for(job, marks, plain), costs.details == contents.details
+  require contents.are_for(job), contents.add_to(costs.bound, marks, plain, weights)
   require every at in 0..turns_in(marks).size {
-    costs.bound.holds_after(turns_in(marks)[..at + 1], costs.details)
+    costs.bound.holds_after(turns_in(marks)[..at + 1], contents)
   }
 
   claim costs.bound.holds_in(job, marks, weights)
@@ -171,7 +180,8 @@ internal proof fn groups_are_in_range(job: Job, costs: Costs, marks: [Mark], wei
     entries.outline_is_nested(job, marks, costs.bound.level)
     entries.group_is_closed(marks, costs.bound.level, at)
     end = group_end(marks, costs.bound.level, at)
-    sums_are_in_step(job, costs, marks, weights, end - 1)
+    sums_are_in_step(job, costs, marks, plain, end - 1)
+    lines_are_in_step(job, contents, costs, marks, plain, weights, end - 1)
     entries.marks_follow(job, marks, end - 1)
   }
 }

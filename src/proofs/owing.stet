@@ -1,0 +1,288 @@
+// The balancing lines that `split` leaves room for are the ones that are written.
+part of batching
+
+// The first record of the group that's open at `level` after these turns.
+spec fn first_after(turns: [Turn], level: Int) -> Size? {
+  last = try turns.last()
+  if last.opens <= level { last.record } else { first_after(turns[..turns.size - 1], level) }
+}
+
+// A bound whose sum is what the records add up to for this line. Its range isn't used.
+spec fn amount_bound(line: Balancer, level: Size) -> Bound {
+  Bound { level, tally: line.amount.tally, low: 0, high: 0, overheads: [] }
+}
+
+// What the line would be, if its group ended after these turns.
+spec fn Contents.row_after(self, line: Balancer, level: Size, turns: [Turn]) -> Row? {
+  first = try first_after(turns, level)
+  @drafter.row_for(line, first, amount_bound(line, level).open_sum(turns, @details))
+}
+
+spec fn weight_of(tally: Tally, row: Row?) -> Int {
+  if row is some(it) { tally.row_weight(it) } else { 0 }
+}
+
+// What each of those lines would add, for the group at one level.
+spec fn Contents.owed_at(self, tally: Tally, level: Int, turns: [Turn]) -> [Int] {
+  if not 0 <= level < @drafter.schema.balancing.size { return [] }
+  @drafter.schema.balancing[level].map(line => weight_of(tally, @row_after(line, level, turns)))
+}
+
+// What they'd all add, from this level in.
+spec fn Contents.owed(self, tally: Tally, level: Int, turns: [Turn]) -> Int {
+  decreases @drafter.schema.balancing.size - level
+
+  if level >= @drafter.schema.balancing.size { return 0 }
+  @owed_at(tally, level, turns).sum() + @owed(tally, level + 1, turns)
+}
+
+// What the bound's open group has from the balancing lines of the groups that have closed in it.
+spec fn Contents.settled(self, bound: Bound, turns: [Turn]) -> Int {
+  last = turns.last() else return 0
+  if last.opens <= bound.level { return 0 }
+  before = turns[..turns.size - 1]
+  @settled(bound, before) + @owed(bound.tally, last.opens, before)
+}
+
+spec fn Standing.is_for(self, contents: Contents) -> Bool {
+  schema = contents.drafter.schema
+  @sums.size == schema.bounds.size
+    and (every index, sum in @sums { sum == schema.bounds[index].settled_sum(@turns, contents) })
+    and @pending.size == schema.balancing.size
+    and every level, lines in @pending { are_pending(lines, level, @turns, contents) }
+}
+
+spec fn are_pending(all: [Pending], level: Size, turns: [Turn], contents: Contents) -> Bool {
+  lines = contents.drafter.schema.balancing.get(level) else return false
+  first = first_after(turns, level) else return all.is_empty()
+  all.size == lines.size and every at, pending in all {
+    contents.drafter.known_blank(lines[at], first) == some(pending.blank)
+      and pending.sum == amount_bound(lines[at], level).open_sum(turns, contents.details)
+      and pending.row == contents.row_after(lines[at], level, turns)
+  }
+}
+
+spec fn weight_of_all(tally: Tally, pending: [List<Pending>]) -> Int {
+  pending.sum(lines => lines.sum(line => weight_of(tally, line.row)))
+}
+
+proof fn pending_is_owed(standing: Standing, contents: Contents, tally: Tally, level: Int) {
+  require standing.is_for(contents), level >= 0
+  decreases standing.pending.size - level
+
+  claim level > standing.pending.size
+    or weight_of_all(tally, standing.pending[level..])
+      == contents.owed(tally, level, standing.turns)
+
+  if level < standing.pending.size {
+    pending_is_owed(standing, contents, tally, level + 1)
+    prove are_pending(standing.pending[level], level, standing.turns, contents)
+    prove standing.pending[level].sum(line => weight_of(tally, line.row))
+        == contents.owed_at(tally, level, standing.turns).sum() by {
+      cases first_after(standing.turns, level) is none
+    }
+  }
+}
+
+// What the mark adds as a balancing line, after these turns.
+internal spec fn Contents.owed_by(self, tally: Tally, mark: Mark, turns: [Turn]) -> Int {
+  :balancing(level, _, index) = mark else return 0
+  @owed_at(tally, level, turns).get(index) else 0
+}
+
+// What the balancing lines since the last record add, up to and including this mark.
+spec fn Contents.paid(self, tally: Tally, mark: Mark, turns: [Turn]) -> Int {
+  match mark {
+    :closing(level, _) => @owed(tally, level, turns)
+    :balancing(level, _, index) => {
+      owed = @owed_at(tally, level, turns)
+      @owed(tally, level + 1, turns) + owed[..min(index + 1, owed.size)].sum()
+    }
+    :opening(_, _) | :detail(_, _) => 0
+  }
+}
+
+internal spec fn Contents.are_for(self, job: Job) -> Bool {
+  @drafter.schema.balancing.size == job.record_level() + 1
+    and every level, lines in @drafter.schema.balancing {
+      lines.size == promises.balancing_at(job.file, level).size
+    }
+}
+
+// Whether the weights in the bound's groups are the plain ones, and what the balancing lines add.
+internal spec fn Contents.add_to(
+  self,
+  bound: Bound,
+  marks: [Mark],
+  plain: [Int],
+  weights: [Int],
+) -> Bool {
+  weights.size == marks.size and plain.size == marks.size and every at, mark in marks {
+    not mark.is_inside(bound.level)
+      or weights[at] == plain[at] + @owed_by(bound.tally, mark, turns_in(marks[..at + 1]))
+  }
+}
+
+proof fn next_is_paid(
+  job: Job,
+  contents: Contents,
+  bound: Bound,
+  mark: Mark,
+  next: Mark,
+  turns: [Turn],
+) {
+  require contents.are_for(job), job.exists(mark), job.exists(next), job.may_follow(mark, next)
+  require bound.level >= 1, next.is_inside(bound.level), not next.opens(bound.level)
+
+  spec later = turns_after(turns, mark, next)
+
+  claim contents.settled(bound, later) + contents.paid(bound.tally, next, later)
+      == contents.settled(bound, turns)
+        + contents.paid(bound.tally, mark, turns)
+        + contents.owed_by(bound.tally, next, later) by {
+    cases next
+  }
+}
+
+proof fn lines_are_in_step(
+  job: Job,
+  contents: Contents,
+  costs: Costs,
+  marks: [Mark],
+  plain: [Int],
+  weights: [Int],
+  at: Int,
+) {
+  require job.begins_outline(marks), costs.are_for(job, marks, plain), contents.are_for(job)
+  require contents.add_to(costs.bound, marks, plain, weights)
+  require 0 <= at < marks.size, marks[at].is_inside(costs.bound.level)
+  decreases at
+
+  spec start = group_start(marks, costs.bound.level, at)
+  spec turns = turns_in(marks[..at + 1])
+
+  claim weights[start..at + 1].sum()
+    == plain[start..at + 1].sum()
+      + contents.settled(costs.bound, turns)
+      + contents.paid(costs.bound.tally, marks[at], turns)
+
+  entries.marks_follow(job, marks, at)
+  if marks[at].opens(costs.bound.level) {
+    sums_are_in_step(job, costs, marks, plain, at)
+  } else {
+    entries.marks_follow(job, marks, at - 1)
+    lines_are_in_step(job, contents, costs, marks, plain, weights, at - 1)
+    prove turns == turns_after(turns_in(marks[..at]), marks[at - 1], marks[at])
+    next_is_paid(job, contents, costs.bound, marks[at - 1], marks[at], turns_in(marks[..at]))
+  }
+}
+
+// The marks and the turns agree on each open group's first record.
+proof fn firsts_are_in_step(job: Job, marks: [Mark], level: Int) {
+  require job.begins_outline(marks), level >= 1
+  decreases marks.size
+
+  claim if marks.last() is some(:opening(opened, some(record))) {
+    turns_in(marks).last() is some(turn) and turn.record == record and turn.opens <= opened
+  }
+
+  claim if marks.last() is some(last) and level < last.depth_after(job) {
+    promises.first_record(marks, level) == first_after(turns_in(marks), level)
+  }
+
+  if marks.size > 0 { firsts_are_in_step(job, marks[..marks.size - 1], level) }
+}
+
+proof fn line_has_its_first(job: Job, marks: [Mark], at: Int) {
+  require job.begins_outline(marks), 0 <= at < marks.size
+  decreases marks.size
+
+  claim if marks[at] is :balancing(level, first, _) and level >= 1 {
+    first == first_after(turns_in(marks[..at + 1]), level)
+  }
+
+  if at + 1 < marks.size {
+    line_has_its_first(job, marks[..marks.size - 1], at)
+  } else if marks[at] is :balancing(level, _, _) and level >= 1 {
+    firsts_are_in_step(job, marks, level)
+  }
+}
+
+// No record comes between a balancing line and the end of its group.
+proof fn group_has_no_more(job: Job, marks: [Mark], level: Int, at: Int) {
+  require job.begins_outline(marks), 0 <= at < marks.size
+  require marks[at].closes(level) or marks[at] is :balancing(its, _, _) and its == level
+  decreases marks.size - at
+
+  claim every later in at..group_end(marks, level, at) { marks[later] is not :detail(_, _) }
+
+  if at + 1 < marks.size and not marks[at].closes(level) {
+    entries.marks_follow(job, marks, at + 1)
+    group_has_no_more(job, marks, level, at + 1)
+  }
+}
+
+// Whether the entries are an outline of these contents.
+internal spec fn Contents.fill(self, nested: [Entry]) -> Bool {
+  job = @drafter.job
+  @drafter.has_balanced(nested)
+    and @details.size == job.records.size
+    and (every record, rows in @details { rows.size == job.line_count(record) })
+    and every entry in nested {
+      entry.mark is not :detail(_, _) or entry.has_row_from(@details)
+    }
+}
+
+proof fn sum_is_in_step(contents: Contents, nested: [Entry], at: Int, line: Balancer, level: Size) {
+  require contents.fill(nested), 0 <= at < nested.size, level >= 1
+  require contents.drafter.line_at(nested[at].mark) == some(line),
+    contents.drafter.job.level_at(nested[at].mark) == level
+
+  spec marks = marks_of(nested)
+
+  claim contents.drafter.sum_at(nested, at)
+    == amount_bound(line, level).open_sum(turns_in(marks[..at + 1]), contents.details)
+
+  job = contents.drafter.job
+  tally = line.amount.tally
+  weights = tally.weights(nested)
+  costs = Costs {
+    bound: amount_bound(line, level),
+    openings: [],
+    closings: [],
+    details: contents.details,
+  }
+
+  prove every entry in nested { tally.weight(entry) == costs.of(entry.mark) } by {
+    if entry.mark is not :detail(_, _) {
+      balancing.balancing_adds_nothing(contents.drafter, marks[at], line, entry)
+    }
+  }
+
+  prove costs.are_for(job, marks, weights)
+  sums_are_in_step(job, costs, marks, weights, at)
+  group_has_no_more(job, marks, level, at)
+  start = group_start(marks, level, at)
+  end = group_end(marks, level, at)
+  prove weights[start..at + 1].sum()
+    == costs.bound.open_sum(turns_in(marks[..at + 1]), contents.details)
+  prove every weight in weights[at + 1..end] { weight == 0 }
+  prove weights[at + 1..end].sum() == 0
+  unfold contents.drafter.sum_at(nested, at)
+}
+
+// A group's balancing line adds just what was owed for it.
+internal proof fn line_is_owed(contents: Contents, tally: Tally, nested: [Entry], at: Int) {
+  require contents.fill(nested), 0 <= at < nested.size
+  require nested[at].mark is :balancing(_, _, _), nested[at].mark.is_inside(1)
+
+  spec marks = marks_of(nested)
+
+  claim tally.weight(nested[at]) == contents.owed_by(tally, marks[at], turns_in(marks[..at + 1]))
+
+  line_has_its_first(contents.drafter.job, marks, at)
+  if marks[at] is :balancing(level, _, _) and contents.drafter.line_at(marks[at]) is some(line) {
+    sum_is_in_step(contents, nested, at, line, level)
+    prove nested[at].row == contents.row_after(line, level, turns_in(marks[..at + 1]))
+  }
+}
