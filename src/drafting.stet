@@ -93,6 +93,7 @@ fn draft_detail(
 
   // A record's first line brings its keys, and the others inherit them.
   var values = if line == 0 { copy file_values } else { with_keys(schema, record, file_values) }
+  values.reserve(detail.values.size)
   accept(
     detail.values,
     name => kind.own_values.has(name) or line == 0 and schema.keys.has(name),
