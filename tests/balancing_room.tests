@@ -61,6 +61,12 @@ test "a negative amount with no sign is reported once, when its batch ends" {
     == ["group from records[0], contra, amount: is negative, and the field has no sign"]
 }
 
+test "while an amount is negative with no sign, a total has to fit without it" {
+  records = [60, 50, -99, -20].map(amount => post("OPS", amount))
+  expect misfits_in(journal(:unsigned), records)
+    == ["group from records[0], contra, amount: is negative, and the field has no sign"]
+}
+
 test "a line that's left out needs no room" {
   var file = journal(:leading)
   file.groups[0].limits = [max_count(2)]
@@ -102,4 +108,22 @@ test "a section stays open if a new batch would bring it back in range" {
 
   file.groups.insert(0, section)
   expect lines_of(file, credits([1, 1, 1, 1])).map(line => line[..1]).join("") == "CCCDCDS"
+}
+
+type Posting = Int where -99 <= it <= 99
+type Most = Int where 2 <= it <= 6
+
+test "any journal is written whole, and each batch comes to zero within its limit" (
+  postings: List<(Bool, Posting)>,
+  most: Most,
+) {
+  var file = journal(:leading)
+  file.groups[0].limits = [max_count(most)]
+  records = postings.map(((is_lab, amount)) => post(if is_lab { "LAB" } else { "OPS" }, amount))
+  lines = lines_of(file, records)
+  expect lines.count(line => line.starts_with("P")) == records.size
+  for batch_lines in lines.split_where(line => line.starts_with("T")) {
+    expect batch_lines.size <= most
+    expect batch_lines.sum(line => line[1..4].to_int() else panic("a line has an amount")) == 0
+  }
 }
