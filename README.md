@@ -59,7 +59,38 @@ H003SOUTH
 D001Bo    01250+
 T001      01250+
 ```
-`file.text()` is the whole file, with its line endings. demo/ is a larger program, which writes a payroll as an ACH file.
+`file.text()` is the whole file, with its line endings. demo/ is a larger program, which writes a payroll as an ACH file, and can give it offsets.
+
+## Balancing lines
+A group, or the file, can end with lines that balance it, such as a bank's offset or a ledger's contra. Add this to the Group above:
+```stet
+balancing: [Layout { name: "offset", length: 16, fields: [
+  literal(1, 1, "O"),
+  number("line", 2, 4).sequence(:group("batch"), :details),
+  text("bank", 5, 10),
+  number("amount", 11, 16, places: 2, sign: :trailing).balance("amount", is_reversed: true),
+] }],
+```
+Each batch then comes to zero. Di still starts a new one, since the first offset would overflow:
+```
+H001NORTH       
+D001Annett60000+
+D002Cy    00075-
+O003NORTH 59925-
+T003      00000+
+H002NORTH       
+D001Di    45000+
+O002NORTH 45000-
+T002      00000+
+H003SOUTH       
+D001Bo    01250+
+O002SOUTH 01250-
+T002      00000+
+```
+- Exactly one field is the amount. It adds up your own records in the group, and never a balancing line. The other fields can be fixed or computed, or show a key or a file value, as in the group's header.
+- The lines come just before the trailer, in the order declared. One whose amount is zero is left out.
+- A written line counts as a record with one detail line, for counts, totals, sequences, limits and blocks. A total adds up its amount by that field's name. A count or a total on the line itself covers just that line.
+- A record joins a group only if that group, and each one around it, would still fit with its balancing lines. That includes each amount fitting its field.
 
 ## Fields
 A field has a name, and its first and last columns, counted from 1. Columns that no field covers are blank.
@@ -87,17 +118,18 @@ A field takes the value of its name, from the record or the file, unless one of 
 | `.total(field, of)` | The total of a detail field, in the same way |
 | `.hash_total(field, of)` | The last digits of such a total, as a checksum. A negative total is refused |
 | `.sequence(within, of, start)` | A number that goes up by one for each line of its own layout, or for each thing that `of` selects. It restarts in each `:file`, `:group(name)` or `:record` |
+| `.balance(field, of, is_reversed)` | A balancing line's amount: the total of a detail field over the group's records |
 | `.block_count()` | The number of blocks, if the FileLayout has `blocks` |
 
-`of` selects `:details`, which is the default for a count or a total, all `:lines`, the layouts and groups that are `:named([…])`, or the detail lines `:having("code", ["22", "32"])` in a field's columns.
+`of` selects `:details`, which is the default for a count, a total or an amount, all `:lines`, the layouts and groups that are `:named([…])`, or the detail lines `:having("code", ["22", "32"])` in a field's columns.
 
 ## Groups and records
 - `groups` nest from the outside in. Records with equal `keys` go together, in the order that those first appear.
-- A record's keys are among its values. The FileLayout's `values` names those that the whole file shares, which you pass to `write`. A header or a trailer can show either kind.
+- A record's keys are among its values. The FileLayout's `values` names those that the whole file shares, which you pass to `write`. A header, a trailer or a balancing line can show either kind.
 - Each record has to give every key of every group, on its first line, even if no line shows that key. An empty text counts. A key that it lacks is a misfit, such as `records[1], payment, bank: has no value`.
 - To make a key optional, show it in an optional field on any line, as in `text("bank", 5, 10).optional()`. Records that leave it out are then grouped together. A field that shows it and isn't optional still needs it.
 - `record.followed_by(layout, values)` adds a line that always stays with the record, such as an addenda line.
-- A new group starts when a count, a total or a sequence of the open one would overflow its field, or pass one of its `limits`, such as `max_count(500)` or `max_total("amount", whole(1_000_000))`.
+- A new group starts when a count, a total, an amount or a sequence of the open one would overflow its field, or pass one of its `limits`, such as `max_count(500)` or `max_total("amount", whole(1_000_000))`.
 
 ## What's refused
 `Format(…)` fails with `BadLayout`, which lists the declaration's mistakes, such as fields that overlap, a total of a field that isn't there, a file value that no field takes, or a count that could never cover anything. `write` fails with `Misfits`, which has each one's place, layout, field and reason, and prints like this:
@@ -111,26 +143,28 @@ These are proved of `write` as a whole, for every declaration that `Format(…)`
 
 If it returns a file:
 - Every line has exactly its declared length, and only printable ASCII. No fields overlap or run off the line.
-- Each line of each record is there exactly once, and a record's lines are together and in order. The only other lines are each group's header and trailer, and just enough filler to end a block.
+- Each line of each record is there exactly once, and a record's lines are together and in order. The only other lines are each group's header, balancing lines and trailer, and just enough filler to end a block.
 - Each record gave every key, apart from those that an optional field shows.
-- A record is only in groups that have its keys, and those are the keys that their headers and trailers show.
+- A record is only in groups that have its keys, and those are the keys that their headers, balancing lines and trailers show.
 - Each supplied or fixed field shows its value. A number reads back exactly, with every kind of sign and any implied decimal places, and a date has its year, month and day in the declared order. Text is whole, or cut to its width if the field allows that.
 - Each value was given once, under the name of a key or of a field that takes it.
-- Each count, total, hash total, sequence and block count is what you'd get from the text of the lines that it covers. A total has the decimal places of what it adds up.
-- No group is beyond a limit, and nor is the file.
+- Each balancing line's amount is exactly the sum of your lines that it selects in its group, reversed if you asked. The line is missing just when that's zero. Otherwise it's there once, after the group's records and before its trailer, in the order declared.
+- Each count, total, hash total, sequence and block count is what you'd get from the text of the lines that it covers, balancing lines included. A total or an amount has the decimal places of what it adds up.
+- No group is beyond a limit, and nor is the file, with their balancing lines counted.
 - `file.text()` is the lines in order, each with its ending.
 
-If it fails, there's a cause. Either a layout's name or a value is bad, which includes a missing key that isn't optional, and a number that's beyond an Int once it has its field's decimal places. Or there's a way to batch the records that overflows where no further split would help: in the file's own fields and limits, in a single record, or by a negative number that never starts a batch. In the writer's own batches, that's the only kind of overflow there can be, since it starts a new batch before any other.
+If it fails, there's a cause. Either a layout's name or a value is bad, which includes a missing key that isn't optional, and a number that's beyond an Int once it has its field's decimal places. Or there's a way to batch the records that overflows where no further split would help: in the file's own fields, balancing lines and limits, in a single record with its balancing lines, or by a negative number that never starts a batch. In the writer's own batches, that's the only kind of overflow there can be, since it starts a new batch before any other.
 
 ## What's only tested
-- That records with equal keys are gathered, in the order that they came, and that a batch isn't closed while it has room. The proofs of `write` would allow more batches than are needed, and a refusal that only those cause. NOTES.md has two cases where the writer refuses records that other batches would have held.
+- That records with equal keys are gathered, in the order that they came, and that a batch isn't closed while it has room. The proofs of `write` would allow more batches than are needed, and a refusal that only those cause. NOTES.md has three cases where the writer refuses records that other batches would have held.
+- That a balancing line which is left out has no misfits. The proof counts a key or a file value that such a line couldn't show as a bad value.
 - That a failure lists every misfit, and their order and wording. It's proved only a step at a time that each field is written or reported.
 - That `Format(…)` accepts a good declaration, and lists each mistake in a bad one, such as a count that could never cover anything.
 - That fields which share a name agree, if a total or a `:having` uses it. The proofs read the first of them.
-- That `text`, `number`, `amount`, `.total` and the like build the declaration or the value that you asked for. The proofs start from what they return.
+- That `text`, `number`, `amount`, `.total`, `.balance` and the like build the declaration or the value that you asked for. The proofs start from what they return.
 - That columns with no field are blank, and whether a number is padded with zeros or spaces.
 - That nothing panics. The proofs are about calls that return or fail, and indexes and sums are checked at run time.
 
-Beside the examples, the tests compare the writer with two plain models, one of them on random declarations with up to four levels of groups. A script audits an ACH file with a million entries.
+Beside the examples, the tests compare the writer with two plain models, one of them on random declarations with up to four levels of groups, with and without balancing lines. A script audits an ACH file with a million entries, with and without offsets.
 
-The whole file is built in memory. That million entries take about 4 seconds and 1.3 GB, including the records. The time grows with the number of lines times the number of computed fields that are declared.
+The whole file is built in memory. That million entries take about 4 seconds and 1.4 GB, including the records, and a little longer with offsets. The time grows with the number of lines times the number of computed fields that are declared.
