@@ -45,9 +45,6 @@ internal fn Drafter.draft_all(self, edit nested: [Entry], edit misfits: List<Mis
   for at in 0..nested.size {
     invariant (old misfits).is_prefix_of(misfits) and differ_in_balancing(old nested, nested)
     invariant nested[at..] == (old nested)[at..]
-    invariant if have_their_shapes(old nested, @schema.layouts) {
-      have_their_shapes(nested, @schema.layouts)
-    }
 
     invariant if is_ready and (misfits.is_empty() or @job.has_good_values()) {
       are_drafted(@job, nested)

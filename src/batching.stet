@@ -59,7 +59,6 @@ internal fn split(turns: [Turn], contents: Contents) -> List<Turn> {
 
   for turn in turns {
     invariant standing.is_for(contents) and standing.turns == split_turns
-    invariant every at in 0..split_turns.size { contents.have_room(split_turns[..at + 1]) }
 
     split_turns.push(standing.admit(turn, contents))
   }
@@ -87,9 +86,7 @@ fn Standing.admit(edit self, by_keys: Turn, contents: Contents) -> Turn {
 
   var turn = by_keys
   loop {
-    invariant turn.record == by_keys.record and turn.opens <= by_keys.opens
-    invariant turn.opens == by_keys.opens
-      or any bound in contents.bounds() { bound.level <= turn.opens }
+    // Each depth further in has been tried.
     invariant every inner in turn.opens + 1..=by_keys.opens {
       not contents.have_room(@turns + [Turn { record: by_keys.record, opens: inner }])
     }
@@ -111,8 +108,6 @@ fn Standing.has_room(self, opens: Size, contents: Contents) -> Bool {
   claim result == contents.have_room(@turns)
 
   for index, bound in contents.bounds() {
-    invariant every done in contents.bounds()[..index] { done.holds_after(@turns, contents) }
-
     if bound.level >= opens { continue }
     proof pending_is_owed(self, contents, bound.tally, bound.level)
     if not bound.allows(@sums[index] + @to_balance(bound.tally, bound.level)) { return false }
@@ -141,19 +136,21 @@ fn Standing.after(self, turn: Turn, contents: Contents) -> Standing {
 }
 
 fn Standing.sum_after(self, index: Size, turn: Turn, contents: Contents) -> i128 {
-  claim if @is_for(contents) {
-    result == contents.bounds()[index].settled_sum(@turns + [turn], contents)
-  }
+  proved require @is_for(contents)
+
+  claim result == contents.bounds()[index].settled_sum(@turns + [turn], contents)
 
   // The groups that this turn closes leave their balancing lines in those around them.
   bound = contents.bounds()[index]
   closed = @sums[index] + @to_balance(bound.tally, turn.opens)
-  proof if @is_for(contents) { pending_is_owed(self, contents, bound.tally, turn.opens) }
+  proof pending_is_owed(self, contents, bound.tally, turn.opens)
   bound.sum_after(closed, bound.tally.of_rows(contents.details[turn.record]), turn.opens)
 }
 
 fn Standing.pending_after(self, level: Size, turn: Turn, contents: Contents) -> List<Pending> {
-  claim if @is_for(contents) { are_pending(result, level, @turns + [turn], contents) }
+  proved require @is_for(contents)
+
+  claim are_pending(result, level, @turns + [turn], contents)
 
   lines = contents.drafter.schema.balancing[level]
   rows = contents.details[turn.record]

@@ -225,7 +225,6 @@ internal fn draft_for_group(
 
   if first_record is some(index) {
     values = with_keys(schema, records[index], file_values)
-    prove if is_ready { are_values_at(job, values, mark) }
     rows.draft(schema.layouts, layout, :group(index), values, edit misfits)
   } else {
     // The file's own lines have no record, and so no keys.

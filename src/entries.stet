@@ -228,12 +228,7 @@ internal fn group_around(entries: [Entry], level: Size, at: Size) -> (Size, Size
     start -= 1
   }
 
-  while not (entries[last].mark is :closing(closed, _) and closed == level) {
-    invariant last >= entries.size or group_end(marks, level, last) == group_end(marks, level, at)
-
-    last += 1
-  }
-
+  while not (entries[last].mark is :closing(closed, _) and closed == level) { last += 1 }
   (start, last + 1)
 }
 

@@ -187,12 +187,7 @@ internal fn FileLayout.all_balancing(self) -> List<Layout> {
   claim result == @listed_balancing()
 
   var layouts = copy @balancing
-  for depth, group in @groups {
-    invariant layouts == @balancing_before(depth + 1)
-
-    layouts.extend(group.balancing)
-  }
-
+  for group in @groups { layouts.extend(group.balancing) }
   layouts
 }
 

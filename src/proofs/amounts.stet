@@ -115,11 +115,6 @@ proof fn amount_reads_back(
   prove every index, other in layout.fields {
     index == line.amount_index or columns(draft.row.bytes, other) == columns(blank.row.bytes, other)
   }
-
-  prove units_in(field, columns(draft.row.bytes, field))
-    == if fits_number(field, amount) { amount } else { 0 }
-  prove draft.row.has_units_of(layout)
-  prove drafter.job.shows_values(mark, layout, draft.row.bytes)
 }
 
 // Whether an entry is right for the place `at` in these entries, if it's a balancing line.
@@ -192,10 +187,7 @@ proof fn sum_is_kept(drafter: Drafter, before: [Entry], after: [Entry], at: Int)
   if drafter.line_at(mark) is some(line) {
     tally = line.amount.tally
     prove every index, entry in after { tally.weight(entry) == tally.weight(before[index]) } by {
-      if entry.mark is :balancing(_, _, _) {
-        balancing_adds_nothing(drafter, mark, line, entry)
-        balancing_adds_nothing(drafter, mark, line, before[index])
-      }
+      if entry.mark is :balancing(_, _, _) { balancing_adds_nothing(drafter, mark, line, entry) }
     }
 
     prove tally.weights(after) == tally.weights(before)
@@ -290,15 +282,12 @@ internal proof fn amount_is_on_its_line(job: Job, mark: Mark, layout: Layout, fi
     and tallies.can_measure(details, measure_in(layout, field), picture.places)
 
   level = job.level_at(mark)
-  prove job.file.has_at(level, layout)
   layouts.edges_are_listed(job.file, level)
   layouts.balancing_is_listed(job.file, level)
   prove job.file.listed().has(layout)
   unfold job.file.can_compute(layout, field)
   prove every other in 0..job.record_level() {
     if balancing_at(job.file, other).has(layout) { mark is :balancing(_, _, _) }
-  } by {
-    layouts.balancing_is_apart(job.file, other, level)
   }
 }
 

@@ -46,10 +46,6 @@ proof fn field_reads_back(field: Field, written: [u8], units: Int, values: Value
       and field.picture is :number(picture) {
     padding_reads_as_zero(written, padding, picture.sign)
   }
-
-  if field.source is :balance(_) and field.picture is :number(picture) {
-    padding_reads_as_zero(written, :spaces, picture.sign)
-  }
 }
 
 proof fn padding_reads_as_zero(written: [u8], padding: Padding, sign: Sign) {

@@ -112,7 +112,6 @@ internal proof fn balancing_is_apart(file: FileLayout, level: Int, other: Int) {
   }
 
   balancing_is_listed(file, level)
-  balancing_is_listed(file, other)
   edges_are_listed(file, other)
   if level < other { balancing_grows(file, level + 1, other) }
   if other < level { balancing_grows(file, other + 1, level) }

@@ -76,11 +76,8 @@ proof fn pending_is_owed(standing: Standing, contents: Contents, tally: Tally, l
 
   if level < standing.pending.size {
     pending_is_owed(standing, contents, tally, level + 1)
-    prove are_pending(standing.pending[level], level, standing.turns, contents)
     prove standing.pending[level].sum(line => weight_of(tally, line.row))
-        == contents.owed_at(tally, level, standing.turns).sum() by {
-      cases first_after(standing.turns, level) is none
-    }
+      == contents.owed_at(tally, level, standing.turns).sum()
   }
 }
 
@@ -137,11 +134,9 @@ proof fn next_is_paid(
   spec later = turns_after(turns, mark, next)
 
   claim contents.settled(bound, later) + contents.paid(bound.tally, next, later)
-      == contents.settled(bound, turns)
-        + contents.paid(bound.tally, mark, turns)
-        + contents.owed_by(bound.tally, next, later) by {
-    cases next
-  }
+    == contents.settled(bound, turns)
+      + contents.paid(bound.tally, mark, turns)
+      + contents.owed_by(bound.tally, next, later)
 }
 
 proof fn lines_are_in_step(
@@ -172,7 +167,6 @@ proof fn lines_are_in_step(
   } else {
     entries.marks_follow(job, marks, at - 1)
     lines_are_in_step(job, contents, costs, marks, plain, weights, at - 1)
-    prove turns == turns_after(turns_in(marks[..at]), marks[at - 1], marks[at])
     next_is_paid(job, contents, costs.bound, marks[at - 1], marks[at], turns_in(marks[..at]))
   }
 }
@@ -217,7 +211,6 @@ proof fn group_has_no_more(job: Job, marks: [Mark], level: Int, at: Int) {
   claim every later in at..group_end(marks, level, at) { marks[later] is not :detail(_, _) }
 
   if at + 1 < marks.size and not marks[at].closes(level) {
-    entries.marks_follow(job, marks, at + 1)
     group_has_no_more(job, marks, level, at + 1)
   }
 }
@@ -259,16 +252,13 @@ proof fn sum_is_in_step(contents: Contents, nested: [Entry], at: Int, line: Bala
     }
   }
 
-  prove costs.are_for(job, marks, weights)
   sums_are_in_step(job, costs, marks, weights, at)
   group_has_no_more(job, marks, level, at)
   start = group_start(marks, level, at)
   end = group_end(marks, level, at)
   prove weights[start..at + 1].sum()
     == costs.bound.open_sum(turns_in(marks[..at + 1]), contents.details)
-  prove every weight in weights[at + 1..end] { weight == 0 }
   prove weights[at + 1..end].sum() == 0
-  unfold contents.drafter.sum_at(nested, at)
 }
 
 // A group's balancing line adds just what was owed for it.
@@ -283,6 +273,5 @@ internal proof fn line_is_owed(contents: Contents, tally: Tally, nested: [Entry]
   line_has_its_first(contents.drafter.job, marks, at)
   if marks[at] is :balancing(level, _, _) and contents.drafter.line_at(marks[at]) is some(line) {
     sum_is_in_step(contents, nested, at, line, level)
-    prove nested[at].row == contents.row_after(line, level, turns_in(marks[..at + 1]))
   }
 }

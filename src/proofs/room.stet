@@ -79,8 +79,6 @@ proof fn bound_holds(
     }
   }
 
-  prove costs.are_for(job, marks, plain)
-  prove contents.add_to(bound, marks, plain, weights)
   batching.groups_are_in_range(job, contents, costs, marks, plain, weights)
 }
 
@@ -196,7 +194,6 @@ proof fn computed_has_room(
   )
 
   prove job.file.has_at(job.level_at(nested[at].mark), layout)
-  unfold computed.is_worked_out_from(layout, job.file)
   prove computed.level == level
   if computed.field.source is not :hash(_)
       and schema.bounds.first_where(it => computed.has_bound(it, schema.levels)) is some(bound) {
