@@ -168,7 +168,7 @@ fn summarize(field: Field, sum: i128, block_lines: Int) -> i128 {
 
   match field.source {
     // A negative sum is left whole, so that it's reported whatever its last digits are.
-    :hash(_) if sum >= 0 => sum % (numbers.capacity(field.width(), :unsigned, false) + 1)
+    :hash(_) if sum >= 0 => sum % (numbers.largest_of(field.width()) + 1)
     :block_count => (sum + block_lines - 1) / block_lines
     else => sum
   }
@@ -314,14 +314,14 @@ spec fn shows(entry: Entry, computed: Computed, number: Int, misfits: [Misfit]) 
   row.layout != computed.layout
     or rows.is_reported(misfits, row.place, field)
     or 1 <= field.first <= field.last <= row.bytes.size
-      and number_in(row.bytes[field.first - 1..field.last], computed.picture.sign) == some(number)
+      and number_in(row.bytes[field.first - 1..field.last], computed.picture) == some(number)
 }
 
 // Whether the number fits the computed field, if the entry has that.
 spec fn takes(entry: Entry, computed: Computed, number: Int) -> Bool {
   field = computed.field
   not has_field(entry, computed)
-    or numbers.fits(number, field.last - field.first + 1, computed.picture.sign)
+    or numbers.fits(number, field.last - field.first + 1, computed.picture)
 }
 
 spec fn sequence_number(computed: Computed, start: Int, group: [Entry], at: Int) -> Int {

@@ -1,5 +1,6 @@
 // Writes a number into a fixed count of columns.
-import ./reading { are_digits, is_printable, number_in, spells, without_leading_spaces }
+import ./pictures { NumberPicture }
+import ./reading { are_digits, is_printable, number_in, signed_in, spells, without_leading_spaces }
 import ./reason { Reason }
 
 // How a field shows its sign. The examples are 12 and -12 in four columns.
@@ -35,13 +36,14 @@ internal table sign_width(sign: Sign, is_negative: Bool) -> Size {
 }
 
 // Returns `number` in exactly `width` columns.
-internal fn encode(number: i128, width: Size, sign: Sign, padding: Padding) -> List<u8> {
+internal fn encode(number: i128, width: Size, picture: NumberPicture) -> List<u8> {
   claim if succeeds { result.size == width and is_printable(result) }
-  claim if succeeds { number_in(result, sign) == some(number) }
+  claim if succeeds { number_in(result, picture) == some(number) }
 
   // Nothing that fits is refused.
-  claim succeeds == fits(number, width, sign)
+  claim succeeds == fits(number, width, picture)
 
+  sign = picture.sign
   is_negative = number < 0
   if is_negative and sign is :unsigned { fail Reason.negative }
 
@@ -53,7 +55,7 @@ internal fn encode(number: i128, width: Size, sign: Sign, padding: Padding) -> L
   if needed > width { fail Reason.too_long(needed, width) }
   proof zeros_add_nothing(width - needed, digits)
 
-  match padding {
+  match picture.padding {
     :zeros => with_sign(pad_left(digits, width - needed, '0'), sign, is_negative)
     :spaces => {
       signed = with_sign(copy digits, sign, is_negative)
@@ -63,19 +65,27 @@ internal fn encode(number: i128, width: Size, sign: Sign, padding: Padding) -> L
   }
 }
 
-internal spec fn fits(number: Int, width: Int, sign: Sign) -> Bool {
-  room = width - sign_width(sign, number < 0)
-  (number >= 0 or sign is not :unsigned) and room >= 1 and -pow10(room) < number < pow10(room)
+internal spec fn fits(number: Int, width: Int, picture: NumberPicture) -> Bool {
+  room = width - sign_width(picture.sign, number < 0)
+  (number >= 0 or picture.sign is not :unsigned)
+    and room >= 1
+    and -pow10(room) < number < pow10(room)
 }
 
-// Returns the largest magnitude that `width` columns hold, for a number of the given sign. It stops
-// at 38 digits, which no count or total can reach.
-internal fn capacity(width: Size, sign: Sign, is_negative: Bool) -> i128 {
-  claim result == pow10(min(width - sign_width(sign, is_negative), 38)) - 1
+// Returns the largest magnitude that `width` columns hold, for a number of the given sign.
+internal fn capacity(width: Size, picture: NumberPicture, is_negative: Bool) -> i128 {
+  claim result == pow10(min(width - sign_width(picture.sign, is_negative), 38)) - 1
 
-  digits = min(width - sign_width(sign, is_negative), i128_digits)
+  largest_of(width - sign_width(picture.sign, is_negative))
+}
+
+// Returns the largest number of this many digits. It stops at 38, which no count or total can
+// reach.
+internal fn largest_of(digits: Int) -> i128 {
+  claim result == pow10(min(digits, 38)) - 1
+
   var nines: i128 = 0
-  for done in 0..digits {
+  for done in 0..min(digits, i128_digits) {
     invariant nines == pow10(done) - 1
 
     nines = nines * 10 + 9
@@ -111,7 +121,7 @@ fn with_sign(take digits: List<u8>, sign: Sign, is_negative: Bool) -> List<u8> {
   proved require are_digits(digits), not (is_negative and sign is :unsigned)
 
   claim result.size == (old digits).size + sign_width(sign, is_negative) and is_printable(result)
-  claim number_in(result, sign) == reading.with_sign(old digits, is_negative)
+  claim signed_in(result, sign) == reading.with_sign(old digits, is_negative)
 
   last = digits.size - 1
   match sign {

@@ -1,5 +1,5 @@
 fn in_four(number: i128, sign: Sign, padding: Padding) -> Text {
-  encode(number, 4, sign, padding).utf8_lossy()
+  encode(number, 4, NumberPicture { places: 0, sign, padding }).utf8_lossy()
 }
 
 test in_four {
@@ -39,6 +39,6 @@ test "a number that's too long is refused, and its sign counts" {
 test "a negative number needs a sign" { expect in_four(-1, :unsigned, :zeros) fails :negative }
 
 test "the most negative number is written in full" {
-  written = encode(i128.min_value(), 41, :minus, :zeros)
+  written = encode(i128.min_value(), 41, NumberPicture { places: 0, sign: :minus, padding: :zeros })
   expect written.utf8_lossy() == "-0170141183460469231731687303715884105728"
 }

@@ -117,7 +117,7 @@ internal spec fn shows_number(
   units: Int,
   number: Number,
 ) -> Bool {
-  number_in(columns, picture.sign) == some(units)
+  number_in(columns, picture) == some(units)
     and number.places <= picture.places
     and units == number.units * Int(10).power(picture.places - number.places)
 }
@@ -166,7 +166,7 @@ internal spec fn fits(picture: Picture, width: Int, value: Value) -> Bool {
       :number(number) = value else return false
       if number.places > style.places { return false }
       units = number.units * Int(10).power(style.places - number.places)
-      numbers.fits(units, width, style.sign) and Int.min_value() <= units <= Int.max_value()
+      numbers.fits(units, width, style) and Int.min_value() <= units <= Int.max_value()
     }
     :date(style) =>
       value is :date(date) and is_in_century(style, date) and style.order.width <= width
@@ -213,7 +213,7 @@ fn encode_number(number: Number, width: Size, picture: NumberPicture) -> Cell {
 }
 
 internal fn NumberPicture.encode(self, units: i128, width: Size) -> List<u8> {
-  numbers.encode(units, width, @sign, @padding)
+  numbers.encode(units, width, self)
 }
 
 fn date_digits(date: time.Date, picture: DatePicture) -> Text {

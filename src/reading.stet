@@ -1,9 +1,16 @@
 // What the receiving system sees in a field's columns. Only claims use this, and it shares no code
 // with the writer.
 import ./numbers { Sign }
+import ./pictures { NumberPicture }
+
+// Returns the number in some columns, without its decimal point, or none if they don't hold one
+// that looks like this picture.
+pub spec fn number_in(columns: [u8], picture: NumberPicture) -> Int? {
+  signed_in(columns, picture.sign)
+}
 
 // Returns the number in some columns, or none if they don't hold one with this kind of sign.
-pub spec fn number_in(columns: [u8], sign: Sign) -> Int? {
+pub spec fn signed_in(columns: [u8], sign: Sign) -> Int? {
   body = without_leading_spaces(columns)
   first = try body.first()
   last = try body.last()

@@ -2,8 +2,8 @@
 part proofs/fields
 
 import ./layouts { Field, Layout }
-import ./numbers { Padding, Sign }
-import ./pictures { Cell }
+import ./numbers { Padding }
+import ./pictures { Cell, NumberPicture }
 import ./promises { can_be_added, columns, fits_field, shows_value, units_in }
 import ./reading { is_printable, number_in }
 import ./reason { Reason }

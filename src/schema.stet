@@ -270,8 +270,8 @@ fn bound_of(computed: Computed, levels: [Level]) -> Bound? {
   if computed.field.source is :hash(_) { return none }
 
   width = computed.field.width()
-  sign = computed.picture.sign
-  capacity = numbers.capacity(width, sign, false)
+  picture = computed.picture
+  capacity = numbers.capacity(width, picture, false)
   high = if computed.field.source is :sequence(sequence) {
     capacity - sequence.start + 1
   } else {
@@ -279,7 +279,12 @@ fn bound_of(computed: Computed, levels: [Level]) -> Bound? {
   }
 
   // Splitting can't mend a negative total that has no sign, and later records still may.
-  low = if sign is :unsigned { -i128.max_value() } else { -numbers.capacity(width, sign, true) }
+  low = if picture.sign is :unsigned {
+    -i128.max_value()
+  } else {
+    -numbers.capacity(width, picture, true)
+  }
+
   is_reversed = computed.field.is_reversed()
   Bound {
     level: computed.level,

@@ -124,5 +124,5 @@ internal spec fn units_in(field: Field, columns: [u8]) -> Int {
   opaque
 
   :number(picture) = field.picture else return 0
-  number_in(columns, picture.sign) else 0
+  number_in(columns, picture) else 0
 }

@@ -74,8 +74,7 @@ internal spec fn Job.do_numbers_fit(self, entries: [Entry]) -> Bool {
 }
 
 internal spec fn fits_number(field: Field, number: Int) -> Bool {
-  field.picture is :number(picture)
-    and numbers.fits(number, field.last - field.first + 1, picture.sign)
+  field.picture is :number(picture) and numbers.fits(number, field.last - field.first + 1, picture)
 }
 
 // Whether no count, total, amount or sequence is too much for a group that could have been split.

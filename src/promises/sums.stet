@@ -25,7 +25,7 @@ internal spec fn Job.shows_number(
   :number(picture) = field.picture else return false
   reach = @reach_at(layout, field, entries[at].mark)
   has_places(details_in(@file, reach), measure_in(layout, field), picture.places)
-    and number_in(columns(row.bytes, field), picture.sign)
+    and number_in(columns(row.bytes, field), picture)
       == some(@number_at(layout, field, entries, at))
 }
 

@@ -67,8 +67,8 @@ spec fn takes(line: Balancer, sum: Int) -> Bool {
 // Whether a draft is the blank one, with the amount either written or reported.
 spec fn is_with_amount(draft: Draft, blank: Draft, line: Balancer, amount: Int) -> Bool {
   field = line.amount.field
-  sign = line.amount.picture.sign
-  if not numbers.fits(amount, field.last - field.first + 1, sign) {
+  picture = line.amount.picture
+  if not numbers.fits(amount, field.last - field.first + 1, picture) {
     return draft.row == blank.row and draft.misfits.size > blank.misfits.size
   }
 
@@ -78,7 +78,7 @@ spec fn is_with_amount(draft: Draft, blank: Draft, line: Balancer, amount: Int) 
     and row.place == before.place
     and row.bytes.size == before.bytes.size
     and (not is_printable(before.bytes) or is_printable(row.bytes))
-    and number_in(columns(row.bytes, field), sign) == some(amount)
+    and number_in(columns(row.bytes, field), picture) == some(amount)
     and (every at, byte in row.bytes {
       field.first - 1 <= at < field.last or byte == before.bytes[at]
     })

@@ -44,14 +44,14 @@ proof fn field_reads_back(field: Field, written: [u8], units: Int, values: Value
   if field.source is :optional(padding)
       and values.get(field.name) is none
       and field.picture is :number(picture) {
-    padding_reads_as_zero(written, padding, picture.sign)
+    padding_reads_as_zero(written, padding, picture)
   }
 }
 
-proof fn padding_reads_as_zero(written: [u8], padding: Padding, sign: Sign) {
+proof fn padding_reads_as_zero(written: [u8], padding: Padding, picture: NumberPicture) {
   require every byte in written { byte == padding.byte }
 
-  claim (number_in(written, sign) else 0) == 0
+  claim (number_in(written, picture) else 0) == 0
 
   numbers.zeros_add_nothing(written.size, [])
 }
