@@ -45,6 +45,7 @@ pub type Overflow = pictures.Overflow
 pub type DateOrder = pictures.DateOrder
 pub type Sign = numbers.Sign
 pub type Padding = numbers.Padding
+pub type DecimalMark = numbers.DecimalMark
 
 // Supplying records.
 pub type Record = records.Record
@@ -83,7 +84,8 @@ pub fn digits(name: Str, first: Int, last: Int) -> Field {
   Field { name, first, last, picture: :digits }
 }
 
-// A field for a number, whose last `places` digits come after an implied decimal point.
+// A field for a number, whose last `places` digits come after its decimal `mark`. That's implied,
+// unless it's a `:point` or a `:comma`, which takes a column and always has a digit before it.
 pub fn number(
   name: Str,
   first: Int,
@@ -91,8 +93,9 @@ pub fn number(
   places: Places = 0,
   sign: Sign = :unsigned,
   padding: Padding = :zeros,
+  mark: DecimalMark = :implied,
 ) -> Field {
-  Field { name, first, last, picture: :number(NumberPicture { places, sign, padding }) }
+  Field { name, first, last, picture: :number(NumberPicture { places, sign, padding, mark }) }
 }
 
 // A field for a date. If its year has two digits, it takes the hundred years from `first_year`.

@@ -4,6 +4,7 @@ import ./layouts {
   Blocks, Field, FileLayout, Layout, Limit, Measure, Reach, Selection, have_distinct_names,
 }
 import ./numbers
+import ./pictures { NumberPicture }
 import ./promises {
   covers, details_in, is_given, is_key, most_units, places_in, places_measured, takes_file_values,
 }
@@ -383,8 +384,8 @@ fn field_mistake(field: Field, length: Int, earlier: [Field]) -> Text? {
     return "{date.order} takes {date.order.width} columns, and not {field.width()}"
   }
 
-  if field.picture is :number(number) and numbers.sign_width(number.sign, false) == field.width() {
-    return "the sign leaves no column for a digit"
+  if field.picture is :number(number) and number_mistake(number, field.width()) is some(mistake) {
+    return mistake
   }
 
   if field.source is :fixed(value) {
@@ -392,6 +393,17 @@ fn field_mistake(field: Field, length: Int, earlier: [Field]) -> Text? {
   }
 
   none
+}
+
+fn number_mistake(picture: NumberPicture, width: Size) -> Text? {
+  if picture.mark is not :implied and picture.places == 0 {
+    return "has a decimal mark, and no decimal places"
+  }
+
+  needed = numbers.columns_for(1, picture, false)
+  if needed <= width { return none }
+  if picture.mark is :implied { return "the sign leaves no column for a digit" }
+  "needs {needed} columns to show zero with its decimal mark, and has {width}"
 }
 
 // Returns each name that's in the list more than once.

@@ -347,12 +347,13 @@ internal fn Field.can_show(self, text: Str) -> Bool {
 internal spec fn Layout.is_sound(self) -> Bool {
   every i, field in @fields {
     1 <= field.first <= field.last <= @length
-      and field.has_room_for_a_digit()
+      and field.can_show_zero()
       and every other in @fields[..i] { other.last < field.first or field.last < other.first }
   }
 }
 
-internal spec fn Field.has_room_for_a_digit(self) -> Bool {
+// Whether a number field has room for zero, and has decimal places to go after any mark.
+internal spec fn Field.can_show_zero(self) -> Bool {
   :number(picture) = @picture else return true
-  numbers.sign_width(picture.sign, false) < @last - @first + 1
+  numbers.fits(0, @last - @first + 1, picture) and (picture.mark is :implied or picture.places > 0)
 }

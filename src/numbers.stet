@@ -20,6 +20,13 @@ pub table Padding | byte: u8 {
   spaces          | ' '
 }
 
+// What comes before a number's decimal places. The examples are 12.5 in six columns.
+pub table DecimalMark | byte: u8? {
+  implied             | none  // 001250
+  point               | '.'   // 012.50
+  comma               | ','   // 012,50
+}
+
 // An i128 holds every number of this many digits.
 const i128_digits = 38
 
@@ -33,6 +40,20 @@ internal table sign_width(sign: Sign, is_negative: Bool) -> Size {
   :minus                                        | false => 0
   :minus                                        | true  => 1
   :leading or :trailing or :trailing_minus      | _     => 1
+}
+
+internal fn mark_width(mark: DecimalMark) -> Size { Int(mark is not :implied) }
+
+// A mark has all the decimal places after it, and a digit before it.
+fn fewest_digits(picture: NumberPicture) -> Size {
+  if picture.mark is :implied { 1 } else { picture.places + 1 }
+}
+
+// Returns the fewest columns that hold a number of this many digits.
+internal fn columns_for(digits: Size, picture: NumberPicture, is_negative: Bool) -> Int {
+  max(digits, fewest_digits(picture))
+    + mark_width(picture.mark)
+    + sign_width(picture.sign, is_negative)
 }
 
 // Returns `number` in exactly `width` columns.
@@ -49,27 +70,38 @@ internal fn encode(number: i128, width: Size, picture: NumberPicture) -> List<u8
 
   printed = number.text()
   digits = printed.bytes[Int(is_negative)..]
-  needed = digits.size + sign_width(sign, is_negative)
+  needed = columns_for(digits.size, picture, is_negative)
   spec magnitude = if is_negative { -number } else { number }
-  proof decimal_digits(magnitude, width - sign_width(sign, is_negative))
+  proof decimal_digits(magnitude, digit_room(width, picture, is_negative))
   if needed > width { fail Reason.too_long(needed, width) }
-  proof zeros_add_nothing(width - needed, digits)
 
-  match picture.padding {
-    :zeros => with_sign(pad_left(digits, width - needed, '0'), sign, is_negative)
+  zeros = max(fewest_digits(picture) - digits.size, 0)
+  unmarked = match picture.padding {
+    :zeros => {
+      proof zeros_add_nothing(width - needed + zeros, digits)
+      with_sign(pad_left(digits, width - needed + zeros, '0'), sign, is_negative)
+    }
     :spaces => {
-      signed = with_sign(copy digits, sign, is_negative)
+      proof zeros_add_nothing(zeros, digits)
+      signed = with_sign(pad_left(digits, zeros, '0'), sign, is_negative)
       proof spaces_are_skipped(width - needed, signed)
       pad_left(signed, width - needed, ' ')
     }
   }
+
+  with_mark(unmarked, picture)
 }
 
 internal spec fn fits(number: Int, width: Int, picture: NumberPicture) -> Bool {
-  room = width - sign_width(picture.sign, number < 0)
+  room = digit_room(width, picture, number < 0)
   (number >= 0 or picture.sign is not :unsigned)
-    and room >= 1
+    and room >= if picture.mark is :implied { 1 } else { picture.places + 1 }
     and -pow10(room) < number < pow10(room)
+}
+
+// The columns that the sign and the mark leave for digits.
+internal spec fn digit_room(width: Int, picture: NumberPicture, is_negative: Bool) -> Int {
+  width - sign_width(picture.sign, is_negative) - Int(picture.mark is not :implied)
 }
 
 // Returns the largest magnitude that `width` columns hold, for a number of the given sign.
@@ -135,6 +167,16 @@ fn with_sign(take digits: List<u8>, sign: Sign, is_negative: Bool) -> List<u8> {
   }
 
   digits
+}
+
+// The sign is already there, so an overpunch can't land on the mark.
+fn with_mark(take signed: List<u8>, picture: NumberPicture) -> List<u8> {
+  if picture.mark.byte is some(mark) {
+    after = picture.places + Int(picture.sign is :trailing | :trailing_minus)
+    signed.insert(signed.size - after, mark)
+  }
+
+  signed
 }
 
 fn punch(digit: u8, is_negative: Bool) -> u8 {

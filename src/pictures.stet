@@ -1,7 +1,7 @@
 // A picture says what kind of value a field takes, and how it looks in the field's columns.
 import decimal { Places }
 import time
-import ./numbers { Padding, Sign, in_digits }
+import ./numbers { DecimalMark, Padding, Sign, in_digits }
 import ./reading { are_digits, is_printable, number_in, spells }
 import ./reason { Kind, Reason }
 import ./values { Number, Value }
@@ -14,7 +14,14 @@ pub type Align = left | right
 pub type Overflow = refuse | cut
 
 pub data TextPicture { align: Align, overflow: Overflow }
-pub data NumberPicture { places: Places, sign: Sign, padding: Padding }
+
+pub data NumberPicture {
+  places: Places,
+  sign: Sign,
+  padding: Padding,
+  mark: DecimalMark = :implied,
+}
+
 pub data DatePicture { order: DateOrder, first_year: time.Year }
 
 // A ddd is the day of the year.

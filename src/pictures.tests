@@ -91,8 +91,9 @@ test "a picture can show whatever it writes" (picture: Picture, value: Value, wi
 }
 
 test "a number's picture can show each number that it writes" (units: Int) {
-  picture = NumberPicture { places: 2, sign: each(Sign.all), padding: each(Padding.all) }
-  written = picture.encode(units, 20) catch :negative { return }
+  mark = each(DecimalMark.all)
+  picture = NumberPicture { places: 2, sign: each(Sign.all), padding: each(Padding.all), mark }
+  written = picture.encode(units, if mark is :implied { 20 } else { 21 }) catch :negative { return }
   expect Picture.number(picture).can_show(written.utf8_lossy())
 }
 

@@ -6,7 +6,25 @@ import ./pictures { NumberPicture }
 // Returns the number in some columns, without its decimal point, or none if they don't hold one
 // that looks like this picture.
 pub spec fn number_in(columns: [u8], picture: NumberPicture) -> Int? {
-  signed_in(columns, picture.sign)
+  signed_in(try without_mark(columns, picture), picture.sign)
+}
+
+// Takes out the picture's mark, if it has one. That has to come after a digit, and before just the
+// decimal places and any trailing sign.
+pub spec fn without_mark(columns: [u8], picture: NumberPicture) -> [u8]? {
+  if picture.mark is :implied { return columns }
+  at = digits_end(columns, picture.sign) - picture.places - 1
+  mark: u8 = if picture.mark is :point { '.' } else { ',' }
+  if at < 1 or columns[at] != mark or not is_digit_or_punch(columns[at - 1]) { return none }
+  columns[..at] + columns[at + 1..]
+}
+
+pub spec fn digits_end(columns: [u8], sign: Sign) -> Int {
+  if sign is :trailing | :trailing_minus { columns.size - 1 } else { columns.size }
+}
+
+pub spec fn is_digit_or_punch(byte: u8) -> Bool {
+  '0' <= byte <= '9' or punched_digit(byte) is not none
 }
 
 // Returns the number in some columns, or none if they don't hold one with this kind of sign.

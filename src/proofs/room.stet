@@ -116,7 +116,7 @@ proof fn limit_has_room(
 
 proof fn number_has_room(computed: Computed, number: Int) {
   require computed.field.picture == Picture.number(computed.picture)
-  require computed.field.has_room_for_a_digit(), computed.field.first <= computed.field.last
+  require computed.field.can_show_zero(), computed.field.first <= computed.field.last
   require number <= computed.capacity(false)
   require computed.picture.sign is :unsigned
     or computed.field.source is :sequence(_)
