@@ -168,7 +168,8 @@ fn summarize(field: Field, sum: i128, block_lines: Int) -> i128 {
 
   match field.source {
     // A negative sum is left whole, so that it's reported whatever its last digits are.
-    :hash(_) if sum >= 0 => sum % (numbers.largest_of(field.width()) + 1)
+    :hash(_) if sum >= 0 and field.picture is :number(picture) =>
+      sum % (numbers.largest_of(field.width() - numbers.mark_width(picture.mark)) + 1)
     :block_count => (sum + block_lines - 1) / block_lines
     else => sum
   }

@@ -95,7 +95,7 @@ internal fn encode(number: i128, width: Size, picture: NumberPicture) -> List<u8
 internal spec fn fits(number: Int, width: Int, picture: NumberPicture) -> Bool {
   room = digit_room(width, picture, number < 0)
   (number >= 0 or picture.sign is not :unsigned)
-    and room >= if picture.mark is :implied { 1 } else { picture.places + 1 }
+    and can_show_any(room, picture)
     and -pow10(room) < number < pow10(room)
 }
 
@@ -104,11 +104,23 @@ internal spec fn digit_room(width: Int, picture: NumberPicture, is_negative: Boo
   width - sign_width(picture.sign, is_negative) - Int(picture.mark is not :implied)
 }
 
+// Whether there's room for the digits that every number has.
+spec fn can_show_any(room: Int, picture: NumberPicture) -> Bool {
+  room > if picture.mark is :implied { 0 } else { picture.places }
+}
+
+internal spec fn largest_shown(width: Int, picture: NumberPicture, is_negative: Bool) -> Int {
+  room = digit_room(width, picture, is_negative)
+  if can_show_any(room, picture) { pow10(min(room, 38)) - 1 } else { 0 }
+}
+
 // Returns the largest magnitude that `width` columns hold, for a number of the given sign.
 internal fn capacity(width: Size, picture: NumberPicture, is_negative: Bool) -> i128 {
-  claim result == pow10(min(width - sign_width(picture.sign, is_negative), 38)) - 1
+  claim result == largest_shown(width, picture, is_negative)
 
-  largest_of(width - sign_width(picture.sign, is_negative))
+  // Four columns hold 0.05, but nothing that needs a minus sign as well.
+  if columns_for(1, picture, is_negative) > width { return 0 }
+  largest_of(width - sign_width(picture.sign, is_negative) - mark_width(picture.mark))
 }
 
 // Returns the largest number of this many digits. It stops at 38, which no count or total can

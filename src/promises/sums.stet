@@ -73,7 +73,8 @@ internal spec fn number_due(
 // No sum comes near 38 digits. A negative one is left as it is, so no hash total can show it.
 internal spec fn summary_of(field: Field, sum: Int, block_lines: Int) -> Int {
   match field.source {
-    :hash(_) if sum >= 0 => sum % pow10(min(field.last - field.first + 1, 38))
+    :hash(_) if sum >= 0 and field.picture is :number(picture) =>
+      sum % pow10(min(field.last - field.first + 1 - Int(picture.mark is not :implied), 38))
     :block_count if block_lines >= 1 => (sum + block_lines - 1) / block_lines
     else => sum
   }

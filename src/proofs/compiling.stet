@@ -187,8 +187,7 @@ internal spec fn Computed.has_bound(self, bound: Bound, levels: [Level]) -> Bool
 }
 
 internal spec fn Computed.capacity(self, is_negative: Bool) -> Int {
-  pow10(min(@field.last - @field.first + 1 - numbers.sign_width(@picture.sign, is_negative), 38))
-    - 1
+  numbers.largest_shown(@field.last - @field.first + 1, @picture, is_negative)
 }
 
 internal spec fn are_overheads(overheads: [Int], tally: Tally, levels: [Level]) -> Bool {
