@@ -42,3 +42,22 @@ test "the most negative number is written in full" {
   written = encode(i128.min_value(), 41, NumberPicture { places: 0, sign: :minus, padding: :zeros })
   expect written.utf8_lossy() == "-0170141183460469231731687303715884105728"
 }
+
+type Decimals = Int where 1 <= it <= 18
+
+test "a mark goes between the digits of the whole part and the fraction" (
+  units: Int,
+  places: Decimals,
+  width: u8,
+) {
+  (mark, character) = each((DecimalMark.point, "."), (:comma, ","))
+  one = Int(10).pow(places)
+  fraction = (units % one).abs().zero_pad(places)
+  plain = "{if units < 0 { "-" } else { "" }}{(units / one).abs()}{character}{fraction}"
+  picture = NumberPicture { places, sign: :minus, padding: :spaces, mark }
+  if plain.size > width {
+    expect encode(units, width, picture) fails :too_long(plain.size, width)
+  } else {
+    expect encode(units, width, picture).utf8_lossy() == plain.pad_start(width)
+  }
+}

@@ -1,9 +1,10 @@
 // Compares the writer with a plain model, on random declarations. The model shares no code with the
 // writer. It lays the whole file out afresh for each place that it tries a record in.
+import decimal { Places }
 import fixedwidth {
-  Field, FileLayout, Format, Group, Layout, Limit, Measure, Place, Record, Value, whole,
+  Field, FileLayout, Format, Group, Layout, Limit, Measure, Number, Place, Record, Value,
 }
-import ./random_formats { Sample, sample }
+import ./random_formats { Sample, sample, sample_with_marks }
 
 // A record, and the groups that it's in. Each is known by its first record, and they go from the
 // file, which is -1, to the record itself.
@@ -93,11 +94,31 @@ fn amount_for(layout: Layout, group: [Item]) -> (Text, Value)? {
     measure = Measure { of: balance.of, field: balance.field }
     sum = group.sum(item => if item.place is :record(_, _) { share_of(item, measure) } else { 0 })
     if sum != 0 {
-      return (field.name, whole(if balance.is_reversed { -sum } else { sum }))
+      return (field.name, value_of(field, if balance.is_reversed { -sum } else { sum }))
     }
   }
 
   none
+}
+
+fn places_of(field: Field) -> Places {
+  if field.picture is :number(picture) { picture.places } else { 0 }
+}
+
+// The model adds up a number's digits as its field has them, without the decimal point.
+fn units_of(field: Field, number: Number) -> Int {
+  number.units * Int(10).pow(places_of(field) - number.places)
+}
+
+fn value_of(field: Field, units: Int) -> Value { :number(Number(units, places_of(field))) }
+
+fn mark_of(field: Field) -> Str {
+  :number(picture) = field.picture else return ""
+  match picture.mark {
+    :implied => ""
+    :point => "."
+    :comma => ","
+  }
 }
 
 // Returns what a field's columns have, or none if it doesn't fit.
@@ -105,7 +126,7 @@ fn columns(field: Field, value: Value) -> Text? {
   width = field.last - field.first + 1
   written = match value {
     :text(text) => text.pad_end(width)
-    :number(number) => try digits_of(field, number.units)
+    :number(number) => try digits_of(field, units_of(field, number))
     :date(_) => panic("no sample has a date")
   }
 
@@ -115,12 +136,19 @@ fn columns(field: Field, value: Value) -> Text? {
 fn digits_of(field: Field, n: Int) -> Text? {
   width = field.last - field.first + 1
   :number(picture) = field.picture else panic("a sample's values have the right kinds")
-  if picture.sign is :trailing {
-    return n.abs().zero_pad(width - 1) + if n < 0 { "-" } else { "+" }
+  one = Int(10).pow(picture.places)
+  digits = if picture.mark is :implied {
+    "{n.abs()}"
+  } else {
+    "{n.abs() / one}{mark_of(field)}{(n.abs() % one).zero_pad(picture.places)}"
   }
 
-  if picture.sign is :unsigned and n < 0 { return none }
-  n.zero_pad(width)
+  if picture.sign is :trailing {
+    return digits.pad_start(width - 1, '0') + if n < 0 { "-" } else { "+" }
+  }
+
+  if n >= 0 { return digits.pad_start(width, '0') }
+  if picture.sign is :unsigned { none } else { "-" + digits.pad_start(width - 1, '0') }
 }
 
 fn supplied(item: Item, field: Field) -> Text? {
@@ -146,9 +174,9 @@ fn share_of(item: Item, measure: Measure) -> Int {
   if not is_selected { return 0 }
   name = measure.field else return 1
   field = field_of(item, name) else return 0
-  if field.source is :fixed(:number(fixed)) { return fixed.units }
+  if field.source is :fixed(:number(fixed)) { return units_of(field, fixed) }
   some(:number(number)) = value_in(item.values, name) else return 0
-  if supplied(item, field) is none { 0 } else { number.units }
+  if supplied(item, field) is none { 0 } else { units_of(field, number) }
 }
 
 fn sum_in(items: [Item], path: [Int], measure: Measure) -> Int {
@@ -185,16 +213,23 @@ fn written(file: FileLayout, items: [Item], at: Int, layout: Layout, field: Fiel
   sum = sum_in(items, path, measure)
   number = match field.source {
     :sequence(sequence) => Int(sequence.start) - 1 + sum_in(items[..at + 1], path, measure)
-    :hash(_) => if sum < 0 { return none } else { sum % Int(10).pow(field.last - field.first + 1) }
+    :hash(_) => if sum < 0 {
+      return none
+    } else {
+      sum % Int(10).pow(field.last - field.first + 1 - mark_of(field).size)
+    }
     :block_count => sum.ceil_div(file.blocks?.lines else 1)
     else => sum
   }
 
-  columns(field, whole(number))
+  columns(field, value_of(field, number))
 }
 
-fn is_beyond(limit: Limit, items: [Item], path: [Int]) -> Bool {
-  limit.most is :number(most) and sum_in(items, path, limit.measure).abs() > most.units
+fn is_beyond(file: FileLayout, limit: Limit, items: [Item], path: [Int]) -> Bool {
+  :number(most) = limit.most else return false
+  addend = file.details[0].fields.first_where(field => limit.measure.field == some(field.name))
+  sum_in(items, path, limit.measure).abs()
+    > if addend is some(field) { units_of(field, most) } else { most.units }
 }
 
 // Whether the group at `path` has no count, total or sequence that's too large.
@@ -218,21 +253,21 @@ fn has_room(file: FileLayout, items: [Item], path: [Int]) -> Bool {
 
   own = items.filter(item => is_balancing(item) and item.path[..item.path.size - 1] == path)
   not own.any(has_too_large_sum)
-    and not all_levels[path.size - 1].limits.any(limit => is_beyond(limit, items, path))
+    and not all_levels[path.size - 1].limits.any(limit => is_beyond(file, limit, items, path))
 }
 
 // A negative number with no sign starts no group.
 fn is_too_large(field: Field, number: Int) -> Bool {
   if number < 0 and field.picture is :number(picture) and picture.sign is :unsigned { return false }
-  columns(field, whole(number)) is none
+  columns(field, value_of(field, number)) is none
 }
 
 // Whether a balancing line's amount, or a total of just that line, is too large for its field.
 fn has_too_large_sum(line: Item) -> Bool {
   layout = line.layout else return false
   layout.fields.any(field => match field.source {
-    :balance(_) =>
-      value_in(line.values, field.name) is some(:number(it)) and is_too_large(field, it.units)
+    :balance(_) => value_in(line.values, field.name) is some(:number(it))
+      and is_too_large(field, units_of(field, it))
     :summary(measure) => is_too_large(field, share_of(line, measure))
     else => false
   })
@@ -296,7 +331,9 @@ fn modeled(given: Sample) -> Outcome {
       for limit in levels(file)[item.path.size - 1].limits {
         name = if limit.measure.field is none { "count" } else { "total of amount" }
         group = if item.place is :file { "" } else { item.name[..] }
-        if is_beyond(limit, items, item.path) { misfits.push("{item.place}, {group}, {name}") }
+        if is_beyond(file, limit, items, item.path) {
+          misfits.push("{item.place}, {group}, {name}")
+        }
       }
 
       continue
@@ -376,4 +413,27 @@ test "the samples with balancing lines include refusals, and splits that only th
   }
 
   expect refused >= 30 and balanced >= 60 and moved >= 20
+}
+
+test "any format with decimal marks has the model's lines or misfits" (seed: u64) {
+  given = sample_with_marks(seed)
+  expect actual(given) == modeled(given)
+}
+
+test "the samples with marks include refusals, and split files that have both marks" {
+  var refused = 0, split = 0
+  for seed in 0..300 {
+    given = sample_with_marks(u64(seed))
+    outcome = actual(given)
+    expect outcome == modeled(given)
+    :written(lines) = outcome else {
+      refused += 1
+      continue
+    }
+
+    has_both = [".", ","].all(mark => lines.any(line => line.1.contains(mark)))
+    split += Int(has_both and is_split_at(given, plan(given), 1))
+  }
+
+  expect refused >= 30 and split >= 20
 }

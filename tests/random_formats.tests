@@ -1,8 +1,8 @@
 // Makes a random declaration and random records for it. The fields are narrow and the values few,
 // so that keys repeat and groups often fill up.
 import fixedwidth {
-  Blocks, Field, FileLayout, Group, Layout, Limit, Record, Scope, Selection, Sign, Value, literal,
-  max_count, max_total, number, text, whole,
+  Blocks, DecimalMark, Field, FileLayout, Group, Layout, Limit, Number, Record, Scope, Selection,
+  Sign, Value, literal, max_count, max_total, number, text, whole,
 }
 import random { Rng }
 import ./helpers { layout }
@@ -17,6 +17,74 @@ pub fn sample(seed: u64, has_balancing: Bool) -> Sample {
   var records = List<Record>()
   for _ in 0..rng.below(30) { records.push(record(file, lowest, has_misfits, edit rng)) }
   Sample { file, records, values: file.values.map(name => (name, Value.text("S"))) }
+}
+
+// Returns a sample whose amounts are in tenths. Each field that shows one picks its own mark.
+pub fn sample_with_marks(seed: u64) -> Sample {
+  var given = sample(seed, true), rng = random.new(~seed)
+  edit file = given.file
+  for edit line in file.details { add_marks(edit line, edit rng) }
+  for edit line in file.balancing { add_marks(edit line, edit rng) }
+  if edit file.header is some(line) { add_marks(edit line, edit rng) }
+  if edit file.trailer is some(line) { add_marks(edit line, edit rng) }
+  limit_in_tenths(edit file.limits)
+
+  for edit group in file.groups {
+    for edit line in group.balancing { add_marks(edit line, edit rng) }
+    if edit group.header is some(line) { add_marks(edit line, edit rng) }
+    if edit group.trailer is some(line) { add_marks(edit line, edit rng) }
+    limit_in_tenths(edit group.limits)
+  }
+
+  given.records = given.records.map(record_in_tenths)
+  given
+}
+
+fn in_tenths(value: Value) -> Value {
+  if value is :number(n) { :number(Number(n.units, 1)) } else { value }
+}
+
+fn limit_in_tenths(edit limits: [Limit]) {
+  for edit it in limits {
+    if it.measure.field is not none { it.most = in_tenths(it.most) }
+  }
+}
+
+fn record_in_tenths(original: Record) -> Record {
+  lines = original.details.map(
+    line => (line.layout, line.values.map(((name, value)) => (name, in_tenths(value))))
+  )
+  var made = Record(lines[0].0, lines[0].1)
+  for (name, values) in lines[1..] { made = made.followed_by(name, values) }
+  made
+}
+
+// Lays the line out again, after its name, since a field with a mark is wider.
+fn add_marks(edit line: Layout, edit rng: Rng) {
+  fields = line.fields.split_off(1)
+  line.length = line.fields[0].last
+  for field in fields {
+    add_field(
+      edit line,
+      with_mark(Field { ..field, first: 1, last: field.last - field.first + 1 }, edit rng),
+    )
+  }
+}
+
+fn with_mark(take field: Field, edit rng: Rng) -> Field {
+  :number(picture) = field.picture else return field
+  is_total = field.source is :summary(measure) | :hash(measure) and measure.field is not none
+  if not is_total and field.name is not "amount" | "sum" { return field }
+
+  mark = pick(DecimalMark.all, edit rng)
+
+  // Every amount has room for -0.9, but a total may have room for no negative number.
+  has_sign = picture.sign is :trailing or picture.sign is :minus and not is_total
+  last = if mark is :implied { field.last } else { max(field.last + 1, 3 + Int(has_sign)) }
+  Field {
+    ..number(field.name, 1, last, 1, picture.sign, mark: mark),
+    source: if field.source is :fixed(value) { :fixed(in_tenths(value)) } else { field.source },
+  }
 }
 
 fn pick<T: Copy>(choices: [T], edit rng: Rng) -> T { choices[rng.below(choices.size)] }
