@@ -354,6 +354,8 @@ internal spec fn Layout.is_sound(self) -> Bool {
 
 // Whether a number field has room for zero, and has decimal places to go after any mark.
 internal spec fn Field.can_show_zero(self) -> Bool {
+  opaque
+
   :number(picture) = @picture else return true
   numbers.fits(0, @last - @first + 1, picture) and (picture.mark is :implied or picture.places > 0)
 }

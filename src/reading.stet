@@ -19,6 +19,24 @@ pub spec fn without_mark(columns: [u8], picture: NumberPicture) -> [u8]? {
   columns[..at] + columns[at + 1..]
 }
 
+// `write` is proved to give columns that `number_in` reads, for every number that it writes. So
+// each has one mark and no other point or comma, with a digit before it and just its places after
+// it.
+pub proof fn has_one_mark(columns: [u8], picture: NumberPicture) {
+  require picture.mark is not :implied, number_in(columns, picture) is not none
+
+  spec end = columns.size - Int(picture.sign is :trailing | :trailing_minus)
+  spec mark_at = end - picture.places - 1
+
+  claim mark_at >= 1
+  claim every at, byte in columns {
+    (byte == '.') == (at == mark_at and picture.mark is :point)
+      and (byte == ',') == (at == mark_at and picture.mark is :comma)
+  }
+
+  claim every at in mark_at - 1..end { at == mark_at or is_digit_or_punch(columns[at]) }
+}
+
 pub spec fn digits_end(columns: [u8], sign: Sign) -> Int {
   if sign is :trailing | :trailing_minus { columns.size - 1 } else { columns.size }
 }
