@@ -1,5 +1,5 @@
 # fixedwidth
-Writes fixed-column batch files from typed layouts. You declare the lines and the grouping keys, and supply the records. It pads fields, encodes signs and implied decimal points, starts new batches at their limits, and fills in sequence numbers, counts and control totals. You get the file, or every field that wouldn't fit.
+Writes fixed-column batch files from typed layouts. You declare the lines and the grouping keys, and supply the records. It pads fields, encodes signs and decimal points, starts new batches at their limits, and fills in sequence numbers, counts and control totals. You get the file, or every field that wouldn't fit.
 
 Add it to your program with `stet add DIR local/fixedwidth`, where DIR is this folder.
 
@@ -99,7 +99,7 @@ A field has a name, and its first and last columns, counted from 1. Columns that
 |-|-|-|
 | `text(name, first, last)` | `:text(s)`, in printable ASCII | `overflow: :cut`, `align: :right` |
 | `digits(name, first, last)` | `:text(s)`, all digits. It's padded with zeros | |
-| `number(name, first, last)` | `whole(n)`, or `amount(d)` for any Decimal | `places`, `sign`, `padding: :spaces` |
+| `number(name, first, last)` | `whole(n)`, or `amount(d)` for any Decimal | `places`, `sign`, `padding: :spaces`, `mark` |
 | `date(name, first, last, :yyyymmdd)` | `:date(d)` | Seven other orders, and `first_year` for a two-digit year (2000 by default) |
 | `literal(first, last, characters)` | None | |
 
@@ -107,6 +107,15 @@ A field has a name, and its first and last columns, counted from 1. Columns that
 |-|-|-|-|-|-|-|-|
 | 12 | `0012` | `0012` | `+012` | `012+` | `012` and a space | `001B` | `{012` |
 | -12 | Refused | `-012` | `-012` | `012-` | `012-` | `001K` | `}012` |
+
+A number's decimal point is implied, unless its field asks for a `mark`, as in `number("amount", 1, 7, places: 2, sign: :minus, mark: :point)`.
+
+| `mark` | `:implied` | `:point` | `:comma` | `:point`, with `padding: :spaces` |
+|-|-|-|-|-|
+| 12.5 | `0001250` | `0012.50` | `0012,50` | `12.50` after two spaces |
+| -0.05 | `-000005` | `-000.05` | `-000,05` | `-0.05` after two spaces |
+
+The mark takes a column. It always has a digit before it, and all the decimal places after it, so the field needs `places`, and room for zero. Signs go where they do without it. Each field chooses for itself, so a total can have a mark where its amounts have none. An optional number that's left out has no mark.
 
 A field takes the value of its name, from the record or the file, unless one of these says otherwise. If you call more than one, only the last counts.
 
@@ -146,7 +155,8 @@ If it returns a file:
 - Each line of each record is there exactly once, and a record's lines are together and in order. The only other lines are each group's header, balancing lines and trailer, and just enough filler to end a block.
 - Each record gave every key, apart from those that an optional field shows.
 - A record is only in groups that have its keys, and those are the keys that their headers, balancing lines and trailers show.
-- Each supplied or fixed field shows its value. A number reads back exactly, with every kind of sign and any implied decimal places, and a date has its year, month and day in the declared order. Text is whole, or cut to its width if the field allows that.
+- Each supplied or fixed field shows its value. A number reads back exactly, with every kind of sign, and with its decimal point implied or written, and a date has its year, month and day in the declared order. Text is whole, or cut to its width if the field allows that.
+- A number in a field with a mark has exactly one, of the kind declared, whether it's supplied, fixed or computed. A digit comes before it, and after it come exactly the field's decimal places, and then any trailing sign. Such a field has decimal places, and room for zero.
 - Each value was given once, under the name of a key or of a field that takes it.
 - Each balancing line's amount is exactly the sum of your lines that it selects in its group, reversed if you asked. The line is missing just when that's zero. Otherwise it's there once, after the group's records and before its trailer, in the order declared.
 - Each count, total, hash total, sequence and block count is what you'd get from the text of the lines that it covers, balancing lines included. A total or an amount has the decimal places of what it adds up.
@@ -165,6 +175,6 @@ If it fails, there's a cause. Either a layout's name or a value is bad, which in
 - That columns with no field are blank, and whether a number is padded with zeros or spaces.
 - That nothing panics. The proofs are about calls that return or fail, and indexes and sums are checked at run time.
 
-Beside the examples, the tests compare the writer with two plain models, one of them on random declarations with up to four levels of groups, with and without balancing lines. A script audits an ACH file with a million entries, with and without offsets.
+Beside the examples, the tests compare the writer with two plain models, one of them on random declarations with up to four levels of groups, with and without balancing lines and decimal marks. Scripts audit an ACH file with a million entries, with and without offsets, and a ledger of a million postings with marks.
 
 The whole file is built in memory. That million entries take about 4 seconds and 1.4 GB, including the records, and a little longer with offsets. The time grows with the number of lines times the number of computed fields that are declared.
