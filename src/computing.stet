@@ -38,7 +38,9 @@ internal fn fill_all(
       are_drafted(job, nested) and have_same_shares(job, old nested, nested)
     }
 
+    // A number that fitted at the start still does, since filling a field changes no share.
     invariant if is_ready and job.do_numbers_fit(old nested) { misfits.size == old misfits.size }
+
     invariant if is_ready and misfits.is_empty() {
       are_filled(job, schema.computed[..index], nested)
     }

@@ -39,6 +39,8 @@ fn number_groups(levels: [Level], records: [Record]) -> List<List<Int>> {
   for record in records {
     // A number is its keys' position in the map, so equal numbers mean equal keys.
     invariant is_numbered_in_order(numbers)
+
+    // Each record so far has the numbers of its own keys.
     invariant every index, path in paths { is_path_of(path, levels, records[index], numbers) }
 
     var path = List<Int>()

@@ -286,9 +286,6 @@ internal proof fn amount_is_on_its_line(job: Job, mark: Mark, layout: Layout, fi
   layouts.balancing_is_listed(job.file, level)
   prove job.file.listed().has(layout)
   unfold job.file.can_compute(layout, field)
-  prove every other in 0..job.record_level() {
-    if balancing_at(job.file, other).has(layout) { mark is :balancing(_, _, _) }
-  }
 }
 
 proof fn amount_is_kept(

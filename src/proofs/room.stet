@@ -153,7 +153,6 @@ proof fn field_has_room(
   block_lines = job.file.blocks?.lines else 1
   start = group_start(marks, computed.level, at)
   end = group_end(marks, computed.level, at)
-  unfold computed.is_worked_out_from(layout, job.file)
   computing.due_is_as_declared(job, computed, nested, at)
   bound_holds(job, schema, bound, measure_in(layout, computed.field), reach, contents, nested)
   prove bound.low <= weights[start..end].sum() <= bound.high
