@@ -150,7 +150,9 @@ internal fn in_digits(n: Int, width: Size) -> Text {
 internal fn pad_left(bytes: [u8], count: Size, fill: u8) -> List<u8> {
   claim result == repeated_byte(fill, count) + bytes
 
-  var padded = List.filled(count, fill)
+  var padded = List<u8>()
+  padded.reserve(count + bytes.size)
+  padded.grow_to(count, fill)
   padded.extend(bytes)
   padded
 }
