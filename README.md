@@ -155,18 +155,26 @@ If it returns a file:
 - Each line of each record is there exactly once, and a record's lines are together and in order. The only other lines are each group's header, balancing lines and trailer, and just enough filler to end a block.
 - Each record gave every key, apart from those that an optional field shows.
 - A record is only in groups that have its keys, and those are the keys that their headers, balancing lines and trailers show.
-- Each supplied or fixed field shows its value. A number reads back exactly, with every kind of sign, and with its decimal point implied or written, and a date has its year, month and day in the declared order. Text is whole, or cut to its width if the field allows that.
-- A number in a field with a mark has exactly one, of the kind declared, whether it's supplied, fixed or computed. A digit comes before it, and after it come exactly the field's decimal places, and then any trailing sign. Such a field has decimal places, and room for zero.
+- Each supplied or fixed field shows its value. A number reads back exactly, whatever its sign and mark. A date has its year, month and day in the declared order. Text is whole, or cut to its width if the field allows that.
+- If a field asks for a point or a comma, each number in it has exactly one of that mark, computed numbers included. A digit comes before the mark. After it come exactly the field's decimal places, and then any trailing sign. Such a field has decimal places, and room for zero.
 - Each value was given once, under the name of a key or of a field that takes it.
 - Each balancing line's amount is exactly the sum of your lines that it selects in its group, reversed if you asked. The line is missing just when that's zero. Otherwise it's there once, after the group's records and before its trailer, in the order declared.
 - Each count, total, hash total, sequence and block count is what you'd get from the text of the lines that it covers, balancing lines included. A total or an amount has the decimal places of what it adds up.
 - No group is beyond a limit, and nor is the file, with their balancing lines counted.
 - `file.text()` is the lines in order, each with its ending.
 
-If it fails, there's a cause. Either a layout's name or a value is bad, which includes a missing key that isn't optional, and a number that's beyond an Int once it has its field's decimal places. Or there's a way to batch the records that overflows where no further split would help: in the file's own fields, balancing lines and limits, in a single record with its balancing lines, or by a negative number that never starts a batch. In the writer's own batches, that's the only kind of overflow there can be, since it starts a new batch before any other.
+Counts and totals cover just what you declared. A total or an amount skips a line that has no field of the name you gave, and a `:having` skips one whose columns differ from your text, even by padding. Neither warns you. No count includes the filler, apart from a block count.
+
+If it fails, at least one of these is true:
+- A record names an unknown layout, or a value is bad. A bad value is missing, repeated, not expected or doesn't fit. A number also has to fit in an Int once it has its field's decimal places.
+- A count, a total, an amount or a sequence that covers the whole file is too big for its field, or the file is beyond a limit.
+- A single record, with its balancing lines, is too much for its own fields or for an empty batch.
+- A computed number is negative, in a sequence or in a field with no sign.
+
+The writer starts a new batch before any other overflow. But a refusal doesn't mean that your records can't be written: the last three need only be true of one way to batch them, and another way might fit. NOTES.md has examples.
 
 ## What's only tested
-- That records with equal keys are gathered, in the order that they came, and that a batch isn't closed while it has room. The proofs of `write` would allow more batches than are needed, and a refusal that only those cause. NOTES.md has three cases where the writer refuses records that other batches would have held.
+- That records with equal keys are gathered, in the order that they came, and that a batch isn't closed while it has room. The proofs would allow more batches than are needed, and a refusal that only those cause.
 - That a balancing line which is left out has no misfits. The proof counts a key or a file value that such a line couldn't show as a bad value.
 - That a failure lists every misfit, and their order and wording. It's proved only a step at a time that each field is written or reported.
 - That `Format(…)` accepts a good declaration, and lists each mistake in a bad one, such as a count that could never cover anything.
