@@ -53,3 +53,50 @@ These follow README.md and NOTES.md, so I don't count them as bugs. I saw each, 
 3. **A split can leave a file that's refused.** With at most two records in a batch, 5, 5 and -3 leave the refund alone under a total with no sign. And a one-digit sequence of `:lines` that only a batch's header shows splits nine records in two, so a file limited to one batch is refused.
 4. **Different keys can give batches with the same header.** "NORTH1" and "NORTH2" cut to five columns do, as do "A" and "A ". A receiver may take the second batch for a repeat.
 5. **A declaration can be accepted though it can never be written.** A file header with an unsigned `.sequence(of: :details, start: 0)` would show -1, so `write` refuses it as negative.
+
+## 2027-01-07, a second look at the same code
+One more bug, also in speed. I found no panic, and no file or misfit that breaks a stated rule.
+
+### What I tried
+All of it went through callers that aren't committed.
+- 155,000 random declarations with records, against a plain model of my own. They had text, digit, date and number keys, every sign, padding and mark, totals and `:having` on keys and file values, balancing lines, limits and blocks. Some values were missing, repeated, unexpected or bad. `Format(…)` accepted each declaration, and every line, place, split and misfit agreed. About 42% were refused, and 23% were split. I didn't compare the order of misfits.
+- README.md's example in a new project, through `stet add`, `stet run` and `stet release`. One Format shared by 64 jobs of `tasks.map`.
+- test/large.stet, built before and after decimal marks. It's as quick as it was.
+- The time with 4,000 fields on a line, 400 detail layouts, 200 file values, 16 levels of groups, and 250,000 scattered keys that are numbers, dates or long texts. None took over 8 s.
+
+### Bug 2: totals over long `:having` lists take minutes
+The input is a ledger whose trailers total five ranges of account numbers, such as assets in 10000 to 19999. No selection takes a range, so each total lists its accounts. Posting `i` has the account `(i % accounts).zero_pad(5)`, its range's number as its class, and the amount `whole(1)`.
+```stet
+size = accounts / 5
+totals = List.filled_by(5, at => number("total {at}", at * 12 + 1, at * 12 + 12, 2).total(
+  "amount",
+  :having("account", List.filled_by(size, i => (at * size + i).zero_pad(5))),
+))
+file = FileLayout {
+  details: [Layout { name: "pay", length: 30, fields: [
+    digits("account", 1, 5), text("class", 6, 6), number("amount", 7, 18, 2, :minus),
+  ] }],
+  groups: [Group { name: "batch", trailer: Layout { name: "t", length: 60, fields: totals } }],
+  trailer: Layout { name: "ft", length: 60, fields: totals },
+}
+```
+Every row below has a million postings and ten computed fields, so each should take a few seconds. README.md says that "the time grows with the number of lines times the number of computed fields that are declared".
+
+The totals are right, but the time also grows with the length of the lists. There are no balancing lines, so this isn't bug 1. Each range is two runs of a `stet build`.
+
+| The five totals select | `write` takes |
+|-|-|
+| One "class" each, for comparison | 1.4 to 1.5 s |
+| 500 accounts in all | 3.3 to 3.6 s |
+| 5,000 accounts in all | 21 to 23 s |
+| 50,000 accounts in all | 205 to 222 s |
+
+### For the owner to decide
+I saw each of these. None breaks a rule in README.md or NOTES.md, but each could hurt a user.
+
+6. **Adding a contra turns off a limit on a total, with no warning.** Under `max_total("amount", whole(1000))`, three payments of 900 get three batches. Add a reversed balancing "amount", as README.md shows, and all 2,700 go in one batch, since the limited total is now always zero. The same limit on the file refuses those payments without the contra, and lets them through with it. A limit that selects the payments by `:named` still works. Should a limit that can never be reached be a mistake in the declaration?
+7. **A `:having` on a key skips a record that has that key, if its layout doesn't show it.** With batches keyed by "currency", a USD payment of 10 shows its currency, and a USD fee of 5 doesn't. Their batch's trailer says 15, but the file's total `:having("currency", ["USD"])` says 10.
+8. **A balanced journal can be split into two that aren't.** Under a limit of 1,000, the postings 600, 600, -600 and -600 give batches of 600 and -600, though one batch would total zero. A group can't ask to be refused rather than split.
+9. **Contras on both a batch and the file unbalance the file.** 10 and 5 get two contras of -15, and the file's total is -15.
+10. **The demo's ACH layout writes bad files for codes that its payroll doesn't use.** Someone may well copy it. Beside a credit of 100.00, an entry of 30.00 with code 52, a loan credit, is written but is in no debit or credit total, and no offset. With code 27 instead, the file that demo/ach.stet calls balanced has debits of 130.00 and credits of 100.00.
+11. **Balancing lines are costly even when they're left out.** A million postings in journals of two, each of which writes one contra, take 1.3 s and 1.1 GB if one contra is declared. With 100 declared, they take 47 s and 6.4 GB. And `Format(…)` alone takes 0.6 s for 500 contras on the file, 3 s for 1,000, and 17 s and 2.1 GB for 2,000.
