@@ -39,7 +39,8 @@ pub fn Format.write(self, records: [Record], values: [(Text, Value)] = []) -> Fi
   // Each line of each record is written once, with its values, in groups that show its keys.
   // Each balancing line has the sum of its group's records, and is left out only at zero. Each
   // count, total and sequence is what the text of its own group adds up to, balancing lines
-  // included, and no group is beyond a limit.
+  // included. No group is beyond a limit, and nor are the caller's own lines in it beyond a limit
+  // on a total.
   claim if succeeds { job.is_done_by(result) }
 
   // No file is written from a record that lacks a key, unless that key is optional.

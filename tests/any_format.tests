@@ -4,7 +4,7 @@ import decimal { Places }
 import fixedwidth {
   Field, FileLayout, Format, Group, Layout, Limit, Measure, Number, Place, Record, Value,
 }
-import ./random_formats { Sample, sample, sample_with_marks }
+import ./random_formats { Sample, sample, sample_with_limit, sample_with_marks }
 
 // A record, and the groups that it's in. Each is known by its first record, and they go from the
 // file, which is -1, to the record itself.
@@ -228,8 +228,10 @@ fn written(file: FileLayout, items: [Item], at: Int, layout: Layout, field: Fiel
 fn is_beyond(file: FileLayout, limit: Limit, items: [Item], path: [Int]) -> Bool {
   :number(most) = limit.most else return false
   addend = file.details[0].fields.first_where(field => limit.measure.field == some(field.name))
-  sum_in(items, path, limit.measure).abs()
-    > if addend is some(field) { units_of(field, most) } else { most.units }
+  with_balancing = sum_in(items, path, limit.measure)
+  field = addend else return with_balancing > most.units
+  own = sum_in(items.filter(item => not is_balancing(item)), path, limit.measure)
+  max(with_balancing.abs(), own.abs()) > units_of(field, most)
 }
 
 // Whether the group at `path` has no count, total or sequence that's too large.
@@ -413,6 +415,11 @@ test "the samples with balancing lines include refusals, and splits that only th
   }
 
   expect refused >= 30 and balanced >= 60 and moved >= 20
+}
+
+test "any format with a limit on a balanced total has the model's lines or misfits" (seed: u64) {
+  given = sample_with_limit(seed)
+  expect actual(given) == modeled(given)
 }
 
 test "any format with decimal marks has the model's lines or misfits" (seed: u64) {

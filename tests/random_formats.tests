@@ -19,6 +19,19 @@ pub fn sample(seed: u64, has_balancing: Bool) -> Sample {
   Sample { file, records, values: file.values.map(name => (name, Value.text("S"))) }
 }
 
+// Returns a sample with a tight limit on a total, and a line inside that limit which balances it.
+pub fn sample_with_limit(seed: u64) -> Sample {
+  var given = sample(seed, true), rng = random.new(~seed)
+  edit file = given.file
+  limited = rng.between(0, file.groups.size)
+  balanced = rng.between(limited, file.groups.size)
+  edit limits = if limited == 0 { file.limits } else { file.groups[limited - 1].limits }
+  limits.push(max_total("amount", whole(rng.between(20, 60)), amounts(edit rng)))
+  edit lines = if balanced == 0 { file.balancing } else { file.groups[balanced - 1].balancing }
+  lines.push(balancing(showing("contra", [], edit rng), edit rng))
+  given
+}
+
 // Returns a sample whose amounts are in tenths. Each field that shows one picks its own mark.
 pub fn sample_with_marks(seed: u64) -> Sample {
   var given = sample(seed, true), rng = random.new(~seed)

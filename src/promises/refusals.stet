@@ -110,11 +110,25 @@ internal spec fn Job.has_room_in_limits(self, entries: [Entry], at: Int) -> Bool
   marks = marks_of(entries)
   :opening(level, _) = marks[at] else return true
   not @can_split(marks, level, at) or every limit in limits_at(@file, level) {
-    most_units(@file, limit, level) is some(most)
-      and -most
-        <= @shares(limit.measure, :level(level), entries)[at..group_end(marks, level, at)].sum()
-        <= most
+    @has_room_in_limit(limit, level, entries, at)
   }
+}
+
+// The same for one limit, and the group that opens at `at`.
+internal spec fn Job.has_room_in_limit(
+  self,
+  limit: Limit,
+  level: Size,
+  entries: [Entry],
+  at: Int,
+) -> Bool {
+  require 0 <= at < entries.size
+
+  most = most_units(@file, limit, level) else return false
+  end = group_end(marks_of(entries), level, at)
+  -most <= @shares(limit.measure, :level(level), entries)[at..end].sum() <= most
+    and (limit.measure.field is none
+      or -most <= @own_shares(limit.measure, entries)[at..end].sum() <= most)
 }
 
 // Whether a group at `level` could have been split, because it has more than one record.

@@ -175,13 +175,24 @@ internal spec fn Job.is_within_limits(self, entries: [Entry]) -> Bool {
 
 internal spec fn Job.keeps_limit(self, limit: Limit, level: Size, entries: [Entry]) -> Bool {
   most = most_units(@file, limit, level) else return false
-  are_sums_within(
-    -most,
-    most,
-    @shares(limit.measure, :level(level), entries),
-    marks_of(entries),
-    level,
-  )
+  marks = marks_of(entries)
+  are_sums_within(-most, most, @shares(limit.measure, :level(level), entries), marks, level)
+    and (limit.measure.field is none
+      or are_sums_within(-most, most, @own_shares(limit.measure, entries), marks, level))
+}
+
+// What the caller's own lines add to a total. Nothing that the writer adds can cancel these.
+internal spec fn Job.own_shares(self, measure: Measure, entries: [Entry]) -> [Int] {
+  entries.map(entry => @own_share(measure, entry))
+}
+
+internal spec fn Job.own_share(self, measure: Measure, entry: Entry) -> Int {
+  opaque
+
+  if entry.mark is not :detail(_, _) { return 0 }
+  layout = @layout_at(entry.mark) else return 0
+  row = entry.row else return 0
+  line_share(measure, layout, true, row.bytes)
 }
 
 // Whether each group at `level` has a sum in this range.
