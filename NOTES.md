@@ -16,6 +16,7 @@ None.
 10. A balancing line never takes a written group past a limit.
 11. A number in a field with a decimal mark has exactly one mark, followed by exactly the field's decimal places.
 12. Layouts that ask for no mark give the same answers as they did before there were marks, as quickly, and keep what's proved of them.
+13. My own records in a written group or file never pass a limit on their total, whatever balancing lines there are.
 
 ## Other rules
 - A value that no field or key takes is refused, and so is one that's given twice, since either would be lost. For the same reason, a name in a FileLayout's `values` that no field takes is a mistake in the declaration.
@@ -44,7 +45,7 @@ None.
 - A record that's too much for an empty batch, with its balancing lines, is reported against that batch, unless the next record brings the total back in range.
 - A sequence that restarts in a group limits that group to as many of its selection as it could number, including any that come after the last line that shows it. So it can start a batch that no written field needed, and the file is refused if that's one batch too many.
 - Before the first thing that it numbers, a sequence shows one less than its start.
-- A limit on a total applies on both sides of zero.
+- A limit on a total applies on both sides of zero. A group or a file that passes it both with and without its balancing lines is listed once.
 - A file with no records has its own header and trailer, and no groups.
 - Misfits come in this order: file values, records as they were supplied, headers and trailers, balancing lines and then other computed fields, and limits. Their messages never quote a supplied value.
 - A balancing line's misfits have its group's place, or the file's. One that's left out has none. If its amount doesn't fit, it still counts as a line, but the amount is added to no total.

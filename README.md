@@ -90,6 +90,7 @@ T002      00000+
 - Exactly one field is the amount. It adds up your own records in the group, and never a balancing line. The other fields can be fixed or computed, or show a key or a file value, as in the group's header.
 - The lines come just before the trailer, in the order declared. One whose amount is zero is left out.
 - A written line counts as a record with one detail line, for counts, totals, sequences, limits and blocks. A total adds up its amount by that field's name. A count or a total on the line itself covers just that line.
+- A limit on a total has to hold twice: with the balancing lines counted, and for your own records alone. So a contra that brings a batch to zero doesn't turn its limit off.
 - A record joins a group only if that group, and each one around it, would still fit with its balancing lines. That includes each amount fitting its field.
 
 ## Fields
@@ -160,7 +161,7 @@ If it returns a file:
 - Each value was given once, under the name of a key or of a field that takes it.
 - Each balancing line's amount is exactly the sum of your lines that it selects in its group, reversed if you asked. The line is missing just when that's zero. Otherwise it's there once, after the group's records and before its trailer, in the order declared.
 - Each count, total, hash total, sequence and block count is what you'd get from the text of the lines that it covers, balancing lines included. A total or an amount has the decimal places of what it adds up.
-- No group is beyond a limit, and nor is the file, with their balancing lines counted.
+- No group is beyond a limit, and nor is the file, with their balancing lines counted. Your own lines alone are never beyond a limit on a total either.
 - `file.text()` is the lines in order, each with its ending.
 
 Counts and totals cover just what you declared. A total or an amount skips a line that has no field of the name you gave, and a `:having` skips one whose columns differ from your text, even by padding. Neither warns you. No count includes the filler, apart from a block count.

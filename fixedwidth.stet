@@ -114,7 +114,8 @@ pub fn max_count(most: Int, take of: Selection = :details) -> Limit {
   Limit { measure: Measure { of }, most: whole(most) }
 }
 
-// A limit on the total of a detail field, on either side of zero.
+// A limit on the total of a detail field, on either side of zero. It holds with any balancing lines
+// counted, and also for the caller's own records alone.
 pub fn max_total(field: Str, take most: Value, take of: Selection = :details) -> Limit {
   Limit { measure: Measure { of, field }, most }
 }

@@ -272,7 +272,7 @@ fn check_limit(ceiling: Ceiling, nested: [Entry], edit misfits: List<Misfit>) {
       one_more_is_checked(ceiling, nested, end_of(spans[..index]), start, end)
     }
 
-    if ceiling.bound.allows(ceiling.bound.tally.of_entries(nested[start..end])) { continue }
+    if is_within(ceiling, nested[start..end]) { continue }
     (place, layout) = if nested[start].mark is :opening(_, some(record)) {
       (Place.group(record), ceiling.group[..])
     } else {
@@ -281,6 +281,13 @@ fn check_limit(ceiling: Ceiling, nested: [Entry], edit misfits: List<Misfit>) {
 
     misfits.push(Misfit { place, layout, field: ceiling.name, reason: :over_limit(ceiling.most) })
   }
+}
+
+fn is_within(ceiling: Ceiling, group: [Entry]) -> Bool {
+  claim result == is_kept_by(ceiling, group)
+
+  if ceiling.own is some(own) and not own.allows(own.tally.of_entries(group)) { return false }
+  ceiling.bound.allows(ceiling.bound.tally.of_entries(group))
 }
 
 spec fn keeps_shape(before: Entry, after: Entry) -> Bool {

@@ -36,7 +36,8 @@ pub data Group {
   limits: List<Limit> = [],
 }
 
-// The furthest from zero that a count or a total may go. `most` is a number.
+// The furthest from zero that a count or a total may go. `most` is a number. A total is held to it
+// both with the balancing lines and without them.
 pub data Limit { measure: Measure, most: Value }
 
 // Fills the end of the file with `filler`, up to a multiple of `lines` lines. No count includes the
@@ -276,10 +277,12 @@ internal fn FileLayout.level_covered(self, layout: Layout, field: Field) -> Size
 internal fn FileLayout.reach_of(self, layout: Layout, field: Field, level: Size) -> Reach {
   claim result == promises.reach_of(self, layout, field, level)
 
-  // A record has no balancing lines, so its level reaches only the caller's own.
-  if field.is_amount() { return :level(@groups.size + 1) }
+  if field.is_amount() { return @own_reach() }
   if @is_for_own_line(layout, field) { :line(layout.name) } else { :level(level) }
 }
+
+// A record has no balancing lines, so its level reaches only the caller's own.
+internal fn FileLayout.own_reach(self) -> Reach { :level(@groups.size + 1) }
 
 // Whether the field covers just the balancing line that it's on. A group has at most one such line,
 // so the field is worked out for the group, and reaches nothing else in it.

@@ -57,7 +57,14 @@ internal data Computed {
 internal data Balancer { amount: Computed, amount_index: Size }
 
 // A declared limit, with the names that a group beyond it is reported by.
-internal data Ceiling { bound: Bound, group: Text, name: Text, most: Number }
+internal data Ceiling {
+  bound: Bound,
+  // For a total, the same range for the caller's lines alone, which a contra can hide.
+  own: Bound?,
+  group: Text,
+  name: Text,
+  most: Number,
+}
 
 // The declaration must have no mistakes.
 internal fn Schema.new(file: FileLayout) -> Schema {
@@ -211,9 +218,7 @@ fn Computed.new(field: Field, layout: Layout, index: Size, file: FileLayout) -> 
 
 fn ceilings_of(file: FileLayout, levels: [Level]) -> List<Ceiling> {
   claim are_ceilings(result, file, file.groups.size + 2)
-  claim every ceiling in result {
-    are_overheads(ceiling.bound.overheads, ceiling.bound.tally, levels)
-  }
+  claim every ceiling in result { ceiling.has_overheads(levels) }
 
   var ceilings = List<Ceiling>()
   for level, group in file.levels() {
@@ -236,23 +241,33 @@ fn Ceiling.new(
   levels: [Level],
 ) -> Ceiling {
   claim result.bound.level == level and result.is_for(limit, file)
-  claim are_overheads(result.bound.overheads, result.bound.tally, levels)
+  claim result.has_overheads(levels)
 
   :number(most) = limit.most else panic("a limit is a number")
   high = checking.units_of_limit(limit, level, file) catch _ {
     panic("the limits have been checked")
   }
 
-  tally = Tally(limit.measure, :level(level), file)
-  bound = Bound { level, tally, low: -high, high, overheads: overheads(tally, levels) }
-  Ceiling { bound, group, name: limit.name(), most }
+  bound = bound_around_zero(high, level, Tally(limit.measure, :level(level), file), levels)
+  own = if limit.measure.field is none {
+    none
+  } else {
+    some(bound_around_zero(high, level, Tally(limit.measure, file.own_reach(), file), levels))
+  }
+
+  Ceiling { bound, own, group, name: limit.name(), most }
+}
+
+fn bound_around_zero(high: i128, level: Size, take tally: Tally, levels: [Level]) -> Bound {
+  Bound { level, tally, low: -high, high, overheads: overheads(tally, levels) }
 }
 
 fn bounds_of(computed: [Computed], ceilings: [Ceiling], levels: [Level]) -> List<Bound> {
   claim are_bounds_for(result, computed, ceilings, levels)
 
-  var bounds =
-    computed.filter_map(field => bound_of(field, levels)) + ceilings.map(ceiling => ceiling.bound)
+  var bounds = computed.filter_map(field => bound_of(field, levels))
+    + ceilings.map(ceiling => ceiling.bound)
+    + ceilings.filter_map(ceiling => ceiling.own)
 
   // The file and a record aren't split.
   bounds.retain(bound => 1 <= bound.level < levels.size - 1)

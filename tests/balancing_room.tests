@@ -1,6 +1,7 @@
 // A record joins a group only if there's still room for the balancing lines.
 import fixedwidth {
-  Field, FileLayout, Format, Group, Sign, literal, max_count, max_total, number, text, whole,
+  Field, FileLayout, Format, Group, Record, Sign, literal, max_count, max_total, number, text,
+  whole,
 }
 import ./helpers { layout, lines_of, misfits_in }
 import ./offsets { balancing, batch, code, credits, journal, pay, payments, post }
@@ -98,16 +99,13 @@ test "a batch ends before a total on its balancing line would overflow" {
 
 test "a section stays open if a new batch would bring it back in range" {
   var file = payments()
-  file.groups[0].balancing[0].fields[2] = number("bank", 5, 5, sign: :overpunch).fixed(whole(-2))
+  file.groups[0].balancing[0].fields[2] = number("bank", 5, 5, sign: :overpunch).fixed(whole(-9))
   file.groups[0].trailer = none
-  section = Group {
-    name: "section",
-    trailer: layout("section end", 1, [literal(1, 1, "S")]),
-    limits: [max_total("bank", whole(1))],
-  }
-
-  file.groups.insert(0, section)
-  expect lines_of(file, credits([1, 1, 1, 1])).map(line => line[..1]).join("") == "CCCDCDS"
+  banks = number("banks", 2, 2, sign: :overpunch).total("bank")
+  trailer = layout("section end", 2, [literal(1, 1, "S"), banks])
+  file.groups.insert(0, Group { name: "section", trailer })
+  record = Record("pay", [("code", :text("C")), ("amount", whole(1)), ("bank", whole(6))])
+  expect lines_of(file, List.filled(4, record)).map(line => line[..1]).join("") == "CCCDCDS"
 }
 
 type Posting = Int where -99 <= it <= 99

@@ -109,9 +109,8 @@ internal spec fn Job.has_room_in_limits(self, entries: [Entry], at: Int) -> Bool
 
   marks = marks_of(entries)
   :opening(level, _) = marks[at] else return true
-  not @can_split(marks, level, at) or every limit in limits_at(@file, level) {
-    @has_room_in_limit(limit, level, entries, at)
-  }
+  not @can_split(marks, level, at)
+    or every limit in limits_at(@file, level) { @has_room_in_limit(limit, level, entries, at) }
 }
 
 // The same for one limit, and the group that opens at `at`.

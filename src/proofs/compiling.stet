@@ -16,9 +16,7 @@ internal spec fn Schema.is_faithful(self) -> Bool {
     and (every lines in @balancing {
       every line in lines { line.amount.is_bounded(@bounds, @levels) }
     })
-    and (every ceiling in @ceilings {
-      are_overheads(ceiling.bound.overheads, ceiling.bound.tally, @levels)
-    })
+    and (every ceiling in @ceilings { ceiling.has_overheads(@levels) })
     and @line_ending == file.line_ending
     and if file.blocks is some(blocks) {
       @block_lines == blocks.lines
@@ -152,6 +150,23 @@ internal spec fn Ceiling.is_for(self, limit: Limit, file: FileLayout) -> Bool {
     and @bound.tally.is_for(limit.measure, :level(@bound.level), file)
     and places_measured(details, limit.measure) is some(places)
     and can_measure(details, limit.measure, places)
+    and (@own is none) == (limit.measure.field is none)
+    and if @own is some(own) {
+      own.level == @bound.level
+        and own.low == @bound.low
+        and own.high == @bound.high
+        and own.tally.is_for(limit.measure, :level(file.groups.size + 1), file)
+    } else {
+      true
+    }
+}
+
+internal spec fn Ceiling.bounds(self) -> [Bound] {
+  if @own is some(own) { [@bound, own] } else { [@bound] }
+}
+
+internal spec fn Ceiling.has_overheads(self, levels: [Level]) -> Bool {
+  every bound in @bounds() { are_overheads(bound.overheads, bound.tally, levels) }
 }
 
 // Whether every field and limit that can start a new group has a bound.
@@ -163,7 +178,9 @@ internal spec fn are_bounds_for(
 ) -> Bool {
   (every bound in bounds { bound.level >= 1 })
     and (every ceiling in ceilings {
-      not 1 <= ceiling.bound.level < levels.size - 1 or bounds.has(ceiling.bound)
+      every bound in ceiling.bounds() {
+        not 1 <= bound.level < levels.size - 1 or bounds.has(bound)
+      }
     })
     and every field in computed { field.is_bounded(bounds, levels) }
 }

@@ -2,20 +2,30 @@
 part of computing
 
 spec fn is_kept(ceiling: Ceiling, nested: [Entry]) -> Bool {
-  bound = ceiling.bound
-  are_sums_within(bound.low, bound.high, bound.tally.weights(nested), marks_of(nested), bound.level)
+  marks = marks_of(nested)
+  every bound in ceiling.bounds() {
+    are_sums_within(bound.low, bound.high, bound.tally.weights(nested), marks, ceiling.bound.level)
+  }
 }
 
 // Whether the groups that open before `limit` keep it.
 spec fn is_kept_before(limit: Int, ceiling: Ceiling, nested: [Entry]) -> Bool {
-  bound = ceiling.bound
+  level = ceiling.bound.level
   marks = marks_of(nested)
-  every at, mark in marks {
-    at >= limit
-      or not mark.opens(bound.level)
-      or bound.low
-        <= bound.tally.weights(nested)[at..group_end(marks, bound.level, at)].sum()
-        <= bound.high
+  every bound in ceiling.bounds() {
+    every at, mark in marks {
+      at >= limit
+        or not mark.opens(level)
+        or bound.low
+          <= bound.tally.weights(nested)[at..group_end(marks, level, at)].sum()
+          <= bound.high
+    }
+  }
+}
+
+spec fn is_kept_by(ceiling: Ceiling, group: [Entry]) -> Bool {
+  every bound in ceiling.bounds() {
+    bound.low <= group.sum(entry => bound.tally.weight(entry)) <= bound.high
   }
 }
 
@@ -23,12 +33,34 @@ proof fn one_more_is_checked(ceiling: Ceiling, nested: [Entry], done: Int, start
   require entries.is_group(marks_of(nested), ceiling.bound.level, start, end)
   require entries.has_no_group(marks_of(nested), ceiling.bound.level, done, start)
 
-  spec sum = nested[start..end].sum(entry => ceiling.bound.tally.weight(entry))
-
   claim is_kept_before(end, ceiling, nested)
-    == (is_kept_before(done, ceiling, nested) and ceiling.bound.low <= sum <= ceiling.bound.high)
+    == (is_kept_before(done, ceiling, nested) and is_kept_by(ceiling, nested[start..end]))
 
   entries.group_is_around_its_marks(marks_of(nested), ceiling.bound.level, start, end)
+}
+
+// A ceiling's tallies add up what its limit measures, with the balancing lines and without.
+internal proof fn ceiling_has_its_shares(
+  job: Job,
+  ceiling: Ceiling,
+  limit: Limit,
+  nested: [Entry],
+) {
+  require job.file.is_sound(), are_drafted(job, nested), ceiling.is_for(limit, job.file)
+
+  spec reach = Reach.level(ceiling.bound.level)
+
+  claim ceiling.bound.tally.weights(nested) == job.shares(limit.measure, reach, nested)
+  claim if ceiling.own is some(own) {
+    own.tally.weights(nested) == job.own_shares(limit.measure, nested)
+  }
+
+  if promises.places_measured(details_in(job.file, reach), limit.measure) is some(places) {
+    tallies.weights_are_shares(job, ceiling.bound.tally, limit.measure, reach, places, nested)
+    if ceiling.own is some(own) {
+      tallies.weights_are_own_shares(job, own.tally, limit.measure, places, nested)
+    }
+  }
 }
 
 proof fn ceiling_is_its_limit(job: Job, ceiling: Ceiling, limit: Limit, nested: [Entry]) {
@@ -36,10 +68,7 @@ proof fn ceiling_is_its_limit(job: Job, ceiling: Ceiling, limit: Limit, nested: 
 
   claim is_kept(ceiling, nested) == job.keeps_limit(limit, ceiling.bound.level, nested)
 
-  reach = Reach.level(ceiling.bound.level)
-  if promises.places_measured(details_in(job.file, reach), limit.measure) is some(places) {
-    tallies.weights_are_shares(job, ceiling.bound.tally, limit.measure, reach, places, nested)
-  }
+  ceiling_has_its_shares(job, ceiling, limit, nested)
 }
 
 proof fn ceilings_are_the_limits(job: Job, all: [Ceiling], nested: [Entry]) {
@@ -67,7 +96,7 @@ internal proof fn same_shares_keep_limits(
   after: [Entry],
 ) {
   require schema.is_faithful(), schema.declared == job.file, have_same_shares(job, before, after)
-  require job.is_within_limits(before)
+  require are_drafted(job, before), are_drafted(job, after), job.is_within_limits(before)
 
   claim job.is_within_limits(after)
 
@@ -75,8 +104,24 @@ internal proof fn same_shares_keep_limits(
     every limit in limits_at(job.file, ceiling.bound.level) {
       if ceiling.is_for(limit, job.file) {
         job.shares(limit.measure, :level(ceiling.bound.level), after)
-          == job.shares(limit.measure, :level(ceiling.bound.level), before)
+            == job.shares(limit.measure, :level(ceiling.bound.level), before)
+          and (limit.measure.field is none
+            or job.own_shares(limit.measure, after) == job.own_shares(limit.measure, before))
       }
+    }
+  } by {
+    if limit.measure.field is not none
+        and promises.places_measured(
+          details_in(job.file, :level(ceiling.bound.level)),
+          limit.measure,
+        ) is some(places) {
+      prove tallies.can_measure(
+        details_in(job.file, :level(job.file.groups.size + 1)),
+        limit.measure,
+        places,
+      )
+      tallies.record_reaches_own_lines(job, limit.measure, before)
+      tallies.record_reaches_own_lines(job, limit.measure, after)
     }
   }
 }

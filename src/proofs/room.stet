@@ -97,21 +97,16 @@ proof fn limit_has_room(
   require 0 <= at < nested.size, nested[at].mark.opens(ceiling.bound.level)
   require job.can_split(marks_of(nested), ceiling.bound.level, at)
 
-  spec reach = Reach.level(ceiling.bound.level)
+  claim job.has_room_in_limit(limit, ceiling.bound.level, nested, at)
 
-  claim promises.most_units(job.file, limit, ceiling.bound.level) is some(most)
-    and -most
-      <= job.shares(limit.measure, reach, nested)[
-        at..group_end(marks_of(nested), ceiling.bound.level, at)
-      ].sum()
-      <= most
-
-  bound_holds(job, schema, ceiling.bound, limit.measure, reach, contents, nested)
-  prove marks_of(nested)[at].opens(ceiling.bound.level)
-    and group_start(marks_of(nested), ceiling.bound.level, at) == at
-  if promises.places_measured(promises.details_in(job.file, reach), limit.measure) is some(places) {
-    tallies.weights_are_shares(job, ceiling.bound.tally, limit.measure, reach, places, nested)
+  level = ceiling.bound.level
+  bound_holds(job, schema, ceiling.bound, limit.measure, :level(level), contents, nested)
+  if ceiling.own is some(own) {
+    bound_holds(job, schema, own, limit.measure, :level(job.file.groups.size + 1), contents, nested)
   }
+
+  prove marks_of(nested)[at].opens(level) and group_start(marks_of(nested), level, at) == at
+  computing.ceiling_has_its_shares(job, ceiling, limit, nested)
 }
 
 proof fn number_has_room(computed: Computed, number: Int) {
@@ -267,12 +262,7 @@ proof fn splits_are_in_time(job: Job, schema: Schema, contents: Contents, nested
   prove every at in 0..nested.size { job.has_room_in_limits(nested, at) } by {
     if nested[at].mark is :opening(level, _) and job.can_split(marks_of(nested), level, at) {
       prove every limit in promises.limits_at(job.file, level) {
-        promises.most_units(job.file, limit, level) is some(most)
-          and -most
-            <= job.shares(limit.measure, :level(level), nested)[
-              at..group_end(marks_of(nested), level, at)
-            ].sum()
-            <= most
+        job.has_room_in_limit(limit, level, nested, at)
       } by {
         if schema.ceilings.first_where(it => it.bound.level == level and it.is_for(limit, job.file))
             is some(ceiling) {

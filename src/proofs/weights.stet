@@ -75,6 +75,48 @@ internal proof fn weights_are_shares(
   prove every entry in entries { tally.weight(entry) == job.share(measure, reach, entry) }
 }
 
+// A total that reaches no further out than a record has just the caller's own lines.
+internal proof fn record_reaches_own_lines(job: Job, measure: Measure, entries: [Entry]) {
+  require job.file.is_sound(), are_drafted(job, entries), measure.field is not none
+
+  spec reach = Reach.level(job.file.groups.size + 1)
+
+  claim job.shares(measure, reach, entries) == job.own_shares(measure, entries)
+
+  prove every level in 0..job.file.groups.size + 1 {
+    every detail in job.file.details { not promises.balancing_at(job.file, level).has(detail) }
+  } by {
+    layouts.balancing_is_apart(job.file, level, level)
+  }
+
+  prove every entry in entries {
+    job.share(measure, reach, entry) == job.own_share(measure, entry)
+  } by {
+    unfold job.share(measure, reach, entry)
+    unfold job.own_share(measure, entry)
+  }
+}
+
+internal proof fn weights_are_own_shares(
+  job: Job,
+  tally: Tally,
+  measure: Measure,
+  places: Int,
+  entries: [Entry],
+) {
+  spec reach = Reach.level(job.file.groups.size + 1)
+
+  require job.file.is_sound(),
+    tally.is_for(measure, reach, job.file),
+    can_measure(job.file.details, measure, places)
+  require are_drafted(job, entries), measure.field is not none
+
+  claim tally.weights(entries) == job.own_shares(measure, entries)
+
+  weights_are_shares(job, tally, measure, reach, places, entries)
+  record_reaches_own_lines(job, measure, entries)
+}
+
 internal spec fn Tally.opening_weight(self, level: Int, header: Size?) -> Int {
   Int(@counts_groups.get(level) == some(true)) + @edge_weight(header)
 }
