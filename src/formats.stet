@@ -22,6 +22,9 @@ pub fn Format.new(file: FileLayout) -> Format fails BadLayout {
 
   claim if succeeds { promises.takes_file_values(file) }
 
+  // No total skips a line just because its layout doesn't show a key or a file value.
+  claim if succeeds { promises.sees_shared_values(file) }
+
   mistakes = checking.find_mistakes(file)
   if not mistakes.is_empty() { fail BadLayout { mistakes } }
   Format { schema: Schema(file) }

@@ -1,5 +1,7 @@
 // A total that selects by a key or a file value can't skip a line whose layout doesn't show it.
-import fixedwidth { Field, FileLayout, Group, Record, Selection, literal, number, text, whole }
+import fixedwidth {
+  Field, FileLayout, Group, Layout, Record, Selection, literal, max_total, number, text, whole,
+}
 import ./helpers { layout, lines_of, mistakes_in }
 
 fn amount() -> Field { number("amount", 2, 7, sign: :minus) }
@@ -65,4 +67,82 @@ test "a count or a sequence can still skip the fee" {
 test "a fee with nothing to add needn't show its currency" {
   file = ledger([number("charge", 2, 7)], dollar_total())
   expect written(file, "charge").ends_with(" Z000010")
+}
+
+// What "currency" is to the file, and what adds up the dollars.
+type Role = own_value | file_value | outer_key | inner_key
+
+type Sum =
+  | total
+  | hash_total
+  | on_a_record
+  | on_a_contra
+  | amount
+  | file_amount
+  | limit
+  | file_limit
+
+// Returns a file of these details, and the name that a mistake in its sum is listed under.
+fn declared(take details: List<Layout>, role: Role, sum: Sum) -> (FileLayout, Text) {
+  var file = FileLayout { details, groups: [Group { name: "lot" }, Group { name: "batch" }] }
+  match role {
+    :own_value => {}
+    :file_value => file.values = ["currency"]
+    :outer_key => file.groups[0].keys = ["currency"]
+    :inner_key => file.groups[1].keys = ["currency"]
+  }
+
+  n = number("n", 11, 12)
+  total = n.total("amount", dollars())
+  contra = layout("sums", 12, [n.balance("amount", dollars())])
+  limit = max_total("amount", whole(9), dollars())
+  match sum {
+    :total => file.groups[0].header = layout("sums", 12, [total])
+    :hash_total => file.trailer = layout("sums", 12, [n.hash_total("amount", dollars())])
+    :on_a_record => file.details.push(layout("sums", 12, [total]))
+    :on_a_contra => file.balancing = [layout("sums", 12, [amount().balance("amount"), total])]
+    :amount => file.groups[1].balancing = [contra]
+    :file_amount => file.balancing = [contra]
+    :limit => file.groups[1].limits = [limit]
+    :file_limit => file.limits = [limit]
+  }
+
+  (
+    file,
+    match sum {
+      :limit => "batch, limit on total of amount"
+      :file_limit => "file, limit on total of amount"
+      else => "sums, n"
+    },
+  )
+}
+
+test "any sum by a shared value is a mistake for just those layouts that it would skip" {
+  var details: List<Layout> = [layout("pay", 10, [amount(), currency()])]
+  var skipped = List<Text>()
+  role = each(Role.all)
+  for name in ["fee", "tax"] {
+    (has_amount, has_currency) = (each(true, false), each(true, false))
+    var line = layout(name, 10, [])
+    if has_amount { line.fields.push(amount()) }
+    if has_currency { line.fields.push(currency()) }
+    details.push(line)
+    if has_amount and not has_currency and role is not :own_value { skipped.push(name) }
+  }
+
+  (file, sum) = declared(details, role, each(Sum.all))
+  expect mistakes_in(file)
+    == skipped.map(name => "{sum}: would skip the amount in {name}, where no field shows currency")
+}
+
+test "a layout is named even if no line at all shows the key" {
+  (file, _) = declared([layout("fee", 7, [amount()])], :inner_key, :total)
+  expect mistakes_in(file)
+    == ["sums, n: no detail layout has a field currency", "sums, n: {skips_fee}"]
+}
+
+test "a balancing line needn't show the key" {
+  var file = ledger([amount(), currency()], dollar_total())
+  file.groups[0].balancing = [layout("contra", 7, [amount().balance("amount", is_reversed: true)])]
+  expect written(file, "amount").ends_with(" Z000015")
 }

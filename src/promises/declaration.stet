@@ -57,6 +57,25 @@ internal spec fn takes_file_values(file: FileLayout) -> Bool {
   }
 }
 
+// Whether each total, hash total, amount and limit sees all the lines that share what it selects by.
+internal spec fn sees_shared_values(file: FileLayout) -> Bool {
+  (every layout in file.listed() {
+    every field in layout.fields { sees_every_layout(file, measure_in(layout, field)) }
+  }) and every level in 0..file.groups.size + 2 {
+    every limit in limits_at(file, level) { sees_every_layout(file, limit.measure) }
+  }
+}
+
+// Every line has its record's keys and the file's values, whether or not it shows them. So a total
+// that selects by one has to look at the same detail layouts as a total of them all.
+internal spec fn sees_every_layout(file: FileLayout, measure: Measure) -> Bool {
+  :having(name, _) = measure.of else return true
+  if measure.field is none or not (is_key(file, name) or file.values.has(name)) { return true }
+  every layout in file.details {
+    covers(measure, layout, true) == covers(Measure { ..measure, of: :details }, layout, true)
+  }
+}
+
 internal spec fn is_given(field: Field) -> Bool {
   field.source is :supplied | :optional(_) | :fixed(_)
 }
