@@ -17,6 +17,7 @@ None.
 11. A number in a field with a decimal mark has exactly one mark, followed by exactly the field's decimal places.
 12. Layouts that ask for no mark give the same answers as they did before there were marks, as quickly, and keep what's proved of them.
 13. My own records in a written group or file never pass a limit on their total, whatever balancing lines there are.
+14. A total that selects by a key or a file value never skips one of my lines just because its layout doesn't show it.
 
 ## Other rules
 - A value that no field or key takes is refused, and so is one that's given twice, since either would be lost. For the same reason, a name in a FileLayout's `values` that no field takes is a mistake in the declaration.
@@ -37,6 +38,7 @@ None.
 - A count, a total, a sequence or a limit is a mistake in the declaration if it selects nothing, or names something that it could never cover: the filler, or a group, a header, a trailer or a balancing line from further out. A group does cover itself, as a count of one.
 - A layout may repeat a field's name. That's a mistake only if a total uses the name and the fields can have different values, or a `:having` uses it and they differ in more than their position.
 - A `:having` text is a mistake if its field is never written that way, such as `"2 "` for a number that's padded with zeros, or a date that doesn't exist. In a total, each text has to be possible on a line that has the field to add.
+- A total by a key or a file value is a mistake once for each detail layout that has the field to add and doesn't show that value. These come after all other mistakes, and a field that has another mistake gets both. That goes even for a total on a balancing line, which covers none of my lines.
 - An amount that doesn't fit its own field is reported there, and isn't added to any total. Any field that doesn't fit counts as blank for a `:having`. Either can cause another misfit, such as a negative total, which goes once the first is mended.
 - An optional number that's left out is all spaces or all zeros, with no sign and no decimal mark.
 - Batches are filled in order, by their running totals, with no looking ahead. A batch isn't kept open in the hope that a later refund will bring its total back in range. So 60, 60 and -70 are refused under a two-digit total with no sign. So are 5, 5 and -3 with at most two records in a batch, since the refund is left alone.

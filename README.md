@@ -148,7 +148,19 @@ records[0], entry, amount: is negative, and the field has no sign
 records[1], entry, amount: needs 11 columns, and has 10
 ```
 
+A total, a hash total, a balancing amount or a limit on a total is also a mistake if its `:having` selects by a key or a file value, and one of your detail layouts has the field to add but no field of that key's or value's name. Add such a field to the layout that the mistake names:
+```
+end, total: would skip the amount in fee, where no field shows currency
+```
+
+These lines can still be skipped, with no warning:
+- A total or an amount skips a line that has no field of the name to add.
+- A `:having` skips a line whose columns differ from your text, even by padding. So it goes by what a fixed or cut field shows, and not by the key of that name.
+- A `:having` skips a line that has no field of its name, if the name isn't a key or a file value, if it's for a count or a sequence, or if the line is a balancing line.
+
 ## What's proved
+It's proved that `Format(…)` accepts no total, hash total, amount or limit on a total that would skip one of your layouts for not showing a key or a file value.
+
 These are proved of `write` as a whole, for every declaration that `Format(…)` accepts and any records. src/promises.stet has the exact words.
 
 If it returns a file:
@@ -164,7 +176,7 @@ If it returns a file:
 - No group is beyond a limit, and nor is the file, with their balancing lines counted. Your own lines alone are never beyond a limit on a total either.
 - `file.text()` is the lines in order, each with its ending.
 
-Counts and totals cover just what you declared. A total or an amount skips a line that has no field of the name you gave, and a `:having` skips one whose columns differ from your text, even by padding. Neither warns you. No count includes the filler, apart from a block count.
+Counts and totals cover just what you declared, so they leave out the skipped lines that are listed above. No count includes the filler, apart from a block count.
 
 If it fails, at least one of these is true:
 - A record names an unknown layout, or a value is bad. A bad value is missing, repeated, not expected or doesn't fit. A number also has to fit in an Int once it has its field's decimal places.

@@ -6,7 +6,8 @@ import ./layouts {
 import ./numbers
 import ./pictures { NumberPicture }
 import ./promises {
-  covers, details_in, is_given, is_key, most_units, places_in, places_measured, takes_file_values,
+  covers, details_in, is_given, is_key, most_units, places_in, places_measured, sees_every_layout,
+  sees_shared_values, takes_file_values,
 }
 import ./tallies { can_measure, has_given_condition }
 
@@ -23,6 +24,7 @@ internal fn find_mistakes(file: FileLayout) -> List<Text> {
   }
 
   claim if result.is_empty() { file.is_sound() and takes_file_values(file) }
+  claim if result.is_empty() { sees_shared_values(file) }
 
   var mistakes = List<Text>()
   layouts = file.all_layouts()
@@ -48,6 +50,7 @@ internal fn find_mistakes(file: FileLayout) -> List<Text> {
   }
 
   check_limits(file, edit mistakes)
+  check_shared_selections(file, edit mistakes)
   mistakes
 }
 
@@ -139,6 +142,48 @@ fn check_limits(file: FileLayout, edit mistakes: List<Text>) {
 fn check_limit(limit: Limit, level: Size, file: FileLayout) {
   _ = units_of_limit(limit, level, file)
   check_reach(limit.measure.of, level, file)
+}
+
+fn check_shared_selections(file: FileLayout, edit mistakes: List<Text>) {
+  claim mistakes.size >= old mistakes.size
+  claim if mistakes.size == old mistakes.size { sees_shared_values(file) }
+
+  for layout in file.all_layouts() {
+    for field in layout.fields {
+      measure = layout.measure_of(field) else continue
+      check_shared_selection(measure, "{layout.name}, {field.name}", file, edit mistakes)
+    }
+  }
+
+  for group in file.levels() {
+    for limit in group.limits {
+      subject = "{group.name}, limit on {limit.name()}"
+      check_shared_selection(limit.measure, subject, file, edit mistakes)
+    }
+  }
+}
+
+// A line has its record's keys and the file's values even if it doesn't show them. But a `:having`
+// reads columns, so a total by one of those would silently miss such a line's money.
+fn check_shared_selection(
+  measure: Measure,
+  subject: Str,
+  file: FileLayout,
+  edit mistakes: List<Text>,
+) {
+  claim mistakes.size >= old mistakes.size
+  claim (mistakes.size == old mistakes.size) == sees_every_layout(file, measure)
+
+  :having(name, _) = measure.of else return
+  addend = measure.field else return
+  if not file.values.has(name) and not file.groups.any(group => group.keys.has(name)) { return }
+  for layout in file.details {
+    if layout.find(addend) is not none and layout.find(name) is none {
+      mistakes.push(
+        "{subject}: would skip the {addend} in {layout.name}, where no field shows {name}"
+      )
+    }
+  }
 }
 
 // Fails if something that's selected can never be in a group at `level`. It would count as zero in

@@ -85,9 +85,11 @@ test "an amount that's too much for one record is reported, unless the next brin
 
 test "a limit can select a balancing line by the key that it shows" {
   var file = journal(:leading)
-  file.groups[0].limits = [max_total("amount", whole(10), :having("dept", ["LAB"]))]
+  file.groups[0].balancing[0].fields[1].name = "net"
+  file.groups[0].trailer = layout("trailer", 1, [literal(1, 1, "T")])
+  file.groups[0].limits = [max_total("net", whole(10), :having("dept", ["LAB"]))]
   expect lines_of(file, [post("OPS", 6), post("OPS", 6), post("LAB", 6), post("LAB", 6)])
-    == ["P+06", "P+06", "X-12OPS", "T+00", "P+06", "X-06LAB", "T+00", "P+06", "X-06LAB", "T+00"]
+    == ["P+06", "P+06", "X-12OPS", "T", "P+06", "X-06LAB", "T", "P+06", "X-06LAB", "T"]
 }
 
 test "a batch ends before a total on its balancing line would overflow" {

@@ -57,13 +57,15 @@ internal spec fn takes_file_values(file: FileLayout) -> Bool {
   }
 }
 
-// Whether each total, hash total, amount and limit sees all the lines that share what it selects by.
+// Whether each total, hash total, amount and limit sees all the lines that share what it selects
+// by.
 internal spec fn sees_shared_values(file: FileLayout) -> Bool {
   (every layout in file.listed() {
     every field in layout.fields { sees_every_layout(file, measure_in(layout, field)) }
-  }) and every level in 0..file.groups.size + 2 {
-    every limit in limits_at(file, level) { sees_every_layout(file, limit.measure) }
-  }
+  })
+    and every level in 0..file.groups.size + 2 {
+      every limit in limits_at(file, level) { sees_every_layout(file, limit.measure) }
+    }
 }
 
 // Every line has its record's keys and the file's values, whether or not it shows them. So a total
