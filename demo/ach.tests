@@ -1,0 +1,61 @@
+import fixedwidth { Format, Record, Value }
+import time
+
+// Returns the lines of a funded file with one batch. Each entry is a code and its cents.
+fn funded(entries: [(Int, Int)]) -> List<Text> {
+  today = Value.date(time.Date.of(2027, 1, 7) else panic("that's a date"))
+  records = entries.map(((code, cents)) => Record("entry", [
+    ("purpose", :text("LOANS")),
+    ("effective", today),
+    ("code", whole(code)),
+    ("routing", whole(98765432)),
+    ("check digit", whole(0)),
+    ("account", :text("1001")),
+    ("amount", :number(fixedwidth.Number(cents, 2))),
+    ("name", :text("ANN LEE")),
+  ]))
+
+  values: List<(Text, Value)> = [
+    ("bank routing", :text("123456780")),
+    ("bank id", :text("12345678")),
+    ("bank name", :text("BANK")),
+    ("company id", :text("1987654321")),
+    ("company", :text("COMPANY")),
+    ("created", today),
+  ]
+
+  format = Format(file_layout(Funding { routing: 123456780, account: "5500" }))
+  format.write(records, values).lines.map(line => line.text)
+}
+
+fn number_in(line: Str, first: Int, last: Int) -> Int {
+  line[first - 1..last].parse_digits(10) else panic("not a number: {line}")
+}
+
+// Returns the code, the cents and the trace number of each entry for the funding account.
+fn offsets_in(lines: [Text]) -> List<(Int, Int, Int)> {
+  lines
+    .filter(line => line.starts_with("6") and line[3..].starts_with("1234567805500 "))
+    .map(line => (number_in(line, 2, 3), number_in(line, 30, 39), number_in(line, 88, 94)))
+}
+
+// Returns the debits and the credits of the batch control, and then of the file control.
+fn controls_in(lines: [Text]) -> List<(Int, Int)> {
+  lines.filter_map(line => match line[..2] {
+    "82" => (number_in(line, 21, 32), number_in(line, 33, 44))
+    "90" => (number_in(line, 32, 43), number_in(line, 44, 55))
+    else => none
+  })
+}
+
+test "a loan credit is in the totals and the offset" {
+  lines = funded([(22, 100_00), (52, 30_00)])
+  expect offsets_in(lines) == [(27, 130_00, 3)]
+  expect controls_in(lines) == [(130_00, 130_00), (130_00, 130_00)]
+}
+
+test "a debit gets an offset of its own" {
+  lines = funded([(22, 100_00), (27, 30_00)])
+  expect offsets_in(lines) == [(27, 100_00, 3), (22, 30_00, 4)]
+  expect controls_in(lines) == [(130_00, 130_00), (130_00, 130_00)]
+}
