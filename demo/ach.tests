@@ -59,3 +59,30 @@ test "a debit gets an offset of its own" {
   expect offsets_in(lines) == [(27, 100_00, 3), (22, 30_00, 4)]
   expect controls_in(lines) == [(130_00, 130_00), (130_00, 130_00)]
 }
+
+fn is_credit(code: Int) -> Bool { code is 21..=24 | 31..=34 | 41..=44 | 51..=54 }
+
+fn is_debit(code: Int) -> Bool { code is 26..=29 | 36..=39 | 46..=49 | 55 | 56 }
+
+// Audits the text as a bank would, with the offsets as entries like any other.
+fn expect_to_add_up(entries: [(Int, Int)]) {
+  lines = funded(entries)
+  written = lines
+    .filter(line => line.starts_with("6"))
+    .map(line => (number_in(line, 2, 3), number_in(line, 30, 39)))
+  debits = written.sum(((code, cents)) => if is_debit(code) { cents } else { 0 })
+  credits = written.sum(((code, cents)) => if is_credit(code) { cents } else { 0 })
+  expect written[..entries.size] == entries and debits == credits
+  expect controls_in(lines) == [(debits, credits), (debits, credits)]
+}
+
+test "a funded file adds up, whatever an entry's code" {
+  expect_to_add_up([(22, 100_00), (each(0..100), 30_00)])
+}
+
+type Code = Int where 20 <= it <= 59
+type Cents = Int where 0 <= it <= 999_99
+
+test "a funded file of any entries adds up" (first: (Code, Cents), more: List<(Code, Cents)>) {
+  expect_to_add_up(([first] + more).map(((code, cents)) => (Int(code), Int(cents))))
+}
