@@ -59,7 +59,7 @@ H003SOUTH
 D001Bo    01250+
 T001      01250+
 ```
-`file.text()` is the whole file, with its line endings. demo/ is a larger program, which writes a payroll as an ACH file, and can give it offsets.
+`file.text()` is the whole file, with its line endings. demo/ is a larger program, which writes a payroll as an ACH file, and can give it offsets. Its credits are the codes 21-24, 31-34, 41-44 and 51-54, and its debits are 26-29, 36-39, 46-49, 55 and 56. Any other code is in neither total, and has no offset.
 
 ## Balancing lines
 A group, or the file, can end with lines that balance it, such as a bank's offset or a ledger's contra. Add this to the Group above:

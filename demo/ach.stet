@@ -1,17 +1,30 @@
 // The layout of a US ACH file of PPD entries, such as a payroll. A real one also has to follow its
 // bank's rules.
+//
+// An entry's code says whether it's a credit or a debit, as `credits` and `debits` list them. An
+// entry with any other code is written, but is in neither total, and has no offset.
 import fixedwidth {
   Blocks, Field, FileLayout, Group, Layout, Selection, date, digits, literal, number, text, whole,
 }
 
+const checking_credit = 22
+const checking_debit = 27
+
 // The company's own account, which pays for the entries.
 pub data Funding { routing: Int, account: Text }
 
-// With `funding`, the file is balanced: each batch ends with a debit of that account.
+// With `funding`, the file is balanced: each batch ends with a debit of that account for its
+// credits, and then a credit of it for its debits.
 pub fn file_layout(funding: Funding? = none) -> FileLayout {
   // The entries and the offsets share one run of trace numbers.
-  traced = Selection.named(if funding is none { ["entry"] } else { ["entry", "offset"] })
-  offsets: List<Layout> = if funding is some(it) { [offset(it, traced)] } else { [] }
+  traced = Selection.named(
+    if funding is none { ["entry"] } else { ["entry", "offset", "offset for debits"] }
+  )
+  var offsets = List<Layout>()
+  if funding is some(account) {
+    offsets.push(offset("offset", checking_debit, credits(), account, traced))
+    offsets.push(offset("offset for debits", checking_credit, debits(), account, traced))
+  }
 
   FileLayout {
     values: ["bank routing", "bank id", "bank name", "company id", "company", "created"],
@@ -94,14 +107,14 @@ fn addenda(traced: Selection) -> Layout {
   ])
 }
 
-fn offset(funding: Funding, traced: Selection) -> Layout {
-  line("offset", [
+fn offset(name: Str, code: Int, take of: Selection, funding: Funding, traced: Selection) -> Layout {
+  line(name, [
     literal(1, 1, "6"),
-    number("code", 2, 3).fixed(whole(27)),  // A debit of a checking account.
+    number("code", 2, 3).fixed(whole(code)),
     number("routing", 4, 11).fixed(whole(funding.routing / 10)),
     number("check digit", 12, 12).fixed(whole(funding.routing % 10)),
     text("account", 13, 29).fixed(:text(funding.account)),
-    number("amount", 30, 39, 2).balance("amount", credits()),
+    number("amount", 30, 39, 2).balance("amount", of),
     text("company", 55, 76, :cut),
     number("addenda", 79, 79).count(:named(["addenda"])),
     digits("bank id", 80, 87),
@@ -109,8 +122,16 @@ fn offset(funding: Funding, traced: Selection) -> Layout {
   ])
 }
 
-fn credits() -> Selection { :having("code", ["22", "32"]) }
+fn credits() -> Selection { codes([(21, 24), (31, 34), (41, 44), (51, 54)]) }
 
-fn debits() -> Selection { :having("code", ["27", "37"]) }
+fn debits() -> Selection { codes([(26, 29), (36, 39), (46, 49), (55, 56)]) }
+
+// Each range includes its last code.
+fn codes(ranges: [(Int, Int)]) -> Selection {
+  :having(
+    "code",
+    ranges.flat_map(((first, last)) => List.filled_by(last - first + 1, at => "{first + at}")),
+  )
+}
 
 fn line(name: Str, take fields: List<Field>) -> Layout { Layout { name, length: 94, fields } }
