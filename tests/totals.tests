@@ -1,4 +1,6 @@
-import fixedwidth { Field, FileLayout, Group, Number, Record, literal, number, text, whole }
+import fixedwidth {
+  Field, FileLayout, Group, Number, Record, Selection, literal, number, text, whole,
+}
 import ./helpers { layout, lines_of, misfits_in, mistakes_in }
 
 // The file's trailer has only the field that's given.
@@ -133,4 +135,22 @@ test "fields with different decimal places can't share a total" {
   file.details.push(layout("fee", 3, [number("amount", 1, 3)]))
   expect mistakes_in(file)
     == ["trailer, net: the fields called amount differ in their decimal places"]
+}
+
+type Account = Int where 0 <= it <= 99
+
+test "a list selects each line once, in any order and with any repeats" (
+  first: Account,
+  more: List<Account>,
+) {
+  listed = [first] + more
+  of = Selection.having("account", listed.map(account => account.zero_pad(2)))
+  file = FileLayout {
+    details: [layout("post", 2, [number("account", 1, 2)])],
+    trailer: layout("end", 4, [number("sum", 1, 4).total("account", of)]),
+  }
+
+  accounts = List.filled_by(100, account => account)
+  lines = lines_of(file, accounts.map(account => Record("post", [("account", whole(account))])))
+  expect lines[100] == accounts.filter(it => listed.any(account => account == it)).sum().zero_pad(4)
 }
