@@ -198,4 +198,4 @@ The writer starts a new batch before any other overflow. But a refusal doesn't m
 
 Beside the examples, the tests compare the writer with two plain models, one of them on random declarations with up to four levels of groups, with and without balancing lines and decimal marks. Scripts audit an ACH file with a million entries, with and without offsets, and a ledger of a million postings with marks.
 
-The whole file is built in memory. That million entries take about 4 seconds and 1.4 GB, including the records, and a little longer with offsets. The time grows with the number of lines times the number of computed fields that are declared.
+The whole file is built in memory. That million entries take about 4 seconds and 1.4 GB, including the records, and a little longer with offsets. The time grows with the number of lines times the number of computed fields that are declared. The length of a `:having` list hardly affects it.

@@ -76,7 +76,7 @@ fn Drafter.draft_line(
 ) {
   spec is_ready = @is_ready()
     and @job.exists(old entry.mark)
-    and @line_at(old entry.mark) == some(line)
+    and identical(@line_at(old entry.mark), some(line))
     and (old entry).row is none
     and (old entry).mark is :balancing(_, first, _)
     and first == first_record

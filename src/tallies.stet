@@ -11,14 +11,14 @@ import ./promises {
 import ./rows { Row }
 
 internal data Tally {
+  wanted: Set<List<u8>>,      // The texts of a `:having`.
   counts_groups: List<Bool>,  // By level.
   terms: List<Term?>,         // By layout. A layout that the measure leaves out has none.
 }
 
-// What a row adds, if it meets the condition: the number in the field at index `addend`, or else 1.
-internal data Term { condition: Condition?, addend: Size? }
-
-internal data Condition { field: Field, one_of: List<Text> }
+// What a row adds: the number in the field at index `addend`, or else 1. If there's a `condition`,
+// that field has to have a wanted text.
+internal data Term { condition: Field?, addend: Size? }
 
 internal fn Tally.new(measure: Measure, reach: Reach, file: FileLayout) -> Tally {
   claim result.is_for(measure, reach, file)
@@ -35,7 +35,14 @@ internal fn Tally.new(measure: Measure, reach: Reach, file: FileLayout) -> Tally
     for index, group in file.groups { counts_groups[index + 1] = names.has(group.name) }
   }
 
-  Tally { counts_groups, terms }
+  Tally { wanted: wanted_by(measure.of), counts_groups, terms }
+}
+
+fn wanted_by(selection: Selection) -> Set<List<u8>> {
+  claim are_wanted_by(result, selection)
+
+  :having(_, texts) = selection else return Set()
+  Set.of(texts.map(text => copy text.bytes))
 }
 
 internal fn term_for(measure: Measure, layout: Layout, is_detail: Bool) -> Term? {
@@ -49,9 +56,7 @@ internal fn term_for(measure: Measure, layout: Layout, is_detail: Bool) -> Term?
 
   if not is_selected { return none }
   var term = Term { condition: none, addend: none }
-  if measure.of is :having(name, one_of) {
-    term.condition = Condition { field: layout.fields[try layout.find(name)], one_of }
-  }
+  if measure.of is :having(name, _) { term.condition = layout.fields[try layout.find(name)] }
 
   if measure.field is some(name) {
     if not is_detail { return none }
@@ -65,11 +70,7 @@ internal fn Tally.of_row(self, row: Row) -> i128 {
   claim result == @row_weight(row)
 
   term = @terms[row.layout] else return 0
-  if term.condition is some(condition) {
-    written = row.columns(condition.field)
-    if not condition.one_of.any(text => text.bytes == written) { return 0 }
-  }
-
+  if term.condition is some(field) and not @wanted.has(row.columns(field)) { return 0 }
   if term.addend is some(field) { row.units[field] } else { 1 }
 }
 
@@ -115,12 +116,12 @@ internal spec fn Tally.row_weight(self, row: Row) -> Int {
   opaque
 
   some(some(term)) = @terms.get(row.layout) else return 0
-  if term.condition is some(condition) and not condition.is_met_by(row.bytes) { return 0 }
+  if term.condition is some(condition) and not @wants(condition, row.bytes) { return 0 }
   field = term.addend else return 1
   row.units.get(field) else 0
 }
 
-spec fn Condition.is_met_by(self, line: [u8]) -> Bool {
-  1 <= @field.first <= @field.last + 1 <= line.size + 1
-    and any text in @one_of { text.bytes == line[@field.first - 1..@field.last] }
+spec fn Tally.wants(self, field: Field, line: [u8]) -> Bool {
+  1 <= field.first <= field.last + 1 <= line.size + 1
+    and @wanted.has(line[field.first - 1..field.last])
 }

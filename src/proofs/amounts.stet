@@ -96,7 +96,7 @@ proof fn amount_reads_back(
   draft: Draft,
   amount: Int,
 ) {
-  require drafter.is_ready(), drafter.job.exists(mark), drafter.line_at(mark) == some(line)
+  require drafter.is_ready(), drafter.job.exists(mark), identical(drafter.line_at(mark), some(line))
   require blank.row.layout == line.amount.layout,
     is_with_amount(draft, blank, line, amount),
     amount != 0
@@ -143,7 +143,7 @@ internal spec fn Drafter.has_balanced(self, nested: [Entry]) -> Bool {
 
 // An amount covers its own group, and adds up a field of the caller's lines alone.
 internal proof fn line_is_as_declared(drafter: Drafter, mark: Mark, line: Balancer) {
-  require drafter.is_ready(), drafter.job.exists(mark), drafter.line_at(mark) == some(line)
+  require drafter.is_ready(), drafter.job.exists(mark), identical(drafter.line_at(mark), some(line))
 
   spec file = drafter.job.file
   spec layout = file.listed()[line.amount.layout]
@@ -167,7 +167,7 @@ internal proof fn balancing_adds_nothing(
   line: Balancer,
   entry: Entry,
 ) {
-  require drafter.is_ready(), drafter.job.exists(mark), drafter.line_at(mark) == some(line)
+  require drafter.is_ready(), drafter.job.exists(mark), identical(drafter.line_at(mark), some(line))
   require is_drafted(drafter.job, entry), entry.mark is not :detail(_, _)
 
   claim line.amount.tally.weight(entry) == 0
@@ -212,7 +212,7 @@ proof fn all_are_done(drafter: Drafter, before: [Entry], after: [Entry]) {
 
 proof fn amount_is_as_declared(drafter: Drafter, nested: [Entry], at: Int, line: Balancer) {
   require drafter.has_balanced(nested), 0 <= at < nested.size
-  require drafter.line_at(nested[at].mark) == some(line)
+  require identical(drafter.line_at(nested[at].mark), some(line))
 
   spec layout = drafter.job.file.listed()[line.amount.layout]
 

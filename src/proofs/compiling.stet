@@ -179,7 +179,7 @@ internal spec fn are_bounds_for(
   (every bound in bounds { bound.level >= 1 })
     and (every ceiling in ceilings {
       every bound in ceiling.bounds() {
-        not 1 <= bound.level < levels.size - 1 or bounds.has(bound)
+        not 1 <= bound.level < levels.size - 1 or bound.is_among(bounds)
       }
     })
     and every field in computed { field.is_bounded(bounds, levels) }
@@ -197,7 +197,7 @@ internal spec fn Computed.has_bound(self, bound: Bound, levels: [Level]) -> Bool
   is_reversed = @field.source is :balance(balance) and balance.is_reversed
   (low, high) = if is_reversed { (-bound.high, -bound.low) } else { (bound.low, bound.high) }
   bound.level == @level
-    and bound.tally == @tally
+    and identical(bound.tally, @tally)
     and are_overheads(bound.overheads, @tally, levels)
     and high == @capacity(false) - skipped
     and (@picture.sign is :unsigned or low == -@capacity(true))

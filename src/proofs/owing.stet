@@ -228,7 +228,7 @@ internal spec fn Contents.fill(self, nested: [Entry]) -> Bool {
 
 proof fn sum_is_in_step(contents: Contents, nested: [Entry], at: Int, line: Balancer, level: Size) {
   require contents.fill(nested), 0 <= at < nested.size, level >= 1
-  require contents.drafter.line_at(nested[at].mark) == some(line),
+  require identical(contents.drafter.line_at(nested[at].mark), some(line)),
     contents.drafter.job.level_at(nested[at].mark) == level
 
   spec marks = marks_of(nested)

@@ -56,7 +56,7 @@ proof fn bound_holds(
   nested: [Entry],
 ) {
   require is_split(job, schema, contents, nested),
-    schema.bounds.has(bound),
+    bound.is_among(schema.bounds),
     1 <= bound.level < job.record_level()
   require bound.tally.is_for(measure, reach, job.file),
     are_overheads(bound.overheads, bound.tally, schema.levels)
@@ -92,7 +92,7 @@ proof fn limit_has_room(
   at: Int,
 ) {
   require is_split(job, schema, contents, nested),
-    schema.ceilings.has(ceiling),
+    (any it in schema.ceilings { identical(it, ceiling) }),
     ceiling.is_for(limit, job.file)
   require 0 <= at < nested.size, nested[at].mark.opens(ceiling.bound.level)
   require job.can_split(marks_of(nested), ceiling.bound.level, at)
@@ -130,7 +130,7 @@ proof fn field_has_room(
   at: Int,
 ) {
   require is_split(job, schema, contents, nested), computed.is_declared_in(job.file)
-  require schema.bounds.has(bound), computed.has_bound(bound, schema.levels)
+  require bound.is_among(schema.bounds), computed.has_bound(bound, schema.levels)
   require computed.field.source is :summary(_) | :sequence(_) | :balance(_)
   require 0 <= at < nested.size, computing.has_field(nested[at], computed)
   require job.can_split(marks_of(nested), computed.level, at)

@@ -185,3 +185,8 @@ internal proof fn groups_are_in_range(
     entries.marks_follow(job, marks, end - 1)
   }
 }
+
+// This isn't `has`, since a proof can't use one Set in place of another that's merely equal.
+internal spec fn Bound.is_among(self, bounds: [Bound]) -> Bool {
+  any bound in bounds { identical(bound, self) }
+}

@@ -3,7 +3,8 @@ part of tallies
 
 internal spec fn Tally.is_for(self, measure: Measure, reach: Reach, file: FileLayout) -> Bool {
   layouts = file.listed()
-  @counts_groups.size == file.groups.size + 2
+  are_wanted_by(@wanted, measure.of)
+    and @counts_groups.size == file.groups.size + 2
     and (every level, counts in @counts_groups { counts == counts_groups(file, measure, level) })
     and @terms.size == layouts.size
     and every index, term in @terms {
@@ -15,6 +16,13 @@ internal spec fn Tally.is_for(self, measure: Measure, reach: Reach, file: FileLa
     }
 }
 
+internal spec fn are_wanted_by(wanted: Set<List<u8>>, selection: Selection) -> Bool {
+  :having(_, texts) = selection else return true
+  every bytes: List<u8> {
+    wanted.has(bytes) == any text in texts { text.bytes == bytes }
+  }
+}
+
 internal spec fn is_term_for(
   found: Term?,
   measure: Measure,
@@ -22,10 +30,8 @@ internal spec fn is_term_for(
   is_detail: Bool,
 ) -> Bool {
   term = found else return not covers(measure, layout, is_detail)
-  has_condition = if measure.of is :having(name, texts) {
-    term.condition is some(condition)
-      and condition.one_of == texts
-      and field_named(layout, name) == some(condition.field)
+  has_condition = if measure.of is :having(name, _) {
+    term.condition is not none and term.condition == field_named(layout, name)
   } else {
     term.condition is none
   }
