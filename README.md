@@ -196,6 +196,6 @@ The writer starts a new batch before any other overflow. But a refusal doesn't m
 - That columns with no field are blank, and whether a number is padded with zeros or spaces.
 - That nothing panics. The proofs are about calls that return or fail, and indexes and sums are checked at run time.
 
-Beside the examples, the tests compare the writer with two plain models, one of them on random declarations with up to four levels of groups, with and without balancing lines and decimal marks. Scripts audit an ACH file with a million entries, with and without offsets, and a ledger of a million postings with marks.
+Beside the examples, the tests compare the writer with two plain models, one of them on random declarations with up to four levels of groups, with and without balancing lines and decimal marks. Scripts audit an ACH file with a million entries, with and without offsets, and a ledger of a million postings with marks. Two more compare the times for long and short lists, and for many and few contras.
 
-The whole file is built in memory. That million entries take about 4 seconds and 1.4 GB, including the records, and a little longer with offsets. The time grows with the number of lines times the number of computed fields that are declared. The length of a `:having` list hardly affects it.
+The whole file is built in memory. That million entries take about 4 seconds and 1.4 GB, including the records, and a little longer with offsets. The time grows with the number of lines times the number of computed fields that are declared. The length of a `:having` list hardly affects it, and twice the balancing lines take about twice as long, wherever they're declared. Two things cost more than that. A balancing line that's left out takes about as much time as one that's written. And on a group, a record takes a step for each balancing line that it changes, times the different counts and totals that could take in that line.

@@ -22,13 +22,19 @@ internal data Bound {
 
 internal fn Bound.allows(self, sum: i128) -> Bool { @low <= sum <= @high }
 
+internal fn Bound.has_same_sum(self, other: Bound) -> Bool {
+  @level == other.level and @tally == other.tally and @overheads == other.overheads
+}
+
 // What fills the groups: each record's rows, and the balancing lines.
 internal data Contents { details: [List<Row>], drafter: read Drafter }
 
-// What the open groups have so far.
+// What the open groups have so far. Each try at a record makes a new one, which shares the lines
+// that the record leaves alone.
 data Standing {
-  sums: List<i128>,              // By bound. They leave out the lines that are pending.
-  pending: List<List<Pending>>,  // By level. The file has none, since it's never split.
+  sums: List<i128>,  // By bound. They include the pending lines, as if the groups ended now.
+  pending: List<List<Frozen<Pending>>>,  // By level. The file has none, since it's never split.
+  takers: Frozen<List<List<Size>>>,  // From `takers_of`.
   turns: ProofOnly<[Turn]>,
 }
 
@@ -54,6 +60,7 @@ internal fn split(turns: [Turn], contents: Contents) -> List<Turn> {
   var standing = Standing {
     sums: List.filled(contents.bounds().size, i128(0)),
     pending: List.filled(contents.drafter.schema.balancing.size, []),
+    takers: Frozen.of(takers_of(contents.bounds(), contents.drafter.schema.layouts.size)),
     turns: proof_only([]),
   }
 
@@ -67,6 +74,17 @@ internal fn split(turns: [Turn], contents: Contents) -> List<Turn> {
 }
 
 internal fn Contents.bounds(self) -> [Bound] { @drafter.schema.bounds }
+
+// Returns, for each layout, the indexes of the bounds that can take in its lines.
+fn takers_of(bounds: [Bound], layout_count: Size) -> List<List<Size>> {
+  claim every layout, indexes in result { are_takers(indexes, layout, bounds) }
+
+  indexes = List.filled_by(bounds.size, index => Size(index))
+  List.filled_by(
+    layout_count,
+    layout => indexes.filter(index => bounds[index].tally.takes_in(layout)),
+  )
+}
 
 // Adds a record to as many of the open groups as have room for it. `by_keys` is the turn that it
 // would have if they all did.
@@ -108,19 +126,10 @@ fn Standing.has_room(self, opens: Size, contents: Contents) -> Bool {
   claim result == contents.have_room(@turns)
 
   for index, bound in contents.bounds() {
-    if bound.level >= opens { continue }
-    proof pending_is_owed(self, contents, bound.tally, bound.level)
-    if not bound.allows(@sums[index] + @to_balance(bound.tally, bound.level)) { return false }
+    if bound.level < opens and not bound.allows(@sums[index]) { return false }
   }
 
   true
-}
-
-// Returns what the pending lines add, from this level in.
-fn Standing.to_balance(self, tally: Tally, level: Size) -> i128 {
-  claim level <= @pending.size and result == weight_of_all(tally, @pending[level..])
-
-  @pending[level..].sum(lines => lines.sum(line => line.adds_to(tally)))
 }
 
 fn Standing.after(self, turn: Turn, contents: Contents) -> Standing {
@@ -128,47 +137,125 @@ fn Standing.after(self, turn: Turn, contents: Contents) -> Standing {
 
   claim result.is_for(contents) and result.turns == @turns + [turn]
 
-  Standing {
-    sums: List.filled_by(@sums.size, index => @sum_after(index, turn, contents)),
-    pending: List.filled_by(@pending.size, level => @pending_after(level, turn, contents)),
-    turns: proof_only(@turns + [turn]),
+  // The groups that this turn closes leave their balancing lines in the sums of those around them.
+  bounds = contents.bounds()
+  rows = contents.details[turn.record]
+  var sums =
+    List.filled_by(@sums.size, index => bounds[index].sum_after(@sums[index], rows, turn.opens))
+  var pending = List<List<Frozen<Pending>>>()
+  for level in 0..@pending.size {
+    invariant sums.size == bounds.size and every index, bound in bounds {
+      sums[index] + contents.change_from(level, bound, @turns, turn)
+        == bound.whole_sum(@turns + [turn], contents)
+    }
+
+    invariant pending.size == level
+      and every done, lines in pending { are_pending(lines, done, @turns + [turn], contents) }
+
+    pending.push(@pending_after(level, turn, contents, edit sums))
   }
+
+  Standing { sums, pending, takers: @takers, turns: proof_only(@turns + [turn]) }
 }
 
-fn Standing.sum_after(self, index: Size, turn: Turn, contents: Contents) -> i128 {
-  proved require @is_for(contents)
-
-  claim result == contents.bounds()[index].settled_sum(@turns + [turn], contents)
-
-  // The groups that this turn closes leave their balancing lines in those around them.
-  bound = contents.bounds()[index]
-  closed = @sums[index] + @to_balance(bound.tally, turn.opens)
-  proof pending_is_owed(self, contents, bound.tally, turn.opens)
-  bound.sum_after(closed, bound.tally.of_rows(contents.details[turn.record]), turn.opens)
-}
-
-fn Standing.pending_after(self, level: Size, turn: Turn, contents: Contents) -> List<Pending> {
-  proved require @is_for(contents)
+// Returns a level's lines once the record is in, and moves the sums by as much as those change.
+// Adding them all up afresh for each bound would take time by the square of their number.
+fn Standing.pending_after(
+  self,
+  level: Size,
+  turn: Turn,
+  contents: Contents,
+  edit sums: [i128],
+) -> List<Frozen<Pending>> {
+  proved require @is_for(contents), sums.size == @sums.size
 
   claim are_pending(result, level, @turns + [turn], contents)
-
-  lines = contents.drafter.schema.balancing[level]
-  rows = contents.details[turn.record]
-  if level >= turn.opens {
-    return lines.map(line => Pending(line, contents.drafter.blank(line, turn.record), 0, rows))
+  claim every index, bound in contents.bounds() {
+    sums[index] == (old sums)[index] + contents.change_at(level, bound, @turns, turn)
   }
 
-  open = @pending[level]
-  List.filled_by(open.size, at => Pending(lines[at], open[at].blank, open[at].sum, rows))
+  lines = contents.drafter.schema.balancing[level]
+  var pending = if level >= turn.opens {
+    lines.map(line => Frozen.of(Pending(line, contents.drafter.blank(line, turn.record), 0)))
+  } else {
+    copy @pending[level]
+  }
+
+  spec before = pending
+  for at in 0..pending.size {
+    invariant pending.size == before.size and pending[at..] == before[at..]
+    invariant every done in 0..at {
+      is_pending(pending[done], lines[done], level, @turns + [turn], contents)
+    }
+
+    invariant every index, bound in contents.bounds() {
+      sums[index]
+        == (old sums)[index]
+          + if bound.level <= level {
+            weight_of_all(bound.tally, pending) - weight_of_all(bound.tally, before)
+          } else {
+            0
+          }
+    }
+
+    added = lines[at].amount.tally.of_rows(contents.details[turn.record])
+    if added == 0 { continue }
+    next = Pending(lines[at], pending[at].blank, pending[at].sum + added)
+    @move_sums(level, pending[at].value, next, contents.bounds(), edit sums)
+    pending[at] = Frozen.of(next)
+  }
+
+  prove every bound in contents.bounds() {
+    weight_of_all(bound.tally, pending)
+        == contents.owed_at(bound.tally, level, @turns + [turn]).sum()
+      and weight_of_all(bound.tally, before)
+        == if level < turn.opens { contents.owed_at(bound.tally, level, @turns).sum() } else { 0 }
+  } by {
+    pending_is_owed(pending, level, @turns + [turn], contents, bound.tally)
+    pending_is_owed(@pending[level], level, @turns, contents, bound.tally)
+  }
+
+  pending
 }
 
-// Returns the line once these rows have joined a group whose records added up to `before`.
-fn Pending.new(line: Balancer, take blank: Draft, before: i128, rows: [Row]) -> Pending {
-  claim result.blank == old blank
-  claim result.sum == before + rows.sum(row => line.amount.tally.row_weight(row))
-  claim result.row == result.blank.with_sum(line, result.sum)?.row
+// Changes the sums that take in a line at this level, as it goes from `was` to `now`.
+fn Standing.move_sums(
+  self,
+  level: Size,
+  was: Pending,
+  now: Pending,
+  bounds: [Bound],
+  edit sums: [i128],
+) {
+  proved require sums.size == bounds.size,
+    was.has_layout(now.blank.row.layout),
+    now.has_layout(now.blank.row.layout)
+  proved require every layout, indexes in @takers { are_takers(indexes, layout, bounds) }
 
-  sum = before + line.amount.tally.of_rows(rows)
+  claim every index, bound in bounds {
+    sums[index] == (old sums)[index] + bound.change_by(level, was, now)
+  }
+
+  takers = @takers[now.blank.row.layout]
+  for at, index in takers {
+    invariant every each, bound in bounds {
+      sums[each]
+        == (old sums)[each]
+          + if takers[..at].has(each) { bound.change_by(level, was, now) } else { 0 }
+    }
+
+    bound = bounds[index]
+    if bound.level <= level {
+      sums[index] += now.adds_to(bound.tally) - was.adds_to(bound.tally)
+    }
+  }
+}
+
+// Returns the line of a group whose records add up to `sum`.
+fn Pending.new(line: Balancer, take blank: Draft, sum: i128) -> Pending {
+  claim result.blank == old blank and result.sum == sum
+  claim result.row == result.blank.with_sum(line, sum)?.row
+
   row = blank.with_sum(line, sum).map(draft => draft.row)
   Pending { blank, sum, row }
 }
@@ -181,7 +268,8 @@ fn Pending.adds_to(self, tally: Tally) -> i128 {
 
 // Returns the sum for the group that a record goes in. Trailers are counted as soon as their groups
 // open, so there's always room to close them.
-fn Bound.sum_after(self, sum: i128, amount: i128, opens: Size) -> i128 {
+fn Bound.sum_after(self, sum: i128, rows: [Row], opens: Size) -> i128 {
+  amount = @tally.of_rows(rows)
   if opens <= @level { @overheads[@level] + amount } else { sum + @overheads[opens] + amount }
 }
 
@@ -193,8 +281,11 @@ internal spec fn Contents.have_room(self, turns: [Turn]) -> Bool {
 // with the balancing lines that it would have if it were closed now.
 internal spec fn Bound.holds_after(self, turns: [Turn], contents: Contents) -> Bool {
   last = turns.last() else return true
-  last.opens <= @level
-    or @low <= @settled_sum(turns, contents) + contents.owed(@tally, @level, turns) <= @high
+  last.opens <= @level or @low <= @whole_sum(turns, contents) <= @high
+}
+
+spec fn Bound.whole_sum(self, turns: [Turn], contents: Contents) -> Int {
+  @settled_sum(turns, contents) + contents.owed(@tally, @level, turns)
 }
 
 spec fn Bound.settled_sum(self, turns: [Turn], contents: Contents) -> Int {

@@ -25,9 +25,10 @@ internal data Schema {
   balancing: List<List<Balancer>>,  // By level.
   computed: List<Computed>,
   ceilings: List<Ceiling>,
-  bounds: List<Bound>,        // What starts a new group.
-  keys: Set<Text>,            // Those of every level.
-  required_keys: List<Text>,  // Those that no optional field shows, from the outside in.
+  bounds: List<Bound>,               // What starts a new group.
+  unmerged: ProofOnly<List<Bound>>,  // The same, with one for each field or limit.
+  keys: Set<Text>,                   // Those of every level.
+  required_keys: List<Text>,         // Those that no optional field shows, from the outside in.
   file_values: Set<Text>,
   block_lines: Int,  // It's 1 if the file has no blocks.
   filler: Size?,
@@ -93,7 +94,8 @@ internal fn Schema.new(file: FileLayout) -> Schema {
     balancing,
     computed,
     ceilings,
-    bounds,
+    bounds: merged(bounds),
+    unmerged: proof_only(bounds),
     keys,
     required_keys: required_keys(file),
     file_values,
@@ -272,6 +274,26 @@ fn bounds_of(computed: [Computed], ceilings: [Ceiling], levels: [Level]) -> List
   // The file and a record aren't split.
   bounds.retain(bound => 1 <= bound.level < levels.size - 1)
   bounds
+}
+
+// Returns one bound for each different sum, with the range that all the bounds on that sum allow.
+// Many balancing lines often show one sequence, which then has to be kept only once.
+fn merged(bounds: [Bound]) -> List<Bound> {
+  claim are_merged(result, bounds)
+
+  var distinct = List<Bound>()
+  for at, bound in bounds {
+    invariant are_merged(distinct, bounds[..at])
+
+    if distinct.find_where(other => other.has_same_sum(bound)) is some(same) {
+      distinct[same].low = max(distinct[same].low, bound.low)
+      distinct[same].high = min(distinct[same].high, bound.high)
+    } else {
+      distinct.push(bound)
+    }
+  }
+
+  distinct
 }
 
 // Returns the range that a computed field has room for, or none if it can't overflow.

@@ -74,6 +74,8 @@ internal fn Tally.of_row(self, row: Row) -> i128 {
   if term.addend is some(field) { row.units[field] } else { 1 }
 }
 
+internal fn Tally.takes_in(self, layout: Size) -> Bool { @terms.get(layout) is some(some(_)) }
+
 internal fn Tally.of_rows(self, rows: [Row]) -> i128 {
   claim result == rows.sum(row => @row_weight(row))
 

@@ -12,9 +12,10 @@ internal spec fn Schema.is_faithful(self) -> Bool {
     and are_balancers_of(@balancing, file)
     and are_computed_fields(@computed, file, @layouts)
     and are_ceilings(@ceilings, file, file.groups.size + 2)
-    and are_bounds_for(@bounds, @computed, @ceilings, @levels)
+    and are_bounds_for(@unmerged, @computed, @ceilings, @levels)
+    and are_merged(@bounds, @unmerged)
     and (every lines in @balancing {
-      every line in lines { line.amount.is_bounded(@bounds, @levels) }
+      every line in lines { line.amount.is_bounded(@unmerged, @levels) }
     })
     and (every ceiling in @ceilings { ceiling.has_overheads(@levels) })
     and @line_ending == file.line_ending
@@ -183,6 +184,16 @@ internal spec fn are_bounds_for(
       }
     })
     and every field in computed { field.is_bounded(bounds, levels) }
+}
+
+// Whether a group that's within the merged bounds is within each of the others.
+internal spec fn are_merged(merged_bounds: [Bound], bounds: [Bound]) -> Bool {
+  (every tighter in merged_bounds {
+    any bound in bounds { bound.level == tighter.level }
+  })
+    and every bound in bounds {
+      any tighter in merged_bounds { tighter.implies(bound) }
+    }
 }
 
 internal spec fn Computed.is_bounded(self, bounds: [Bound], levels: [Level]) -> Bool {

@@ -47,38 +47,83 @@ spec fn Contents.settled(self, bound: Bound, turns: [Turn]) -> Int {
 spec fn Standing.is_for(self, contents: Contents) -> Bool {
   schema = contents.drafter.schema
   @sums.size == schema.bounds.size
-    and (every index, sum in @sums { sum == schema.bounds[index].settled_sum(@turns, contents) })
+    and (every index, sum in @sums { sum == schema.bounds[index].whole_sum(@turns, contents) })
+    and (every layout, indexes in @takers { are_takers(indexes, layout, schema.bounds) })
     and @pending.size == schema.balancing.size
     and every level, lines in @pending { are_pending(lines, level, @turns, contents) }
 }
 
-spec fn are_pending(all: [Pending], level: Size, turns: [Turn], contents: Contents) -> Bool {
+spec fn are_pending(
+  all: [Frozen<Pending>],
+  level: Size,
+  turns: [Turn],
+  contents: Contents,
+) -> Bool {
   lines = contents.drafter.schema.balancing.get(level) else return false
-  first = first_after(turns, level) else return all.is_empty()
-  all.size == lines.size and every at, pending in all {
-    contents.drafter.known_blank(lines[at], first) == some(pending.blank)
-      and pending.sum == amount_bound(lines[at], level).open_sum(turns, contents.details)
-      and pending.row == contents.row_after(lines[at], level, turns)
-  }
+  if first_after(turns, level) is none { return all.is_empty() }
+  all.size == lines.size
+    and every at, pending in all { is_pending(pending, lines[at], level, turns, contents) }
 }
 
-spec fn weight_of_all(tally: Tally, pending: [List<Pending>]) -> Int {
-  pending.sum(lines => lines.sum(line => weight_of(tally, line.row)))
+spec fn is_pending(
+  pending: Frozen<Pending>,
+  line: Balancer,
+  level: Size,
+  turns: [Turn],
+  contents: Contents,
+) -> Bool {
+  first = first_after(turns, level) else return false
+  contents.drafter.known_blank(line, first) == some(pending.blank)
+    and pending.sum == amount_bound(line, level).open_sum(turns, contents.details)
+    and pending.row == contents.row_after(line, level, turns)
+    and pending.value.has_layout(pending.blank.row.layout)
 }
 
-proof fn pending_is_owed(standing: Standing, contents: Contents, tally: Tally, level: Int) {
-  require standing.is_for(contents), level >= 0
-  decreases standing.pending.size - level
+spec fn Pending.has_layout(self, layout: Size) -> Bool {
+  if @row is some(row) { row.layout == layout } else { true }
+}
 
-  claim level > standing.pending.size
-    or weight_of_all(tally, standing.pending[level..])
-      == contents.owed(tally, level, standing.turns)
+spec fn weight_of_all(tally: Tally, pending: [Frozen<Pending>]) -> Int {
+  pending.sum(line => weight_of(tally, line.row))
+}
 
-  if level < standing.pending.size {
-    pending_is_owed(standing, contents, tally, level + 1)
-    prove standing.pending[level].sum(line => weight_of(tally, line.row))
-      == contents.owed_at(tally, level, standing.turns).sum()
-  }
+proof fn pending_is_owed(
+  pending: [Frozen<Pending>],
+  level: Size,
+  turns: [Turn],
+  contents: Contents,
+  tally: Tally,
+) {
+  require are_pending(pending, level, turns, contents)
+
+  claim weight_of_all(tally, pending) == contents.owed_at(tally, level, turns).sum()
+}
+
+// Whether the list has each bound that can take in this layout, and has none twice.
+spec fn are_takers(indexes: [Size], layout: Size, bounds: [Bound]) -> Bool {
+  indexes.all_distinct(index => index)
+    and every index, bound in bounds { not bound.tally.takes_in(layout) or indexes.has(index) }
+}
+
+// How much the bound's sum moves when one line at this level does.
+spec fn Bound.change_by(self, level: Int, was: Pending, now: Pending) -> Int {
+  if @level <= level { weight_of(@tally, now.row) - weight_of(@tally, was.row) } else { 0 }
+}
+
+// How much a turn moves it through all the lines at one level. Those of a group that closes stay
+// in.
+spec fn Contents.change_at(self, level: Int, bound: Bound, turns: [Turn], turn: Turn) -> Int {
+  if level < bound.level { return 0 }
+  replaced = if level < turn.opens { @owed_at(bound.tally, level, turns).sum() } else { 0 }
+  @owed_at(bound.tally, level, turns + [turn]).sum() - replaced
+}
+
+// The same, from this level in.
+spec fn Contents.change_from(self, level: Int, bound: Bound, turns: [Turn], turn: Turn) -> Int {
+  first = max(level, bound.level)
+  replaced =
+    @owed(bound.tally, min(first, turn.opens), turns) - @owed(bound.tally, turn.opens, turns)
+  @owed(bound.tally, first, turns + [turn]) - replaced
 }
 
 // What the mark adds as a balancing line, after these turns.

@@ -46,7 +46,7 @@ proof fn weight_is_cost(
   }
 }
 
-proof fn bound_holds(
+proof fn merged_bound_holds(
   job: Job,
   schema: Schema,
   bound: Bound,
@@ -80,6 +80,29 @@ proof fn bound_holds(
   }
 
   batching.groups_are_in_range(job, contents, costs, marks, plain, weights)
+}
+
+proof fn bound_holds(
+  job: Job,
+  schema: Schema,
+  bound: Bound,
+  measure: Measure,
+  reach: Reach,
+  contents: Contents,
+  nested: [Entry],
+) {
+  require is_split(job, schema, contents, nested),
+    bound.is_among(schema.unmerged),
+    1 <= bound.level < job.record_level()
+  require bound.tally.is_for(measure, reach, job.file),
+    are_overheads(bound.overheads, bound.tally, schema.levels)
+
+  claim bound.holds_in(job, marks_of(nested), bound.tally.weights(nested))
+
+  if schema.bounds.first_where(it => it.implies(bound)) is some(tighter) {
+    tallies.equal_tallies_agree(tighter.tally, bound.tally, measure, reach, job.file, nested)
+    merged_bound_holds(job, schema, tighter, measure, reach, contents, nested)
+  }
 }
 
 proof fn limit_has_room(
@@ -130,7 +153,7 @@ proof fn field_has_room(
   at: Int,
 ) {
   require is_split(job, schema, contents, nested), computed.is_declared_in(job.file)
-  require bound.is_among(schema.bounds), computed.has_bound(bound, schema.levels)
+  require bound.is_among(schema.unmerged), computed.has_bound(bound, schema.levels)
   require computed.field.source is :summary(_) | :sequence(_) | :balance(_)
   require 0 <= at < nested.size, computing.has_field(nested[at], computed)
   require job.can_split(marks_of(nested), computed.level, at)
@@ -174,7 +197,7 @@ proof fn computed_has_room(
   layout: Layout,
 ) {
   require is_split(job, schema, contents, nested), 0 <= at < nested.size
-  require computed.is_declared_in(job.file), computed.is_bounded(schema.bounds, schema.levels)
+  require computed.is_declared_in(job.file), computed.is_bounded(schema.unmerged, schema.levels)
   require job.layout_at(nested[at].mark) == some(layout), computing.has_field(nested[at], computed)
 
   spec level =
@@ -190,7 +213,7 @@ proof fn computed_has_room(
   prove job.file.has_at(job.level_at(nested[at].mark), layout)
   prove computed.level == level
   if computed.field.source is not :hash(_)
-      and schema.bounds.first_where(it => computed.has_bound(it, schema.levels)) is some(bound) {
+      and schema.unmerged.first_where(it => computed.has_bound(it, schema.levels)) is some(bound) {
     field_has_room(job, schema, computed, bound, contents, nested, at)
   }
 }

@@ -190,3 +190,7 @@ internal proof fn groups_are_in_range(
 internal spec fn Bound.is_among(self, bounds: [Bound]) -> Bool {
   any bound in bounds { identical(bound, self) }
 }
+
+internal spec fn Bound.implies(self, other: Bound) -> Bool {
+  @has_same_sum(other) and other.low <= @low and @high <= other.high
+}

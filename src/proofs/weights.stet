@@ -123,6 +123,24 @@ internal proof fn weights_are_own_shares(
   record_reaches_own_lines(job, measure, entries)
 }
 
+// Their Sets may be in different orders, which no weight depends on.
+internal proof fn equal_tallies_agree(
+  a: Tally,
+  b: Tally,
+  measure: Measure,
+  reach: Reach,
+  file: FileLayout,
+  entries: [Entry],
+) {
+  require a == b, b.is_for(measure, reach, file)
+
+  claim a.is_for(measure, reach, file) and a.weights(entries) == b.weights(entries)
+
+  prove every bytes: List<u8> { a.wanted.has(bytes) == b.wanted.has(bytes) }
+  prove a.terms == b.terms and a.counts_groups == b.counts_groups
+  prove every entry in entries { a.weight(entry) == b.weight(entry) }
+}
+
 internal spec fn Tally.opening_weight(self, level: Int, header: Size?) -> Int {
   Int(@counts_groups.get(level) == some(true)) + @edge_weight(header)
 }
