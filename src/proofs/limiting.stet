@@ -121,6 +121,8 @@ internal proof fn same_shares_keep_limits(
         places,
       )
       tallies.record_reaches_own_lines(job, limit.measure, before)
+
+      // On both sides, the own shares are the shares of one reach, which filling has kept.
       tallies.record_reaches_own_lines(job, limit.measure, after)
     }
   }

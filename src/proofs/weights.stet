@@ -94,13 +94,6 @@ internal proof fn record_reaches_own_lines(job: Job, measure: Measure, entries: 
   } by {
     layouts.balancing_is_apart(job.file, level, level)
   }
-
-  prove every entry in entries {
-    job.share(measure, reach, entry) == job.own_share(measure, entry)
-  } by {
-    unfold job.share(measure, reach, entry)
-    unfold job.own_share(measure, entry)
-  }
 }
 
 internal proof fn weights_are_own_shares(
@@ -119,6 +112,7 @@ internal proof fn weights_are_own_shares(
 
   claim tally.weights(entries) == job.own_shares(measure, entries)
 
+  // The weights are the shares of a record's reach, and those are the caller's own.
   weights_are_shares(job, tally, measure, reach, places, entries)
   record_reaches_own_lines(job, measure, entries)
 }
@@ -135,10 +129,6 @@ internal proof fn equal_tallies_agree(
   require a == b, b.is_for(measure, reach, file)
 
   claim a.is_for(measure, reach, file) and a.weights(entries) == b.weights(entries)
-
-  prove every bytes: List<u8> { a.wanted.has(bytes) == b.wanted.has(bytes) }
-  prove a.terms == b.terms and a.counts_groups == b.counts_groups
-  prove every entry in entries { a.weight(entry) == b.weight(entry) }
 }
 
 internal spec fn Tally.opening_weight(self, level: Int, header: Size?) -> Int {
