@@ -44,7 +44,7 @@ None.
 - Batches are filled in order, by their running totals, with no looking ahead. A batch isn't kept open in the hope that a later refund will bring its total back in range. So 60, 60 and -70 are refused under a two-digit total with no sign. So are 5, 5 and -3 with at most two records in a batch, since the refund is left alone.
 - A negative total or balancing amount in a field with no sign never starts a new batch. It's reported if it's still negative when the batch ends.
 - While a balancing line's amount is negative in a field with no sign, the totals that decide on room leave it out. So a total can start a batch that a signed amount would have kept open. Under a two-digit total, with a reversed amount that has no sign, 60, 50, -99 and -20 are refused, though one batch would have held them.
-- A record that's too much for an empty batch, with its balancing lines, is reported against that batch, unless the next record brings the total back in range.
+- A record that's too much for an empty batch, with its balancing lines or without, is reported against that batch, unless the next record brings the total back in range.
 - A sequence that restarts in a group limits that group to as many of its selection as it could number, including any that come after the last line that shows it. So it can start a batch that no written field needed, and the file is refused if that's one batch too many.
 - Before the first thing that it numbers, a sequence shows one less than its start.
 - A limit on a total applies on both sides of zero. A group or a file that passes it both with and without its balancing lines is listed once.

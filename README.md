@@ -159,7 +159,7 @@ These lines can still be skipped, with no warning:
 - A `:having` skips a line that has no field of its name, if the name isn't a key or a file value, if it's for a count or a sequence, or if the line is a balancing line.
 
 ## What's proved
-It's proved that `Format(…)` accepts no total, hash total, amount or limit on a total that would skip one of your layouts for not showing a key or a file value.
+It's proved that `Format(…)` accepts no total, hash total, amount or limit on a total that would skip one of your detail layouts for not showing a key or a file value.
 
 These are proved of `write` as a whole, for every declaration that `Format(…)` accepts and any records. src/promises.stet has the exact words.
 
@@ -181,7 +181,7 @@ Counts and totals cover just what you declared, so they leave out the skipped li
 If it fails, at least one of these is true:
 - A record names an unknown layout, or a value is bad. A bad value is missing, repeated, not expected or doesn't fit. A number also has to fit in an Int once it has its field's decimal places.
 - A count, a total, an amount or a sequence that covers the whole file is too big for its field, or the file is beyond a limit.
-- A single record, with its balancing lines, is too much for its own fields or for an empty batch.
+- A single record, with its balancing lines, is too much for its own fields or for an empty batch. Or without them, it's beyond a batch's limit on a total.
 - A computed number is negative, in a sequence or in a field with no sign.
 
 The writer starts a new batch before any other overflow. But a refusal doesn't mean that your records can't be written: the last three need only be true of one way to batch them, and another way might fit. NOTES.md has examples.

@@ -1,4 +1,5 @@
 # Reviews
+Bugs 1 and 2 have since been fixed, and so have questions 6, 7 and 10. The other questions stand.
 
 ## 2027-01-07, after decimal marks
 One bug, in speed. I found no wrong file and no panic.
