@@ -3,21 +3,23 @@ import fixedwidth {
   Blocks, FileLayout, Format, Group, Place, Record, Selection, literal, max_count, number, text,
   whole,
 }
-import ./helpers { layout, lines_of, misfits_in }
-import ./offsets { balancing, code, credits, journal, offset, pay, payments, post }
+import ./support/helpers { layout, lines_of, misfits_in }
+import ./support/balanced_formats {
+  balancing, code, credits, journal, offset, pay, post, transfers,
+}
 
 test "a batch ends with its offset, which its trailer covers" {
-  expect lines_of(payments(), credits([100, 250]))
+  expect lines_of(transfers(), credits([100, 250]))
     == ["C100101", "C250102", "D350903", "T033503501"]
 }
 
 test "a record can't use a balancing layout" {
-  expect misfits_in(payments(), [Record("offset", [])])
+  expect misfits_in(transfers(), [Record("offset", [])])
     == ["records[0], offset: isn't the name of a detail layout"]
 }
 
 test "balancing lines come in order, leave each other out, and are left out at zero" {
-  var file = payments()
+  var file = transfers()
   back = balancing("back", "C", number("amount", 2, 4).balance("amount", code("D")))
   file.groups[0].balancing.push(back)
   expect lines_of(file, [pay("C", 100), pay("D", 30)])
@@ -26,7 +28,7 @@ test "balancing lines come in order, leave each other out, and are left out at z
 }
 
 test "the file can have a balancing line" {
-  var file = FileLayout { ..payments(), balancing: [offset()] }
+  var file = FileLayout { ..transfers(), balancing: [offset()] }
   file.groups[0].balancing = []
   file.groups[0].limits = [max_count(2)]
   expect lines_of(file, credits([10, 20, 30]))
@@ -38,7 +40,7 @@ test "the file can have a balancing line" {
 
 test "an amount leaves out the balancing lines of inner groups" {
   all = balancing("all", "A", number("amount", 2, 4).balance("amount"))
-  file = Format(FileLayout { ..payments(), balancing: [all] }).write(credits([10, 20]))
+  file = Format(FileLayout { ..transfers(), balancing: [all] }).write(credits([10, 20]))
   expect file.lines[2..].map(line => (line.place, line.layout, line.text)) == [
     (Place.group(0), "offset", "D030903"),
     (:group(0), "trailer", "T030300301"),
@@ -99,7 +101,7 @@ test "a count or a total on a balancing line covers just that line" {
     (n.sequence(), "01"),
   )
 
-  var file = payments()
+  var file = transfers()
   file.groups[0].balancing[0].fields[3] = field
   expect lines_of(file, credits([10, 20]))[2] == "D0309{shown}"
 }

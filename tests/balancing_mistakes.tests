@@ -2,11 +2,11 @@
 import fixedwidth {
   Blocks, Field, FileLayout, Group, Selection, literal, max_count, max_total, number, text, whole,
 }
-import ./helpers { layout, mistakes_in }
-import ./offsets { balancing, batch, code, offset, payments }
+import ./support/helpers { layout, mistakes_in }
+import ./support/balanced_formats { balancing, batch, code, offset, transfers }
 
 fn mistakes_with_amount(take amount: Field) -> List<Text> {
-  var file = payments()
+  var file = transfers()
   file.details[0].fields[0] = text("code", 1, 1).fixed(:text("C"))
   file.groups[0].balancing = [balancing("offset", "D", amount)]
   file.groups[0].trailer = none
@@ -44,7 +44,7 @@ test "an amount is checked as a total of the caller's own lines" {
 
 // Returns the mistakes once the offset has one more field, in column 8.
 fn mistakes_with(take field: Field) -> List<Text> {
-  var file = payments()
+  var file = transfers()
   file.groups[0].keys = ["day"]
   file.groups.push(Group { name: "bundle", keys: ["clerk"] })
   file.groups[0].balancing[0].length = 8
@@ -88,19 +88,19 @@ test "a balancing line's other fields follow the usual rules" {
 }
 
 test "no other line has an amount" {
-  var file = payments()
+  var file = transfers()
   file.header = layout("header", 4, [amount_of("amount", :details)])
   expect mistakes_in(file) == ["header, amount: an amount goes in a balancing line"]
 }
 
 test "a balancing layout needs a name of its own" {
-  expect mistakes_in(FileLayout { ..payments(), balancing: [offset()] })
+  expect mistakes_in(FileLayout { ..transfers(), balancing: [offset()] })
     .has("offset: more than one layout or group has this name")
 }
 
 test "not even the file's balancing line can count blocks" {
   file = FileLayout {
-    ..payments(),
+    ..transfers(),
     balancing: [layout("end", 4, [number("n", 1, 1).block_count(), amount_of("amount", :details)])],
     blocks: Blocks { lines: 2, filler: layout("filler", 1, [literal(1, 1, "9")]) },
   }
@@ -111,7 +111,7 @@ test "not even the file's balancing line can count blocks" {
 
 test "a selection can't name the balancing line of a group further out" {
   named = Selection.named(["offset"])
-  var file = payments()
+  var file = transfers()
   file.details[0].fields[3] = number("n", 6, 7).count(named)
   file.groups.push(Group {
     name: "bundle",
@@ -125,7 +125,7 @@ test "a selection can't name the balancing line of a group further out" {
 }
 
 test "a text that only a balancing line has can be selected only where that line is" {
-  var file = payments()
+  var file = transfers()
   file.details[0].fields[0] = text("code", 1, 1).fixed(:text("C"))
   expect mistakes_in(file).is_empty()
 
@@ -135,14 +135,14 @@ test "a text that only a balancing line has can be selected only where that line
 }
 
 test "an amount can be added up by its own name, but can't select lines" {
-  var file = payments()
+  var file = transfers()
   file.balancing = [balancing("net", "N", number("sum", 2, 4).balance("amount"))]
   file.limits = [max_total("sum", whole(5)), max_count(5, :having("sum", ["001"]))]
   expect mistakes_in(file) == ["file, limit on count: sum is computed, so it can't select lines"]
 }
 
 test "a total needs the same decimal places in each balancing line that it covers" {
-  var file = payments()
+  var file = transfers()
   file.details.push(layout("charge", 3, [number("fee", 1, 3, places: 2)]))
   fees = balancing("fees", "D", number("amount", 2, 4, places: 2).balance("fee"))
   expect mistakes_in(FileLayout { ..file, balancing: [fees] }).is_empty()

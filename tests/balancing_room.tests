@@ -3,15 +3,15 @@ import fixedwidth {
   Field, FileLayout, Format, Group, Record, Sign, literal, max_count, max_total, number, text,
   whole,
 }
-import ./helpers { layout, lines_of, misfits_in }
-import ./offsets { balancing, batch, code, credits, journal, pay, payments, post }
+import ./support/helpers { layout, lines_of, misfits_in }
+import ./support/balanced_formats { balancing, batch, code, credits, journal, pay, post, transfers }
 
 const two_batches: List<Text> = [
   "C010101", "C020102", "D030903", "T030300301", "C030104", "D030905", "T020300300",
 ]
 
 fn with_most_details(most: Int) -> FileLayout {
-  FileLayout { ..payments(), groups: [Group { ..batch(), limits: [max_count(most)] }] }
+  FileLayout { ..transfers(), groups: [Group { ..batch(), limits: [max_count(most)] }] }
 }
 
 test "a limit on a count leaves room for the offset" {
@@ -24,7 +24,7 @@ test "a record that leaves no room in an empty batch is reported" {
 }
 
 test "a limit on a total includes the offset" {
-  var file = payments()
+  var file = transfers()
   file.groups[0].limits = [max_total("amount", whole(1000))]
   expect lines_of(file, credits([300, 200, 1]))
     == ["C300101", "C200102", "D500903", "T035005001", "C001104", "D001905", "T020010010"]
@@ -93,14 +93,14 @@ test "a limit can select a balancing line by the key that it shows" {
 }
 
 test "a batch ends before a total on its balancing line would overflow" {
-  var file = payments()
+  var file = transfers()
   file.groups[0].balancing[0].fields[3] = number("again", 6, 7).total("amount")
   expect lines_of(file, credits([60, 39, 1])).filter(line => line.starts_with("D"))
     == ["D099999", "D001901"]
 }
 
 test "a section stays open if a new batch would bring it back in range" {
-  var file = payments()
+  var file = transfers()
   file.groups[0].balancing[0].fields[2] = number("bank", 5, 5, sign: :overpunch).fixed(whole(-9))
   file.groups[0].trailer = none
   banks = number("banks", 2, 2, sign: :overpunch).total("bank")

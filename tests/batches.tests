@@ -1,5 +1,5 @@
 import fixedwidth { Field, FileLayout, Group, Layout, Record, Sign, literal, number, text, whole }
-import ./helpers { layout, lines_of, misfits_in }
+import ./support/helpers { layout, lines_of, misfits_in }
 
 fn items() -> List<Layout> {
   [

@@ -1,5 +1,5 @@
 import fixedwidth { Blocks, FileLayout, Record, literal, number, text }
-import ./helpers { layout, lines_of, mistakes_in }
+import ./support/helpers { layout, lines_of, mistakes_in }
 
 fn in_blocks_of(lines: Int) -> FileLayout {
   FileLayout {

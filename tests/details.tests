@@ -2,12 +2,12 @@ import fixedwidth {
   FileLayout, Format, LineEnding, Record, amount, date, digits, literal, number, text, whole,
 }
 import time
-import ./helpers { layout, lines_of, misfits_in }
+import ./support/helpers { layout, lines_of, misfits_in }
 
 type Usd = Decimal(2)
 type Price = Usd where 0 <= it <= 100
 
-fn payments() -> FileLayout {
+fn remittances() -> FileLayout {
   FileLayout {
     values: ["sender"],
     details: [
@@ -42,7 +42,7 @@ test "each field is written in its own columns" {
   ])
 
   records = [payment("Annette", "042", -12.5).followed_by("note", [("note", :text("rent"))]), dated]
-  expect lines_of(payments(), records, [("sender", :text("HQ"))])
+  expect lines_of(remittances(), records, [("sender", :text("HQ"))])
     == [`PAnnet 004200125}000000HQ   `, "Nrent ", `PBo    000700030{270108HQ   `]
 }
 
@@ -58,7 +58,7 @@ test "each line ends as the layout says" {
     (:nothing, "Na    Nb    "),
   )
   records = ["a", "b"].map(note => Record("note", [("note", :text(note))]))
-  expect Format(FileLayout { ..payments(), line_ending }).write(records).text() == expected
+  expect Format(FileLayout { ..remittances(), line_ending }).write(records).text() == expected
 }
 
 test "every field that wouldn't fit is reported" {
@@ -68,7 +68,7 @@ test "every field that wouldn't fit is reported" {
     payment("Bo", "x", 1).followed_by("note", [("note", :text("too long"))]),
   ]
 
-  expect misfits_in(payments(), records) == [
+  expect misfits_in(remittances(), records) == [
     "records[0], payment, name: has a character that isn't printable ASCII, at index 2",
     "records[0], payment, account: needs 5 columns, and has 4",
     "records[0], payment, amount: needs 7 columns, and has 6",
@@ -84,7 +84,7 @@ test "a value that's missing or would be lost is reported" {
     Record("memo", []),
   ]
 
-  expect misfits_in(payments(), records, [("sendr", :text("HQ"))]) == [
+  expect misfits_in(remittances(), records, [("sendr", :text("HQ"))]) == [
     "file, sendr: isn't a value that can be given here",
     "records[0], note, nope: isn't a value that can be given here",
     "records[0], note, note: has no value",

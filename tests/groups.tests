@@ -1,5 +1,5 @@
 import fixedwidth { FileLayout, Format, Group, Number, Record, literal, number, text }
-import ./helpers { layout, lines_of, misfits_in, mistakes_in }
+import ./support/helpers { layout, lines_of, misfits_in, mistakes_in }
 
 fn deliveries() -> FileLayout {
   FileLayout {

@@ -1,6 +1,6 @@
 // A record has to give each key, unless an optional field shows it.
 import fixedwidth { Field, FileLayout, Group, Layout, Record, Value, literal, number, text, whole }
-import ./helpers { layout, lines_of, misfits_in }
+import ./support/helpers { layout, lines_of, misfits_in }
 
 fn departments(key: Str, take pay: Layout, take header: Layout? = none) -> FileLayout {
   trailer = layout("subtotal", 8, [

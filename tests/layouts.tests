@@ -1,7 +1,7 @@
 import fixedwidth {
   Blocks, Field, FileLayout, Group, date, literal, max_count, number, text, whole,
 }
-import ./helpers { layout, mistakes_in }
+import ./support/helpers { layout, mistakes_in }
 
 fn mistakes_in_line(take fields: List<Field>) -> List<Text> {
   mistakes_in(FileLayout { details: [layout("item", 10, fields)] })

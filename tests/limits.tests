@@ -1,7 +1,7 @@
 import fixedwidth {
   FileLayout, Group, Limit, Record, amount, literal, max_count, max_total, number, text, whole,
 }
-import ./helpers { layout, lines_of, misfits_in, mistakes_in }
+import ./support/helpers { layout, lines_of, misfits_in, mistakes_in }
 
 type Usd = Decimal(2)
 type Mills = Decimal(3)

@@ -2,7 +2,7 @@
 import fixedwidth {
   DecimalMark, Field, FileLayout, Group, Record, Sign, amount, literal, max_total, number, whole,
 }
-import ./helpers { layout, lines_of, misfits_in }
+import ./support/helpers { layout, lines_of, misfits_in }
 
 type Usd = Decimal(2)
 

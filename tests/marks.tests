@@ -1,6 +1,6 @@
 // A number field can have its decimal point written out, as a point or a comma.
 import fixedwidth { DecimalMark, Field, FileLayout, Padding, Record, Sign, amount, number, whole }
-import ./helpers { layout, lines_of, misfits_in, mistakes_in }
+import ./support/helpers { layout, lines_of, misfits_in, mistakes_in }
 
 type Mills = Decimal(3)
 

@@ -1,5 +1,5 @@
 import fixedwidth { FileLayout, Group, Record, max_count, number, text, whole }
-import ./helpers { layout, misfits_in }
+import ./support/helpers { layout, misfits_in }
 
 test "one call reports every kind of misfit, in order" {
   file = FileLayout {

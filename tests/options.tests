@@ -2,7 +2,7 @@
 // way there.
 import fixedwidth { Field, FileLayout, Record, Value, date, digits, number, text, whole }
 import time
-import ./helpers { layout, lines_of, misfits_in }
+import ./support/helpers { layout, lines_of, misfits_in }
 
 // Returns the field's columns, or else why the value doesn't fit them.
 fn shown(take field: Field, take value: Value) -> Text {

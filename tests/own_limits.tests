@@ -1,6 +1,6 @@
 // A limit on a total holds for the caller's own records, as well as with the balancing lines.
 import fixedwidth { FileLayout, Group, Record, literal, max_total, number, whole }
-import ./helpers { layout, lines_of, misfits_in }
+import ./support/helpers { layout, lines_of, misfits_in }
 
 type Limited = batch | file
 

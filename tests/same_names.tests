@@ -1,7 +1,7 @@
 // A layout may have several fields of one name, such as an amount that's shown twice. A total or a
 // condition that uses the name has to be true of them all.
 import fixedwidth { Field, FileLayout, Record, number, text, whole }
-import ./helpers { layout, lines_of, mistakes_in }
+import ./support/helpers { layout, lines_of, mistakes_in }
 
 fn file_with(take fields: List<Field>, take summary: Field) -> FileLayout {
   FileLayout { details: [layout("item", 8, fields)], trailer: layout("end", 4, [summary]) }

@@ -3,7 +3,7 @@ import fixedwidth {
   Blocks, Field, FileLayout, Group, Selection, date, digits, literal, max_count, max_total, number,
   text, whole,
 }
-import ./helpers { layout, mistakes_in }
+import ./support/helpers { layout, mistakes_in }
 
 fn lots_of_batches() -> FileLayout {
   FileLayout {

@@ -1,5 +1,5 @@
 import fixedwidth { Field, FileLayout, Group, Record, literal, number }
-import ./helpers { layout, lines_of, misfits_in, mistakes_in }
+import ./support/helpers { layout, lines_of, misfits_in, mistakes_in }
 
 // Every line is a letter and then the same field.
 fn numbered(field: Field) -> FileLayout {

@@ -2,7 +2,7 @@
 import fixedwidth {
   Field, FileLayout, Group, Layout, Record, Selection, literal, max_total, number, text, whole,
 }
-import ./helpers { layout, lines_of, mistakes_in }
+import ./support/helpers { layout, lines_of, mistakes_in }
 
 fn amount() -> Field { number("amount", 2, 7, sign: :minus) }
 

@@ -1,7 +1,7 @@
 import fixedwidth {
   Field, FileLayout, Group, Number, Record, Selection, literal, number, text, whole,
 }
-import ./helpers { layout, lines_of, misfits_in, mistakes_in }
+import ./support/helpers { layout, lines_of, misfits_in, mistakes_in }
 
 // The file's trailer has only the field that's given.
 fn ledger(take last_field: Field) -> FileLayout {

@@ -1,4 +1,4 @@
-// Two formats with balancing lines: payments whose batches end with an offset, and a journal.
+// Two formats with balancing lines: transfers whose batches end with an offset, and a journal.
 import fixedwidth {
   Field, FileLayout, Group, Layout, Record, Selection, Sign, literal, number, text, whole,
 }
@@ -34,7 +34,7 @@ pub fn batch() -> Group {
   }
 }
 
-pub fn payments() -> FileLayout {
+pub fn transfers() -> FileLayout {
   pay = layout("pay", 7, [
     text("code", 1, 1),
     number("amount", 2, 4),

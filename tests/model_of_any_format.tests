@@ -4,7 +4,7 @@ import decimal { Places }
 import fixedwidth {
   Field, FileLayout, Format, Group, Layout, Limit, Measure, Number, Place, Record, Value,
 }
-import ./random_formats { Sample, sample, sample_with_limit, sample_with_marks }
+import ./support/random_formats { Sample, sample, sample_with_limit, sample_with_marks }
 
 // A record, and the groups that it's in. Each is known by its first record, and they go from the
 // file, which is -1, to the record itself.

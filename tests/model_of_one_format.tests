@@ -5,7 +5,7 @@ import fixedwidth {
   whole,
 }
 import random
-import ./helpers { layout }
+import ./support/helpers { layout }
 
 type Small = Int where 1 <= it <= 12
 
