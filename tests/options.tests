@@ -1,16 +1,8 @@
 // The proofs start from a finished declaration, so they can't see an option that's dropped on the
 // way there.
-import fixedwidth { Field, FileLayout, Record, Value, date, digits, number, text, whole }
+import fixedwidth { FileLayout, Record, Value, date, digits, number, text, whole }
 import time
-import ./support/helpers { layout, lines_of, misfits_in }
-
-// Returns the field's columns, or else why the value doesn't fit them.
-fn shown(take field: Field, take value: Value) -> Text {
-  file = FileLayout { details: [layout("item", field.last, [field])] }
-  records = [Record("item", [("f", value)])]
-  if misfits_in(file, records) is [misfit] { return misfit.trim_prefix("records[0], item, f: ") }
-  lines_of(file, records)[0]
-}
+import ./support/helpers { layout, lines_of, shown }
 
 fn in_year(year: Int) -> Value { :date(time.Date.of(year, 2, 3) else panic("that's a date")) }
 

@@ -1,35 +1,22 @@
 // A limit on a total holds for the caller's own records, as well as with the balancing lines.
-import fixedwidth { FileLayout, Group, Record, literal, max_total, number, whole }
-import ./support/helpers { layout, lines_of, misfits_in }
+import fixedwidth { FileLayout, max_total, number, whole }
+import ./support/helpers { lines_of, misfits_in }
+import ./support/ledgers { Usd, contra, ledger, payments }
 
 type Limited = batch | file
 
 // Each batch ends with a contra. Either it or the file is limited to a total of 1,000.
-fn ledger(limited: Limited, is_reversed: Bool) -> FileLayout {
+fn limited_ledger(limited: Limited, is_reversed: Bool) -> FileLayout {
   amount = number("amount", 2, 7, sign: :minus)
-  contra = amount.balance("amount", is_reversed: is_reversed)
-  var file = FileLayout {
-    details: [layout("pay", 7, [literal(1, 1, "P"), amount])],
-    groups: [
-      Group {
-        name: "batch",
-        balancing: [layout("contra", 7, [literal(1, 1, "X"), contra])],
-        trailer: layout("trailer", 7, [literal(1, 1, "T"), amount.total("amount")]),
-      },
-    ],
-  }
-
+  var file = ledger(amount, amount.total("amount"))
+  file.groups[0].balancing = [contra(amount, is_reversed)]
   edit limits = if limited is :batch { file.groups[0].limits } else { file.limits }
   limits.push(max_total("amount", whole(1000)))
   file
 }
 
-fn payments(amounts: [Int]) -> List<Record> {
-  amounts.map(amount => Record("pay", [("amount", whole(amount))]))
-}
-
-fn written(limited: Limited, is_reversed: Bool, amounts: [Int]) -> Text {
-  lines_of(ledger(limited, is_reversed), payments(amounts)).join(" ")
+fn written(limited: Limited, is_reversed: Bool, amounts: [Usd]) -> Text {
+  lines_of(limited_ledger(limited, is_reversed), payments(amounts)).join(" ")
 }
 
 test written {
@@ -43,12 +30,12 @@ test written {
 }
 
 test "a payment that's beyond a batch's limit is reported once, with either contra" {
-  expect misfits_in(ledger(:batch, each(true, false)), payments([each(1001, -1001)]))
+  expect misfits_in(limited_ledger(:batch, each(true, false)), payments([each(Usd(1001), -1001)]))
     == ["group from records[0], batch, total of amount: is beyond its limit of 1000"]
 }
 
 test "payments that are beyond the file's limit are reported once, with either contra" {
-  amounts = List.filled(each(2, 3), each(900, -900))
-  expect misfits_in(ledger(:file, each(true, false)), payments(amounts))
+  amounts = List.filled(each(2, 3), each(Usd(900), -900))
+  expect misfits_in(limited_ledger(:file, each(true, false)), payments(amounts))
     == ["file, total of amount: is beyond its limit of 1000"]
 }

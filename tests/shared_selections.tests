@@ -1,8 +1,9 @@
 // A total that selects by a key or a file value can't skip a line whose layout doesn't show it.
 import fixedwidth {
-  Field, FileLayout, Group, Layout, Record, Selection, literal, max_total, number, text, whole,
+  Field, FileLayout, Group, Layout, Record, Selection, max_total, number, text, whole,
 }
 import ./support/helpers { layout, lines_of, mistakes_in }
+import ./support/ledgers { contra, ledger, lettered }
 
 fn amount() -> Field { number("amount", 2, 7, sign: :minus) }
 
@@ -11,21 +12,12 @@ fn currency() -> Field { text("currency", 8, 10) }
 fn dollars() -> Selection { :having("currency", ["USD"]) }
 
 // A payment shows its currency. A fee has these fields, and the file's trailer has `summary`.
-fn ledger(fee: [Field], take summary: Field) -> FileLayout {
-  FileLayout {
-    details: [
-      layout("pay", 10, [literal(1, 1, "P"), amount(), currency()]),
-      layout("fee", fee[fee.size - 1].last, [literal(1, 1, "F")] + fee),
-    ],
-    groups: [
-      Group {
-        name: "batch",
-        keys: ["currency"],
-        trailer: layout("trailer", 7, [literal(1, 1, "T"), amount().total("amount")]),
-      },
-    ],
-    trailer: layout("end", 7, [literal(1, 1, "Z"), summary]),
-  }
+fn with_fee(fee: [Field], summary: Field) -> FileLayout {
+  var file = ledger(amount(), amount().total("amount"))
+  file.details = [lettered("pay", "P", [amount(), currency()]), lettered("fee", "F", fee)]
+  file.groups[0].keys = ["currency"]
+  file.trailer = lettered("end", "Z", [summary])
+  file
 }
 
 fn dollar_total() -> Field {
@@ -43,29 +35,29 @@ fn written(take file: FileLayout, fee_name: Str) -> Text {
 const skips_fee = "would skip the amount in fee, where no field shows currency"
 
 test "a total by a key is a mistake if a fee doesn't show that key" {
-  expect mistakes_in(ledger([amount()], dollar_total())) == ["end, total: {skips_fee}"]
+  expect mistakes_in(with_fee([amount()], dollar_total())) == ["end, total: {skips_fee}"]
 }
 
 test "so is a total by a file value" {
-  var file = ledger([amount()], dollar_total())
+  var file = with_fee([amount()], dollar_total())
   file.groups[0].keys = []
   file.values = ["currency"]
   expect mistakes_in(file) == ["end, total: {skips_fee}"]
 }
 
 test "a fee that shows its currency is in the total" {
-  expect written(ledger([amount(), currency()], dollar_total()), "amount")
+  expect written(with_fee([amount(), currency()], dollar_total()), "amount")
     == "P000010USD F000005USD T000015 P000007EUR T000007 Z000015"
 }
 
 test "a count or a sequence can still skip the fee" {
   n = number("n", 2, 7)
   summary = each(n.count(dollars()), n.sequence(:file, dollars()))
-  expect written(ledger([amount()], summary), "amount").ends_with(" Z000001")
+  expect written(with_fee([amount()], summary), "amount").ends_with(" Z000001")
 }
 
 test "a fee with nothing to add needn't show its currency" {
-  file = ledger([number("charge", 2, 7)], dollar_total())
+  file = with_fee([number("charge", 2, 7)], dollar_total())
   expect written(file, "charge").ends_with(" Z000010")
 }
 
@@ -94,15 +86,15 @@ fn declared(take details: List<Layout>, role: Role, sum: Sum) -> (FileLayout, Te
 
   n = number("n", 11, 12)
   total = n.total("amount", dollars())
-  contra = layout("sums", 12, [n.balance("amount", dollars())])
+  balancing = layout("sums", 12, [n.balance("amount", dollars())])
   limit = max_total("amount", whole(9), dollars())
   match sum {
     :total => file.groups[0].header = layout("sums", 12, [total])
     :hash_total => file.trailer = layout("sums", 12, [n.hash_total("amount", dollars())])
     :on_a_record => file.details.push(layout("sums", 12, [total]))
     :on_a_contra => file.balancing = [layout("sums", 12, [amount().balance("amount"), total])]
-    :amount => file.groups[1].balancing = [contra]
-    :file_amount => file.balancing = [contra]
+    :amount => file.groups[1].balancing = [balancing]
+    :file_amount => file.balancing = [balancing]
     :limit => file.groups[1].limits = [limit]
     :file_limit => file.limits = [limit]
   }
@@ -142,7 +134,7 @@ test "a layout is named even if no line at all shows the key" {
 }
 
 test "a balancing line needn't show the key" {
-  var file = ledger([amount(), currency()], dollar_total())
-  file.groups[0].balancing = [layout("contra", 7, [amount().balance("amount", is_reversed: true)])]
+  var file = with_fee([amount(), currency()], dollar_total())
+  file.groups[0].balancing = [contra(amount())]
   expect written(file, "amount").ends_with(" Z000015")
 }

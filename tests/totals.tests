@@ -4,7 +4,7 @@ import fixedwidth {
 import ./support/helpers { layout, lines_of, misfits_in, mistakes_in }
 
 // The file's trailer has only the field that's given.
-fn ledger(take last_field: Field) -> FileLayout {
+fn branches(take last_field: Field) -> FileLayout {
   FileLayout {
     groups: [
       Group {
@@ -53,7 +53,7 @@ fn entries() -> List<Record> {
 fn net() -> Field { number("net", 1, 4, 2).total("amount") }
 
 test "counts and totals cover their own record, group or file" {
-  expect lines_of(ledger(net()), entries()) == [
+  expect lines_of(branches(net()), entries()) == [
     "A 03",
     "D 1000 2",
     "n",
@@ -80,20 +80,22 @@ test "a selection decides what's counted" {
     (number("n", 1, 4, 2).total("amount", :lines), "1349"),
   )
 
-  expect lines_of(ledger(field), entries()).last() == expected
+  expect lines_of(branches(field), entries()).last() == expected
 }
 
-test "a file without records has totals of zero" { expect lines_of(ledger(net()), []) == ["0000"] }
+test "a file without records has totals of zero" {
+  expect lines_of(branches(net()), []) == ["0000"]
+}
 
 test "a file's total that doesn't fit is reported" {
-  expect misfits_in(ledger(net()), [entry("A", "C", 9999), entry("A", "C", 1)])
+  expect misfits_in(branches(net()), [entry("A", "C", 9999), entry("A", "C", 1)])
     == ["file, trailer, net: needs 5 columns, and has 4"]
-  expect misfits_in(ledger(net()), [entry("A", "C", -1)])
+  expect misfits_in(branches(net()), [entry("A", "C", -1)])
     == ["file, trailer, net: is negative, and the field has no sign"]
 }
 
 test "an amount that doesn't fit its own field isn't blamed on the totals too" {
-  expect misfits_in(ledger(net()), [entry("A", "D", 100_000)])
+  expect misfits_in(branches(net()), [entry("A", "D", 100_000)])
     == ["records[0], entry, amount: needs 6 columns, and has 4"]
 }
 
@@ -127,11 +129,11 @@ test "a measure that would miss what it's meant for is refused" {
     (n.count(:having("code", ["D"])), `"D" has to fill the columns of code, with any padding`),
   )
 
-  expect mistakes_in(ledger(field)) == ["trailer, n: {problem}"]
+  expect mistakes_in(branches(field)) == ["trailer, n: {problem}"]
 }
 
 test "fields with different decimal places can't share a total" {
-  var file = ledger(net())
+  var file = branches(net())
   file.details.push(layout("fee", 3, [number("amount", 1, 3)]))
   expect mistakes_in(file)
     == ["trailer, net: the fields called amount differ in their decimal places"]
