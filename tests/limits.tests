@@ -1,3 +1,5 @@
+// The limits that a group or the file declares. balancing_limits.tests adds balancing lines to
+// them.
 import fixedwidth {
   FileLayout, Group, Limit, Record, amount, literal, max_count, max_total, number, text, whole,
 }
