@@ -1,35 +1,10 @@
-import fixedwidth { Format, Record, Value }
-import time
+import fixedwidth { Format }
+import ./ach_fixtures { entry_for, file_values, funding, number_in }
 
 // Returns the lines of a funded file with one batch. Each entry is a code and its cents.
 fn funded(entries: [(Int, Int)]) -> List<Text> {
-  today = Value.date(time.Date.of(2027, 1, 7) else panic("that's a date"))
-  records = entries.map(((code, cents)) => Record("entry", [
-    ("purpose", :text("LOANS")),
-    ("effective", today),
-    ("code", whole(code)),
-    ("routing", whole(98765432)),
-    ("check digit", whole(0)),
-    ("account", :text("1001")),
-    ("amount", :number(fixedwidth.Number(cents, 2))),
-    ("name", :text("ANN LEE")),
-  ]))
-
-  values: List<(Text, Value)> = [
-    ("bank routing", :text("123456780")),
-    ("bank id", :text("12345678")),
-    ("bank name", :text("BANK")),
-    ("company id", :text("1987654321")),
-    ("company", :text("COMPANY")),
-    ("created", today),
-  ]
-
-  format = Format(file_layout(Funding { routing: 123456780, account: "5500" }))
-  format.write(records, values).lines.map(line => line.text)
-}
-
-fn number_in(line: Str, first: Int, last: Int) -> Int {
-  line[first - 1..last].parse_digits(10) else panic("not a number: {line}")
+  records = List.filled_by(entries.size, at => entry_for(at, entries[at].0, entries[at].1))
+  Format(file_layout(funding())).write(records, file_values()).lines.map(line => line.text)
 }
 
 // Returns the code, the cents and the trace number of each entry for the funding account.

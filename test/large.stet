@@ -1,29 +1,12 @@
 // Writes an ACH file with one entry more than a batch can count, and audits its text as a bank
 // would. Then it does the same with an offset in each batch.
-import fixedwidth { FileLayout, Format, Record, Value, whole }
-import time
+import fixedwidth { FileLayout, Format, Record }
 import ../demo/ach
+import ../demo/ach_fixtures { entry_for, file_values, funding, number_in }
 
 const entry_count = 1_000_000
 
 data Sums { entries: Int = 0, routing: Int = 0, debits: Int = 0, credits: Int = 0 }
-
-fn entry(index: Int, today: time.Date) -> Record {
-  Record("entry", [
-    ("purpose", :text("PAYROLL")),
-    ("effective", :date(today)),
-    ("code", whole(22)),
-    ("routing", whole(98_000_000 + index)),
-    ("check digit", whole(index % 10)),
-    ("account", :text("{index}")),
-    ("amount", whole(index % 5000)),
-    ("name", :text("EMPLOYEE {index}")),
-  ])
-}
-
-fn number_in(line: Str, first: Int, last: Int) -> Int {
-  line[first - 1..last].parse_digits(10) else panic("not a number: {line}")
-}
 
 fn Sums.add(edit self, line: Str) {
   @entries += 1
@@ -70,32 +53,21 @@ fn audit(contents: Str) -> List<Sums> {
   batches
 }
 
-fn written(take file: FileLayout, records: [Record], today: time.Date) -> Text {
-  values: List<(Text, Value)> = [
-    ("bank routing", :text("123456780")),
-    ("bank id", :text("12345678")),
-    ("bank name", :text("BANK")),
-    ("company id", :text("1987654321")),
-    ("company", :text("COMPANY")),
-    ("created", :date(today)),
-  ]
-
+fn written(take file: FileLayout, records: [Record]) -> Text {
   start = Clock.monotonic()
-  contents = Format(file).write(records, values).text()
+  contents = Format(file).write(records, file_values()).text()
   Console.print("wrote {contents.size} bytes in {Clock.monotonic() - start}")
   contents
 }
 
 fn main() {
-  today = time.Date.of(2027, 1, 7) else panic("that's a date")
-  records = List.filled_by(entry_count, index => entry(index, today))
-  plain = audit(written(ach.file_layout(), records, today))
+  records = List.filled_by(entry_count, index => entry_for(index, 22, index % 5000 * 100))
+  plain = audit(written(ach.file_layout(), records))
   batch_sizes = plain.map(batch => batch.entries)
   if batch_sizes != [999_999, 1] { panic("wrong batches: {batch_sizes}") }
 
   // An offset holds less than 100 million dollars, and the entries come to almost 2,500 million.
-  funding = ach.Funding { routing: 123456780, account: "5500" }
-  balanced = audit(written(ach.file_layout(funding), records, today))
+  balanced = audit(written(ach.file_layout(funding()), records))
   if balanced.size != 25
       or balanced.any(batch => batch.debits != batch.credits)
       or balanced.sum(batch => batch.entries - 1) != entry_count
