@@ -1,9 +1,9 @@
 // What a balancing line shows, where it goes, and what covers it.
 import fixedwidth {
-  Blocks, FileLayout, Format, Group, Place, Record, Selection, literal, max_count, number, text,
-  whole,
+  Blocks, FileLayout, Format, Place, Record, Selection, literal, max_count, number, text, whole,
 }
 import ./support/helpers { layout, lines_of, misfits_in }
+import ./support/ledgers { contra, ledger, lettered, payments }
 import ./support/balanced_formats {
   balancing, code, credits, journal, offset, pay, post, transfers,
 }
@@ -131,4 +131,13 @@ test "an amount can be beyond an Int, as a total can" {
 
   records = List.filled(2, Record("item", [("amount", whole(Int.max_value()))]))
   expect lines_of(file, records)[2..] == ["18446744073709551614", "36893488147419103228"]
+}
+
+test "contras on both a batch and the file offset the same records twice" {
+  amount = number("amount", 2, 4, sign: :minus)
+  var file = ledger(amount, amount.total("amount"))
+  file.groups[0].balancing = [contra(amount)]
+  file.balancing = [lettered("net", "Y", [amount.balance("amount", is_reversed: true)])]
+  file.trailer = lettered("end", "Z", [amount.total("amount")])
+  expect lines_of(file, payments([10, 5])) == ["P010", "P005", "X-15", "T000", "Y-15", "Z-15"]
 }

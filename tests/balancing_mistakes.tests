@@ -3,6 +3,7 @@ import fixedwidth {
   Blocks, Field, FileLayout, Group, Selection, literal, max_count, max_total, number, text, whole,
 }
 import ./support/helpers { layout, mistakes_in }
+import ./support/ledgers { ledger, lettered }
 import ./support/balanced_formats { balancing, batch, code, offset, transfers }
 
 fn mistakes_with_amount(take amount: Field) -> List<Text> {
@@ -150,4 +151,14 @@ test "a total needs the same decimal places in each balancing line that it cover
   file.groups = [Group { ..batch(), balancing: [fees] }]
   problem = "the fields called amount differ in their decimal places"
   expect mistakes_in(file) == ["trailer, credits: {problem}", "trailer, debits: {problem}"]
+}
+
+test "of the names from further out, a balancing line's is the one that's reported" {
+  (selection, reported) =
+    each((Selection.named(["start", "net"]), "net"), (:named(["start"]), "start"))
+  amount = number("amount", 2, 4, sign: :minus)
+  var file = ledger(amount, number("n", 2, 4, sign: :minus).count(selection))
+  file.header = lettered("start", "S", [])
+  file.balancing = [lettered("net", "Y", [amount.balance("amount", is_reversed: true)])]
+  expect mistakes_in(file) == ["tail, n: {reported} is outside what this covers"]
 }

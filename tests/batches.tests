@@ -1,5 +1,8 @@
-import fixedwidth { Field, FileLayout, Group, Layout, Record, Sign, literal, number, text, whole }
+import fixedwidth {
+  Field, FileLayout, Group, Layout, Record, Sign, literal, max_count, number, text, whole,
+}
 import ./support/helpers { layout, lines_of, misfits_in }
+import ./support/ledgers { ledger, payments }
 
 fn items() -> List<Layout> {
   [
@@ -101,4 +104,21 @@ test "the lines of a new inner group can overflow the one around it" {
   records =
     [60, 60, 1, 60, 1].map(n => Record("item", [("amount", whole(n)), ("bank", :text("B"))]))
   expect written(file, records) == "B8 < 60 =60 < 60 1 =61 B5 < 60 1 =61"
+}
+
+fn with_unsigned_total() -> FileLayout {
+  ledger(number("amount", 2, 4, sign: :minus), number("total", 2, 3).total("amount"))
+}
+
+test "a batch isn't kept open for a later refund" {
+  expect lines_of(with_unsigned_total(), payments([-70, 60, 60])) == ["P-70", "P060", "P060", "T50"]
+  expect misfits_in(with_unsigned_total(), payments([60, 60, -70]))
+    == ["group from records[1], tail, total: is negative, and the field has no sign"]
+}
+
+test "a limit can leave a refund alone in its batch" {
+  var file = with_unsigned_total()
+  file.groups[0].limits = [max_count(2)]
+  expect misfits_in(file, payments([5, 5, -3]))
+    == ["group from records[2], tail, total: is negative, and the field has no sign"]
 }

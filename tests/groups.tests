@@ -1,5 +1,8 @@
-import fixedwidth { FileLayout, Format, Group, Number, Record, literal, number, text }
+import fixedwidth {
+  FileLayout, Format, Group, Number, Record, digits, literal, number, text, whole,
+}
 import ./support/helpers { layout, lines_of, misfits_in, mistakes_in }
+import ./support/ledgers { ledger, lettered }
 
 fn deliveries() -> FileLayout {
   FileLayout {
@@ -141,4 +144,16 @@ test "records share a group only if all of its keys are equal" {
     ("c", :text(keys[2..3])),
   ]))
   expect lines_of(file, records).join(" ") == "xxx . xxy . . xyx . yxx ."
+}
+
+test "keys are compared before they're padded" {
+  amount = number("amount", 2, 4, sign: :minus)
+  var file = ledger(amount, amount.total("amount"))
+  file.groups[0].keys = ["bank"]
+  file.groups[0].header = lettered("head", "H", [digits("bank", 2, 4)])
+  records = [(1, "7"), (2, "007"), (3, "7")].map(((n, bank)) => Record("pay", [
+    ("amount", whole(n)),
+    ("bank", :text(bank)),
+  ]))
+  expect lines_of(file, records) == ["H007", "P001", "P003", "T004", "H007", "P002", "T002"]
 }

@@ -4,6 +4,7 @@ import fixedwidth {
   FileLayout, Group, Limit, Record, amount, literal, max_count, max_total, number, text, whole,
 }
 import ./support/helpers { layout, lines_of, misfits_in, mistakes_in }
+import ./support/ledgers { ledger, payments }
 
 type Usd = Decimal(2)
 type Mills = Decimal(3)
@@ -92,4 +93,20 @@ test "groups are split at every level, however deep" {
 
   expect lines_of(file, List.filled(17, item("x", 1))).map(line => line[..1]).join("")
     == "ABCDxxDxxCDxxDxxBCDxxDxxCDxxDxxABCDx"
+}
+
+test "a limit can end a batch on one side of zero, and the total's field on the other" {
+  signed = number("amount", 2, 4, sign: :minus)
+  var file = ledger(signed, signed.total("amount"))
+  file.groups[0].limits = [max_total("amount", whole(500))]
+  expect lines_of(file, payments([300, 200, 1])) == ["P300", "P200", "T500", "P001", "T001"]
+  expect lines_of(file, payments([-60, -39, -1])) == ["P-60", "P-39", "T-99", "P-01", "T-01"]
+}
+
+test "a limit can split a balanced journal into batches that aren't balanced" {
+  signed = number("amount", 2, 5, sign: :minus)
+  var file = ledger(signed, signed.total("amount"))
+  file.groups[0].limits = [max_total("amount", whole(1000))]
+  expect lines_of(file, payments([600, 600, -600, -600]))
+    == ["P0600", "T0600", "P0600", "P-600", "P-600", "T-600"]
 }

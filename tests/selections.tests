@@ -285,3 +285,16 @@ test "a balancing line needn't show the key" {
   file.groups[0].balancing = [contra(amount())]
   expect written(file, "amount").ends_with(" Z000015")
 }
+
+test "a skipped layout is listed after every other mistake" {
+  total = number("total", 2, 4, sign: :minus)
+  var file = ledger(number("amount", 2, 4, sign: :minus), total.total("amount"))
+  file.groups[0].keys = ["bank"]
+  file.groups[0].limits = [max_count(-1)]
+  file.trailer = lettered("end", "Z", [total.total("amount", :having("bank", ["A"]))])
+  expect mistakes_in(file) == [
+    "end, total: no detail layout has a field bank",
+    "batch, limit on count: can't be negative",
+    "end, total: would skip the amount in pay, where no field shows bank",
+  ]
+}

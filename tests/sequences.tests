@@ -1,5 +1,6 @@
-import fixedwidth { Field, FileLayout, Group, Record, literal, number }
+import fixedwidth { Field, FileLayout, Group, Record, Selection, literal, number }
 import ./support/helpers { layout, lines_of, misfits_in, mistakes_in }
+import ./support/ledgers { ledger, lettered, payments }
 
 // Every line is a letter and then the same field.
 fn numbered(field: Field) -> FileLayout {
@@ -58,4 +59,16 @@ test "a sequence has to be inside what it restarts in" {
   expect mistakes_in(numbered(n().sequence(:record))) == ["header, {problem}", "trailer, {problem}"]
   expect mistakes_in(numbered(n().sequence(:group("bacth"))))
     == ["item", "note", "header", "trailer"].map(name => "{name}, {problem}")
+}
+
+fn with_numbered_header(start: u64) -> FileLayout {
+  amount = number("amount", 2, 4, sign: :minus)
+  latest = number("n", 2, 4).sequence(of: Selection.details, start: start)
+  FileLayout { ..ledger(amount, amount.total("amount")), header: lettered("start", "S", [latest]) }
+}
+
+test "before the first thing that it numbers, a sequence shows one less than its start" {
+  expect lines_of(with_numbered_header(1), payments([5])) == ["S000", "P005", "T005"]
+  expect misfits_in(with_numbered_header(0), payments([5]))
+    == ["file, start, n: is negative, and the field has no sign"]
 }

@@ -115,6 +115,7 @@ test "a measure that would miss what it's meant for is refused" {
     (number("n", 1, 4, 2, :minus).hash_total("amount"), "a hash total can't have a sign"),
     (text("n", 1, 4).count(), "only a number field can be computed"),
     (number("n", 1, 4, 1).count(), "has 1 decimal places, and what it measures has 0"),
+    (number("n", 1, 4, 1).sequence(), "has 1 decimal places, and what it measures has 0"),
     (n.total("amount"), "has 0 decimal places, and what it measures has 2"),
     (n.total("amonut"), "no selected detail layout has a field amonut"),
     (n.total("code"), "code isn't a number in entry"),
