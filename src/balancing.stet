@@ -3,7 +3,7 @@ part proofs/amounts
 
 import ./computing { have_same_shares }
 import ./drafting { are_drafted, is_drafted, is_row_of_group }
-import ./entries { Entry, Mark, have_their_shapes, marks_of }
+import ./entries { Entry, Slot, have_their_shapes, slots_of }
 import ./layouts { Field, FileLayout, Layout, Reach }
 import ./promises {
   Job, balancing_at, columns, details_in, fits_number, group_end, group_start, has_amount,
@@ -52,7 +52,7 @@ internal fn Drafter.draft_all(self, edit nested: [Entry], edit misfits: List<Mis
         and (misfits.size == old misfits.size) == @do_amounts_fit(old nested, at)
     }
 
-    :balancing(level, first_record, index) = nested[at].mark else continue
+    :balancing(level, first_record, index) = nested[at].slot else continue
     line = @schema.balancing[level][index]
     (start, end) = entries.group_around(nested, level, at)
     sum = line.amount.tally.of_entries(nested[start..end])
@@ -75,26 +75,26 @@ fn Drafter.draft_line(
   edit misfits: List<Misfit>,
 ) {
   spec is_ready = @is_ready()
-    and @job.exists(old entry.mark)
-    and identical(@line_at(old entry.mark), some(line))
+    and @job.exists(old entry.slot)
+    and identical(@line_at(old entry.slot), some(line))
     and (old entry).row is none
-    and (old entry).mark is :balancing(_, first, _)
+    and (old entry).slot is :balancing(_, first, _)
     and first == first_record
 
-  claim (old misfits).is_prefix_of(misfits) and entry.mark == old entry.mark
+  claim (old misfits).is_prefix_of(misfits) and entry.slot == old entry.slot
   claim if (old entry).has_its_shape(@schema.layouts) { entry.has_its_shape(@schema.layouts) }
-  claim if is_ready { entry.row == @row_at(entry.mark, sum) }
-  claim if is_ready and (misfits.is_empty() or @job.fits_at(entry.mark)) {
+  claim if is_ready { entry.row == @row_at(entry.slot, sum) }
+  claim if is_ready and (misfits.is_empty() or @job.fits_at(entry.slot)) {
     is_drafted(@job, entry)
       and has_amount(entry, line.amount.field, amount_for(line, sum))
       and (misfits.size == old misfits.size) == takes(line, sum)
   }
 
   blank = @blank(line, first_record)
-  proof if is_ready { line_is_as_declared(self, entry.mark, line) }
+  proof if is_ready { line_is_as_declared(self, entry.slot, line) }
   draft = blank.with_sum(line, sum) else return
   proof if is_ready and blank.misfits.is_empty() {
-    amount_reads_back(self, entry.mark, line, blank, draft, amount_for(line, sum))
+    amount_reads_back(self, entry.slot, line, blank, draft, amount_for(line, sum))
   }
 
   misfits.extend(draft.misfits)

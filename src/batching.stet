@@ -3,7 +3,7 @@ part proofs/owing, proofs/splitting
 
 import ./balancing { Draft, Drafter }
 import ./drafting
-import ./entries { Entry, Mark, marks_of, turns_in }
+import ./entries { Entry, Slot, slots_of, turns_in }
 import ./grouping { Turn }
 import ./promises { Job, group_end, group_start }
 import ./rows { Row }

@@ -2,7 +2,7 @@
 part proofs/filling, proofs/fitting, proofs/limiting
 
 import ./drafting { are_drafted, is_drafted }
-import ./entries { Entry, end_of, have_their_shapes, is_nested, marks_of }
+import ./entries { Entry, end_of, have_their_shapes, is_nested, slots_of }
 import ./layouts { Field, Layout, Limit, Measure, Reach }
 import ./numbers
 import ./promises {
@@ -27,7 +27,7 @@ internal fn fill_all(
     have_their_shapes(nested, schema.layouts)
   }
 
-  claim (old misfits).is_prefix_of(misfits) and marks_of(nested) == marks_of(old nested)
+  claim (old misfits).is_prefix_of(misfits) and slots_of(nested) == slots_of(old nested)
   claim if is_ready { are_drafted(job, nested) }
   claim if is_ready and misfits.is_empty() { has_right_tallies(job, nested) }
   claim if is_ready and job.do_numbers_fit(old nested) { misfits.size == old misfits.size }
@@ -47,7 +47,7 @@ internal fn fill_all(
 
     spec before = nested
     proof if is_ready {
-      entries.outline_is_nested(job, marks_of(nested), computed.level)
+      entries.outline_is_nested(job, slots_of(nested), computed.level)
     }
 
     proof if is_ready and job.do_numbers_fit(old nested) {
@@ -77,7 +77,7 @@ fn fill_field(
 ) {
   spec is_ready = block_lines >= 1
     and not is_amount(computed.field)
-    and is_nested(marks_of(old nested), computed.level)
+    and is_nested(slots_of(old nested), computed.level)
 
   claim differ_only_in(computed, old nested, nested) and (old misfits).is_prefix_of(misfits)
   claim if is_ready and misfits.is_empty() {
@@ -245,7 +245,7 @@ internal fn check_limits(
     }
 
     proof if is_ready {
-      entries.outline_is_nested(job, marks_of(nested), ceiling.bound.level)
+      entries.outline_is_nested(job, slots_of(nested), ceiling.bound.level)
     }
 
     check_limit(ceiling, nested, edit misfits)
@@ -255,7 +255,7 @@ internal fn check_limits(
 }
 
 fn check_limit(ceiling: Ceiling, nested: [Entry], edit misfits: List<Misfit>) {
-  spec is_ready = is_nested(marks_of(nested), ceiling.bound.level)
+  spec is_ready = is_nested(slots_of(nested), ceiling.bound.level)
 
   claim (old misfits).is_prefix_of(misfits)
   claim if is_ready {
@@ -273,7 +273,7 @@ fn check_limit(ceiling: Ceiling, nested: [Entry], edit misfits: List<Misfit>) {
     }
 
     if is_within(ceiling, nested[start..end]) { continue }
-    (place, layout) = if nested[start].mark is :opening(_, some(record)) {
+    (place, layout) = if nested[start].slot is :opening(_, some(record)) {
       (Place.group(record), ceiling.group[..])
     } else {
       (Place.file, "")
@@ -303,7 +303,7 @@ spec fn differs_only_in(computed: Computed, before: Entry, after: Entry) -> Bool
   earlier = before.row else return after == before
   if earlier.layout != computed.layout { return after == before }
   keeps_shape(before, after)
-    and after.mark == before.mark
+    and after.slot == before.slot
     and after.row is some(row)
     and row.place == earlier.place
     and row.units == earlier.units

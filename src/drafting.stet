@@ -1,7 +1,7 @@
 // Matches the caller's values to fields, and writes them into rows.
 part proofs/drafts
 
-import ./entries { Entry, Mark, have_their_shapes, marks_of }
+import ./entries { Entry, Slot, have_their_shapes, slots_of }
 import ./layouts { Layout }
 import ./promises { Job, are_file_values, gives_keys, has_good_lines, is_good_line, is_place_of }
 import ./records { Record, value_in }
@@ -72,17 +72,17 @@ fn draft_detail(
 ) -> Row? {
   proved require line < record.details.size
 
-  spec mark = Mark.detail(index, line)
+  spec slot = Slot.detail(index, line)
   spec is_ready = is_for(job, schema, file_values) and job.records.get(index) == some(record)
   spec is_good = is_good_line(job.file, record.details[line], line)
 
   claim if result is some(row) { row.has_its_shape(schema.layouts) }
   claim (old misfits).is_prefix_of(misfits)
   claim if is_ready and misfits.is_empty() {
-    is_good and result is some(row) and is_row_for(job, row, mark)
+    is_good and result is some(row) and is_row_for(job, row, slot)
   }
 
-  claim if is_ready and is_good and job.fits_at(mark) { misfits.size == old misfits.size }
+  claim if is_ready and is_good and job.fits_at(slot) { misfits.size == old misfits.size }
 
   detail = record.details[line]
   place = Place.record(index, line)
@@ -106,7 +106,7 @@ fn draft_detail(
     check_keys(schema.required_keys, record, place, schema.layouts[kind.layout], edit misfits)
   }
 
-  prove if is_ready and misfits.size == old misfits.size { are_values_at(job, values, mark) }
+  prove if is_ready and misfits.size == old misfits.size { are_values_at(job, values, slot) }
 
   prove if is_ready and is_good { misfits.size == old misfits.size }
 
@@ -152,8 +152,8 @@ internal fn draft_edges(
     have_their_shapes(entries, schema.layouts)
   }
 
-  claim (old misfits).is_prefix_of(misfits) and marks_of(entries) == marks_of(old entries)
-  claim every at, entry in entries { not entry.mark.is_detail() or entry == (old entries)[at] }
+  claim (old misfits).is_prefix_of(misfits) and slots_of(entries) == slots_of(old entries)
+  claim every at, entry in entries { not entry.slot.is_detail() or entry == (old entries)[at] }
 
   claim if is_ready
       and misfits.is_empty()
@@ -163,7 +163,7 @@ internal fn draft_edges(
 
   claim if is_ready
       and job.has_good_values()
-      and (every entry in old entries { job.exists(entry.mark) }) {
+      and (every entry in old entries { job.exists(entry.slot) }) {
     misfits.size == old misfits.size
   }
 
@@ -183,15 +183,15 @@ fn draft_edge(
   spec is_ready = is_for(job, schema, file_values) and job.records == records
 
   claim if (old entry).has_its_shape(schema.layouts) { entry.has_its_shape(schema.layouts) }
-  claim (old misfits).is_prefix_of(misfits) and entry.mark == old entry.mark
-  claim if entry.mark.is_detail() { entry == old entry }
+  claim (old misfits).is_prefix_of(misfits) and entry.slot == old entry.slot
+  claim if entry.slot.is_detail() { entry == old entry }
   claim if is_ready and misfits.is_empty() and awaits_edge(job, old entry) {
     is_drafted(job, entry)
   }
 
-  claim if is_ready and job.fits_at(old entry.mark) { misfits.size == old misfits.size }
+  claim if is_ready and job.fits_at(old entry.slot) { misfits.size == old misfits.size }
 
-  (layout, first_record) = match entry.mark {
+  (layout, first_record) = match entry.slot {
     :opening(level, first_record) => (schema.levels[level].header else return, first_record)
     :closing(level, first_record) => (schema.levels[level].trailer else return, first_record)
     :balancing(_, _, _) | :detail(_, _) => return
@@ -211,7 +211,7 @@ internal fn draft_for_group(
   job: ProofOnly<Job>,
 ) -> Row {
   spec is_ready = is_for(job, schema, file_values) and job.records == records
-  spec mark = Mark.closing(0, first_record)
+  spec slot = Slot.closing(0, first_record)
 
   claim result.layout == layout and result.has_its_shape(schema.layouts)
   claim (old misfits).is_prefix_of(misfits)
@@ -219,7 +219,7 @@ internal fn draft_for_group(
     is_row_of_group(job, result, schema.layouts[layout], first_record)
   }
 
-  claim if is_ready and job.fits_in(schema.layouts[layout], mark) {
+  claim if is_ready and job.fits_in(schema.layouts[layout], slot) {
     misfits.size == old misfits.size
   }
 
@@ -228,7 +228,7 @@ internal fn draft_for_group(
     rows.draft(schema.layouts, layout, :group(index), values, edit misfits)
   } else {
     // The file's own lines have no record, and so no keys.
-    prove if is_ready { are_values_at(job, file_values, mark) }
+    prove if is_ready { are_values_at(job, file_values, slot) }
     rows.draft(schema.layouts, layout, :file, file_values, edit misfits)
   }
 }

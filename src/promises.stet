@@ -3,7 +3,7 @@
 part promises/balances, promises/declaration, promises/lines, promises/outline
 part promises/refusals, promises/sums
 
-import ./entries { Entry, Mark, marks_of }
+import ./entries { Entry, Slot, slots_of }
 import ./layouts { Field, FileLayout, Layout, Limit, Measure, Reach }
 import ./numbers
 import ./pictures
@@ -16,8 +16,8 @@ import ./values { Value }
 internal spec data Job { file: FileLayout, records: [Record], values: [(Text, Value)] }
 
 // Whether the file is right for the job. A group needn't have a header or a trailer, so the text
-// alone may not say where it begins and ends. The entries are the file's lines with those places
-// marked.
+// alone may not say where it begins and ends. The entries are the file's lines, with a slot for
+// each of those places too.
 internal spec fn Job.is_done_by(self, file: File) -> Bool {
   @has_good_names() and file.line_ending == @file.line_ending and any entries: List<Entry> {
     @is_laid_out_as(entries)
@@ -40,7 +40,7 @@ internal spec fn Job.overflows_as(self, entries: [Entry]) -> Bool {
 }
 
 internal spec fn Job.is_laid_out_as(self, entries: [Entry]) -> Bool {
-  @is_outline(marks_of(entries))
+  @is_outline(slots_of(entries))
     and (every entry in entries { @has_right_text(entry) })
     and @is_balanced(entries)
 }

@@ -97,7 +97,7 @@ internal fn Tally.of_entry(self, entry: Entry) -> i128 {
   claim result == @weight(entry)
 
   line = if entry.row is some(row) { @of_row(row) } else { 0 }
-  if entry.mark is :opening(level, _) and @counts_groups[level] { line + 1 } else { line }
+  if entry.slot is :opening(level, _) and @counts_groups[level] { line + 1 } else { line }
 }
 
 internal fn Tally.of_entries(self, entries: [Entry]) -> i128 {
@@ -110,7 +110,7 @@ internal fn Tally.of_entries(self, entries: [Entry]) -> i128 {
 
 // What an entry should add: its line's part, and 1 if it opens a group that's being counted.
 internal spec fn Tally.weight(self, entry: Entry) -> Int {
-  opens_counted = entry.mark is :opening(level, _) and @counts_groups.get(level) == some(true)
+  opens_counted = entry.slot is :opening(level, _) and @counts_groups.get(level) == some(true)
   Int(opens_counted) + if entry.row is some(row) { @row_weight(row) } else { 0 }
 }
 

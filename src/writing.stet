@@ -5,7 +5,7 @@ import ./balancing { Drafter, amounts_fit }
 import ./batching { Bound, Contents, Costs }
 import ./computing
 import ./drafting { are_drafted, is_for }
-import ./entries { Entry, have_their_shapes, marks_of, turns_in }
+import ./entries { Entry, have_their_shapes, slots_of, turns_in }
 import ./grouping { Turn }
 import ./layouts { Field, Layout, Limit, Measure, Reach }
 import ./pictures { Picture }
@@ -65,7 +65,7 @@ fn lay_out(
 
   claim have_their_shapes(result, schema.layouts) and (old misfits).is_prefix_of(misfits)
   claim if is_ready and (misfits.is_empty() or is_good_job) {
-    job.is_outline(marks_of(result))
+    job.is_outline(slots_of(result))
       and are_drafted(job, result)
       and job.is_balanced(result)
       and every record in records { has_good_lines(job.file, record.details) }
@@ -100,7 +100,7 @@ fn lay_out(
     every entry in nested { drafting.awaits_edge(job, entry) }
   }
 
-  proof if is_good { entries.outline_is_nested(job, marks_of(nested), 0) }
+  proof if is_good { entries.outline_is_nested(job, slots_of(nested), 0) }
 
   drafting.draft_edges(schema, edit nested, records, file_values, edit misfits, job)
   spec has_edges = is_ready and misfits.is_empty()

@@ -4,14 +4,14 @@ part of promises
 // Whether each balancing line has its amount, and is left out just when that's zero.
 internal spec fn Job.is_balanced(self, entries: [Entry]) -> Bool {
   every at, entry in entries {
-    entry.mark is not :balancing(_, _, _) or @balances(entry, entries, at)
+    entry.slot is not :balancing(_, _, _) or @balances(entry, entries, at)
   }
 }
 
 internal spec fn Job.balances(self, entry: Entry, entries: [Entry], at: Int) -> Bool {
   require 0 <= at < entries.size
 
-  layout = @layout_at(entries[at].mark) else return false
+  layout = @layout_at(entries[at].slot) else return false
   layout.fields.any(is_amount) and every field in layout.fields {
     not is_amount(field) or has_amount(entry, field, @number_at(layout, field, entries, at))
   }

@@ -22,9 +22,9 @@ internal spec fn with_text(entries: [Entry]) -> [Entry] {
 internal spec fn Job.is_line_of(self, line: Line, entry: Entry) -> Bool {
   entry.row is some(row)
     and line.text.bytes == row.bytes
-    and @layout_at(entry.mark) is some(layout)
+    and @layout_at(entry.slot) is some(layout)
     and line.layout == layout.name
-    and is_place_of(line.place, entry.mark)
+    and is_place_of(line.place, entry.slot)
 }
 
 internal spec fn Job.is_filler(self, line: Line, filler: Layout) -> Bool {
@@ -34,23 +34,23 @@ internal spec fn Job.is_filler(self, line: Line, filler: Layout) -> Bool {
 }
 
 internal spec fn Job.has_right_text(self, entry: Entry) -> Bool {
-  layout = @layout_at(entry.mark) else return entry.row is none and entry.mark is not :detail(_, _)
+  layout = @layout_at(entry.slot) else return entry.row is none and entry.slot is not :detail(_, _)
   row = entry.row else return is_left_out(entry)
-  @shows_values(entry.mark, layout, row.bytes)
+  @shows_values(entry.slot, layout, row.bytes)
 }
 
 internal spec fn is_left_out(entry: Entry) -> Bool {
-  entry.mark is :balancing(_, _, _) and entry.row is none
+  entry.slot is :balancing(_, _, _) and entry.row is none
 }
 
 // The layout of an entry's line, if it has one.
 internal spec fn Job.layout_of(self, entry: Entry) -> Layout? {
-  if is_left_out(entry) { none } else { @layout_at(entry.mark) }
+  if is_left_out(entry) { none } else { @layout_at(entry.slot) }
 }
 
 // It's none for a group that has no header, or no trailer.
-internal spec fn Job.layout_at(self, mark: Mark) -> Layout? {
-  match mark {
+internal spec fn Job.layout_at(self, slot: Slot) -> Layout? {
+  match slot {
     :opening(level, _) => header_at(@file, level)
     :closing(level, _) => trailer_at(@file, level)
     :balancing(level, _, index) => balancing_at(@file, level).get(index)
@@ -61,8 +61,8 @@ internal spec fn Job.layout_at(self, mark: Mark) -> Layout? {
   }
 }
 
-internal spec fn is_place_of(place: Place, mark: Mark) -> Bool {
-  match mark {
+internal spec fn is_place_of(place: Place, slot: Slot) -> Bool {
+  match slot {
     :opening(_, first) | :closing(_, first) | :balancing(_, first, _) => if first is some(record) {
       place is :group(its) and its == record
     } else {
@@ -74,8 +74,8 @@ internal spec fn is_place_of(place: Place, mark: Mark) -> Bool {
 }
 
 // A line shows its own values, its record's keys and the file's values.
-internal spec fn Job.value_at(self, mark: Mark, name: Str) -> Value? {
-  match mark {
+internal spec fn Job.value_at(self, slot: Slot, name: Str) -> Value? {
+  match slot {
     :opening(_, none) | :closing(_, none) | :balancing(_, none, _) => value_in(@values, name)
     :opening(_, some(record)) | :closing(_, some(record)) | :balancing(_, some(record), _) =>
       @shared_value(record, name)
@@ -92,9 +92,9 @@ internal spec fn Job.shared_value(self, record: Int, name: Str) -> Value? {
   value_in(@values, name)
 }
 
-internal spec fn Job.shows_values(self, mark: Mark, layout: Layout, text: [u8]) -> Bool {
+internal spec fn Job.shows_values(self, slot: Slot, layout: Layout, text: [u8]) -> Bool {
   text.size == layout.length and every field in layout.fields {
-    shows_value(field, columns(text, field), @value_at(mark, field.name))
+    shows_value(field, columns(text, field), @value_at(slot, field.name))
   }
 }
 

@@ -4,7 +4,7 @@ part of promises
 
 internal spec fn Job.has_good_values(self) -> Bool {
   @has_good_names()
-    and (every mark: Mark { not @exists(mark) or @fits_at(mark) })
+    and (every slot: Slot { not @exists(slot) or @fits_at(slot) })
     and if @file.blocks is some(blocks) { @fits_in(blocks.filler, :closing(0, none)) } else { true }
 }
 
@@ -38,13 +38,13 @@ internal spec fn gives_keys(file: FileLayout, detail: Detail) -> Bool {
   }
 }
 
-internal spec fn Job.fits_at(self, mark: Mark) -> Bool {
-  layout = @layout_at(mark) else return true
-  @fits_in(layout, mark)
+internal spec fn Job.fits_at(self, slot: Slot) -> Bool {
+  layout = @layout_at(slot) else return true
+  @fits_in(layout, slot)
 }
 
-internal spec fn Job.fits_in(self, layout: Layout, mark: Mark) -> Bool {
-  every field in layout.fields { fits_field(field, @value_at(mark, field.name)) }
+internal spec fn Job.fits_in(self, layout: Layout, slot: Slot) -> Bool {
+  every field in layout.fields { fits_field(field, @value_at(slot, field.name)) }
 }
 
 internal spec fn fits_field(field: Field, given: Value?) -> Bool {
@@ -87,11 +87,11 @@ internal spec fn Job.is_split_in_time(self, entries: [Entry]) -> Bool {
 internal spec fn Job.has_room_on_line(self, entries: [Entry], at: Int) -> Bool {
   require 0 <= at < entries.size
 
-  mark = entries[at].mark
+  slot = entries[at].slot
   layout = @layout_of(entries[at]) else return true
   every field in layout.fields {
     is_given(field)
-      or not @can_split(marks_of(entries), level_covered(@file, layout, field, @level_at(mark)), at)
+      or not @can_split(slots_of(entries), level_covered(@file, layout, field, @level_at(slot)), at)
       or not calls_for_split(field, @number_at(layout, field, entries, at))
   }
 }
@@ -107,9 +107,9 @@ internal spec fn calls_for_split(field: Field, number: Int) -> Bool {
 internal spec fn Job.has_room_in_limits(self, entries: [Entry], at: Int) -> Bool {
   require 0 <= at < entries.size
 
-  marks = marks_of(entries)
-  :opening(level, _) = marks[at] else return true
-  not @can_split(marks, level, at)
+  slots = slots_of(entries)
+  :opening(level, _) = slots[at] else return true
+  not @can_split(slots, level, at)
     or every limit in limits_at(@file, level) { @has_room_in_limit(limit, level, entries, at) }
 }
 
@@ -124,20 +124,20 @@ internal spec fn Job.has_room_in_limit(
   require 0 <= at < entries.size
 
   most = most_units(@file, limit, level) else return false
-  end = group_end(marks_of(entries), level, at)
+  end = group_end(slots_of(entries), level, at)
   -most <= @shares(limit.measure, :level(level), entries)[at..end].sum() <= most
     and (limit.measure.field is none
       or -most <= @own_shares(limit.measure, entries)[at..end].sum() <= most)
 }
 
 // Whether a group at `level` could have been split, because it has more than one record.
-internal spec fn Job.can_split(self, marks: [Mark], level: Int, at: Int) -> Bool {
-  require 0 <= at < marks.size
+internal spec fn Job.can_split(self, slots: [Slot], level: Int, at: Int) -> Bool {
+  require 0 <= at < slots.size
 
   1 <= level < @record_level()
-    and @records_in(marks[group_start(marks, level, at)..group_end(marks, level, at)]) > 1
+    and @records_in(slots[group_start(slots, level, at)..group_end(slots, level, at)]) > 1
 }
 
-internal spec fn Job.records_in(self, marks: [Mark]) -> Int {
-  marks.count(mark => mark.opens(@record_level()))
+internal spec fn Job.records_in(self, slots: [Slot]) -> Int {
+  slots.count(slot => slot.opens(@record_level()))
 }

@@ -23,7 +23,7 @@ internal spec fn Job.shows_number(
 
   row = entries[at].row else return false
   :number(picture) = field.picture else return false
-  reach = @reach_at(layout, field, entries[at].mark)
+  reach = @reach_at(layout, field, entries[at].slot)
   has_places(details_in(@file, reach), measure_in(layout, field), picture.places)
     and number_in(columns(row.bytes, field), picture)
       == some(@number_at(layout, field, entries, at))
@@ -38,31 +38,31 @@ internal spec fn Job.number_at(
 ) -> Int {
   require 0 <= at < entries.size
 
-  mark = entries[at].mark
-  level = level_covered(@file, layout, field, @level_at(mark))
-  shares = @shares(measure_in(layout, field), @reach_at(layout, field, mark), entries)
-  number_due(field, shares, marks_of(entries), level, at, @file.blocks?.lines else 1)
+  slot = entries[at].slot
+  level = level_covered(@file, layout, field, @level_at(slot))
+  shares = @shares(measure_in(layout, field), @reach_at(layout, field, slot), entries)
+  number_due(field, shares, slots_of(entries), level, at, @file.blocks?.lines else 1)
 }
 
-internal spec fn Job.reach_at(self, layout: Layout, field: Field, mark: Mark) -> Reach {
-  reach_of(@file, layout, field, level_covered(@file, layout, field, @level_at(mark)))
+internal spec fn Job.reach_at(self, layout: Layout, field: Field, slot: Slot) -> Reach {
+  reach_of(@file, layout, field, level_covered(@file, layout, field, @level_at(slot)))
 }
 
 // What a computed field has to show at `at`, if it covers the groups at `level`.
 internal spec fn number_due(
   field: Field,
   shares: [Int],
-  marks: [Mark],
+  slots: [Slot],
   level: Int,
   at: Int,
   block_lines: Int,
 ) -> Int {
   opaque
 
-  if not 0 <= at < marks.size or shares.size != marks.size { return 0 }
-  start = group_start(marks, level, at)
+  if not 0 <= at < slots.size or shares.size != slots.size { return 0 }
+  start = group_start(slots, level, at)
   if field.source is :sequence(sequence) { return sequence.start - 1 + shares[start..at + 1].sum() }
-  sum = shares[start..group_end(marks, level, at)].sum()
+  sum = shares[start..group_end(slots, level, at)].sum()
   if field.source is :balance(balance) {
     return if balance.is_reversed { -sum } else { sum }
   }
@@ -113,11 +113,11 @@ internal spec fn Job.shares(self, measure: Measure, reach: Reach, entries: [Entr
 internal spec fn Job.share(self, measure: Measure, reach: Reach, entry: Entry) -> Int {
   opaque
 
-  as_group = Int(entry.mark is :opening(level, _) and counts_groups(@file, measure, level))
-  layout = @layout_at(entry.mark) else return as_group
+  as_group = Int(entry.slot is :opening(level, _) and counts_groups(@file, measure, level))
+  layout = @layout_at(entry.slot) else return as_group
   row = entry.row else return as_group
   if not reaches(@file, reach, layout) { return as_group }
-  as_group + line_share(measure, layout, entry.mark.is_detail(), row.bytes)
+  as_group + line_share(measure, layout, entry.slot.is_detail(), row.bytes)
 }
 
 internal spec fn counts_groups(file: FileLayout, measure: Measure, level: Int) -> Bool {
@@ -175,10 +175,10 @@ internal spec fn Job.is_within_limits(self, entries: [Entry]) -> Bool {
 
 internal spec fn Job.keeps_limit(self, limit: Limit, level: Size, entries: [Entry]) -> Bool {
   most = most_units(@file, limit, level) else return false
-  marks = marks_of(entries)
-  are_sums_within(-most, most, @shares(limit.measure, :level(level), entries), marks, level)
+  slots = slots_of(entries)
+  are_sums_within(-most, most, @shares(limit.measure, :level(level), entries), slots, level)
     and (limit.measure.field is none
-      or are_sums_within(-most, most, @own_shares(limit.measure, entries), marks, level))
+      or are_sums_within(-most, most, @own_shares(limit.measure, entries), slots, level))
 }
 
 // What the caller's own lines add to a total. Nothing that the writer adds can cancel these.
@@ -189,8 +189,8 @@ internal spec fn Job.own_shares(self, measure: Measure, entries: [Entry]) -> [In
 internal spec fn Job.own_share(self, measure: Measure, entry: Entry) -> Int {
   opaque
 
-  if entry.mark is not :detail(_, _) { return 0 }
-  layout = @layout_at(entry.mark) else return 0
+  if entry.slot is not :detail(_, _) { return 0 }
+  layout = @layout_at(entry.slot) else return 0
   row = entry.row else return 0
   line_share(measure, layout, true, row.bytes)
 }
@@ -200,11 +200,11 @@ internal spec fn are_sums_within(
   low: Int,
   high: Int,
   shares: [Int],
-  marks: [Mark],
+  slots: [Slot],
   level: Int,
 ) -> Bool {
-  shares.size == marks.size and every at, mark in marks {
-    not mark.opens(level) or low <= shares[at..group_end(marks, level, at)].sum() <= high
+  shares.size == slots.size and every at, slot in slots {
+    not slot.opens(level) or low <= shares[at..group_end(slots, level, at)].sum() <= high
   }
 }
 

@@ -8,21 +8,21 @@ internal spec fn Drafter.is_ready(self) -> Bool {
 // Whether the entries have all but their balancing lines and their computed fields.
 internal spec fn Drafter.can_balance(self, nested: [Entry]) -> Bool {
   @is_ready()
-    and @job.is_outline(marks_of(nested))
+    and @job.is_outline(slots_of(nested))
     and are_drafted(@job, nested)
     and every entry in nested {
-      @job.exists(entry.mark) and (entry.mark is not :balancing(_, _, _) or entry.row is none)
+      @job.exists(entry.slot) and (entry.slot is not :balancing(_, _, _) or entry.row is none)
     }
 }
 
 internal spec fn differ_in_balancing(before: [Entry], after: [Entry]) -> Bool {
-  marks_of(after) == marks_of(before)
+  slots_of(after) == slots_of(before)
     and after.size == before.size
-    and every at, entry in after { entry.mark is :balancing(_, _, _) or entry == before[at] }
+    and every at, entry in after { entry.slot is :balancing(_, _, _) or entry == before[at] }
 }
 
-internal spec fn Drafter.line_at(self, mark: Mark) -> Balancer? {
-  :balancing(level, _, index) = mark else return none
+internal spec fn Drafter.line_at(self, slot: Slot) -> Balancer? {
+  :balancing(level, _, index) = slot else return none
   (try @schema.balancing.get(level)).get(index)
 }
 
@@ -39,9 +39,9 @@ internal spec fn Drafter.row_for(self, line: Balancer, first_record: Size?, sum:
   (try @known_blank(line, first_record)).with_sum(line, sum)?.row
 }
 
-internal spec fn Drafter.row_at(self, mark: Mark, sum: Int) -> Row? {
-  :balancing(_, first_record, _) = mark else return none
-  @row_for(try @line_at(mark), first_record, sum)
+internal spec fn Drafter.row_at(self, slot: Slot, sum: Int) -> Row? {
+  :balancing(_, first_record, _) = slot else return none
+  @row_for(try @line_at(slot), first_record, sum)
 }
 
 // What the records add up to, for the balancing line at `at`.
@@ -49,10 +49,10 @@ internal spec fn Drafter.sum_at(self, nested: [Entry], at: Int) -> Int {
   opaque
 
   if not 0 <= at < nested.size { return 0 }
-  marks = marks_of(nested)
-  line = @line_at(marks[at]) else return 0
-  level = @job.level_at(marks[at])
-  line.amount.tally.weights(nested)[group_start(marks, level, at)..group_end(marks, level, at)]
+  slots = slots_of(nested)
+  line = @line_at(slots[at]) else return 0
+  level = @job.level_at(slots[at])
+  line.amount.tally.weights(nested)[group_start(slots, level, at)..group_end(slots, level, at)]
     .sum()
 }
 
@@ -90,13 +90,13 @@ spec fn is_with_amount(draft: Draft, blank: Draft, line: Balancer, amount: Int) 
 
 proof fn amount_reads_back(
   drafter: Drafter,
-  mark: Mark,
+  slot: Slot,
   line: Balancer,
   blank: Draft,
   draft: Draft,
   amount: Int,
 ) {
-  require drafter.is_ready(), drafter.job.exists(mark), identical(drafter.line_at(mark), some(line))
+  require drafter.is_ready(), drafter.job.exists(slot), identical(drafter.line_at(slot), some(line))
   require blank.row.layout == line.amount.layout,
     is_with_amount(draft, blank, line, amount),
     amount != 0
@@ -104,13 +104,13 @@ proof fn amount_reads_back(
   spec layout = drafter.job.file.listed()[line.amount.layout]
   spec field = line.amount.field
 
-  require mark is :balancing(_, first, _) and is_row_of_group(drafter.job, blank.row, layout, first)
+  require slot is :balancing(_, first, _) and is_row_of_group(drafter.job, blank.row, layout, first)
 
-  claim drafting.is_row_for(drafter.job, draft.row, mark)
+  claim drafting.is_row_for(drafter.job, draft.row, slot)
   claim units_in(field, columns(draft.row.bytes, field))
     == if fits_number(field, amount) { amount } else { 0 }
 
-  line_is_as_declared(drafter, mark, line)
+  line_is_as_declared(drafter, slot, line)
   prove layout.is_sound()
   prove every index, other in layout.fields {
     index == line.amount_index or columns(draft.row.bytes, other) == columns(blank.row.bytes, other)
@@ -119,9 +119,9 @@ proof fn amount_reads_back(
 
 // Whether an entry is right for the place `at` in these entries, if it's a balancing line.
 spec fn Drafter.is_done(self, entry: Entry, nested: [Entry], at: Int) -> Bool {
-  line = @line_at(entry.mark) else return true
+  line = @line_at(entry.slot) else return true
   sum = @sum_at(nested, at)
-  entry.row == @row_at(entry.mark, sum)
+  entry.row == @row_at(entry.slot, sum)
     and has_amount(entry, line.amount.field, amount_for(line, sum))
 }
 
@@ -129,50 +129,50 @@ spec fn Drafter.is_done(self, entry: Entry, nested: [Entry], at: Int) -> Bool {
 internal spec fn Drafter.do_amounts_fit(self, nested: [Entry], limit: Int) -> Bool {
   every at, entry in nested {
     at >= limit
-      or if @line_at(entry.mark) is some(line) { takes(line, @sum_at(nested, at)) } else { true }
+      or if @line_at(entry.slot) is some(line) { takes(line, @sum_at(nested, at)) } else { true }
   }
 }
 
 // Whether the entries have all but their other computed fields.
 internal spec fn Drafter.has_balanced(self, nested: [Entry]) -> Bool {
   @is_ready()
-    and @job.is_outline(marks_of(nested))
+    and @job.is_outline(slots_of(nested))
     and are_drafted(@job, nested)
-    and every at, entry in nested { @job.exists(entry.mark) and @is_done(entry, nested, at) }
+    and every at, entry in nested { @job.exists(entry.slot) and @is_done(entry, nested, at) }
 }
 
 // An amount covers its own group, and adds up a field of the caller's lines alone.
-internal proof fn line_is_as_declared(drafter: Drafter, mark: Mark, line: Balancer) {
-  require drafter.is_ready(), drafter.job.exists(mark), identical(drafter.line_at(mark), some(line))
+internal proof fn line_is_as_declared(drafter: Drafter, slot: Slot, line: Balancer) {
+  require drafter.is_ready(), drafter.job.exists(slot), identical(drafter.line_at(slot), some(line))
 
   spec file = drafter.job.file
   spec layout = file.listed()[line.amount.layout]
   spec measure = measure_in(layout, line.amount.field)
   spec reach = Reach.level(file.groups.size + 1)
 
-  claim line.is_for(layout, file) and drafter.job.layout_at(mark) == some(layout)
-  claim line.amount.level == drafter.job.level_at(mark)
+  claim line.is_for(layout, file) and drafter.job.layout_at(slot) == some(layout)
+  claim line.amount.level == drafter.job.level_at(slot)
   claim line.amount.tally.is_for(measure, reach, file)
   claim tallies.can_measure(details_in(file, reach), measure, line.amount.picture.places)
   claim line.amount.field.picture is :number(picture) and picture == line.amount.picture
 
-  prove file.has_at(drafter.job.level_at(mark), layout)
+  prove file.has_at(drafter.job.level_at(slot), layout)
   unfold line.amount.is_worked_out_from(layout, file)
 }
 
 // No amount takes in a balancing line.
 internal proof fn balancing_adds_nothing(
   drafter: Drafter,
-  mark: Mark,
+  slot: Slot,
   line: Balancer,
   entry: Entry,
 ) {
-  require drafter.is_ready(), drafter.job.exists(mark), identical(drafter.line_at(mark), some(line))
-  require is_drafted(drafter.job, entry), entry.mark is not :detail(_, _)
+  require drafter.is_ready(), drafter.job.exists(slot), identical(drafter.line_at(slot), some(line))
+  require is_drafted(drafter.job, entry), entry.slot is not :detail(_, _)
 
   claim line.amount.tally.weight(entry) == 0
 
-  line_is_as_declared(drafter, mark, line)
+  line_is_as_declared(drafter, slot, line)
 }
 
 proof fn sum_is_kept(drafter: Drafter, before: [Entry], after: [Entry], at: Int) {
@@ -183,11 +183,11 @@ proof fn sum_is_kept(drafter: Drafter, before: [Entry], after: [Entry], at: Int)
 
   claim drafter.sum_at(after, at) == drafter.sum_at(before, at)
 
-  mark = marks_of(before)[at]
-  if drafter.line_at(mark) is some(line) {
+  slot = slots_of(before)[at]
+  if drafter.line_at(slot) is some(line) {
     tally = line.amount.tally
     prove every index, entry in after { tally.weight(entry) == tally.weight(before[index]) } by {
-      if entry.mark is :balancing(_, _, _) { balancing_adds_nothing(drafter, mark, line, entry) }
+      if entry.slot is :balancing(_, _, _) { balancing_adds_nothing(drafter, slot, line, entry) }
     }
 
     prove tally.weights(after) == tally.weights(before)
@@ -204,7 +204,7 @@ proof fn all_are_done(drafter: Drafter, before: [Entry], after: [Entry]) {
   claim drafter.do_amounts_fit(after, after.size) == drafter.do_amounts_fit(before, before.size)
 
   prove every at in 0..after.size {
-    drafter.sum_at(after, at) == drafter.sum_at(before, at) and after[at].mark == before[at].mark
+    drafter.sum_at(after, at) == drafter.sum_at(before, at) and after[at].slot == before[at].slot
   } by {
     sum_is_kept(drafter, before, after, at)
   }
@@ -212,16 +212,16 @@ proof fn all_are_done(drafter: Drafter, before: [Entry], after: [Entry]) {
 
 proof fn amount_is_as_declared(drafter: Drafter, nested: [Entry], at: Int, line: Balancer) {
   require drafter.has_balanced(nested), 0 <= at < nested.size
-  require identical(drafter.line_at(nested[at].mark), some(line))
+  require identical(drafter.line_at(nested[at].slot), some(line))
 
   spec layout = drafter.job.file.listed()[line.amount.layout]
 
   claim line.is_for(layout, drafter.job.file)
-    and drafter.job.layout_at(nested[at].mark) == some(layout)
+    and drafter.job.layout_at(nested[at].slot) == some(layout)
   claim drafter.job.number_at(layout, line.amount.field, nested, at)
     == amount_for(line, drafter.sum_at(nested, at))
 
-  line_is_as_declared(drafter, nested[at].mark, line)
+  line_is_as_declared(drafter, nested[at].slot, line)
   tallies.weights_are_shares(
     drafter.job,
     line.amount.tally,
@@ -235,7 +235,7 @@ proof fn amount_is_as_declared(drafter: Drafter, nested: [Entry], at: Int, line:
 // Whether each amount that's written fits its field, as the declaration has it.
 internal spec fn amounts_fit(job: Job, nested: [Entry]) -> Bool {
   every at, entry in nested {
-    if entry.mark is :balancing(_, _, _) and job.layout_of(entry) is some(layout) {
+    if entry.slot is :balancing(_, _, _) and job.layout_of(entry) is some(layout) {
       every field in layout.fields {
         not is_amount(field) or fits_number(field, job.number_at(layout, field, nested, at))
       }
@@ -254,9 +254,9 @@ internal proof fn amounts_are_as_promised(drafter: Drafter, nested: [Entry]) {
   claim drafter.do_amounts_fit(nested, nested.size) == amounts_fit(job, nested)
 
   prove every at, entry in nested {
-    if entry.mark is :balancing(_, _, _) {
-      drafter.line_at(entry.mark) is some(line)
-        and job.layout_at(entry.mark) is some(layout)
+    if entry.slot is :balancing(_, _, _) {
+      drafter.line_at(entry.slot) is some(line)
+        and job.layout_at(entry.slot) is some(layout)
         and layout.fields.has(line.amount.field)
         and is_amount(line.amount.field)
         and (every field in layout.fields { not is_amount(field) or field == line.amount.field })
@@ -264,24 +264,24 @@ internal proof fn amounts_are_as_promised(drafter: Drafter, nested: [Entry]) {
           == amount_for(line, drafter.sum_at(nested, at))
     }
   } by {
-    if drafter.line_at(entry.mark) is some(line) {
+    if drafter.line_at(entry.slot) is some(line) {
       amount_is_as_declared(drafter, nested, at, line)
     }
   }
 }
 
 // Only a balancing line has an amount, and it reads no field that's filled in later.
-internal proof fn amount_is_on_its_line(job: Job, mark: Mark, layout: Layout, field: Field) {
-  require job.file.is_sound(), job.exists(mark), job.layout_at(mark) == some(layout)
+internal proof fn amount_is_on_its_line(job: Job, slot: Slot, layout: Layout, field: Field) {
+  require job.file.is_sound(), job.exists(slot), job.layout_at(slot) == some(layout)
   require layout.fields.has(field), is_amount(field)
 
-  spec details = details_in(job.file, job.reach_at(layout, field, mark))
+  spec details = details_in(job.file, job.reach_at(layout, field, slot))
 
-  claim mark is :balancing(_, _, _)
+  claim slot is :balancing(_, _, _)
   claim field.picture is :number(picture)
     and tallies.can_measure(details, measure_in(layout, field), picture.places)
 
-  level = job.level_at(mark)
+  level = job.level_at(slot)
   layouts.edges_are_listed(job.file, level)
   layouts.balancing_is_listed(job.file, level)
   prove job.file.listed().has(layout)
@@ -301,29 +301,29 @@ proof fn amount_is_kept(
     are_drafted(job, before),
     are_drafted(job, after)
   require 0 <= at < after.size,
-    job.exists(after[at].mark),
-    job.layout_at(after[at].mark) == some(layout)
+    job.exists(after[at].slot),
+    job.layout_at(after[at].slot) == some(layout)
   require layout.fields.has(field), is_amount(field)
 
-  spec mark = after[at].mark
+  spec slot = after[at].slot
   spec due = job.number_at(layout, field, before, at)
 
-  claim mark is :balancing(_, _, _) and before[at].mark == mark
+  claim slot is :balancing(_, _, _) and before[at].slot == slot
   claim job.number_at(layout, field, after, at) == due
   claim field.picture is :number(picture)
     and promises.has_places(
-      details_in(job.file, job.reach_at(layout, field, mark)),
+      details_in(job.file, job.reach_at(layout, field, slot)),
       measure_in(layout, field),
       picture.places,
     )
   claim has_amount(after[at], field, due) == has_amount(before[at], field, due)
 
-  amount_is_on_its_line(job, mark, layout, field)
+  amount_is_on_its_line(job, slot, layout, field)
 }
 
 // Filling in the other fields leaves the amounts as they were.
 internal proof fn amounts_are_kept(job: Job, before: [Entry], after: [Entry]) {
-  require job.file.is_sound(), job.is_outline(marks_of(before)), job.is_balanced(before)
+  require job.file.is_sound(), job.is_outline(slots_of(before)), job.is_balanced(before)
   require have_same_shares(job, before, after), are_drafted(job, before), are_drafted(job, after)
 
   claim job.is_balanced(after)
@@ -331,13 +331,13 @@ internal proof fn amounts_are_kept(job: Job, before: [Entry], after: [Entry]) {
     job.has_right_numbers(after)
   }
 
-  entries.outline_is_nested(job, marks_of(before), 0)
+  entries.outline_is_nested(job, slots_of(before), 0)
   prove every at, entry in after {
-    entry.mark == before[at].mark
-      and if job.layout_at(entry.mark) is some(layout) {
+    entry.slot == before[at].slot
+      and if job.layout_at(entry.slot) is some(layout) {
         every field in layout.fields {
           not is_amount(field)
-            or entry.mark is :balancing(_, _, _)
+            or entry.slot is :balancing(_, _, _)
               and has_amount(entry, field, job.number_at(layout, field, after, at))
               and (entry.row is none
                 or not amounts_fit(job, before)
@@ -347,10 +347,10 @@ internal proof fn amounts_are_kept(job: Job, before: [Entry], after: [Entry]) {
         true
       }
   } by {
-    if job.layout_at(entry.mark) is some(layout) {
+    if job.layout_at(entry.slot) is some(layout) {
       prove every field in layout.fields {
         if is_amount(field) {
-          entry.mark is :balancing(_, _, _)
+          entry.slot is :balancing(_, _, _)
             and has_amount(entry, field, job.number_at(layout, field, after, at))
             and (entry.row is none
               or not amounts_fit(job, before)

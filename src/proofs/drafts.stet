@@ -13,24 +13,24 @@ internal spec fn has_just(values: Values, given: [(Text, Value)]) -> Bool {
   every name: Text { values.get(name) == value_in(given, name) }
 }
 
-spec fn are_values_at(job: Job, values: Values, mark: Mark) -> Bool {
-  every name: Text { values.get(name) == job.value_at(mark, name) }
+spec fn are_values_at(job: Job, values: Values, slot: Slot) -> Bool {
+  every name: Text { values.get(name) == job.value_at(slot, name) }
 }
 
-internal spec fn is_row_for(job: Job, row: Row, mark: Mark) -> Bool {
-  layout = job.layout_at(mark) else return false
+internal spec fn is_row_for(job: Job, row: Row, slot: Slot) -> Bool {
+  layout = job.layout_at(slot) else return false
   job.file.listed().get(row.layout) == some(layout)
-    and (row.layout < job.file.listed_details().size) == mark.is_detail()
-    and is_place_of(row.place, mark)
-    and job.shows_values(mark, layout, row.bytes)
+    and (row.layout < job.file.listed_details().size) == slot.is_detail()
+    and is_place_of(row.place, slot)
+    and job.shows_values(slot, layout, row.bytes)
     and row.has_units_of(layout)
 }
 
 internal spec fn is_drafted(job: Job, entry: Entry) -> Bool {
   if entry.row is some(row) {
-    is_row_for(job, row, entry.mark)
+    is_row_for(job, row, entry.slot)
   } else {
-    job.layout_of(entry) is none and entry.mark is not :detail(_, _)
+    job.layout_of(entry) is none and entry.slot is not :detail(_, _)
   }
 }
 
@@ -40,21 +40,21 @@ internal spec fn are_drafted(job: Job, entries: [Entry]) -> Bool {
 
 // Whether an entry is a drafted detail, or else has no row yet.
 internal spec fn awaits_edge(job: Job, entry: Entry) -> Bool {
-  if entry.mark is :detail(_, _) { is_drafted(job, entry) } else { entry.row is none }
+  if entry.slot is :detail(_, _) { is_drafted(job, entry) } else { entry.row is none }
 }
 
 // Whether the row shows the values of the group that starts with this record.
 internal spec fn is_row_of_group(job: Job, row: Row, layout: Layout, first: Size?) -> Bool {
-  mark = Mark.closing(0, first)
-  is_place_of(row.place, mark)
-    and job.shows_values(mark, layout, row.bytes)
+  slot = Slot.closing(0, first)
+  is_place_of(row.place, slot)
+    and job.shows_values(slot, layout, row.bytes)
     and row.has_units_of(layout)
     and row.has_no_amount(layout)
 }
 
 spec fn begin_rows_of(job: Job, rows: [Row], record: Size) -> Bool {
   rows.size <= job.line_count(record)
-    and every line, row in rows { is_row_for(job, row, Mark.detail(record, line)) }
+    and every line, row in rows { is_row_for(job, row, Slot.detail(record, line)) }
 }
 
 internal spec fn are_rows_of(job: Job, rows: [Row], record: Size) -> Bool {

@@ -5,7 +5,7 @@ part of computing
 internal spec fn is_drafted_outline(job: Job, schema: Schema, nested: [Entry]) -> Bool {
   schema.is_faithful()
     and schema.declared == job.file
-    and job.is_outline(marks_of(nested))
+    and job.is_outline(slots_of(nested))
     and are_drafted(job, nested)
 }
 
@@ -45,7 +45,7 @@ internal spec fn due_at(at: Int, computed: Computed, block_lines: Int, drafted: 
   number_due(
     computed.field,
     computed.tally.weights(drafted),
-    marks_of(drafted),
+    slots_of(drafted),
     computed.level,
     at,
     block_lines,
@@ -61,7 +61,7 @@ spec fn is_filled_before(
   nested: [Entry],
 ) -> Bool {
   0 <= limit <= nested.size and nested.size == drafted.size and every at in 0..limit {
-    not drafted[at].mark.is_inside(computed.level)
+    not drafted[at].slot.is_inside(computed.level)
       or shows(nested[at], computed, due_at(at, computed, block_lines, drafted), [])
   }
 }
@@ -74,13 +74,13 @@ proof fn group_has_what_is_due(
   end: Int,
   at: Int,
 ) {
-  require entries.is_group(marks_of(drafted), computed.level, start, end), start <= at < end
+  require entries.is_group(slots_of(drafted), computed.level, start, end), start <= at < end
   require not is_amount(computed.field)
 
   claim number_in_group(computed, block_lines, drafted[start..end], at - start)
     == due_at(at, computed, block_lines, drafted)
 
-  entries.group_is_around_its_marks(marks_of(drafted), computed.level, start, end)
+  entries.group_is_around_its_slots(slots_of(drafted), computed.level, start, end)
 }
 
 proof fn group_is_filled(
@@ -93,9 +93,9 @@ proof fn group_is_filled(
   start: Int,
   end: Int,
 ) {
-  require entries.is_group(marks_of(drafted), computed.level, start, end),
+  require entries.is_group(slots_of(drafted), computed.level, start, end),
     not is_amount(computed.field)
-  require entries.has_no_group(marks_of(drafted), computed.level, done, start)
+  require entries.has_no_group(slots_of(drafted), computed.level, done, start)
   require is_filled_before(done, computed, block_lines, drafted, before)
   require after.size == before.size, after[..start] == before[..start]
   require every at, entry in after[start..end] {
@@ -132,7 +132,7 @@ spec fn is_step(job: Job, computed: Computed, before: [Entry], after: [Entry]) -
   job.file.is_sound()
     and computed.is_declared_in(job.file)
     and not is_amount(computed.field)
-    and job.is_outline(marks_of(before))
+    and job.is_outline(slots_of(before))
     and are_drafted(job, before)
     and are_drafted(job, after)
     and differ_only_in(computed, before, after)
@@ -173,7 +173,7 @@ proof fn filling_keeps_shares(
     tallies.can_measure(details_in(job.file, reach), measure, places)
 
   claim job.shares(measure, reach, after) == job.shares(measure, reach, before)
-    and marks_of(after) == marks_of(before)
+    and slots_of(after) == slots_of(before)
 
   prove every at, entry in after {
     job.share(measure, reach, entry) == job.share(measure, reach, before[at])
@@ -185,13 +185,13 @@ proof fn filling_keeps_shares(
 // On a line that has the field, the writer and the declaration agree on what's due.
 internal proof fn due_is_as_declared(job: Job, computed: Computed, nested: [Entry], at: Int) {
   require computed.is_declared_in(job.file), job.file.is_sound()
-  require job.is_outline(marks_of(nested)), are_drafted(job, nested)
+  require job.is_outline(slots_of(nested)), are_drafted(job, nested)
   require 0 <= at < nested.size, has_field(nested[at], computed)
 
   spec layout = job.file.listed()[computed.layout]
 
-  claim nested[at].mark.is_inside(computed.level)
-  claim job.reach_at(layout, computed.field, nested[at].mark)
+  claim nested[at].slot.is_inside(computed.level)
+  claim job.reach_at(layout, computed.field, nested[at].slot)
     == reach_of(job.file, layout, computed.field, computed.level)
   claim due_at(at, computed, job.file.blocks?.lines else 1, nested)
     == job.number_at(layout, computed.field, nested, at)

@@ -20,7 +20,7 @@ proof fn group_has_room(
   start: Int,
   end: Int,
 ) {
-  require entries.is_group(marks_of(nested), computed.level, start, end),
+  require entries.is_group(slots_of(nested), computed.level, start, end),
     has_room(computed, block_lines, nested)
   require not is_amount(computed.field)
 
@@ -35,7 +35,7 @@ proof fn group_has_room(
 
 // Whether every count and total comes out the same for both.
 internal spec fn have_same_shares(job: Job, before: [Entry], after: [Entry]) -> Bool {
-  marks_of(after) == marks_of(before)
+  slots_of(after) == slots_of(before)
     and (every at, entry in after { entry.row?.units == before[at].row?.units })
     and every measure: Measure {
       every reach: Reach {
@@ -67,7 +67,7 @@ proof fn filling_keeps_all_shares(job: Job, computed: Computed, before: [Entry],
 
 proof fn field_has_room(job: Job, computed: Computed, drafted: [Entry], nested: [Entry]) {
   require computed.is_declared_in(job.file), job.file.is_sound()
-  require job.is_outline(marks_of(nested)), are_drafted(job, nested)
+  require job.is_outline(slots_of(nested)), are_drafted(job, nested)
   require job.do_numbers_fit(drafted), have_same_shares(job, drafted, nested)
 
   claim has_room(computed, job.file.blocks?.lines else 1, nested)

@@ -2,22 +2,22 @@
 part of computing
 
 spec fn is_kept(ceiling: Ceiling, nested: [Entry]) -> Bool {
-  marks = marks_of(nested)
+  slots = slots_of(nested)
   every bound in ceiling.bounds() {
-    are_sums_within(bound.low, bound.high, bound.tally.weights(nested), marks, ceiling.bound.level)
+    are_sums_within(bound.low, bound.high, bound.tally.weights(nested), slots, ceiling.bound.level)
   }
 }
 
 // Whether the groups that open before `limit` keep it.
 spec fn is_kept_before(limit: Int, ceiling: Ceiling, nested: [Entry]) -> Bool {
   level = ceiling.bound.level
-  marks = marks_of(nested)
+  slots = slots_of(nested)
   every bound in ceiling.bounds() {
-    every at, mark in marks {
+    every at, slot in slots {
       at >= limit
-        or not mark.opens(level)
+        or not slot.opens(level)
         or bound.low
-          <= bound.tally.weights(nested)[at..group_end(marks, level, at)].sum()
+          <= bound.tally.weights(nested)[at..group_end(slots, level, at)].sum()
           <= bound.high
     }
   }
@@ -30,13 +30,13 @@ spec fn is_kept_by(ceiling: Ceiling, group: [Entry]) -> Bool {
 }
 
 proof fn one_more_is_checked(ceiling: Ceiling, nested: [Entry], done: Int, start: Int, end: Int) {
-  require entries.is_group(marks_of(nested), ceiling.bound.level, start, end)
-  require entries.has_no_group(marks_of(nested), ceiling.bound.level, done, start)
+  require entries.is_group(slots_of(nested), ceiling.bound.level, start, end)
+  require entries.has_no_group(slots_of(nested), ceiling.bound.level, done, start)
 
   claim is_kept_before(end, ceiling, nested)
     == (is_kept_before(done, ceiling, nested) and is_kept_by(ceiling, nested[start..end]))
 
-  entries.group_is_around_its_marks(marks_of(nested), ceiling.bound.level, start, end)
+  entries.group_is_around_its_slots(slots_of(nested), ceiling.bound.level, start, end)
 }
 
 // A ceiling's tallies add up what its limit measures, with the balancing lines and without.

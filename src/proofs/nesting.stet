@@ -1,8 +1,8 @@
 // The states that `nest` goes through on its way to an outline.
 part of entries
 
-// How many groups are open after this mark.
-internal spec fn Mark.depth_after(self, job: Job) -> Int {
+// How many groups are open after this slot.
+internal spec fn Slot.depth_after(self, job: Job) -> Int {
   match self {
     :opening(level, _) | :balancing(level, _, _) => level + 1
     :closing(level, _) => level
@@ -10,21 +10,21 @@ internal spec fn Mark.depth_after(self, job: Job) -> Int {
   }
 }
 
-// Whether the marks begin an outline, and `open` has the first records of the groups that are open.
-spec fn leaves_open(job: Job, marks: [Mark], open: [Size?]) -> Bool {
-  job.begins_outline(marks)
-    and marks.last() is some(last)
+// Whether the slots begin an outline, and `open` has the first records of the groups that are open.
+spec fn leaves_open(job: Job, slots: [Slot], open: [Size?]) -> Bool {
+  job.begins_outline(slots)
+    and slots.last() is some(last)
     and last.depth_after(job) == open.size
     and open.size <= job.record_level() + 1
     and every level, first in open {
-      first == promises.first_record(marks, level)
+      first == promises.first_record(slots, level)
         and if first is some(record) { level > 0 and record < job.records.size } else { level == 0 }
     }
 }
 
-spec fn can_close(job: Job, marks: [Mark], open: [Size?]) -> Bool {
-  last = marks.last() else return false
-  leaves_open(job, marks, open) and match last {
+spec fn can_close(job: Job, slots: [Slot], open: [Size?]) -> Bool {
+  last = slots.last() else return false
+  leaves_open(job, slots, open) and match last {
     :opening(level, first) => level == 0 and first is none
     :closing(_, _) => true
     :balancing(_, _, _) => false
@@ -33,30 +33,30 @@ spec fn can_close(job: Job, marks: [Mark], open: [Size?]) -> Bool {
 }
 
 // Whether the innermost open group has had its last record, and `done` of its balancing lines.
-spec fn is_winding_up(job: Job, marks: [Mark], open: [Size?], done: Int) -> Bool {
-  if done == 0 { return can_close(job, marks, open) }
-  leaves_open(job, marks, open)
-    and marks.last() is some(:balancing(_, _, index))
+spec fn is_winding_up(job: Job, slots: [Slot], open: [Size?], done: Int) -> Bool {
+  if done == 0 { return can_close(job, slots, open) }
+  leaves_open(job, slots, open)
+    and slots.last() is some(:balancing(_, _, index))
     and index + 1 == done
 }
 
-spec fn can_open(job: Job, marks: [Mark], open: [Size?], record: Int) -> Bool {
-  last = marks.last() else return false
-  leaves_open(job, marks, open) and record < job.records.size and match last {
+spec fn can_open(job: Job, slots: [Slot], open: [Size?], record: Int) -> Bool {
+  last = slots.last() else return false
+  leaves_open(job, slots, open) and record < job.records.size and match last {
     :opening(level, first) => if first is some(its) { its == record } else { level == 0 }
     :closing(level, _) => 1 <= level <= job.record_level()
     :balancing(_, _, _) | :detail(_, _) => false
   }
 }
 
-spec fn can_add(job: Job, marks: [Mark], open: [Size?], record: Int) -> Bool {
-  can_open(job, marks, open, record)
+spec fn can_add(job: Job, slots: [Slot], open: [Size?], record: Int) -> Bool {
+  can_open(job, slots, open, record)
     and open.size == job.record_level() + 1
     and has_keys_of_open(job, open, record)
 }
 
-spec fn is_between_turns(job: Job, marks: [Mark], open: [Size?], done: [Turn]) -> Bool {
-  can_close(job, marks, open)
+spec fn is_between_turns(job: Job, slots: [Slot], open: [Size?], done: [Turn]) -> Bool {
+  can_close(job, slots, open)
     and if done.last() is some(turn) {
       open.size == job.record_level() + 1 and has_keys_of_open(job, open, turn.record)
     } else {
@@ -70,10 +70,10 @@ spec fn has_keys_of_open(job: Job, open: [Size?], record: Int) -> Bool {
   }
 }
 
-spec fn has_lines_of(job: Job, marks: [Mark], done: [Turn]) -> Bool {
+spec fn has_lines_of(job: Job, slots: [Slot], done: [Turn]) -> Bool {
   every record in 0..job.records.size {
     every line in 0..job.line_count(record) {
-      times_written(marks, record, line) == turns_of(done, record)
+      times_written(slots, record, line) == turns_of(done, record)
     }
   }
 }
@@ -83,11 +83,11 @@ spec fn adds_edges(before: [Entry], after: [Entry]) -> Bool {
   before.is_prefix_of(after)
     and (every entry in after[before.size..] { entry.has_row_from([]) })
     and rows_in(after) == rows_in(before)
-    and adds_lines(marks_of(before), marks_of(after), 0, 0)
+    and adds_lines(slots_of(before), slots_of(after), 0, 0)
 }
 
 // Whether `after` has just the first `count` lines of one record more than `before` does.
-spec fn adds_lines(before: [Mark], after: [Mark], record: Int, count: Int) -> Bool {
+spec fn adds_lines(before: [Slot], after: [Slot], record: Int, count: Int) -> Bool {
   every other: Size {
     every line: Size {
       times_written(after, other, line)
@@ -98,9 +98,9 @@ spec fn adds_lines(before: [Mark], after: [Mark], record: Int, count: Int) -> Bo
 
 proof fn turn_adds_its_lines(
   job: Job,
-  before: [Mark],
-  opened: [Mark],
-  after: [Mark],
+  before: [Slot],
+  opened: [Slot],
+  after: [Slot],
   turns: [Turn],
   at: Int,
 ) {
@@ -111,10 +111,10 @@ proof fn turn_adds_its_lines(
   claim has_lines_of(job, after, turns[..at + 1])
 }
 
-// Whether the marks end with the first `done` lines of the record.
-spec fn is_within_record(job: Job, marks: [Mark], open: [Size?], record: Int, done: Int) -> Bool {
-  last = marks.last() else return false
-  leaves_open(job, marks, open)
+// Whether the slots end with the first `done` lines of the record.
+spec fn is_within_record(job: Job, slots: [Slot], open: [Size?], record: Int, done: Int) -> Bool {
+  last = slots.last() else return false
+  leaves_open(job, slots, open)
     and has_keys_of_open(job, open, record)
     and if done == 0 {
       last is :opening(level, some(first)) and level == job.record_level() and first == record
@@ -123,8 +123,8 @@ spec fn is_within_record(job: Job, marks: [Mark], open: [Size?], record: Int, do
     }
 }
 
-proof fn line_can_follow(job: Job, marks: [Mark], open: [Size?], record: Size, line: Size) {
-  require is_within_record(job, marks, open, record, line), line < job.line_count(record)
+proof fn line_can_follow(job: Job, slots: [Slot], open: [Size?], record: Size, line: Size) {
+  require is_within_record(job, slots, open, record, line), line < job.line_count(record)
 
-  claim is_within_record(job, marks + [Mark.detail(record, line)], open, record, line + 1)
+  claim is_within_record(job, slots + [Slot.detail(record, line)], open, record, line + 1)
 }

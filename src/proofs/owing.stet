@@ -126,15 +126,15 @@ spec fn Contents.change_from(self, level: Int, bound: Bound, turns: [Turn], turn
   @owed(bound.tally, first, turns + [turn]) - replaced
 }
 
-// What the mark adds as a balancing line, after these turns.
-internal spec fn Contents.owed_by(self, tally: Tally, mark: Mark, turns: [Turn]) -> Int {
-  :balancing(level, _, index) = mark else return 0
+// What the slot adds as a balancing line, after these turns.
+internal spec fn Contents.owed_by(self, tally: Tally, slot: Slot, turns: [Turn]) -> Int {
+  :balancing(level, _, index) = slot else return 0
   @owed_at(tally, level, turns).get(index) else 0
 }
 
-// What the balancing lines since the last record add, up to and including this mark.
-spec fn Contents.paid(self, tally: Tally, mark: Mark, turns: [Turn]) -> Int {
-  match mark {
+// What the balancing lines since the last record add, up to and including this slot.
+spec fn Contents.paid(self, tally: Tally, slot: Slot, turns: [Turn]) -> Int {
+  match slot {
     :closing(level, _) => @owed(tally, level, turns)
     :balancing(level, _, index) => {
       owed = @owed_at(tally, level, turns)
@@ -155,13 +155,13 @@ internal spec fn Contents.are_for(self, job: Job) -> Bool {
 internal spec fn Contents.add_to(
   self,
   bound: Bound,
-  marks: [Mark],
+  slots: [Slot],
   plain: [Int],
   weights: [Int],
 ) -> Bool {
-  weights.size == marks.size and plain.size == marks.size and every at, mark in marks {
-    not mark.is_inside(bound.level)
-      or weights[at] == plain[at] + @owed_by(bound.tally, mark, turns_in(marks[..at + 1]))
+  weights.size == slots.size and plain.size == slots.size and every at, slot in slots {
+    not slot.is_inside(bound.level)
+      or weights[at] == plain[at] + @owed_by(bound.tally, slot, turns_in(slots[..at + 1]))
   }
 }
 
@@ -169,18 +169,18 @@ proof fn next_is_paid(
   job: Job,
   contents: Contents,
   bound: Bound,
-  mark: Mark,
-  next: Mark,
+  slot: Slot,
+  next: Slot,
   turns: [Turn],
 ) {
-  require contents.are_for(job), job.exists(mark), job.exists(next), job.may_follow(mark, next)
+  require contents.are_for(job), job.exists(slot), job.exists(next), job.may_follow(slot, next)
   require bound.level >= 1, next.is_inside(bound.level), not next.opens(bound.level)
 
-  spec later = turns_after(turns, mark, next)
+  spec later = turns_after(turns, slot, next)
 
   claim contents.settled(bound, later) + contents.paid(bound.tally, next, later)
     == contents.settled(bound, turns)
-      + contents.paid(bound.tally, mark, turns)
+      + contents.paid(bound.tally, slot, turns)
       + contents.owed_by(bound.tally, next, later)
 }
 
@@ -188,75 +188,75 @@ proof fn lines_are_in_step(
   job: Job,
   contents: Contents,
   costs: Costs,
-  marks: [Mark],
+  slots: [Slot],
   plain: [Int],
   weights: [Int],
   at: Int,
 ) {
-  require job.begins_outline(marks), costs.are_for(job, marks, plain), contents.are_for(job)
-  require contents.add_to(costs.bound, marks, plain, weights)
-  require 0 <= at < marks.size, marks[at].is_inside(costs.bound.level)
+  require job.begins_outline(slots), costs.are_for(job, slots, plain), contents.are_for(job)
+  require contents.add_to(costs.bound, slots, plain, weights)
+  require 0 <= at < slots.size, slots[at].is_inside(costs.bound.level)
   decreases at
 
-  spec start = group_start(marks, costs.bound.level, at)
-  spec turns = turns_in(marks[..at + 1])
+  spec start = group_start(slots, costs.bound.level, at)
+  spec turns = turns_in(slots[..at + 1])
 
   claim weights[start..at + 1].sum()
     == plain[start..at + 1].sum()
       + contents.settled(costs.bound, turns)
-      + contents.paid(costs.bound.tally, marks[at], turns)
+      + contents.paid(costs.bound.tally, slots[at], turns)
 
-  entries.marks_follow(job, marks, at)
-  if marks[at].opens(costs.bound.level) {
-    sums_are_in_step(job, costs, marks, plain, at)
+  entries.slots_follow(job, slots, at)
+  if slots[at].opens(costs.bound.level) {
+    sums_are_in_step(job, costs, slots, plain, at)
   } else {
-    entries.marks_follow(job, marks, at - 1)
-    lines_are_in_step(job, contents, costs, marks, plain, weights, at - 1)
-    next_is_paid(job, contents, costs.bound, marks[at - 1], marks[at], turns_in(marks[..at]))
+    entries.slots_follow(job, slots, at - 1)
+    lines_are_in_step(job, contents, costs, slots, plain, weights, at - 1)
+    next_is_paid(job, contents, costs.bound, slots[at - 1], slots[at], turns_in(slots[..at]))
   }
 }
 
-// The marks and the turns agree on each open group's first record.
-proof fn firsts_are_in_step(job: Job, marks: [Mark], level: Int) {
-  require job.begins_outline(marks), level >= 1
-  decreases marks.size
+// The slots and the turns agree on each open group's first record.
+proof fn firsts_are_in_step(job: Job, slots: [Slot], level: Int) {
+  require job.begins_outline(slots), level >= 1
+  decreases slots.size
 
-  claim if marks.last() is some(:opening(opened, some(record))) {
-    turns_in(marks).last() is some(turn) and turn.record == record and turn.opens <= opened
+  claim if slots.last() is some(:opening(opened, some(record))) {
+    turns_in(slots).last() is some(turn) and turn.record == record and turn.opens <= opened
   }
 
-  claim if marks.last() is some(last) and level < last.depth_after(job) {
-    promises.first_record(marks, level) == first_after(turns_in(marks), level)
+  claim if slots.last() is some(last) and level < last.depth_after(job) {
+    promises.first_record(slots, level) == first_after(turns_in(slots), level)
   }
 
-  if marks.size > 0 { firsts_are_in_step(job, marks[..marks.size - 1], level) }
+  if slots.size > 0 { firsts_are_in_step(job, slots[..slots.size - 1], level) }
 }
 
-proof fn line_has_its_first(job: Job, marks: [Mark], at: Int) {
-  require job.begins_outline(marks), 0 <= at < marks.size
-  decreases marks.size
+proof fn line_has_its_first(job: Job, slots: [Slot], at: Int) {
+  require job.begins_outline(slots), 0 <= at < slots.size
+  decreases slots.size
 
-  claim if marks[at] is :balancing(level, first, _) and level >= 1 {
-    first == first_after(turns_in(marks[..at + 1]), level)
+  claim if slots[at] is :balancing(level, first, _) and level >= 1 {
+    first == first_after(turns_in(slots[..at + 1]), level)
   }
 
-  if at + 1 < marks.size {
-    line_has_its_first(job, marks[..marks.size - 1], at)
-  } else if marks[at] is :balancing(level, _, _) and level >= 1 {
-    firsts_are_in_step(job, marks, level)
+  if at + 1 < slots.size {
+    line_has_its_first(job, slots[..slots.size - 1], at)
+  } else if slots[at] is :balancing(level, _, _) and level >= 1 {
+    firsts_are_in_step(job, slots, level)
   }
 }
 
 // No record comes between a balancing line and the end of its group.
-proof fn group_has_no_more(job: Job, marks: [Mark], level: Int, at: Int) {
-  require job.begins_outline(marks), 0 <= at < marks.size
-  require marks[at].closes(level) or marks[at] is :balancing(its, _, _) and its == level
-  decreases marks.size - at
+proof fn group_has_no_more(job: Job, slots: [Slot], level: Int, at: Int) {
+  require job.begins_outline(slots), 0 <= at < slots.size
+  require slots[at].closes(level) or slots[at] is :balancing(its, _, _) and its == level
+  decreases slots.size - at
 
-  claim every later in at..group_end(marks, level, at) { marks[later] is not :detail(_, _) }
+  claim every later in at..group_end(slots, level, at) { slots[later] is not :detail(_, _) }
 
-  if at + 1 < marks.size and not marks[at].closes(level) {
-    group_has_no_more(job, marks, level, at + 1)
+  if at + 1 < slots.size and not slots[at].closes(level) {
+    group_has_no_more(job, slots, level, at + 1)
   }
 }
 
@@ -267,19 +267,19 @@ internal spec fn Contents.fill(self, nested: [Entry]) -> Bool {
     and @details.size == job.records.size
     and (every record, rows in @details { rows.size == job.line_count(record) })
     and every entry in nested {
-      entry.mark is not :detail(_, _) or entry.has_row_from(@details)
+      entry.slot is not :detail(_, _) or entry.has_row_from(@details)
     }
 }
 
 proof fn sum_is_in_step(contents: Contents, nested: [Entry], at: Int, line: Balancer, level: Size) {
   require contents.fill(nested), 0 <= at < nested.size, level >= 1
-  require identical(contents.drafter.line_at(nested[at].mark), some(line)),
-    contents.drafter.job.level_at(nested[at].mark) == level
+  require identical(contents.drafter.line_at(nested[at].slot), some(line)),
+    contents.drafter.job.level_at(nested[at].slot) == level
 
-  spec marks = marks_of(nested)
+  spec slots = slots_of(nested)
 
   claim contents.drafter.sum_at(nested, at)
-    == amount_bound(line, level).open_sum(turns_in(marks[..at + 1]), contents.details)
+    == amount_bound(line, level).open_sum(turns_in(slots[..at + 1]), contents.details)
 
   job = contents.drafter.job
   tally = line.amount.tally
@@ -291,32 +291,32 @@ proof fn sum_is_in_step(contents: Contents, nested: [Entry], at: Int, line: Bala
     details: contents.details,
   }
 
-  prove every entry in nested { tally.weight(entry) == costs.of(entry.mark) } by {
-    if entry.mark is not :detail(_, _) {
-      balancing.balancing_adds_nothing(contents.drafter, marks[at], line, entry)
+  prove every entry in nested { tally.weight(entry) == costs.of(entry.slot) } by {
+    if entry.slot is not :detail(_, _) {
+      balancing.balancing_adds_nothing(contents.drafter, slots[at], line, entry)
     }
   }
 
-  sums_are_in_step(job, costs, marks, weights, at)
-  group_has_no_more(job, marks, level, at)
-  start = group_start(marks, level, at)
-  end = group_end(marks, level, at)
+  sums_are_in_step(job, costs, slots, weights, at)
+  group_has_no_more(job, slots, level, at)
+  start = group_start(slots, level, at)
+  end = group_end(slots, level, at)
   prove weights[start..at + 1].sum()
-    == costs.bound.open_sum(turns_in(marks[..at + 1]), contents.details)
+    == costs.bound.open_sum(turns_in(slots[..at + 1]), contents.details)
   prove weights[at + 1..end].sum() == 0
 }
 
 // A group's balancing line adds just what was owed for it.
 internal proof fn line_is_owed(contents: Contents, tally: Tally, nested: [Entry], at: Int) {
   require contents.fill(nested), 0 <= at < nested.size
-  require nested[at].mark is :balancing(_, _, _), nested[at].mark.is_inside(1)
+  require nested[at].slot is :balancing(_, _, _), nested[at].slot.is_inside(1)
 
-  spec marks = marks_of(nested)
+  spec slots = slots_of(nested)
 
-  claim tally.weight(nested[at]) == contents.owed_by(tally, marks[at], turns_in(marks[..at + 1]))
+  claim tally.weight(nested[at]) == contents.owed_by(tally, slots[at], turns_in(slots[..at + 1]))
 
-  line_has_its_first(contents.drafter.job, marks, at)
-  if marks[at] is :balancing(level, _, _) and contents.drafter.line_at(marks[at]) is some(line) {
+  line_has_its_first(contents.drafter.job, slots, at)
+  if slots[at] is :balancing(level, _, _) and contents.drafter.line_at(slots[at]) is some(line) {
     sum_is_in_step(contents, nested, at, line, level)
   }
 }

@@ -3,7 +3,7 @@ part of writing
 
 // Whether `nested` is an outline of these contents, which were split by the schema's bounds.
 spec fn is_split(job: Job, schema: Schema, contents: Contents, nested: [Entry]) -> Bool {
-  turns = turns_in(marks_of(nested))
+  turns = turns_in(slots_of(nested))
   computing.is_drafted_outline(job, schema, nested)
     and contents.drafter.job == job
     and identical(contents.drafter.schema, schema)
@@ -33,15 +33,15 @@ proof fn weight_is_cost(
   require schema.is_faithful(),
     schema.declared == job.file,
     bound.tally.is_for(measure, reach, job.file)
-  require job.exists(entry.mark), drafting.is_drafted(job, entry)
-  require entry.mark is not :detail(_, _) or entry.has_row_from(details)
-  require entry.mark is not :balancing(_, _, _)
+  require job.exists(entry.slot), drafting.is_drafted(job, entry)
+  require entry.slot is not :detail(_, _) or entry.has_row_from(details)
+  require entry.slot is not :balancing(_, _, _)
 
-  claim bound.tally.weight(entry) == costs_of(bound, schema, details).of(entry.mark) by {
-    cases entry.mark
+  claim bound.tally.weight(entry) == costs_of(bound, schema, details).of(entry.slot) by {
+    cases entry.slot
   }
 
-  if entry.mark is not :detail(_, _) and entry.row is some(row) {
+  if entry.slot is not :detail(_, _) and entry.row is some(row) {
     tallies.edges_are_plain(bound.tally, measure, reach, job.file, row)
   }
 }
@@ -61,25 +61,25 @@ proof fn merged_bound_holds(
   require bound.tally.is_for(measure, reach, job.file),
     are_overheads(bound.overheads, bound.tally, schema.levels)
 
-  claim bound.holds_in(job, marks_of(nested), bound.tally.weights(nested))
+  claim bound.holds_in(job, slots_of(nested), bound.tally.weights(nested))
 
   costs = costs_of(bound, schema, contents.details)
-  marks = marks_of(nested)
-  plain = marks.map(mark => costs.of(mark))
+  slots = slots_of(nested)
+  plain = slots.map(slot => costs.of(slot))
   weights = bound.tally.weights(nested)
   prove every at, entry in nested {
-    if entry.mark.is_inside(bound.level) {
-      weights[at] == plain[at] + contents.owed_by(bound.tally, marks[at], turns_in(marks[..at + 1]))
+    if entry.slot.is_inside(bound.level) {
+      weights[at] == plain[at] + contents.owed_by(bound.tally, slots[at], turns_in(slots[..at + 1]))
     }
   } by {
-    if entry.mark is :balancing(_, _, _) {
+    if entry.slot is :balancing(_, _, _) {
       batching.line_is_owed(contents, bound.tally, nested, at)
     } else {
       weight_is_cost(job, schema, bound, measure, reach, contents.details, entry)
     }
   }
 
-  batching.groups_are_in_range(job, contents, costs, marks, plain, weights)
+  batching.groups_are_in_range(job, contents, costs, slots, plain, weights)
 }
 
 proof fn bound_holds(
@@ -97,7 +97,7 @@ proof fn bound_holds(
   require bound.tally.is_for(measure, reach, job.file),
     are_overheads(bound.overheads, bound.tally, schema.levels)
 
-  claim bound.holds_in(job, marks_of(nested), bound.tally.weights(nested))
+  claim bound.holds_in(job, slots_of(nested), bound.tally.weights(nested))
 
   if schema.bounds.first_where(it => it.implies(bound)) is some(tighter) {
     tallies.equal_tallies_agree(tighter.tally, bound.tally, measure, reach, job.file, nested)
@@ -117,8 +117,8 @@ proof fn limit_has_room(
   require is_split(job, schema, contents, nested),
     (any it in schema.ceilings { identical(it, ceiling) }),
     ceiling.is_for(limit, job.file)
-  require 0 <= at < nested.size, nested[at].mark.opens(ceiling.bound.level)
-  require job.can_split(marks_of(nested), ceiling.bound.level, at)
+  require 0 <= at < nested.size, nested[at].slot.opens(ceiling.bound.level)
+  require job.can_split(slots_of(nested), ceiling.bound.level, at)
 
   claim job.has_room_in_limit(limit, ceiling.bound.level, nested, at)
 
@@ -128,7 +128,7 @@ proof fn limit_has_room(
     bound_holds(job, schema, own, limit.measure, :level(job.file.groups.size + 1), contents, nested)
   }
 
-  prove marks_of(nested)[at].opens(level) and group_start(marks_of(nested), level, at) == at
+  prove slots_of(nested)[at].opens(level) and group_start(slots_of(nested), level, at) == at
   computing.ceiling_has_its_shares(job, ceiling, limit, nested)
 }
 
@@ -156,7 +156,7 @@ proof fn field_has_room(
   require bound.is_among(schema.unmerged), computed.has_bound(bound, schema.levels)
   require computed.field.source is :summary(_) | :sequence(_) | :balance(_)
   require 0 <= at < nested.size, computing.has_field(nested[at], computed)
-  require job.can_split(marks_of(nested), computed.level, at)
+  require job.can_split(slots_of(nested), computed.level, at)
 
   spec layout = job.file.listed()[computed.layout]
 
@@ -165,12 +165,12 @@ proof fn field_has_room(
     job.number_at(layout, computed.field, nested, at),
   )
 
-  marks = marks_of(nested)
+  slots = slots_of(nested)
   weights = computed.tally.weights(nested)
   reach = promises.reach_of(job.file, layout, computed.field, computed.level)
   block_lines = job.file.blocks?.lines else 1
-  start = group_start(marks, computed.level, at)
-  end = group_end(marks, computed.level, at)
+  start = group_start(slots, computed.level, at)
+  end = group_end(slots, computed.level, at)
   computing.due_is_as_declared(job, computed, nested, at)
   bound_holds(job, schema, bound, measure_in(layout, computed.field), reach, contents, nested)
   prove bound.low <= weights[start..end].sum() <= bound.high
@@ -198,19 +198,19 @@ proof fn computed_has_room(
 ) {
   require is_split(job, schema, contents, nested), 0 <= at < nested.size
   require computed.is_declared_in(job.file), computed.is_bounded(schema.unmerged, schema.levels)
-  require job.layout_at(nested[at].mark) == some(layout), computing.has_field(nested[at], computed)
+  require job.layout_at(nested[at].slot) == some(layout), computing.has_field(nested[at], computed)
 
   spec level =
-    promises.level_covered(job.file, layout, computed.field, job.level_at(nested[at].mark))
+    promises.level_covered(job.file, layout, computed.field, job.level_at(nested[at].slot))
 
-  require job.can_split(marks_of(nested), level, at)
+  require job.can_split(slots_of(nested), level, at)
 
   claim not promises.calls_for_split(
     computed.field,
     job.number_at(layout, computed.field, nested, at),
   )
 
-  prove job.file.has_at(job.level_at(nested[at].mark), layout)
+  prove job.file.has_at(job.level_at(nested[at].slot), layout)
   prove computed.level == level
   if computed.field.source is not :hash(_)
       and schema.unmerged.first_where(it => computed.has_bound(it, schema.levels)) is some(bound) {
@@ -232,19 +232,19 @@ proof fn line_has_room(
     layout.fields.has(field),
     not promises.is_given(field)
   require job.can_split(
-    marks_of(nested),
-    promises.level_covered(job.file, layout, field, job.level_at(nested[at].mark)),
+    slots_of(nested),
+    promises.level_covered(job.file, layout, field, job.level_at(nested[at].slot)),
     at,
   )
 
   claim not promises.calls_for_split(field, job.number_at(layout, field, nested, at))
 
-  entries.marks_follow(job, marks_of(nested), at)
+  entries.slots_follow(job, slots_of(nested), at)
   if promises.is_amount(field) {
-    balancing.amount_is_on_its_line(job, nested[at].mark, layout, field)
-    prove contents.drafter.line_at(nested[at].mark) is not none
-    if contents.drafter.line_at(nested[at].mark) is some(line) {
-      balancing.line_is_as_declared(contents.drafter, nested[at].mark, line)
+    balancing.amount_is_on_its_line(job, nested[at].slot, layout, field)
+    prove contents.drafter.line_at(nested[at].slot) is not none
+    if contents.drafter.line_at(nested[at].slot) is some(line) {
+      balancing.line_is_as_declared(contents.drafter, nested[at].slot, line)
       prove line.amount.field == field
       computed_has_room(job, schema, line.amount, contents, nested, at, layout)
     }
@@ -270,8 +270,8 @@ proof fn splits_are_in_time(job: Job, schema: Schema, contents: Contents, nested
       prove every field in layout.fields {
         if not promises.is_given(field)
             and job.can_split(
-              marks_of(nested),
-              promises.level_covered(job.file, layout, field, job.level_at(nested[at].mark)),
+              slots_of(nested),
+              promises.level_covered(job.file, layout, field, job.level_at(nested[at].slot)),
               at,
             ) {
           not promises.calls_for_split(field, job.number_at(layout, field, nested, at))
@@ -283,7 +283,7 @@ proof fn splits_are_in_time(job: Job, schema: Schema, contents: Contents, nested
   }
 
   prove every at in 0..nested.size { job.has_room_in_limits(nested, at) } by {
-    if nested[at].mark is :opening(level, _) and job.can_split(marks_of(nested), level, at) {
+    if nested[at].slot is :opening(level, _) and job.can_split(slots_of(nested), level, at) {
       prove every limit in promises.limits_at(job.file, level) {
         job.has_room_in_limit(limit, level, nested, at)
       } by {

@@ -5,8 +5,8 @@ part of batching
 // go by level.
 internal spec data Costs { bound: Bound, openings: [Int], closings: [Int], details: [List<Row>] }
 
-internal spec fn Costs.of(self, mark: Mark) -> Int {
-  match mark {
+internal spec fn Costs.of(self, slot: Slot) -> Int {
+  match slot {
     :opening(level, _) => @openings.get(level) else 0
     :closing(level, _) => @closings.get(level) else 0
     :balancing(_, _, _) => 0
@@ -27,16 +27,16 @@ spec fn Costs.to_close(self, depth: Int) -> Int {
   if depth <= @bound.level { 0 } else { @to_close(depth - 1) + (@closings.get(depth - 1) else 0) }
 }
 
-// What the bound's group would still get after this mark, if it took no more records.
-spec fn Costs.to_come(self, job: Job, mark: Mark) -> Int {
-  @to_close(mark.depth_after(job)) + match mark {
+// What the bound's group would still get after this slot, if it took no more records.
+spec fn Costs.to_come(self, job: Job, slot: Slot) -> Int {
+  @to_close(slot.depth_after(job)) + match slot {
     :opening(level, some(record)) => @bound.overhead(level + 1) + @of_lines(record, 0)
     :detail(record, line) => @of_lines(record, line + 1)
     :opening(_, none) | :closing(_, _) | :balancing(_, _, _) => 0
   }
 }
 
-internal spec fn Costs.are_for(self, job: Job, marks: [Mark], weights: [Int]) -> Bool {
+internal spec fn Costs.are_for(self, job: Job, slots: [Slot], weights: [Int]) -> Bool {
   1 <= @bound.level < job.record_level()
     and @bound.overhead(job.record_level() + 1) == 0
     and (every level in 0..job.record_level() + 1 {
@@ -47,66 +47,66 @@ internal spec fn Costs.are_for(self, job: Job, marks: [Mark], weights: [Int]) ->
     })
     and @details.size == job.records.size
     and (every record, rows in @details { rows.size == job.line_count(record) })
-    and weights.size == marks.size
-    and every at, mark in marks { weights[at] == @of(mark) }
+    and weights.size == slots.size
+    and every at, slot in slots { weights[at] == @of(slot) }
 }
 
-// Whether `sum` and `records` are what the bound's group has up to `mark`, after these turns.
+// Whether `sum` and `records` are what the bound's group has up to `slot`, after these turns.
 spec fn Costs.are_in_step(
   self,
   job: Job,
-  mark: Mark,
+  slot: Slot,
   turns: [Turn],
   sum: Int,
   records: Int,
 ) -> Bool {
-  turn = turns.last() else return not mark.is_inside(1)
-  is_opening_record = mark is :opening(level, _) and level < job.record_level()
-  (if mark is :opening(level, some(record)) {
+  turn = turns.last() else return not slot.is_inside(1)
+  is_opening_record = slot is :opening(level, _) and level < job.record_level()
+  (if slot is :opening(level, some(record)) {
     turn.record == record and turn.opens <= level
   } else {
     true
   })
-    and (not mark.is_inside(@bound.level)
-      or sum + @to_come(job, mark) == @bound.open_sum(turns, @details)
+    and (not slot.is_inside(@bound.level)
+      or sum + @to_come(job, slot) == @bound.open_sum(turns, @details)
         and (turn.opens > @bound.level or records == Int(not is_opening_record)))
 }
 
-proof fn sums_are_in_step(job: Job, costs: Costs, marks: [Mark], weights: [Int], at: Int) {
-  require job.begins_outline(marks), costs.are_for(job, marks, weights), 0 <= at < marks.size
+proof fn sums_are_in_step(job: Job, costs: Costs, slots: [Slot], weights: [Int], at: Int) {
+  require job.begins_outline(slots), costs.are_for(job, slots, weights), 0 <= at < slots.size
   decreases at
 
-  spec start = group_start(marks, costs.bound.level, at)
+  spec start = group_start(slots, costs.bound.level, at)
 
   claim costs.are_in_step(
     job,
-    marks[at],
-    turns_in(marks[..at + 1]),
+    slots[at],
+    turns_in(slots[..at + 1]),
     weights[start..at + 1].sum(),
-    job.records_in(marks[start..at + 1]),
+    job.records_in(slots[start..at + 1]),
   )
 
-  entries.marks_follow(job, marks, at)
+  entries.slots_follow(job, slots, at)
   if at > 0 {
-    entries.marks_follow(job, marks, at - 1)
-    sums_are_in_step(job, costs, marks, weights, at - 1)
-    earlier = group_start(marks, costs.bound.level, at - 1)
+    entries.slots_follow(job, slots, at - 1)
+    sums_are_in_step(job, costs, slots, weights, at - 1)
+    earlier = group_start(slots, costs.bound.level, at - 1)
     next_is_in_step(
       job,
       costs,
-      marks,
+      slots,
       weights,
-      marks[at - 1],
-      marks[at],
-      turns_in(marks[..at]),
+      slots[at - 1],
+      slots[at],
+      turns_in(slots[..at]),
       weights[earlier..at].sum(),
-      job.records_in(marks[earlier..at]),
+      job.records_in(slots[earlier..at]),
     )
   }
 }
 
-spec fn turns_after(turns: [Turn], mark: Mark, next: Mark) -> [Turn] {
-  if next is :opening(level, some(record)) and mark is not :opening(_, some(_)) {
+spec fn turns_after(turns: [Turn], slot: Slot, next: Slot) -> [Turn] {
+  if next is :opening(level, some(record)) and slot is not :opening(_, some(_)) {
     turns + [Turn { record, opens: level }]
   } else {
     turns
@@ -116,38 +116,38 @@ spec fn turns_after(turns: [Turn], mark: Mark, next: Mark) -> [Turn] {
 proof fn next_is_in_step(
   job: Job,
   costs: Costs,
-  marks: [Mark],
+  slots: [Slot],
   weights: [Int],
-  mark: Mark,
-  next: Mark,
+  slot: Slot,
+  next: Slot,
   turns: [Turn],
   sum: Int,
   records: Int,
 ) {
-  require costs.are_for(job, marks, weights),
-    job.exists(mark),
+  require costs.are_for(job, slots, weights),
+    job.exists(slot),
     job.exists(next),
-    job.may_follow(mark, next)
-  require costs.are_in_step(job, mark, turns, sum, records)
+    job.may_follow(slot, next)
+  require costs.are_in_step(job, slot, turns, sum, records)
 
   spec is_new = next.opens(costs.bound.level)
 
   claim costs.are_in_step(
     job,
     next,
-    turns_after(turns, mark, next),
+    turns_after(turns, slot, next),
     costs.of(next) + if is_new { 0 } else { sum },
     Int(next.opens(job.record_level())) + if is_new { 0 } else { records },
   )
 }
 
 // Whether each group that has more than one record is in the bound's range.
-internal spec fn Bound.holds_in(self, job: Job, marks: [Mark], weights: [Int]) -> Bool {
-  weights.size == marks.size and every at, mark in marks {
-    not mark.is_inside(@level)
-      or not job.can_split(marks, @level, at)
+internal spec fn Bound.holds_in(self, job: Job, slots: [Slot], weights: [Int]) -> Bool {
+  weights.size == slots.size and every at, slot in slots {
+    not slot.is_inside(@level)
+      or not job.can_split(slots, @level, at)
       or @low
-        <= weights[group_start(marks, @level, at)..group_end(marks, @level, at)].sum()
+        <= weights[group_start(slots, @level, at)..group_end(slots, @level, at)].sum()
         <= @high
   }
 }
@@ -156,33 +156,33 @@ internal proof fn groups_are_in_range(
   job: Job,
   contents: Contents,
   costs: Costs,
-  marks: [Mark],
+  slots: [Slot],
   plain: [Int],
   weights: [Int],
 ) {
-  require job.is_outline(marks), costs.are_for(job, marks, plain), costs.details == contents.details
-  require contents.are_for(job), contents.add_to(costs.bound, marks, plain, weights)
-  require every at in 0..turns_in(marks).size {
-    costs.bound.holds_after(turns_in(marks)[..at + 1], contents)
+  require job.is_outline(slots), costs.are_for(job, slots, plain), costs.details == contents.details
+  require contents.are_for(job), contents.add_to(costs.bound, slots, plain, weights)
+  require every at in 0..turns_in(slots).size {
+    costs.bound.holds_after(turns_in(slots)[..at + 1], contents)
   }
 
-  claim costs.bound.holds_in(job, marks, weights)
+  claim costs.bound.holds_in(job, slots, weights)
 
-  prove every at, mark in marks {
-    if mark.is_inside(costs.bound.level) and job.can_split(marks, costs.bound.level, at) {
+  prove every at, slot in slots {
+    if slot.is_inside(costs.bound.level) and job.can_split(slots, costs.bound.level, at) {
       costs.bound.low
         <= weights[
-          group_start(marks, costs.bound.level, at)..group_end(marks, costs.bound.level, at)
+          group_start(slots, costs.bound.level, at)..group_end(slots, costs.bound.level, at)
         ].sum()
         <= costs.bound.high
     }
   } by {
-    entries.outline_is_nested(job, marks, costs.bound.level)
-    entries.group_is_closed(marks, costs.bound.level, at)
-    end = group_end(marks, costs.bound.level, at)
-    sums_are_in_step(job, costs, marks, plain, end - 1)
-    lines_are_in_step(job, contents, costs, marks, plain, weights, end - 1)
-    entries.marks_follow(job, marks, end - 1)
+    entries.outline_is_nested(job, slots, costs.bound.level)
+    entries.group_is_closed(slots, costs.bound.level, at)
+    end = group_end(slots, costs.bound.level, at)
+    sums_are_in_step(job, costs, slots, plain, end - 1)
+    lines_are_in_step(job, contents, costs, slots, plain, weights, end - 1)
+    entries.slots_follow(job, slots, end - 1)
   }
 }
 
