@@ -1,15 +1,16 @@
 // Finds the mistakes in a declaration, so that they show up before any record does.
 import decimal { Places }
 import ./layouts {
-  Blocks, Field, FileLayout, Layout, Limit, Measure, Reach, Selection, have_distinct_names,
+  Blocks, Field, FileLayout, Layout, Limit, Measure, Selection, have_distinct_names,
 }
+import ./measures { Coverage, Mistake, check_coverage, check_measure, names_in }
 import ./numbers
 import ./pictures { NumberPicture }
 import ./promises {
-  covers, details_in, is_given, is_key, most_units, places_in, places_measured, sees_every_layout,
+  details_in, limits_at, measure_in, most_units, places_measured, sees_every_layout,
   sees_shared_values, takes_file_values,
 }
-import ./tallies { can_measure, has_given_condition }
+import ./tallies { can_measure }
 
 // Every mistake in a declaration, each as a sentence for its programmer.
 pub data BadLayout { mistakes: List<Text> }
@@ -38,71 +39,102 @@ internal fn find_mistakes(file: FileLayout) -> List<Text> {
 
   for layout in layouts { check_layout(layout, edit mistakes) }
   check_file_values(file.values, layouts, edit mistakes)
-  check_edge_values(file, edit mistakes)
+  check_group_values(file, edit mistakes)
   check_amount_counts(file, edit mistakes)
   if file.blocks is some(blocks) { check_blocks(blocks, edit mistakes) }
+
+  // The layouts that a total would skip are listed after all other mistakes.
+  var skips = List<Text>()
   for at, layout in layouts {
     invariant if mistakes.is_empty() {
       every done in layouts[..at] { file.can_compute_all(done) }
     }
 
-    check_computed_fields(layout, file, edit mistakes)
+    invariant if skips.is_empty() {
+      every done in layouts[..at] { skips_nothing(file, done) }
+    }
+
+    check_computed_fields(layout, file, edit mistakes, edit skips)
   }
 
-  check_limits(file, edit mistakes)
-  check_shared_selections(file, edit mistakes)
-  mistakes
+  check_limits(file, edit mistakes, edit skips)
+  mistakes + skips
 }
 
-data Mistake { problem: Text }
-
-fn Mistake.new(problem: Str) -> Mistake { Mistake { problem } }
-
-fn check_computed_fields(layout: Layout, file: FileLayout, edit mistakes: List<Text>) {
-  claim mistakes.size >= old mistakes.size
+fn check_computed_fields(
+  layout: Layout,
+  file: FileLayout,
+  edit mistakes: List<Text>,
+  edit skips: List<Text>,
+) {
+  claim mistakes.size >= old mistakes.size and skips.size >= old skips.size
   claim if mistakes.size == old mistakes.size and have_distinct_names(file.listed()) {
     file.can_compute_all(layout)
   }
 
+  claim if skips.size == old skips.size { skips_nothing(file, layout) }
+
   for field in layout.fields {
-    check_computed(field, layout, file) catch Mistake { problem } {
-      mistakes.push("{layout.name}, {field.name}: {problem}")
+    measure = layout.measure_of(field) else continue
+    subject = subject_of(layout, field)
+    check_shared_selection(measure, subject, file, edit skips)
+    check_computed(field, measure, layout, file) catch Mistake { problem } {
+      mistakes.push("{subject}: {problem}")
     }
   }
 }
 
-fn check_computed(field: Field, layout: Layout, file: FileLayout) {
-  claim if succeeds and have_distinct_names(file.listed()) {
-    is_given(field) or file.can_compute(layout, field)
-  }
+spec fn skips_nothing(file: FileLayout, layout: Layout) -> Bool {
+  every field in layout.fields { sees_every_layout(file, measure_in(layout, field)) }
+}
 
-  measure = layout.measure_of(field) else return
+fn subject_of(layout: Layout, field: Field) -> Text { "{layout.name}, {field.name}" }
+
+// Only a field's first mistake is reported, so the order of these checks shows.
+fn check_computed(field: Field, measure: Measure, layout: Layout, file: FileLayout) {
+  proved require measure == measure_in(layout, field)
+
+  claim if succeeds and have_distinct_names(file.listed()) { file.can_compute(layout, field) }
+
   :number(picture) = field.picture else fail Mistake("only a number field can be computed")
   if field.is_amount() { check_amount(measure.of, layout, file) }
 
+  // A sequence that restarts in the wrong place covers nothing. Its other mistakes come first, so
+  // those are found as if it restarted at its own line's level.
   own_level = file.level_of(layout)
-  covered = file.level_covered(layout, field)
-  reach = file.reach_of(layout, field, min(covered else own_level, own_level))
-  places = places_of(measure, reach, file)
-  if picture.places != places {
-    fail Mistake("has {picture.places} decimal places, and what it measures has {places}")
-  }
+  covered = level_around(file.level_covered(layout, field), own_level)
+  level = covered else own_level
+  coverage = Coverage(level, file.reach_of(layout, field, level), file)
 
-  is_files_edge = own_level == 0 and not file.is_balancing(layout)
-  if field.source is :block_count and (file.blocks is none or not is_files_edge) {
-    fail Mistake("a block count goes in the header or trailer of a file that has blocks")
-  }
-
-  if field.source is :hash(_) and picture.sign is not :unsigned {
-    fail Mistake("a hash total can't have a sign")
-  }
-
-  if covered is some(level) and level <= own_level {
-    // A balancing line is a record by itself.
-    check_reach(measure.of, if reach is :line(_) { file.groups.size + 1 } else { level }, file)
-  } else {
+  check_places(picture, check_measure(measure, coverage, file))
+  if field.source is :block_count { check_block_count(layout, own_level, file) }
+  if field.source is :hash(_) { check_hash_total(picture) }
+  if covered is none {
     fail Mistake("can restart only in something that its line is inside")
   }
+
+  check_coverage(measure.of, coverage, file)
+}
+
+// Returns the level, if a line at `own_level` is inside its groups.
+fn level_around(level: Size?, own_level: Size) -> Size? {
+  if level is some(outer) and outer <= own_level { outer } else { none }
+}
+
+fn check_places(picture: NumberPicture, measured: Places) {
+  if picture.places != measured {
+    fail Mistake("has {picture.places} decimal places, and what it measures has {measured}")
+  }
+}
+
+fn check_block_count(layout: Layout, level: Size, file: FileLayout) {
+  if file.blocks is none or level != 0 or file.is_balancing(layout) {
+    fail Mistake("a block count goes in the header or trailer of a file that has blocks")
+  }
+}
+
+fn check_hash_total(picture: NumberPicture) {
+  if picture.sign is not :unsigned { fail Mistake("a hash total can't have a sign") }
 }
 
 fn check_amount(selection: Selection, layout: Layout, file: FileLayout) {
@@ -127,40 +159,43 @@ fn check_amount_counts(file: FileLayout, edit mistakes: List<Text>) {
   }
 }
 
-fn check_limits(file: FileLayout, edit mistakes: List<Text>) {
-  claim mistakes.size >= old mistakes.size
+fn check_limits(file: FileLayout, edit mistakes: List<Text>, edit skips: List<Text>) {
+  claim mistakes.size >= old mistakes.size and skips.size >= old skips.size
+  claim if skips.size == old skips.size {
+    every level in 0..file.groups.size + 2 {
+      every limit in limits_at(file, level) { sees_every_layout(file, limit.measure) }
+    }
+  }
 
   for level, group in file.levels() {
     for limit in group.limits {
-      check_limit(limit, level, file) catch Mistake { problem } {
-        mistakes.push("{group.name}, limit on {limit.name()}: {problem}")
+      subject = "{group.name}, limit on {limit.name()}"
+      check_shared_selection(limit.measure, subject, file, edit skips)
+      _ = check_limit(limit, level, file) catch Mistake { problem } {
+        mistakes.push("{subject}: {problem}")
       }
     }
   }
 }
 
-fn check_limit(limit: Limit, level: Size, file: FileLayout) {
-  _ = units_of_limit(limit, level, file)
-  check_reach(limit.measure.of, level, file)
-}
+// Fails with a limit's first mistake. Otherwise it returns the limit in the units of what it
+// measures.
+internal fn check_limit(limit: Limit, level: Size, file: FileLayout) -> i128 {
+  spec details = details_in(file, :level(level))
 
-fn check_shared_selections(file: FileLayout, edit mistakes: List<Text>) {
-  claim mistakes.size >= old mistakes.size
-  claim if mistakes.size == old mistakes.size { sees_shared_values(file) }
-
-  for layout in file.all_layouts() {
-    for field in layout.fields {
-      measure = layout.measure_of(field) else continue
-      check_shared_selection(measure, "{layout.name}, {field.name}", file, edit mistakes)
-    }
+  claim if succeeds {
+    most_units(file, limit, level) == some(result)
+      and places_measured(details, limit.measure) is some(places)
+      and can_measure(details, limit.measure, places)
   }
 
-  for group in file.levels() {
-    for limit in group.limits {
-      subject = "{group.name}, limit on {limit.name()}"
-      check_shared_selection(limit.measure, subject, file, edit mistakes)
-    }
-  }
+  coverage = Coverage(level, :level(level), file)
+  places = check_measure(limit.measure, coverage, file)
+  :number(most) = limit.most else fail Mistake("must be a number")
+  if most.units < 0 { fail Mistake("can't be negative") }
+  units = most.units_at(places) else fail Mistake("has more decimal places than what it measures")
+  check_coverage(limit.measure.of, coverage, file)
+  units
 }
 
 // A line has its record's keys and the file's values even if it doesn't show them. But a `:having`
@@ -186,169 +221,6 @@ fn check_shared_selection(
   }
 }
 
-// Fails if something that's selected can never be in a group at `level`. It would count as zero in
-// every file, and a limit on it would limit nothing.
-fn check_reach(selection: Selection, level: Size, file: FileLayout) {
-  :named(names) = selection else return
-  outside = file.levels()[..level]
-  for name in names {
-    if file.blocks is some(blocks) and blocks.filler.name == name {
-      fail Mistake("{name} is the filler, which isn't counted")
-    }
-
-    is_outer_group = file.groups[..max(level - 1, 0)].any(group => group.name == name)
-    if is_outer_group or outside.any(group => group.edges().any(edge => edge.name == name)) {
-      fail Mistake("{name} is outside what this covers")
-    }
-  }
-}
-
-// Returns a limit in the units of what it measures.
-internal fn units_of_limit(limit: Limit, level: Size, file: FileLayout) -> i128 {
-  spec details = details_in(file, :level(level))
-
-  claim if succeeds {
-    most_units(file, limit, level) == some(result)
-      and places_measured(details, limit.measure) is some(places)
-      and can_measure(details, limit.measure, places)
-  }
-
-  places = places_of(limit.measure, :level(level), file)
-  :number(most) = limit.most else fail Mistake("must be a number")
-  if most.units < 0 { fail Mistake("can't be negative") }
-  most.units_at(places) else fail Mistake("has more decimal places than what it measures")
-}
-
-// Returns the decimal places of a count or a total. It fails for one that would leave out what it
-// was meant to cover, as a misspelled name would.
-fn places_of(measure: Measure, reach: Reach, file: FileLayout) -> Places {
-  claim if succeeds {
-    can_measure(details_in(file, reach), measure, result)
-      and places_measured(details_in(file, reach), measure) == some(result)
-  }
-
-  details = file.details_in(reach)
-  check_selection(measure.of, details, file)
-  name = measure.field else return 0
-
-  var all_places = List<Places>(), covered = List<Text>()
-  for at, layout in details {
-    invariant every done in details[..at] {
-      not covers(measure, done, true)
-        or any places in all_places { places_in(done, name) == some(places) }
-    }
-
-    term = tallies.term_for(measure, layout, true) else continue
-    field = layout.fields[term.addend else continue]
-    if field.is_computed() and not field.is_amount() {
-      fail Mistake("{name} is computed, so it can't be added up")
-    }
-
-    :number(picture) = field.picture else fail Mistake("{name} isn't a number in {layout.name}")
-    if not agrees_on(layout, name, has_same_value) {
-      fail Mistake("the fields called {name} in {layout.name} can have different values")
-    }
-
-    all_places.push_unique(picture.places)
-    covered.push(layout.name)
-  }
-
-  if measure.of is :named(names) and names.first_where(it => not covered.has(it)) is some(other) {
-    fail Mistake("{other} isn't a detail layout with a field {name}")
-  }
-
-  if all_places.size > 1 {
-    fail Mistake("the fields called {name} differ in their decimal places")
-  }
-
-  if covered.is_empty() { fail Mistake("no selected detail layout has a field {name}") }
-  check_texts_can_add(measure.of, name, details)
-  all_places[0]
-}
-
-// Fails if a total asks for a text that's only on lines which have nothing for it to add.
-fn check_texts_can_add(selection: Selection, addend: Str, details: [Layout]) {
-  :having(name, texts) = selection else return
-  adding = details.filter(layout => layout.find(addend) is not none)
-  fields = fields_called(name, adding)
-  for text in texts {
-    if not fields.any(field => field.can_show(text)) {
-      fail Mistake("no detail layout with a field {addend} has \"{text}\" in {name}")
-    }
-  }
-}
-
-// `details` has the layouts that count as details for it.
-fn check_selection(selection: Selection, details: [Layout], file: FileLayout) {
-  claim if succeeds { has_given_condition(details, selection) }
-
-  match selection {
-    :lines => {}
-    :details => if details.is_empty() { fail Mistake("there are no detail layouts") }
-    :named(names) => {
-      if names.is_empty() { fail Mistake("names no layout or group") }
-      known = names_in(file)
-      for name in names {
-        if not known.has(name) { fail Mistake("{name} isn't a layout or a group") }
-      }
-
-      for layout in file.all_balancing() {
-        if names.has(layout.name) and not details.has(layout) {
-          fail Mistake("{layout.name} is outside what this covers")
-        }
-      }
-    }
-    :having(name, texts) => {
-      if texts.is_empty() { fail Mistake("has no text to look for in {name}") }
-      fields = fields_called(name, details)
-      if fields.is_empty() { fail Mistake("no detail layout has a field {name}") }
-      for field in fields {
-        if field.is_computed() { fail Mistake("{name} is computed, so it can't select lines") }
-      }
-
-      if details.first_where(it => not agrees_on(it, name, has_same_text)) is some(layout) {
-        fail Mistake("the fields called {name} in {layout.name} can be written differently")
-      }
-
-      for text in texts {
-        if fields.any(field => i128(field.last) - field.first + 1 != text.size) {
-          fail Mistake("\"{text}\" has to fill the columns of {name}, with any padding")
-        }
-
-        if not fields.any(field => field.can_show(text)) {
-          fail Mistake("{name} is never written as \"{text}\"")
-        }
-      }
-    }
-  }
-}
-
-// Returns the first field of this name in each layout that has one.
-fn fields_called(name: Str, layouts: [Layout]) -> List<Field> {
-  layouts.filter_map(layout => layout.find(name).map(at => layout.fields[at]))
-}
-
-// Whether all the fields of this name are alike. A total or a condition reads only the first.
-fn agrees_on(layout: Layout, name: Str, are_alike: fn(Field, Field) -> Bool) -> Bool {
-  first = layout.fields[layout.find(name) else return true]
-  layout.fields.all(field => field.name != name or are_alike(first, field))
-}
-
-fn has_same_value(a: Field, b: Field) -> Bool {
-  a.is_supplied() and b.is_supplied() or a.source == b.source
-}
-
-// The columns may be any Ints here, since a layout's other mistakes don't stop these checks.
-fn has_same_text(a: Field, b: Field) -> Bool {
-  a.source == b.source
-    and a.picture == b.picture
-    and i128(a.last) - a.first == i128(b.last) - b.first
-}
-
-fn names_in(file: FileLayout) -> List<Text> {
-  file.all_layouts().map(layout => layout.name) + file.groups.map(group => group.name)
-}
-
 // A value that no field takes would be lost, and a field that misspells its name left blank.
 fn check_file_values(names: [Text], layouts: [Layout], edit mistakes: List<Text>) {
   claim mistakes.size >= old mistakes.size
@@ -367,7 +239,7 @@ fn check_file_values(names: [Text], layouts: [Layout], edit mistakes: List<Text>
 
 // A header, a trailer or a balancing line speaks for all of its records, so it can show only what
 // they all share.
-fn check_edge_values(file: FileLayout, edit mistakes: List<Text>) {
+fn check_group_values(file: FileLayout, edit mistakes: List<Text>) {
   claim mistakes.size >= old mistakes.size
 
   var shared = Set.of(file.values)
@@ -377,7 +249,7 @@ fn check_edge_values(file: FileLayout, edit mistakes: List<Text>) {
       for field in layout.fields {
         if field.is_supplied() and not shared.has(field.name) {
           mistakes.push(
-            "{layout.name}, {field.name}: isn't a file value, or a key of this group or one around it"
+            "{subject_of(layout, field)}: isn't a file value, or a key of this group or one around it"
           )
         }
       }
@@ -395,7 +267,7 @@ fn check_blocks(blocks: Blocks, edit mistakes: List<Text>) {
 
   for field in blocks.filler.fields {
     if field.source is not :fixed(_) {
-      mistakes.push("{blocks.filler.name}, {field.name}: a filler's fields have to be fixed")
+      mistakes.push("{subject_of(blocks.filler, field)}: a filler's fields have to be fixed")
     }
   }
 }
@@ -411,7 +283,7 @@ fn check_layout(layout: Layout, edit mistakes: List<Text>) {
 
   for index, field in layout.fields {
     if field_mistake(field, layout.length, layout.fields[..index]) is some(mistake) {
-      mistakes.push("{layout.name}, {field.name}: {mistake}")
+      mistakes.push("{subject_of(layout, field)}: {mistake}")
     }
   }
 }

@@ -192,6 +192,11 @@ internal fn FileLayout.all_balancing(self) -> List<Layout> {
   layouts
 }
 
+// Returns the balancing layouts of the file, which is level 0, or of a declared group.
+internal fn FileLayout.balancing_of(self, level: Size) -> [Layout] {
+  if level == 0 { @balancing } else { @groups[level - 1].balancing }
+}
+
 // Returns the detail layouts, and the balancing layouts that count as details within this reach.
 internal fn FileLayout.details_in(self, reach: Reach) -> List<Layout> {
   claim result == promises.details_in(self, reach)

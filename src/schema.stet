@@ -10,9 +10,8 @@ import ./layouts {
 import ./numbers
 import ./pictures { NumberPicture, Picture }
 import ./promises {
-  balancing_at, details_in, is_amount, reach_of, find_detail, header_at, is_given, is_key,
-  is_own_value, is_required_key, level_covered, limits_at, measure_in, most_units, places_measured,
-  trailer_at,
+  balancing_at, details_in, is_amount, reach_of, header_at, is_given, is_key, is_own_value,
+  is_required_key, level_covered, limits_at, measure_in, most_units, places_measured, trailer_at,
 }
 import ./tallies { Tally, can_measure }
 import ./values { Number }
@@ -246,9 +245,7 @@ fn Ceiling.new(
   claim result.has_overheads(levels)
 
   :number(most) = limit.most else panic("a limit is a number")
-  high = checking.units_of_limit(limit, level, file) catch _ {
-    panic("the limits have been checked")
-  }
+  high = checking.check_limit(limit, level, file) catch _ { panic("the limits have been checked") }
 
   bound = bound_around_zero(high, level, Tally(limit.measure, :level(level), file), levels)
   own = if limit.measure.field is none {
