@@ -245,7 +245,7 @@ fn check_group_values(file: FileLayout, edit mistakes: List<Text>) {
   var shared = Set.of(file.values)
   for group in file.levels() {
     shared.extend(group.keys)
-    for layout in group.own_layouts() {
+    for layout in group.added_layouts() {
       for field in layout.fields {
         if field.is_supplied() and not shared.has(field.name) {
           mistakes.push(

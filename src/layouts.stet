@@ -87,9 +87,11 @@ pub type Scope = file | group(Text) | record
 // A balancing line's amount: the total of `field` on the selected lines of the caller's records.
 pub data Balance { of: Selection, field: Text, is_reversed: Bool }
 
-// Which lines a count or a total can take in. For the groups at a level, that's all but the
-// balancing lines of groups further out. Or it's just the line that has this layout.
-internal type Reach = level(Size) | line(Text)
+// Which lines a count or a total can take in.
+internal type Reach =
+  | level(Size)  // All but the balancing lines of the groups that are further out than this level.
+  | own_lines    // The caller's own lines, and no balancing line.
+  | line(Text)   // Just the line that has this layout.
 
 // Lets the value be left out, and the columns are then filled with `padding`.
 pub fn Field.optional(take self, padding: Padding = :spaces) -> Field {
@@ -209,6 +211,7 @@ internal fn FileLayout.reaches(self, reach: Reach, layout: Layout) -> Bool {
 
   match reach {
     :level(level) => not @is_balancing_outside(level, layout)
+    :own_lines => not @is_balancing(layout)
     :line(name) => layout.name == name
   }
 }
@@ -235,7 +238,7 @@ internal fn Group.edges(self) -> List<Layout> {
 }
 
 // Returns the layouts of the lines that the writer adds to the group.
-internal fn Group.own_layouts(self) -> List<Layout> { @edges() + @balancing }
+internal fn Group.added_layouts(self) -> List<Layout> { @edges() + @balancing }
 
 // Returns the innermost level that a layout's lines are in.
 internal fn FileLayout.level_of(self, layout: Layout) -> Size {
@@ -246,7 +249,7 @@ internal fn FileLayout.level_of(self, layout: Layout) -> Size {
 
   proof if have_distinct_names(@listed()) { names_tell_levels(self) }
   levels = @levels()
-  levels.find_where(group => group.own_layouts().any(own => own.name == layout.name))
+  levels.find_where(group => group.added_layouts().any(added => added.name == layout.name))
     else (levels.size - 1)
 }
 
@@ -282,12 +285,9 @@ internal fn FileLayout.level_covered(self, layout: Layout, field: Field) -> Size
 internal fn FileLayout.reach_of(self, layout: Layout, field: Field, level: Size) -> Reach {
   claim result == promises.reach_of(self, layout, field, level)
 
-  if field.is_amount() { return @own_reach() }
+  if field.is_amount() { return :own_lines }
   if @is_for_own_line(layout, field) { :line(layout.name) } else { :level(level) }
 }
-
-// A record has no balancing lines, so its level reaches only the caller's own.
-internal fn FileLayout.own_reach(self) -> Reach { :level(@groups.size + 1) }
 
 // Whether the field covers just the balancing line that it's on. A group has at most one such line,
 // so the field is worked out for the group, and reaches nothing else in it.

@@ -251,7 +251,7 @@ fn Ceiling.new(
   own = if limit.measure.field is none {
     none
   } else {
-    some(bound_around_zero(high, level, Tally(limit.measure, file.own_reach(), file), levels))
+    some(bound_around_zero(high, level, Tally(limit.measure, :own_lines, file), levels))
   }
 
   Ceiling { bound, own, group, name: limit.name(), most }

@@ -30,10 +30,9 @@ internal spec fn is_balancing(file: FileLayout, layout: Layout) -> Bool {
   any level in 0..file.groups.size + 1 { balancing_at(file, level).has(layout) }
 }
 
-// The lines that a computed field can take in, if it covers the groups at `level`. An amount takes
-// in no balancing line, since they're all further out than a record.
+// The lines that a computed field can take in, if it covers the groups at `level`.
 internal spec fn reach_of(file: FileLayout, layout: Layout, field: Field, level: Size) -> Reach {
-  if is_amount(field) { return :level(file.groups.size + 1) }
+  if is_amount(field) { return :own_lines }
   if is_for_own_line(file, layout, field) { :line(layout.name) } else { :level(level) }
 }
 
@@ -48,6 +47,7 @@ internal spec fn is_for_own_line(file: FileLayout, layout: Layout, field: Field)
 internal spec fn reaches(file: FileLayout, reach: Reach, layout: Layout) -> Bool {
   match reach {
     :level(level) => every outer in 0..level { not balancing_at(file, outer).has(layout) }
+    :own_lines => not is_balancing(file, layout)
     :line(name) => layout.name == name
   }
 }

@@ -148,7 +148,7 @@ internal proof fn line_is_as_declared(drafter: Drafter, slot: Slot, line: Balanc
   spec file = drafter.job.file
   spec layout = file.listed()[line.amount.layout]
   spec measure = measure_in(layout, line.amount.field)
-  spec reach = Reach.level(file.groups.size + 1)
+  spec reach = Reach.own_lines
 
   claim line.is_for(layout, file) and drafter.job.layout_at(slot) == some(layout)
   claim line.amount.level == drafter.job.level_at(slot)
@@ -226,7 +226,7 @@ proof fn amount_is_as_declared(drafter: Drafter, nested: [Entry], at: Int, line:
     drafter.job,
     line.amount.tally,
     measure_in(layout, line.amount.field),
-    :level(drafter.job.file.groups.size + 1),
+    :own_lines,
     line.amount.picture.places,
     nested,
   )

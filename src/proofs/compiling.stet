@@ -156,7 +156,7 @@ internal spec fn Ceiling.is_for(self, limit: Limit, file: FileLayout) -> Bool {
       own.level == @bound.level
         and own.low == @bound.low
         and own.high == @bound.high
-        and own.tally.is_for(limit.measure, :level(file.groups.size + 1), file)
+        and own.tally.is_for(limit.measure, :own_lines, file)
     } else {
       true
     }

@@ -115,15 +115,11 @@ internal proof fn same_shares_keep_limits(
           details_in(job.file, :level(ceiling.bound.level)),
           limit.measure,
         ) is some(places) {
-      prove tallies.can_measure(
-        details_in(job.file, :level(job.file.groups.size + 1)),
-        limit.measure,
-        places,
-      )
-      tallies.record_reaches_own_lines(job, limit.measure, before)
+      prove tallies.can_measure(details_in(job.file, :own_lines), limit.measure, places)
+      tallies.own_lines_have_own_shares(job, limit.measure, before)
 
       // On both sides, the own shares are the shares of one reach, which filling has kept.
-      tallies.record_reaches_own_lines(job, limit.measure, after)
+      tallies.own_lines_have_own_shares(job, limit.measure, after)
     }
   }
 }

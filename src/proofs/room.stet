@@ -125,7 +125,7 @@ proof fn limit_has_room(
   level = ceiling.bound.level
   bound_holds(job, schema, ceiling.bound, limit.measure, :level(level), contents, nested)
   if ceiling.own is some(own) {
-    bound_holds(job, schema, own, limit.measure, :level(job.file.groups.size + 1), contents, nested)
+    bound_holds(job, schema, own, limit.measure, :own_lines, contents, nested)
   }
 
   prove slots_of(nested)[at].opens(level) and group_start(slots_of(nested), level, at) == at

@@ -81,13 +81,11 @@ internal proof fn weights_are_shares(
   prove every entry in entries { tally.weight(entry) == job.share(measure, reach, entry) }
 }
 
-// A total that reaches no further out than a record has just the caller's own lines.
-internal proof fn record_reaches_own_lines(job: Job, measure: Measure, entries: [Entry]) {
+// A total that leaves out the balancing layouts adds up just the lines of the caller's records.
+internal proof fn own_lines_have_own_shares(job: Job, measure: Measure, entries: [Entry]) {
   require job.file.is_sound(), are_drafted(job, entries), measure.field is not none
 
-  spec reach = Reach.level(job.file.groups.size + 1)
-
-  claim job.shares(measure, reach, entries) == job.own_shares(measure, entries)
+  claim job.shares(measure, :own_lines, entries) == job.own_shares(measure, entries)
 
   prove every level in 0..job.file.groups.size + 1 {
     every detail in job.file.details { not promises.balancing_at(job.file, level).has(detail) }
@@ -103,18 +101,16 @@ internal proof fn weights_are_own_shares(
   places: Int,
   entries: [Entry],
 ) {
-  spec reach = Reach.level(job.file.groups.size + 1)
-
   require job.file.is_sound(),
-    tally.is_for(measure, reach, job.file),
+    tally.is_for(measure, :own_lines, job.file),
     can_measure(job.file.details, measure, places)
   require are_drafted(job, entries), measure.field is not none
 
   claim tally.weights(entries) == job.own_shares(measure, entries)
 
-  // The weights are the shares of a record's reach, and those are the caller's own.
-  weights_are_shares(job, tally, measure, reach, places, entries)
-  record_reaches_own_lines(job, measure, entries)
+  // The weights are the shares of that reach, and those are the caller's own.
+  weights_are_shares(job, tally, measure, :own_lines, places, entries)
+  own_lines_have_own_shares(job, measure, entries)
 }
 
 // Their Sets may be in different orders, which no weight depends on.
