@@ -7,7 +7,7 @@ import ./layouts { Field, Layout, Limit, Measure, Reach }
 import ./numbers
 import ./promises {
   Job, are_sums_within, columns, details_in, group_end, is_amount, is_given, reach_of, limits_at,
-  measure_in, number_due, summary_of,
+  measure_in, number_due, places_measured, summary_of,
 }
 import ./reading { is_printable, number_in }
 import ./results { Misfit, Place }
@@ -245,7 +245,7 @@ internal fn check_limits(
     }
 
     proof if is_ready {
-      entries.outline_is_nested(job, slots_of(nested), ceiling.bound.level)
+      entries.outline_is_nested(job, slots_of(nested), ceiling.level)
     }
 
     check_limit(ceiling, nested, edit misfits)
@@ -255,14 +255,14 @@ internal fn check_limits(
 }
 
 fn check_limit(ceiling: Ceiling, nested: [Entry], edit misfits: List<Misfit>) {
-  spec is_ready = is_nested(slots_of(nested), ceiling.bound.level)
+  spec is_ready = is_nested(slots_of(nested), ceiling.level)
 
   claim (old misfits).is_prefix_of(misfits)
   claim if is_ready {
     (misfits.size == old misfits.size) == is_kept(ceiling, nested)
   }
 
-  spans = entries.spans(nested, ceiling.bound.level)
+  spans = entries.spans(nested, ceiling.level)
   for index, (start, end) in spans {
     invariant if is_ready {
       (misfits.size == old misfits.size) == is_kept_before(end_of(spans[..index]), ceiling, nested)
@@ -286,8 +286,11 @@ fn check_limit(ceiling: Ceiling, nested: [Entry], edit misfits: List<Misfit>) {
 fn is_within(ceiling: Ceiling, group: [Entry]) -> Bool {
   claim result == is_kept_by(ceiling, group)
 
-  if ceiling.own is some(own) and not own.allows(own.tally.of_entries(group)) { return false }
-  ceiling.bound.allows(ceiling.bound.tally.of_entries(group))
+  for tally in ceiling.tallies {
+    if not -ceiling.units <= tally.of_entries(group) <= ceiling.units { return false }
+  }
+
+  true
 }
 
 spec fn keeps_shape(before: Entry, after: Entry) -> Bool {

@@ -150,6 +150,12 @@ internal fn Limit.name(self) -> Text {
   if @measure.field is some(field) { "total of {field}" } else { "count" }
 }
 
+// Returns a reach for each sum that has to be within a limit on the groups at `level`. A total has
+// two, or a contra could hide how much the caller's own lines come to.
+internal fn Limit.reaches(self, level: Size) -> List<Reach> {
+  if @measure.field is none { [:level(level)] } else { [:level(level), :own_lines] }
+}
+
 // Returns the groups, with the whole file as one around them and a single record as one inside.
 internal fn FileLayout.levels(self) -> List<Group> {
   claim result.size == @groups.size + 2

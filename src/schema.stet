@@ -58,12 +58,12 @@ internal data Balancer { amount: Computed, amount_index: Size }
 
 // A declared limit, with the names that a group beyond it is reported by.
 internal data Ceiling {
-  bound: Bound,
-  // For a total, the same range for the caller's lines alone, which a contra can hide.
-  own: Bound?,
+  level: Size,
+  tallies: List<Tally>,  // One for each of the limit's reaches.
+  most: Number,
+  units: i128,  // `most`, in the units that the tallies add up.
   group: Text,
   name: Text,
-  most: Number,
 }
 
 // The declaration must have no mistakes.
@@ -81,7 +81,7 @@ internal fn Schema.new(file: FileLayout) -> Schema {
   levels = levels_of(file, layouts)
   balancing = balancers_of(file, layouts)
   computed = computed_fields(file)
-  ceilings = ceilings_of(file, levels)
+  ceilings = ceilings_of(file)
   amounts = balancing.flat_map(lines => lines.map(line => line.amount))
   bounds = bounds_of(computed + amounts, ceilings, levels)
 
@@ -217,9 +217,8 @@ fn Computed.new(field: Field, layout: Layout, index: Size, file: FileLayout) -> 
   }
 }
 
-fn ceilings_of(file: FileLayout, levels: [Level]) -> List<Ceiling> {
+fn ceilings_of(file: FileLayout) -> List<Ceiling> {
   claim are_ceilings(result, file, file.groups.size + 2)
-  claim every ceiling in result { ceiling.has_overheads(levels) }
 
   var ceilings = List<Ceiling>()
   for level, group in file.levels() {
@@ -227,46 +226,45 @@ fn ceilings_of(file: FileLayout, levels: [Level]) -> List<Ceiling> {
       invariant are_ceilings(ceilings, file, level)
         and enforces(ceilings, group.limits[..at], level, file)
 
-      ceilings.push(Ceiling(limit, level, group.name, file, levels))
+      ceilings.push(Ceiling(limit, level, group.name, file))
     }
   }
 
   ceilings
 }
 
-fn Ceiling.new(
-  limit: Limit,
-  level: Size,
-  group: Str,
-  file: FileLayout,
-  levels: [Level],
-) -> Ceiling {
-  claim result.bound.level == level and result.is_for(limit, file)
-  claim result.has_overheads(levels)
+fn Ceiling.new(limit: Limit, level: Size, group: Str, file: FileLayout) -> Ceiling {
+  claim result.level == level and result.is_for(limit, file)
 
   :number(most) = limit.most else panic("a limit is a number")
-  high = checking.check_limit(limit, level, file) catch _ { panic("the limits have been checked") }
-
-  bound = bound_around_zero(high, level, Tally(limit.measure, :level(level), file), levels)
-  own = if limit.measure.field is none {
-    none
-  } else {
-    some(bound_around_zero(high, level, Tally(limit.measure, :own_lines, file), levels))
+  units = checking.check_limit(limit, level, file) catch _ { panic("the limits have been checked") }
+  Ceiling {
+    level,
+    tallies: limit.reaches(level).map(reach => Tally(limit.measure, reach, file)),
+    most,
+    units,
+    group,
+    name: limit.name(),
   }
-
-  Ceiling { bound, own, group, name: limit.name(), most }
 }
 
-fn bound_around_zero(high: i128, level: Size, take tally: Tally, levels: [Level]) -> Bound {
-  Bound { level, tally, low: -high, high, overheads: overheads(tally, levels) }
+fn Ceiling.bounds(self, levels: [Level]) -> List<Bound> {
+  claim @has_bounds(result, levels)
+
+  @tallies.map(tally => Bound {
+    level: @level,
+    tally,
+    low: -@units,
+    high: @units,
+    overheads: overheads(tally, levels),
+  })
 }
 
 fn bounds_of(computed: [Computed], ceilings: [Ceiling], levels: [Level]) -> List<Bound> {
   claim are_bounds_for(result, computed, ceilings, levels)
 
   var bounds = computed.filter_map(field => bound_of(field, levels))
-    + ceilings.map(ceiling => ceiling.bound)
-    + ceilings.filter_map(ceiling => ceiling.own)
+    + ceilings.flat_map(ceiling => ceiling.bounds(levels))
 
   // The file and a record aren't split.
   bounds.retain(bound => 1 <= bound.level < levels.size - 1)

@@ -17,7 +17,6 @@ internal spec fn Schema.is_faithful(self) -> Bool {
     and (every lines in @balancing {
       every line in lines { line.amount.is_bounded(@unmerged, @levels) }
     })
-    and (every ceiling in @ceilings { ceiling.has_overheads(@levels) })
     and @line_ending == file.line_ending
     and if file.blocks is some(blocks) {
       @block_lines == blocks.lines
@@ -133,41 +132,39 @@ internal spec fn are_ceilings(all: [Ceiling], file: FileLayout, level: Int) -> B
 
 internal spec fn enforces(all: [Ceiling], limits: [Limit], level: Int, file: FileLayout) -> Bool {
   every limit in limits {
-    any ceiling in all { ceiling.bound.level == level and ceiling.is_for(limit, file) }
+    any ceiling in all { ceiling.level == level and ceiling.is_for(limit, file) }
   }
 }
 
 internal spec fn Ceiling.is_declared_in(self, file: FileLayout) -> Bool {
-  @bound.level < file.groups.size + 2
-    and any limit in limits_at(file, @bound.level) { @is_for(limit, file) }
+  @level < file.groups.size + 2 and any limit in limits_at(file, @level) { @is_for(limit, file) }
 }
 
 internal spec fn Ceiling.is_for(self, limit: Limit, file: FileLayout) -> Bool {
   opaque
 
-  details = details_in(file, :level(@bound.level))
-  most_units(file, limit, @bound.level) == some(@bound.high)
-    and @bound.low == -@bound.high
-    and @bound.tally.is_for(limit.measure, :level(@bound.level), file)
+  details = details_in(file, :level(@level))
+  reaches = limit.reaches(@level)
+  most_units(file, limit, @level) == some(@units)
     and places_measured(details, limit.measure) is some(places)
     and can_measure(details, limit.measure, places)
-    and (@own is none) == (limit.measure.field is none)
-    and if @own is some(own) {
-      own.level == @bound.level
-        and own.low == @bound.low
-        and own.high == @bound.high
-        and own.tally.is_for(limit.measure, :own_lines, file)
-    } else {
-      true
-    }
+    and @tallies.size == reaches.size
+    and every at, tally in @tallies { tally.is_for(limit.measure, reaches[at], file) }
 }
 
-internal spec fn Ceiling.bounds(self) -> [Bound] {
-  if @own is some(own) { [@bound, own] } else { [@bound] }
+internal spec fn Ceiling.has_bounds(self, bounds: [Bound], levels: [Level]) -> Bool {
+  every tally in @tallies {
+    any bound in bounds { @has_bound(tally, bound, levels) }
+  }
 }
 
-internal spec fn Ceiling.has_overheads(self, levels: [Level]) -> Bool {
-  every bound in @bounds() { are_overheads(bound.overheads, bound.tally, levels) }
+// Whether the bound is the range that the limit allows one of its tallies.
+internal spec fn Ceiling.has_bound(self, tally: Tally, bound: Bound, levels: [Level]) -> Bool {
+  bound.level == @level
+    and identical(bound.tally, tally)
+    and are_overheads(bound.overheads, tally, levels)
+    and bound.low == -@units
+    and bound.high == @units
 }
 
 // Whether every field and limit that can start a new group has a bound.
@@ -179,9 +176,7 @@ internal spec fn are_bounds_for(
 ) -> Bool {
   (every bound in bounds { bound.level >= 1 })
     and (every ceiling in ceilings {
-      every bound in ceiling.bounds() {
-        not 1 <= bound.level < levels.size - 1 or bound.is_among(bounds)
-      }
+      not 1 <= ceiling.level < levels.size - 1 or ceiling.has_bounds(bounds, levels)
     })
     and every field in computed { field.is_bounded(bounds, levels) }
 }

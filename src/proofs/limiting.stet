@@ -3,40 +3,40 @@ part of computing
 
 spec fn is_kept(ceiling: Ceiling, nested: [Entry]) -> Bool {
   slots = slots_of(nested)
-  every bound in ceiling.bounds() {
-    are_sums_within(bound.low, bound.high, bound.tally.weights(nested), slots, ceiling.bound.level)
+  every tally in ceiling.tallies {
+    are_sums_within(-ceiling.units, ceiling.units, tally.weights(nested), slots, ceiling.level)
   }
 }
 
 // Whether the groups that open before `limit` keep it.
 spec fn is_kept_before(limit: Int, ceiling: Ceiling, nested: [Entry]) -> Bool {
-  level = ceiling.bound.level
+  level = ceiling.level
   slots = slots_of(nested)
-  every bound in ceiling.bounds() {
+  every tally in ceiling.tallies {
     every at, slot in slots {
       at >= limit
         or not slot.opens(level)
-        or bound.low
-          <= bound.tally.weights(nested)[at..group_end(slots, level, at)].sum()
-          <= bound.high
+        or -ceiling.units
+          <= tally.weights(nested)[at..group_end(slots, level, at)].sum()
+          <= ceiling.units
     }
   }
 }
 
 spec fn is_kept_by(ceiling: Ceiling, group: [Entry]) -> Bool {
-  every bound in ceiling.bounds() {
-    bound.low <= group.sum(entry => bound.tally.weight(entry)) <= bound.high
+  every tally in ceiling.tallies {
+    -ceiling.units <= group.sum(entry => tally.weight(entry)) <= ceiling.units
   }
 }
 
 proof fn one_more_is_checked(ceiling: Ceiling, nested: [Entry], done: Int, start: Int, end: Int) {
-  require entries.is_group(slots_of(nested), ceiling.bound.level, start, end)
-  require entries.has_no_group(slots_of(nested), ceiling.bound.level, done, start)
+  require entries.is_group(slots_of(nested), ceiling.level, start, end)
+  require entries.has_no_group(slots_of(nested), ceiling.level, done, start)
 
   claim is_kept_before(end, ceiling, nested)
     == (is_kept_before(done, ceiling, nested) and is_kept_by(ceiling, nested[start..end]))
 
-  entries.group_is_around_its_slots(slots_of(nested), ceiling.bound.level, start, end)
+  entries.group_is_around_its_slots(slots_of(nested), ceiling.level, start, end)
 }
 
 // A ceiling's tallies add up what its limit measures, with the balancing lines and without.
@@ -48,25 +48,30 @@ internal proof fn ceiling_has_its_shares(
 ) {
   require job.file.is_sound(), are_drafted(job, nested), ceiling.is_for(limit, job.file)
 
-  spec reach = Reach.level(ceiling.bound.level)
+  spec measure = limit.measure
+  spec reaches = limit.reaches(ceiling.level)
 
-  claim ceiling.bound.tally.weights(nested) == job.shares(limit.measure, reach, nested)
-  claim if ceiling.own is some(own) {
-    own.tally.weights(nested) == job.own_shares(limit.measure, nested)
+  claim ceiling.tallies.size == reaches.size
+  claim every at, tally in ceiling.tallies {
+    tally.weights(nested) == job.shares(measure, reaches[at], nested)
+  } by {
+    if places_measured(details_in(job.file, :level(ceiling.level)), measure) is some(places) {
+      tallies.can_measure_own_lines(job.file, ceiling.level, measure, places)
+      tallies.weights_are_shares(job, tally, measure, reaches[at], places, nested)
+    }
   }
 
-  if promises.places_measured(details_in(job.file, reach), limit.measure) is some(places) {
-    tallies.weights_are_shares(job, ceiling.bound.tally, limit.measure, reach, places, nested)
-    if ceiling.own is some(own) {
-      tallies.weights_are_own_shares(job, own.tally, limit.measure, places, nested)
-    }
+  claim if measure.field is not none {
+    job.shares(measure, :own_lines, nested) == job.own_shares(measure, nested)
+  } by {
+    tallies.own_lines_have_own_shares(job, measure, nested)
   }
 }
 
 proof fn ceiling_is_its_limit(job: Job, ceiling: Ceiling, limit: Limit, nested: [Entry]) {
   require job.file.is_sound(), are_drafted(job, nested), ceiling.is_for(limit, job.file)
 
-  claim is_kept(ceiling, nested) == job.keeps_limit(limit, ceiling.bound.level, nested)
+  claim is_kept(ceiling, nested) == job.keeps_limit(limit, ceiling.level, nested)
 
   ceiling_has_its_shares(job, ceiling, limit, nested)
 }
@@ -79,9 +84,9 @@ proof fn ceilings_are_the_limits(job: Job, all: [Ceiling], nested: [Entry]) {
   claim (every ceiling in all { is_kept(ceiling, nested) }) == job.is_within_limits(nested)
 
   prove every ceiling in all {
-    every limit in limits_at(job.file, ceiling.bound.level) {
+    every limit in limits_at(job.file, ceiling.level) {
       if ceiling.is_for(limit, job.file) {
-        is_kept(ceiling, nested) == job.keeps_limit(limit, ceiling.bound.level, nested)
+        is_kept(ceiling, nested) == job.keeps_limit(limit, ceiling.level, nested)
       }
     }
   } by {
@@ -101,21 +106,19 @@ internal proof fn same_shares_keep_limits(
   claim job.is_within_limits(after)
 
   prove every ceiling in schema.ceilings {
-    every limit in limits_at(job.file, ceiling.bound.level) {
+    every limit in limits_at(job.file, ceiling.level) {
       if ceiling.is_for(limit, job.file) {
-        job.shares(limit.measure, :level(ceiling.bound.level), after)
-            == job.shares(limit.measure, :level(ceiling.bound.level), before)
+        job.shares(limit.measure, :level(ceiling.level), after)
+            == job.shares(limit.measure, :level(ceiling.level), before)
           and (limit.measure.field is none
             or job.own_shares(limit.measure, after) == job.own_shares(limit.measure, before))
       }
     }
   } by {
     if limit.measure.field is not none
-        and promises.places_measured(
-          details_in(job.file, :level(ceiling.bound.level)),
-          limit.measure,
-        ) is some(places) {
-      prove tallies.can_measure(details_in(job.file, :own_lines), limit.measure, places)
+        and places_measured(details_in(job.file, :level(ceiling.level)), limit.measure)
+          is some(places) {
+      tallies.can_measure_own_lines(job.file, ceiling.level, limit.measure, places)
       tallies.own_lines_have_own_shares(job, limit.measure, before)
 
       // On both sides, the own shares are the shares of one reach, which filling has kept.

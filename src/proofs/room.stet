@@ -117,18 +117,24 @@ proof fn limit_has_room(
   require is_split(job, schema, contents, nested),
     (any it in schema.ceilings { identical(it, ceiling) }),
     ceiling.is_for(limit, job.file)
-  require 0 <= at < nested.size, nested[at].slot.opens(ceiling.bound.level)
-  require job.can_split(slots_of(nested), ceiling.bound.level, at)
+  require 0 <= at < nested.size, nested[at].slot.opens(ceiling.level)
+  require job.can_split(slots_of(nested), ceiling.level, at)
 
-  claim job.has_room_in_limit(limit, ceiling.bound.level, nested, at)
+  claim job.has_room_in_limit(limit, ceiling.level, nested, at)
 
-  level = ceiling.bound.level
-  bound_holds(job, schema, ceiling.bound, limit.measure, :level(level), contents, nested)
-  if ceiling.own is some(own) {
-    bound_holds(job, schema, own, limit.measure, :own_lines, contents, nested)
+  level = ceiling.level
+  reaches = limit.reaches(level)
+  end = group_end(slots_of(nested), level, at)
+  prove slots_of(nested)[at].opens(level) and group_start(slots_of(nested), level, at) == at
+  prove every index, tally in ceiling.tallies {
+    -ceiling.units <= tally.weights(nested)[at..end].sum() <= ceiling.units
+  } by {
+    if schema.unmerged.first_where(it => ceiling.has_bound(tally, it, schema.levels))
+        is some(bound) {
+      bound_holds(job, schema, bound, limit.measure, reaches[index], contents, nested)
+    }
   }
 
-  prove slots_of(nested)[at].opens(level) and group_start(slots_of(nested), level, at) == at
   computing.ceiling_has_its_shares(job, ceiling, limit, nested)
 }
 
@@ -287,7 +293,7 @@ proof fn splits_are_in_time(job: Job, schema: Schema, contents: Contents, nested
       prove every limit in promises.limits_at(job.file, level) {
         job.has_room_in_limit(limit, level, nested, at)
       } by {
-        if schema.ceilings.first_where(it => it.bound.level == level and it.is_for(limit, job.file))
+        if schema.ceilings.first_where(it => it.level == level and it.is_for(limit, job.file))
             is some(ceiling) {
           limit_has_room(job, schema, ceiling, limit, contents, nested, at)
         }

@@ -94,23 +94,18 @@ internal proof fn own_lines_have_own_shares(job: Job, measure: Measure, entries:
   }
 }
 
-internal proof fn weights_are_own_shares(
-  job: Job,
-  tally: Tally,
+// Every level reaches the caller's own lines.
+internal proof fn can_measure_own_lines(
+  file: FileLayout,
+  level: Size,
   measure: Measure,
   places: Int,
-  entries: [Entry],
 ) {
-  require job.file.is_sound(),
-    tally.is_for(measure, :own_lines, job.file),
-    can_measure(job.file.details, measure, places)
-  require are_drafted(job, entries), measure.field is not none
+  require can_measure(details_in(file, :level(level)), measure, places)
 
-  claim tally.weights(entries) == job.own_shares(measure, entries)
+  claim can_measure(details_in(file, :own_lines), measure, places)
 
-  // The weights are the shares of that reach, and those are the caller's own.
-  weights_are_shares(job, tally, measure, :own_lines, places, entries)
-  own_lines_have_own_shares(job, measure, entries)
+  prove every layout in details_in(file, :own_lines) { details_in(file, :level(level)).has(layout) }
 }
 
 // Their Sets may be in different orders, which no weight depends on.
