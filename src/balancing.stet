@@ -7,7 +7,7 @@ import ./entries { Entry, Slot, have_their_shapes, slots_of }
 import ./layouts { Field, FileLayout, Layout, Reach }
 import ./promises {
   Job, balancing_at, columns, details_in, fits_number, group_end, group_start, has_amount,
-  is_amount, measure_in, units_in,
+  is_amount, measure_in, place_of_group, units_in,
 }
 import ./numbers
 import ./reading { is_printable, number_in }
@@ -110,7 +110,7 @@ internal fn Drafter.blank(self, line: Balancer, first_record: Size?) -> Draft {
     is_row_of_group(@job, result.row, layout, first_record)
   }
 
-  claim if @is_ready() and @job.fits_in(layout, :closing(0, first_record)) {
+  claim if @is_ready() and @job.fits_in(layout, place_of_group(first_record)) {
     result.misfits.is_empty()
   }
 

@@ -3,7 +3,9 @@ part proofs/drafts
 
 import ./entries { Entry, Slot, have_their_shapes, slots_of }
 import ./layouts { Layout }
-import ./promises { Job, are_file_values, gives_keys, has_good_lines, is_good_line, is_place_of }
+import ./promises {
+  Job, are_file_values, gives_keys, has_good_lines, is_good_line, place_of, place_of_group,
+}
 import ./records { Record, value_in }
 import ./results { Misfit, Place }
 import ./rows { Row, Values }
@@ -106,7 +108,7 @@ fn draft_detail(
     check_keys(schema.required_keys, record, place, schema.layouts[kind.layout], edit misfits)
   }
 
-  prove if is_ready and misfits.size == old misfits.size { are_values_at(job, values, slot) }
+  prove if is_ready and misfits.size == old misfits.size { are_values_at(job, values, place) }
 
   prove if is_ready and is_good { misfits.size == old misfits.size }
 
@@ -211,7 +213,7 @@ internal fn draft_for_group(
   job: ProofOnly<Job>,
 ) -> Row {
   spec is_ready = is_for(job, schema, file_values) and job.records == records
-  spec slot = Slot.closing(0, first_record)
+  spec place = place_of_group(first_record)
 
   claim result.layout == layout and result.has_its_shape(schema.layouts)
   claim (old misfits).is_prefix_of(misfits)
@@ -219,7 +221,7 @@ internal fn draft_for_group(
     is_row_of_group(job, result, schema.layouts[layout], first_record)
   }
 
-  claim if is_ready and job.fits_in(schema.layouts[layout], slot) {
+  claim if is_ready and job.fits_in(schema.layouts[layout], place) {
     misfits.size == old misfits.size
   }
 
@@ -228,7 +230,7 @@ internal fn draft_for_group(
     rows.draft(schema.layouts, layout, :group(index), values, edit misfits)
   } else {
     // The file's own lines have no record, and so no keys.
-    prove if is_ready { are_values_at(job, file_values, slot) }
+    prove if is_ready { are_values_at(job, file_values, place) }
     rows.draft(schema.layouts, layout, :file, file_values, edit misfits)
   }
 }

@@ -160,7 +160,7 @@ fn draft_filler(
   }
 
   claim if is_ready and misfits.is_empty() and result is some(row) {
-    job.shows_values(:closing(0, none), schema.layouts[row.layout], row.bytes)
+    job.shows_values(:file, schema.layouts[row.layout], row.bytes)
   }
 
   claim if is_ready and job.has_good_values() { misfits.size == old misfits.size }

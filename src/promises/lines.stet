@@ -24,19 +24,19 @@ internal spec fn Job.is_line_of(self, line: Line, entry: Entry) -> Bool {
     and line.text.bytes == row.bytes
     and @layout_at(entry.slot) is some(layout)
     and line.layout == layout.name
-    and is_place_of(line.place, entry.slot)
+    and line.place == place_of(entry.slot)
 }
 
 internal spec fn Job.is_filler(self, line: Line, filler: Layout) -> Bool {
   line.layout == filler.name
     and line.place is :file
-    and @shows_values(:closing(0, none), filler, line.text.bytes)
+    and @shows_values(:file, filler, line.text.bytes)
 }
 
 internal spec fn Job.has_right_text(self, entry: Entry) -> Bool {
   layout = @layout_at(entry.slot) else return entry.row is none and entry.slot is not :detail(_, _)
   row = entry.row else return is_left_out(entry)
-  @shows_values(entry.slot, layout, row.bytes)
+  @shows_values(place_of(entry.slot), layout, row.bytes)
 }
 
 internal spec fn is_left_out(entry: Entry) -> Bool {
@@ -61,25 +61,24 @@ internal spec fn Job.layout_at(self, slot: Slot) -> Layout? {
   }
 }
 
-internal spec fn is_place_of(place: Place, slot: Slot) -> Bool {
+internal spec fn place_of(slot: Slot) -> Place {
   match slot {
-    :opening(_, first) | :closing(_, first) | :balancing(_, first, _) => if first is some(record) {
-      place is :group(its) and its == record
-    } else {
-      place is :file
-    }
-    :detail(record, line) =>
-      place is :record(its_record, its_line) and its_record == record and its_line == line
+    :opening(_, first) | :closing(_, first) | :balancing(_, first, _) => place_of_group(first)
+    :detail(record, line) => :record(record, line)
   }
 }
 
+// The place of a group's header, balancing lines and trailer. Only the file has no first record.
+internal spec fn place_of_group(first_record: Size?) -> Place {
+  if first_record is some(record) { :group(record) } else { :file }
+}
+
 // A line shows its own values, its record's keys and the file's values.
-internal spec fn Job.value_at(self, slot: Slot, name: Str) -> Value? {
-  match slot {
-    :opening(_, none) | :closing(_, none) | :balancing(_, none, _) => value_in(@values, name)
-    :opening(_, some(record)) | :closing(_, some(record)) | :balancing(_, some(record), _) =>
-      @shared_value(record, name)
-    :detail(record, line) => {
+internal spec fn Job.value_at(self, place: Place, name: Str) -> Value? {
+  match place {
+    :file => value_in(@values, name)
+    :group(record) => @shared_value(record, name)
+    :record(record, line) => {
       detail = try (try @records.get(record)).details.get(line)
       value_in(detail.values, name) else @shared_value(record, name)
     }
@@ -92,9 +91,9 @@ internal spec fn Job.shared_value(self, record: Int, name: Str) -> Value? {
   value_in(@values, name)
 }
 
-internal spec fn Job.shows_values(self, slot: Slot, layout: Layout, text: [u8]) -> Bool {
+internal spec fn Job.shows_values(self, place: Place, layout: Layout, text: [u8]) -> Bool {
   text.size == layout.length and every field in layout.fields {
-    shows_value(field, columns(text, field), @value_at(slot, field.name))
+    shows_value(field, columns(text, field), @value_at(place, field.name))
   }
 }
 

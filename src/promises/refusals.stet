@@ -5,7 +5,7 @@ part of promises
 internal spec fn Job.has_good_values(self) -> Bool {
   @has_good_names()
     and (every slot: Slot { not @exists(slot) or @fits_at(slot) })
-    and if @file.blocks is some(blocks) { @fits_in(blocks.filler, :closing(0, none)) } else { true }
+    and if @file.blocks is some(blocks) { @fits_in(blocks.filler, :file) } else { true }
 }
 
 // Whether each line has a layout, each record has its keys, and each value is given once, where a
@@ -40,11 +40,11 @@ internal spec fn gives_keys(file: FileLayout, detail: Detail) -> Bool {
 
 internal spec fn Job.fits_at(self, slot: Slot) -> Bool {
   layout = @layout_at(slot) else return true
-  @fits_in(layout, slot)
+  @fits_in(layout, place_of(slot))
 }
 
-internal spec fn Job.fits_in(self, layout: Layout, slot: Slot) -> Bool {
-  every field in layout.fields { fits_field(field, @value_at(slot, field.name)) }
+internal spec fn Job.fits_in(self, layout: Layout, place: Place) -> Bool {
+  every field in layout.fields { fits_field(field, @value_at(place, field.name)) }
 }
 
 internal spec fn fits_field(field: Field, given: Value?) -> Bool {

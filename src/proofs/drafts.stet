@@ -13,16 +13,16 @@ internal spec fn has_just(values: Values, given: [(Text, Value)]) -> Bool {
   every name: Text { values.get(name) == value_in(given, name) }
 }
 
-spec fn are_values_at(job: Job, values: Values, slot: Slot) -> Bool {
-  every name: Text { values.get(name) == job.value_at(slot, name) }
+spec fn are_values_at(job: Job, values: Values, place: Place) -> Bool {
+  every name: Text { values.get(name) == job.value_at(place, name) }
 }
 
 internal spec fn is_row_for(job: Job, row: Row, slot: Slot) -> Bool {
   layout = job.layout_at(slot) else return false
   job.file.listed().get(row.layout) == some(layout)
     and (row.layout < job.file.listed_details().size) == slot.is_detail()
-    and is_place_of(row.place, slot)
-    and job.shows_values(slot, layout, row.bytes)
+    and row.place == place_of(slot)
+    and job.shows_values(row.place, layout, row.bytes)
     and row.has_units_of(layout)
 }
 
@@ -45,9 +45,8 @@ internal spec fn awaits_edge(job: Job, entry: Entry) -> Bool {
 
 // Whether the row shows the values of the group that starts with this record.
 internal spec fn is_row_of_group(job: Job, row: Row, layout: Layout, first: Size?) -> Bool {
-  slot = Slot.closing(0, first)
-  is_place_of(row.place, slot)
-    and job.shows_values(slot, layout, row.bytes)
+  row.place == place_of_group(first)
+    and job.shows_values(row.place, layout, row.bytes)
     and row.has_units_of(layout)
     and row.has_no_amount(layout)
 }
