@@ -19,7 +19,7 @@ internal type Slot =
   | balancing(Size, Size?, Size)
   | detail(Size, Size)
 
-// Puts each record's rows between the openings and closings of its groups, which have no rows yet.
+// Puts each record's rows between the slots of its groups, which have no rows yet.
 // `balancing` has the number of balancing lines at each level.
 internal fn nest(
   turns: [Turn],
@@ -75,7 +75,7 @@ fn close_groups(
   job: ProofOnly<Job>,
 ) {
   claim open == (old open)[..min(level, old open.size)]
-  claim adds_edges(old entries, entries)
+  claim adds_empty_slots(old entries, entries)
   claim turns_in(slots_of(entries)) == turns_in(slots_of(old entries))
   claim if counts_balancing(job, balancing) and can_close(job, slots_of(old entries), old open) {
     can_close(job, slots_of(entries), open)
@@ -99,7 +99,7 @@ fn open_groups(
 ) {
   claim open.size == max(level_count, old open.size) and (old open).is_prefix_of(open)
   claim every first in open[old open.size..] { first == some(record) }
-  claim adds_edges(old entries, entries)
+  claim adds_empty_slots(old entries, entries)
   claim if level_count == job.record_level() + 1
       and can_open(job, slots_of(old entries), old open, record) {
     can_open(job, slots_of(entries), open, record)
@@ -171,14 +171,14 @@ fn close_group(
     counts_balancing(job, balancing) and can_close(job, slots_of(old entries), old open)
 
   claim old open.size > 0 and open == (old open)[..old open.size - 1]
-  claim adds_edges(old entries, entries)
+  claim adds_empty_slots(old entries, entries)
   claim turns_in(slots_of(entries)) == turns_in(slots_of(old entries))
   claim slots_of(entries).last() is some(:closing(_, _))
   claim if is_ready { can_close(job, slots_of(entries), open) }
 
   first_record = open.remove(open.size - 1)
   for index in 0..balancing[open.size] {
-    invariant adds_edges(old entries, entries)
+    invariant adds_empty_slots(old entries, entries)
     invariant turns_in(slots_of(entries)) == turns_in(slots_of(old entries))
     invariant if is_ready { is_winding_up(job, slots_of(entries), old open, index) }
 

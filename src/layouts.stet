@@ -366,6 +366,12 @@ internal spec fn Layout.is_sound(self) -> Bool {
   }
 }
 
+// Whether the field stays blank until every line is in its place. An amount doesn't, since it
+// decides whether its line is written.
+internal spec fn Field.is_filled_in_later(self) -> Bool {
+  @source is :summary(_) | :hash(_) | :sequence(_) | :block_count
+}
+
 // Whether a number field has room for zero, and has decimal places to go after any mark.
 internal spec fn Field.can_show_zero(self) -> Bool {
   opaque

@@ -98,7 +98,7 @@ internal spec fn are_computed_fields(all: [Computed], file: FileLayout, layouts:
 
 internal spec fn includes(all: [Computed], layout: Int, fields: [Field]) -> Bool {
   every field in fields {
-    promises.can_be_added(field)
+    not field.is_filled_in_later()
       or any computed in all { computed.layout == layout and computed.field == field }
   }
 }

@@ -285,7 +285,7 @@ internal spec fn has_right_tallies(job: Job, nested: [Entry]) -> Bool {
   every at, entry in nested {
     if job.layout_of(entry) is some(layout) {
       every field in layout.fields {
-        promises.can_be_added(field) or job.shows_number(layout, field, nested, at)
+        not field.is_filled_in_later() or job.shows_number(layout, field, nested, at)
       }
     } else {
       true

@@ -78,8 +78,8 @@ spec fn has_lines_of(job: Job, slots: [Slot], done: [Turn]) -> Bool {
   }
 }
 
-// Whether `after` only has more openings and closings at its end.
-spec fn adds_edges(before: [Entry], after: [Entry]) -> Bool {
+// Whether `after` only has more openings, balancing lines and closings at its end, with no rows.
+spec fn adds_empty_slots(before: [Entry], after: [Entry]) -> Bool {
   before.is_prefix_of(after)
     and (every entry in after[before.size..] { entry.has_row_from([]) })
     and rows_in(after) == rows_in(before)
@@ -104,7 +104,9 @@ proof fn turn_adds_its_lines(
   turns: [Turn],
   at: Int,
 ) {
-  require 0 <= at < turns.size, job.records.size <= 1 << 48
+  // A spec's list can be any length, but `adds_lines` only covers a record whose index is a Size.
+  require job.records.size <= Size.max_items()
+  require 0 <= at < turns.size
   require has_lines_of(job, before, turns[..at]), adds_lines(before, opened, 0, 0)
   require adds_lines(opened, after, turns[at].record, job.line_count(turns[at].record))
 
