@@ -2,99 +2,99 @@
 part proofs/amounts
 
 import ./computing { have_same_shares }
-import ./drafting { are_drafted, is_drafted, is_row_of_group }
+import ./drafting { Drafter, are_drafted, is_drafted, is_row_of_group }
 import ./entries { Entry, Slot, have_their_shapes, slots_of }
-import ./layouts { Field, FileLayout, Layout, Reach }
+import ./layouts { Field, Layout, Reach }
 import ./promises {
-  Job, balancing_at, columns, details_in, fits_number, group_end, group_start, has_amount,
-  is_amount, measure_in, place_of_group, units_in,
+  Job, columns, details_in, fits_number, group_end, group_start, has_amount, is_amount, measure_in,
+  place_of_group, units_in,
 }
 import ./numbers
 import ./reading { is_printable, number_in }
-import ./records { Record }
 import ./results { Misfit }
-import ./rows { Row, Values }
-import ./schema { Balancer, Computed, Schema }
+import ./rows { Row }
+import ./schema { Balancer, Computed }
 import ./tallies
-
-// All that a balancing line's fields can show, apart from its sums.
-internal data Drafter {
-  schema: read Schema,
-  records: [Record],
-  file_values: read Values,
-  job: ProofOnly<Job>,
-}
 
 // A balancing line, and the misfits that it has if it's written.
 internal data Draft { row: Row, misfits: List<Misfit> }
 
 // Gives each balancing line its row, unless its amount is zero.
-internal fn Drafter.draft_all(self, edit nested: [Entry], edit misfits: List<Misfit>) {
-  spec is_ready = @can_balance(old nested)
+internal fn draft_all(drafter: Drafter, edit nested: [Entry], edit misfits: List<Misfit>) {
+  spec is_ready = can_balance(drafter, old nested)
 
-  claim if have_their_shapes(old nested, @schema.layouts) {
-    have_their_shapes(nested, @schema.layouts)
+  claim if have_their_shapes(old nested, drafter.schema.layouts) {
+    have_their_shapes(nested, drafter.schema.layouts)
   }
 
   claim (old misfits).is_prefix_of(misfits) and differ_in_balancing(old nested, nested)
-  claim if is_ready and (misfits.is_empty() or @job.has_good_values()) {
-    @has_balanced(nested)
-      and (misfits.size == old misfits.size) == @do_amounts_fit(nested, nested.size)
+  claim if is_ready and (misfits.is_empty() or drafter.job.has_good_values()) {
+    has_balanced(drafter, nested)
+      and (misfits.size == old misfits.size) == do_amounts_fit(drafter, nested, nested.size)
   }
 
   for at in 0..nested.size {
     invariant (old misfits).is_prefix_of(misfits) and differ_in_balancing(old nested, nested)
     invariant nested[at..] == (old nested)[at..]
 
-    invariant if is_ready and (misfits.is_empty() or @job.has_good_values()) {
-      are_drafted(@job, nested)
-        and (every done in 0..at { @is_done(nested[done], old nested, done) })
-        and (misfits.size == old misfits.size) == @do_amounts_fit(old nested, at)
+    invariant if is_ready and (misfits.is_empty() or drafter.job.has_good_values()) {
+      are_drafted(drafter.job, nested)
+        and (every done in 0..at { is_done(drafter, nested[done], old nested, done) })
+        and (misfits.size == old misfits.size) == do_amounts_fit(drafter, old nested, at)
     }
 
     :balancing(level, first_record, index) = nested[at].slot else continue
-    line = @schema.balancing[level][index]
+    line = drafter.schema.balancing[level][index]
     (start, end) = entries.group_around(nested, level, at)
     sum = line.amount.tally.of_entries(nested[start..end])
-    proof if is_ready and are_drafted(@job, nested) { sum_is_kept(self, old nested, nested, at) }
-    prove if is_ready and are_drafted(@job, nested) { sum == @sum_at(old nested, at) }
-    @draft_line(line, first_record, sum, edit nested[at], edit misfits)
+    proof if is_ready and are_drafted(drafter.job, nested) {
+      sum_is_kept(drafter, old nested, nested, at)
+    }
+
+    prove if is_ready and are_drafted(drafter.job, nested) {
+      sum == sum_at(drafter, old nested, at)
+    }
+
+    draft_line(drafter, line, first_record, sum, edit nested[at], edit misfits)
   }
 
-  proof if is_ready and (misfits.is_empty() or @job.has_good_values()) {
-    all_are_done(self, old nested, nested)
+  proof if is_ready and (misfits.is_empty() or drafter.job.has_good_values()) {
+    all_are_done(drafter, old nested, nested)
   }
 }
 
-fn Drafter.draft_line(
-  self,
+fn draft_line(
+  drafter: Drafter,
   line: Balancer,
   first_record: Size?,
   sum: i128,
   edit entry: Entry,
   edit misfits: List<Misfit>,
 ) {
-  spec is_ready = @is_ready()
-    and @job.exists(old entry.slot)
-    and identical(@line_at(old entry.slot), some(line))
+  spec is_ready = drafter.is_ready()
+    and drafter.job.exists(old entry.slot)
+    and identical(line_at(drafter, old entry.slot), some(line))
     and (old entry).row is none
     and (old entry).slot is :balancing(_, first, _)
     and first == first_record
 
   claim (old misfits).is_prefix_of(misfits) and entry.slot == old entry.slot
-  claim if (old entry).has_its_shape(@schema.layouts) { entry.has_its_shape(@schema.layouts) }
-  claim if is_ready { entry.row == @row_at(entry.slot, sum) }
-  claim if is_ready and (misfits.is_empty() or @job.fits_at(entry.slot)) {
-    is_drafted(@job, entry)
+  claim if (old entry).has_its_shape(drafter.schema.layouts) {
+    entry.has_its_shape(drafter.schema.layouts)
+  }
+
+  claim if is_ready { entry.row == row_at(drafter, entry.slot, sum) }
+  claim if is_ready and (misfits.is_empty() or drafter.job.fits_at(entry.slot)) {
+    is_drafted(drafter.job, entry)
       and has_amount(entry, line.amount.field, amount_for(line, sum))
       and (misfits.size == old misfits.size) == takes(line, sum)
   }
 
-  blank = @blank(line, first_record)
-  proof if is_ready { line_is_as_declared(self, entry.slot, line) }
+  blank = draft_blank(drafter, line, first_record)
+  proof if is_ready { line_is_as_declared(drafter, entry.slot, line) }
   draft = blank.with_sum(line, sum) else return
   proof if is_ready and blank.misfits.is_empty() {
-    amount_reads_back(self, entry.slot, line, blank, draft, amount_for(line, sum))
+    amount_reads_back(drafter, entry.slot, line, blank, draft, amount_for(line, sum))
   }
 
   misfits.extend(draft.misfits)
@@ -102,29 +102,20 @@ fn Drafter.draft_line(
 }
 
 // Returns the line of the group that starts with this record, with no amount yet.
-internal fn Drafter.blank(self, line: Balancer, first_record: Size?) -> Draft {
-  spec layout = @schema.layouts[line.amount.layout]
+internal fn draft_blank(drafter: Drafter, line: Balancer, first_record: Size?) -> Draft {
+  spec layout = drafter.schema.layouts[line.amount.layout]
 
-  claim result.row.layout == line.amount.layout and result.row.has_its_shape(@schema.layouts)
-  claim if @is_ready() and result.misfits.is_empty() {
-    is_row_of_group(@job, result.row, layout, first_record)
+  claim result.row.layout == line.amount.layout and result.row.has_its_shape(drafter.schema.layouts)
+  claim if drafter.is_ready() and result.misfits.is_empty() {
+    is_row_of_group(drafter.job, result.row, layout, first_record)
   }
 
-  claim if @is_ready() and @job.fits_in(layout, place_of_group(first_record)) {
+  claim if drafter.is_ready() and drafter.job.fits_in(layout, place_of_group(first_record)) {
     result.misfits.is_empty()
   }
 
   var misfits = List<Misfit>()
-  row = drafting.draft_for_group(
-    @schema,
-    line.amount.layout,
-    first_record,
-    @records,
-    @file_values,
-    edit misfits,
-    @job,
-  )
-
+  row = drafter.draft_for_group(line.amount.layout, first_record, edit misfits)
   Draft { row, misfits }
 }
 

@@ -1,8 +1,8 @@
 // Starts a new group wherever one of its counts or totals would overflow.
 part proofs/owing, proofs/splitting
 
-import ./balancing { Draft, Drafter }
-import ./drafting
+import ./balancing { Draft }
+import ./drafting { Drafter }
 import ./entries { Entry, Slot, slots_of, turns_in }
 import ./grouping { Turn }
 import ./promises { Job, group_end, group_start }
@@ -176,7 +176,11 @@ fn Standing.pending_after(
 
   lines = contents.drafter.schema.balancing[level]
   var pending = if level >= turn.opens {
-    lines.map(line => Frozen.of(Pending(line, contents.drafter.blank(line, turn.record), 0)))
+    lines.map(
+      line => Frozen.of(
+        Pending(line, balancing.draft_blank(contents.drafter, line, turn.record), 0)
+      )
+    )
   } else {
     copy @pending[level]
   }

@@ -12,6 +12,14 @@ import ./rows { Row, Values }
 import ./schema { Schema }
 import ./values { Value }
 
+// All that a line's fields can show, apart from the computed ones.
+internal data Drafter {
+  schema: read Schema,
+  records: [Record],
+  file_values: read Values,
+  job: ProofOnly<Job>,
+}
+
 internal fn accept_file_values(
   schema: Schema,
   given: [(Text, Value)],
@@ -28,93 +36,75 @@ internal fn accept_file_values(
   values
 }
 
-internal fn draft_record(
-  schema: Schema,
-  record: Record,
-  index: Size,
-  file_values: Values,
-  edit misfits: List<Misfit>,
-  job: ProofOnly<Job>,
-) -> List<Row> {
-  spec is_ready = is_for(job, schema, file_values) and job.records.get(index) == some(record)
-
-  claim every row in result { row.has_its_shape(schema.layouts) }
+internal fn Drafter.draft_record(self, index: Size, edit misfits: List<Misfit>) -> List<Row> {
+  claim every row in result { row.has_its_shape(@schema.layouts) }
   claim (old misfits).is_prefix_of(misfits)
-  claim if is_ready and misfits.is_empty() {
-    are_rows_of(job, result, index) and has_good_lines(job.file, record.details)
+  claim if @is_ready() and misfits.is_empty() {
+    are_rows_of(@job, result, index) and has_good_lines(@job.file, @records[index].details)
   }
 
-  claim if is_ready and job.has_good_values() { misfits.size == old misfits.size }
+  claim if @is_ready() and @job.has_good_values() { misfits.size == old misfits.size }
 
+  record = @records[index]
   var drafted = List<Row>()
   for line in 0..record.details.size {
-    invariant if is_ready and misfits.is_empty() {
+    invariant if @is_ready() and misfits.is_empty() {
       drafted.size == line
-        and begin_rows_of(job, drafted, index)
-        and has_good_lines(job.file, record.details[..line])
+        and begin_rows_of(@job, drafted, index)
+        and has_good_lines(@job.file, record.details[..line])
     }
 
-    if draft_detail(schema, record, index, line, file_values, edit misfits, job) is some(row) {
-      drafted.push(row)
-    }
+    if @draft_detail(index, line, edit misfits) is some(row) { drafted.push(row) }
   }
 
   drafted
 }
 
 // Returns none if the line has no layout.
-fn draft_detail(
-  schema: Schema,
-  record: Record,
-  index: Size,
-  line: Size,
-  file_values: Values,
-  edit misfits: List<Misfit>,
-  job: ProofOnly<Job>,
-) -> Row? {
-  proved require line < record.details.size
+fn Drafter.draft_detail(self, index: Size, line: Size, edit misfits: List<Misfit>) -> Row? {
+  proved require index < @records.size, line < @records[index].details.size
 
   spec slot = Slot.detail(index, line)
-  spec is_ready = is_for(job, schema, file_values) and job.records.get(index) == some(record)
-  spec is_good = is_good_line(job.file, record.details[line], line)
+  spec is_good = is_good_line(@job.file, @records[index].details[line], line)
 
-  claim if result is some(row) { row.has_its_shape(schema.layouts) }
+  claim if result is some(row) { row.has_its_shape(@schema.layouts) }
   claim (old misfits).is_prefix_of(misfits)
-  claim if is_ready and misfits.is_empty() {
-    is_good and result is some(row) and is_row_for(job, row, slot)
+  claim if @is_ready() and misfits.is_empty() {
+    is_good and result is some(row) and is_row_for(@job, row, slot)
   }
 
-  claim if is_ready and is_good and job.fits_at(slot) { misfits.size == old misfits.size }
+  claim if @is_ready() and is_good and @job.fits_at(slot) { misfits.size == old misfits.size }
 
+  record = @records[index]
   detail = record.details[line]
   place = Place.record(index, line)
-  kind = schema.details.get(detail.layout) else {
+  kind = @schema.details.get(detail.layout) else {
     misfits.push(Misfit { place, layout: detail.layout, field: "", reason: :unknown_layout })
     return none
   }
 
   // A record's first line brings its keys, and the others inherit them.
-  var values = if line == 0 { copy file_values } else { with_keys(schema, record, file_values) }
+  var values = if line == 0 { copy @file_values } else { @with_keys(record) }
   values.reserve(detail.values.size)
   accept(
     detail.values,
-    name => kind.own_values.has(name) or line == 0 and schema.keys.has(name),
+    name => kind.own_values.has(name) or line == 0 and @schema.keys.has(name),
     place,
     detail.layout,
     edit values,
     edit misfits,
   )
   if line == 0 {
-    check_keys(schema.required_keys, record, place, schema.layouts[kind.layout], edit misfits)
+    check_keys(@schema.required_keys, record, place, @schema.layouts[kind.layout], edit misfits)
   }
 
-  prove if is_ready and misfits.size == old misfits.size { are_values_at(job, values, place) }
+  prove if @is_ready() and misfits.size == old misfits.size { are_values_at(@job, values, place) }
 
-  prove if is_ready and is_good { misfits.size == old misfits.size }
+  prove if @is_ready() and is_good { misfits.size == old misfits.size }
 
-  row = rows.draft(schema.layouts, kind.layout, place, values, edit misfits)
-  prove if is_ready and misfits.is_empty() and line == 0 { gives_keys(job.file, detail) }
-  prove if is_ready and misfits.is_empty() { is_good }
+  row = rows.draft(@schema.layouts, kind.layout, place, values, edit misfits)
+  prove if @is_ready() and misfits.is_empty() and line == 0 { gives_keys(@job.file, detail) }
+  prove if @is_ready() and misfits.is_empty() { is_good }
   row
 }
 
@@ -140,113 +130,105 @@ fn check_keys(
 }
 
 // Gives each opening its header, and each closing its trailer.
-internal fn draft_edges(
-  schema: Schema,
-  edit entries: [Entry],
-  records: [Record],
-  file_values: Values,
-  edit misfits: List<Misfit>,
-  job: ProofOnly<Job>,
-) {
-  spec is_ready = is_for(job, schema, file_values) and job.records == records
-
-  claim if have_their_shapes(old entries, schema.layouts) {
-    have_their_shapes(entries, schema.layouts)
+internal fn Drafter.draft_edges(self, edit entries: [Entry], edit misfits: List<Misfit>) {
+  claim if have_their_shapes(old entries, @schema.layouts) {
+    have_their_shapes(entries, @schema.layouts)
   }
 
   claim (old misfits).is_prefix_of(misfits) and slots_of(entries) == slots_of(old entries)
   claim every at, entry in entries { not entry.slot.is_detail() or entry == (old entries)[at] }
 
-  claim if is_ready
+  claim if @is_ready()
       and misfits.is_empty()
-      and (every entry in old entries { awaits_edge(job, entry) }) {
-    every entry in entries { is_drafted(job, entry) }
+      and (every entry in old entries { awaits_edge(@job, entry) }) {
+    every entry in entries { is_drafted(@job, entry) }
   }
 
-  claim if is_ready
-      and job.has_good_values()
-      and (every entry in old entries { job.exists(entry.slot) }) {
+  claim if @is_ready()
+      and @job.has_good_values()
+      and (every entry in old entries { @job.exists(entry.slot) }) {
     misfits.size == old misfits.size
   }
 
-  for edit entry in entries {
-    draft_edge(schema, edit entry, records, file_values, edit misfits, job)
-  }
+  for edit entry in entries { @draft_edge(edit entry, edit misfits) }
 }
 
-fn draft_edge(
-  schema: Schema,
-  edit entry: Entry,
-  records: [Record],
-  file_values: Values,
-  edit misfits: List<Misfit>,
-  job: ProofOnly<Job>,
-) {
-  spec is_ready = is_for(job, schema, file_values) and job.records == records
-
-  claim if (old entry).has_its_shape(schema.layouts) { entry.has_its_shape(schema.layouts) }
+fn Drafter.draft_edge(self, edit entry: Entry, edit misfits: List<Misfit>) {
+  claim if (old entry).has_its_shape(@schema.layouts) { entry.has_its_shape(@schema.layouts) }
   claim (old misfits).is_prefix_of(misfits) and entry.slot == old entry.slot
   claim if entry.slot.is_detail() { entry == old entry }
-  claim if is_ready and misfits.is_empty() and awaits_edge(job, old entry) {
-    is_drafted(job, entry)
+  claim if @is_ready() and misfits.is_empty() and awaits_edge(@job, old entry) {
+    is_drafted(@job, entry)
   }
 
-  claim if is_ready and job.fits_at(old entry.slot) { misfits.size == old misfits.size }
+  claim if @is_ready() and @job.fits_at(old entry.slot) { misfits.size == old misfits.size }
 
   (layout, first_record) = match entry.slot {
-    :opening(level, first_record) => (schema.levels[level].header else return, first_record)
-    :closing(level, first_record) => (schema.levels[level].trailer else return, first_record)
+    :opening(level, first_record) => (@schema.levels[level].header else return, first_record)
+    :closing(level, first_record) => (@schema.levels[level].trailer else return, first_record)
     :balancing(_, _, _) | :detail(_, _) => return
   }
 
-  entry.row = draft_for_group(schema, layout, first_record, records, file_values, edit misfits, job)
+  entry.row = @draft_for_group(layout, first_record, edit misfits)
 }
 
 // Returns a line that shows the keys of the group that starts with this record.
-internal fn draft_for_group(
-  schema: Schema,
+internal fn Drafter.draft_for_group(
+  self,
   layout: Size,
   first_record: Size?,
-  records: [Record],
-  file_values: Values,
   edit misfits: List<Misfit>,
-  job: ProofOnly<Job>,
 ) -> Row {
-  spec is_ready = is_for(job, schema, file_values) and job.records == records
   spec place = place_of_group(first_record)
 
-  claim result.layout == layout and result.has_its_shape(schema.layouts)
+  claim result.layout == layout and result.has_its_shape(@schema.layouts)
   claim (old misfits).is_prefix_of(misfits)
-  claim if is_ready and misfits.is_empty() {
-    is_row_of_group(job, result, schema.layouts[layout], first_record)
+  claim if @is_ready() and misfits.is_empty() {
+    is_row_of_group(@job, result, @schema.layouts[layout], first_record)
   }
 
-  claim if is_ready and job.fits_in(schema.layouts[layout], place) {
+  claim if @is_ready() and @job.fits_in(@schema.layouts[layout], place) {
     misfits.size == old misfits.size
   }
 
   if first_record is some(index) {
-    values = with_keys(schema, records[index], file_values)
-    rows.draft(schema.layouts, layout, :group(index), values, edit misfits)
+    values = @with_keys(@records[index])
+    rows.draft(@schema.layouts, layout, :group(index), values, edit misfits)
   } else {
     // The file's own lines have no record, and so no keys.
-    prove if is_ready { are_values_at(job, file_values, place) }
-    rows.draft(schema.layouts, layout, :file, file_values, edit misfits)
+    prove if @is_ready() { are_values_at(@job, @file_values, place) }
+    rows.draft(@schema.layouts, layout, :file, @file_values, edit misfits)
   }
 }
 
-fn with_keys(schema: Schema, record: Record, file_values: Values) -> Values {
+// Returns none if the file has no blocks.
+internal fn Drafter.draft_filler(self, edit misfits: List<Misfit>) -> Row? {
+  claim (old misfits).is_prefix_of(misfits) and (result is none) == (@schema.filler is none)
+  claim if result is some(row) {
+    row.has_its_shape(@schema.layouts) and @schema.filler == some(row.layout) and row.place is :file
+  }
+
+  claim if @is_ready() and misfits.is_empty() and result is some(row) {
+    @job.shows_values(:file, @schema.layouts[row.layout], row.bytes)
+  }
+
+  claim if @is_ready() and @job.has_good_values() { misfits.size == old misfits.size }
+
+  rows.draft(@schema.layouts, try @schema.filler, :file, @file_values, edit misfits)
+}
+
+fn Drafter.with_keys(self, record: Record) -> Values {
   claim every name: Text {
     result.get(name)
-      == if schema.keys.has(name) and value_in(record.details[0].values, name) is some(key) {
+      == if @schema.keys.has(name) and value_in(record.details[0].values, name) is some(key) {
         some(key)
       } else {
-        file_values.get(name)
+        @file_values.get(name)
       }
   }
 
-  var values = copy file_values
-  for name in schema.keys {
+  var values = copy @file_values
+  for name in @schema.keys {
     if record.key(name) is some(value) { values[name] = value }
   }
 

@@ -1,10 +1,10 @@
 // Turns records into a file.
 part proofs/room, proofs/stages
 
-import ./balancing { Drafter, amounts_fit }
+import ./balancing { amounts_fit }
 import ./batching { Bound, Contents, Costs }
 import ./computing
-import ./drafting { are_drafted, is_for }
+import ./drafting { Drafter, are_drafted }
 import ./entries { Entry, have_their_shapes, slots_of, turns_in }
 import ./grouping { Turn }
 import ./layouts { Field, Layout, Limit, Measure, Reach }
@@ -12,7 +12,7 @@ import ./pictures { Picture }
 import ./promises { Job, group_end, group_start, has_good_lines, measure_in, with_text }
 import ./records { Record }
 import ./results { File, Line, Misfit, Misfits }
-import ./rows { Row, Values }
+import ./rows { Row }
 import ./schema { Ceiling, Computed, Schema, are_overheads }
 import ./tallies
 import ./values { Value }
@@ -32,9 +32,10 @@ internal fn write(schema: Schema, records: [Record], given: [(Text, Value)]) -> 
 
   var misfits = List<Misfit>()
   file_values = drafting.accept_file_values(schema, given, edit misfits)
-  var nested = lay_out(schema, records, file_values, edit misfits, proof_only(job))
+  drafter = Drafter { schema, records, file_values, job: proof_only(job) }
+  var nested = lay_out(drafter, edit misfits)
   complete(schema, edit nested, edit misfits, proof_only(job))
-  filler = draft_filler(schema, file_values, edit misfits, proof_only(job))
+  filler = drafter.draft_filler(edit misfits)
   if not misfits.is_empty() { fail Misfits { all: misfits } }
 
   spec filled = nested
@@ -51,24 +52,19 @@ internal fn write(schema: Schema, records: [Record], given: [(Text, Value)]) -> 
 }
 
 // Returns every line in its place, with its computed fields blank.
-fn lay_out(
-  schema: Schema,
-  records: [Record],
-  file_values: Values,
-  edit misfits: List<Misfit>,
-  job: ProofOnly<Job>,
-) -> List<Entry> {
-  spec is_ready = is_for(job, schema, file_values) and job.records == records
+fn lay_out(drafter: Drafter, edit misfits: List<Misfit>) -> List<Entry> {
+  spec job = drafter.job
+  spec is_ready = drafter.is_ready()
 
   // With good values, the only misfits so far are amounts.
   spec is_good_job = (old misfits).is_empty() and job.has_good_values()
 
-  claim have_their_shapes(result, schema.layouts) and (old misfits).is_prefix_of(misfits)
+  claim have_their_shapes(result, drafter.schema.layouts) and (old misfits).is_prefix_of(misfits)
   claim if is_ready and (misfits.is_empty() or is_good_job) {
     job.is_outline(slots_of(result))
       and are_drafted(job, result)
       and job.is_balanced(result)
-      and every record in records { has_good_lines(job.file, record.details) }
+      and every record in job.records { has_good_lines(job.file, record.details) }
   }
 
   claim if is_ready and (misfits.is_empty() or is_good_job) { job.is_split_in_time(result) }
@@ -76,8 +72,9 @@ fn lay_out(
     misfits.is_empty() == amounts_fit(job, result)
   }
 
+  Drafter { schema, records, .. } = drafter
   var details = List<List<Row>>()
-  for index, record in records {
+  for index in 0..records.size {
     invariant if is_ready and is_good_job { misfits.is_empty() }
     invariant if is_ready and misfits.is_empty() {
       every at, rows in details {
@@ -85,16 +82,15 @@ fn lay_out(
       }
     }
 
-    details.push(drafting.draft_record(schema, record, index, file_values, edit misfits, job))
+    details.push(drafter.draft_record(index, edit misfits))
   }
 
   gathered = grouping.gather(schema.levels, records)
-  drafter = Drafter { schema, records, file_values, job }
   turns = batching.split(gathered, Contents { details, drafter })
   spec drafted = details
   spec is_good = is_ready and misfits.is_empty()
   proof if is_good { turns_can_nest(job, schema, gathered, turns, drafted) }
-  var nested = entries.nest(turns, schema.balancing.map(lines => lines.size), details, job)
+  var nested = entries.nest(turns, schema.balancing.map(lines => lines.size), details, drafter.job)
   proof entries.nesting_keeps_shapes(nested, turns, drafted, schema.layouts)
   prove if is_good {
     every entry in nested { drafting.awaits_edge(job, entry) }
@@ -102,10 +98,10 @@ fn lay_out(
 
   proof if is_good { entries.outline_is_nested(job, slots_of(nested), 0) }
 
-  drafting.draft_edges(schema, edit nested, records, file_values, edit misfits, job)
+  drafter.draft_edges(edit nested, edit misfits)
   spec has_edges = is_ready and misfits.is_empty()
-  prove if has_edges { drafter.can_balance(nested) }
-  drafter.draft_all(edit nested, edit misfits)
+  prove if has_edges { balancing.can_balance(drafter, nested) }
+  balancing.draft_all(drafter, edit nested, edit misfits)
   proof if has_edges and (misfits.is_empty() or job.has_good_values()) {
     balancing.amounts_are_as_promised(drafter, nested)
     splits_are_in_time(job, schema, Contents { details: drafted, drafter }, nested)
@@ -144,28 +140,6 @@ fn complete(schema: Schema, edit nested: [Entry], edit misfits: List<Misfit>, jo
   }
 
   computing.check_limits(schema, nested, edit misfits, job)
-}
-
-fn draft_filler(
-  schema: Schema,
-  file_values: Values,
-  edit misfits: List<Misfit>,
-  job: ProofOnly<Job>,
-) -> Row? {
-  spec is_ready = is_for(job, schema, file_values)
-
-  claim (old misfits).is_prefix_of(misfits) and (result is none) == (schema.filler is none)
-  claim if result is some(row) {
-    row.has_its_shape(schema.layouts) and schema.filler == some(row.layout) and row.place is :file
-  }
-
-  claim if is_ready and misfits.is_empty() and result is some(row) {
-    job.shows_values(:file, schema.layouts[row.layout], row.bytes)
-  }
-
-  claim if is_ready and job.has_good_values() { misfits.size == old misfits.size }
-
-  rows.draft(schema.layouts, try schema.filler, :file, file_values, edit misfits)
 }
 
 fn into_lines(take nested: List<Entry>, layouts: [Layout]) -> List<Line> {

@@ -1,17 +1,14 @@
 // The balancing lines that are drafted have the amounts that are promised.
 part of balancing
 
-internal spec fn Drafter.is_ready(self) -> Bool {
-  drafting.is_for(@job, @schema, @file_values) and @job.records == @records
-}
-
 // Whether the entries have all but their balancing lines and their computed fields.
-internal spec fn Drafter.can_balance(self, nested: [Entry]) -> Bool {
-  @is_ready()
-    and @job.is_outline(slots_of(nested))
-    and are_drafted(@job, nested)
+internal spec fn can_balance(drafter: Drafter, nested: [Entry]) -> Bool {
+  drafter.is_ready()
+    and drafter.job.is_outline(slots_of(nested))
+    and are_drafted(drafter.job, nested)
     and every entry in nested {
-      @job.exists(entry.slot) and (entry.slot is not :balancing(_, _, _) or entry.row is none)
+      drafter.job.exists(entry.slot)
+        and (entry.slot is not :balancing(_, _, _) or entry.row is none)
     }
 }
 
@@ -21,37 +18,37 @@ internal spec fn differ_in_balancing(before: [Entry], after: [Entry]) -> Bool {
     and every at, entry in after { entry.slot is :balancing(_, _, _) or entry == before[at] }
 }
 
-internal spec fn Drafter.line_at(self, slot: Slot) -> Balancer? {
+internal spec fn line_at(drafter: Drafter, slot: Slot) -> Balancer? {
   :balancing(level, _, index) = slot else return none
-  (try @schema.balancing.get(level)).get(index)
+  (try drafter.schema.balancing.get(level)).get(index)
 }
 
 // To a proof, this is none if the call doesn't return.
-internal fn Drafter.known_blank(self, line: Balancer, first_record: Size?) -> Draft? {
-  @blank(line, first_record)
+internal fn known_blank(drafter: Drafter, line: Balancer, first_record: Size?) -> Draft? {
+  draft_blank(drafter, line, first_record)
 }
 
 // The row that a line has, in a group with this first record and this sum.
-internal spec fn Drafter.row_for(self, line: Balancer, first_record: Size?, sum: Int) -> Row? {
+internal spec fn row_for(drafter: Drafter, line: Balancer, first_record: Size?, sum: Int) -> Row? {
   opaque
 
   if not i128.min_value() <= sum <= i128.max_value() { return none }
-  (try @known_blank(line, first_record)).with_sum(line, sum)?.row
+  (try known_blank(drafter, line, first_record)).with_sum(line, sum)?.row
 }
 
-internal spec fn Drafter.row_at(self, slot: Slot, sum: Int) -> Row? {
+internal spec fn row_at(drafter: Drafter, slot: Slot, sum: Int) -> Row? {
   :balancing(_, first_record, _) = slot else return none
-  @row_for(try @line_at(slot), first_record, sum)
+  row_for(drafter, try line_at(drafter, slot), first_record, sum)
 }
 
 // What the records add up to, for the balancing line at `at`.
-internal spec fn Drafter.sum_at(self, nested: [Entry], at: Int) -> Int {
+internal spec fn sum_at(drafter: Drafter, nested: [Entry], at: Int) -> Int {
   opaque
 
   if not 0 <= at < nested.size { return 0 }
   slots = slots_of(nested)
-  line = @line_at(slots[at]) else return 0
-  level = @job.level_at(slots[at])
+  line = line_at(drafter, slots[at]) else return 0
+  level = drafter.job.level_at(slots[at])
   line.amount.tally.weights(nested)[group_start(slots, level, at)..group_end(slots, level, at)]
     .sum()
 }
@@ -96,7 +93,9 @@ proof fn amount_reads_back(
   draft: Draft,
   amount: Int,
 ) {
-  require drafter.is_ready(), drafter.job.exists(slot), identical(drafter.line_at(slot), some(line))
+  require drafter.is_ready(),
+    drafter.job.exists(slot),
+    identical(line_at(drafter, slot), some(line))
   require blank.row.layout == line.amount.layout,
     is_with_amount(draft, blank, line, amount),
     amount != 0
@@ -118,32 +117,40 @@ proof fn amount_reads_back(
 }
 
 // Whether an entry is right for the place `at` in these entries, if it's a balancing line.
-spec fn Drafter.is_done(self, entry: Entry, nested: [Entry], at: Int) -> Bool {
-  line = @line_at(entry.slot) else return true
-  sum = @sum_at(nested, at)
-  entry.row == @row_at(entry.slot, sum)
+spec fn is_done(drafter: Drafter, entry: Entry, nested: [Entry], at: Int) -> Bool {
+  line = line_at(drafter, entry.slot) else return true
+  sum = sum_at(drafter, nested, at)
+  entry.row == row_at(drafter, entry.slot, sum)
     and has_amount(entry, line.amount.field, amount_for(line, sum))
 }
 
 // Whether each amount before `limit` fits.
-internal spec fn Drafter.do_amounts_fit(self, nested: [Entry], limit: Int) -> Bool {
+internal spec fn do_amounts_fit(drafter: Drafter, nested: [Entry], limit: Int) -> Bool {
   every at, entry in nested {
     at >= limit
-      or if @line_at(entry.slot) is some(line) { takes(line, @sum_at(nested, at)) } else { true }
+      or if line_at(drafter, entry.slot) is some(line) {
+        takes(line, sum_at(drafter, nested, at))
+      } else {
+        true
+      }
   }
 }
 
 // Whether the entries have all but their other computed fields.
-internal spec fn Drafter.has_balanced(self, nested: [Entry]) -> Bool {
-  @is_ready()
-    and @job.is_outline(slots_of(nested))
-    and are_drafted(@job, nested)
-    and every at, entry in nested { @job.exists(entry.slot) and @is_done(entry, nested, at) }
+internal spec fn has_balanced(drafter: Drafter, nested: [Entry]) -> Bool {
+  drafter.is_ready()
+    and drafter.job.is_outline(slots_of(nested))
+    and are_drafted(drafter.job, nested)
+    and every at, entry in nested {
+      drafter.job.exists(entry.slot) and is_done(drafter, entry, nested, at)
+    }
 }
 
 // An amount covers its own group, and adds up a field of the caller's lines alone.
 internal proof fn line_is_as_declared(drafter: Drafter, slot: Slot, line: Balancer) {
-  require drafter.is_ready(), drafter.job.exists(slot), identical(drafter.line_at(slot), some(line))
+  require drafter.is_ready(),
+    drafter.job.exists(slot),
+    identical(line_at(drafter, slot), some(line))
 
   spec file = drafter.job.file
   spec layout = file.listed()[line.amount.layout]
@@ -167,7 +174,9 @@ internal proof fn balancing_adds_nothing(
   line: Balancer,
   entry: Entry,
 ) {
-  require drafter.is_ready(), drafter.job.exists(slot), identical(drafter.line_at(slot), some(line))
+  require drafter.is_ready(),
+    drafter.job.exists(slot),
+    identical(line_at(drafter, slot), some(line))
   require is_drafted(drafter.job, entry), entry.slot is not :detail(_, _)
 
   claim line.amount.tally.weight(entry) == 0
@@ -176,15 +185,15 @@ internal proof fn balancing_adds_nothing(
 }
 
 proof fn sum_is_kept(drafter: Drafter, before: [Entry], after: [Entry], at: Int) {
-  require drafter.can_balance(before),
+  require can_balance(drafter, before),
     differ_in_balancing(before, after),
     are_drafted(drafter.job, after)
   require 0 <= at < after.size
 
-  claim drafter.sum_at(after, at) == drafter.sum_at(before, at)
+  claim sum_at(drafter, after, at) == sum_at(drafter, before, at)
 
   slot = slots_of(before)[at]
-  if drafter.line_at(slot) is some(line) {
+  if line_at(drafter, slot) is some(line) {
     tally = line.amount.tally
     prove every index, entry in after { tally.weight(entry) == tally.weight(before[index]) } by {
       if entry.slot is :balancing(_, _, _) { balancing_adds_nothing(drafter, slot, line, entry) }
@@ -195,31 +204,31 @@ proof fn sum_is_kept(drafter: Drafter, before: [Entry], after: [Entry], at: Int)
 }
 
 proof fn all_are_done(drafter: Drafter, before: [Entry], after: [Entry]) {
-  require drafter.can_balance(before),
+  require can_balance(drafter, before),
     differ_in_balancing(before, after),
     are_drafted(drafter.job, after)
-  require every at in 0..after.size { drafter.is_done(after[at], before, at) }
+  require every at in 0..after.size { is_done(drafter, after[at], before, at) }
 
-  claim drafter.has_balanced(after)
-  claim drafter.do_amounts_fit(after, after.size) == drafter.do_amounts_fit(before, before.size)
+  claim has_balanced(drafter, after)
+  claim do_amounts_fit(drafter, after, after.size) == do_amounts_fit(drafter, before, before.size)
 
   prove every at in 0..after.size {
-    drafter.sum_at(after, at) == drafter.sum_at(before, at) and after[at].slot == before[at].slot
+    sum_at(drafter, after, at) == sum_at(drafter, before, at) and after[at].slot == before[at].slot
   } by {
     sum_is_kept(drafter, before, after, at)
   }
 }
 
 proof fn amount_is_as_declared(drafter: Drafter, nested: [Entry], at: Int, line: Balancer) {
-  require drafter.has_balanced(nested), 0 <= at < nested.size
-  require identical(drafter.line_at(nested[at].slot), some(line))
+  require has_balanced(drafter, nested), 0 <= at < nested.size
+  require identical(line_at(drafter, nested[at].slot), some(line))
 
   spec layout = drafter.job.file.listed()[line.amount.layout]
 
   claim line.is_for(layout, drafter.job.file)
     and drafter.job.layout_at(nested[at].slot) == some(layout)
   claim drafter.job.number_at(layout, line.amount.field, nested, at)
-    == amount_for(line, drafter.sum_at(nested, at))
+    == amount_for(line, sum_at(drafter, nested, at))
 
   line_is_as_declared(drafter, nested[at].slot, line)
   tallies.weights_are_shares(
@@ -246,25 +255,25 @@ internal spec fn amounts_fit(job: Job, nested: [Entry]) -> Bool {
 }
 
 internal proof fn amounts_are_as_promised(drafter: Drafter, nested: [Entry]) {
-  require drafter.has_balanced(nested)
+  require has_balanced(drafter, nested)
 
   spec job = drafter.job
 
   claim job.is_balanced(nested)
-  claim drafter.do_amounts_fit(nested, nested.size) == amounts_fit(job, nested)
+  claim do_amounts_fit(drafter, nested, nested.size) == amounts_fit(job, nested)
 
   prove every at, entry in nested {
     if entry.slot is :balancing(_, _, _) {
-      drafter.line_at(entry.slot) is some(line)
+      line_at(drafter, entry.slot) is some(line)
         and job.layout_at(entry.slot) is some(layout)
         and layout.fields.has(line.amount.field)
         and is_amount(line.amount.field)
         and (every field in layout.fields { not is_amount(field) or field == line.amount.field })
         and job.number_at(layout, line.amount.field, nested, at)
-          == amount_for(line, drafter.sum_at(nested, at))
+          == amount_for(line, sum_at(drafter, nested, at))
     }
   } by {
-    if drafter.line_at(entry.slot) is some(line) {
+    if line_at(drafter, entry.slot) is some(line) {
       amount_is_as_declared(drafter, nested, at, line)
     }
   }

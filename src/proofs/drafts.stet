@@ -1,12 +1,13 @@
 // What it means for a row to be the right one for its place in the file.
 part of drafting
 
-// Whether the schema and the file's values are the job's.
-internal spec fn is_for(job: Job, schema: Schema, file_values: Values) -> Bool {
-  schema.is_faithful()
-    and schema.declared == job.file
-    and has_just(file_values, job.values)
-    and are_file_values(job.file, job.values)
+// Whether the schema, the records and the file's values are the job's.
+internal spec fn Drafter.is_ready(self) -> Bool {
+  @schema.is_faithful()
+    and @schema.declared == @job.file
+    and @records == @job.records
+    and has_just(@file_values, @job.values)
+    and are_file_values(@job.file, @job.values)
 }
 
 internal spec fn has_just(values: Values, given: [(Text, Value)]) -> Bool {

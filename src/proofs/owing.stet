@@ -15,7 +15,7 @@ spec fn amount_bound(line: Balancer, level: Size) -> Bound {
 // What the line would be, if its group ended after these turns.
 spec fn Contents.row_after(self, line: Balancer, level: Size, turns: [Turn]) -> Row? {
   first = try first_after(turns, level)
-  @drafter.row_for(line, first, amount_bound(line, level).open_sum(turns, @details))
+  balancing.row_for(@drafter, line, first, amount_bound(line, level).open_sum(turns, @details))
 }
 
 spec fn weight_of(tally: Tally, row: Row?) -> Int {
@@ -73,7 +73,7 @@ spec fn is_pending(
   contents: Contents,
 ) -> Bool {
   first = first_after(turns, level) else return false
-  contents.drafter.known_blank(line, first) == some(pending.blank)
+  balancing.known_blank(contents.drafter, line, first) == some(pending.blank)
     and pending.sum == amount_bound(line, level).open_sum(turns, contents.details)
     and pending.row == contents.row_after(line, level, turns)
     and pending.value.has_layout(pending.blank.row.layout)
@@ -263,7 +263,7 @@ proof fn group_has_no_more(job: Job, slots: [Slot], level: Int, at: Int) {
 // Whether the entries are an outline of these contents.
 internal spec fn Contents.fill(self, nested: [Entry]) -> Bool {
   job = @drafter.job
-  @drafter.has_balanced(nested)
+  balancing.has_balanced(@drafter, nested)
     and @details.size == job.records.size
     and (every record, rows in @details { rows.size == job.line_count(record) })
     and every entry in nested {
@@ -273,12 +273,12 @@ internal spec fn Contents.fill(self, nested: [Entry]) -> Bool {
 
 proof fn sum_is_in_step(contents: Contents, nested: [Entry], at: Int, line: Balancer, level: Size) {
   require contents.fill(nested), 0 <= at < nested.size, level >= 1
-  require identical(contents.drafter.line_at(nested[at].slot), some(line)),
+  require identical(balancing.line_at(contents.drafter, nested[at].slot), some(line)),
     contents.drafter.job.level_at(nested[at].slot) == level
 
   spec slots = slots_of(nested)
 
-  claim contents.drafter.sum_at(nested, at)
+  claim balancing.sum_at(contents.drafter, nested, at)
     == amount_bound(line, level).open_sum(turns_in(slots[..at + 1]), contents.details)
 
   job = contents.drafter.job
@@ -316,7 +316,8 @@ internal proof fn line_is_owed(contents: Contents, tally: Tally, nested: [Entry]
   claim tally.weight(nested[at]) == contents.owed_by(tally, slots[at], turns_in(slots[..at + 1]))
 
   line_has_its_first(contents.drafter.job, slots, at)
-  if slots[at] is :balancing(level, _, _) and contents.drafter.line_at(slots[at]) is some(line) {
+  if slots[at] is :balancing(level, _, _)
+      and balancing.line_at(contents.drafter, slots[at]) is some(line) {
     sum_is_in_step(contents, nested, at, line, level)
   }
 }

@@ -248,8 +248,8 @@ proof fn line_has_room(
   entries.slots_follow(job, slots_of(nested), at)
   if promises.is_amount(field) {
     balancing.amount_is_on_its_line(job, nested[at].slot, layout, field)
-    prove contents.drafter.line_at(nested[at].slot) is not none
-    if contents.drafter.line_at(nested[at].slot) is some(line) {
+    prove balancing.line_at(contents.drafter, nested[at].slot) is not none
+    if balancing.line_at(contents.drafter, nested[at].slot) is some(line) {
       balancing.line_is_as_declared(contents.drafter, nested[at].slot, line)
       prove line.amount.field == field
       computed_has_room(job, schema, line.amount, contents, nested, at, layout)
