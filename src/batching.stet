@@ -10,21 +10,18 @@ import ./rows { Row }
 import ./schema { Balancer }
 import ./tallies { Tally }
 
-// The range that a count or a total has to stay in, for each group at `level`.
-internal data Bound {
+// Measures a count or a total for each group at `level`.
+internal data Meter {
   level: Size,
   tally: Tally,
-  low: i128,
-  high: i128,
   // By level: what it adds to open and close a group there, and all inside it.
   overheads: List<Int>,
 }
 
-internal fn Bound.allows(self, sum: i128) -> Bool { @low <= sum <= @high }
+// The range that a meter's sum has to stay in.
+internal data Bound { meter: Meter, low: i128, high: i128 }
 
-internal fn Bound.has_same_sum(self, other: Bound) -> Bool {
-  @level == other.level and @tally == other.tally and @overheads == other.overheads
-}
+internal fn Bound.allows(self, sum: i128) -> Bool { @low <= sum <= @high }
 
 // What fills the groups: each record's rows, and the balancing lines.
 internal data Contents { details: [List<Row>], drafter: read Drafter }
@@ -49,7 +46,7 @@ internal fn split(turns: [Turn], contents: Contents) -> List<Turn> {
     turn.record == turns[at].record and turn.opens <= turns[at].opens
   }
 
-  claim if (every bound in contents.bounds() { bound.level >= 1 }) {
+  claim if (every bound in contents.bounds() { bound.meter.level >= 1 }) {
     every at, turn in result { turn.opens >= min(turns[at].opens, 1) }
   }
 
@@ -82,7 +79,7 @@ fn takers_of(bounds: [Bound], layout_count: Size) -> List<List<Size>> {
   indexes = List.filled_by(bounds.size, index => Size(index))
   List.filled_by(
     layout_count,
-    layout => indexes.filter(index => bounds[index].tally.takes_in(layout)),
+    layout => indexes.filter(index => bounds[index].meter.tally.takes_in(layout)),
   )
 }
 
@@ -100,7 +97,7 @@ fn Standing.admit(edit self, by_keys: Turn, contents: Contents) -> Turn {
   }
 
   claim result.opens == by_keys.opens
-    or any bound in contents.bounds() { bound.level <= result.opens }
+    or any bound in contents.bounds() { bound.meter.level <= result.opens }
 
   var turn = by_keys
   loop {
@@ -126,7 +123,7 @@ fn Standing.has_room(self, opens: Size, contents: Contents) -> Bool {
   claim result == contents.have_room(@turns)
 
   for index, bound in contents.bounds() {
-    if bound.level < opens and not bound.allows(@sums[index]) { return false }
+    if bound.meter.level < opens and not bound.allows(@sums[index]) { return false }
   }
 
   true
@@ -140,13 +137,15 @@ fn Standing.after(self, turn: Turn, contents: Contents) -> Standing {
   // The groups that this turn closes leave their balancing lines in the sums of those around them.
   bounds = contents.bounds()
   rows = contents.details[turn.record]
-  var sums =
-    List.filled_by(@sums.size, index => bounds[index].sum_after(@sums[index], rows, turn.opens))
+  var sums = List.filled_by(
+    @sums.size,
+    index => bounds[index].meter.sum_after(@sums[index], rows, turn.opens),
+  )
   var pending = List<List<Frozen<Pending>>>()
   for level in 0..@pending.size {
     invariant sums.size == bounds.size and every index, bound in bounds {
-      sums[index] + contents.change_from(level, bound, @turns, turn)
-        == bound.whole_sum(@turns + [turn], contents)
+      sums[index] + contents.change_from(level, bound.meter, @turns, turn)
+        == bound.meter.whole_sum(@turns + [turn], contents)
     }
 
     invariant pending.size == level
@@ -171,7 +170,7 @@ fn Standing.pending_after(
 
   claim are_pending(result, level, @turns + [turn], contents)
   claim every index, bound in contents.bounds() {
-    sums[index] == (old sums)[index] + contents.change_at(level, bound, @turns, turn)
+    sums[index] == (old sums)[index] + contents.change_at(level, bound.meter, @turns, turn)
   }
 
   lines = contents.drafter.schema.balancing[level]
@@ -195,8 +194,8 @@ fn Standing.pending_after(
     invariant every index, bound in contents.bounds() {
       sums[index]
         == (old sums)[index]
-          + if bound.level <= level {
-            weight_of_all(bound.tally, pending) - weight_of_all(bound.tally, before)
+          + if bound.meter.level <= level {
+            weight_of_all(bound.meter.tally, pending) - weight_of_all(bound.meter.tally, before)
           } else {
             0
           }
@@ -210,13 +209,17 @@ fn Standing.pending_after(
   }
 
   prove every bound in contents.bounds() {
-    weight_of_all(bound.tally, pending)
-        == contents.owed_at(bound.tally, level, @turns + [turn]).sum()
-      and weight_of_all(bound.tally, before)
-        == if level < turn.opens { contents.owed_at(bound.tally, level, @turns).sum() } else { 0 }
+    weight_of_all(bound.meter.tally, pending)
+        == contents.owed_at(bound.meter.tally, level, @turns + [turn]).sum()
+      and weight_of_all(bound.meter.tally, before)
+        == if level < turn.opens {
+          contents.owed_at(bound.meter.tally, level, @turns).sum()
+        } else {
+          0
+        }
   } by {
-    pending_is_owed(pending, level, @turns + [turn], contents, bound.tally)
-    pending_is_owed(@pending[level], level, @turns, contents, bound.tally)
+    pending_is_owed(pending, level, @turns + [turn], contents, bound.meter.tally)
+    pending_is_owed(@pending[level], level, @turns, contents, bound.meter.tally)
   }
 
   pending
@@ -237,7 +240,7 @@ fn Standing.move_sums(
   proved require every layout, indexes in @takers { are_takers(indexes, layout, bounds) }
 
   claim every index, bound in bounds {
-    sums[index] == (old sums)[index] + bound.change_by(level, was, now)
+    sums[index] == (old sums)[index] + bound.meter.change_by(level, was, now)
   }
 
   takers = @takers[now.blank.row.layout]
@@ -245,12 +248,12 @@ fn Standing.move_sums(
     invariant every each, bound in bounds {
       sums[each]
         == (old sums)[each]
-          + if takers[..at].has(each) { bound.change_by(level, was, now) } else { 0 }
+          + if takers[..at].has(each) { bound.meter.change_by(level, was, now) } else { 0 }
     }
 
     bound = bounds[index]
-    if bound.level <= level {
-      sums[index] += now.adds_to(bound.tally) - was.adds_to(bound.tally)
+    if bound.meter.level <= level {
+      sums[index] += now.adds_to(bound.meter.tally) - was.adds_to(bound.meter.tally)
     }
   }
 }
@@ -272,7 +275,7 @@ fn Pending.adds_to(self, tally: Tally) -> i128 {
 
 // Returns the sum for the group that a record goes in. Trailers are counted as soon as their groups
 // open, so there's always room to close them.
-fn Bound.sum_after(self, sum: i128, rows: [Row], opens: Size) -> i128 {
+fn Meter.sum_after(self, sum: i128, rows: [Row], opens: Size) -> i128 {
   amount = @tally.of_rows(rows)
   if opens <= @level { @overheads[@level] + amount } else { sum + @overheads[opens] + amount }
 }
@@ -285,20 +288,20 @@ internal spec fn Contents.have_room(self, turns: [Turn]) -> Bool {
 // with the balancing lines that it would have if it were closed now.
 internal spec fn Bound.holds_after(self, turns: [Turn], contents: Contents) -> Bool {
   last = turns.last() else return true
-  last.opens <= @level or @low <= @whole_sum(turns, contents) <= @high
+  last.opens <= @meter.level or @low <= @meter.whole_sum(turns, contents) <= @high
 }
 
-spec fn Bound.whole_sum(self, turns: [Turn], contents: Contents) -> Int {
+spec fn Meter.whole_sum(self, turns: [Turn], contents: Contents) -> Int {
   @settled_sum(turns, contents) + contents.owed(@tally, @level, turns)
 }
 
-spec fn Bound.settled_sum(self, turns: [Turn], contents: Contents) -> Int {
+spec fn Meter.settled_sum(self, turns: [Turn], contents: Contents) -> Int {
   @open_sum(turns, contents.details) + contents.settled(self, turns)
 }
 
 // The count or total of the group that's open after these turns, if it were closed now with no
 // balancing lines.
-spec fn Bound.open_sum(self, turns: [Turn], details: [List<Row>]) -> Int {
+spec fn Meter.open_sum(self, turns: [Turn], details: [List<Row>]) -> Int {
   last = turns.last() else return 0
   amount = if last.record < details.size {
     details[last.record].sum(row => @tally.row_weight(row))
@@ -310,4 +313,4 @@ spec fn Bound.open_sum(self, turns: [Turn], details: [List<Row>]) -> Int {
   @open_sum(turns[..turns.size - 1], details) + @overhead(last.opens) + amount
 }
 
-internal spec fn Bound.overhead(self, level: Int) -> Int { @overheads.get(level) else 0 }
+internal spec fn Meter.overhead(self, level: Int) -> Int { @overheads.get(level) else 0 }

@@ -1,7 +1,7 @@
 // A checked declaration, in the form that writing needs.
 part proofs/compiling
 
-import ./batching { Bound }
+import ./batching { Bound, Meter }
 import ./checking
 import ./layouts {
   Field, FileLayout, Layout, Limit, LineEnding, balancing_is_listed, edges_are_listed,
@@ -252,11 +252,9 @@ fn Ceiling.bounds(self, levels: [Level]) -> List<Bound> {
   claim @has_bounds(result, levels)
 
   @tallies.map(tally => Bound {
-    level: @level,
-    tally,
+    meter: meter_of(tally, @level, levels),
     low: -@units,
     high: @units,
-    overheads: overheads(tally, levels),
   })
 }
 
@@ -267,11 +265,11 @@ fn bounds_of(computed: [Computed], ceilings: [Ceiling], levels: [Level]) -> List
     + ceilings.flat_map(ceiling => ceiling.bounds(levels))
 
   // The file and a record aren't split.
-  bounds.retain(bound => 1 <= bound.level < levels.size - 1)
+  bounds.retain(bound => 1 <= bound.meter.level < levels.size - 1)
   bounds
 }
 
-// Returns one bound for each different sum, with the range that all the bounds on that sum allow.
+// Returns one bound for each different meter, with the range that all the bounds on it allow.
 // Many balancing lines often show one sequence, which then has to be kept only once.
 fn merged(bounds: [Bound]) -> List<Bound> {
   claim are_merged(result, bounds)
@@ -280,7 +278,7 @@ fn merged(bounds: [Bound]) -> List<Bound> {
   for at, bound in bounds {
     invariant are_merged(distinct, bounds[..at])
 
-    if distinct.find_where(other => other.has_same_sum(bound)) is some(same) {
+    if distinct.find_where(other => other.meter == bound.meter) is some(same) {
       distinct[same].low = max(distinct[same].low, bound.low)
       distinct[same].high = min(distinct[same].high, bound.high)
     } else {
@@ -319,12 +317,14 @@ fn bound_of(computed: Computed, levels: [Level]) -> Bound? {
 
   is_reversed = computed.field.is_reversed()
   Bound {
-    level: computed.level,
-    tally: computed.tally,
+    meter: meter_of(computed.tally, computed.level, levels),
     low: if is_reversed { -high } else { low },
     high: if is_reversed { -low } else { high },
-    overheads: overheads(computed.tally, levels),
   }
+}
+
+fn meter_of(tally: Tally, level: Size, levels: [Level]) -> Meter {
+  Meter { level, tally, overheads: overheads(tally, levels) }
 }
 
 fn overheads(tally: Tally, levels: [Level]) -> List<Int> {

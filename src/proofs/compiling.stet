@@ -160,11 +160,7 @@ internal spec fn Ceiling.has_bounds(self, bounds: [Bound], levels: [Level]) -> B
 
 // Whether the bound is the range that the limit allows one of its tallies.
 internal spec fn Ceiling.has_bound(self, tally: Tally, bound: Bound, levels: [Level]) -> Bool {
-  bound.level == @level
-    and identical(bound.tally, tally)
-    and are_overheads(bound.overheads, tally, levels)
-    and bound.low == -@units
-    and bound.high == @units
+  is_meter_of(bound.meter, tally, @level, levels) and bound.low == -@units and bound.high == @units
 }
 
 // Whether every field and limit that can start a new group has a bound.
@@ -174,7 +170,7 @@ internal spec fn are_bounds_for(
   ceilings: [Ceiling],
   levels: [Level],
 ) -> Bool {
-  (every bound in bounds { bound.level >= 1 })
+  (every bound in bounds { bound.meter.level >= 1 })
     and (every ceiling in ceilings {
       not 1 <= ceiling.level < levels.size - 1 or ceiling.has_bounds(bounds, levels)
     })
@@ -184,7 +180,7 @@ internal spec fn are_bounds_for(
 // Whether a group that's within the merged bounds is within each of the others.
 internal spec fn are_merged(merged_bounds: [Bound], bounds: [Bound]) -> Bool {
   (every tighter in merged_bounds {
-    any bound in bounds { bound.level == tighter.level }
+    any bound in bounds { bound.meter.level == tighter.meter.level }
   })
     and every bound in bounds {
       any tighter in merged_bounds { tighter.implies(bound) }
@@ -202,15 +198,19 @@ internal spec fn Computed.has_bound(self, bound: Bound, levels: [Level]) -> Bool
   skipped = if @field.source is :sequence(sequence) { sequence.start - 1 } else { 0 }
   is_reversed = @field.source is :balance(balance) and balance.is_reversed
   (low, high) = if is_reversed { (-bound.high, -bound.low) } else { (bound.low, bound.high) }
-  bound.level == @level
-    and identical(bound.tally, @tally)
-    and are_overheads(bound.overheads, @tally, levels)
+  is_meter_of(bound.meter, @tally, @level, levels)
     and high == @capacity(false) - skipped
     and (@picture.sign is :unsigned or low == -@capacity(true))
 }
 
 internal spec fn Computed.capacity(self, is_negative: Bool) -> Int {
   numbers.largest_shown(@field.last - @field.first + 1, @picture, is_negative)
+}
+
+spec fn is_meter_of(meter: Meter, tally: Tally, level: Size, levels: [Level]) -> Bool {
+  meter.level == level
+    and identical(meter.tally, tally)
+    and are_overheads(meter.overheads, tally, levels)
 }
 
 internal spec fn are_overheads(overheads: [Int], tally: Tally, levels: [Level]) -> Bool {

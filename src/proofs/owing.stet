@@ -7,15 +7,15 @@ spec fn first_after(turns: [Turn], level: Int) -> Size? {
   if last.opens <= level { last.record } else { first_after(turns[..turns.size - 1], level) }
 }
 
-// A bound whose sum is what the records add up to for this line. Its range isn't used.
-spec fn amount_bound(line: Balancer, level: Size) -> Bound {
-  Bound { level, tally: line.amount.tally, low: 0, high: 0, overheads: [] }
+// Measures what the records add up to for this line. No header or trailer adds to that.
+spec fn amount_meter(line: Balancer, level: Size) -> Meter {
+  Meter { level, tally: line.amount.tally, overheads: [] }
 }
 
 // What the line would be, if its group ended after these turns.
 spec fn Contents.row_after(self, line: Balancer, level: Size, turns: [Turn]) -> Row? {
   first = try first_after(turns, level)
-  balancing.row_for(@drafter, line, first, amount_bound(line, level).open_sum(turns, @details))
+  balancing.row_for(@drafter, line, first, amount_meter(line, level).open_sum(turns, @details))
 }
 
 spec fn weight_of(tally: Tally, row: Row?) -> Int {
@@ -36,18 +36,20 @@ spec fn Contents.owed(self, tally: Tally, level: Int, turns: [Turn]) -> Int {
   @owed_at(tally, level, turns).sum() + @owed(tally, level + 1, turns)
 }
 
-// What the bound's open group has from the balancing lines of the groups that have closed in it.
-spec fn Contents.settled(self, bound: Bound, turns: [Turn]) -> Int {
+// What the meter's open group has from the balancing lines of the groups that have closed in it.
+spec fn Contents.settled(self, meter: Meter, turns: [Turn]) -> Int {
   last = turns.last() else return 0
-  if last.opens <= bound.level { return 0 }
+  if last.opens <= meter.level { return 0 }
   before = turns[..turns.size - 1]
-  @settled(bound, before) + @owed(bound.tally, last.opens, before)
+  @settled(meter, before) + @owed(meter.tally, last.opens, before)
 }
 
 spec fn Standing.is_for(self, contents: Contents) -> Bool {
   schema = contents.drafter.schema
   @sums.size == schema.bounds.size
-    and (every index, sum in @sums { sum == schema.bounds[index].whole_sum(@turns, contents) })
+    and (every index, sum in @sums {
+      sum == schema.bounds[index].meter.whole_sum(@turns, contents)
+    })
     and (every layout, indexes in @takers { are_takers(indexes, layout, schema.bounds) })
     and @pending.size == schema.balancing.size
     and every level, lines in @pending { are_pending(lines, level, @turns, contents) }
@@ -74,7 +76,7 @@ spec fn is_pending(
 ) -> Bool {
   first = first_after(turns, level) else return false
   balancing.known_blank(contents.drafter, line, first) == some(pending.blank)
-    and pending.sum == amount_bound(line, level).open_sum(turns, contents.details)
+    and pending.sum == amount_meter(line, level).open_sum(turns, contents.details)
     and pending.row == contents.row_after(line, level, turns)
     and pending.value.has_layout(pending.blank.row.layout)
 }
@@ -101,29 +103,30 @@ proof fn pending_is_owed(
 
 // Whether the list has each bound that can take in this layout, and has none twice.
 spec fn are_takers(indexes: [Size], layout: Size, bounds: [Bound]) -> Bool {
-  indexes.all_distinct(index => index)
-    and every index, bound in bounds { not bound.tally.takes_in(layout) or indexes.has(index) }
+  indexes.all_distinct(index => index) and every index, bound in bounds {
+    not bound.meter.tally.takes_in(layout) or indexes.has(index)
+  }
 }
 
-// How much the bound's sum moves when one line at this level does.
-spec fn Bound.change_by(self, level: Int, was: Pending, now: Pending) -> Int {
+// How much the meter's sum moves when one line at this level does.
+spec fn Meter.change_by(self, level: Int, was: Pending, now: Pending) -> Int {
   if @level <= level { weight_of(@tally, now.row) - weight_of(@tally, was.row) } else { 0 }
 }
 
 // How much a turn moves it through all the lines at one level. Those of a group that closes stay
 // in.
-spec fn Contents.change_at(self, level: Int, bound: Bound, turns: [Turn], turn: Turn) -> Int {
-  if level < bound.level { return 0 }
-  replaced = if level < turn.opens { @owed_at(bound.tally, level, turns).sum() } else { 0 }
-  @owed_at(bound.tally, level, turns + [turn]).sum() - replaced
+spec fn Contents.change_at(self, level: Int, meter: Meter, turns: [Turn], turn: Turn) -> Int {
+  if level < meter.level { return 0 }
+  replaced = if level < turn.opens { @owed_at(meter.tally, level, turns).sum() } else { 0 }
+  @owed_at(meter.tally, level, turns + [turn]).sum() - replaced
 }
 
 // The same, from this level in.
-spec fn Contents.change_from(self, level: Int, bound: Bound, turns: [Turn], turn: Turn) -> Int {
-  first = max(level, bound.level)
+spec fn Contents.change_from(self, level: Int, meter: Meter, turns: [Turn], turn: Turn) -> Int {
+  first = max(level, meter.level)
   replaced =
-    @owed(bound.tally, min(first, turn.opens), turns) - @owed(bound.tally, turn.opens, turns)
-  @owed(bound.tally, first, turns + [turn]) - replaced
+    @owed(meter.tally, min(first, turn.opens), turns) - @owed(meter.tally, turn.opens, turns)
+  @owed(meter.tally, first, turns + [turn]) - replaced
 }
 
 // What the slot adds as a balancing line, after these turns.
@@ -151,37 +154,37 @@ internal spec fn Contents.are_for(self, job: Job) -> Bool {
     }
 }
 
-// Whether the weights in the bound's groups are the plain ones, and what the balancing lines add.
+// Whether the weights in the meter's groups are the plain ones, and what the balancing lines add.
 internal spec fn Contents.add_to(
   self,
-  bound: Bound,
+  meter: Meter,
   slots: [Slot],
   plain: [Int],
   weights: [Int],
 ) -> Bool {
   weights.size == slots.size and plain.size == slots.size and every at, slot in slots {
-    not slot.is_inside(bound.level)
-      or weights[at] == plain[at] + @owed_by(bound.tally, slot, turns_in(slots[..at + 1]))
+    not slot.is_inside(meter.level)
+      or weights[at] == plain[at] + @owed_by(meter.tally, slot, turns_in(slots[..at + 1]))
   }
 }
 
 proof fn next_is_paid(
   job: Job,
   contents: Contents,
-  bound: Bound,
+  meter: Meter,
   slot: Slot,
   next: Slot,
   turns: [Turn],
 ) {
   require contents.are_for(job), job.exists(slot), job.exists(next), job.may_follow(slot, next)
-  require bound.level >= 1, next.is_inside(bound.level), not next.opens(bound.level)
+  require meter.level >= 1, next.is_inside(meter.level), not next.opens(meter.level)
 
   spec later = turns_after(turns, slot, next)
 
-  claim contents.settled(bound, later) + contents.paid(bound.tally, next, later)
-    == contents.settled(bound, turns)
-      + contents.paid(bound.tally, slot, turns)
-      + contents.owed_by(bound.tally, next, later)
+  claim contents.settled(meter, later) + contents.paid(meter.tally, next, later)
+    == contents.settled(meter, turns)
+      + contents.paid(meter.tally, slot, turns)
+      + contents.owed_by(meter.tally, next, later)
 }
 
 proof fn lines_are_in_step(
@@ -194,25 +197,25 @@ proof fn lines_are_in_step(
   at: Int,
 ) {
   require job.begins_outline(slots), costs.are_for(job, slots, plain), contents.are_for(job)
-  require contents.add_to(costs.bound, slots, plain, weights)
-  require 0 <= at < slots.size, slots[at].is_inside(costs.bound.level)
+  require contents.add_to(costs.meter, slots, plain, weights)
+  require 0 <= at < slots.size, slots[at].is_inside(costs.meter.level)
   decreases at
 
-  spec start = group_start(slots, costs.bound.level, at)
+  spec start = group_start(slots, costs.meter.level, at)
   spec turns = turns_in(slots[..at + 1])
 
   claim weights[start..at + 1].sum()
     == plain[start..at + 1].sum()
-      + contents.settled(costs.bound, turns)
-      + contents.paid(costs.bound.tally, slots[at], turns)
+      + contents.settled(costs.meter, turns)
+      + contents.paid(costs.meter.tally, slots[at], turns)
 
   entries.slots_follow(job, slots, at)
-  if slots[at].opens(costs.bound.level) {
+  if slots[at].opens(costs.meter.level) {
     sums_are_in_step(job, costs, slots, plain, at)
   } else {
     entries.slots_follow(job, slots, at - 1)
     lines_are_in_step(job, contents, costs, slots, plain, weights, at - 1)
-    next_is_paid(job, contents, costs.bound, slots[at - 1], slots[at], turns_in(slots[..at]))
+    next_is_paid(job, contents, costs.meter, slots[at - 1], slots[at], turns_in(slots[..at]))
   }
 }
 
@@ -279,13 +282,13 @@ proof fn sum_is_in_step(contents: Contents, nested: [Entry], at: Int, line: Bala
   spec slots = slots_of(nested)
 
   claim balancing.sum_at(contents.drafter, nested, at)
-    == amount_bound(line, level).open_sum(turns_in(slots[..at + 1]), contents.details)
+    == amount_meter(line, level).open_sum(turns_in(slots[..at + 1]), contents.details)
 
   job = contents.drafter.job
   tally = line.amount.tally
   weights = tally.weights(nested)
   costs = Costs {
-    bound: amount_bound(line, level),
+    meter: amount_meter(line, level),
     openings: [],
     closings: [],
     details: contents.details,
@@ -302,7 +305,7 @@ proof fn sum_is_in_step(contents: Contents, nested: [Entry], at: Int, line: Bala
   start = group_start(slots, level, at)
   end = group_end(slots, level, at)
   prove weights[start..at + 1].sum()
-    == costs.bound.open_sum(turns_in(slots[..at + 1]), contents.details)
+    == costs.meter.open_sum(turns_in(slots[..at + 1]), contents.details)
   prove weights[at + 1..end].sum() == 0
 }
 

@@ -11,12 +11,12 @@ spec fn is_split(job: Job, schema: Schema, contents: Contents, nested: [Entry]) 
     and every at in 0..turns.size { contents.have_room(turns[..at + 1]) }
 }
 
-spec fn costs_of(bound: Bound, schema: Schema, details: [List<Row>]) -> Costs {
+spec fn costs_of(meter: batching.Meter, schema: Schema, details: [List<Row>]) -> Costs {
   Costs {
-    bound,
+    meter,
     openings: range_list(0, schema.levels.size)
-      .map(at => bound.tally.opening_weight(at, schema.levels.get(at)?.header)),
-    closings: schema.levels.map(level => bound.tally.edge_weight(level.trailer)),
+      .map(at => meter.tally.opening_weight(at, schema.levels.get(at)?.header)),
+    closings: schema.levels.map(level => meter.tally.edge_weight(level.trailer)),
     details,
   }
 }
@@ -24,7 +24,7 @@ spec fn costs_of(bound: Bound, schema: Schema, details: [List<Row>]) -> Costs {
 proof fn weight_is_cost(
   job: Job,
   schema: Schema,
-  bound: Bound,
+  meter: batching.Meter,
   measure: Measure,
   reach: Reach,
   details: [List<Row>],
@@ -32,17 +32,17 @@ proof fn weight_is_cost(
 ) {
   require schema.is_faithful(),
     schema.declared == job.file,
-    bound.tally.is_for(measure, reach, job.file)
+    meter.tally.is_for(measure, reach, job.file)
   require job.exists(entry.slot), drafting.is_drafted(job, entry)
   require entry.slot is not :detail(_, _) or entry.has_row_from(details)
   require entry.slot is not :balancing(_, _, _)
 
-  claim bound.tally.weight(entry) == costs_of(bound, schema, details).of(entry.slot) by {
+  claim meter.tally.weight(entry) == costs_of(meter, schema, details).of(entry.slot) by {
     cases entry.slot
   }
 
   if entry.slot is not :detail(_, _) and entry.row is some(row) {
-    tallies.edges_are_plain(bound.tally, measure, reach, job.file, row)
+    tallies.edges_are_plain(meter.tally, measure, reach, job.file, row)
   }
 }
 
@@ -57,29 +57,30 @@ proof fn merged_bound_holds(
 ) {
   require is_split(job, schema, contents, nested),
     bound.is_among(schema.bounds),
-    1 <= bound.level < job.record_level()
-  require bound.tally.is_for(measure, reach, job.file),
-    are_overheads(bound.overheads, bound.tally, schema.levels)
+    1 <= bound.meter.level < job.record_level()
+  require bound.meter.tally.is_for(measure, reach, job.file),
+    are_overheads(bound.meter.overheads, bound.meter.tally, schema.levels)
 
-  claim bound.holds_in(job, slots_of(nested), bound.tally.weights(nested))
+  claim bound.holds_in(job, slots_of(nested), bound.meter.tally.weights(nested))
 
-  costs = costs_of(bound, schema, contents.details)
+  costs = costs_of(bound.meter, schema, contents.details)
   slots = slots_of(nested)
   plain = slots.map(slot => costs.of(slot))
-  weights = bound.tally.weights(nested)
+  weights = bound.meter.tally.weights(nested)
   prove every at, entry in nested {
-    if entry.slot.is_inside(bound.level) {
-      weights[at] == plain[at] + contents.owed_by(bound.tally, slots[at], turns_in(slots[..at + 1]))
+    if entry.slot.is_inside(bound.meter.level) {
+      weights[at]
+        == plain[at] + contents.owed_by(bound.meter.tally, slots[at], turns_in(slots[..at + 1]))
     }
   } by {
     if entry.slot is :balancing(_, _, _) {
-      batching.line_is_owed(contents, bound.tally, nested, at)
+      batching.line_is_owed(contents, bound.meter.tally, nested, at)
     } else {
-      weight_is_cost(job, schema, bound, measure, reach, contents.details, entry)
+      weight_is_cost(job, schema, bound.meter, measure, reach, contents.details, entry)
     }
   }
 
-  batching.groups_are_in_range(job, contents, costs, slots, plain, weights)
+  batching.groups_are_in_range(job, contents, bound, costs, slots, plain, weights)
 }
 
 proof fn bound_holds(
@@ -93,14 +94,16 @@ proof fn bound_holds(
 ) {
   require is_split(job, schema, contents, nested),
     bound.is_among(schema.unmerged),
-    1 <= bound.level < job.record_level()
-  require bound.tally.is_for(measure, reach, job.file),
-    are_overheads(bound.overheads, bound.tally, schema.levels)
+    1 <= bound.meter.level < job.record_level()
+  require bound.meter.tally.is_for(measure, reach, job.file),
+    are_overheads(bound.meter.overheads, bound.meter.tally, schema.levels)
 
-  claim bound.holds_in(job, slots_of(nested), bound.tally.weights(nested))
+  claim bound.holds_in(job, slots_of(nested), bound.meter.tally.weights(nested))
 
   if schema.bounds.first_where(it => it.implies(bound)) is some(tighter) {
-    tallies.equal_tallies_agree(tighter.tally, bound.tally, measure, reach, job.file, nested)
+    tallies.equal_tallies_agree(
+      tighter.meter.tally, bound.meter.tally, measure, reach, job.file, nested,
+    )
     merged_bound_holds(job, schema, tighter, measure, reach, contents, nested)
   }
 }

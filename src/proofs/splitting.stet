@@ -1,9 +1,9 @@
 // The running sums that `split` keeps are the sums of the finished groups.
 part of batching
 
-// What each part of an outline adds to one bound's sum, apart from its balancing lines. The edges
+// What each part of an outline adds to one meter's sum, apart from its balancing lines. The edges
 // go by level.
-internal spec data Costs { bound: Bound, openings: [Int], closings: [Int], details: [List<Row>] }
+internal spec data Costs { meter: Meter, openings: [Int], closings: [Int], details: [List<Row>] }
 
 internal spec fn Costs.of(self, slot: Slot) -> Int {
   match slot {
@@ -17,31 +17,31 @@ internal spec fn Costs.of(self, slot: Slot) -> Int {
 // What a record's lines add, from this one on.
 internal spec fn Costs.of_lines(self, record: Int, line: Int) -> Int {
   rows = @details.get(record) else return 0
-  if 0 <= line <= rows.size { rows[line..].sum(row => @bound.tally.row_weight(row)) } else { 0 }
+  if 0 <= line <= rows.size { rows[line..].sum(row => @meter.tally.row_weight(row)) } else { 0 }
 }
 
-// What it adds to close the open groups, from the bound's level in.
+// What it adds to close the open groups, from the meter's level in.
 spec fn Costs.to_close(self, depth: Int) -> Int {
   decreases depth
 
-  if depth <= @bound.level { 0 } else { @to_close(depth - 1) + (@closings.get(depth - 1) else 0) }
+  if depth <= @meter.level { 0 } else { @to_close(depth - 1) + (@closings.get(depth - 1) else 0) }
 }
 
-// What the bound's group would still get after this slot, if it took no more records.
+// What the meter's group would still get after this slot, if it took no more records.
 spec fn Costs.to_come(self, job: Job, slot: Slot) -> Int {
   @to_close(slot.depth_after(job)) + match slot {
-    :opening(level, some(record)) => @bound.overhead(level + 1) + @of_lines(record, 0)
+    :opening(level, some(record)) => @meter.overhead(level + 1) + @of_lines(record, 0)
     :detail(record, line) => @of_lines(record, line + 1)
     :opening(_, none) | :closing(_, _) | :balancing(_, _, _) => 0
   }
 }
 
 internal spec fn Costs.are_for(self, job: Job, slots: [Slot], weights: [Int]) -> Bool {
-  1 <= @bound.level < job.record_level()
-    and @bound.overhead(job.record_level() + 1) == 0
+  1 <= @meter.level < job.record_level()
+    and @meter.overhead(job.record_level() + 1) == 0
     and (every level in 0..job.record_level() + 1 {
-      @bound.overhead(level)
-        == @bound.overhead(level + 1)
+      @meter.overhead(level)
+        == @meter.overhead(level + 1)
           + (@openings.get(level) else 0)
           + (@closings.get(level) else 0)
     })
@@ -51,7 +51,7 @@ internal spec fn Costs.are_for(self, job: Job, slots: [Slot], weights: [Int]) ->
     and every at, slot in slots { weights[at] == @of(slot) }
 }
 
-// Whether `sum` and `records` are what the bound's group has up to `slot`, after these turns.
+// Whether `sum` and `records` are what the meter's group has up to `slot`, after these turns.
 spec fn Costs.are_in_step(
   self,
   job: Job,
@@ -67,16 +67,16 @@ spec fn Costs.are_in_step(
   } else {
     true
   })
-    and (not slot.is_inside(@bound.level)
-      or sum + @to_come(job, slot) == @bound.open_sum(turns, @details)
-        and (turn.opens > @bound.level or records == Int(not is_opening_record)))
+    and (not slot.is_inside(@meter.level)
+      or sum + @to_come(job, slot) == @meter.open_sum(turns, @details)
+        and (turn.opens > @meter.level or records == Int(not is_opening_record)))
 }
 
 proof fn sums_are_in_step(job: Job, costs: Costs, slots: [Slot], weights: [Int], at: Int) {
   require job.begins_outline(slots), costs.are_for(job, slots, weights), 0 <= at < slots.size
   decreases at
 
-  spec start = group_start(slots, costs.bound.level, at)
+  spec start = group_start(slots, costs.meter.level, at)
 
   claim costs.are_in_step(
     job,
@@ -90,7 +90,7 @@ proof fn sums_are_in_step(job: Job, costs: Costs, slots: [Slot], weights: [Int],
   if at > 0 {
     entries.slots_follow(job, slots, at - 1)
     sums_are_in_step(job, costs, slots, weights, at - 1)
-    earlier = group_start(slots, costs.bound.level, at - 1)
+    earlier = group_start(slots, costs.meter.level, at - 1)
     next_is_in_step(
       job,
       costs,
@@ -130,7 +130,7 @@ proof fn next_is_in_step(
     job.may_follow(slot, next)
   require costs.are_in_step(job, slot, turns, sum, records)
 
-  spec is_new = next.opens(costs.bound.level)
+  spec is_new = next.opens(costs.meter.level)
 
   claim costs.are_in_step(
     job,
@@ -144,10 +144,10 @@ proof fn next_is_in_step(
 // Whether each group that has more than one record is in the bound's range.
 internal spec fn Bound.holds_in(self, job: Job, slots: [Slot], weights: [Int]) -> Bool {
   weights.size == slots.size and every at, slot in slots {
-    not slot.is_inside(@level)
-      or not job.can_split(slots, @level, at)
+    not slot.is_inside(@meter.level)
+      or not job.can_split(slots, @meter.level, at)
       or @low
-        <= weights[group_start(slots, @level, at)..group_end(slots, @level, at)].sum()
+        <= weights[group_start(slots, @meter.level, at)..group_end(slots, @meter.level, at)].sum()
         <= @high
   }
 }
@@ -155,31 +155,33 @@ internal spec fn Bound.holds_in(self, job: Job, slots: [Slot], weights: [Int]) -
 internal proof fn groups_are_in_range(
   job: Job,
   contents: Contents,
+  bound: Bound,
   costs: Costs,
   slots: [Slot],
   plain: [Int],
   weights: [Int],
 ) {
   require job.is_outline(slots), costs.are_for(job, slots, plain), costs.details == contents.details
-  require contents.are_for(job), contents.add_to(costs.bound, slots, plain, weights)
+  require identical(costs.meter, bound.meter)
+  require contents.are_for(job), contents.add_to(bound.meter, slots, plain, weights)
   require every at in 0..turns_in(slots).size {
-    costs.bound.holds_after(turns_in(slots)[..at + 1], contents)
+    bound.holds_after(turns_in(slots)[..at + 1], contents)
   }
 
-  claim costs.bound.holds_in(job, slots, weights)
+  claim bound.holds_in(job, slots, weights)
 
   prove every at, slot in slots {
-    if slot.is_inside(costs.bound.level) and job.can_split(slots, costs.bound.level, at) {
-      costs.bound.low
+    if slot.is_inside(bound.meter.level) and job.can_split(slots, bound.meter.level, at) {
+      bound.low
         <= weights[
-          group_start(slots, costs.bound.level, at)..group_end(slots, costs.bound.level, at)
+          group_start(slots, bound.meter.level, at)..group_end(slots, bound.meter.level, at)
         ].sum()
-        <= costs.bound.high
+        <= bound.high
     }
   } by {
-    entries.outline_is_nested(job, slots, costs.bound.level)
-    entries.group_is_closed(slots, costs.bound.level, at)
-    end = group_end(slots, costs.bound.level, at)
+    entries.outline_is_nested(job, slots, bound.meter.level)
+    entries.group_is_closed(slots, bound.meter.level, at)
+    end = group_end(slots, bound.meter.level, at)
     sums_are_in_step(job, costs, slots, plain, end - 1)
     lines_are_in_step(job, contents, costs, slots, plain, weights, end - 1)
     entries.slots_follow(job, slots, end - 1)
@@ -192,5 +194,5 @@ internal spec fn Bound.is_among(self, bounds: [Bound]) -> Bool {
 }
 
 internal spec fn Bound.implies(self, other: Bound) -> Bool {
-  @has_same_sum(other) and other.low <= @low and @high <= other.high
+  @meter == other.meter and other.low <= @low and @high <= other.high
 }
