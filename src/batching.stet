@@ -23,6 +23,25 @@ internal data Bound { meter: Meter, low: i128, high: i128 }
 
 internal fn Bound.allows(self, sum: i128) -> Bool { @low <= sum <= @high }
 
+// All that can start a new group.
+internal type Bounds {
+  pub readonly all: List<Bound>,
+  takers: List<List<Size>>,  // By layout: the indexes of the bounds that can take in its lines.
+}
+  claim every layout, indexes in @takers { are_takers(indexes, layout, @all) }
+
+internal fn Bounds.new(take all: List<Bound>, layout_count: Size) -> Bounds {
+  claim identical(result.all, old all)
+
+  indexes = List.filled_by(all.size, index => Size(index))
+  takers = List.filled_by(
+    layout_count,
+    layout => indexes.filter(index => all[index].meter.tally.takes_in(layout)),
+  )
+
+  Bounds { all, takers }
+}
+
 // What fills the groups: each record's rows, and the balancing lines.
 internal data Contents { details: [List<Row>], drafter: read Drafter }
 
@@ -31,7 +50,6 @@ internal data Contents { details: [List<Row>], drafter: read Drafter }
 data Standing {
   sums: List<i128>,  // By bound. They include the pending lines, as if the groups ended now.
   pending: List<List<Frozen<Pending>>>,  // By level. The file has none, since it's never split.
-  takers: Frozen<List<List<Size>>>,  // From `takers_of`.
   turns: ProofOnly<[Turn]>,
 }
 
@@ -57,7 +75,6 @@ internal fn split(turns: [Turn], contents: Contents) -> List<Turn> {
   var standing = Standing {
     sums: List.filled(contents.bounds().size, i128(0)),
     pending: List.filled(contents.drafter.schema.balancing.size, []),
-    takers: Frozen.of(takers_of(contents.bounds(), contents.drafter.schema.layouts.size)),
     turns: proof_only([]),
   }
 
@@ -70,18 +87,7 @@ internal fn split(turns: [Turn], contents: Contents) -> List<Turn> {
   split_turns
 }
 
-internal fn Contents.bounds(self) -> [Bound] { @drafter.schema.bounds }
-
-// Returns, for each layout, the indexes of the bounds that can take in its lines.
-fn takers_of(bounds: [Bound], layout_count: Size) -> List<List<Size>> {
-  claim every layout, indexes in result { are_takers(indexes, layout, bounds) }
-
-  indexes = List.filled_by(bounds.size, index => Size(index))
-  List.filled_by(
-    layout_count,
-    layout => indexes.filter(index => bounds[index].meter.tally.takes_in(layout)),
-  )
-}
+internal fn Contents.bounds(self) -> [Bound] { @drafter.schema.bounds.all }
 
 // Adds a record to as many of the open groups as have room for it. `by_keys` is the turn that it
 // would have if they all did.
@@ -151,107 +157,95 @@ fn Standing.after(self, turn: Turn, contents: Contents) -> Standing {
     invariant pending.size == level
       and every done, lines in pending { are_pending(lines, done, @turns + [turn], contents) }
 
-    pending.push(@pending_after(level, turn, contents, edit sums))
+    var lines = @lines_to_join(level, turn, contents)
+    spec joined = lines
+    add_to_lines(turn, level, contents, edit lines, edit sums, @turns)
+    proof change_is_as_owed(@pending[level], joined, lines, level, @turns, turn, contents)
+    pending.push(lines)
   }
 
-  Standing { sums, pending, takers: @takers, turns: proof_only(@turns + [turn]) }
+  Standing { sums, pending, turns: proof_only(@turns + [turn]) }
 }
 
-// Returns a level's lines once the record is in, and moves the sums by as much as those change.
-// Adding them all up afresh for each bound would take time by the square of their number.
-fn Standing.pending_after(
+// Returns the lines of the group at `level` that a record is about to go in. They're blank if it
+// opens that group.
+fn Standing.lines_to_join(
   self,
   level: Size,
   turn: Turn,
   contents: Contents,
-  edit sums: [i128],
 ) -> List<Frozen<Pending>> {
-  proved require @is_for(contents), sums.size == @sums.size
+  proved require @is_for(contents)
 
-  claim are_pending(result, level, @turns + [turn], contents)
+  claim all_await(result, level, @turns, turn, contents)
+  claim if level < turn.opens {
+    result == @pending[level]
+  } else {
+    every line in result { line.row is none }
+  }
+
+  if level < turn.opens { return @pending[level] }
+  contents.drafter.schema.balancing[level].map(
+    line => Frozen.of(Pending(line, balancing.draft_blank(contents.drafter, line, turn.record), 0))
+  )
+}
+
+// Adds a record to the amounts of one level's lines, and moves the sums by as much as those change.
+// Adding them all up afresh for each bound would take time by the square of their number.
+fn add_to_lines(
+  turn: Turn,
+  level: Size,
+  contents: Contents,
+  edit pending: [Frozen<Pending>],
+  edit sums: [i128],
+  earlier: ProofOnly<[Turn]>,
+) {
+  proved require sums.size == contents.bounds().size,
+    all_await(pending, level, earlier, turn, contents)
+
+  claim are_pending(pending, level, earlier + [turn], contents)
   claim every index, bound in contents.bounds() {
-    sums[index] == (old sums)[index] + contents.change_at(level, bound.meter, @turns, turn)
+    sums[index] == (old sums)[index] + bound.meter.change_by_all(level, old pending, pending)
   }
 
   lines = contents.drafter.schema.balancing[level]
-  var pending = if level >= turn.opens {
-    lines.map(
-      line => Frozen.of(
-        Pending(line, balancing.draft_blank(contents.drafter, line, turn.record), 0)
-      )
-    )
-  } else {
-    copy @pending[level]
-  }
-
-  spec before = pending
   for at in 0..pending.size {
-    invariant pending.size == before.size and pending[at..] == before[at..]
+    invariant pending[at..] == (old pending)[at..]
     invariant every done in 0..at {
-      is_pending(pending[done], lines[done], level, @turns + [turn], contents)
+      is_pending(pending[done], lines[done], level, earlier + [turn], contents)
     }
 
     invariant every index, bound in contents.bounds() {
-      sums[index]
-        == (old sums)[index]
-          + if bound.meter.level <= level {
-            weight_of_all(bound.meter.tally, pending) - weight_of_all(bound.meter.tally, before)
-          } else {
-            0
-          }
+      sums[index] == (old sums)[index] + bound.meter.change_by_all(level, old pending, pending)
     }
 
     added = lines[at].amount.tally.of_rows(contents.details[turn.record])
     if added == 0 { continue }
     next = Pending(lines[at], pending[at].blank, pending[at].sum + added)
-    @move_sums(level, pending[at].value, next, contents.bounds(), edit sums)
+    contents.drafter.schema.bounds.move_sums(level, pending[at].value, next, edit sums)
     pending[at] = Frozen.of(next)
   }
-
-  prove every bound in contents.bounds() {
-    weight_of_all(bound.meter.tally, pending)
-        == contents.owed_at(bound.meter.tally, level, @turns + [turn]).sum()
-      and weight_of_all(bound.meter.tally, before)
-        == if level < turn.opens {
-          contents.owed_at(bound.meter.tally, level, @turns).sum()
-        } else {
-          0
-        }
-  } by {
-    pending_is_owed(pending, level, @turns + [turn], contents, bound.meter.tally)
-    pending_is_owed(@pending[level], level, @turns, contents, bound.meter.tally)
-  }
-
-  pending
 }
 
 // Changes the sums that take in a line at this level, as it goes from `was` to `now`.
-fn Standing.move_sums(
-  self,
-  level: Size,
-  was: Pending,
-  now: Pending,
-  bounds: [Bound],
-  edit sums: [i128],
-) {
-  proved require sums.size == bounds.size,
+fn Bounds.move_sums(self, level: Size, was: Pending, now: Pending, edit sums: [i128]) {
+  proved require sums.size == @all.size,
     was.has_layout(now.blank.row.layout),
     now.has_layout(now.blank.row.layout)
-  proved require every layout, indexes in @takers { are_takers(indexes, layout, bounds) }
 
-  claim every index, bound in bounds {
+  claim every index, bound in @all {
     sums[index] == (old sums)[index] + bound.meter.change_by(level, was, now)
   }
 
   takers = @takers[now.blank.row.layout]
   for at, index in takers {
-    invariant every each, bound in bounds {
+    invariant every each, bound in @all {
       sums[each]
         == (old sums)[each]
           + if takers[..at].has(each) { bound.meter.change_by(level, was, now) } else { 0 }
     }
 
-    bound = bounds[index]
+    bound = @all[index]
     if bound.meter.level <= level {
       sums[index] += now.adds_to(bound.meter.tally) - was.adds_to(bound.meter.tally)
     }
@@ -281,7 +275,7 @@ fn Meter.sum_after(self, sum: i128, rows: [Row], opens: Size) -> i128 {
 }
 
 internal spec fn Contents.have_room(self, turns: [Turn]) -> Bool {
-  every bound in @drafter.schema.bounds { bound.holds_after(turns, self) }
+  every bound in @drafter.schema.bounds.all { bound.holds_after(turns, self) }
 }
 
 // Whether the last turn either starts a group at this bound's level, or leaves that group in range,

@@ -1,7 +1,7 @@
 // A checked declaration, in the form that writing needs.
 part proofs/compiling
 
-import ./batching { Bound, Meter }
+import ./batching { Bound, Bounds, Meter }
 import ./checking
 import ./layouts {
   Field, FileLayout, Layout, Limit, LineEnding, balancing_is_listed, edges_are_listed,
@@ -24,7 +24,7 @@ internal data Schema {
   balancing: List<List<Balancer>>,  // By level.
   computed: List<Computed>,
   ceilings: List<Ceiling>,
-  bounds: List<Bound>,               // What starts a new group.
+  bounds: Bounds,
   unmerged: ProofOnly<List<Bound>>,  // The same, with one for each field or limit.
   keys: Set<Text>,                   // Those of every level.
   required_keys: List<Text>,         // Those that no optional field shows, from the outside in.
@@ -93,7 +93,7 @@ internal fn Schema.new(file: FileLayout) -> Schema {
     balancing,
     computed,
     ceilings,
-    bounds: merged(bounds),
+    bounds: Bounds(merged(bounds), layouts.size),
     unmerged: proof_only(bounds),
     keys,
     required_keys: required_keys(file),

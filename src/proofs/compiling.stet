@@ -13,7 +13,7 @@ internal spec fn Schema.is_faithful(self) -> Bool {
     and are_computed_fields(@computed, file, @layouts)
     and are_ceilings(@ceilings, file, file.groups.size + 2)
     and are_bounds_for(@unmerged, @computed, @ceilings, @levels)
-    and are_merged(@bounds, @unmerged)
+    and are_merged(@bounds.all, @unmerged)
     and (every lines in @balancing {
       every line in lines { line.amount.is_bounded(@unmerged, @levels) }
     })

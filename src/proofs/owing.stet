@@ -46,11 +46,10 @@ spec fn Contents.settled(self, meter: Meter, turns: [Turn]) -> Int {
 
 spec fn Standing.is_for(self, contents: Contents) -> Bool {
   schema = contents.drafter.schema
-  @sums.size == schema.bounds.size
+  @sums.size == schema.bounds.all.size
     and (every index, sum in @sums {
-      sum == schema.bounds[index].meter.whole_sum(@turns, contents)
+      sum == schema.bounds.all[index].meter.whole_sum(@turns, contents)
     })
-    and (every layout, indexes in @takers { are_takers(indexes, layout, schema.bounds) })
     and @pending.size == schema.balancing.size
     and every level, lines in @pending { are_pending(lines, level, @turns, contents) }
 }
@@ -75,10 +74,30 @@ spec fn is_pending(
   contents: Contents,
 ) -> Bool {
   first = first_after(turns, level) else return false
-  balancing.known_blank(contents.drafter, line, first) == some(pending.blank)
+  pending.value.is_for(line, first, contents.drafter)
     and pending.sum == amount_meter(line, level).open_sum(turns, contents.details)
-    and pending.row == contents.row_after(line, level, turns)
-    and pending.value.has_layout(pending.blank.row.layout)
+}
+
+// Whether these are the lines of the group that a turn's record goes in, without that record.
+spec fn all_await(
+  all: [Frozen<Pending>],
+  level: Size,
+  earlier: [Turn],
+  turn: Turn,
+  contents: Contents,
+) -> Bool {
+  if level < turn.opens { return are_pending(all, level, earlier, contents) }
+  lines = contents.drafter.schema.balancing.get(level) else return false
+  all.size == lines.size and every at, pending in all {
+    pending.value.is_for(lines[at], turn.record, contents.drafter) and pending.sum == 0
+  }
+}
+
+// Whether it's the line for its sum, in the group that has this first record.
+spec fn Pending.is_for(self, line: Balancer, first: Size, drafter: Drafter) -> Bool {
+  balancing.known_blank(drafter, line, first) == some(@blank)
+    and @row == balancing.row_for(drafter, line, first, @sum)
+    and @has_layout(@blank.row.layout)
 }
 
 spec fn Pending.has_layout(self, layout: Size) -> Bool {
@@ -113,6 +132,16 @@ spec fn Meter.change_by(self, level: Int, was: Pending, now: Pending) -> Int {
   if @level <= level { weight_of(@tally, now.row) - weight_of(@tally, was.row) } else { 0 }
 }
 
+// The same, for all the lines at this level.
+spec fn Meter.change_by_all(
+  self,
+  level: Int,
+  was: [Frozen<Pending>],
+  now: [Frozen<Pending>],
+) -> Int {
+  if @level <= level { weight_of_all(@tally, now) - weight_of_all(@tally, was) } else { 0 }
+}
+
 // How much a turn moves it through all the lines at one level. Those of a group that closes stay
 // in.
 spec fn Contents.change_at(self, level: Int, meter: Meter, turns: [Turn], turn: Turn) -> Int {
@@ -121,7 +150,35 @@ spec fn Contents.change_at(self, level: Int, meter: Meter, turns: [Turn], turn: 
   @owed_at(meter.tally, level, turns + [turn]).sum() - replaced
 }
 
-// The same, from this level in.
+// A level's lines were `open` before the turn. Its record went in the `joined` ones, which are
+// `now`.
+proof fn change_is_as_owed(
+  open: [Frozen<Pending>],
+  joined: [Frozen<Pending>],
+  now: [Frozen<Pending>],
+  level: Size,
+  earlier: [Turn],
+  turn: Turn,
+  contents: Contents,
+) {
+  require are_pending(open, level, earlier, contents),
+    are_pending(now, level, earlier + [turn], contents)
+  require if level < turn.opens {
+    joined == open
+  } else {
+    every line in joined { line.row is none }
+  }
+
+  claim every bound in contents.bounds() {
+    bound.meter.change_by_all(level, joined, now)
+      == contents.change_at(level, bound.meter, earlier, turn)
+  } by {
+    pending_is_owed(open, level, earlier, contents, bound.meter.tally)
+    pending_is_owed(now, level, earlier + [turn], contents, bound.meter.tally)
+  }
+}
+
+// How much a turn moves a meter's sum through the lines from this level in.
 spec fn Contents.change_from(self, level: Int, meter: Meter, turns: [Turn], turn: Turn) -> Int {
   first = max(level, meter.level)
   replaced =

@@ -56,7 +56,7 @@ proof fn merged_bound_holds(
   nested: [Entry],
 ) {
   require is_split(job, schema, contents, nested),
-    bound.is_among(schema.bounds),
+    bound.is_among(schema.bounds.all),
     1 <= bound.meter.level < job.record_level()
   require bound.meter.tally.is_for(measure, reach, job.file),
     are_overheads(bound.meter.overheads, bound.meter.tally, schema.levels)
@@ -100,7 +100,7 @@ proof fn bound_holds(
 
   claim bound.holds_in(job, slots_of(nested), bound.meter.tally.weights(nested))
 
-  if schema.bounds.first_where(it => it.implies(bound)) is some(tighter) {
+  if schema.bounds.all.first_where(it => it.implies(bound)) is some(tighter) {
     tallies.equal_tallies_agree(
       tighter.meter.tally, bound.meter.tally, measure, reach, job.file, nested,
     )
