@@ -1,8 +1,13 @@
 # fixedwidth
-Writes fixed-column batch files from typed layouts. You declare the lines and the grouping keys, and supply the records. It pads fields, encodes signs and decimal points, starts new batches at their limits, and fills in sequence numbers, counts and control totals. You get the file, or every field that wouldn't fit.
+fixedwidth is a Stet package that writes batch files in which each field has exact columns, as many banks and older systems require. You declare the layout of each line and the keys that group the records, and then you supply the records. The package pads the fields, encodes signs and decimal points, starts a new batch when one is full, and fills in sequence numbers, counts and control totals. You get either the whole file, or a list of every field that wouldn't fit.
 
-Add it to your program with `stet add DIR local/fixedwidth`, where DIR is this folder.
-
+## Your first file
+Run these commands in an empty folder. Replace `../fixedwidth` with the path to this package.
+```sh
+stet new . tool empty
+stet add ../fixedwidth local/fixedwidth
+```
+Replace src/main.stet with this program. `Format(…)` checks the declaration once, and `write` turns records into a file.
 ```stet
 import local/fixedwidth { FileLayout, Format, Group, Layout, Record, amount, literal, number, text }
 
@@ -46,7 +51,7 @@ fn main() {
   for line in file.lines { Console.print(line.text) }
 }
 ```
-Di's payment would take the first total past 999.99, so it starts a new batch:
+Now run `stet run`, which prints the file below. Di's payment would take the first total past 999.99, so it starts a new batch.
 ```
 H001NORTH       
 D001Annett60000+
@@ -59,42 +64,17 @@ H003SOUTH
 D001Bo    01250+
 T001      01250+
 ```
-`file.text()` is the whole file, with its line endings. demo/ is a larger program, which writes a payroll as an ACH file, and can give it offsets. Its credits are the codes 21-24, 31-34, 41-44 and 51-54, and its debits are 26-29, 36-39, 46-49, 55 and 56. Any other code is in neither total, and has no offset.
+To save or send the file, call `file.text()`, which returns all of it with its line endings.
 
-## Balancing lines
-A group, or the file, can end with lines that balance it, such as a bank's offset or a ledger's contra. Add this to the Group above:
-```stet
-balancing: [Layout { name: "offset", length: 16, fields: [
-  literal(1, 1, "O"),
-  number("line", 2, 4).sequence(:group("batch"), :details),
-  text("bank", 5, 10),
-  number("amount", 11, 16, places: 2, sign: :trailing).balance("amount", is_reversed: true),
-] }],
+## The demo
+demo/ is a larger program. It prints a payroll as a US ACH file, and then logs why a second payroll is refused. Run it from this package's folder:
+```sh
+stet run demo/main.stet
 ```
-Each batch then comes to zero. Di still starts a new one, since the first offset would overflow:
-```
-H001NORTH       
-D001Annett60000+
-D002Cy    00075-
-O003NORTH 59925-
-T003      00000+
-H002NORTH       
-D001Di    45000+
-O002NORTH 45000-
-T002      00000+
-H003SOUTH       
-D001Bo    01250+
-O002SOUTH 01250-
-T002      00000+
-```
-- Exactly one field is the amount. It adds up your own records in the group, and never a balancing line. The other fields can be fixed or computed, or show a key or a file value, as in the group's header.
-- The lines come just before the trailer, in the order declared. One whose amount is zero is left out.
-- A written line counts as a record with one detail line, for counts, totals, sequences, limits and blocks. A total adds up its amount by that field's name. A count or a total on the line itself covers just that line.
-- A limit on a total has to hold twice: with the balancing lines counted, and for your own records alone. So a contra that brings a batch to zero doesn't turn its limit off.
-- A record joins a group only if that group, and each one around it, would still fit with its balancing lines. That includes each amount fitting its field.
+Its layout, in demo/ach.stet, can also end each batch with offsets that balance it. Its credits are the codes 21-24, 31-34, 41-44 and 51-54, and its debits are 26-29, 36-39, 46-49, 55 and 56. Any other code is in neither total, and has no offset.
 
 ## Fields
-A field has a name, and its first and last columns, counted from 1. Columns that no field covers are blank.
+A `Layout` is one kind of line, with a name, a length and fields. Your records are written with the layouts in `details`, so their lines are called detail lines. A field has a name, and its first and last columns, counted from 1. Columns that no field covers are blank.
 
 | Field | Its value | Options |
 |-|-|-|
@@ -133,16 +113,55 @@ A field takes the value of its name, from the record or the file, unless one of 
 
 `of` selects `:details`, which is the default for a count, a total or an amount, all `:lines`, the layouts and groups that are `:named([…])`, or the detail lines `:having("code", ["22", "32"])` in a field's columns.
 
+Only a number field can be computed. A total needs the same decimal places as the fields that it adds up, and a count or a sequence can't have decimal places. A hash total can't have a sign, and it keeps as many digits as fit beside any mark.
+
 ## Groups and records
+A `Group` gathers records, as a batch does. Each group can have a header and a trailer, and so can the file.
 - `groups` nest from the outside in. Records with equal `keys` go together, in the order that those first appear.
 - A record's keys are among its values. The FileLayout's `values` names those that the whole file shares, which you pass to `write`. A header, a trailer or a balancing line can show either kind.
 - Each record has to give every key of every group, on its first line, even if no line shows that key. An empty text counts. A key that it lacks is a misfit, such as `records[1], payment, bank: has no value`.
 - To make a key optional, show it in an optional field on any line, as in `text("bank", 5, 10).optional()`. Records that leave it out are then grouped together. A field that shows it and isn't optional still needs it.
 - `record.followed_by(layout, values)` adds a line that always stays with the record, such as an addenda line.
-- A new group starts when a count, a total, an amount or a sequence of the open one would overflow its field, or pass one of its `limits`, such as `max_count(500)` or `max_total("amount", whole(1_000_000))`.
+- A new group starts when a count, a total, an amount or a sequence of the open one would overflow its field, or pass one of its `limits`, such as `max_count(500)` or `max_total("amount", whole(1_000_000))`. The file itself can't be split, so it's refused if it overflows.
+- A limit can split a balanced journal into batches that aren't balanced. Under a limit of 1,000 on their total, the postings 600, 600, -600 and -600 give one batch that comes to 600, and one that comes to -600.
+
+## Balancing lines
+A group, or the file, can end with lines that balance it, such as a bank's offset or a ledger's contra. Add this to the Group in the first example:
+```stet
+balancing: [Layout { name: "offset", length: 16, fields: [
+  literal(1, 1, "O"),
+  number("line", 2, 4).sequence(:group("batch"), :details),
+  text("bank", 5, 10),
+  number("amount", 11, 16, places: 2, sign: :trailing).balance("amount", is_reversed: true),
+] }],
+```
+Each batch then comes to zero. Di still starts a new one, since the first offset would overflow:
+```
+H001NORTH       
+D001Annett60000+
+D002Cy    00075-
+O003NORTH 59925-
+T003      00000+
+H002NORTH       
+D001Di    45000+
+O002NORTH 45000-
+T002      00000+
+H003SOUTH       
+D001Bo    01250+
+O002SOUTH 01250-
+T002      00000+
+```
+- Exactly one field is the amount. It adds up your own records in the group, and never a balancing line. The other fields can be fixed or computed, or show a key or a file value, as in the group's header.
+- The lines come just before the trailer, in the order declared. One whose amount is zero is left out.
+- A written line counts as a record with one detail line, for counts, totals, sequences, limits and blocks. A total adds up its amount by that field's name. A count or a total on the line itself covers just that line.
+- A limit on a total has to hold twice: with the balancing lines counted, and for your own records alone. So a contra that brings a batch to zero doesn't turn its limit off.
+- A record joins a group only if that group, and each one around it, would still fit with its balancing lines. That includes each amount fitting its field.
+- Contras on both a batch and the file offset the same records twice. Payments of 10 and 5 get two contras of -15, so the file's total is -15.
 
 ## What's refused
-`Format(…)` fails with `BadLayout`, which lists the declaration's mistakes, such as fields that overlap, a total of a field that isn't there, a file value that no field takes, or a count that could never cover anything. `write` fails with `Misfits`, which has each one's place, layout, field and reason, and prints like this:
+`Format(…)` fails with `BadLayout`, which lists the declaration's mistakes, such as fields that overlap, a total of a field that isn't there, a file value that no field takes, or a count that could never cover anything.
+
+A misfit is a value that doesn't fit its field, is missing, is given twice or has no field or key to take it. A group or a file that's beyond a limit is one too. `write` fails with `Misfits`, which has each one's place, layout, field and reason, and prints like this:
 ```
 records[0], entry, amount: is negative, and the field has no sign
 records[1], entry, amount: needs 11 columns, and has 10
@@ -157,6 +176,14 @@ These lines can still be skipped, with no warning:
 - A total or an amount skips a line that has no field of the name to add.
 - A `:having` skips a line whose columns differ from your text, even by padding. So it goes by what a fixed or cut field shows, and not by the key of that name.
 - A `:having` skips a line that has no field of its name, if the name isn't a key or a file value, if it's for a count or a sequence, or if the line is a balancing line.
+
+## Speed and memory
+The whole file is built in memory. An ACH file of a million entries takes about 4 seconds and 1.4 GB, including the records, and a little longer with offsets.
+
+The time for `write` grows with the number of lines times the number of computed fields that are declared. The length of a `:having` list hardly affects it, and twice the balancing lines take about twice as long, wherever they're declared. Three things cost more than you might expect:
+- A balancing line that's left out takes about as much time as one that's written, and it takes memory too.
+- On a group, a record takes a step for each balancing line that it changes, times the different counts and totals that could take in that line.
+- `Format(…)` takes seconds for a thousand balancing lines, so make a Format once and use it for every file.
 
 ## What's proved
 It's proved that `Format(…)` accepts no total, hash total, amount or limit on a total that would skip one of your detail layouts for not showing a key or a file value.
@@ -198,4 +225,14 @@ The writer starts a new batch before any other overflow. But a refusal doesn't m
 
 Beside the examples, the tests compare the writer with two plain models, one of them on random declarations with up to four levels of groups, with and without balancing lines and decimal marks. Scripts audit an ACH file with a million entries, with and without offsets, and a ledger of a million postings with marks. Two more compare the times for long and short lists, and for many and few contras.
 
-The whole file is built in memory. That million entries take about 4 seconds and 1.4 GB, including the records, and a little longer with offsets. The time grows with the number of lines times the number of computed fields that are declared. The length of a `:having` list hardly affects it, and twice the balancing lines take about twice as long, wherever they're declared. Two things cost more than that. A balancing line that's left out takes about as much time as one that's written. And on a group, a record takes a step for each balancing line that it changes, times the different counts and totals that could take in that line.
+## Working on the package
+Run both of these before you commit. Each takes about a minute.
+```sh
+stet prove --thorough
+stet test --thorough --scripts
+```
+- fixedwidth.stet has the public names, and src/ has the code. Start at src/formats.stet, which leads to checking.stet for a declaration and to writing.stet for a file.
+- src/promises.stet and src/promises/ say what's proved, and src/proofs/ has the lemmas. The promises, the tests' two models and the audits restate the rules on purpose. Keep them apart from the code that they check, or one slip would change both.
+- tests/ has the tests that `stet test` runs, with a file for each subject and for each model. Their shared helpers are in tests/support/. A few modules in src/ and demo/ also have a .tests file beside them.
+- test/ has scripts, which are programs that check large files and speed in a real build. They run only with `--scripts`, which looks for a folder of that name.
+- NOTES.md has the rules that must always hold, and the finer ones that this page leaves out.
