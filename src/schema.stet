@@ -276,6 +276,7 @@ fn merged(bounds: [Bound]) -> List<Bound> {
 
   var distinct = List<Bound>()
   for at, bound in bounds {
+    // Narrowing a merged bound never lets through a sum that an earlier bound ruled out.
     invariant are_merged(distinct, bounds[..at])
 
     if distinct.find_where(other => other.meter == bound.meter) is some(same) {

@@ -164,7 +164,6 @@ internal proof fn line_is_as_declared(drafter: Drafter, slot: Slot, line: Balanc
   claim line.amount.field.picture is :number(picture) and picture == line.amount.picture
 
   prove file.has_at(drafter.job.level_at(slot), layout)
-  unfold line.amount.is_worked_out_from(layout, file)
 }
 
 // No amount takes in a balancing line.

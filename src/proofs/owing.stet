@@ -174,6 +174,8 @@ proof fn change_is_as_owed(
       == contents.change_at(level, bound.meter, earlier, turn)
   } by {
     pending_is_owed(open, level, earlier, contents, bound.meter.tally)
+
+    // The lines add just what's owed, both before the turn and after it.
     pending_is_owed(now, level, earlier + [turn], contents, bound.meter.tally)
   }
 }

@@ -104,8 +104,6 @@ internal proof fn can_measure_own_lines(
   require can_measure(details_in(file, :level(level)), measure, places)
 
   claim can_measure(details_in(file, :own_lines), measure, places)
-
-  prove every layout in details_in(file, :own_lines) { details_in(file, :level(level)).has(layout) }
 }
 
 // Their Sets may be in different orders, which no weight depends on.
