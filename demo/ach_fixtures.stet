@@ -31,8 +31,13 @@ pub fn entry_for(employee: Int, code: Int, cents: Int) -> Record {
   ])
 }
 
+pub data NotANumber { line: Text }
+
+// Returns the number in these columns of an ACH line.
 pub fn number_in(line: Str, first: Int, last: Int) -> Int {
-  line[first - 1..last].parse_digits(10) else panic("not a number: {line}")
+  require line.size == 94 and line.is_ascii()
+
+  line[first - 1..last].parse_digits(10) else fail NotANumber { line }
 }
 
 fn today() -> Value { :date(time.Date.of(2027, 1, 7) else panic("that's a date")) }
